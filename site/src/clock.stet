@@ -1,0 +1,26 @@
+// Times of day, which are counted in whole minutes from midnight.
+import json { Json }
+
+pub const minutes_in_a_day = 24 * 60
+
+// The minutes from `start` up to `end`, which isn't one of them.
+pub data Span { start: Int, end: Int }
+pub Span is Json
+
+pub fn Span.minutes(self) -> Int { @end - @start }
+
+pub fn Span.has(self, minute: Int) -> Bool { @start <= minute < @end }
+
+pub fn Span.label(self) -> Text { "{time_label(@start)}–{time_label(@end)}" }
+
+pub fn time_label(minute: Int) -> Text { "{minute / 60}:{(minute % 60).zero_pad(2)}" }
+
+pub fn length_label(minutes: Int) -> Text {
+  if minutes < 60 { return "{minutes} min" }
+  if minutes % 60 == 0 { return "{minutes / 60} h" }
+  "{minutes / 60} h {minutes % 60} min"
+}
+
+expect time_label(545) == "9:05"
+expect Span { start: 0, end: minutes_in_a_day }.label() == "0:00–24:00"
+expect [0, 59, 60, 125].map(length_label) == ["0 min", "59 min", "1 h", "2 h 5 min"]

@@ -1,0 +1,100 @@
+// Everything that the supervisor enters: the beach, the crew and the loops.
+import json { Json }
+import ./clock { Span, minutes_in_a_day }
+
+// A walk that nobody has timed is taken to last this long.
+pub const untimed_walk = 5
+
+// Stretches, towers, guards and loops share one series of ids, so none can pass for another.
+pub type Id = Int
+
+pub type Hours = Span where 0 <= it.start < it.end <= minutes_in_a_day
+pub type Minutes = Int where 1 <= it <= minutes_in_a_day, "Enter from 1 to 1440 minutes."
+
+// A part of the water. They're listed in their order along the shore.
+pub data Stretch { key id: Id, name: Text }
+
+pub data Tower {
+  key id: Id,
+  name: Text,
+  sees: List<Id> = [],
+  needs: List<Text> = [],
+  loop_id: Id? = none,
+}
+
+pub data Guard {
+  key id: Id,
+  name: Text,
+  is_rookie: Bool = false,
+  qualifications: List<Text> = [],
+  loop_id: Id? = none,
+}
+
+// A relief sets off from the station every `interval`, and goes round the loop's towers in the
+// order that the plan lists them.
+pub data Loop { key id: Id, name: Text, interval: Minutes = 30 }
+
+// The station is where guards rest.
+pub type Site = station | tower(Id)
+
+// A walk takes as long in either direction.
+pub data TimedWalk { from: Site, to: Site, minutes: Minutes }
+
+pub data Plan {
+  name: Text,
+  hours: Hours = Span { start: 10 * 60, end: 18 * 60 },
+  longest_turn: Minutes = 40,
+  shortest_break: Minutes = 10,
+  stretches: List<Stretch> = [],
+  towers: List<Tower> = [],
+  guards: List<Guard> = [],
+  loops: List<Loop> = [],
+  walks: List<TimedWalk> = [],
+}
+
+pub Plan is Json
+
+pub fn Plan.towers_in(self, loop_id: Id?) -> List<Tower> {
+  @towers.filter(tower => tower.loop_id == loop_id)
+}
+
+pub fn Plan.guards_in(self, loop_id: Id?) -> List<Guard> {
+  @guards.filter(guard => guard.loop_id == loop_id)
+}
+
+pub fn Plan.site_name(self, site: Site) -> Text {
+  :tower(id) = site else return "Station"
+  (@towers.first_where(tower => tower.id == id) else panic("the tower isn't in the plan")).name
+}
+
+// Where a guard of this loop walks to from `site`. The last tower leads back to the station.
+pub fn Plan.stop_after(self, loop_id: Id?, site: Site) -> Site {
+  var previous = Site.station
+  for tower in @towers {
+    if tower.loop_id != loop_id { continue }
+    if previous == site { return :tower(tower.id) }
+    previous = :tower(tower.id)
+  }
+
+  :station
+}
+
+pub fn TimedWalk.joins(self, a: Site, b: Site) -> Bool {
+  (@from == a and @to == b) or (@from == b and @to == a)
+}
+
+pub fn Plan.timed_walk(self, from: Site, to: Site) -> Minutes? {
+  @walks.first_where(walk => walk.joins(from, to))?.minutes
+}
+
+pub fn Plan.walk_minutes(self, from: Site, to: Site) -> Minutes {
+  @timed_walk(from, to) else untimed_walk
+}
+
+// How long a relief spends walking, from the station round the loop and back.
+pub fn Plan.lap_minutes(self, loop_id: Id) -> Int {
+  stops = @towers_in(loop_id).map(tower => Site.tower(tower.id))
+  first = stops.first() else return 0
+  onward = stops.sum(stop => Int(@walk_minutes(stop, @stop_after(loop_id, stop))))
+  @walk_minutes(:station, first) + onward
+}
