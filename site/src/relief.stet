@@ -1,0 +1,114 @@
+// How the crew moves from one minute to the next. A list of posts has one for each of the plan's
+// guards, in the same order.
+import ./plan { Guard, Plan, Site, Tower }
+import ./post { Post, Walk }
+import ./trial { Trial }
+
+pub spec fn shares_no_chair(posts: [Post]) -> Bool {
+  every i, post in posts {
+    every j, other in posts {
+      if post is :watching(_) and post == other { i == j }
+    }
+  }
+}
+
+// The guards with a post are exactly those on shift.
+pub spec fn fills_shifts(plan: Plan, trial: Trial, minute: Int, posts: [Post]) -> Bool {
+  posts.size == plan.guards.size and every i, post in posts {
+    (post != :off_shift) == trial.is_on_shift(plan.guards[i], minute)
+  }
+}
+
+// A guard who's still on shift leaves a chair only as someone who has walked over takes it.
+pub spec fn waits_for_relief(before: [Post], after: [Post], minute: Int) -> Bool {
+  before.size == after.size and every i, post in before {
+    if post is :watching(tower) and after[i] != post and after[i] != :off_shift {
+      any j, other in before {
+        other.has_reached(:tower(tower), minute) and after[j] == post
+      }
+    }
+  }
+}
+
+// Nobody gets to a chair or a break but by finishing a walk there, unless their shift is just
+// resuming. Every walk starts from where the guard was, and is as long as the plan says.
+pub spec fn is_on_foot(plan: Plan, trial: Trial, minute: Int, was: Post, now: Post) -> Bool {
+  now == was or match now {
+    :watching(tower) => was.has_reached(:tower(tower), minute)
+    :resting(_) => was == :off_shift or was.has_reached(:station, minute)
+    :walking(walk) => walk.arrives
+        == minute + plan.walk_minutes(walk.from, walk.to) + trial.delay_at(minute)
+      and match walk.from {
+        :station => was is :resting(_)
+        :tower(tower) => was == :watching(tower)
+      }
+    :off_shift => true
+  }
+}
+
+// Each loop's guards take its towers in order, and the rest begin at the station.
+pub fn opening_posts(plan: Plan, trial: Trial) -> List<Post> {
+  claim shares_no_chair(result) and fills_shifts(plan, trial, plan.hours.start, result)
+
+  var posts = List<Post>()
+  for at, guard in plan.guards {
+    invariant posts.size == at and shares_no_chair(posts) and not posts.has(:off_shift)
+
+    free: read Tower? = plan.towers.first_where(tower => {
+      tower.loop_id == guard.loop_id and not posts.has(:watching(tower.id))
+    })
+
+    posts.push(if free is some(tower) { :watching(tower.id) } else { :resting(plan.hours.start) })
+  }
+
+  // A guard who's pulled at opening leaves their own chair empty, and nobody else moves up.
+  List.filled_by(posts.size, i => {
+    if trial.is_on_shift(plan.guards[i], plan.hours.start) { posts[i] } else { Post.off_shift }
+  })
+}
+
+// `sent` has the positions of the resting guards who set off in this minute.
+pub fn next_posts(
+  plan: Plan,
+  trial: Trial,
+  before: [Post],
+  minute: Int,
+  sent: [Int],
+) -> List<Post> {
+  proved require before.size == plan.guards.size and shares_no_chair(before)
+  claim shares_no_chair(result) and fills_shifts(plan, trial, minute, result)
+  claim waits_for_relief(before, result, minute)
+  claim every i, was in before { is_on_foot(plan, trial, minute, was, result[i]) }
+
+  List.filled_by(before.size, i => {
+    guard = plan.guards[i]
+    if not trial.is_on_shift(guard, minute) { return Post.off_shift }
+    match before[i] {
+      :off_shift => :resting(minute)
+      :resting(_) if sent.has(i) => set_off(plan, trial, guard, :station, minute)
+      :watching(tower) if relief_at(plan, trial, before, :tower(tower), minute) is not none =>
+        set_off(plan, trial, guard, :tower(tower), minute)
+      :walking(walk) if walk.arrives <= minute => match walk.to {
+        :station => :resting(minute)
+        :tower(tower) if relief_at(plan, trial, before, walk.to, minute) == i => :watching(tower)
+        else => before[i]
+      }
+      else => before[i]
+    }
+  })
+}
+
+// Who takes this chair now. If two arrive together, the other waits at its foot for a minute.
+fn relief_at(plan: Plan, trial: Trial, posts: [Post], site: Site, minute: Int) -> Int? {
+  for i, post in posts {
+    if post.has_reached(site, minute) and trial.is_on_shift(plan.guards[i], minute) { return i }
+  }
+
+  none
+}
+
+fn set_off(plan: Plan, trial: Trial, guard: Guard, from: Site, minute: Int) -> Post {
+  to = plan.stop_after(guard.loop_id, from)
+  delay = trial.delay_at(minute)
+  :walking(Walk { from, to, arrives: minute + plan.walk_minutes(from, to) + delay, delay })
+}

@@ -1,0 +1,23 @@
+// The trouble that a plan is tested against. It's no part of the plan, and is never printed.
+import ./clock { Span }
+import ./plan { Guard, Id, Minutes }
+
+// The guard is gone from wherever they were, and reports to the station when the span ends.
+pub data Pull { guard_id: Id, span: Span }
+
+// Each walk that begins in the span takes longer.
+pub data Crowds { span: Span, delay: Minutes }
+
+pub data Trial { pull: Pull? = none, crowds: Crowds? = none }
+
+pub fn Trial.is_calm(self) -> Bool { @pull is none and @crowds is none }
+
+// A shift is the beach's opening hours, less any time pulled away. A guard in no loop has none.
+pub fn Trial.is_on_shift(self, guard: Guard, minute: Int) -> Bool {
+  is_pulled = @pull is some(pull) and pull.guard_id == guard.id and pull.span.has(minute)
+  guard.loop_id is not none and not is_pulled
+}
+
+pub fn Trial.delay_at(self, minute: Int) -> Int {
+  if @crowds is some(crowds) and crowds.span.has(minute) { crowds.delay } else { 0 }
+}
