@@ -1,0 +1,56 @@
+// A plan, played out minute by minute. All that the page shows is read from a Day.
+import ./dispatch { Dispatcher }
+import ./plan { Id, Plan }
+import ./post { Post }
+import ./relief { fills_shifts, is_on_foot, next_posts, opening_posts }
+import ./relief { shares_no_chair, waits_for_relief }
+import ./trial { Trial }
+
+// A frame has every guard's post in one minute, and there's one for each minute from opening.
+pub type Day {
+  pub readonly plan: Plan,
+  pub readonly trial: Trial,
+  pub readonly frames: List<List<Post>>,
+}
+  claim @frames.size == @plan.hours.end - @plan.hours.start
+  claim keeps_the_rules(@plan, @trial, @frames)
+
+spec fn keeps_the_rules(plan: Plan, trial: Trial, frames: [List<Post>]) -> Bool {
+  frames.size <= plan.hours.end - plan.hours.start and every at, posts in frames {
+    minute = plan.hours.start + at
+    fills_shifts(plan, trial, minute, posts)
+      and shares_no_chair(posts)
+      and if at > 0 {
+        waits_for_relief(frames[at - 1], posts, minute)
+          and every i, was in frames[at - 1] { is_on_foot(plan, trial, minute, was, posts[i]) }
+      }
+  }
+}
+
+pub fn Day.new(plan: Plan, trial: Trial = Trial {}) -> Day {
+  claim result.plan == plan and result.trial == trial
+
+  var dispatcher = Dispatcher(plan)
+  var frames: List<List<Post>> = [opening_posts(plan, trial)]
+  for minute in plan.hours.start + 1..plan.hours.end {
+    invariant frames.size == minute - plan.hours.start and keeps_the_rules(plan, trial, frames)
+
+    before = frames[frames.size - 1]
+    sent = dispatcher.send(plan, trial, before, minute)
+    frames.push(next_posts(plan, trial, before, minute, sent))
+  }
+
+  Day { plan, trial, frames }
+}
+
+pub fn Day.posts_at(self, minute: Int) -> read List<Post> { @frames[minute - @plan.hours.start] }
+
+// The harm that the relief rule is there to prevent. However slow the walks are, a chair that's
+// taken at opening is never empty, unless a guard is pulled away.
+pub proof fn chairs_stay_taken(day: Day, tower: Id, at: Int) {
+  require day.trial.pull is none and 0 <= at < day.frames.size
+  require day.frames[0].has(:watching(tower))
+  claim day.frames[at].has(:watching(tower))
+
+  if at > 0 { chairs_stay_taken(day, tower, at - 1) }
+}

@@ -1,0 +1,40 @@
+// Small beaches for the tests of the rules.
+import ./clock { Span }
+import ./plan { Guard, Loop, Plan, Stretch, TimedWalk, Tower }
+import ./trial { Crowds, Pull, Trial }
+
+// One loop, open from 10:00 to 12:00. The walks take 2, 3 and 5 minutes, so a break is 20.
+pub fn small_plan() -> Plan {
+  Plan {
+    name: "Small Beach",
+    hours: Span { start: 600, end: 720 },
+    loops: [Loop { id: 1, name: "Loop" }],
+    stretches: [
+      Stretch { id: 11, name: "Left" },
+      Stretch { id: 12, name: "Middle" },
+      Stretch { id: 13, name: "Right" },
+    ],
+    towers: [
+      Tower { id: 21, name: "Near", sees: [11, 12], loop_id: 1 },
+      Tower { id: 22, name: "Far", sees: [12, 13], loop_id: 1 },
+    ],
+    guards: [
+      Guard { id: 31, name: "Ann", loop_id: 1 },
+      Guard { id: 32, name: "Bo", loop_id: 1 },
+      Guard { id: 33, name: "Cy", loop_id: 1 },
+    ],
+    walks: [
+      TimedWalk { from: :station, to: :tower(21), minutes: 2 },
+      TimedWalk { from: :tower(21), to: :tower(22), minutes: 3 },
+      TimedWalk { from: :tower(22), to: :station, minutes: 5 },
+    ],
+  }
+}
+
+pub fn pulling(guard_id: Int, start: Int, end: Int) -> Trial {
+  Trial { pull: Pull { guard_id, span: Span { start, end } } }
+}
+
+pub fn crowded(start: Int, end: Int, delay: Int) -> Trial {
+  Trial { crowds: Crowds { span: Span { start, end }, delay } }
+}
