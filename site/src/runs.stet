@@ -1,0 +1,59 @@
+// Turns a value for each minute into spans of time.
+import ./clock { Span }
+
+pub data Run<T> { span: Span, value: T }
+
+// The longest possible runs of equal values, where the first value is that of the minute `start`.
+pub fn runs<T: Equal + Copy>(values: [T], start: Int) -> List<Run<T>> {
+  claim every run in result { is_run(values, start, run) }
+  claim every at in 0..values.size {
+    any run in result { run.span.has(start + at) }
+  }
+
+  claim every i in 1..result.size { result[i - 1].span.end == result[i].span.start }
+
+  var found = List<Run<T>>(), from = 0
+  for at, value in values {
+    invariant 0 <= from <= at and (from < values.size or at == values.size)
+    invariant every i in from..min(at + 1, values.size) { values[i] == values[from] }
+    invariant from == 0 or from == values.size or values[from - 1] != values[from]
+    invariant every run in found { is_run(values, start, run) }
+    invariant every i in 0..from {
+      any run in found { run.span.has(start + i) }
+    }
+
+    invariant every i in 1..found.size { found[i - 1].span.end == found[i].span.start }
+    invariant if found.last() is some(last) { last.span.end == start + from }
+
+    if at + 1 < values.size and values[at + 1] == value { continue }
+    found.push(Run { span: Span { start: start + from, end: start + at + 1 }, value })
+    from = at + 1
+  }
+
+  found
+}
+
+pub spec fn is_run<T: Equal + Copy>(values: [T], start: Int, run: Run<T>) -> Bool {
+  (from, to) = (run.span.start - start, run.span.end - start)
+  0 <= from < to <= values.size
+    and (every at in from..to { values[at] == run.value })
+    and (from == 0 or values[from - 1] != run.value)
+    and (to == values.size or values[to] != run.value)
+}
+
+// The spans in which the flags are true.
+pub fn flagged(flags: [Bool], start: Int) -> List<Span> {
+  claim every at, flag in flags {
+    flag == any span in result { span.has(start + at) }
+  }
+
+  runs(flags, start).filter(run => run.value).map(run => run.span)
+}
+
+expect runs<Int>([], 5).is_empty()
+
+expect runs([7, 7, 8, 7], 5).map(run => (run.span.start, run.span.end, run.value))
+  == [(5, 7, 7), (7, 8, 8), (8, 9, 7)]
+
+expect flagged([true, false, true, true], 5)
+  == [Span { start: 5, end: 6 }, Span { start: 7, end: 9 }]
