@@ -1,0 +1,76 @@
+// Who has their eyes on which water.
+import ./clock { Span }
+import ./day { Day }
+import ./plan { Id, Plan }
+import ./post { Post }
+import ./runs { flagged }
+
+// Only a guard in a chair can see anything.
+pub fn can_see(plan: Plan, post: Post, stretch: Id) -> Bool {
+  post is :watching(id) and plan.towers.any(tower => tower.id == id and tower.sees.has(stretch))
+}
+
+pub fn watchers(plan: Plan, posts: [Post], stretch: Id) -> Int {
+  claim (result > 0) == is_watched(plan, posts, stretch)
+
+  posts.count(post => can_see(plan, post, stretch))
+}
+
+spec fn is_watched(plan: Plan, posts: [Post], stretch: Id) -> Bool {
+  any tower in plan.towers { tower.sees.has(stretch) and posts.has(:watching(tower.id)) }
+}
+
+pub fn unwatched(day: Day, stretch: Id) -> List<Span> {
+  claim every at, posts in day.frames {
+    is_watched(day.plan, posts, stretch)
+      != any span in result { span.has(day.plan.hours.start + at) }
+  }
+
+  // The harm: a minute in which everyone is walking or resting never passes as covered.
+  claim every at, posts in day.frames {
+    if not posts.any(post => post is :watching(_)) {
+      any span in result { span.has(day.plan.hours.start + at) }
+    }
+  }
+
+  flagged(day.frames.map(posts => watchers(day.plan, posts, stretch) == 0), day.plan.hours.start)
+}
+
+// A rookie in a chair is alone unless an experienced guard is watching some of the same water.
+pub fn is_alone(plan: Plan, posts: [Post], guard: Int) -> Bool {
+  require posts.size == plan.guards.size and 0 <= guard < posts.size
+  claim result == is_lone_rookie(plan, posts, guard)
+
+  if not plan.guards[guard].is_rookie or posts[guard] is not :watching(_) { return false }
+  not plan.stretches.any(stretch => {
+    can_see(plan, posts[guard], stretch.id) and has_experienced_eyes(plan, posts, stretch.id)
+  })
+}
+
+fn has_experienced_eyes(plan: Plan, posts: [Post], stretch: Id) -> Bool {
+  for at, guard in plan.guards {
+    if not guard.is_rookie and can_see(plan, posts[at], stretch) { return true }
+  }
+
+  false
+}
+
+spec fn is_lone_rookie(plan: Plan, posts: [Post], guard: Int) -> Bool {
+  require posts.size == plan.guards.size and 0 <= guard < posts.size
+
+  plan.guards[guard].is_rookie and posts[guard] is :watching(_) and every other, post in posts {
+    plan.guards[other].is_rookie or every stretch in plan.stretches {
+      not (can_see(plan, post, stretch.id) and can_see(plan, posts[guard], stretch.id))
+    }
+  }
+}
+
+pub fn times_alone(day: Day, guard: Int) -> List<Span> {
+  require 0 <= guard < day.plan.guards.size
+  claim every at, posts in day.frames {
+    is_lone_rookie(day.plan, posts, guard)
+      == any span in result { span.has(day.plan.hours.start + at) }
+  }
+
+  flagged(day.frames.map(posts => is_alone(day.plan, posts, guard)), day.plan.hours.start)
+}
