@@ -1,0 +1,56 @@
+// Holds each guard's day to the plan's limits, and to what its towers require.
+import ./clock { Span }
+import ./day { Day }
+import ./plan { Guard, Tower }
+import ./runs { is_run }
+import ./shifts { Stint, breaks, posts_of, stints }
+
+pub fn overlong_turns(day: Day, guard: Int) -> List<Stint> {
+  require 0 <= guard < day.plan.guards.size
+
+  // Each is a whole turn in one chair, and is over the limit.
+  claim every turn in result {
+    turn.value is :watching(_)
+      and turn.span.end - turn.span.start > day.plan.longest_turn
+      and is_run(day.frames.map(posts => posts[guard]), day.plan.hours.start, turn)
+  }
+
+  // Nobody sits for a minute past the limit without its being reported.
+  claim every at in day.plan.longest_turn..day.frames.size {
+    post = day.frames[at][guard]
+    if post is :watching(_)
+        and every earlier in at - day.plan.longest_turn..at { day.frames[earlier][guard] == post } {
+      any turn in result { turn.span.has(day.plan.hours.start + at) }
+    }
+  }
+
+  stints(day, guard).filter(stint => {
+    stint.value is :watching(_) and stint.span.minutes() > day.plan.longest_turn
+  })
+}
+
+pub fn short_breaks(day: Day, guard: Int) -> List<Span> {
+  breaks(day, guard).filter(span => span.minutes() < day.plan.shortest_break)
+}
+
+pub fn lacks(guard: Guard, tower: Tower) -> List<Text> {
+  claim every need in tower.needs { result.has(need) != guard.qualifications.has(need) }
+  claim every need in result { tower.needs.has(need) }
+
+  tower.needs.filter(need => not guard.qualifications.has(need))
+}
+
+// The towers that the guard sits in at any time of the day, without all that they require.
+pub fn towers_beyond(day: Day, guard: Int) -> List<Tower> {
+  require 0 <= guard < day.plan.guards.size
+  claim every tower in day.plan.towers {
+    is_reached = any posts in day.frames { posts[guard] == :watching(tower.id) }
+    is_qualified = every need in tower.needs { day.plan.guards[guard].qualifications.has(need) }
+    result.has(tower) == (is_reached and not is_qualified)
+  }
+
+  posts = posts_of(day, guard)
+  day.plan.towers.filter(tower => {
+    posts.has(:watching(tower.id)) and not lacks(day.plan.guards[guard], tower).is_empty()
+  })
+}
