@@ -1,19 +1,22 @@
 import ./helpers { crowded, pulling, small_plan }
-import ./plan { Guard }
+import ./clock { Span }
+import ./plan { Guard, Loop, Site, TimedWalk, Tower }
+
+fn word_for(plan: Plan, post: Post) -> Text {
+  match post {
+    :watching(tower) => plan.site_name(:tower(tower))
+    :walking(_) => "walk"
+    :resting(_) => "rest"
+    :off_shift => "off"
+  }
+}
 
 // Each change of a guard's post, as in "630 to Near".
 fn moves(day: Day, guard: Int) -> Text {
   var changes = List<Text>()
   for at, posts in day.frames {
     if at > 0 and posts[guard] == day.frames[at - 1][guard] { continue }
-    what = match posts[guard] {
-      :watching(tower) => day.plan.site_name(:tower(tower))
-      :walking(_) => "walk"
-      :resting(_) => "rest"
-      :off_shift => "off"
-    }
-
-    changes.push("{600 + at} {what}")
+    changes.push("{600 + at} {word_for(day.plan, posts[guard])}")
   }
 
   changes.join(", ")
@@ -55,4 +58,101 @@ test "with no spare guard, or no towers, nobody moves" {
   lean.guards[2].loop_id = none
   expect [0, 1, 2].map(guard => moves(Day(lean), guard)) == ["600 Near", "600 Far", "600 off"]
   expect moves(Day(Plan { ..small_plan(), towers: [] }), 0) == "600 rest"
+}
+
+type Few = Int where 0 <= it <= 4
+type Short = Int where 1 <= it <= 12
+type Offset = Int where 0 <= it <= 90
+
+// A loop of up to four towers and eight guards. `legs[0]` is the walk to the first tower.
+data Setup {
+  towers: Few,
+  guards: (Few, Few),
+  legs: [Short; 5],
+  interval: (Short, Short),
+  pull: (Few, Offset, Offset),
+  crowds: (Short, Offset, Offset),
+}
+
+// The same loop told from the chairs' side, with queues and countdowns in place of posts. Each
+// minute gives a word for each guard: the number of their chair, "walk", "rest" or "off".
+fn model(setup: Setup, legs: [Int]) -> List<List<Text>> {
+  (count, interval) = (setup.guards.0 + setup.guards.1, setup.interval.0 + setup.interval.1)
+  (pulled, leaves, returns) = setup.pull
+  var chairs = List.filled_by(setup.towers, at => if at < count { some(at) } else { none })
+  var queue = List.filled_by(count, at => at).filter(at => at >= setup.towers)
+  var walkers = List<(Int, Int, Int)>()  // Who, on which leg, and for how many more minutes.
+  var is_due = false, minutes = List<List<Text>>()
+  for minute in 0..120 {
+    extra = if setup.crowds.1 <= minute < setup.crowds.2 { setup.crowds.0 } else { 0 }
+    gap = chairs.find(none)
+    is_urgent = gap is some(empty) and not walkers.any(walker => walker.1 <= empty)
+    if minute > 0 and minute % interval == 0 { is_due = true }
+    if leaves <= minute < returns {
+      chairs = chairs.map(sitter => if sitter == pulled { none } else { sitter })
+      queue.retain(guard => guard != pulled)
+      walkers.retain(walker => walker.0 != pulled)
+    }
+
+    var onward = List<(Int, Int, Int)>(), back = List<Int>(), changed = List<Int>()
+    if minute > 0 and setup.towers > 0 and (is_due or is_urgent) and not queue.is_empty() {
+      onward.push((queue.remove(0), 0, legs[0] + extra))
+      is_due = false
+    }
+
+    for (guard, leg, left) in walkers.sorted() {
+      if left > 1 or changed.has(leg) {
+        onward.push((guard, leg, left - 1))
+      } else if leg == setup.towers {
+        back.push(guard)
+      } else {
+        if chairs[leg] is some(sitter) { onward.push((sitter, leg + 1, legs[leg + 1] + extra)) }
+        chairs[leg] = guard
+        changed.push(leg)
+      }
+    }
+
+    if leaves < returns and minute == returns and pulled < count { back.push(pulled) }
+    queue.append(back.sorted())
+    walkers = onward
+    minutes.push(List.filled_by(count, guard => {
+      if chairs.find(guard) is some(chair) { return "{chair}" }
+      if queue.has(guard) { return "rest" }
+      if walkers.any(walker => walker.0 == guard) { "walk" } else { "off" }
+    }))
+  }
+
+  minutes
+}
+
+test "a day agrees with a plain model of chairs and queues" (setup: Setup) {
+  var legs = setup.legs.map(leg => Int(leg))
+
+  // With one tower, the walk back is the walk there.
+  if setup.towers == 1 { legs[1] = legs[0] }
+  stops = [Site.station] + List.filled_by(setup.towers, at => Site.tower(at)) + [Site.station]
+  beach = Plan {
+    name: "Generated",
+    hours: Span { start: 607, end: 727 },
+    loops: [Loop { id: 9, name: "Loop", interval: setup.interval.0 + setup.interval.1 }],
+    towers: List.filled_by(setup.towers, id => Tower { id, name: "{id}", loop_id: 9 }),
+    guards: List.filled_by(setup.guards.0 + setup.guards.1, at => Guard {
+      id: 10 + at,
+      name: "Guard",
+      loop_id: 9,
+    }),
+    walks: List.filled_by(setup.towers + 1, at => TimedWalk {
+      from: stops[at],
+      to: stops[at + 1],
+      minutes: legs[at],
+    }),
+  }
+
+  trouble = Trial {
+    pull: pulling(10 + setup.pull.0, 607 + setup.pull.1, 607 + setup.pull.2).pull,
+    crowds: crowded(607 + setup.crowds.1, 607 + setup.crowds.2, setup.crowds.0).crowds,
+  }
+
+  played = Day(beach, trouble).frames.map(posts => posts.map(post => word_for(beach, post)))
+  expect played == model(setup, legs)
 }
