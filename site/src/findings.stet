@@ -8,7 +8,7 @@ import ./water { times_alone, unwatched }
 
 pub table Flaw | heading: Str {
   unwatched    | "Unwatched water"
-  unqualified  | "Missing qualifications"
+  unqualified  | "Unqualified turns"
   alone        | "Rookie alone"
   overlong     | "Overlong turns"
   short_break  | "Short breaks"
@@ -35,10 +35,10 @@ fn guard_findings(day: Day, at: Int) -> List<Finding> {
   guard = day.plan.guards[at]
   var found = List<(Flaw, Span, Text)>()
   for tower in towers_beyond(day, at) {
-    arrival = stints(day, at).first_where(stint => stint.value == :watching(tower.id))
-      else panic("the guard never reaches the tower")
     missing = lacks(guard, tower).join(" and ")
-    found.push((:unqualified, arrival.span, "reaches {tower.name} without {missing}"))
+    for turn in stints(day, at).filter(stint => stint.value == :watching(tower.id)) {
+      found.push((:unqualified, turn.span, "reaches {tower.name} without {missing}"))
+    }
   }
 
   for span in times_alone(day, at) { found.push((:alone, span, "is alone {seat(day, at, span)}")) }

@@ -1,0 +1,20 @@
+// What the page tests share.
+import json
+import test_tabs { BrowserTab, css, open_blank_tab }
+import ./plan { Plan }
+
+pub fn open_with(plan: Plan) -> BrowserTab {
+  tab = open_blank_tab()
+  tab.visit("/")
+  tab.store(:local, "plan", json.encode(plan))
+  tab.reload()
+  tab
+}
+
+// Unwatched water, unqualified turns, rookie alone, overlong turns and short breaks.
+pub fn figures(tab: BrowserTab) -> List<Text> { tab.texts(css(".scores dd")) }
+
+// The words on a lane's blocks, from left to right.
+pub fn lane(tab: BrowserTab, name: Str) -> Text {
+  tab.texts(css("[aria-label='Lane of {name}'] .block")).filter(text => text != "").join(" ")
+}

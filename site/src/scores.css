@@ -1,0 +1,19 @@
+.scores { display: grid; grid-template-columns: repeat(5, 1fr); gap: 0.6rem; margin: 0; }
+.scores > div {
+  padding: 0.5rem 0.8rem;
+  border: 1px solid color-mix(in srgb, var(--flaw) 45%, var(--card));
+  border-radius: var(--radius);
+  background: color-mix(in srgb, var(--flaw) 9%, var(--card));
+  color: var(--flaw);
+}
+.scores > .is-clear { border-color: var(--border); background: var(--card); color: var(--muted-foreground); }
+dt { display: flex; gap: 0.4rem; align-items: center; color: inherit; font-size: 0.8rem; }
+dd { margin: 0; font-size: 1.3rem; font-weight: 700; line-height: 1.3; white-space: nowrap; }
+.is-clear dd { color: var(--all-clear); }
+
+@media (width < 52rem) {
+  .scores { display: flex; flex-wrap: wrap; gap: 0.4rem; }
+  .scores > div { flex: auto; padding: 0.3rem 0.6rem; }
+  dt { font-size: 0.72rem; }
+  dd { font-size: 1rem; }
+}

@@ -1,0 +1,35 @@
+// A figure for each kind of flaw. They stay in sight while the plan is edited.
+import icons { Icon }
+import ./clock { length_label }
+import ./desk
+import ./findings { Flaw, score }
+
+pub view Scores() {
+  <dl class="scores">
+    for flaw in Flaw.all {
+      figure = score(desk.found, flaw)
+      <div class="flaw-{flaw.name}" class.is-clear={figure == 0}>
+        <dt><FlawIcon flaw={flaw}/>{flaw.heading}</dt>
+        <dd>
+          if figure == 0 {
+            "None"
+          } else if flaw.is_timed() {
+            {length_label(figure)}
+          } else {
+            "{figure}"
+          }
+        </dd>
+      </div>
+    }
+  </dl>
+}
+
+pub view FlawIcon(flaw: Flaw) {
+  match flaw {
+    :unwatched => <Icon name={icons.eye_off}/>
+    :unqualified => <Icon name={icons.shield_alert}/>
+    :alone => <Icon name={icons.user_round}/>
+    :overlong => <Icon name={icons.hourglass}/>
+    :short_break => <Icon name={icons.coffee}/>
+  }
+}

@@ -1,0 +1,74 @@
+.scroller { overflow-x: auto; }
+
+/* The names hang in the margin, so that the box of the lanes is exactly the day. */
+.lanes { position: relative; min-width: 44rem; margin: 0 1.25rem 0 6.5rem; user-select: none; }
+.lanes h3 {
+  margin: 0.6rem 0 0.2rem -6.5rem;
+  color: var(--muted-foreground);
+  font-size: 0.7rem;
+  letter-spacing: 0.06em;
+  text-transform: uppercase;
+}
+
+.axis { position: relative; height: 0.9rem; color: var(--muted-foreground); font-size: 0.75rem; }
+.axis span { position: absolute; translate: -50%; }
+
+.lane { position: relative; height: 1.75rem; }
+.lane-name {
+  position: absolute;
+  inset: 0 100% 5px -6.5rem;
+  display: flex;
+  gap: 0.3rem;
+  align-items: center;
+  padding-right: 0.4rem;
+  font-size: 0.85rem;
+}
+.lane-name span { overflow: hidden; text-overflow: ellipsis; white-space: nowrap; }
+
+.block {
+  position: absolute;
+  inset-block: 0 6px;
+  display: grid;
+  place-items: center start;
+  overflow: hidden;
+  container-type: inline-size;
+  font-size: 0.7rem;
+  font-weight: 600;
+  white-space: nowrap;
+}
+.block span { margin-inline: auto; }
+@container (width < 14px) { .block span { display: none; } }
+@container (width < 28px) { .block:not(.resting) span { display: none; } }
+
+.mark { position: absolute; bottom: 2px; min-width: 4px; height: 4px; background: var(--flaw); }
+.mark.flaw-alone { inset-block: 0 auto; }
+.mark.flaw-unqualified { height: auto; inset-block: 0 6px; border: 3px solid var(--flaw); background: none; }
+
+.water-lanes .lane { height: 0.95rem; }
+.water-lanes .lane-name { bottom: 2px; font-size: 0.72rem; }
+.water-lanes .block { bottom: 2px; }
+.block.gap { z-index: 1; min-width: 2px; }
+
+.watching { background: light-dark(#a9d3ee, #25587c); }
+.watching.shade-1 { background: light-dark(#84bde4, #2f6c97); }
+.watching.shade-2 { background: light-dark(#cbe5f6, #1c4561); }
+.walking { background: var(--walking); }
+.delayed { background: repeating-linear-gradient(135deg, #b4570b 0 2px, var(--walking) 2px 4px); }
+.resting { background: light-dark(#cdeac4, #2c5a38); }
+.pulled { background: repeating-linear-gradient(135deg, var(--muted) 0 4px, var(--border) 4px 8px); }
+.one_watcher { background: light-dark(#bfe6e6, #1c5157); }
+.more_watchers { background: light-dark(#7ccbd0, #2b7f88); }
+.gap { background: var(--unwatched); color: white; }
+
+.legend {
+  display: flex;
+  flex-wrap: wrap;
+  gap: 0.25rem 1rem;
+  margin: 0;
+  padding: 0;
+  color: var(--muted-foreground);
+  font-size: 0.75rem;
+  list-style: none;
+}
+.legend li { display: flex; gap: 0.35rem; align-items: center; margin: 0; }
+.legend i { width: 0.9rem; height: 0.7rem; border-radius: 2px; }

@@ -1,0 +1,88 @@
+// The whole day at a glance, with a lane for each stretch and for each guard or tower.
+import ./chart { Lane, guard_lanes, hour_marks, tower_lanes, water_lanes }
+import ./clock { Span, time_label }
+import ./desk
+
+pub view Timeline() {
+  var by_tower = false
+  live hours = desk.plan.hours
+
+  <section class="panel" aria-label="Timeline">
+    <header class="row">
+      <h2>"Timeline"</h2>
+      <div class="segmented end" role="group" aria-label="Lanes">
+        <button aria-pressed={not @by_tower} on.click={@by_tower = false}>"By guard"</button>
+        <button aria-pressed={@by_tower} on.click={@by_tower = true}>"By tower"</button>
+      </div>
+    </header>
+    <div class="scroller">
+      <div class="lanes">
+        <div class="axis" aria-hidden="true">
+          for minute in hour_marks(@hours) {
+            <span style.left="{share(@hours, minute - @hours.start)}%">{time_label(minute)}</span>
+          }
+        </div>
+        for rota in desk.plan.loops {
+          <div class="crew-lanes">
+            <h3>{rota.name}</h3>
+            lanes = if @by_tower {
+              tower_lanes(desk.played, rota.id)
+            } else {
+              guard_lanes(desk.played, rota.id, desk.found)
+            }
+            for lane in lanes { <LaneView lane={lane} hours={@hours}/> }
+          </div>
+        }
+        <div class="water-lanes">
+          <h3>"Water"</h3>
+          for lane in water_lanes(desk.played) { <LaneView lane={lane} hours={@hours}/> }
+        </div>
+      </div>
+    </div>
+    <Legend/>
+  </section>
+}
+
+view LaneView(lane: Lane, hours: Span) {
+  <div class="lane" role="group" aria-label="Lane of {lane.label}">
+    <div class="lane-name">
+      <span>{lane.label}</span>
+      if lane.is_rookie { <abbr class="rookie-tag" title="Rookie">"R"</abbr> }
+    </div>
+    for block in lane.blocks key block.span.start {
+      <div
+        class="block {block.paint.name} shade-{block.shade % 3}"
+        role="img"
+        aria-label={block.tip}
+        data-tip={block.tip}
+        style.left="{share(hours, block.span.start - hours.start)}%"
+        style.width="{share(hours, block.span.minutes())}%"
+      >
+        <span>{block.label}</span>
+      </div>
+    }
+    for at, mark in lane.marks key at {
+      <div
+        class="mark flaw-{mark.flaw.name}"
+        data-tip={mark.text}
+        style.left="{share(hours, mark.span.start - hours.start)}%"
+        style.width="{share(hours, mark.span.minutes())}%"
+      ></div>
+    }
+  </div>
+}
+
+view Legend() {
+  <ul class="legend">
+    <li><i class="watching"></i>"Watching"</li>
+    <li><i class="walking"></i>"Walking"</li>
+    <li><i class="delayed"></i>"Delayed"</li>
+    <li><i class="resting"></i>"Resting, in minutes"</li>
+    <li><i class="one_watcher"></i>"One guard sees it"</li>
+    <li><i class="more_watchers"></i>"Two or more"</li>
+    <li><i class="gap"></i>"Nobody"</li>
+  </ul>
+}
+
+// What percentage of the day this many minutes are.
+fn share(hours: Span, minutes: Int) -> F64 { F64(minutes) * 100.0 / F64(hours.minutes()) }

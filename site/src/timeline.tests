@@ -1,0 +1,35 @@
+import test_tabs { css }
+import ./helpers { small_plan }
+import ./pages { lane, open_with }
+
+with test_tabs
+
+test "each guard's lane has their towers and the lengths of their rests" {
+  tab = open_with(small_plan())
+  expect lane(tab, "Ann") == "Near Far 20 Near"
+  expect lane(tab, "Bo") == "Far 20 Near Far"
+  expect lane(tab, "Cy") == "30 Near Far 20"
+  expect tab.texts(css(".axis span")) == ["10:00", "11:00", "12:00"]
+}
+
+test "a block is drawn at its time, and is as wide as it's long" {
+  tab = open_with(small_plan())
+  style = tab.attribute(css("[aria-label='11:00–11:02 Walking to Near, 2 min']"), "style") else ""
+  expect style.contains("left: 50%") and style.contains("width: 1.66")
+}
+
+test "each tower's lane has its guards in turn" {
+  tab = open_with(small_plan())
+  tab.click("By tower")
+  expect lane(tab, "Near") == "Ann Cy Bo Ann"
+  expect lane(tab, "Far") == "Bo Ann Cy Bo"
+}
+
+test "the water's lanes count the guards who see each stretch" {
+  var beach = small_plan()
+  beach.towers[1].sees = [12]
+  tab = open_with(beach)
+  expect tab.attribute(css(".lane .one_watcher"), "data-tip") == "10:00–12:00 Left: 1 watching"
+  expect tab.attribute(css(".lane .more_watchers"), "data-tip") == "10:00–12:00 Middle: 2 watching"
+  expect tab.attribute(css(".lane .gap"), "data-tip") == "10:00–12:00 Right: unwatched"
+}
