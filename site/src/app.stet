@@ -1,6 +1,7 @@
 import icons { Icon }
 import widgets/tooltips
 import ./desk
+import ./player { Player }
 import ./scores { Scores }
 import ./timeline { Timeline }
 
@@ -12,6 +13,7 @@ view Page() {
     </header>
     <main>
       <Scores/>
+      <Player/>
       <Timeline/>
     </main>
     <tooltips.Tooltips/>

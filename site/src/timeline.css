@@ -1,7 +1,7 @@
 .scroller { overflow-x: auto; }
 
 /* The names hang in the margin, so that the box of the lanes is exactly the day. */
-.lanes { position: relative; min-width: 44rem; margin: 0 1.25rem 0 6.5rem; user-select: none; }
+.lanes { position: relative; min-width: 44rem; margin: 0 1.25rem 0 6.5rem; cursor: col-resize; user-select: none; }
 .lanes h3 {
   margin: 0.6rem 0 0.2rem -6.5rem;
   color: var(--muted-foreground);
@@ -12,6 +12,17 @@
 
 .axis { position: relative; height: 0.9rem; color: var(--muted-foreground); font-size: 0.75rem; }
 .axis span { position: absolute; translate: -50%; }
+
+.playhead { position: absolute; inset-block: 0; z-index: 2; border-left: 2px solid var(--foreground); pointer-events: none; }
+.playhead span {
+  position: absolute;
+  padding: 0 0.35rem;
+  border-radius: 4px;
+  background: var(--foreground);
+  color: var(--card);
+  font-size: 0.75rem;
+  translate: -50%;
+}
 
 .lane { position: relative; height: 1.75rem; }
 .lane-name {

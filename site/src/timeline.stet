@@ -2,10 +2,17 @@
 import ./chart { Lane, guard_lanes, hour_marks, tower_lanes, water_lanes }
 import ./clock { Span, time_label }
 import ./desk
+import ./playback
 
 pub view Timeline() {
   var by_tower = false
+  var is_scrubbing = false
   live hours = desk.plan.hours
+
+  fn scrub(pointer: PointerEvent) {
+    offset = (pointer.x / pointer.width * F64(@hours.minutes())).floor()
+    playback.go_to(@hours.start + offset.to_int_clamped(0, @hours.minutes() - 1))
+  }
 
   <section class="panel" aria-label="Timeline">
     <header class="row">
@@ -16,7 +23,21 @@ pub view Timeline() {
       </div>
     </header>
     <div class="scroller">
-      <div class="lanes">
+      <div
+        class="lanes"
+        on.pointerdown={
+          // A finger may be scrolling, so it only moves the clock by a tap.
+          @is_scrubbing = event.button == 0 and not event.touch and event.x >= 0.0
+          if @is_scrubbing { scrub(event) }
+        }
+        on.pointermove={if @is_scrubbing { scrub(event) }}
+        on.pointerup={
+          if event.touch and event.x >= 0.0 { scrub(event) }
+          @is_scrubbing = false
+        }
+        on.pointercancel={@is_scrubbing = false}
+      >
+        <Playhead hours={@hours}/>
         <div class="axis" aria-hidden="true">
           for minute in hour_marks(@hours) {
             <span style.left="{share(@hours, minute - @hours.start)}%">{time_label(minute)}</span>
@@ -41,6 +62,12 @@ pub view Timeline() {
     </div>
     <Legend/>
   </section>
+}
+
+view Playhead(hours: Span) {
+  <div class="playhead" style.left="{share(hours, playback.minute - hours.start)}%">
+    <span>{time_label(playback.minute)}</span>
+  </div>
 }
 
 view LaneView(lane: Lane, hours: Span) {

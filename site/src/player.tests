@@ -1,0 +1,54 @@
+import test_tabs { BrowserTab, css, open_tab, wait }
+import ./helpers { small_plan }
+import ./pages { open_with }
+
+with test_tabs
+
+fn shows(tab: BrowserTab, label: Str) -> Bool { tab.count(css(".map [aria-label='{label}']")) == 1 }
+
+test "the picture follows a relief from one tower to the next" {
+  tab = open_with(small_plan())
+  tab.type("Time of day", "631")
+  expect shows(tab, "Cy is walking to Near") and shows(tab, "Ann is watching at Near")
+  tab.type("Time of day", "632")
+  expect shows(tab, "Cy is watching at Near") and shows(tab, "Ann is walking to Far")
+  expect tab.texts(css(".stretch-cover")) == ["1 watching", "2 watching", "1 watching"]
+  tab.type("Time of day", "640")
+  expect shows(tab, "Bo is resting")
+}
+
+test "a rookie is marked just while they're alone" {
+  tab = open_tab("/")
+  tab.type("Time of day", "665")
+  expect shows(tab, "Theo is alone at Jetty") and tab.texts(css(".map .alone")) == ["Alone"]
+  tab.type("Time of day", "666")
+  expect shows(tab, "Theo is watching at Jetty") and tab.count(css(".map .alone")) == 0
+}
+
+test "the day plays, pauses, stops at closing and starts again from opening" {
+  tab = open_with(small_plan())
+  tab.set_frame_rate(10)
+  tab.type("Time of day", "600")
+  tab.click("Play")
+  wait(2.15s)
+  tab.click("Pause")
+  wait(5s)
+  expect tab.texts(css(".now")) == ["10:10"]
+  tab.click("Play")
+  wait(30s)
+  expect tab.texts(css(".now")) == ["11:59"]
+  tab.click("Play")
+  expect tab.texts(css(".now")) == ["10:00"] and tab.is_visible("Pause")
+}
+
+test "a press on the timeline shows that moment, and a drag past its end stops at closing" {
+  tab = open_with(small_plan())
+  width = tab.bounding_box(css(".lanes")).width
+  tab.point_at(css(".lanes"), width * 0.254, 5.0)
+  tab.pointer_down()
+  expect tab.texts(css(".now")) == ["10:30"]
+  tab.point_at(css(".lanes"), width + 10.0, 5.0)
+  tab.pointer_up()
+  tab.point_at(css(".lanes"), 20.0, 5.0)
+  expect tab.texts(css(".now")) == ["11:59"]
+}
