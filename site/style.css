@@ -39,6 +39,16 @@ html, body { background: var(--sand); }
 .panel h2 { margin: 0; font-size: 1.05rem; }
 .panel p { margin: 0; }
 
+.day { display: grid; grid-template: auto 1fr / minmax(0, 1fr) 20rem; gap: 0.9rem; align-items: start; }
+.day > aside { grid-row: span 2; }
+.day > aside, .day-details { display: grid; grid-template-columns: minmax(0, 1fr); gap: 0.9rem; }
+
+@media (width < 68rem) {
+  .day { grid-template: none / minmax(0, 1fr); }
+  .day > aside { grid-row: auto; grid-template-columns: repeat(auto-fit, minmax(17rem, 1fr)); }
+  .day .findings { max-height: 18rem; }
+}
+
 .rookie-tag {
   flex: none;
   padding: 0 0.3em;

@@ -1,6 +1,7 @@
 import icons { Icon }
 import widgets/tooltips
 import ./desk
+import ./finding_list { FindingList }
 import ./player { Player }
 import ./scores { Scores }
 import ./timeline { Timeline }
@@ -13,9 +14,16 @@ view Page() {
     </header>
     <main>
       <Scores/>
-      <Player/>
-      <Timeline/>
+      <DayView/>
     </main>
     <tooltips.Tooltips/>
+  </div>
+}
+
+view DayView() {
+  <div class="day">
+    <Player/>
+    <aside><FindingList/></aside>
+    <div class="day-details"><Timeline/></div>
   </div>
 }

@@ -6,7 +6,7 @@ import ./desk
 import ./playback
 
 pub view Player() {
-  <section class="panel" aria-label="The beach">
+  <section id="player" class="panel" aria-label="The beach">
     <BeachMap/>
     <div class="transport">
       <button class="primary" on.click={playback.play_or_pause()}>

@@ -1,0 +1,31 @@
+// What's wrong with the day. Each entry takes the clock to its moment.
+import icons { Icon }
+import ./desk
+import ./playback
+import ./scores { FlawIcon }
+
+pub view FindingList() {
+  <section class="panel" aria-label="Findings">
+    <h2>"Findings " <span class="badge">"{desk.found.size}"</span></h2>
+    if desk.found.is_empty() {
+      <p class="all-clear"><Icon name={icons.circle_check}/>"Nothing goes wrong all day."</p>
+    } else {
+      <ol class="findings">
+        for at, finding in desk.found key at {
+          <li class="flaw-{finding.flaw.name}" class.is-now={finding.span.has(playback.minute)}>
+            <button class="plain" on.click={show_moment(finding.span.start)}>
+              <FlawIcon flaw={finding.flaw}/>
+              <span class="what">{finding.text}</span>
+              <small>{finding.span.label()}</small>
+            </button>
+          </li>
+        }
+      </ol>
+    }
+  </section>
+}
+
+fn show_moment(minute: Int) {
+  playback.go_to(minute)
+  Window.scroll_into_view("player")
+}
