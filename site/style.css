@@ -38,6 +38,7 @@ html, body { background: var(--sand); }
 }
 .panel h2 { margin: 0; font-size: 1.05rem; }
 .panel p { margin: 0; }
+.hint { color: var(--muted-foreground); font-size: 0.82rem; }
 
 .day { display: grid; grid-template: auto 1fr / minmax(0, 1fr) 20rem; gap: 0.9rem; align-items: start; }
 .day > aside { grid-row: span 2; }

@@ -5,6 +5,7 @@ import ./finding_list { FindingList }
 import ./player { Player }
 import ./scores { Scores }
 import ./timeline { Timeline }
+import ./trial_panel { TrialNotice, TrialPanel }
 
 view Page() {
   <div class="app">
@@ -13,6 +14,7 @@ view Page() {
       <hgroup><h1>{desk.plan.name}</h1><p>"Lifeguard tower rotation"</p></hgroup>
     </header>
     <main>
+      <TrialNotice/>
       <Scores/>
       <DayView/>
     </main>
@@ -23,7 +25,7 @@ view Page() {
 view DayView() {
   <div class="day">
     <Player/>
-    <aside><FindingList/></aside>
+    <aside><TrialPanel/><FindingList/></aside>
     <div class="day-details"><Timeline/></div>
   </div>
 }

@@ -34,7 +34,8 @@ text { text-anchor: middle; }
 .station text { fill: #4a3713; font-size: 12px; font-weight: 700; }
 
 /* A guard's name is filled in only while they're watching. */
-.figure { --kit: #d22b20; --ink: white; }
+.figure { --kit: #d22b20; --ink: white; cursor: pointer; }
+.figure:hover rect { stroke: var(--foreground); }
 .figure.is-rookie { --kit: #f7c51e; --ink: #3d2c00; }
 .figure rect { fill: white; stroke: var(--kit); stroke-width: 2; }
 .figure.is-on-duty rect { fill: var(--kit); }

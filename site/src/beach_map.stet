@@ -6,6 +6,7 @@ import ./plan { Guard, Site, Stretch, Tower }
 import ./playback
 import ./post { Post }
 import ./scene { Point, Scene, height, tower_ground }
+import ./trial { Pull }
 import ./water { is_alone, watchers }
 
 const shoreline = 128.0
@@ -14,7 +15,7 @@ pub view BeachMap() {
   live layout = Scene(desk.plan)
   live posts = copy desk.played.posts_at(playback.minute)
 
-  <div class="map">
+  <div class="map" tabindex="-1">
     <svg
       viewBox="0 0 {@layout.width} {height}"
       role="group"
@@ -131,8 +132,14 @@ view Figure(guard: Guard, post: Post, at: Point, is_alone: Bool) {
     class.is-rookie={guard.is_rookie}
     class.is-on-duty={post is :watching(_)}
     transform="translate({at.x} {at.y})"
-    role="img"
+    role="button"
+    tabindex="0"
     aria-label={doing(guard, post, is_alone)}
+    aria-description="Pulls this guard away"
+    data-tip="Pull {guard.name} away"
+    on.click={pull_now(guard)}
+    on.keydown.enter={pull_now(guard)}
+    on.keydown.space.prevent={pull_now(guard)}
   >
     if is_alone {
       <circle class="halo" cy="-8" r="27"/>
@@ -143,6 +150,10 @@ view Figure(guard: Guard, post: Post, at: Point, is_alone: Bool) {
     <rect x={-half_width} y="-8" width={2.0 * half_width} height="18" rx="9"/>
     <text class="guard-name" y="5">{name}</text>
   </g>
+}
+
+fn pull_now(guard: Guard) {
+  desk.set_pull(Pull { guard_id: guard.id, span: playback.next_minutes(60) })
 }
 
 fn doing(guard: Guard, post: Post, is_alone: Bool) -> Text {

@@ -11,6 +11,11 @@ pub fn Span.minutes(self) -> Int { @end - @start }
 
 pub fn Span.has(self, minute: Int) -> Bool { @start <= minute < @end }
 
+// The part that's inside `limits`, which is empty if there's none.
+pub fn Span.within(self, limits: Span) -> Span {
+  Span { start: @start.clamp(limits.start, limits.end), end: @end.clamp(limits.start, limits.end) }
+}
+
 pub fn Span.label(self) -> Text { "{time_label(@start)}–{time_label(@end)}" }
 
 pub fn time_label(minute: Int) -> Text { "{minute / 60}:{(minute % 60).zero_pad(2)}" }

@@ -12,7 +12,7 @@ pub fn open_with(plan: Plan) -> BrowserTab {
 }
 
 // Unwatched water, unqualified turns, rookie alone, overlong turns and short breaks.
-pub fn figures(tab: BrowserTab) -> List<Text> { tab.texts(css(".scores dd")) }
+pub fn figures(tab: BrowserTab) -> List<Text> { tab.texts(css(".scores dd b")) }
 
 // The words on a lane's blocks, from left to right.
 pub fn lane(tab: BrowserTab, name: Str) -> Text {

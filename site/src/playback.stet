@@ -1,4 +1,5 @@
 // The moment of the day that's being shown.
+import ./clock { Span }
 import ./desk
 
 const minutes_a_second = 5.0
@@ -12,6 +13,11 @@ live last_minute = desk.plan.hours.end - 1
 // The hours can change under the clock, so it's held inside them as it's read.
 pub live time = @wanted.clamp(F64(desk.plan.hours.start), F64(@last_minute))
 pub live minute = @time.floor().to_int_clamped(desk.plan.hours.start, @last_minute)
+
+// From now, for this long or until closing.
+pub fn next_minutes(count: Int) -> Span {
+  Span { start: @minute, end: @minute + count }.within(desk.plan.hours)
+}
 
 pub fn go_to(target: Int) {
   @is_playing = false

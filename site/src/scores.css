@@ -8,7 +8,9 @@
 }
 .scores > .is-clear { border-color: var(--border); background: var(--card); color: var(--muted-foreground); }
 dt { display: flex; gap: 0.4rem; align-items: center; color: inherit; font-size: 0.8rem; }
-dd { margin: 0; font-size: 1.3rem; font-weight: 700; line-height: 1.3; white-space: nowrap; }
+dd { display: flex; flex-wrap: wrap; gap: 0 0.5rem; align-items: baseline; margin: 0; font-size: 1.3rem; }
+dd b { font-weight: 700; line-height: 1.3; }
+.untested { color: var(--muted-foreground); font-size: 0.75rem; }
 .is-clear dd { color: var(--all-clear); }
 
 @media (width < 52rem) {

@@ -11,17 +11,23 @@ pub view Scores() {
       <div class="flaw-{flaw.name}" class.is-clear={figure == 0}>
         <dt><FlawIcon flaw={flaw}/>{flaw.heading}</dt>
         <dd>
-          if figure == 0 {
-            "None"
-          } else if flaw.is_timed() {
-            {length_label(figure)}
-          } else {
-            "{figure}"
+          <b>
+            if figure == 0 { "None" } else { {amount(flaw, figure)} }
+          </b>
+          untested = score(desk.found_in_plan, flaw)
+          if untested != figure {
+            <small class="untested">
+              "was {if untested == 0 { "none" } else { amount(flaw, untested) }}"
+            </small>
           }
         </dd>
       </div>
     }
   </dl>
+}
+
+fn amount(flaw: Flaw, figure: Int) -> Text {
+  if flaw.is_timed() { length_label(figure) } else { "{figure}" }
 }
 
 pub view FlawIcon(flaw: Flaw) {

@@ -1,6 +1,6 @@
 // The trouble that a plan is tested against. It's no part of the plan, and is never printed.
 import ./clock { Span }
-import ./plan { Guard, Id, Minutes }
+import ./plan { Guard, Id, Minutes, Plan }
 
 // The guard is gone from wherever they were, and reports to the station when the span ends.
 pub data Pull { guard_id: Id, span: Span }
@@ -20,4 +20,31 @@ pub fn Trial.is_on_shift(self, guard: Guard, minute: Int) -> Bool {
 
 pub fn Trial.delay_at(self, minute: Int) -> Int {
   if @crowds is some(crowds) and crowds.span.has(minute) { crowds.delay } else { 0 }
+}
+
+// What's left of the trial in a plan that has since been edited.
+pub fn Trial.fitted_to(self, plan: Plan) -> Trial {
+  var fitted = Trial {}
+  if @pull is some(pull)
+      and plan.guards.any(it => it.id == pull.guard_id and it.loop_id is not none) {
+    fitted.pull = Pull { ..pull, span: pull.span.within(plan.hours) }
+  }
+
+  fitted.crowds = @crowds.map(crowds => Crowds { ..crowds, span: crowds.span.within(plan.hours) })
+  fitted
+}
+
+pub fn Trial.summary(self, plan: Plan) -> Text {
+  var parts = List<Text>()
+  for guard in plan.guards {
+    if @pull is some(pull) and pull.guard_id == guard.id {
+      parts.push("{guard.name} away {pull.span.label()}")
+    }
+  }
+
+  if @crowds is some(crowds) {
+    parts.push("walks +{crowds.delay} min {crowds.span.label()}")
+  }
+
+  parts.join(", ")
 }

@@ -1,0 +1,57 @@
+import test_tabs { css }
+import ./helpers { small_plan }
+import ./pages { figures, lane, open_with }
+
+with test_tabs
+
+test "pulling a guard exposes water, and ending the test brings the plan back" {
+  tab = open_with(small_plan())
+  tab.type("Time of day", "610")
+  tab.type("Pull a guard away", "Bo")
+  tab.type("Away until", "680")
+  expect tab.is_visible("Testing: Bo away 10:10–11:20")
+  expect figures(tab) == ["6 min", "None", "None", "2", "1"]
+  expect tab.texts(css(".scores .untested")) == ["was none", "was none", "was none"]
+  expect tab.texts(css(".stretch-cover")) == ["1 watching", "1 watching", "unwatched"]
+  expect tab.texts(css(".vacancy")) == ["Empty"]
+  expect lane(tab, "Bo").starts_with("Far Pulled")
+
+  tab.click("End test")
+  expect figures(tab) == ["None", "None", "None", "None", "None"]
+  expect tab.value("Pull a guard away") == ""
+}
+
+test "a click on the beach pulls that guard from now, in place of the last one" {
+  tab = open_with(small_plan())
+  tab.type("Time of day", "605")
+  tab.click("Ann is watching at Near")
+  expect tab.is_visible("Testing: Ann away 10:05–11:05")
+  tab.type("Time of day", "700")
+  tab.press_in(css(".figure", text: "Cy"), "enter")
+  expect tab.is_visible("Testing: Cy away 11:40–12:00")
+  expect tab.value("Away from") == "700" and tab.value("Away until") == "720"
+}
+
+test "choosing another guard keeps the times, and choosing nobody ends the test" {
+  tab = open_with(small_plan())
+  tab.type("Pull a guard away", "Bo")
+  tab.type("Away from", "620")
+  tab.type("Pull a guard away", "Cy")
+  expect tab.is_visible("Testing: Cy away 10:20–11:43")
+  tab.type("Pull a guard away", "Nobody")
+  expect not tab.is_visible("End test")
+}
+
+test "crowds eat into a break" {
+  tab = open_with(small_plan())
+  tab.type("Time of day", "630")
+  tab.type("Delay on each walk", "4")
+  tab.type("Crowded until", "650")
+  expect tab.is_visible("Testing: walks +4 min 10:30–10:50")
+  expect tab.texts(css(".findings .what"))
+    == ["Bo sits at Far for 43 min", "Bo gets a break of only 8 min"]
+  expect tab.count(css("[data-tip='10:48–10:52 Delayed on the way to Station, 4 min']")) == 1
+  expect tab.count(css("[aria-label='Lane of Bo'] .mark")) == 2
+  tab.type("Delay on each walk", "0")
+  expect not tab.is_visible("End test")
+}
