@@ -27,6 +27,8 @@ html, body { background: var(--sand); }
 .top-bar hgroup p { margin: 0; font-size: 0.78rem; }
 
 .panel {
+  --background: var(--card);
+
   display: grid;
   grid-template-columns: minmax(0, 1fr);
   gap: 0.7rem;

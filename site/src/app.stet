@@ -5,6 +5,7 @@ import ./finding_list { FindingList }
 import ./player { Player }
 import ./scores { Scores }
 import ./timeline { Timeline }
+import ./totals { TotalsTable }
 import ./trial_panel { TrialNotice, TrialPanel }
 
 view Page() {
@@ -26,6 +27,6 @@ view DayView() {
   <div class="day">
     <Player/>
     <aside><TrialPanel/><FindingList/></aside>
-    <div class="day-details"><Timeline/></div>
+    <div class="day-details"><Timeline/><TotalsTable/></div>
   </div>
 }

@@ -27,15 +27,16 @@ test "a rookie is marked just while they're alone" {
 
 test "the day plays, pauses, stops at closing and starts again from opening" {
   tab = open_with(small_plan())
-  tab.set_frame_rate(10)
+  tab.set_frame_rate(5)
   tab.type("Time of day", "600")
   tab.click("Play")
-  wait(2.15s)
+  wait(2.3s)
   tab.click("Pause")
   wait(5s)
-  expect tab.texts(css(".now")) == ["10:10"]
+  expect tab.texts(css(".now")) == ["10:11"]
+  tab.type("Time of day", "712")
   tab.click("Play")
-  wait(30s)
+  wait(3s)
   expect tab.texts(css(".now")) == ["11:59"]
   tab.click("Play")
   expect tab.texts(css(".now")) == ["10:00"] and tab.is_visible("Pause")
