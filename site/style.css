@@ -26,6 +26,14 @@ html, body { background: var(--sand); }
 .top-bar h1 { margin: 0; font-size: 1.25rem; line-height: 1.15; overflow-wrap: anywhere; }
 .top-bar hgroup p { margin: 0; font-size: 0.78rem; }
 
+.tools { display: flex; gap: 0.25rem; margin-inline-start: auto; }
+
+.tab-row { display: flex; flex-wrap: wrap; gap: 0.4rem 1rem; align-items: center; justify-content: space-between; }
+[role="tabpanel"] { margin: 0; padding: 0; }
+
+.minutes-field { display: inline-flex; gap: 0.4rem; align-items: center; font-size: 0.85rem; font-weight: 400; }
+.minutes-field input { flex: none; width: 3.6rem; text-align: end; }
+
 .panel {
   --background: var(--card);
 

@@ -1,26 +1,75 @@
 import icons { Icon }
+import widgets/tabs
 import widgets/tooltips
 import ./desk
 import ./finding_list { FindingList }
+import ./loops_editor { LoopsEditor }
 import ./player { Player }
 import ./scores { Scores }
 import ./timeline { Timeline }
 import ./totals { TotalsTable }
 import ./trial_panel { TrialNotice, TrialPanel }
 
+table Screen | label: Str {
+  day        | "The day"
+  loops      | "Loops"
+}
+
+var screen = Screen.day
+
 view Page() {
   <div class="app">
-    <header class="top-bar">
-      <Icon name={icons.life_buoy}/>
-      <hgroup><h1>{desk.plan.name}</h1><p>"Lifeguard tower rotation"</p></hgroup>
-    </header>
+    <TopBar/>
     <main>
-      <TrialNotice/>
       <Scores/>
-      <DayView/>
+      <div class="tab-row">
+        <tabs.Tabs
+          id="screens"
+          aria-label="Screens"
+          items={Screen.all}
+          selected={@screen}
+          on.select={@screen = value}
+        >
+          view label(item) { "{item.label}" }
+        </tabs.Tabs>
+        <TrialNotice/>
+      </div>
+      <tabs.Panel id="screens">
+        match @screen {
+          :day => <DayView/>
+          :loops => <LoopsEditor/>
+        }
+      </tabs.Panel>
     </main>
     <tooltips.Tooltips/>
   </div>
+}
+
+view TopBar() {
+  <header class="top-bar">
+    <Icon name={icons.life_buoy}/>
+    <hgroup><h1>{desk.plan.name}</h1><p>"Lifeguard tower rotation"</p></hgroup>
+    <div class="tools">
+      <button
+        class="ghost icon"
+        aria-label="Undo"
+        data-tip="Undo"
+        disabled={not desk.history.can_undo()}
+        on.click={desk.step_back()}
+      >
+        <Icon name={icons.undo_2}/>
+      </button>
+      <button
+        class="ghost icon"
+        aria-label="Redo"
+        data-tip="Redo"
+        disabled={not desk.history.can_redo()}
+        on.click={desk.step_forward()}
+      >
+        <Icon name={icons.redo_2}/>
+      </button>
+    </div>
+  </header>
 }
 
 view DayView() {

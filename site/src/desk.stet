@@ -1,11 +1,16 @@
 // The plan that's being worked on, and the day that follows from it.
 import storage
+import extra/undo
 import ./day { Day }
 import ./findings { findings_of }
+import ./plan as plans { Plan }
 import ./sample { sample_plan }
 import ./trial { Crowds, Pull, Trial }
 
-live saved = storage.slot("plan", sample_plan())
+pub var history = undo.History<Plan>.new()
+
+// An Undo after another tab's change would wipe that out.
+live saved = storage.slot("plan", sample_plan(), on.outside_change: @history.clear())
 
 var wanted_trial = Trial {}
 
@@ -17,6 +22,25 @@ pub live planned = Day(@plan)
 pub live played = Day(@plan, @trouble)
 pub live found_in_plan = findings_of(@planned)
 pub live found = findings_of(@played)
+
+// Makes a change as one step of the history, and saves it.
+pub fn change(make_change: fn(edit Plan)) {
+  var next = copy @plan
+  make_change(edit next)
+  if next == @plan { return }
+  @history.record(@plan)
+  @saved.set(next)
+}
+
+pub fn step_back() {
+  var next = copy @plan
+  if @history.undo(edit next) { @saved.set(next) }
+}
+
+pub fn step_forward() {
+  var next = copy @plan
+  if @history.redo(edit next) { @saved.set(next) }
+}
 
 pub fn set_pull(take pull: Pull?) { @wanted_trial.pull = pull }
 

@@ -5,9 +5,8 @@ import ./plan { Plan }
 
 pub fn open_with(plan: Plan) -> BrowserTab {
   tab = open_blank_tab()
-  tab.visit("/")
   tab.store(:local, "plan", json.encode(plan))
-  tab.reload()
+  tab.visit("/")
   tab
 }
 
@@ -17,4 +16,9 @@ pub fn figures(tab: BrowserTab) -> List<Text> { tab.texts(css(".scores dd b")) }
 // The words on a lane's blocks, from left to right.
 pub fn lane(tab: BrowserTab, name: Str) -> Text {
   tab.texts(css("[aria-label='Lane of {name}'] .block")).filter(text => text != "").join(" ")
+}
+
+pub fn enter(tab: BrowserTab, field: Str, text: Str) {
+  tab.type(field, text)
+  tab.press("enter")
 }

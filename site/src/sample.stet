@@ -35,7 +35,13 @@ pub fn sample_plan() -> Plan {
     ],
     guards: [
       Guard { id: 30, name: "Noor", is_rookie: true, qualifications: [surf], loop_id: north },
-      Guard { id: 31, name: "Theo", is_rookie: true, qualifications: [surf], loop_id: north },
+      Guard {
+        id: 31,
+        name: "Theo",
+        is_rookie: true,
+        qualifications: [surf, first_aid, board],
+        loop_id: north,
+      },
       Guard { id: 32, name: "Marisol", qualifications: [surf, first_aid], loop_id: north },
       Guard { id: 33, name: "Kai", qualifications: [surf, board], loop_id: north },
       Guard { id: 34, name: "Dev", qualifications: [first_aid], loop_id: south },

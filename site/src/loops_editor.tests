@@ -1,0 +1,87 @@
+import test_tabs { BrowserTab, css, open_tab }
+import ./helpers { small_plan }
+import ./pages { enter, figures, lane, open_with }
+
+with test_tabs
+
+// Lifts a row by its handle, and moves it with the arrow keys.
+fn move_row(tab: BrowserTab, name: Str, keys: [Str]) {
+  tab.press_in("Move {name}", "space")
+  for key in keys { tab.press(key) }
+  tab.press("space")
+}
+
+fn guards_of(tab: BrowserTab, list: Str) -> List<Text> {
+  tab.texts(css("[aria-label='Guards {list}'] .guard-name"))
+}
+
+test "the sample's flaws are mended by moving guards" {
+  tab = open_tab("/")
+  tab.click("Loops")
+  move_row(tab, "Theo", ["down"])
+  expect guards_of(tab, "of North loop") == ["Noor", "Marisol", "Theo", "Kai"]
+  expect tab.texts(css(".start"))[..4]
+    == ["starts at Dune", "starts at Cove", "starts at Jetty", "starts at Station"]
+
+  // One rookie still reaches Cove three minutes before the other leaves Jetty, eight times a day.
+  expect figures(tab) == ["None", "4", "24 min", "None", "None"]
+  tab.drag("Move Theo", "Move Wren")
+  tab.drag("Move Wren", "Move Kai")
+  expect figures(tab)[2] == "None"
+
+  tab.drag("Move Dev", "Move Sam")
+  tab.drag("Move Sam", "Move Imani")
+  expect guards_of(tab, "in no loop") == ["Dev"]
+  expect figures(tab) == ["None", "None", "None", "None", "None"]
+}
+
+test "a longer walk comes out of the break, and Undo takes it back" {
+  tab = open_with(small_plan())
+  tab.click("Loops")
+  enter(tab, "Walk from Far to Station", "18")
+  expect tab.is_visible("A lap is 23 min of walking, which leaves 7 min for each break.")
+  tab.click("The day")
+  expect lane(tab, "Bo") == "Far 7 Near Far"
+  tab.click("Undo")
+  expect lane(tab, "Bo") == "Far 20 Near Far" and tab.is_disabled("Undo")
+  tab.click("Redo")
+  tab.reload()
+  expect lane(tab, "Bo") == "Far 7 Near Far"
+}
+
+test "a time that makes no sense changes nothing" {
+  tab = open_with(small_plan())
+  tab.click("Loops")
+  for field in ["Walk from Near to Far", "Minutes between reliefs in Loop"] {
+    for nonsense in ["0", "soon"] {
+      enter(tab, field, nonsense)
+      expect tab.is_visible("A lap is 10 min of walking, which leaves 20 min for each break.")
+      expect tab.is_disabled("Undo")
+    }
+  }
+}
+
+test "walking times stay with their towers when the route is turned round" {
+  tab = open_with(small_plan())
+  tab.click("Loops")
+  move_row(tab, "Far", ["up"])
+  expect tab.value("Walk from Station to Far") == "5"
+    and tab.value("Walk from Near to Station") == "2"
+  enter(tab, "Walk from Far to Near", "")
+  expect tab.texts(css(".walk .warning")) == ["not timed,"]
+  enter(tab, "Minutes between reliefs in Loop", "12")
+  expect tab.is_visible("A lap is 12 min of walking, which leaves no break, so reliefs run late.")
+}
+
+test "a loop says what it lacks, and removing it leaves the water unwatched" {
+  var beach = small_plan()
+  beach.guards[2].loop_id = none
+  tab = open_with(beach)
+  tab.click("Loops")
+  tab.click("Add a loop")
+  expect tab.is_focused("Name of Loop 2")
+  expect tab.texts(css(".outlook"))
+    == ["Nobody is ever relieved. This loop needs 1 more guard.", "This loop has no towers yet."]
+  tab.click("Remove Loop")
+  expect guards_of(tab, "in no loop") == ["Ann", "Bo", "Cy"] and figures(tab)[0] == "2 h"
+}
