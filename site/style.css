@@ -35,8 +35,6 @@ html, body { background: var(--sand); }
 .minutes-field input { flex: none; width: 3.6rem; text-align: end; }
 
 .panel {
-  --background: var(--card);
-
   display: grid;
   grid-template-columns: minmax(0, 1fr);
   gap: 0.7rem;
@@ -48,6 +46,9 @@ html, body { background: var(--sand); }
 }
 .panel h2 { margin: 0; font-size: 1.05rem; }
 .panel p { margin: 0; }
+.panel tr { --row-background: var(--card); }
+.panel thead th { background: var(--card); }
+.editor-table :is(.name-field, select) { width: 100%; }
 .hint { color: var(--muted-foreground); font-size: 0.82rem; }
 
 .day { display: grid; grid-template: auto 1fr / minmax(0, 1fr) 20rem; gap: 0.9rem; align-items: start; }

@@ -3,6 +3,7 @@ import widgets/tabs
 import widgets/tooltips
 import ./desk
 import ./finding_list { FindingList }
+import ./guards_editor { GuardsEditor }
 import ./loops_editor { LoopsEditor }
 import ./player { Player }
 import ./scores { Scores }
@@ -13,6 +14,7 @@ import ./trial_panel { TrialNotice, TrialPanel }
 table Screen | label: Str {
   day        | "The day"
   loops      | "Loops"
+  guards     | "Guards"
 }
 
 var screen = Screen.day
@@ -38,6 +40,7 @@ view Page() {
         match @screen {
           :day => <DayView/>
           :loops => <LoopsEditor/>
+          :guards => <GuardsEditor/>
         }
       </tabs.Panel>
     </main>

@@ -1,5 +1,7 @@
 // The fields and buttons that the editing screens share.
 import icons { Icon }
+import text_search
+import widgets/combobox { MultiSelect, Option }
 import ./desk
 import ./edits
 import ./plan { Id, Minutes, Plan }
@@ -43,3 +45,35 @@ pub view MinutesField(minutes: Minutes, on.enter: Minutes, ...input) {
     "min"
   </span>
 }
+
+// `without` is what it's called to be in no loop.
+pub view LoopField(id: Id, name: Str, loop_id: Id?, without: Str) {
+  <select
+    aria-label="Loop of {name}"
+    value={loop_id}
+    on.change={desk.change(it => edits.assign_last(edit it, id, value))}
+  >
+    <option value="">{without}</option>
+    for rota in desk.plan.loops { <option value="{rota.id}">{rota.name}</option> }
+  </select>
+}
+
+pub view QualificationsField(id: Id, label: Str, chosen: [Text]) {
+  var search = ""
+  live offered =
+    edits.qualifications_in(desk.plan).filter(name => text_search.contains(name, @search))
+
+  <MultiSelect
+    aria-label={label}
+    placeholder="Add…"
+    allows_custom={true}
+    chosen={chosen.map(as_option)}
+    options={@offered.map(as_option)}
+    on.search={@search = value}
+    on.change={desk.change(
+      it => edits.set_qualifications(edit it, id, value.map(option => option.value))
+    )}
+  />
+}
+
+fn as_option(name: Text) -> Option { Option { value: name, label: name } }

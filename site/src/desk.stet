@@ -29,17 +29,23 @@ pub fn change(make_change: fn(edit Plan)) {
   make_change(edit next)
   if next == @plan { return }
   @history.record(@plan)
+  save(next)
+}
+
+fn save(next: Plan) {
+  // A pull is dropped with its guard, whose id may later go to someone else.
+  if @wanted_trial.fitted_to(next).pull is none { @wanted_trial.pull = none }
   @saved.set(next)
 }
 
 pub fn step_back() {
   var next = copy @plan
-  if @history.undo(edit next) { @saved.set(next) }
+  if @history.undo(edit next) { save(next) }
 }
 
 pub fn step_forward() {
   var next = copy @plan
-  if @history.redo(edit next) { @saved.set(next) }
+  if @history.redo(edit next) { save(next) }
 }
 
 pub fn set_pull(take pull: Pull?) { @wanted_trial.pull = pull }

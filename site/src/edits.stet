@@ -1,6 +1,6 @@
 // Changes to a plan. Whatever is removed takes every mention of it along.
 import unicode
-import ./plan { Id, Loop, Minutes, Plan, Site, TimedWalk }
+import ./plan { Guard, Id, Loop, Minutes, Plan, Site, TimedWalk }
 
 pub fn ids_in(plan: Plan) -> List<Id> {
   plan.stretches.map(it => it.id)
@@ -39,6 +39,12 @@ pub fn add_loop(edit plan: Plan) -> Id {
   id
 }
 
+pub fn add_guard(edit plan: Plan) -> Id {
+  id = unused_id(plan)
+  plan.guards.push(Guard { id, name: unused_name("Guard", plan.guards.map(it => it.name)) })
+  id
+}
+
 pub fn remove(edit plan: Plan, id: Id) {
   for edit tower in plan.towers {
     tower.sees.retain(stretch => stretch != id)
@@ -60,6 +66,52 @@ pub fn remove(edit plan: Plan, id: Id) {
 pub fn assign(edit plan: Plan, id: Id, loop_id: Id?) {
   if edit plan.towers.first_where(it => it.id == id) is some(tower) { tower.loop_id = loop_id }
   if edit plan.guards.first_where(it => it.id == id) is some(guard) { guard.loop_id = loop_id }
+}
+
+// Like `assign`, but behind those who are there already, so that none of them changes places.
+pub fn assign_last(edit plan: Plan, id: Id, loop_id: Id?) {
+  assign(edit plan, id, loop_id)
+  if loop_id is none { return }
+  move_behind(edit plan.towers, it => it.id == id, it => it.loop_id == loop_id)
+  move_behind(edit plan.guards, it => it.id == id, it => it.loop_id == loop_id)
+}
+
+fn move_behind<T>(edit items: List<T>, is_moving: fn(T) -> Bool, is_ahead: fn(T) -> Bool) {
+  from = items.find_where(is_moving) else return
+  to = items.find_last_where(is_ahead) else return
+  moved = items.remove(from)
+  items.insert(to, moved)
+}
+
+pub fn set_rookie(edit plan: Plan, id: Id, is_rookie: Bool) {
+  if edit plan.guards.first_where(it => it.id == id) is some(guard) { guard.is_rookie = is_rookie }
+}
+
+pub fn qualifications_in(plan: Plan) -> List<Text> {
+  named = plan.towers.flat_map(it => it.needs) + plan.guards.flat_map(it => it.qualifications)
+  distinct(named).sorted()
+}
+
+// Sets what a guard holds or a tower needs. One that the plan already has keeps its spelling, so
+// that "first aid" meets a need for "First aid".
+pub fn set_qualifications(edit plan: Plan, id: Id, typed: [Text]) {
+  replace_qualifications(edit plan, id, [])
+  known = qualifications_in(plan)
+  spelled: List<Text> = typed.map(name => {
+    known.first_where(it => unicode.name_key(it) == unicode.name_key(name)) else unicode.trim(name)
+  })
+
+  replace_qualifications(edit plan, id, distinct(spelled.filter(name => name != "")))
+}
+
+fn replace_qualifications(edit plan: Plan, id: Id, names: [Text]) {
+  if edit plan.towers.first_where(it => it.id == id) is some(tower) { tower.needs = names }
+  if edit plan.guards.first_where(it => it.id == id) is some(guard) { guard.qualifications = names }
+}
+
+fn distinct(names: [Text]) -> List<Text> {
+  var seen = Set<Text>()
+  names.filter(name => seen.add(unicode.name_key(name)))
 }
 
 pub fn set_interval(edit plan: Plan, loop_id: Id, interval: Minutes) {

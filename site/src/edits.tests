@@ -28,3 +28,17 @@ test "timing a walk replaces its time in both directions" {
   time_walk(edit beach, :tower(21), :tower(22), none)
   expect beach.timed_walk(:tower(22), :tower(21)) is none
 }
+
+test "a guard who joins a loop goes behind the others" {
+  var beach = small_plan()
+  assign_last(edit beach, 31, none)
+  assign_last(edit beach, 31, 1)
+  expect beach.guards_in(1).map(guard => guard.name) == ["Bo", "Cy", "Ann"]
+}
+
+test "a qualification is kept once, and spelled as it is elsewhere in the plan" {
+  var beach = small_plan()
+  set_qualifications(edit beach, 21, ["First aid"])
+  set_qualifications(edit beach, 31, ["FIRST AID ", "Radio", "radio", " "])
+  expect beach.guards[0].qualifications == ["First aid", "Radio"]
+}

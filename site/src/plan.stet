@@ -1,4 +1,5 @@
 // Everything that the supervisor enters: the beach, the crew and the loops.
+import fields
 import json { Json }
 import ./clock { Span, minutes_in_a_day }
 
@@ -53,6 +54,7 @@ pub data Plan {
 }
 
 pub Plan is Json
+pub Guard is fields.Fields
 
 pub fn Plan.towers_in(self, loop_id: Id?) -> List<Tower> {
   @towers.filter(tower => tower.loop_id == loop_id)
