@@ -1,6 +1,7 @@
 import icons { Icon }
 import widgets/tabs
 import widgets/tooltips
+import ./beach_editor { BeachEditor }
 import ./desk
 import ./finding_list { FindingList }
 import ./guards_editor { GuardsEditor }
@@ -15,6 +16,7 @@ table Screen | label: Str {
   day        | "The day"
   loops      | "Loops"
   guards     | "Guards"
+  beach      | "Beach"
 }
 
 var screen = Screen.day
@@ -41,6 +43,7 @@ view Page() {
           :day => <DayView/>
           :loops => <LoopsEditor/>
           :guards => <GuardsEditor/>
+          :beach => <BeachEditor/>
         }
       </tabs.Panel>
     </main>

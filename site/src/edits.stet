@@ -1,6 +1,6 @@
 // Changes to a plan. Whatever is removed takes every mention of it along.
 import unicode
-import ./plan { Guard, Id, Loop, Minutes, Plan, Site, TimedWalk }
+import ./plan { Guard, Id, Loop, Minutes, Plan, Site, Stretch, TimedWalk, Tower }
 
 pub fn ids_in(plan: Plan) -> List<Id> {
   plan.stretches.map(it => it.id)
@@ -31,6 +31,27 @@ pub fn rename(edit plan: Plan, id: Id, typed: Str) {
   if edit plan.towers.first_where(it => it.id == id) is some(tower) { tower.name = name }
   if edit plan.guards.first_where(it => it.id == id) is some(guard) { guard.name = name }
   if edit plan.loops.first_where(it => it.id == id) is some(rota) { rota.name = name }
+}
+
+pub fn rename_beach(edit plan: Plan, typed: Str) {
+  name = unicode.trim(typed)
+  if not name.is_empty() { plan.name = name }
+}
+
+pub fn add_stretch(edit plan: Plan) -> Id {
+  id = unused_id(plan)
+  plan.stretches.push(Stretch {
+    id,
+    name: unused_name("Stretch", plan.stretches.map(it => it.name)),
+  })
+
+  id
+}
+
+pub fn add_tower(edit plan: Plan) -> Id {
+  id = unused_id(plan)
+  plan.towers.push(Tower { id, name: unused_name("Tower", plan.towers.map(it => it.name)) })
+  id
 }
 
 pub fn add_loop(edit plan: Plan) -> Id {
@@ -81,6 +102,16 @@ fn move_behind<T>(edit items: List<T>, is_moving: fn(T) -> Bool, is_ahead: fn(T)
   to = items.find_last_where(is_ahead) else return
   moved = items.remove(from)
   items.insert(to, moved)
+}
+
+pub fn toggle_sight(edit plan: Plan, tower_id: Id, stretch: Id) {
+  if edit plan.towers.first_where(it => it.id == tower_id) is some(tower) {
+    if tower.sees.has(stretch) {
+      tower.sees.retain(id => id != stretch)
+    } else {
+      tower.sees.push(stretch)
+    }
+  }
 }
 
 pub fn set_rookie(edit plan: Plan, id: Id, is_rookie: Bool) {

@@ -55,6 +55,7 @@ pub data Plan {
 
 pub Plan is Json
 pub Guard is fields.Fields
+pub Tower is fields.Fields
 
 pub fn Plan.towers_in(self, loop_id: Id?) -> List<Tower> {
   @towers.filter(tower => tower.loop_id == loop_id)

@@ -1,0 +1,53 @@
+import test_tabs { css }
+import ./helpers { small_plan }
+import ./pages { enter, figures, open_with }
+
+with test_tabs
+
+test "a new stretch is unwatched until a staffed tower sees it" {
+  tab = open_with(small_plan())
+  tab.click("Beach")
+  tab.click("Add a stretch")
+  enter(tab, "Name of Stretch 4", "Reef")
+  tab.click("Add a tower")
+  tab.click("Tower 3 sees Reef")
+  expect figures(tab)[0] == "2 h" and tab.texts(css(".vacancy")) == ["Closed"]
+  tab.click("Far sees Reef")
+  expect figures(tab)[0] == "None"
+  tab.click("Far sees Reef")
+  expect figures(tab)[0] == "2 h"
+  tab.click("Remove Reef")
+  expect figures(tab)[0] == "None"
+}
+
+test "stretches are drawn in the order that they're put in" {
+  tab = open_with(small_plan())
+  tab.click("Beach")
+  tab.press_in("Move Left", "space")
+  tab.press("right")
+  tab.press("space")
+  expect tab.texts(css(".stretch-name")) == ["Middle", "Left", "Right"]
+}
+
+test "the limits, and what a tower needs, are held against every turn" {
+  tab = open_with(small_plan())
+  tab.click("Beach")
+  enter(tab, "Longest turn in the chair", "31")
+  enter(tab, "Shortest break", "21")
+  enter(tab, "Needed at Far", "Radio")
+  expect figures(tab) == ["None", "4", "None", "2", "2"]
+}
+
+test "shorter hours take the clock and the test along" {
+  tab = open_with(small_plan())
+  tab.type("Time of day", "650")
+  tab.type("Pull a guard away", "Cy")
+  tab.type("Time of day", "715")
+  tab.click("Beach")
+  tab.type("Closes", "11:00")
+  expect tab.is_visible("Testing: Cy away 10:50–11:00")
+  expect tab.count(css("option", text: "11:00")) == 1
+  enter(tab, "Beach name", "Shell Bay")
+  tab.click("The day")
+  expect tab.texts(css(".now")) == ["10:59"] and tab.texts(css("h1")) == ["Shell Bay"]
+}
