@@ -75,3 +75,10 @@ html, body { background: var(--sand); }
 @media (width < 40rem) {
   .app { padding-inline: 0.6rem; }
 }
+
+@media print {
+  html, body { background: none; }
+  .app { padding: 0; print-color-adjust: exact; }
+  .app > main { display: block; }
+  .tools, [role="tablist"], .screen-only, .shows-cards :is(.top-bar, .scores, .tab-row) { display: none; }
+}

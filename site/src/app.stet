@@ -2,6 +2,7 @@ import icons { Icon }
 import widgets/tabs
 import widgets/tooltips
 import ./beach_editor { BeachEditor }
+import ./card_sheet { CardSheet }
 import ./desk
 import ./finding_list { FindingList }
 import ./guards_editor { GuardsEditor }
@@ -17,12 +18,21 @@ table Screen | label: Str {
   loops      | "Loops"
   guards     | "Guards"
   beach      | "Beach"
+  cards      | "Cards"
 }
 
 var screen = Screen.day
 
+action print_cards() {
+  skip if running
+
+  @screen = :cards
+  await next_draw()
+  Window.print()
+}
+
 view Page() {
-  <div class="app">
+  <div class="app" class.shows-cards={@screen == :cards}>
     <TopBar/>
     <main>
       <Scores/>
@@ -44,6 +54,7 @@ view Page() {
           :loops => <LoopsEditor/>
           :guards => <GuardsEditor/>
           :beach => <BeachEditor/>
+          :cards => <CardSheet/>
         }
       </tabs.Panel>
     </main>
@@ -73,6 +84,9 @@ view TopBar() {
         on.click={desk.step_forward()}
       >
         <Icon name={icons.redo_2}/>
+      </button>
+      <button class="primary" on.click={print_cards()}>
+        <Icon name={icons.printer}/>"Print cards"
       </button>
     </div>
   </header>
