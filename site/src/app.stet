@@ -1,5 +1,6 @@
 import icons { Icon }
 import widgets/tabs
+import widgets/toasts
 import widgets/tooltips
 import ./beach_editor { BeachEditor }
 import ./card_sheet { CardSheet }
@@ -7,6 +8,7 @@ import ./desk
 import ./finding_list { FindingList }
 import ./guards_editor { GuardsEditor }
 import ./loops_editor { LoopsEditor }
+import ./plans_dialog { PlansDialog }
 import ./player { Player }
 import ./scores { Scores }
 import ./timeline { Timeline }
@@ -35,6 +37,11 @@ view Page() {
   <div class="app" class.shows-cards={@screen == :cards}>
     <TopBar/>
     <main>
+      if desk.is_unreadable {
+        <p class="alert warning screen-only">
+          "The plan that was saved here can't be read, so this is the sample."
+        </p>
+      }
       <Scores/>
       <div class="tab-row">
         <tabs.Tabs
@@ -58,11 +65,14 @@ view Page() {
         }
       </tabs.Panel>
     </main>
+    <toasts.ToastList/>
     <tooltips.Tooltips/>
   </div>
 }
 
 view TopBar() {
+  var shows_plans = false
+
   <header class="top-bar">
     <Icon name={icons.life_buoy}/>
     <hgroup><h1>{desk.plan.name}</h1><p>"Lifeguard tower rotation"</p></hgroup>
@@ -85,11 +95,15 @@ view TopBar() {
       >
         <Icon name={icons.redo_2}/>
       </button>
+      <button class="ghost" on.click={@shows_plans = true}>
+        <Icon name={icons.folder}/>"Plans"
+      </button>
       <button class="primary" on.click={print_cards()}>
         <Icon name={icons.printer}/>"Print cards"
       </button>
     </div>
   </header>
+  if @shows_plans { <PlansDialog on.close={@shows_plans = false}/> }
 }
 
 view DayView() {

@@ -4,17 +4,20 @@ import extra/undo
 import ./day { Day }
 import ./findings { findings_of }
 import ./plan as plans { Plan }
+import ./plan_file { read_plan }
 import ./sample { sample_plan }
 import ./trial { Crowds, Pull, Trial }
 
 pub var history = undo.History<Plan>.new()
 
 // An Undo after another tab's change would wipe that out.
-live saved = storage.slot("plan", sample_plan(), on.outside_change: @history.clear())
+live saved =
+  storage.slot("plan", sample_plan(), from_text: read_plan, on.outside_change: @history.clear())
 
 var wanted_trial = Trial {}
 
 pub live plan = @saved.value
+pub live is_unreadable = @saved.is_unreadable
 pub live trouble = @wanted_trial.fitted_to(@plan)
 
 // The day as it's planned, and as it goes under the trial.
@@ -30,6 +33,11 @@ pub fn change(make_change: fn(edit Plan)) {
   if next == @plan { return }
   @history.record(@plan)
   save(next)
+}
+
+pub fn replace_plan(next: Plan) {
+  end_trial()
+  change(it => it = copy next)
 }
 
 fn save(next: Plan) {

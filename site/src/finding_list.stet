@@ -7,7 +7,11 @@ import ./scores { FlawIcon }
 pub view FindingList() {
   <section class="panel" aria-label="Findings">
     <h2>"Findings " <span class="badge">"{desk.found.size}"</span></h2>
-    if desk.found.is_empty() {
+    if desk.found.is_empty() and desk.plan.stretches.is_empty() {
+      <p class="hint">
+        "There's no water to watch yet. Add stretches and towers under Beach, and then the crew under Guards."
+      </p>
+    } else if desk.found.is_empty() {
       <p class="all-clear"><Icon name={icons.circle_check}/>"Nothing goes wrong all day."</p>
     } else {
       <ol class="findings">

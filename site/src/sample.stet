@@ -62,3 +62,7 @@ pub fn sample_plan() -> Plan {
     ],
   }
 }
+
+pub fn blank_plan() -> Plan {
+  Plan { name: "New beach", loops: [Loop { id: 1, name: "Loop 1" }] }
+}

@@ -1,0 +1,65 @@
+import ./cards { cards_of }
+import ./day { Day }
+import ./edits
+import ./findings { findings_of }
+import ./helpers { small_plan }
+import ./sample { sample_plan }
+
+test "a damaged plan is refused" {
+  text = json.encode(small_plan())
+  expect read_plan(text) == small_plan()
+  (sound, damaged) = each(
+    (`"id":32`, `"id":31`),
+    (`"loop_id":1`, `"loop_id":9`),
+    (`[11,12]`, `[11,14]`),
+    (`"id":22`, `"id":23`),
+    (`"minutes":2`, `"minutes":0`),
+    (`"end":720`, `"end":600`),
+  )
+  expect read_plan(text.replace(sound, damaged)) is none
+}
+
+type Pick = u8
+
+type Step =
+  | add_loop
+  | add_guard
+  | add_tower
+  | add_stretch
+  | remove(Pick)
+  | assign(Pick, Pick)
+  | see(Pick, Pick)
+
+fn take_step(edit plan: Plan, step: Step) {
+  match step {
+    :add_loop => _ = edits.add_loop(edit plan)
+    :add_guard => _ = edits.add_guard(edit plan)
+    :add_tower => _ = edits.add_tower(edit plan)
+    :add_stretch => _ = edits.add_stretch(edit plan)
+    :remove(what) => edits.remove(edit plan, pick(ids_in(plan), what) else return)
+    :assign(what, to) => edits.assign_last(
+      edit plan,
+      pick(ids_in(plan), what) else return,
+      pick(plan.loops.map(it => it.id), to),
+    )
+    :see(tower, stretch) => edits.toggle_sight(
+      edit plan,
+      pick(plan.towers.map(it => it.id), tower) else return,
+      pick(plan.stretches.map(it => it.id), stretch) else return,
+    )
+  }
+}
+
+fn pick(ids: [Id], number: Pick) -> Id? { ids.get(Int(number) % (ids.size + 1)) }
+
+test "however a plan is edited, it reads back, and its day can be played and printed" (
+  steps: List<Step>,
+) {
+  var beach = Plan { ..sample_plan(), hours: small_plan().hours }
+  for step in steps { take_step(edit beach, step) }
+  expect read_plan(json.encode(beach)) == beach
+
+  played = Day(beach)
+  expect cards_of(played, findings_of(played)).size
+    == beach.guards.count(it => it.loop_id is not none)
+}

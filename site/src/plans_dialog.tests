@@ -1,0 +1,68 @@
+import test_tabs { css, open_blank_tab, open_tab, role }
+import ./helpers { small_plan }
+import ./pages { enter, figures, lane, open_with }
+
+with test_tabs
+
+test "a plan goes out in a file and comes back, and a wrong file changes nothing" {
+  tab = open_with(small_plan())
+  tab.click("Plans")
+  tab.click("Save to a file")
+  saved = tab.downloads()[0]
+  expect saved.name == "Small Beach.json"
+  tab.click("Open the sample")
+
+  tab.click("Plans")
+  tab.add_file("notes.json", "application/json", "[1, 2]".bytes)
+  tab.type(css("input[type=file]"), "notes.json")
+  expect tab.has_text(css("dialog .alert"), "isn't a plan")
+    and tab.texts(css("h1")) == ["Sandpiper Beach"]
+  tab.add_file("plan.json", "application/json", saved.body)
+  tab.type(css("input[type=file]"), "plan.json")
+  expect tab.texts(css("h1")) == ["Small Beach"] and tab.count(role(:dialog)) == 0
+}
+
+test "a beach is built from nothing" {
+  set_time_limit(120s)
+  tab = open_tab("/")
+  tab.type("Pull a guard away", "Kai")
+  tab.click("Plans")
+  tab.click("Start an empty beach")
+  expect not tab.is_visible("End test") and not tab.is_visible("Nothing goes wrong all day.")
+  tab.click("Cards")
+  expect tab.is_visible("Put a guard in a loop, and their card will be here.")
+
+  tab.click("Beach")
+  tab.click("Add a stretch")
+  tab.click("Add a tower")
+  tab.click("Tower 1 sees Stretch 1")
+  tab.type("Loop of Tower 1", "Loop 1")
+  expect figures(tab)[0] == "8 h"
+  tab.click("Guards")
+  for name in ["Guard 1", "Guard 2"] {
+    tab.click("Add a guard")
+    tab.type("Loop of {name}", "Loop 1")
+  }
+
+  tab.click("The day")
+  expect tab.is_visible("Nothing goes wrong all day.")
+  expect lane(tab, "Guard 1").starts_with("Tower 1 20 Tower 1")
+}
+
+test "a saved plan that can't be read is owned up to" {
+  tab = open_blank_tab()
+  tab.store(:local, "plan", json.encode(small_plan()).replace(`"id":32`, `"id":31`))
+  tab.visit("/")
+  expect tab.is_visible("The plan that was saved here can't be read, so this is the sample.")
+}
+
+test "two tabs keep each other's changes, and neither can undo the other's" {
+  first = open_with(small_plan())
+  second = open_tab("/")
+  first.click("Guards")
+  second.click("Guards")
+  enter(first, "Name of Ann", "Anna")
+  enter(second, "Name of Bo", "Bob")
+  expect first.value("Name of Bob") == "Bob" and second.value("Name of Anna") == "Anna"
+  expect first.is_disabled("Undo")
+}
