@@ -1,4 +1,5 @@
 import icons { Icon }
+import widgets/shortcuts
 import widgets/tabs
 import widgets/toasts
 import widgets/tooltips
@@ -7,8 +8,10 @@ import ./card_sheet { CardSheet }
 import ./desk
 import ./finding_list { FindingList }
 import ./guards_editor { GuardsEditor }
+import ./help_dialog { HelpDialog, Shortcut, commands }
 import ./loops_editor { LoopsEditor }
 import ./plans_dialog { PlansDialog }
+import ./playback
 import ./player { Player }
 import ./scores { Scores }
 import ./timeline { Timeline }
@@ -24,6 +27,19 @@ table Screen | label: Str {
 }
 
 var screen = Screen.day
+var shows_help = false
+
+fn obey(shortcut: Shortcut) {
+  match shortcut {
+    :play => {
+      @screen = :day
+      playback.play_or_pause()
+    }
+    :undo => desk.step_back()
+    :redo => desk.step_forward()
+    :help => @shows_help = true
+  }
+}
 
 action print_cards() {
   skip if running
@@ -34,7 +50,13 @@ action print_cards() {
 }
 
 view Page() {
-  <div class="app" class.shows-cards={@screen == :cards}>
+  var listener = shortcuts.Listener()
+
+  <div
+    class="app"
+    class.shows-cards={@screen == :cards}
+    on.keydown={if @listener.press(event, commands) is some(shortcut) { obey(shortcut) }}
+  >
     <TopBar/>
     <main>
       if desk.is_unreadable {
@@ -65,6 +87,7 @@ view Page() {
         }
       </tabs.Panel>
     </main>
+    if @shows_help { <HelpDialog on.close={@shows_help = false}/> }
     <toasts.ToastList/>
     <tooltips.Tooltips/>
   </div>
@@ -94,6 +117,14 @@ view TopBar() {
         on.click={desk.step_forward()}
       >
         <Icon name={icons.redo_2}/>
+      </button>
+      <button
+        class="ghost icon"
+        aria-label="How it works"
+        data-tip="How it works"
+        on.click={@shows_help = true}
+      >
+        <Icon name={icons.circle_question_mark}/>
       </button>
       <button class="ghost" on.click={@shows_plans = true}>
         <Icon name={icons.folder}/>"Plans"
