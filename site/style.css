@@ -3,7 +3,7 @@
 @palette { color: #0b6586; gray: warm }
 
 :root {
-  --sand: light-dark(#faf5ea, #16181b);
+  --sand: light-dark(#faf5ea, #100e0b);
   --walking: light-dark(#f8cb52, #c99a22);
   --unwatched: #d9261c;
   --all-clear: light-dark(#1d7a46, #6fd39a);
@@ -74,6 +74,8 @@ html, body { background: var(--sand); }
 
 @media (width < 40rem) {
   .app { padding-inline: 0.6rem; }
+  .editor-table td.wrap { flex-basis: 100%; grid-column: 1 / -1; }
+  .editor-table select { min-width: 9rem; }
 }
 
 @media print {

@@ -1,5 +1,6 @@
 import test_tabs { css, open_tab, role }
-import ./pages { figures }
+import ./helpers { small_plan }
+import ./pages { figures, open_with }
 
 with test_tabs
 
@@ -26,4 +27,23 @@ test "the keys undo, redo, play and ask for help" {
   tab.press("p")
   tab.press("?")
   expect tab.is_visible(role(:dialog, "How it works"))
+}
+
+test "every screen fits a phone" {
+  set_time_limit(120s)
+  tab = open_tab("/")
+  tab.resize(360, 740)
+  tab.type("Pull a guard away", "Theo")
+  for item in Screen.all {
+    tab.click(role(:tab, item.label))
+    expect not tab.overflows_horizontally(css("html"))
+  }
+}
+
+test "random use of any screen never breaks the page" {
+  set_time_limit(120s)
+  tab = open_with(small_plan())
+  tab.set_frame_rate(2)
+  tab.click(role(:tab, each(Screen.all).label))
+  tab.run_random_steps(25)
 }

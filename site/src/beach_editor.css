@@ -5,7 +5,7 @@
 .preview { padding: 0.6rem; align-content: center; }
 
 .stretches { display: grid; grid-template-columns: repeat(auto-fill, minmax(13.5rem, 1fr)); }
-.stretch-entry { display: flex; gap: 0.2rem; align-items: center; }
+.stretch-entry { display: flex; flex: 1; gap: 0.2rem; align-items: center; }
 .stretch-entry :global(.name-field) { flex: 1; width: 100%; min-width: 0; }
 
 .sight-strip { display: grid; grid-template-columns: repeat(auto-fit, minmax(3.4rem, 1fr)); gap: 2px; width: 100%; padding-block: 0.2rem; }

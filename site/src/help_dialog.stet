@@ -14,22 +14,24 @@ pub const commands: List<shortcuts.Command<Shortcut>> = [
 pub view HelpDialog(on.close) {
   <dialog.Dialog aria-label="How it works" on.close={on.close()}>
     <h2 tabindex="-1" autofocus>"How it works"</h2>
-    <p>
-      <b>"Reliefs ripple. "</b>
-      "The longest-rested guard walks from the station to a loop's first tower. Only then does the guard there walk on to the next, and the last one walks back to rest."
-    </p>
-    <p>
-      <b>"Delays come out of breaks. "</b>
-      "The next relief is still due on the clock. If nobody is back by then, it goes a minute after they are."
-    </p>
-    <p>
-      <b>"Only chairs count. "</b>
-      "A guard who's walking or resting watches nothing. A rookie is alone unless an experienced guard is watching some of the same water."
-    </p>
-    <p>
-      <b>"A pulled guard just goes. "</b>
-      "If that empties a chair, the next relief sets off as soon as it can. The guard comes back to the station, and their time away isn't part of their shift."
-    </p>
+    <div class="stack">
+      <p>
+        <b>"Reliefs ripple. "</b>
+        "The longest-rested guard walks from the station to a loop's first tower. Only then does the guard there walk on to the next, and the last one walks back to rest."
+      </p>
+      <p>
+        <b>"Delays come out of breaks. "</b>
+        "The next relief is still due on the clock. If nobody is back by then, it goes a minute after they are."
+      </p>
+      <p>
+        <b>"Only chairs count. "</b>
+        "A guard who's walking or resting watches nothing. A rookie is alone unless an experienced guard is watching some of the same water."
+      </p>
+      <p>
+        <b>"A pulled guard just goes. "</b>
+        "If that empties a chair, the next relief sets off as soon as it can. The guard comes back to the station, and their time away isn't part of their shift."
+      </p>
+    </div>
     <shortcuts.Sheet commands={commands}/>
     <footer><button on.click={on.close()}>"Close"</button></footer>
   </dialog.Dialog>

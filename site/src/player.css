@@ -1,4 +1,4 @@
-.panel { padding: 0.6rem; gap: 0.6rem; }
+.panel { padding: 0.6rem; gap: 0.6rem; scroll-margin-top: 5.5rem; }
 .transport { display: flex; gap: 0.8rem; align-items: center; padding-right: 0.5rem; }
 .transport button { min-width: 6rem; }
 .transport input { flex: 1; min-width: 0; }

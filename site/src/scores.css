@@ -1,4 +1,4 @@
-.scores { display: grid; grid-template-columns: repeat(5, 1fr); gap: 0.6rem; margin: 0; }
+.scores { display: grid; grid-template-columns: repeat(5, minmax(0, 1fr)); gap: 0.6rem; margin: 0; }
 .scores > div {
   padding: 0.5rem 0.8rem;
   border: 1px solid color-mix(in srgb, var(--flaw) 45%, var(--card));
@@ -13,9 +13,16 @@ dd b { font-weight: 700; line-height: 1.3; }
 .untested { color: var(--muted-foreground); font-size: 0.75rem; }
 .is-clear dd { color: var(--all-clear); }
 
+@media screen and (width >= 52rem) and (height >= 44rem) {
+  .scores { position: sticky; top: 0; z-index: 5; margin-block: -0.5rem; padding-block: 0.5rem; background: var(--sand); }
+}
+
+/* The tiles keep their size, so that nothing moves under a finger that's dragging a slider. */
 @media (width < 52rem) {
-  .scores { display: flex; flex-wrap: wrap; gap: 0.4rem; }
-  .scores > div { flex: auto; padding: 0.3rem 0.6rem; }
-  dt { font-size: 0.72rem; }
-  dd { font-size: 1rem; }
+  .scores { gap: 0.25rem; }
+  .scores > div { display: grid; align-content: space-between; padding: 0.3rem; text-align: center; }
+  dt { flex-direction: column; gap: 0.1rem; font-size: 0.65rem; line-height: 1.15; }
+  dd { justify-content: center; font-size: 0.75rem; }
+  dd b { white-space: nowrap; }
+  .untested { display: none; }
 }

@@ -3,7 +3,14 @@
 /* The names hang in the margin, so that the box of the lanes is exactly the day. */
 .lanes { position: relative; min-width: 44rem; margin: 0 1.25rem 0 6.5rem; cursor: col-resize; user-select: none; }
 .lanes h3 {
-  margin: 0.6rem 0 0.2rem -6.5rem;
+  position: sticky;
+  left: 0;
+  z-index: 3;
+  width: fit-content;
+  min-width: 6.5rem;
+  margin: 0 0 0 -6.5rem;
+  padding-block: 0.6rem 0.2rem;
+  background: var(--card);
   color: var(--muted-foreground);
   font-size: 0.7rem;
   letter-spacing: 0.06em;
@@ -26,12 +33,17 @@
 
 .lane { position: relative; height: 1.75rem; }
 .lane-name {
-  position: absolute;
-  inset: 0 100% 5px -6.5rem;
+  position: sticky;
+  left: 0;
+  z-index: 3;
+  width: 6.5rem;
+  height: 100%;
+  margin-left: -6.5rem;
+  background: var(--card);
   display: flex;
   gap: 0.3rem;
   align-items: center;
-  padding-right: 0.4rem;
+  padding: 0 0.4rem 5px 0;
   font-size: 0.85rem;
 }
 .lane-name span { overflow: hidden; text-overflow: ellipsis; white-space: nowrap; }
@@ -52,11 +64,16 @@
 @container (width < 28px) { .block:not(.resting) span { display: none; } }
 
 .mark { position: absolute; bottom: 2px; min-width: 4px; height: 4px; background: var(--flaw); }
-.mark.flaw-alone { inset-block: 0 auto; }
+.mark.flaw-alone {
+  height: auto;
+  inset-block: 0 6px;
+  border-top: 3px solid var(--flaw);
+  background: color-mix(in srgb, var(--flaw) 25%, transparent);
+}
 .mark.flaw-unqualified { height: auto; inset-block: 0 6px; border: 3px solid var(--flaw); background: none; }
 
 .water-lanes .lane { height: 0.95rem; }
-.water-lanes .lane-name { bottom: 2px; font-size: 0.72rem; }
+.water-lanes .lane-name { padding-bottom: 2px; font-size: 0.72rem; }
 .water-lanes .block { bottom: 2px; }
 .block.gap { z-index: 1; min-width: 2px; }
 
@@ -83,3 +100,6 @@
 }
 .legend li { display: flex; gap: 0.35rem; align-items: center; margin: 0; }
 .legend i { width: 0.9rem; height: 0.7rem; border-radius: 2px; }
+.legend .mark { position: static; }
+.legend .mark:is(.flaw-alone, .flaw-unqualified) { height: 0.7rem; }
+.legend .mark:is(.flaw-overlong, .flaw-short_break) { height: 4px; }

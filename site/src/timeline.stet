@@ -2,6 +2,7 @@
 import ./chart { Lane, guard_lanes, hour_marks, tower_lanes, water_lanes }
 import ./clock { Span, time_label }
 import ./desk
+import ./findings { Flaw }
 import ./playback
 
 pub view Timeline() {
@@ -108,6 +109,11 @@ view Legend() {
     <li><i class="one_watcher"></i>"One guard sees it"</li>
     <li><i class="more_watchers"></i>"Two or more"</li>
     <li><i class="gap"></i>"Nobody"</li>
+    for flaw in Flaw.all {
+      if flaw != :unwatched {
+        <li><i class="mark flaw-{flaw.name}"></i>{flaw.heading}</li>
+      }
+    }
   </ul>
 }
 
