@@ -1,5 +1,5 @@
 import test_tabs { css, open_tab, role }
-import ./helpers { small_plan }
+import ./helpers { large_plan, small_plan }
 import ./pages { figures, open_with }
 
 with test_tabs
@@ -46,4 +46,14 @@ test "random use of any screen never breaks the page" {
   tab.set_frame_rate(2)
   tab.click(role(:tab, each(Screen.all).label))
   tab.run_random_steps(25)
+}
+
+// Guard 1 is pulled from the end tower, and the cover takes a minute to leave and five to walk.
+test "a large beach can be tested" {
+  set_time_limit(120s)
+  tab = open_with(large_plan())
+  tab.type("Time of day", "430")
+  tab.type("Pull a guard away", "Guard 1")
+  for until in [500, 510, 520] { tab.type("Away until", "{until}") }
+  expect figures(tab)[0] == "6 min"
 }

@@ -7,7 +7,7 @@ import ./playback
 import ./post { Post }
 import ./scene { Point, Scene, height, tower_ground }
 import ./trial { Pull }
-import ./water { is_alone, watchers }
+import ./water { is_alone, towers_over, watchers }
 
 const shoreline = 128.0
 
@@ -33,7 +33,7 @@ pub view BeachMap() {
           stretch={stretch}
           left={F64(at) * @layout.stretch_width}
           width={@layout.stretch_width}
-          count={watchers(desk.plan, @posts, stretch.id)}
+          count={watchers(@posts, towers_over(desk.plan, stretch.id))}
         />
       }
       <path class="foam" d={surf_line(@layout.width)}/>

@@ -5,7 +5,7 @@ import ./findings { Finding }
 import ./plan { Id, Stretch, Tower }
 import ./runs { runs }
 import ./shifts { Stint, stints }
-import ./water { watchers }
+import ./water { towers_over, watchers }
 
 pub type Paint = watching | walking | delayed | resting | pulled | gap | one_watcher | more_watchers
 
@@ -27,7 +27,8 @@ pub fn water_lanes(day: Day) -> List<Lane> {
 }
 
 fn water_blocks(day: Day, stretch: Stretch) -> List<Block> {
-  counts = day.frames.map(posts => watchers(day.plan, posts, stretch.id))
+  towers = towers_over(day.plan, stretch.id)
+  counts = day.frames.map(posts => watchers(posts, towers))
   runs(counts, day.plan.hours.start).map(run => {
     tip = "{run.span.label()} {stretch.name}: {watchers_label(run.value)}"
     Block { span: run.span, paint: water_paint(run.value), tip }

@@ -38,3 +38,26 @@ pub fn pulling(guard_id: Int, start: Int, end: Int) -> Trial {
 pub fn crowded(start: Int, end: Int, delay: Int) -> Trial {
   Trial { crowds: Crowds { span: Span { start, end }, delay } }
 }
+
+// A city's worth: 8 loops, 24 towers and 40 guards, from 7:00 to 21:00. Each loop has one rookie.
+pub fn large_plan() -> Plan {
+  Plan {
+    name: "Long Beach",
+    hours: Span { start: 7 * 60, end: 21 * 60 },
+    longest_turn: 45,
+    loops: List.filled_by(8, id => Loop { id, name: "Loop {id + 1}" }),
+    stretches: List.filled_by(25, at => Stretch { id: 100 + at, name: "Stretch {at + 1}" }),
+    towers: List.filled_by(24, at => Tower {
+      id: 200 + at,
+      name: "T{at + 1}",
+      sees: [100 + at, 101 + at],
+      loop_id: at / 3,
+    }),
+    guards: List.filled_by(40, at => Guard {
+      id: 300 + at,
+      name: "Guard {at + 1}",
+      is_rookie: at % 5 == 0,
+      loop_id: at / 5,
+    }),
+  }
+}

@@ -5,15 +5,13 @@ import ./plan { Id, Plan }
 import ./post { Post }
 import ./runs { flagged }
 
-// Only a guard in a chair can see anything.
-pub fn can_see(plan: Plan, post: Post, stretch: Id) -> Bool {
-  post is :watching(id) and plan.towers.any(tower => tower.id == id and tower.sees.has(stretch))
+pub fn towers_over(plan: Plan, stretch: Id) -> List<Id> {
+  plan.towers.filter(tower => tower.sees.has(stretch)).map(tower => tower.id)
 }
 
-pub fn watchers(plan: Plan, posts: [Post], stretch: Id) -> Int {
-  claim (result > 0) == is_watched(plan, posts, stretch)
-
-  posts.count(post => can_see(plan, post, stretch))
+// How many guards are in the chairs of these towers. Nobody else counts as watching.
+pub fn watchers(posts: [Post], towers: [Id]) -> Int {
+  posts.count(post => post is :watching(tower) and towers.has(tower))
 }
 
 spec fn is_watched(plan: Plan, posts: [Post], stretch: Id) -> Bool {
@@ -33,7 +31,8 @@ pub fn unwatched(day: Day, stretch: Id) -> List<Span> {
     }
   }
 
-  flagged(day.frames.map(posts => watchers(day.plan, posts, stretch) == 0), day.plan.hours.start)
+  towers = towers_over(day.plan, stretch)
+  flagged(day.frames.map(posts => watchers(posts, towers) == 0), day.plan.hours.start)
 }
 
 // A rookie in a chair is alone unless an experienced guard is watching some of the same water.
@@ -45,6 +44,12 @@ pub fn is_alone(plan: Plan, posts: [Post], guard: Int) -> Bool {
   not plan.stretches.any(stretch => {
     can_see(plan, posts[guard], stretch.id) and has_experienced_eyes(plan, posts, stretch.id)
   })
+}
+
+fn can_see(plan: Plan, post: Post, stretch: Id) -> Bool {
+  claim result == is_watched(plan, [post], stretch)
+
+  post is :watching(id) and plan.towers.any(tower => tower.id == id and tower.sees.has(stretch))
 }
 
 fn has_experienced_eyes(plan: Plan, posts: [Post], stretch: Id) -> Bool {
