@@ -1,5 +1,6 @@
 import test_tabs { BrowserTab, css, open_tab }
 import ./helpers { small_plan }
+import ./plan { Guard }
 import ./pages { enter, figures, lane, open_with }
 
 with test_tabs
@@ -18,6 +19,7 @@ fn guards_of(tab: BrowserTab, list: Str) -> List<Text> {
 test "the sample's flaws are mended by moving guards" {
   tab = open_tab("/")
   tab.click("Loops")
+  expect tab.texts(css(".entry:has(.flag) .guard-name")) == ["Theo", "Dev"]
   move_row(tab, "Theo", ["down"])
   expect guards_of(tab, "of North loop") == ["Noor", "Marisol", "Theo", "Kai"]
   expect tab.texts(css(".start"))[..4]
@@ -84,4 +86,12 @@ test "a loop says what it lacks, and removing it leaves the water unwatched" {
     == ["Nobody is ever relieved. This loop needs 1 more guard.", "This loop has no towers yet."]
   tab.click("Remove Loop")
   expect guards_of(tab, "in no loop") == ["Ann", "Bo", "Cy"] and figures(tab)[0] == "2 h"
+}
+
+test "a second spare guard adds a whole interval to each break" {
+  var beach = small_plan()
+  beach.guards.push(Guard { id: 34, name: "Di", loop_id: 1 })
+  tab = open_with(beach)
+  tab.click("Loops")
+  expect tab.is_visible("A lap is 10 min of walking, which leaves 50 min for each break.")
 }

@@ -22,3 +22,12 @@ pub fn enter(tab: BrowserTab, field: Str, text: Str) {
   tab.type(field, text)
   tab.press("enter")
 }
+
+// Where each match begins and ends across `frame`, in whole percents of its width.
+pub fn extents(tab: BrowserTab, frame: Str, selector: Str) -> List<(F64, F64)> {
+  outer = tab.bounding_box(css(frame))
+  tab.bounding_boxes(css(selector)).map(box => {
+    left = (box.x - outer.x) / outer.width * 100.0
+    (left.round(), (left + box.width / outer.width * 100.0).round())
+  })
+}

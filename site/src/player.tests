@@ -1,6 +1,6 @@
 import test_tabs { BrowserTab, css, open_tab, wait }
 import ./helpers { small_plan }
-import ./pages { open_with }
+import ./pages { extents, open_with }
 
 with test_tabs
 
@@ -52,4 +52,15 @@ test "a press on the timeline shows that moment, and a drag past its end stops a
   tab.pointer_up()
   tab.point_at(css(".lanes"), 20.0, 5.0)
   expect tab.texts(css(".now")) == ["11:59"]
+}
+
+// The towers stand a third and two thirds of the way along, and the station is in the middle.
+test "guards are drawn where they are, and only a taken chair casts its view over its water" {
+  tab = open_with(small_plan())
+  tab.type("Time of day", "610")
+  expect extents(tab, ".sand", ".sight") == [(0.0, 67.0), (33.0, 100.0)]
+  expect extents(tab, ".sand", ".head") == [(33.0, 34.0), (66.0, 67.0), (42.0, 43.0)]
+  tab.type("Pull a guard away", "Bo")
+  expect extents(tab, ".sand", ".sight") == [(0.0, 67.0)]
+  expect extents(tab, ".sand", ".stretch.gap rect") == [(67.0, 100.0)]
 }

@@ -1,6 +1,6 @@
 import test_tabs { css }
 import ./helpers { small_plan }
-import ./pages { lane, open_with }
+import ./pages { extents, lane, open_with }
 
 with test_tabs
 
@@ -32,4 +32,13 @@ test "the water's lanes count the guards who see each stretch" {
   expect tab.attribute(css(".lane .one_watcher"), "data-tip") == "10:00–12:00 Left: 1 watching"
   expect tab.attribute(css(".lane .more_watchers"), "data-tip") == "10:00–12:00 Middle: 2 watching"
   expect tab.attribute(css(".lane .gap"), "data-tip") == "10:00–12:00 Right: unwatched"
+}
+
+test "a flaw is marked over its own minutes, and the playhead stands at the clock's time" {
+  var beach = small_plan()
+  beach.shortest_break = 21
+  tab = open_with(beach)
+  tab.type("Time of day", "630")
+  expect extents(tab, ".lanes", ".lane .mark") == [(58.0, 75.0), (33.0, 50.0)]
+  expect extents(tab, ".lanes", ".playhead") == [(25.0, 25.0)]
 }
