@@ -21,17 +21,35 @@ html, body { background: var(--sand); }
 .app { max-width: 92rem; margin-inline: auto; padding: 0 1.25rem 3rem; }
 .app > main { display: grid; grid-template-columns: minmax(0, 1fr); gap: 0.9rem; padding: 0; }
 
-.top-bar { display: flex; flex-wrap: wrap; gap: 0.5rem 0.7rem; align-items: center; padding-block: 0.8rem; }
+.top-bar {
+  display: flex;
+  flex-wrap: wrap;
+  gap: 0.5rem 0.7rem;
+  align-items: center;
+  padding-block: 0.8rem;
+}
 .top-bar > svg { width: 2.2rem; height: 2.2rem; color: var(--unwatched); }
 .top-bar h1 { margin: 0; font-size: 1.25rem; line-height: 1.15; overflow-wrap: anywhere; }
 .top-bar hgroup p { margin: 0; font-size: 0.78rem; }
 
 .tools { display: flex; gap: 0.25rem; margin-inline-start: auto; }
 
-.tab-row { display: flex; flex-wrap: wrap; gap: 0.4rem 1rem; align-items: center; justify-content: space-between; }
+.tab-row {
+  display: flex;
+  flex-wrap: wrap;
+  gap: 0.4rem 1rem;
+  align-items: center;
+  justify-content: space-between;
+}
 [role="tabpanel"] { margin: 0; padding: 0; }
 
-.minutes-field { display: inline-flex; gap: 0.4rem; align-items: center; font-size: 0.85rem; font-weight: 400; }
+.minutes-field {
+  display: inline-flex;
+  gap: 0.4rem;
+  align-items: center;
+  font-size: 0.85rem;
+  font-weight: 400;
+}
 .minutes-field input { flex: none; width: 3.6rem; text-align: end; }
 
 .panel {
@@ -51,7 +69,12 @@ html, body { background: var(--sand); }
 .editor-table :is(.name-field, select) { width: 100%; }
 .hint { color: var(--muted-foreground); font-size: 0.82rem; }
 
-.day { display: grid; grid-template: auto 1fr / minmax(0, 1fr) 20rem; gap: 0.9rem; align-items: start; }
+.day {
+  display: grid;
+  grid-template: auto 1fr / minmax(0, 1fr) 20rem;
+  gap: 0.9rem;
+  align-items: start;
+}
 .day > aside { grid-row: span 2; }
 .day > aside, .day-details { display: grid; grid-template-columns: minmax(0, 1fr); gap: 0.9rem; }
 
@@ -82,5 +105,7 @@ html, body { background: var(--sand); }
   html, body { background: none; }
   .app { padding: 0; print-color-adjust: exact; }
   .app > main { display: block; }
-  .tools, [role="tablist"], .screen-only, .shows-cards :is(.top-bar, .scores, .tab-row) { display: none; }
+  .tools, [role="tablist"], .screen-only, .shows-cards :is(.top-bar, .scores, .tab-row) {
+    display: none;
+  }
 }

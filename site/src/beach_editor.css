@@ -8,7 +8,13 @@
 .stretch-entry { display: flex; flex: 1; gap: 0.2rem; align-items: center; }
 .stretch-entry :global(.name-field) { flex: 1; width: 100%; min-width: 0; }
 
-.sight-strip { display: grid; grid-template-columns: repeat(auto-fit, minmax(3.4rem, 1fr)); gap: 2px; width: 100%; padding-block: 0.2rem; }
+.sight-strip {
+  display: grid;
+  grid-template-columns: repeat(auto-fit, minmax(3.4rem, 1fr));
+  gap: 2px;
+  width: 100%;
+  padding-block: 0.2rem;
+}
 .sight-strip button {
   min-height: 2.3rem;
   padding: 0.1rem 0.25rem;

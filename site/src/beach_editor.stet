@@ -85,6 +85,7 @@ view Stretches() {
       <p class="hint">"In their order along the shore."</p>
       <span class="end"><AddButton label="Add a stretch" add={edits.add_stretch}/></span>
     </header>
+    if desk.plan.stretches.is_empty() { <p>"There are no stretches yet."</p> }
     <Sortable
       items={desk.plan.stretches}
       id={it => it.id}

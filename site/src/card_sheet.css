@@ -1,5 +1,9 @@
 .sheet > p { margin: 0 0 0.9rem; }
-.deck { display: grid; grid-template-columns: repeat(auto-fill, minmax(min(23rem, 100%), 1fr)); gap: 0.9rem; }
+.deck {
+  display: grid;
+  grid-template-columns: repeat(auto-fill, minmax(min(23rem, 100%), 1fr));
+  gap: 0.9rem;
+}
 
 .rotation-card {
   display: flex;
@@ -18,7 +22,12 @@ header :global(svg) { width: 1.6em; height: 1.6em; color: var(--unwatched); }
 h2 { margin: 0; font-size: 1.6em; }
 header p { width: 100%; margin: 0.1em 0 0.5em; color: var(--muted-foreground); }
 
-ol { display: grid; grid-template-columns: auto fit-content(30%) 1fr; margin: 0 0 auto; padding: 0; }
+ol {
+  display: grid;
+  grid-template-columns: auto fit-content(30%) 1fr;
+  margin: 0 0 auto;
+  padding: 0;
+}
 li {
   display: grid;
   grid-column: 1 / -1;
@@ -35,5 +44,10 @@ footer { margin-top: 0.6em; font-size: 0.92em; font-weight: 600; }
 
 @media print {
   .deck { grid-template-columns: 1fr 1fr; gap: 4mm; }
-  .rotation-card { border-color: var(--unwatched) #888 #888; font-size: 8pt; line-height: 1.35; print-color-adjust: exact; }
+  .rotation-card {
+    border-color: var(--unwatched) #888 #888;
+    font-size: 8pt;
+    line-height: 1.35;
+    print-color-adjust: exact;
+  }
 }

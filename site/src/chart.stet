@@ -109,12 +109,11 @@ fn chair_blocks(day: Day, tower: Tower) -> List<Block> {
 
 fn tip(span: Span, what: Str) -> Text { "{span.label()} {what}, {length_label(span.minutes())}" }
 
-// The whole hours to mark along the top. A long day has fewer, so that they don't collide.
+// The whole hours to mark along the top.
 pub fn hour_marks(hours: Span) -> List<Int> {
-  step = if hours.minutes() > 12 * 60 { 120 } else { 60 }
   var marks = List<Int>()
   for minute in hours.start..=hours.end {
-    if minute % step == 0 { marks.push(minute) }
+    if minute % 60 == 0 { marks.push(minute) }
   }
 
   marks

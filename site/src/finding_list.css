@@ -1,4 +1,10 @@
-.findings { max-height: 35.5rem; margin: 0 -0.5rem; padding: 0; overflow-y: auto; list-style: none; }
+.findings {
+  max-height: 35.5rem;
+  margin: 0 -0.5rem;
+  padding: 0;
+  overflow-y: auto;
+  list-style: none;
+}
 li { margin: 0; border-radius: var(--radius); }
 li:hover { background: var(--muted); }
 li.is-now { background: color-mix(in srgb, var(--flaw) 12%, var(--card)); }

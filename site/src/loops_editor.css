@@ -1,6 +1,15 @@
-.loops { display: grid; grid-template-columns: minmax(0, 1fr) 20rem; gap: 0.9rem; align-items: start; }
+.loops {
+  display: grid;
+  grid-template-columns: minmax(0, 1fr) 20rem;
+  gap: 0.9rem;
+  align-items: start;
+}
 .unplaced { position: sticky; top: 5.5rem; }
-.halves { display: grid; grid-template-columns: repeat(auto-fit, minmax(min(19rem, 100%), 1fr)); gap: 0.8rem 1.5rem; }
+.halves {
+  display: grid;
+  grid-template-columns: repeat(auto-fit, minmax(min(19rem, 100%), 1fr));
+  gap: 0.8rem 1.5rem;
+}
 
 header :global(.name-field) { width: 14rem; font-size: 1.05rem; font-weight: 700; }
 h3 { margin: 0 0 0.4rem; color: var(--muted-foreground); font-size: 0.8rem; font-weight: 600; }
@@ -10,7 +19,14 @@ h3 { margin: 0 0 0.4rem; color: var(--muted-foreground); font-size: 0.8rem; font
 .pile { min-height: 2.9rem; }
 .pile:not(:has(:global(li))) { border: 2px dashed var(--border); border-radius: var(--radius); }
 
-.entry { display: flex; flex: 1; gap: 0.45rem; align-items: center; min-width: 0; min-height: 2rem; }
+.entry {
+  display: flex;
+  flex: 1;
+  gap: 0.45rem;
+  align-items: center;
+  min-width: 0;
+  min-height: 2rem;
+}
 .entry .skills { flex: 1 1 0; font-size: 0.75rem; line-height: 1.15; text-align: start; }
 .start { flex: none; }
 .entry b { overflow: hidden; text-overflow: ellipsis; white-space: nowrap; }

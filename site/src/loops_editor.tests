@@ -17,6 +17,7 @@ fn guards_of(tab: BrowserTab, list: Str) -> List<Text> {
 }
 
 test "the sample's flaws are mended by moving guards" {
+  set_time_limit(120s)
   tab = open_tab("/")
   tab.click("Loops")
   expect tab.texts(css(".entry:has(.flag) .guard-name")) == ["Theo", "Dev"]

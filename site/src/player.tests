@@ -59,7 +59,7 @@ test "guards are drawn where they are, and only a taken chair casts its view ove
   tab = open_with(small_plan())
   tab.type("Time of day", "610")
   expect extents(tab, ".sand", ".sight") == [(0.0, 67.0), (33.0, 100.0)]
-  expect extents(tab, ".sand", ".head") == [(33.0, 34.0), (66.0, 67.0), (42.0, 43.0)]
+  expect extents(tab, ".sand", ".head") == [(33.0, 34.0), (66.0, 67.0), (41.0, 42.0)]
   tab.type("Pull a guard away", "Bo")
   expect extents(tab, ".sand", ".sight") == [(0.0, 67.0)]
   expect extents(tab, ".sand", ".stretch.gap rect") == [(67.0, 100.0)]

@@ -80,13 +80,16 @@ pub fn Scene.spot(self, plan: Plan, posts: [Post], guard: Int, time: F64) -> Poi
       length = F64(plan.walk_minutes(walk.from, walk.to) + walk.delay)
       @along(walk, min(1.0 - (F64(walk.arrives) - time) / length, 1.0))
     }
-    :resting(_) => @bench(posts[..guard].count(post => post is :resting(_)))
+    :resting(_) => @bench(count_resting(posts[..guard]), count_resting(posts))
     :off_shift => none
   }
 }
 
-// Resting guards sit on either side of the station in turn.
-fn Scene.bench(self, seat: Int) -> Point {
+fn count_resting(posts: [Post]) -> Int { posts.count(post => post is :resting(_)) }
+
+// Resting guards sit on either side of the station in turn, and squeeze up if there are many.
+fn Scene.bench(self, seat: Int, seats: Int) -> Point {
   side = if seat % 2 == 0 { -1.0 } else { 1.0 }
-  Point { x: @width / 2.0 + side * (78.0 + 64.0 * F64(seat / 2)), y: station_level + 8.0 }
+  spacing = min(least_room, (@width / 2.0 - least_room) / F64(seats.ceil_div(2)))
+  Point { x: @width / 2.0 + side * (88.0 + spacing * F64(seat / 2)), y: station_level + 8.0 }
 }

@@ -23,3 +23,10 @@ test "a walker is as far along the path as they are through the walk, delay and 
   )
   expect xs == [some(333.0), some(500.0), some(667.0)]
 }
+
+test "however many guards are resting, they're all in the picture" {
+  beach = small_plan()
+  posts = List.filled(30, Post.resting(600))
+  spot = Scene(beach).spot(beach, posts, each(28, 29), 600.0) else panic("they're on shift")
+  expect 0.0 < spot.x < 1000.0
+}

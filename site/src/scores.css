@@ -6,21 +6,44 @@
   background: color-mix(in srgb, var(--flaw) 9%, var(--card));
   color: var(--flaw);
 }
-.scores > .is-clear { border-color: var(--border); background: var(--card); color: var(--muted-foreground); }
+.scores > .is-clear {
+  border-color: var(--border);
+  background: var(--card);
+  color: var(--muted-foreground);
+}
 dt { display: flex; gap: 0.4rem; align-items: center; color: inherit; font-size: 0.8rem; }
-dd { display: flex; flex-wrap: wrap; gap: 0 0.5rem; align-items: baseline; margin: 0; font-size: 1.3rem; }
+dd {
+  display: flex;
+  flex-wrap: wrap;
+  gap: 0 0.5rem;
+  align-items: baseline;
+  margin: 0;
+  font-size: 1.3rem;
+}
 dd b { font-weight: 700; line-height: 1.3; }
 .untested { color: var(--muted-foreground); font-size: 0.75rem; }
 .is-clear dd { color: var(--all-clear); }
 
 @media screen and (width >= 52rem) and (height >= 44rem) {
-  .scores { position: sticky; top: 0; z-index: 5; margin-block: -0.5rem; padding-block: 0.5rem; background: var(--sand); }
+  .scores {
+    position: sticky;
+    top: 0;
+    z-index: 5;
+    margin-block: -0.5rem;
+    padding-block: 0.5rem;
+    background: var(--sand);
+  }
 }
 
 /* The tiles keep their size, so that nothing moves under a finger that's dragging a slider. */
 @media (width < 52rem) {
   .scores { gap: 0.25rem; }
-  .scores > div { display: grid; align-content: space-between; padding: 0.3rem; text-align: center; }
+  .scores > div {
+    display: grid;
+    align-content: space-between;
+    padding: 0.3rem;
+    text-align: center;
+  }
   dt { flex-direction: column; gap: 0.1rem; font-size: 0.65rem; line-height: 1.15; }
   dd { justify-content: center; font-size: 0.75rem; }
   dd b { white-space: nowrap; }

@@ -1,7 +1,12 @@
 .scroller { overflow-x: auto; }
 
 /* The names hang in the margin, so that the box of the lanes is exactly the day. */
-.lanes { position: relative; min-width: 44rem; margin: 0 1.25rem 0 6.5rem; cursor: col-resize; user-select: none; }
+.lanes {
+  position: relative;
+  margin: 0 1.25rem 0 6.5rem;
+  cursor: col-resize;
+  user-select: none;
+}
 .lanes h3 {
   position: sticky;
   left: 0;
@@ -20,7 +25,13 @@
 .axis { position: relative; height: 0.9rem; color: var(--muted-foreground); font-size: 0.75rem; }
 .axis span { position: absolute; translate: -50%; }
 
-.playhead { position: absolute; inset-block: 0; z-index: 2; border-left: 2px solid var(--foreground); pointer-events: none; }
+.playhead {
+  position: absolute;
+  inset-block: 0;
+  z-index: 2;
+  border-left: 2px solid var(--foreground);
+  pointer-events: none;
+}
 .playhead span {
   position: absolute;
   padding: 0 0.35rem;
@@ -70,7 +81,12 @@
   border-top: 3px solid var(--flaw);
   background: color-mix(in srgb, var(--flaw) 25%, transparent);
 }
-.mark.flaw-unqualified { height: auto; inset-block: 0 6px; border: 3px solid var(--flaw); background: none; }
+.mark.flaw-unqualified {
+  height: auto;
+  inset-block: 0 6px;
+  border: 3px solid var(--flaw);
+  background: none;
+}
 
 .water-lanes .lane { height: 0.95rem; }
 .water-lanes .lane-name { padding-bottom: 2px; font-size: 0.72rem; }
@@ -83,7 +99,9 @@
 .walking { background: var(--walking); }
 .delayed { background: repeating-linear-gradient(135deg, #b4570b 0 2px, var(--walking) 2px 4px); }
 .resting { background: light-dark(#cdeac4, #2c5a38); }
-.pulled { background: repeating-linear-gradient(135deg, var(--muted) 0 4px, var(--border) 4px 8px); }
+.pulled {
+  background: repeating-linear-gradient(135deg, var(--muted) 0 4px, var(--border) 4px 8px);
+}
 .one_watcher { background: light-dark(#bfe6e6, #1c5157); }
 .more_watchers { background: light-dark(#7ccbd0, #2b7f88); }
 .gap { background: var(--unwatched); color: white; }

@@ -26,6 +26,7 @@ pub view Timeline() {
     <div class="scroller">
       <div
         class="lanes"
+        style.min-width="{@hours.minutes() * 3 / 2}px"
         on.pointerdown={
           // A finger may be scrolling, so it only moves the clock by a tap.
           @is_scrubbing = event.button == 0 and not event.touch and event.x >= 0.0

@@ -15,5 +15,10 @@ hr { width: 100%; margin: 0; }
 .trial-notice button { flex: none; }
 
 @media screen and (width < 52rem) {
-  .trial-notice { position: fixed; inset: auto 0.6rem 0.6rem; z-index: 6; justify-content: space-between; }
+  .trial-notice {
+    position: fixed;
+    inset: auto 0.6rem 0.6rem;
+    z-index: 6;
+    justify-content: space-between;
+  }
 }
