@@ -33,6 +33,7 @@ pub fn Day.new(plan: Plan, trial: Trial = Trial {}) -> Day {
   var dispatcher = Dispatcher(plan)
   var frames: List<List<Post>> = [opening_posts(plan, trial)]
   for minute in plan.hours.start + 1..plan.hours.end {
+    // Each new frame keeps the rules with the one before it, so the whole day does.
     invariant frames.size == minute - plan.hours.start and keeps_the_rules(plan, trial, frames)
 
     before = frames[frames.size - 1]

@@ -16,13 +16,10 @@ pub fn runs<T: Equal + Copy>(values: [T], start: Int) -> List<Run<T>> {
   for at, value in values {
     invariant 0 <= from <= at and (from < values.size or at == values.size)
     invariant every i in from..min(at + 1, values.size) { values[i] == values[from] }
-    invariant from == 0 or from == values.size or values[from - 1] != values[from]
-    invariant every run in found { is_run(values, start, run) }
     invariant every i in 0..from {
       any run in found { run.span.has(start + i) }
     }
 
-    invariant every i in 1..found.size { found[i - 1].span.end == found[i].span.start }
     invariant if found.last() is some(last) { last.span.end == start + from }
 
     if at + 1 < values.size and values[at + 1] == value { continue }

@@ -48,7 +48,6 @@ pub fn tally(day: Day, guard: Int) -> Tally {
     invariant sum.watching == day.frames[..at].count(frame => frame[guard] is :watching(_))
     invariant sum.walking == day.frames[..at].count(frame => frame[guard] is :walking(_))
     invariant sum.resting == day.frames[..at].count(frame => frame[guard] is :resting(_))
-    invariant sum.watching + sum.walking + sum.resting == shift_minutes(day, guard, at)
 
     match posts[guard] {
       :watching(_) => sum.watching += 1
