@@ -14,6 +14,7 @@ pub type Day {
 }
   claim @frames.size == @plan.hours.end - @plan.hours.start
   claim keeps_the_rules(@plan, @trial, @frames)
+  claim every post in @frames[0] { post is not :walking(_) }
 
 spec fn keeps_the_rules(plan: Plan, trial: Trial, frames: [List<Post>]) -> Bool {
   frames.size <= plan.hours.end - plan.hours.start and every at, posts in frames {

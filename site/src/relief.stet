@@ -19,13 +19,16 @@ pub spec fn fills_shifts(plan: Plan, trial: Trial, minute: Int, posts: [Post]) -
   }
 }
 
+// This is kept apart from `Post.has_reached`, so that a slip there can't also change the claims.
+spec fn ends_walk(post: Post, site: Site, minute: Int) -> Bool {
+  post is :walking(walk) and walk.to == site and minute >= walk.arrives
+}
+
 // A guard who's still on shift leaves a chair only as someone who has walked over takes it.
 pub spec fn waits_for_relief(before: [Post], after: [Post], minute: Int) -> Bool {
   before.size == after.size and every i, post in before {
     if post is :watching(tower) and after[i] != post and after[i] != :off_shift {
-      any j, other in before {
-        other.has_reached(:tower(tower), minute) and after[j] == post
-      }
+      any j, other in before { ends_walk(other, :tower(tower), minute) and after[j] == post }
     }
   }
 }
@@ -34,8 +37,8 @@ pub spec fn waits_for_relief(before: [Post], after: [Post], minute: Int) -> Bool
 // resuming. Every walk starts from where the guard was, and is as long as the plan says.
 pub spec fn is_on_foot(plan: Plan, trial: Trial, minute: Int, was: Post, now: Post) -> Bool {
   now == was or match now {
-    :watching(tower) => was.has_reached(:tower(tower), minute)
-    :resting(_) => was == :off_shift or was.has_reached(:station, minute)
+    :watching(tower) => ends_walk(was, :tower(tower), minute)
+    :resting(_) => was == :off_shift or ends_walk(was, :station, minute)
     :walking(walk) => walk.arrives
         == minute + plan.walk_minutes(walk.from, walk.to) + trial.delay_at(minute)
       and match walk.from {
@@ -49,10 +52,13 @@ pub spec fn is_on_foot(plan: Plan, trial: Trial, minute: Int, was: Post, now: Po
 // Each loop's guards take its towers in order, and the rest begin at the station.
 pub fn opening_posts(plan: Plan, trial: Trial) -> List<Post> {
   claim shares_no_chair(result) and fills_shifts(plan, trial, plan.hours.start, result)
+  claim every post in result { post is not :walking(_) }
 
   var posts = List<Post>()
   for at, guard in plan.guards {
-    invariant posts.size == at and shares_no_chair(posts) and not posts.has(:off_shift)
+    invariant posts.size == at
+      and shares_no_chair(posts)
+      and every post in posts { post is :watching(_) | :resting(_) }
 
     free: read Tower? = plan.towers.first_where(tower => {
       tower.loop_id == guard.loop_id and not posts.has(:watching(tower.id))
