@@ -60,6 +60,31 @@ test "with no spare guard, or no towers, nobody moves" {
   expect moves(Day(Plan { ..small_plan(), towers: [] }), 0) == "600 rest"
 }
 
+// A second loop, with one chair and a relief every 45 minutes. It's listed after the first.
+fn two_loops() -> Plan {
+  var beach = small_plan()
+  beach.loops.push(Loop { id: 2, name: "Other loop", interval: 45 })
+  beach.towers.push(Tower { id: 23, name: "Point", loop_id: 2 })
+  beach.guards.push(Guard { id: 34, name: "Di", loop_id: 2 })
+  beach.guards.push(Guard { id: 35, name: "Ed", loop_id: 2 })
+  beach
+}
+
+test "each loop keeps to its own interval" {
+  day = Day(two_loops())
+  expect moves(day, 2) == "600 rest, 630 walk, 632 Near, 662 walk, 665 Far, 695 walk, 700 rest"
+  expect moves(day, 3) == "600 Point, 650 walk, 655 rest, 690 walk, 695 Point"
+  expect moves(day, 4) == "600 rest, 645 walk, 650 Point, 695 walk, 700 rest"
+}
+
+test "an empty chair is covered by its own loop, whatever another is doing" {
+  // Cy is on the way to Near when Di is pulled, and that's no help to Point.
+  day = Day(two_loops(), pulling(34, 630, 720))
+  expect moves(day, 4) == "600 rest, 631 walk, 636 Point"
+  expect moves(Day(two_loops(), pulling(34, 610, 720)), 2).starts_with("600 rest, 630 walk")
+  expect moves(Day(two_loops(), pulling(32, 610, 720)), 4).starts_with("600 rest, 645 walk")
+}
+
 type Few = Int where 0 <= it <= 4
 type Short = Int where 1 <= it <= 12
 type Offset = Int where 0 <= it <= 90
@@ -125,34 +150,79 @@ fn model(setup: Setup, legs: [Int]) -> List<List<Text>> {
   minutes
 }
 
-test "a day agrees with a plain model of chairs and queues" (setup: Setup) {
+fn legs_of(setup: Setup) -> List<Int> {
   var legs = setup.legs.map(leg => Int(leg))
 
   // With one tower, the walk back is the walk there.
   if setup.towers == 1 { legs[1] = legs[0] }
-  stops = [Site.station] + List.filled_by(setup.towers, at => Site.tower(at)) + [Site.station]
-  beach = Plan {
+  legs
+}
+
+// Loop n has the id n, its towers count from 100 + 10n and its guards from 200 + 10n. The loops'
+// towers and guards are dealt out in turn, behind a closed tower and a guard who's off.
+fn beach_of(setups: [Setup]) -> Plan {
+  var beach = Plan {
     name: "Generated",
     hours: Span { start: 607, end: 727 },
-    loops: [Loop { id: 9, name: "Loop", interval: setup.interval.0 + setup.interval.1 }],
-    towers: List.filled_by(setup.towers, id => Tower { id, name: "{id}", loop_id: 9 }),
-    guards: List.filled_by(setup.guards.0 + setup.guards.1, at => Guard {
-      id: 10 + at,
-      name: "Guard",
-      loop_id: 9,
-    }),
-    walks: List.filled_by(setup.towers + 1, at => TimedWalk {
-      from: stops[at],
-      to: stops[at + 1],
-      minutes: legs[at],
-    }),
+    towers: [Tower { id: 190, name: "Closed" }],
+    guards: [Guard { id: 290, name: "Off" }],
   }
 
-  trouble = Trial {
-    pull: pulling(10 + setup.pull.0, 607 + setup.pull.1, 607 + setup.pull.2).pull,
+  for id, setup in setups {
+    beach.loops.push(Loop { id, name: "Loop", interval: setup.interval.0 + setup.interval.1 })
+    var from = Site.station
+    for at, minutes in legs_of(setup)[..setup.towers + 1] {
+      to = if at < setup.towers { Site.tower(100 + 10 * id + at) } else { Site.station }
+      beach.walks.push(TimedWalk { from, to, minutes })
+      if to is :tower(tower) {
+        beach.towers.push(Tower { id: tower, name: "{at}", loop_id: id })
+      }
+
+      from = to
+    }
+
+    for at in 0..setup.guards.0 + setup.guards.1 {
+      beach.guards.push(Guard { id: 200 + 10 * id + at, name: "Guard", loop_id: id })
+    }
+  }
+
+  beach.towers.sort_by(tower => tower.id % 10)
+  beach.guards.sort_by(guard => guard.id % 10)
+  beach
+}
+
+// The setup's trouble, with its pull in the given loop.
+fn trouble_of(setup: Setup, loop_id: Id) -> Trial {
+  Trial {
+    pull: pulling(200 + 10 * loop_id + setup.pull.0, 607 + setup.pull.1, 607 + setup.pull.2).pull,
     crowds: crowded(607 + setup.crowds.1, 607 + setup.crowds.2, setup.crowds.0).crowds,
   }
+}
 
-  played = Day(beach, trouble).frames.map(posts => posts.map(post => word_for(beach, post)))
-  expect played == model(setup, legs)
+// What one loop's guards do, in the model's words.
+fn words_of(day: Day, loop_id: Id) -> List<List<Text>> {
+  crew = List
+    .filled_by(day.plan.guards.size, at => at)
+    .filter(at => day.plan.guards[at].loop_id == loop_id)
+
+  day.frames.map(posts => crew.map(at => word_for(day.plan, posts[at])))
+}
+
+test "a day agrees with a plain model of chairs and queues" (setup: Setup) {
+  day = Day(beach_of([setup]), trouble_of(setup, 0))
+  expect words_of(day, 0) == model(setup, legs_of(setup))
+}
+
+type OneOfThree = Int where 0 <= it <= 2
+
+test "each of three loops does as the model would with no others" (
+  setups: [Setup; 3],
+  troubled: OneOfThree,
+) {
+  day = Day(beach_of(setups), trouble_of(setups[troubled], troubled))
+  for id, setup in setups {
+    pull = if id == troubled { setup.pull } else { (0, 0, 0) }
+    alone = Setup { ..setup, pull, crowds: setups[troubled].crowds }
+    expect words_of(day, id) == model(alone, legs_of(alone))
+  }
 }
