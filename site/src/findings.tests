@@ -1,4 +1,6 @@
-import ./helpers { pulling, small_plan }
+import ./helpers { pulling, random_plan, random_trial, small_plan }
+import ./plan { Guard, Plan, Tower }
+import ./post { Post }
 
 fn lines(day: Day) -> List<Text> { findings_of(day).map(it => "{it.span.label()} {it.text}") }
 
@@ -27,4 +29,145 @@ test "stretches that are unwatched together count once" {
   found = findings_of(Day(beach, pulling(32, 610, 680)))
   expect found.count(finding => finding.flaw == :unwatched) == 2
   expect Flaw.all.map(flaw => score(found, flaw)) == [6, 0, 0, 2, 1]
+}
+
+fn lines_about(beach: Plan, subject: Id) -> List<Text> {
+  own = findings_of(Day(beach)).filter(it => it.subject == subject)
+  own.map(it => "{it.span.label()} {it.text}")
+}
+
+test "a guard is reported at every tower that's beyond them, and at every turn there" {
+  var beach = small_plan()
+  beach.towers[0].needs = ["Radio"]
+  beach.towers[1].needs = ["Board"]
+  expect lines_about(beach, 31) == [
+    "10:00–10:32 Ann reaches Near without Radio",
+    "10:35–11:05 Ann reaches Far without Board",
+    "11:32–12:00 Ann reaches Near without Radio",
+  ]
+}
+
+test "each of a guard's overlong turns and short breaks is listed" {
+  beach = Plan { ..small_plan(), hours: Span { start: 600, end: 760 } }
+  expect lines_about(Plan { ..beach, longest_turn: 29 }, 33) == [
+    "10:32–11:02 Cy sits at Near for 30 min",
+    "11:05–11:35 Cy sits at Far for 30 min",
+    "12:02–12:32 Cy sits at Near for 30 min",
+  ]
+
+  expect lines_about(Plan { ..beach, shortest_break: 21 }, 32)
+    == ["10:40–11:00 Bo gets a break of only 20 min", "12:10–12:30 Bo gets a break of only 20 min"]
+}
+
+// The model reads the frames a minute at a time, and shares no code with the findings.
+fn chair_of(plan: Plan, post: Post) -> Tower? {
+  plan.towers.first_where(tower => post == :watching(tower.id))
+}
+
+// The positions of the guards who can see the stretch.
+fn eyes_on(plan: Plan, posts: [Post], stretch: Id) -> List<Int> {
+  List
+    .filled_by(posts.size, at => at)
+    .filter(at => chair_of(plan, posts[at]) is some(tower) and tower.sees.has(stretch))
+}
+
+// The spans of the day's minutes that pass the test, which is given their frame.
+fn spells(day: Day, is_so: fn([Post]) -> Bool) -> List<Span> {
+  var spans = List<Span>()
+  for at, posts in day.frames {
+    if not is_so(posts) { continue }
+    minute = day.plan.hours.start + at
+    if at == 0 or not is_so(day.frames[at - 1]) { spans.push(Span { start: minute, end: minute }) }
+    spans[spans.size - 1].end += 1
+  }
+
+  spans
+}
+
+fn model(day: Day) -> List<Finding> {
+  plan = day.plan
+  var found = List<Finding>()
+  for stretch in plan.stretches {
+    for span in spells(day, posts => eyes_on(plan, posts, stretch.id).is_empty()) {
+      text = "{stretch.name} is unwatched for {length_label(span.end - span.start)}"
+      found.push(Finding { flaw: :unwatched, subject: stretch.id, span, text })
+    }
+  }
+
+  for at, guard in plan.guards {
+    for (flaw, span, what) in model_of_guard(day, at, guard) {
+      found.push(Finding { flaw, subject: guard.id, span, text: "{guard.name} {what}" })
+    }
+  }
+
+  found
+}
+
+fn model_of_guard(day: Day, at: Int, guard: Guard) -> List<(Flaw, Span, Text)> {
+  plan = day.plan
+  var found = List<(Flaw, Span, Text)>()
+  for tower in plan.towers {
+    missing = tower.needs.filter(need => not guard.qualifications.has(need)).join(" and ")
+    for span in spells(day, posts => posts[at] == :watching(tower.id)) {
+      if missing != "" {
+        found.push((:unqualified, span, "reaches {tower.name} without {missing}"))
+      }
+
+      length = span.end - span.start
+      if length > plan.longest_turn {
+        found.push((:overlong, span, "sits at {tower.name} for {length_label(length)}"))
+      }
+    }
+
+    lonely = spells(day, posts => {
+      company = tower.sees.flat_map(stretch => eyes_on(plan, posts, stretch))
+      guard.is_rookie
+        and posts[at] == :watching(tower.id)
+        and company.all(other => plan.guards[other].is_rookie)
+    })
+
+    for span in lonely {
+      found.push(
+        (:alone, span, "is alone at {tower.name} for {length_label(span.end - span.start)}")
+      )
+    }
+  }
+
+  walks = spells(day, posts => posts[at] is :walking(_))
+  for span in spells(day, posts => posts[at] is :resting(_)) {
+    is_break =
+      walks.any(walk => walk.end == span.start) and walks.any(walk => walk.start == span.end)
+    length = span.end - span.start
+    if is_break and length < plan.shortest_break {
+      found.push((:short_break, span, "gets a break of only {length_label(length)}"))
+    }
+  }
+
+  found
+}
+
+fn in_order(found: [Finding]) -> List<Finding> {
+  found.sorted_by(it => (it.span.start, it.subject, Int(it.flaw)))
+}
+
+test "the findings and the figures agree with a plain model" (seed: u32) {
+  day = Day(random_plan(seed), random_trial(seed))
+  (found, expected) = (findings_of(day), model(day))
+  expect in_order(found) == in_order(expected)
+  expect found.map(it => it.span.start) == expected.map(it => it.span.start).sorted()
+
+  for flaw in Flaw.all {
+    spans = expected.filter(it => it.flaw == flaw).map(it => it.span)
+    clock = List.filled_by(120, at => 607 + at)
+    minutes = clock.count(minute => spans.any(span => span.start <= minute < span.end))
+    expect score(found, flaw) == if flaw is :unwatched | :alone { minutes } else { spans.size }
+  }
+}
+
+test "the random beaches have several findings of each kind for one guard" {
+  days = List.filled_by(20, seed => Day(random_plan(u32(seed)), random_trial(u32(seed))))
+  flaw = each(Flaw.unqualified, :alone, :overlong, :short_break)
+  expect days.map(findings_of).count(found => {
+    found.any(one => found.count(it => it.flaw == flaw and it.subject == one.subject) > 1)
+  }) >= 3
 }

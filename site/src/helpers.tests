@@ -1,6 +1,7 @@
 // Small beaches for the tests of the rules.
+import random
 import ./clock { Span }
-import ./plan { Guard, Loop, Plan, Stretch, TimedWalk, Tower }
+import ./plan { Guard, Loop, Plan, Site, Stretch, TimedWalk, Tower }
 import ./trial { Crowds, Pull, Trial }
 
 // One loop, open from 10:00 to 12:00. The walks take 2, 3 and 5 minutes, so a break is 20.
@@ -59,5 +60,57 @@ pub fn large_plan() -> Plan {
       is_rookie: at % 5 == 0,
       loop_id: at / 5,
     }),
+  }
+}
+
+// Up to three loops over two hours, with tight limits, so that most days have several findings of
+// each kind. Some towers are closed, some guards are off, and some loops are short of guards.
+pub fn random_plan(seed: u32) -> Plan {
+  var rng = random.new(seed)
+  (loops, skills) = (1 + rng.below(3), List.filled_by(3, at => "Skill {at}"))
+  var beach = Plan {
+    name: "Random Beach",
+    hours: Span { start: 607, end: 727 },
+    longest_turn: 8 + rng.below(20),
+    shortest_break: 1 + rng.below(15),
+    loops: List.filled_by(loops, id => Loop { id, name: "Loop {id}", interval: 8 + rng.below(20) }),
+    stretches: List.filled_by(4, at => Stretch { id: 10 + at, name: "Stretch {at}" }),
+  }
+
+  for at in 0..rng.below(3 * loops + 2) {
+    beach.towers.push(Tower {
+      id: 20 + at,
+      name: "Tower {at}",
+      sees: rng.sample([10, 11, 12, 13], rng.below(4)),
+      needs: rng.sample(skills, rng.below(3)),
+      loop_id: if rng.chance(0.9) { some(rng.below(loops)) } else { none },
+    })
+  }
+
+  for at in 0..beach.towers.size + rng.below(3 * loops) {
+    beach.guards.push(Guard {
+      id: 40 + at,
+      name: "Guard {at}",
+      is_rookie: rng.chance(0.4),
+      qualifications: rng.sample(skills, rng.below(4)),
+      loop_id: if rng.chance(0.9) { some(rng.below(loops)) } else { none },
+    })
+  }
+
+  sites = [Site.station] + beach.towers.map(tower => Site.tower(tower.id))
+  for at, from in sites {
+    for to in sites[..at] { beach.walks.push(TimedWalk { from, to, minutes: 1 + rng.below(6) }) }
+  }
+
+  beach
+}
+
+// A pull and some crowds for such a beach. Either may come to nothing.
+pub fn random_trial(seed: u32) -> Trial {
+  var rng = random.stream(seed, 1)
+  (leaves, gather) = (600 + rng.below(120), 600 + rng.below(120))
+  Trial {
+    pull: pulling(40 + rng.below(6), leaves, leaves + rng.below(60)).pull,
+    crowds: crowded(gather, gather + rng.below(60), 1 + rng.below(8)).crowds,
   }
 }
