@@ -9,7 +9,12 @@ pub Span is Json
 
 pub fn Span.minutes(self) -> Int { @end - @start }
 
-pub fn Span.has(self, minute: Int) -> Bool { @start <= minute < @end }
+// Many claims call this, so it has one of its own.
+pub fn Span.has(self, minute: Int) -> Bool {
+  claim result == any own in @start..@end { own == minute }
+
+  @start <= minute < @end
+}
 
 // The part that's inside `limits`, which is empty if there's none.
 pub fn Span.within(self, limits: Span) -> Span {

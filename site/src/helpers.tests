@@ -99,7 +99,9 @@ pub fn random_plan(seed: u32) -> Plan {
 
   sites = [Site.station] + beach.towers.map(tower => Site.tower(tower.id))
   for at, from in sites {
-    for to in sites[..at] { beach.walks.push(TimedWalk { from, to, minutes: 1 + rng.below(6) }) }
+    for to in sites[..at] {
+      beach.walks.push(TimedWalk { from, to, minutes: 1 + rng.below(6) })
+    }
   }
 
   beach

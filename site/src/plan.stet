@@ -70,10 +70,31 @@ pub fn Plan.site_name(self, site: Site) -> Text {
   (@towers.first_where(tower => tower.id == id) else panic("the tower isn't in the plan")).name
 }
 
+// The station, and then the loop's towers in the plan's order.
+pub spec fn Plan.route(self, loop_id: Id?) -> [Site] {
+  [Site.station] + @towers.filter(it => it.loop_id == loop_id).map(it => Site.tower(it.id))
+}
+
 // Where a guard of this loop walks to from `site`. The last tower leads back to the station.
 pub fn Plan.stop_after(self, loop_id: Id?, site: Site) -> Site {
+  spec route = @route(loop_id)
+  claim result == match route.find(site) {
+    some(at) if at + 1 < route.size => route[at + 1]
+    else => Site.station
+  }
+
+  // The harm: nobody is led to a closed tower, or to another loop's.
+  claim if result is :tower(id) {
+    any it in @towers { it.id == id and it.loop_id == loop_id }
+  }
+
   var previous = Site.station
-  for tower in @towers {
+  for at, tower in @towers {
+    spec passed = [Site.station]
+      + @towers[..at].filter(it => it.loop_id == loop_id).map(it => Site.tower(it.id))
+
+    invariant previous == passed[passed.size - 1] and not passed[..passed.size - 1].has(site)
+
     if tower.loop_id != loop_id { continue }
     if previous == site { return :tower(tower.id) }
     previous = :tower(tower.id)
@@ -91,6 +112,9 @@ pub fn Plan.timed_walk(self, from: Site, to: Site) -> Minutes? {
 }
 
 pub fn Plan.walk_minutes(self, from: Site, to: Site) -> Minutes {
+  spec times = @walks.filter(it => (it.from, it.to) == (from, to) or (it.to, it.from) == (from, to))
+  claim result == if times.is_empty() { 5 } else { times[0].minutes }
+
   @timed_walk(from, to) else untimed_walk
 }
 

@@ -14,11 +14,22 @@ pub fn Trial.is_calm(self) -> Bool { @pull is none and @crowds is none }
 
 // A shift is the beach's opening hours, less any time pulled away. A guard in no loop has none.
 pub fn Trial.is_on_shift(self, guard: Guard, minute: Int) -> Bool {
+  claim result
+    == (guard.loop_id is not none and match @pull {
+      some(pull) => pull.guard_id != guard.id or minute < pull.span.start or minute >= pull.span.end
+      none => true
+    })
+
   is_pulled = @pull is some(pull) and pull.guard_id == guard.id and pull.span.has(minute)
   guard.loop_id is not none and not is_pulled
 }
 
 pub fn Trial.delay_at(self, minute: Int) -> Int {
+  claim result == match @crowds {
+    some(crowds) if crowds.span.start <= minute and minute < crowds.span.end => crowds.delay
+    else => 0
+  }
+
   if @crowds is some(crowds) and crowds.span.has(minute) { crowds.delay } else { 0 }
 }
 
