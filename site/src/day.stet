@@ -2,7 +2,7 @@
 import ./dispatch { Dispatcher }
 import ./plan { Id, Plan }
 import ./post { Post }
-import ./relief { fills_shifts, is_on_foot, next_posts, opening_posts }
+import ./relief { fills_shifts, is_on_foot, is_prompt, keeps_to_loops, next_posts, opening_posts }
 import ./relief { shares_no_chair, waits_for_relief }
 import ./trial { Trial }
 
@@ -21,8 +21,10 @@ spec fn keeps_the_rules(plan: Plan, trial: Trial, frames: [List<Post>]) -> Bool 
     minute = plan.hours.start + at
     fills_shifts(plan, trial, minute, posts)
       and shares_no_chair(posts)
+      and keeps_to_loops(plan, posts)
       and if at > 0 {
         waits_for_relief(frames[at - 1], posts, minute)
+          and is_prompt(frames[at - 1], posts, minute)
           and every i, was in frames[at - 1] { is_on_foot(plan, trial, minute, was, posts[i]) }
       }
   }

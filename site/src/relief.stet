@@ -33,14 +33,42 @@ pub spec fn waits_for_relief(before: [Post], after: [Post], minute: Int) -> Bool
   }
 }
 
+// Nobody lingers at the end of a walk. A guard who's back rests, and a chair that someone has
+// reached is taken at once, by them or by another who has reached it too.
+pub spec fn is_prompt(before: [Post], after: [Post], minute: Int) -> Bool {
+  before.size == after.size and every i, post in before {
+    if post is :walking(walk) and minute >= walk.arrives and after[i] != :off_shift {
+      match walk.to {
+        :station => after[i] == :resting(minute)
+        :tower(tower) => any j, other in before {
+          ends_walk(other, :tower(tower), minute) and after[j] == :watching(tower)
+        }
+      }
+    }
+  }
+}
+
+// Every guard sits only at their own loop's towers, and walks only to its next stop.
+pub spec fn keeps_to_loops(plan: Plan, posts: [Post]) -> Bool {
+  posts.size == plan.guards.size and every i, post in posts {
+    loop_id = plan.guards[i].loop_id
+    match post {
+      :watching(id) => any tower in plan.towers { tower.id == id and tower.loop_id == loop_id }
+      :walking(walk) => walk.to == plan.stop_after(loop_id, walk.from)
+      else => true
+    }
+  }
+}
+
 // Nobody gets to a chair or a break but by finishing a walk there, unless their shift is just
 // resuming. Every walk starts from where the guard was, and is as long as the plan says.
 pub spec fn is_on_foot(plan: Plan, trial: Trial, minute: Int, was: Post, now: Post) -> Bool {
   now == was or match now {
     :watching(tower) => ends_walk(was, :tower(tower), minute)
-    :resting(_) => was == :off_shift or ends_walk(was, :station, minute)
+    :resting(since) => since == minute and (was == :off_shift or ends_walk(was, :station, minute))
     :walking(walk) => walk.arrives
         == minute + plan.walk_minutes(walk.from, walk.to) + trial.delay_at(minute)
+      and walk.delay == trial.delay_at(minute)
       and match walk.from {
         :station => was is :resting(_)
         :tower(tower) => was == :watching(tower)
@@ -53,12 +81,19 @@ pub spec fn is_on_foot(plan: Plan, trial: Trial, minute: Int, was: Post, now: Po
 pub fn opening_posts(plan: Plan, trial: Trial) -> List<Post> {
   claim shares_no_chair(result) and fills_shifts(plan, trial, plan.hours.start, result)
   claim every post in result { post is not :walking(_) }
+  claim keeps_to_loops(plan, result)
 
   var posts = List<Post>()
   for at, guard in plan.guards {
     invariant posts.size == at
       and shares_no_chair(posts)
       and every post in posts { post is :watching(_) | :resting(_) }
+
+    invariant every i, post in posts {
+      if post is :watching(id) {
+        any tower in plan.towers { tower.id == id and tower.loop_id == plan.guards[i].loop_id }
+      }
+    }
 
     free: read Tower? = plan.towers.first_where(tower => {
       tower.loop_id == guard.loop_id and not posts.has(:watching(tower.id))
@@ -83,7 +118,8 @@ pub fn next_posts(
 ) -> List<Post> {
   proved require before.size == plan.guards.size and shares_no_chair(before)
   claim shares_no_chair(result) and fills_shifts(plan, trial, minute, result)
-  claim waits_for_relief(before, result, minute)
+  claim waits_for_relief(before, result, minute) and is_prompt(before, result, minute)
+  claim if keeps_to_loops(plan, before) { keeps_to_loops(plan, result) }
   claim every i, was in before { is_on_foot(plan, trial, minute, was, result[i]) }
 
   List.filled_by(before.size, i => {
