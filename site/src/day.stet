@@ -1,9 +1,10 @@
 // A plan, played out minute by minute. All that the page shows is read from a Day.
+import ./call_out { is_called_out, last_relief, someone_is_next, tick_after }
 import ./dispatch { Dispatcher }
-import ./plan { Id, Plan }
+import ./plan { Id, Loop, Plan }
 import ./post { Post }
 import ./relief { fills_shifts, is_on_foot, is_prompt, keeps_to_loops, next_posts, opening_posts }
-import ./relief { shares_no_chair, waits_for_relief }
+import ./relief { leaves_station, shares_no_chair, waits_for_relief }
 import ./trial { Trial }
 
 // A frame has every guard's post in one minute, and there's one for each minute from opening.
@@ -14,6 +15,7 @@ pub type Day {
 }
   claim @frames.size == @plan.hours.end - @plan.hours.start
   claim keeps_the_rules(@plan, @trial, @frames)
+  claim keeps_the_clock(@plan, @trial, @frames)
   claim every post in @frames[0] { post is not :walking(_) }
 
 spec fn keeps_the_rules(plan: Plan, trial: Trial, frames: [List<Post>]) -> Bool {
@@ -30,6 +32,15 @@ spec fn keeps_the_rules(plan: Plan, trial: Trial, frames: [List<Post>]) -> Bool 
   }
 }
 
+// A guard leaves the station exactly when they're called out.
+spec fn keeps_the_clock(plan: Plan, trial: Trial, frames: [List<Post>]) -> Bool {
+  every at in 1..frames.size {
+    frames[at].size == frames[at - 1].size and every i, was in frames[at - 1] {
+      leaves_station(was, frames[at][i]) == is_called_out(plan, trial, frames[..at], i)
+    }
+  }
+}
+
 pub fn Day.new(plan: Plan, trial: Trial = Trial {}) -> Day {
   claim result.plan == plan and result.trial == trial
 
@@ -38,6 +49,7 @@ pub fn Day.new(plan: Plan, trial: Trial = Trial {}) -> Day {
   for minute in plan.hours.start + 1..plan.hours.end {
     // Each new frame keeps the rules with the one before it, so the whole day does.
     invariant frames.size == minute - plan.hours.start and keeps_the_rules(plan, trial, frames)
+    invariant keeps_the_clock(plan, trial, frames) and dispatcher.follows(plan, frames)
 
     before = frames[frames.size - 1]
     sent = dispatcher.send(plan, trial, before, minute)
@@ -57,4 +69,20 @@ pub proof fn chairs_stay_taken(day: Day, tower: Id, at: Int) {
   claim day.frames[at].has(:watching(tower))
 
   if at > 0 { chairs_stay_taken(day, tower, at - 1) }
+}
+
+// The harm that the clock is there to prevent: that nobody is ever relieved. At each of a loop's
+// intervals, one of its guards sets off if any is at the station.
+pub proof fn reliefs_set_off(day: Day, rota: Loop, at: Int, spare: Int) {
+  require day.plan.loops.has(rota) and any tower in day.plan.towers { tower.loop_id == rota.id }
+  require 0 < at < day.frames.size and at % rota.interval == 0
+  require 0 <= spare < day.plan.guards.size and day.plan.guards[spare].loop_id == rota.id
+  require day.frames[at - 1][spare] is :resting(_) and day.frames[at][spare] != :off_shift
+  claim any i, guard in day.plan.guards {
+    guard.loop_id == rota.id and leaves_station(day.frames[at - 1][i], day.frames[at][i])
+  }
+
+  prove at >= tick_after(rota, last_relief(day.plan, rota.id, day.frames[..at]))
+
+  someone_is_next(day.plan, day.trial, day.frames[at - 1], day.plan.hours.start + at, spare)
 }

@@ -77,6 +77,10 @@ pub spec fn is_on_foot(plan: Plan, trial: Trial, minute: Int, was: Post, now: Po
   }
 }
 
+pub spec fn leaves_station(was: Post, now: Post) -> Bool {
+  was is :resting(_) and now is :walking(_)
+}
+
 // Each loop's guards take its towers in order, and the rest begin at the station.
 pub fn opening_posts(plan: Plan, trial: Trial) -> List<Post> {
   claim shares_no_chair(result) and fills_shifts(plan, trial, plan.hours.start, result)
@@ -121,6 +125,10 @@ pub fn next_posts(
   claim waits_for_relief(before, result, minute) and is_prompt(before, result, minute)
   claim if keeps_to_loops(plan, before) { keeps_to_loops(plan, result) }
   claim every i, was in before { is_on_foot(plan, trial, minute, was, result[i]) }
+  claim every i, was in before {
+    leaves_station(was, result[i])
+      == (sent.has(i) and was is :resting(_) and trial.is_on_shift(plan.guards[i], minute))
+  }
 
   List.filled_by(before.size, i => {
     guard = plan.guards[i]
