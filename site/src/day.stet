@@ -4,7 +4,9 @@ import ./dispatch { Dispatcher }
 import ./plan { Id, Loop, Plan }
 import ./post { Post }
 import ./relief { fills_shifts, is_on_foot, is_prompt, keeps_to_loops, next_posts, opening_posts }
-import ./relief { leaves_station, shares_no_chair, waits_for_relief }
+import ./relief {
+  leaves_station, opens_in_order, shares_no_chair, staffed_chairs_open, waits_for_relief,
+}
 import ./trial { Trial }
 
 // A frame has every guard's post in one minute, and there's one for each minute from opening.
@@ -17,6 +19,7 @@ pub type Day {
   claim keeps_the_rules(@plan, @trial, @frames)
   claim keeps_the_clock(@plan, @trial, @frames)
   claim every post in @frames[0] { post is not :walking(_) }
+  claim if @plan.has_distinct_ids() { opens_in_order(@plan, @frames[0]) }
 
 spec fn keeps_the_rules(plan: Plan, trial: Trial, frames: [List<Post>]) -> Bool {
   frames.size <= plan.hours.end - plan.hours.start and every at, posts in frames {
@@ -69,6 +72,23 @@ pub proof fn chairs_stay_taken(day: Day, tower: Id, at: Int) {
   claim day.frames[at].has(:watching(tower))
 
   if at > 0 { chairs_stay_taken(day, tower, at - 1) }
+}
+
+// With a guard for each of a loop's towers and nobody pulled, none of its chairs is ever empty.
+pub proof fn staffed_chairs_stay_taken(day: Day, tower: Int, at: Int) {
+  require day.plan.has_distinct_ids() and day.trial.pull is none
+  require 0 <= tower < day.plan.towers.size and 0 <= at < day.frames.size
+
+  spec loop_id = day.plan.towers[tower].loop_id
+
+  require loop_id is not none
+  require day.plan.guards.count(it => it.loop_id == loop_id)
+    >= day.plan.towers.count(it => it.loop_id == loop_id)
+
+  claim day.frames[at].has(:watching(day.plan.towers[tower].id))
+
+  staffed_chairs_open(day.plan, day.frames[0], tower)
+  chairs_stay_taken(day, day.plan.towers[tower].id, at)
 }
 
 // The harm that the clock is there to prevent: that nobody is ever relieved. At each of a loop's

@@ -57,6 +57,25 @@ pub Plan is Json
 pub Guard is fields.Fields
 pub Tower is fields.Fields
 
+// No two things share an id. A plan from outside is refused otherwise.
+pub spec fn Plan.has_distinct_ids(self) -> Bool {
+  ids = @stretches.map(it => it.id)
+    + @towers.map(it => it.id)
+    + @guards.map(it => it.id)
+    + @loops.map(it => it.id)
+  ids.all_distinct(id => id)
+}
+
+// The same, in the form that proofs use.
+pub proof fn ids_differ(plan: Plan) {
+  require plan.has_distinct_ids()
+  claim plan.stretches.all_distinct(it => it.id) and plan.towers.all_distinct(it => it.id)
+  claim plan.guards.all_distinct(it => it.id)
+  claim every guard in plan.guards {
+    every stretch in plan.stretches { guard.id != stretch.id }
+  }
+}
+
 pub fn Plan.towers_in(self, loop_id: Id?) -> List<Tower> {
   @towers.filter(tower => tower.loop_id == loop_id)
 }

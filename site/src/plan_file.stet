@@ -4,6 +4,8 @@ import ./edits { ids_in }
 import ./plan { Id, Plan, Site }
 
 pub fn read_plan(text: Str) -> Plan? {
+  claim if result is some(opened) { opened.has_distinct_ids() }
+
   saved = try json.try_decode<Plan>(text)
   if is_coherent(saved) { saved } else { none }
 }

@@ -1,8 +1,10 @@
 // How the crew moves from one minute to the next. A list of posts has one for each of the plan's
 // guards, in the same order.
-import ./plan { Guard, Plan, Site, Tower }
+import ./plan { Guard, Plan, Id, Site, Tower, ids_differ }
 import ./post { Post, Walk }
 import ./trial { Trial }
+
+part proofs/relief
 
 pub spec fn shares_no_chair(posts: [Post]) -> Bool {
   every i, post in posts {
@@ -81,11 +83,26 @@ pub spec fn leaves_station(was: Post, now: Post) -> Bool {
   was is :resting(_) and now is :walking(_)
 }
 
-// Each loop's guards take its towers in order, and the rest begin at the station.
+// A loop's nth guard opens its nth tower, and the rest begin at the station.
+spec fn opening_post(plan: Plan, at: Int) -> Post {
+  require 0 <= at < plan.guards.size
+
+  loop_id = plan.guards[at].loop_id
+  ahead = plan.guards[..at].count(guard => guard.loop_id == loop_id)
+  towers = plan.towers.filter(tower => tower.loop_id == loop_id)
+  if ahead < towers.size { :watching(towers[ahead].id) } else { :resting(plan.hours.start) }
+}
+
+pub spec fn opens_in_order(plan: Plan, posts: [Post]) -> Bool {
+  posts.size == plan.guards.size
+    and every at, post in posts { post == :off_shift or post == opening_post(plan, at) }
+}
+
 pub fn opening_posts(plan: Plan, trial: Trial) -> List<Post> {
   claim shares_no_chair(result) and fills_shifts(plan, trial, plan.hours.start, result)
   claim every post in result { post is not :walking(_) }
   claim keeps_to_loops(plan, result)
+  claim if plan.has_distinct_ids() { opens_in_order(plan, result) }
 
   var posts = List<Post>()
   for at, guard in plan.guards {
@@ -99,10 +116,13 @@ pub fn opening_posts(plan: Plan, trial: Trial) -> List<Post> {
       }
     }
 
+    invariant if plan.has_distinct_ids() { has_opened(plan, posts) }
+
     free: read Tower? = plan.towers.first_where(tower => {
       tower.loop_id == guard.loop_id and not posts.has(:watching(tower.id))
     })
 
+    proof if plan.has_distinct_ids() { next_guard_opens(plan, posts) }
     posts.push(if free is some(tower) { :watching(tower.id) } else { :resting(plan.hours.start) })
   }
 
