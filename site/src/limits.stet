@@ -3,7 +3,7 @@ import ./clock { Span }
 import ./day { Day }
 import ./plan { Guard, Tower }
 import ./runs { is_run }
-import ./shifts { Stint, breaks, posts_of, stints }
+import ./shifts { Stint, breaks, is_break, posts_of, stints }
 
 pub fn overlong_turns(day: Day, guard: Int) -> List<Stint> {
   require 0 <= guard < day.plan.guards.size
@@ -29,7 +29,17 @@ pub fn overlong_turns(day: Day, guard: Int) -> List<Stint> {
   })
 }
 
+pub spec fn is_short_break(day: Day, guard: Int, span: Span) -> Bool {
+  require 0 <= guard < day.plan.guards.size
+
+  is_break(day, guard, span) and span.end - span.start < day.plan.shortest_break
+}
+
 pub fn short_breaks(day: Day, guard: Int) -> List<Span> {
+  require 0 <= guard < day.plan.guards.size
+  claim every span: Span { result.has(span) == is_short_break(day, guard, span) }
+  claim result.all_distinct(span => span)
+
   breaks(day, guard).filter(span => span.minutes() < day.plan.shortest_break)
 }
 

@@ -11,6 +11,16 @@ pub fn runs<T: Equal + Copy>(values: [T], start: Int) -> List<Run<T>> {
   }
 
   claim every i in 1..result.size { result[i - 1].span.end == result[i].span.start }
+  claim if result.size > 0 {
+    result[0].span.start == start and result[result.size - 1].span.end == start + values.size
+  }
+
+  // Every run is there, once.
+  claim every run: Run<T> {
+    if is_run(values, start, run) { result.has(run) }
+  }
+
+  claim result.all_distinct(run => run.span)
 
   var found = List<Run<T>>(), from = 0
   for at, value in values {
@@ -20,6 +30,9 @@ pub fn runs<T: Equal + Copy>(values: [T], start: Int) -> List<Run<T>> {
       any run in found { run.span.has(start + i) }
     }
 
+    invariant every run in found { run.span.end <= start + from }
+    invariant if found.size > 0 { found[0].span.start == start } else { from == 0 }
+    invariant found.all_distinct(run => run.span)
     invariant if found.last() is some(last) { last.span.end == start + from }
 
     if at + 1 < values.size and values[at + 1] == value { continue }
@@ -38,11 +51,19 @@ pub spec fn is_run<T: Equal + Copy>(values: [T], start: Int, run: Run<T>) -> Boo
     and (to == values.size or values[to] != run.value)
 }
 
+// The flags are true all through the span, and not just before it or just after.
+pub spec fn is_spell(flags: [Bool], start: Int, span: Span) -> Bool {
+  is_run(flags, start, Run { span, value: true })
+}
+
 // The spans in which the flags are true.
 pub fn flagged(flags: [Bool], start: Int) -> List<Span> {
   claim every at, flag in flags {
     flag == any span in result { span.has(start + at) }
   }
+
+  claim every span: Span { result.has(span) == is_spell(flags, start, span) }
+  claim result.all_distinct(span => span)
 
   runs(flags, start).filter(run => run.value).map(run => run.span)
 }

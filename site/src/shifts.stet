@@ -2,7 +2,9 @@
 import ./clock { Span }
 import ./day { Day }
 import ./post { Post }
-import ./runs { Run, runs }
+import ./runs { Run, is_run, runs }
+
+part proofs/shifts
 
 // An unbroken time at one post.
 pub type Stint = Run<Post>
@@ -13,19 +15,68 @@ pub fn posts_of(day: Day, guard: Int) -> List<Post> {
   day.frames.map(posts => posts[guard])
 }
 
+pub spec fn is_stint(day: Day, guard: Int, stint: Stint) -> Bool {
+  require 0 <= guard < day.plan.guards.size
+
+  is_run(day.frames.map(posts => posts[guard]), day.plan.hours.start, stint)
+}
+
 pub fn stints(day: Day, guard: Int) -> List<Stint> {
+  require 0 <= guard < day.plan.guards.size
+  claim every stint: Stint { result.has(stint) == is_stint(day, guard, stint) }
+  claim every at in 0..day.frames.size {
+    any stint in result { stint.span.has(day.plan.hours.start + at) }
+  }
+
+  claim every i in 1..result.size { result[i - 1].span.end == result[i].span.start }
+  claim result.size > 0
+    and result[0].span.start == day.plan.hours.start
+    and result[result.size - 1].span.end == day.plan.hours.end
+  claim result.all_distinct(stint => stint.span)
+
   runs(posts_of(day, guard), day.plan.hours.start)
 }
 
-// The rests between two walks. Those at either end of a shift are only waiting.
+// A rest between two walks. Those at either end of a shift are only waiting.
+pub spec fn is_break(day: Day, guard: Int, span: Span) -> Bool {
+  require 0 <= guard < day.plan.guards.size
+
+  (from, to) = (span.start - day.plan.hours.start, span.end - day.plan.hours.start)
+  0 < from < to < day.frames.size
+    and day.frames[from - 1][guard] is :walking(_)
+    and day.frames[to][guard] is :walking(_)
+    and every at in from..to { day.frames[at][guard] is :resting(_) }
+}
+
 pub fn breaks(day: Day, guard: Int) -> List<Span> {
+  require 0 <= guard < day.plan.guards.size
+  claim every span: Span { result.has(span) == is_break(day, guard, span) }
+  claim result.all_distinct(span => span)
+
   all = stints(day, guard)
   var found = List<Span>()
   for at in 1..all.size - 1 {
+    invariant every span in found {
+      any i in 1..at { is_between_walks(all, i) and all[i].span == span }
+    }
+
+    invariant every i in 1..at {
+      if is_between_walks(all, i) { found.has(all[i].span) }
+    }
+
+    invariant found.all_distinct(span => span)
+
     if (all[at - 1].value, all[at].value, all[at + 1].value)
         is (:walking(_), :resting(_), :walking(_)) {
       found.push(all[at].span)
     }
+  }
+
+  prove every span: Span {
+    is_break(day, guard, span)
+      == any at in 1..all.size - 1 { is_between_walks(all, at) and all[at].span == span }
+  } by {
+    breaks_are_stints(day, guard, all, span)
   }
 
   found
