@@ -1,5 +1,5 @@
 import ./helpers { pulling, random_plan, random_trial, small_plan }
-import ./plan { Guard, Plan, Tower }
+import ./plan { Guard, Plan }
 import ./post { Post }
 
 fn lines(day: Day) -> List<Text> { findings_of(day).map(it => "{it.span.label()} {it.text}") }

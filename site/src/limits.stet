@@ -1,12 +1,31 @@
 // Holds each guard's day to the plan's limits, and to what its towers require.
 import ./clock { Span }
 import ./day { Day }
-import ./plan { Guard, Tower }
+import ./plan { Guard, Id, Tower }
 import ./runs { is_run }
-import ./shifts { Stint, breaks, is_break, posts_of, stints }
+import ./shifts { Stint, breaks, is_break, is_stint, posts_of, stints }
+
+// The span is the whole of one turn in the tower's chair.
+pub spec fn is_turn(day: Day, guard: Int, tower: Id, span: Span) -> Bool {
+  require 0 <= guard < day.plan.guards.size
+
+  is_stint(day, guard, Stint { span, value: :watching(tower) })
+}
+
+pub spec fn is_overlong_turn(day: Day, guard: Int, span: Span) -> Bool {
+  require 0 <= guard < day.plan.guards.size
+
+  span.end - span.start > day.plan.longest_turn
+    and any tower: Id { is_turn(day, guard, tower, span) }
+}
 
 pub fn overlong_turns(day: Day, guard: Int) -> List<Stint> {
   require 0 <= guard < day.plan.guards.size
+  claim every span: Span {
+    is_overlong_turn(day, guard, span) == any turn in result { turn.span == span }
+  }
+
+  claim result.all_distinct(turn => turn.span)
 
   // Each is a whole turn in one chair, and is over the limit.
   claim every turn in result {
@@ -24,7 +43,9 @@ pub fn overlong_turns(day: Day, guard: Int) -> List<Stint> {
     }
   }
 
-  stints(day, guard).filter(stint => {
+  all = stints(day, guard)
+  prove every stint in all { is_stint(day, guard, stint) }
+  all.filter(stint => {
     stint.value is :watching(_) and stint.span.minutes() > day.plan.longest_turn
   })
 }
@@ -59,8 +80,50 @@ pub fn towers_beyond(day: Day, guard: Int) -> List<Tower> {
     result.has(tower) == (is_reached and not is_qualified)
   }
 
+  claim every tower in result { day.plan.towers.has(tower) }
+
   posts = posts_of(day, guard)
   day.plan.towers.filter(tower => {
     posts.has(:watching(tower.id)) and not lacks(day.plan.guards[guard], tower).is_empty()
   })
+}
+
+pub spec fn is_unqualified_turn(day: Day, guard: Int, span: Span) -> Bool {
+  require 0 <= guard < day.plan.guards.size
+
+  any tower in day.plan.towers {
+    is_turn(day, guard, tower.id, span)
+      and any need in tower.needs { not day.plan.guards[guard].qualifications.has(need) }
+  }
+}
+
+pub fn unqualified_turns(day: Day, guard: Int) -> List<Stint> {
+  require 0 <= guard < day.plan.guards.size
+  claim every span: Span {
+    is_unqualified_turn(day, guard, span) == any turn in result { turn.span == span }
+  }
+
+  claim result.all_distinct(turn => turn.span)
+
+  turns_in(day, guard, towers_beyond(day, guard))
+}
+
+fn turns_in(day: Day, guard: Int, towers: [Tower]) -> List<Stint> {
+  require 0 <= guard < day.plan.guards.size
+  claim every turn in result {
+    any tower in towers { is_turn(day, guard, tower.id, turn.span) }
+  }
+
+  claim every tower in towers {
+    every span: Span {
+      if is_turn(day, guard, tower.id, span) {
+        result.has(Stint { span, value: :watching(tower.id) })
+      }
+    }
+  }
+
+  claim result.all_distinct(turn => turn.span)
+
+  if towers.is_empty() { return [] }
+  stints(day, guard).filter(stint => towers.any(tower => stint.value == :watching(tower.id)))
 }

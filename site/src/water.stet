@@ -3,7 +3,7 @@ import ./clock { Span }
 import ./day { Day }
 import ./plan { Id, Plan }
 import ./post { Post }
-import ./runs { flagged }
+import ./runs { flagged, is_spell }
 
 pub fn towers_over(plan: Plan, stretch: Id) -> List<Id> {
   plan.towers.filter(tower => tower.sees.has(stretch)).map(tower => tower.id)
@@ -14,11 +14,21 @@ pub fn watchers(posts: [Post], towers: [Id]) -> Int {
   posts.count(post => post is :watching(tower) and towers.has(tower))
 }
 
-spec fn is_watched(plan: Plan, posts: [Post], stretch: Id) -> Bool {
+pub spec fn is_watched(plan: Plan, posts: [Post], stretch: Id) -> Bool {
   any tower in plan.towers { tower.sees.has(stretch) and posts.has(:watching(tower.id)) }
 }
 
+pub spec fn is_unwatched_spell(day: Day, stretch: Id, span: Span) -> Bool {
+  is_spell(
+    day.frames.map(posts => not is_watched(day.plan, posts, stretch)),
+    day.plan.hours.start,
+    span,
+  )
+}
+
 pub fn unwatched(day: Day, stretch: Id) -> List<Span> {
+  claim every span: Span { result.has(span) == is_unwatched_spell(day, stretch, span) }
+  claim result.all_distinct(span => span)
   claim every at, posts in day.frames {
     is_watched(day.plan, posts, stretch)
       != any span in result { span.has(day.plan.hours.start + at) }
@@ -32,7 +42,10 @@ pub fn unwatched(day: Day, stretch: Id) -> List<Span> {
   }
 
   towers = towers_over(day.plan, stretch)
-  flagged(day.frames.map(posts => watchers(posts, towers) == 0), day.plan.hours.start)
+  flags = day.frames.map(posts => watchers(posts, towers) == 0)
+  prove every at, posts in day.frames { flags[at] != is_watched(day.plan, posts, stretch) }
+  prove identical(flags, day.frames.map(posts => not is_watched(day.plan, posts, stretch)))
+  flagged(flags, day.plan.hours.start)
 }
 
 // A rookie in a chair is alone unless an experienced guard is watching some of the same water.
@@ -60,7 +73,7 @@ fn has_experienced_eyes(plan: Plan, posts: [Post], stretch: Id) -> Bool {
   false
 }
 
-spec fn is_lone_rookie(plan: Plan, posts: [Post], guard: Int) -> Bool {
+pub spec fn is_lone_rookie(plan: Plan, posts: [Post], guard: Int) -> Bool {
   require posts.size == plan.guards.size and 0 <= guard < posts.size
 
   plan.guards[guard].is_rookie and posts[guard] is :watching(_) and every other, post in posts {
@@ -70,8 +83,20 @@ spec fn is_lone_rookie(plan: Plan, posts: [Post], guard: Int) -> Bool {
   }
 }
 
+pub spec fn is_lone_spell(day: Day, guard: Int, span: Span) -> Bool {
+  require 0 <= guard < day.plan.guards.size
+
+  is_spell(
+    day.frames.map(posts => is_lone_rookie(day.plan, posts, guard)),
+    day.plan.hours.start,
+    span,
+  )
+}
+
 pub fn times_alone(day: Day, guard: Int) -> List<Span> {
   require 0 <= guard < day.plan.guards.size
+  claim every span: Span { result.has(span) == is_lone_spell(day, guard, span) }
+  claim result.all_distinct(span => span)
   claim every at, posts in day.frames {
     is_lone_rookie(day.plan, posts, guard)
       == any span in result { span.has(day.plan.hours.start + at) }
