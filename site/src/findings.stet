@@ -1,10 +1,11 @@
 // Everything that's wrong with a day, in words.
-import ./clock { Span, length_label }
+import ./clock { Span, length_label, minutes_in_a_day }
 import ./day { Day }
 import ./limits { lacks, is_overlong_turn, is_short_break, is_unqualified_turn }
 import ./limits { overlong_turns, short_breaks, unqualified_turns }
 import ./plan { Id, Stretch, Tower, ids_differ }
-import ./water { is_lone_spell, is_unwatched_spell, times_alone, unwatched }
+import ./runs { span_around }
+import ./water { is_lone_spell, is_unwatched_spell, is_watched, times_alone, unwatched }
 
 part proofs/findings
 
@@ -86,6 +87,71 @@ pub fn findings_of(day: Day) -> List<Finding> {
   found.sorted_by(finding => finding.span.start)
 }
 
+// So what `score` asks of the findings always holds.
+pub proof fn flaws_are_within_hours(day: Day, found: [Finding], finding: Finding) {
+  require lists_the_flaws(day, found) and found.has(finding)
+  claim day.plan.hours.start <= finding.span.start < finding.span.end <= day.plan.hours.end
+
+  prove is_flaw(day, finding.flaw, finding.subject, finding.span)
+}
+
+spec fn is_covered(found: [Finding], flaw: Flaw, subject: Id, minute: Int) -> Bool {
+  any it in found {
+    it.flaw == flaw and it.subject == subject and it.span.start <= minute < it.span.end
+  }
+}
+
+// The harms, a minute at a time. Water that nobody can see from a chair never goes unreported.
+pub proof fn blind_minutes_are_listed(day: Day, found: [Finding], stretch: Stretch, at: Int) {
+  require lists_the_flaws(day, found)
+    and day.plan.stretches.has(stretch)
+    and 0 <= at < day.frames.size
+  require every tower in day.plan.towers {
+    not (tower.sees.has(stretch.id) and day.frames[at].has(:watching(tower.id)))
+  }
+
+  claim is_covered(found, :unwatched, stretch.id, day.plan.hours.start + at)
+
+  spec flags = day.frames.map(posts => not is_watched(day.plan, posts, stretch.id))
+  prove is_flaw(day, :unwatched, stretch.id, span_around(flags, day.plan.hours.start, at))
+}
+
+// Nor does a guard's sitting in any tower without something that it needs.
+pub proof fn unqualified_minutes_are_listed(
+  day: Day,
+  found: [Finding],
+  guard: Int,
+  tower: Tower,
+  at: Int,
+) {
+  require lists_the_flaws(day, found) and day.plan.towers.has(tower)
+  require 0 <= guard < day.plan.guards.size and 0 <= at < day.frames.size
+  require day.frames[at][guard] == :watching(tower.id)
+  require any need in tower.needs { not day.plan.guards[guard].qualifications.has(need) }
+  claim is_covered(found, :unqualified, day.plan.guards[guard].id, day.plan.hours.start + at)
+
+  spec turn = span_around(day.frames.map(posts => posts[guard]), day.plan.hours.start, at)
+  prove is_unqualified_turn(day, guard, turn)
+  prove is_guard_flaw(day, guard, :unqualified, turn)
+  prove is_flaw(day, :unqualified, day.plan.guards[guard].id, turn)
+}
+
+// Nor does a minute in the chair past the limit.
+pub proof fn overtime_is_listed(day: Day, found: [Finding], guard: Int, tower: Id, at: Int) {
+  require lists_the_flaws(day, found)
+  require 0 <= guard < day.plan.guards.size and day.plan.longest_turn <= at < day.frames.size
+  require every earlier in at - day.plan.longest_turn..=at {
+    day.frames[earlier][guard] == :watching(tower)
+  }
+
+  claim is_covered(found, :overlong, day.plan.guards[guard].id, day.plan.hours.start + at)
+
+  spec turn = span_around(day.frames.map(posts => posts[guard]), day.plan.hours.start, at)
+  prove is_overlong_turn(day, guard, turn)
+  prove is_guard_flaw(day, guard, :overlong, turn)
+  prove is_flaw(day, :overlong, day.plan.guards[guard].id, turn)
+}
+
 fn stretch_findings(day: Day, stretch: Stretch) -> List<Finding> {
   claim every it in result {
     it.flaw == :unwatched
@@ -160,12 +226,50 @@ fn chair(day: Day, guard: Int, minute: Int) -> read Tower {
 // The figure that sums up a flaw. Water and rookies are counted in minutes on the clock, so two
 // stretches that are unwatched together count once.
 pub fn score(found: [Finding], flaw: Flaw) -> Int {
+  claim if flaw is :unqualified | :overlong | :short_break {
+    result == found.count(it => it.flaw == flaw)
+  }
+
+  claim if flaw is :unwatched | :alone and every it in found { is_on_the_clock(it.span) } {
+    result == range_list(0, minutes_in_a_day)
+      .count(minute => found.any(it => it.flaw == flaw and it.span.has(minute)))
+  }
+
   spans = found.filter(finding => finding.flaw == flaw).map(finding => finding.span)
-  if not flaw.is_timed() { return spans.size }
+  if flaw.is_timed() { minutes_in(spans) } else { spans.size }
+}
+
+spec fn is_on_the_clock(span: Span) -> Bool { 0 <= span.start and span.end <= minutes_in_a_day }
+
+fn minutes_in(spans: [Span]) -> Int {
+  spec clock = range_list(0, minutes_in_a_day)
+  spec fits = every span in spans { is_on_the_clock(span) }
+  claim if fits {
+    result == clock.count(minute => spans.any(span => span.has(minute)))
+  }
 
   var minutes = Set<Int>()
-  for span in spans {
-    for minute in span.start..span.end { minutes.add(minute) }
+  for at, span in spans {
+    invariant every minute: Int {
+      minutes.has(minute) == any done in spans[..at] { done.has(minute) }
+    }
+
+    invariant if fits { minutes.size == clock.count(it => minutes.has(it)) }
+
+    for minute in span.start..span.end {
+      invariant every other: Int {
+        minutes.has(other)
+          == (span.start <= other < minute or any done in spans[..at] { done.has(other) })
+      }
+
+      invariant if fits { minutes.size == clock.count(it => minutes.has(it)) }
+
+      spec before = minutes
+      minutes.add(minute)
+      proof if fits {
+        count_differs_at(clock, minute, it => before.has(it), it => minutes.has(it))
+      }
+    }
   }
 
   minutes.size

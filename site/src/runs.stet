@@ -1,5 +1,5 @@
 // Turns a value for each minute into spans of time.
-import ./clock { Span }
+import ./clock { Span, minutes_in_a_day }
 
 pub data Run<T> { span: Span, value: T }
 
@@ -49,6 +49,18 @@ pub spec fn is_run<T: Equal + Copy>(values: [T], start: Int, run: Run<T>) -> Boo
     and (every at in from..to { values[at] == run.value })
     and (from == 0 or values[from - 1] != run.value)
     and (to == values.size or values[to] != run.value)
+}
+
+// The span of the run that has the value at `at`.
+pub spec fn span_around<T: Equal + Copy>(values: [T], start: Int, at: Int) -> Span {
+  opaque
+
+  require 0 <= at < values.size <= minutes_in_a_day and 0 <= start <= minutes_in_a_day
+  claim result.has(start + at) and is_run(values, start, Run { span: result, value: values[at] })
+
+  from = (values[..at].find_last_where(value => value != values[at]) else -1) + 1
+  length = values[at..].find_where(value => value != values[at]) else (values.size - at)
+  Span { start: start + from, end: start + at + length }
 }
 
 // The flags are true all through the span, and not just before it or just after.
