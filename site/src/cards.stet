@@ -1,23 +1,94 @@
 // What goes on a guard's rotation card.
 import ./clock { Span }
 import ./day { Day }
-import ./findings { Finding }
+import ./findings { Finding, lists_the_flaws, starts_at_a_stop }
 import ./plan { Guard, Id }
-import ./shifts { stints }
+import ./post { Post }
+import ./shifts { Stint, is_stint, stints }
 
 // A turn in a chair or a rest, with how it ends.
 pub data Stop { span: Span, place: Text, is_rest: Bool, ending: Text, warnings: List<Text> }
 
 pub data Card { guard: Guard, loop_name: Text, stops: List<Stop> }
 
+// The stop is a whole turn or rest of the guard's, and warns of just those of their findings that
+// begin in it.
+spec fn is_true_stop(day: Day, guard: Int, found: [Finding], stop: Stop) -> Bool {
+  opaque
+
+  require 0 <= guard < day.plan.guards.size
+
+  own = found.filter(it => it.subject == day.plan.guards[guard].id)
+  stop.warnings == own.filter(it => stop.span.has(it.span.start)).map(warning) and any post: Post {
+    is_stint(day, guard, Stint { span: stop.span, value: post }) and names_post(day, stop, post)
+  }
+}
+
+spec fn names_post(day: Day, stop: Stop, post: Post) -> Bool {
+  match post {
+    :watching(id) => not stop.is_rest
+      and any it in day.plan.towers { it.id == id and it.name == stop.place }
+    :resting(_) => stop.is_rest
+    else => false
+  }
+}
+
+// These are all of the guard's turns and rests, in order.
+spec fn are_stops_of(day: Day, guard: Int, found: [Finding], stops: [Stop]) -> Bool {
+  opaque
+
+  require 0 <= guard < day.plan.guards.size
+
+  (every stop in stops { is_true_stop(day, guard, found, stop) })
+    and (every i in 1..stops.size { stops[i - 1].span.end <= stops[i].span.start })
+    and every at, posts in day.frames {
+      if posts[guard] is :watching(_) | :resting(_) {
+        any stop in stops { stop.span.has(day.plan.hours.start + at) }
+      }
+    }
+}
+
+spec fn is_true_card(day: Day, found: [Finding], card: Card) -> Bool {
+  (any rota in day.plan.loops {
+    card.guard.loop_id == rota.id and card.loop_name == rota.name
+  })
+    and any at, guard in day.plan.guards {
+      guard == card.guard and are_stops_of(day, at, found, card.stops)
+    }
+}
+
 // There's a card for each guard who's in a loop, a loop at a time.
 pub fn cards_of(day: Day, found: [Finding]) -> List<Card> {
+  claim every guard in day.plan.guards {
+    (any card in result { card.guard == guard })
+      == any rota in day.plan.loops { guard.loop_id == rota.id }
+  }
+
+  claim every card in result { is_true_card(day, found, card) }
+
   var cards = List<Card>()
-  for rota in day.plan.loops {
+  for index, rota in day.plan.loops {
+    invariant every card in cards { is_true_card(day, found, card) }
+    invariant every guard in day.plan.guards {
+      every done in day.plan.loops[..index] {
+        if guard.loop_id == done.id {
+          any card in cards { card.guard == guard }
+        }
+      }
+    }
+
+    spec earlier = cards
     for at, guard in day.plan.guards {
+      invariant every card in cards { is_true_card(day, found, card) }
+      invariant every card in earlier { cards.has(card) }
+      invariant every done in day.plan.guards[..at] {
+        if done.loop_id == rota.id {
+          any card in cards { card.guard == done }
+        }
+      }
+
       if guard.loop_id != rota.id { continue }
-      own = found.filter(finding => finding.subject == guard.id)
-      cards.push(Card { guard, loop_name: rota.name, stops: stops_of(day, at, own) })
+      cards.push(Card { guard, loop_name: rota.name, stops: stops_of(day, at, found) })
     }
   }
 
@@ -25,8 +96,23 @@ pub fn cards_of(day: Day, found: [Finding]) -> List<Card> {
 }
 
 fn stops_of(day: Day, guard: Int, found: [Finding]) -> List<Stop> {
+  require 0 <= guard < day.plan.guards.size
+  claim are_stops_of(day, guard, found, result)
+
+  own = found.filter(finding => finding.subject == day.plan.guards[guard].id)
+  all = stints(day, guard)
   var stops = List<Stop>()
-  for stint in stints(day, guard) {
+  for at, stint in all {
+    invariant every stop in stops { is_true_stop(day, guard, found, stop) }
+    invariant every i in 1..stops.size { stops[i - 1].span.end <= stops[i].span.start }
+    invariant if stops.last() is some(last) { at > 0 and last.span.end <= all[at - 1].span.end }
+    invariant every done in all[..at] {
+      if done.value is :watching(_) | :resting(_) {
+        any stop in stops { stop.span == done.span }
+      }
+    }
+
+    prove is_stint(day, guard, stint)
     place = match stint.value {
       :watching(tower) => day.plan.site_name(:tower(tower))
       :resting(_) => "Rest"
@@ -38,7 +124,7 @@ fn stops_of(day: Day, guard: Int, found: [Finding]) -> List<Stop> {
       place,
       is_rest: stint.value is :resting(_),
       ending: ending(day, guard, stint.span.end),
-      warnings: found.filter(finding => stint.span.has(finding.span.start)).map(warning),
+      warnings: own.filter(finding => stint.span.has(finding.span.start)).map(warning),
     })
   }
 
@@ -67,5 +153,36 @@ fn warning(finding: Finding) -> Text {
     :overlong => "Overlong turn"
     :short_break => "Short break"
     :unwatched => finding.text
+  }
+}
+
+// The harm: a guard goes out unwarned. Each of their findings is on their card.
+pub proof fn cards_warn_of_everything(day: Day, found: [Finding], card: Card, finding: Finding) {
+  require day.plan.has_distinct_ids()
+    and lists_the_flaws(day, found)
+    and is_true_card(day, found, card)
+  require found.has(finding) and finding.subject == card.guard.id
+  claim any stop in card.stops {
+    stop.span.has(finding.span.start) and not stop.warnings.is_empty()
+  }
+
+  prove every at, guard in day.plan.guards {
+    if guard == card.guard and are_stops_of(day, at, found, card.stops) {
+      any stop in card.stops {
+        stop.span.has(finding.span.start) and not stop.warnings.is_empty()
+      }
+    }
+  } by {
+    starts_at_a_stop(day, found, finding, at)
+    prove any stop in card.stops { stop.span.has(finding.span.start) }
+    prove every stop in card.stops {
+      if stop.span.has(finding.span.start) { not stop.warnings.is_empty() }
+    } by {
+      prove is_true_stop(day, at, found, stop)
+      prove found
+        .filter(it => it.subject == guard.id)
+        .filter(it => stop.span.has(it.span.start))
+        .has(finding)
+    }
   }
 }

@@ -66,3 +66,16 @@ spec fn lists_guard(day: Day, found: [Finding], guard: Int, count: Int) -> Bool 
     })
     and has_no_repeats(found)
 }
+
+// A guard's finding begins while they're in a chair or resting, and never on a walk.
+pub proof fn starts_at_a_stop(day: Day, found: [Finding], finding: Finding, guard: Int) {
+  require day.plan.has_distinct_ids() and lists_the_flaws(day, found) and found.has(finding)
+  require 0 <= guard < day.plan.guards.size and day.plan.guards[guard].id == finding.subject
+
+  spec at = finding.span.start - day.plan.hours.start
+  claim 0 <= at < day.frames.size and day.frames[at][guard] is :watching(_) | :resting(_)
+
+  ids_differ(day.plan)
+  prove is_flaw(day, finding.flaw, finding.subject, finding.span)
+  prove is_guard_flaw(day, guard, finding.flaw, finding.span)
+}

@@ -1,0 +1,69 @@
+import ./clock { time_label }
+import ./findings { findings_of }
+import ./helpers { random_plan, small_plan }
+import ./plan { Plan, Site }
+
+test "a stop has a warning for each thing that's wrong with it" {
+  var beach = Plan { ..small_plan(), longest_turn: 30, shortest_break: 21 }
+  beach.guards[0].is_rookie = true
+  beach.towers[0].needs = ["Radio"]
+  beach.towers[1].sees = [13]
+  day = Day(beach)
+  expect cards_of(day, findings_of(day))[0].stops.map(stop => stop.warnings.join(", ")) == [
+    "Not qualified for this tower, Alone 10:00–10:32, Overlong turn",
+    "Alone 10:35–11:05",
+    "Short break",
+    "Not qualified for this tower, Alone 11:32–12:00",
+  ]
+}
+
+// The guard's stops, read from the frames a minute at a time.
+fn model(day: Day, guard: Int) -> List<Text> {
+  plan = day.plan
+  var lines = List<Text>(), since = plan.hours.start
+  for at, posts in day.frames {
+    (post, next, end) = (posts[guard], day.frames.get(at + 1), plan.hours.start + at + 1)
+    if next is some(later) and later[guard] == post { continue }
+    if post is not :walking(_) {
+      place = if post is :watching(id) { name_of(plan, :tower(id)) } else { "Rest" }
+      then = if next is some(later) { leaving(plan, later, guard, post) } else { "Until closing" }
+      lines.push("{time_label(since)}–{time_label(end)} {place}. {then}")
+    }
+
+    since = end
+  }
+
+  lines
+}
+
+fn leaving(plan: Plan, posts: [Post], guard: Int, was: Post) -> Text {
+  :walking(walk) = posts[guard] else panic("only a walk ends a stop")
+  onward = "walk {plan.walk_minutes(walk.from, walk.to)} min to {name_of(plan, walk.to)}"
+  relief = posts.find(was)
+  if was is :watching(_) and relief is some(at) {
+    "Wait for Guard {at}, {onward}"
+  } else {
+    "Then {onward}"
+  }
+}
+
+// A random plan's towers are numbered from the id 20.
+fn name_of(plan: Plan, site: Site) -> Text {
+  if site is :tower(id) { plan.towers[id - 20].name } else { "Station" }
+}
+
+test "the cards tell each guard's day as it's played, with all of their findings" (seed: u32) {
+  day = Day(random_plan(seed))
+  found = findings_of(day)
+  deck = cards_of(day, found)
+  expect deck.map(card => card.guard)
+    == day.plan.guards.filter(it => it.loop_id is not none).sorted_by(it => it.loop_id else 0)
+
+  for card in deck {
+    expect card.loop_name == "Loop {card.guard.loop_id else -1}"
+    expect card.stops.map(it => "{it.span.label()} {it.place}. {it.ending}")
+      == model(day, card.guard.id - 40)
+
+    expect card.stops.sum(it => it.warnings.size) == found.count(it => it.subject == card.guard.id)
+  }
+}
