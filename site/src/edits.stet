@@ -10,6 +10,8 @@ pub fn ids_in(plan: Plan) -> List<Id> {
 }
 
 fn unused_id(plan: Plan) -> Id {
+  claim not plan.ids().has(result)
+
   used = Set.of(ids_in(plan))
   var id = 1
   while used.has(id) { id += 1 }
@@ -39,6 +41,8 @@ pub fn rename_beach(edit plan: Plan, typed: Str) {
 }
 
 pub fn add_stretch(edit plan: Plan) -> Id {
+  claim if (old plan).has_distinct_ids() { plan.has_distinct_ids() }
+
   id = unused_id(plan)
   plan.stretches.push(Stretch {
     id,
@@ -49,18 +53,24 @@ pub fn add_stretch(edit plan: Plan) -> Id {
 }
 
 pub fn add_tower(edit plan: Plan) -> Id {
+  claim if (old plan).has_distinct_ids() { plan.has_distinct_ids() }
+
   id = unused_id(plan)
   plan.towers.push(Tower { id, name: unused_name("Tower", plan.towers.map(it => it.name)) })
   id
 }
 
 pub fn add_loop(edit plan: Plan) -> Id {
+  claim if (old plan).has_distinct_ids() { plan.has_distinct_ids() }
+
   id = unused_id(plan)
   plan.loops.push(Loop { id, name: unused_name("Loop", plan.loops.map(it => it.name)) })
   id
 }
 
 pub fn add_guard(edit plan: Plan) -> Id {
+  claim if (old plan).has_distinct_ids() { plan.has_distinct_ids() }
+
   id = unused_id(plan)
   plan.guards.push(Guard { id, name: unused_name("Guard", plan.guards.map(it => it.name)) })
   id

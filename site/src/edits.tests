@@ -42,3 +42,11 @@ test "a qualification is kept once, and spelled as it is elsewhere in the plan" 
   set_qualifications(edit beach, 31, ["FIRST AID ", "Radio", "radio", " "])
   expect beach.guards[0].qualifications == ["First aid", "Radio"]
 }
+
+test "setting one loop's interval leaves the others alone" {
+  var beach = small_plan()
+  added = add_loop(edit beach)
+  _ = add_loop(edit beach)
+  set_interval(edit beach, added, 45)
+  expect beach.loops.map(it => it.interval) == [30, 45, 30]
+}

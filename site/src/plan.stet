@@ -57,14 +57,15 @@ pub Plan is Json
 pub Guard is fields.Fields
 pub Tower is fields.Fields
 
-// No two things share an id. A plan from outside is refused otherwise.
-pub spec fn Plan.has_distinct_ids(self) -> Bool {
-  ids = @stretches.map(it => it.id)
+pub spec fn Plan.ids(self) -> [Id] {
+  @stretches.map(it => it.id)
     + @towers.map(it => it.id)
     + @guards.map(it => it.id)
     + @loops.map(it => it.id)
-  ids.all_distinct(id => id)
 }
+
+// No two things share an id. A plan from outside is refused otherwise.
+pub spec fn Plan.has_distinct_ids(self) -> Bool { @ids().all_distinct(id => id) }
 
 // The same, in the form that proofs use.
 pub proof fn ids_differ(plan: Plan) {

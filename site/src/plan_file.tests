@@ -19,6 +19,18 @@ test "a damaged plan is refused" {
   expect read_plan(text.replace(sound, damaged)) is none
 }
 
+test "a plan is refused for any one thing that it mentions and hasn't got" {
+  var beach = small_plan()
+  match each(0..4) {
+    0 => beach.guards[2].loop_id = 9
+    1 => beach.towers[1].loop_id = 9
+    2 => beach.walks[2].from = :tower(29)
+    else => beach.walks[2].to = :tower(29)
+  }
+
+  expect read_plan(json.encode(beach)) is none
+}
+
 type Pick = u8
 
 type Step =
