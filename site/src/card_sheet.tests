@@ -1,5 +1,5 @@
 import test_tabs { BrowserTab, css, open_tab }
-import ./helpers { small_plan }
+import ./helpers { small_plan, strict_plan }
 import ./pages { open_with }
 
 with test_tabs
@@ -31,6 +31,16 @@ test "a guard's own findings are on their card, and a guard who's off has none" 
   expect card(tab, "Theo", "li:nth-child(2) strong") == ["Alone 10:39–11:06"]
   expect card(tab, "Dev", "strong") == List.filled(4, "Not qualified for this tower")
   expect card(tab, "Kai", "strong").is_empty()
+}
+
+test "a stop shows all of its warnings" {
+  tab = open_with(strict_plan())
+  tab.click("Cards")
+  expect card(tab, "Bo", "strong") == [
+    "Not qualified for this tower · Overlong turn",
+    "Short break",
+    "Not qualified for this tower",
+  ]
 }
 
 test "Print cards puts only the cards on paper" {

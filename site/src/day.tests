@@ -1,4 +1,4 @@
-import ./helpers { crowded, pulling, small_plan }
+import ./helpers { crowded, pulling, small_plan, two_loops }
 import ./clock { Span }
 import ./plan { Guard, Loop, Site, TimedWalk, Tower }
 
@@ -58,16 +58,6 @@ test "with no spare guard, or no towers, nobody moves" {
   lean.guards[2].loop_id = none
   expect [0, 1, 2].map(guard => moves(Day(lean), guard)) == ["600 Near", "600 Far", "600 off"]
   expect moves(Day(Plan { ..small_plan(), towers: [] }), 0) == "600 rest"
-}
-
-// A second loop, with one chair and a relief every 45 minutes. It's listed after the first.
-fn two_loops() -> Plan {
-  var beach = small_plan()
-  beach.loops.push(Loop { id: 2, name: "Other loop", interval: 45 })
-  beach.towers.push(Tower { id: 23, name: "Point", loop_id: 2 })
-  beach.guards.push(Guard { id: 34, name: "Di", loop_id: 2 })
-  beach.guards.push(Guard { id: 35, name: "Ed", loop_id: 2 })
-  beach
 }
 
 test "each loop keeps to its own interval" {

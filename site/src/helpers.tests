@@ -32,6 +32,23 @@ pub fn small_plan() -> Plan {
   }
 }
 
+// A second loop, with one chair and a relief every 45 minutes. It's listed after the first.
+pub fn two_loops() -> Plan {
+  var beach = small_plan()
+  beach.loops.push(Loop { id: 2, name: "Other loop", interval: 45 })
+  beach.towers.push(Tower { id: 23, name: "Point", loop_id: 2 })
+  beach.guards.push(Guard { id: 34, name: "Di", loop_id: 2 })
+  beach.guards.push(Guard { id: 35, name: "Ed", loop_id: 2 })
+  beach
+}
+
+// The small plan, under limits that it breaks. Nobody has the radio that Far needs.
+pub fn strict_plan() -> Plan {
+  var beach = Plan { ..small_plan(), longest_turn: 31, shortest_break: 21 }
+  beach.towers[1].needs = ["Radio"]
+  beach
+}
+
 pub fn pulling(guard_id: Int, start: Int, end: Int) -> Trial {
   Trial { pull: Pull { guard_id, span: Span { start, end } } }
 }

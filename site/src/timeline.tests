@@ -1,5 +1,5 @@
 import test_tabs { css }
-import ./helpers { small_plan }
+import ./helpers { small_plan, two_loops }
 import ./pages { extents, lane, open_with }
 
 with test_tabs
@@ -23,6 +23,24 @@ test "each tower's lane has its guards in turn" {
   tab.click("By tower")
   expect lane(tab, "Near") == "Ann Cy Bo Ann"
   expect lane(tab, "Far") == "Bo Ann Cy Bo"
+}
+
+test "each loop has the lanes of its own guards and towers" {
+  tab = open_with(two_loops())
+  headings = css(".crew-lanes h3, .crew-lanes .lane-name")
+  expect tab.texts(headings) == ["Loop", "Ann", "Bo", "Cy", "Other loop", "Di", "Ed"]
+  tab.click("By tower")
+  expect tab.texts(headings) == ["Loop", "Near", "Far", "Other loop", "Point"]
+}
+
+test "the lanes of the towers and of the water follow a test" {
+  tab = open_with(small_plan())
+  tab.type("Time of day", "610")
+  tab.type("Pull a guard away", "Bo")
+  tab.type("Away until", "680")
+  expect tab.attribute(css(".water-lanes .gap"), "data-tip") == "10:10–10:16 Right: unwatched"
+  tab.click("By tower")
+  expect lane(tab, "Far") == "Bo Empty Ann Cy Bo"
 }
 
 test "the water's lanes count the guards who see each stretch" {

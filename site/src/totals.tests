@@ -1,6 +1,8 @@
 import test_tabs { BrowserTab, css }
+import ./clock { Span }
 import ./helpers { small_plan }
 import ./pages { open_with }
+import ./plan { Plan }
 
 with test_tabs
 
@@ -22,4 +24,15 @@ test "a test shows the rest that's lost, and shortens a pulled guard's shift" {
   expect row_of(tab, 2) == "Bo | 44 min | 5 min | 1 min | 50 min | 23 min | – | 19 min"
   expect tab.texts(css(".totals span.danger"))
     == ["1 h 10 min", "1 min", "19 min", "19 min", "1 h 10 min", "21 min"]
+}
+
+// Bo has breaks of 8 and 20 minutes, and sits for 43 while the first relief is held up.
+test "the worst turn and the worst break are shown, and aren't marked if they're just at the limit" {
+  hours = Span { start: 600, end: 760 }
+  tab = open_with(Plan { ..small_plan(), hours, longest_turn: 43, shortest_break: 8 })
+  tab.type("Time of day", "630")
+  tab.type("Delay on each walk", "4")
+  tab.type("Crowded until", "650")
+  expect row_of(tab, 2).ends_with("| 43 min | 8 min | 12 min")
+  expect tab.texts(css(".totals tbody tr:nth-of-type(2) span.danger")) == ["12 min"]
 }

@@ -1,5 +1,5 @@
 import test_tabs { css }
-import ./helpers { small_plan }
+import ./helpers { small_plan, strict_plan }
 import ./pages { figures, lane, open_with }
 
 with test_tabs
@@ -53,5 +53,27 @@ test "crowds eat into a break" {
   expect tab.count(css("[data-tip='10:48–10:52 Delayed on the way to Station, 4 min']")) == 1
   expect tab.count(css("[aria-label='Lane of Bo'] .mark")) == 2
   tab.type("Delay on each walk", "0")
+  expect not tab.is_visible("End test")
+}
+
+// With Bo gone for good, Ann and Cy sit until closing and nobody has a break.
+test "a figure that a test changes says what it was in the plan" {
+  tab = open_with(strict_plan())
+  tab.type("Time of day", "610")
+  tab.type("Pull a guard away", "Bo")
+  tab.type("Away until", "720")
+  expect figures(tab) == ["6 min", "2", "None", "2", "None"]
+  expect tab.texts(css(".scores .untested")) == ["was none", "was 4", "was 2"]
+}
+
+test "crowds are held within the hours, and end when another plan is opened" {
+  tab = open_with(small_plan())
+  tab.type("Time of day", "630")
+  tab.type("Delay on each walk", "4")
+  tab.click("Beach")
+  tab.type("Closes", "11:00")
+  expect tab.is_visible("Testing: walks +4 min 10:30–11:00")
+  tab.click("Plans")
+  tab.click("Open the sample")
   expect not tab.is_visible("End test")
 }
