@@ -68,7 +68,6 @@ pub fn cards_of(day: Day, found: [Finding]) -> List<Card> {
 
   var cards = List<Card>()
   for index, rota in day.plan.loops {
-    invariant every card in cards { is_true_card(day, found, card) }
     invariant every guard in day.plan.guards {
       every done in day.plan.loops[..index] {
         if guard.loop_id == done.id {
@@ -77,10 +76,8 @@ pub fn cards_of(day: Day, found: [Finding]) -> List<Card> {
       }
     }
 
-    spec earlier = cards
     for at, guard in day.plan.guards {
       invariant every card in cards { is_true_card(day, found, card) }
-      invariant every card in earlier { cards.has(card) }
       invariant every done in day.plan.guards[..at] {
         if done.loop_id == rota.id {
           any card in cards { card.guard == done }
@@ -174,11 +171,9 @@ pub proof fn cards_warn_of_everything(day: Day, found: [Finding], card: Card, fi
     }
   } by {
     starts_at_a_stop(day, found, finding, at)
-    prove any stop in card.stops { stop.span.has(finding.span.start) }
     prove every stop in card.stops {
       if stop.span.has(finding.span.start) { not stop.warnings.is_empty() }
     } by {
-      prove is_true_stop(day, at, found, stop)
       prove found
         .filter(it => it.subject == guard.id)
         .filter(it => stop.span.has(it.span.start))

@@ -69,7 +69,6 @@ pub fn findings_of(day: Day) -> List<Finding> {
   claim if day.plan.has_distinct_ids() { has_no_repeats(result) }
   claim every i in 1..result.size { result[i - 1].span.start <= result[i].span.start }
 
-  proof if day.plan.has_distinct_ids() { ids_differ(day.plan) }
   var found = List<Finding>()
   for at, stretch in day.plan.stretches {
     invariant lists_stretches(day, found, at)
@@ -131,8 +130,6 @@ pub proof fn unqualified_minutes_are_listed(
   claim is_covered(found, :unqualified, day.plan.guards[guard].id, day.plan.hours.start + at)
 
   spec turn = span_around(day.frames.map(posts => posts[guard]), day.plan.hours.start, at)
-  prove is_unqualified_turn(day, guard, turn)
-  prove is_guard_flaw(day, guard, :unqualified, turn)
   prove is_flaw(day, :unqualified, day.plan.guards[guard].id, turn)
 }
 
@@ -147,8 +144,6 @@ pub proof fn overtime_is_listed(day: Day, found: [Finding], guard: Int, tower: I
   claim is_covered(found, :overlong, day.plan.guards[guard].id, day.plan.hours.start + at)
 
   spec turn = span_around(day.frames.map(posts => posts[guard]), day.plan.hours.start, at)
-  prove is_overlong_turn(day, guard, turn)
-  prove is_guard_flaw(day, guard, :overlong, turn)
   prove is_flaw(day, :overlong, day.plan.guards[guard].id, turn)
 }
 

@@ -45,6 +45,20 @@ pub fn overlong_turns(day: Day, guard: Int) -> List<Stint> {
 
   all = stints(day, guard)
   prove every stint in all { is_stint(day, guard, stint) }
+
+  // The stint that has such a minute must have begun at least the limit before it.
+  prove every stint in all {
+    every at in day.plan.longest_turn..day.frames.size {
+      if stint.span.has(day.plan.hours.start + at)
+          and every earlier in at - day.plan.longest_turn..at {
+            day.frames[earlier][guard] == day.frames[at][guard]
+          } {
+        stint.value == day.frames[at][guard]
+          and stint.span.end - stint.span.start > day.plan.longest_turn
+      }
+    }
+  }
+
   all.filter(stint => {
     stint.value is :watching(_) and stint.span.minutes() > day.plan.longest_turn
   })

@@ -64,8 +64,6 @@ pub fn breaks(day: Day, guard: Int) -> List<Span> {
       if is_between_walks(all, i) { found.has(all[i].span) }
     }
 
-    invariant found.all_distinct(span => span)
-
     if (all[at - 1].value, all[at].value, all[at + 1].value)
         is (:walking(_), :resting(_), :walking(_)) {
       found.push(all[at].span)

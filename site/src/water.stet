@@ -44,7 +44,6 @@ pub fn unwatched(day: Day, stretch: Id) -> List<Span> {
   towers = towers_over(day.plan, stretch)
   flags = day.frames.map(posts => watchers(posts, towers) == 0)
   prove every at, posts in day.frames { flags[at] != is_watched(day.plan, posts, stretch) }
-  prove identical(flags, day.frames.map(posts => not is_watched(day.plan, posts, stretch)))
   flagged(flags, day.plan.hours.start)
 }
 

@@ -62,13 +62,7 @@ proof fn next_guard_opens(plan: Plan, posts: [Post]) {
   ids_differ(plan)
   spec placed = plan.guards[..posts.size].count(guard => guard.loop_id == loop_id)
   ranks_skip_nothing(plan, loop_id, placed, free else plan.towers.size)
-  if free is some(at) {
-    rank_is_position(plan, loop_id, at)
-    prove rank(plan, loop_id, at) == placed
-    prove opening_post(plan, posts.size) == :watching(plan.towers[at].id)
-  } else {
-    prove opening_post(plan, posts.size) == :resting(plan.hours.start)
-  }
+  if free is some(at) { rank_is_position(plan, loop_id, at) }
 }
 
 pub proof fn staffed_chairs_open(plan: Plan, posts: [Post], tower: Int) {

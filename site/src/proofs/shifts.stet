@@ -42,9 +42,7 @@ proof fn breaks_are_stints(day: Day, guard: Int, all: [Stint], span: Span) {
     spec rest = Run { span, value: day.frames[from][guard] }
     prove is_stint(day, guard, rest)
     if all.find(rest) is some(at) {
-      prove 0 < at < all.size - 1
       prove is_stint(day, guard, all[at - 1]) and is_stint(day, guard, all[at + 1])
-      prove is_between_walks(all, at)
     }
   }
 }
