@@ -46,37 +46,51 @@ The brief leaves these open, so they're this page's choices.
 
 ## What's proved
 
-These hold for every plan and every test of one.
+These hold for every plan and every test of one. A sentence marked † supposes that no two things in
+the plan share an id.
 
 | Rule | Where |
 |-|-|
-| A guard who isn't pulled leaves a chair only in the minute that another, who has walked there, takes it. No two share a chair. | `relief`, `day` |
-| So, with nobody pulled, a chair that's taken at opening is never empty, however slow the walks are. | `day` |
-| After opening, a guard gets to a chair only by a walk to it, which takes at least its time and its delay. | `relief`, `day` |
-| Every minute of a shift is exactly one of watching, walking or resting, and the three totals add up to the shift. | `day`, `shifts` |
-| A stretch is found to be unwatched in exactly the minutes when no guard is in a chair that sees it. Walking and resting never count. | `water` |
-| A tower is found to be beyond a guard exactly when they sit in it at some time of the day and lack something that it needs. | `limits` |
-| A rookie is found to be alone in exactly the minutes when they are. | `water` |
-| Every turn that's over the limit is found, and no other. | `limits` |
+| A loop's guards open its towers in order, and any others start at the station (†). | `relief`, `day` |
+| A guard sits only at their own loop's towers, and every walk leads to that loop's next stop. | `plan`, `relief`, `day` |
+| A guard leaves the station exactly when they're the longest rested of their loop, and it either has a relief due by its own interval or has an empty chair with no relief heading toward it. A loop with no towers sends nobody. | `call_out`, `dispatch`, `day` |
+| So at each of a loop's intervals someone does set off, if it has towers and a guard at the station. | `day` |
+| After opening, a guard gets to a chair only by a walk to it. A walk takes just its time and its delay, unless it ends at a chair that another guard takes in that minute, or the walker is pulled. | `plan`, `trial`, `relief`, `day` |
+| A guard who isn't pulled leaves a chair exactly in the minute that another, who has walked there, takes it. No two share a chair. | `relief`, `day` |
+| So, with nobody pulled, a chair that's taken at opening is never empty, however slow the walks are. That's every chair of a loop that has a guard for each (†). | `day` |
+| Every minute of a shift is exactly one of watching, walking or resting, and the three totals add up to the shift. | `trial`, `day`, `shifts` |
+| The findings have every unwatched spell, unqualified turn, spell alone, overlong turn and short break, each with its stretch or guard and its exact times, and nothing else. They're in order of time. None is there twice (†). | `water`, `shifts`, `limits`, `findings` |
+| So a finding covers each minute in which no guard is in a chair that sees a stretch, since walking and resting never count. One also covers each minute that a guard sits in any tower without all that it needs, or sits past the limit. | `findings` |
+| The figures for water and rookies are the minutes on the clock that their findings cover, and the other three are the numbers of findings. | `findings` |
+| Each guard in a loop has a card, with all of their turns and rests in order, at the right times and towers. Each of their findings is a warning on the stop where it begins (†). | `cards` |
+| A plan that's read from a file or from the browser has no two things with one id, and nor has it after a stretch, tower, guard or loop is added. | `plan_file`, `edits` |
+
+The proofs stop at these values, and say nothing of what's drawn from them. They're about calls that
+return, so it's only tested that working out a day never panics.
 
 ## What's only tested
 
-- When reliefs set off, who goes, who starts where and which tower comes next. Generated loops are
-  compared with a separate model of chairs and queues.
-- Looking up a walk's time and delay, and whether a minute falls in a pull. The proofs take these as
-  given.
-- Finding breaks, and which are short.
-- Turning what's found into the list of findings, the five figures and the cards.
-- Editing, undo, saving and files, and all that's drawn. Page tests compare the figures, lanes,
-  picture, totals and cards with answers that were worked out by hand. Printing is tested as far as
-  the print styles, and not on paper.
+- The wording of the findings and of the cards, which includes the missing qualifications, whom to
+  wait for and where to walk next. Random beaches are compared with plain models of both, and the
+  warnings' words with worked examples.
+- The order of the cards, and that no guard has two.
+- That removing and moving things keeps ids distinct, and that a plan mentions nothing that it
+  hasn't got.
+- A lap's length, and the longest turn, shortest break and lost rest in the totals.
+- Editing, undo, saving and files, and all that's drawn, including which day each view is given.
+  Page tests compare the figures, list, lanes, picture, totals and cards with answers that were
+  worked out by hand. Printing is tested as far as the print styles, and not on paper.
+
+The proved rules of movement are also compared with a separate model of chairs and queues, for one
+loop and for three at once.
 
 ## The code
 
 It's in site/src. The rules have no vars or views: `plan` and `trial` are the input, `relief` and
 `dispatch` make a `day`, and `shifts`, `water`, `limits`, `findings` and `cards` read it. `desk` and
 `playback` hold the state, `chart` and `scene` lay out the drawings, and `app` puts the views
-together.
+together. `call_out` and site/src/proofs are only for the prover, and proofs/found keeps its longer
+searches.
 
 It uses Stet's look, data tables, sortable lists, tabs, dialogs, toasts, tooltips, shortcuts,
 MultiSelect, range slider, file button, icons and undo. These parts were left:
