@@ -13,6 +13,18 @@ test "a qualification counts however it's capitalized, until it's taken away" {
   expect figures(tab)[1] == "4"
 }
 
+test "a guard gets the qualification that's typed, and not a higher one with that in its name" {
+  var beach = small_plan()
+  beach.towers[1].needs = ["Advanced first aid"]
+  beach.guards[1].qualifications = ["Advanced first aid"]
+  beach.guards[2].qualifications = ["Advanced first aid"]
+  tab = open_with(beach)
+  tab.click("Guards")
+  enter(tab, "Qualifications of Ann", "First aid")
+  tab.click("The day")
+  expect tab.texts(css(".findings .what")) == ["Ann reaches Far without Advanced first aid"]
+}
+
 test "a rookie who has gained experience is company for the other" {
   tab = open_tab("/")
   tab.click("Guards")
