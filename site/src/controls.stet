@@ -60,20 +60,31 @@ pub view LoopField(id: Id, name: Str, loop_id: Id?, without: Str) {
 
 pub view QualificationsField(id: Id, label: Str, chosen: [Text]) {
   var search = ""
-  live offered =
-    edits.qualifications_in(desk.plan).filter(name => text_search.contains(name, @search))
+  live offered = options_for(desk.plan, chosen, @search)
 
   <MultiSelect
     aria-label={label}
     placeholder="Add…"
     allows_custom={true}
     chosen={chosen.map(as_option)}
-    options={@offered.map(as_option)}
+    options={@offered}
     on.search={@search = value}
     on.change={desk.change(
       it => edits.set_qualifications(edit it, id, value.map(option => option.value))
     )}
   />
+}
+
+// Enter takes the first option, so that's always just what was typed. Otherwise "First aid" could
+// be entered as "Advanced first aid".
+fn options_for(plan: Plan, chosen: [Text], typed: Str) -> List<Option> {
+  known = edits.qualifications_in(plan)
+  name = edits.spelled_as_in(known, typed)
+
+  // The field hides an option that's chosen, which would put another first.
+  if chosen.has(name) { return [] }
+  first = if name.is_empty() { Option { value: "", label: "Add nothing" } } else { as_option(name) }
+  [first] + known.filter(it => it != name and text_search.contains(it, name)).map(as_option)
 }
 
 fn as_option(name: Text) -> Option { Option { value: name, label: name } }

@@ -133,15 +133,16 @@ pub fn qualifications_in(plan: Plan) -> List<Text> {
   distinct(named).sorted()
 }
 
-// Sets what a guard holds or a tower needs. One that the plan already has keeps its spelling, so
-// that "first aid" meets a need for "First aid".
+// A known qualification keeps its spelling, so that "first aid" meets a need for "First aid".
+pub fn spelled_as_in(known: [Text], typed: Str) -> Text {
+  known.first_where(it => unicode.name_key(it) == unicode.name_key(typed)) else unicode.trim(typed)
+}
+
+// Sets what a guard holds or a tower needs.
 pub fn set_qualifications(edit plan: Plan, id: Id, typed: [Text]) {
   replace_qualifications(edit plan, id, [])
   known = qualifications_in(plan)
-  spelled: List<Text> = typed.map(name => {
-    known.first_where(it => unicode.name_key(it) == unicode.name_key(name)) else unicode.trim(name)
-  })
-
+  spelled = typed.map(name => spelled_as_in(known, name))
   replace_qualifications(edit plan, id, distinct(spelled.filter(name => name != "")))
 }
 
