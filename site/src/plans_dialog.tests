@@ -1,5 +1,5 @@
-import test_tabs { css, open_blank_tab, open_tab, role }
-import ./helpers { small_plan }
+import test_tabs { BrowserTab, css, open_blank_tab, open_tab, role }
+import ./helpers { small_plan, strict_plan }
 import ./pages { enter, figures, lane, open_with }
 
 with test_tabs
@@ -20,6 +20,25 @@ test "a plan goes out in a file and comes back, and a wrong file changes nothing
   tab.add_file("plan.json", "application/json", saved.body)
   tab.type(css("input[type=file]"), "plan.json")
   expect tab.texts(css("h1")) == ["Small Beach"] and tab.count(role(:dialog)) == 0
+}
+
+fn open_text(tab: BrowserTab, text: Str) {
+  tab.click("Plans")
+  tab.add_file("chosen.json", "application/json", text.bytes)
+  tab.type(css("input[type=file]"), "chosen.json")
+}
+
+test "another program's file doesn't take the plan's place" {
+  tab = open_with(small_plan())
+  open_text(tab, `{"name": "tide-tables", "version": "1.0.0"}`)
+  expect tab.texts(css("h1")) == ["Small Beach"]
+    and tab.has_text(css("dialog .alert"), "isn't a plan")
+}
+
+test "a file with a misspelled field isn't opened without it" {
+  tab = open_with(strict_plan())
+  open_text(tab, json.encode(strict_plan()).replace(`"needs":["Radio"]`, `"need":["Radio"]`))
+  expect figures(tab)[1] == "4" and tab.has_text(css("dialog .alert"), "isn't a plan")
 }
 
 test "a beach is built from nothing" {
