@@ -2,7 +2,7 @@ import ./cards { cards_of }
 import ./day { Day }
 import ./edits
 import ./findings { findings_of }
-import ./helpers { small_plan }
+import ./helpers { random_plan, small_plan }
 import ./sample { sample_plan }
 
 test "a damaged plan is refused" {
@@ -29,6 +29,29 @@ test "a plan is refused for any one thing that it mentions and hasn't got" {
   }
 
   expect read_plan(json.encode(beach)) is none
+}
+
+test "a file reads back however it's laid out, and is refused if any name in it is wrong" (
+  seed: u32,
+  which: u16,
+) {
+  text = json.encode(random_plan(seed))
+  expect read_plan(json.pretty(text)) == random_plan(seed)
+
+  name_ends = List.filled_by(text.size, at => at).filter(at => text[at..].starts_with(`":`))
+  end = name_ends[Int(which) % name_ends.size]
+  expect read_plan("{text[..end]}x{text[end..]}") is none
+}
+
+test "a file is refused if any part of the plan is missing" {
+  text = json.encode(sample_plan())
+  var tree = json.parse(text).tree()
+  for member in json.parse(text).root().entries() {
+    part = tree.remove(member.name) else panic("the part was just listed")
+    expect read_plan(tree.json()) is none
+    _ = tree.put(member.name, part)
+    expect read_plan(tree.json()) == sample_plan()
+  }
 }
 
 type Pick = u8
