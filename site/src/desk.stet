@@ -4,15 +4,19 @@ import extra/undo
 import ./day { Day }
 import ./findings { findings_of }
 import ./plan as plans { Plan }
-import ./plan_file { read_plan }
+import ./plan_file { read_kept_plan }
 import ./sample { sample_plan }
 import ./trial { Crowds, Pull, Trial }
 
 pub var history = undo.History<Plan>.new()
 
 // An Undo after another tab's change would wipe that out.
-live saved =
-  storage.slot("plan", sample_plan(), from_text: read_plan, on.outside_change: @history.clear())
+live saved = storage.slot(
+  "plan",
+  sample_plan(),
+  from_text: read_kept_plan,
+  on.outside_change: @history.clear(),
+)
 
 var wanted_trial = Trial {}
 

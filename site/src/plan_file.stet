@@ -3,7 +3,23 @@ import json
 import ./edits { ids_in }
 import ./plan { Id, Plan, Site }
 
+// A plan has a default for each of these, but a file without one is something else, or is damaged.
+const parts: List<Text> = [
+  "hours", "longest_turn", "shortest_break", "stretches", "towers", "guards", "loops", "walks",
+]
+
+// Reads a file, and refuses it if that would mean skipping a name or making up a part.
 pub fn read_plan(text: Str) -> Plan? {
+  claim if result is some(opened) { opened.has_distinct_ids() }
+
+  file = json.parse(text) catch _ { return none }
+  if not parts.all(name => file.at(name).has_value()) { return none }
+  opened = json.decode_strict<Plan>(text) catch _ { return none }
+  if is_coherent(opened) { opened } else { none }
+}
+
+// Reads what's kept in the browser. That skips unknown names, so that it survives a rollback.
+pub fn read_kept_plan(text: Str) -> Plan? {
   claim if result is some(opened) { opened.has_distinct_ids() }
 
   saved = try json.try_decode<Plan>(text)

@@ -75,6 +75,13 @@ test "a saved plan that can't be read is owned up to" {
   expect tab.is_visible("The plan that was saved here can't be read, so this is the sample.")
 }
 
+test "a plan that a later version kept in the browser is still read" {
+  tab = open_blank_tab()
+  tab.store(:local, "plan", json.encode(small_plan()).replace(`"id":32`, `"id":32,"phone":"555"`))
+  tab.visit("/")
+  expect tab.texts(css("h1")) == ["Small Beach"]
+}
+
 test "two tabs keep each other's changes, and neither can undo the other's" {
   first = open_with(small_plan())
   second = open_tab("/")
