@@ -41,6 +41,16 @@ test "a file with a misspelled field isn't opened without it" {
   expect figures(tab)[1] == "4" and tab.has_text(css("dialog .alert"), "isn't a plan")
 }
 
+test "a look at the sample doesn't cost the plan, even after a reload" {
+  tab = open_with(small_plan())
+  tab.click("Plans")
+  tab.click("Open the sample")
+  tab.reload()
+  tab.click("Plans")
+  tab.click("Bring back Small Beach")
+  expect tab.texts(css("h1")) == ["Small Beach"] and lane(tab, "Bo") == "Far 20 Near Far"
+}
+
 test "a beach is built from nothing" {
   set_time_limit(120s)
   tab = open_tab("/")
