@@ -51,6 +51,34 @@ test "a look at the sample doesn't cost the plan, even after a reload" {
   expect tab.texts(css("h1")) == ["Small Beach"] and lane(tab, "Bo") == "Far 20 Near Far"
 }
 
+// Each way is a button in the dialog, but for "file".
+test "whatever takes a plan's place, in either tab, that plan can be brought back whole" {
+  set_time_limit(120s)
+  tabs = [open_with(small_plan()), open_tab("/")]
+  ways = ["Open the sample", "Start an empty beach", "file", "Bring back Draft 0"]
+  var drafts = List<Text?>()
+  for at, way in ways {
+    tab = tabs[at % 2]
+    tab.click("Beach")
+    enter(tab, "Beach name", "Draft {at}")
+    drafts.push(tab.stored(:local, "plan"))
+    if way == "file" {
+      open_text(tab, json.encode(strict_plan()))
+    } else {
+      tab.click("Plans")
+      tab.click(way)
+    }
+
+    tab.reload()
+  }
+
+  for at, draft in reverse drafts {
+    tabs[0].click("Plans")
+    tabs[0].click("Bring back Draft {at}")
+    expect tabs[0].stored(:local, "plan") == draft
+  }
+}
+
 test "a beach is built from nothing" {
   set_time_limit(120s)
   tab = open_tab("/")
