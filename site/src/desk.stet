@@ -6,6 +6,7 @@ import ./findings { findings_of }
 import ./plan as plans { Plan }
 import ./plan_file { read_kept_plan }
 import ./sample { sample_plan }
+import ./shelf { Shelf }
 import ./trial { Crowds, Pull, Trial }
 
 pub var history = undo.History<Plan>.new()
@@ -18,10 +19,13 @@ live saved = storage.slot(
   on.outside_change: @history.clear(),
 )
 
+live shelved = storage.slot("earlier plans", Shelf {})
+
 var wanted_trial = Trial {}
 
 pub live plan = @saved.value
 pub live is_unreadable = @saved.is_unreadable
+pub live earlier_plans = @shelved.value.plans().filter(it => it != @plan)
 pub live trouble = @wanted_trial.fitted_to(@plan)
 
 // The day as it's planned, and as it goes under the trial.
@@ -39,7 +43,10 @@ pub fn change(make_change: fn(edit Plan)) {
   save(next)
 }
 
+// The history doesn't outlast the page, so the plan that's replaced is set aside too.
 pub fn replace_plan(next: Plan) {
+  replaced = copy @plan
+  @shelved.change(it => it.add(replaced))
   end_trial()
   change(it => it = copy next)
 }

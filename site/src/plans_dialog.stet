@@ -9,6 +9,7 @@ import ./desk
 import ./plan { Plan }
 import ./plan_file { read_plan }
 import ./sample { blank_plan, sample_plan }
+import ./shelf { shelf_size }
 
 pub view PlansDialog(on.close) {
   var problem = ""
@@ -54,6 +55,24 @@ pub view PlansDialog(on.close) {
       </button>
     </div>
     if @problem != "" { <p class="alert danger" role="alert">{@problem}</p> }
+    if not desk.earlier_plans.is_empty() { <EarlierPlans on.pick={take_up(value)}/> }
     <footer><button on.click={on.close()}>"Close"</button></footer>
   </dialog.Dialog>
+}
+
+view EarlierPlans(on.pick: Plan) {
+  <h3>"Earlier plans"</h3>
+  <p class="hint">
+    "The last {shelf_size} that another plan replaced are kept here, latest first."
+  </p>
+  <ul class="earlier">
+    for at, earlier in desk.earlier_plans key at {
+      <li>
+        <button on.click={on.pick(earlier)}>"Bring back {earlier.name}"</button>
+        <small class="hint">
+          "{earlier.towers.size.with_noun("tower", "towers")}, {earlier.guards.size.with_noun("guard", "guards")}"
+        </small>
+      </li>
+    }
+  </ul>
 }

@@ -1,0 +1,14 @@
+fn draft(number: Int) -> Plan { Plan { name: "Draft {number}" } }
+
+test "the shelf has the last ten plans, once each, and never the sample or an empty beach" {
+  var shelf = Shelf {}
+  for number in [0, 1, 2, 3, 4, 5, 6, 7, 8, 9, 0, 10, 10] {
+    for beach in [draft(number), sample_plan(), blank_plan()] { shelf.add(beach) }
+  }
+
+  expect shelf.plans() == [10, 0, 9, 8, 7, 6, 5, 4, 3, 2].map(draft)
+}
+
+test "a plan that can't be read doesn't hide the others" {
+  expect Shelf { texts: ["damaged", json.encode(draft(1))] }.plans() == [draft(1)]
+}
