@@ -77,3 +77,16 @@ test "crowds are held within the hours, and end when another plan is opened" {
   tab.click("Open the sample")
   expect not tab.is_visible("End test")
 }
+
+test "a pull that the hours no longer reach ends, so the next guard is really pulled" {
+  tab = open_with(small_plan())
+  tab.type("Time of day", "690")
+  tab.type("Pull a guard away", "Ann")
+  tab.click("Beach")
+  tab.type("Closes", "11:00")
+  tab.click("The day")
+  tab.type("Time of day", "610")
+  tab.type("Pull a guard away", "Bo")
+  expect tab.texts(css(".trial-notice span")) == ["Testing: Bo away 10:10–11:00"]
+  expect figures(tab)[0] == "6 min"
+}
