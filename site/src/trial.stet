@@ -33,8 +33,23 @@ pub fn Trial.delay_at(self, minute: Int) -> Int {
   if @crowds is some(crowds) and crowds.span.has(minute) { crowds.delay } else { 0 }
 }
 
+spec fn takes_time(trial: Trial) -> Bool {
+  (if trial.pull is some(pull) { pull.span.start < pull.span.end })
+    and if trial.crowds is some(crowds) { crowds.span.start < crowds.span.end }
+}
+
 // What's left of the trial in a plan that has since been edited.
 pub fn Trial.fitted_to(self, plan: Plan) -> Trial {
+  // While the beach is open, the trouble is just what was asked for.
+  claim every minute in plan.hours.start..plan.hours.end {
+    result.delay_at(minute) == @delay_at(minute) and every guard in plan.guards {
+      result.is_on_shift(guard, minute) == @is_on_shift(guard, minute)
+    }
+  }
+
+  // The harm: a plan passes a test that has shrunk to nothing.
+  claim if takes_time(self) { takes_time(result) }
+
   var fitted = Trial {}
   if @pull is some(pull)
       and plan.guards.any(it => it.id == pull.guard_id and it.loop_id is not none) {
