@@ -52,8 +52,10 @@ pub fn replace_plan(next: Plan) {
 }
 
 fn save(next: Plan) {
-  // A pull is dropped with its guard, whose id may later go to someone else.
-  if @wanted_trial.fitted_to(next).pull is none { @wanted_trial.pull = none }
+  // What has dropped out of the test mustn't come back with a later edit.
+  fitted = @wanted_trial.fitted_to(next)
+  if fitted.pull is none { @wanted_trial.pull = none }
+  if fitted.crowds is none { @wanted_trial.crowds = none }
   @saved.set(next)
 }
 

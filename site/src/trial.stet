@@ -47,17 +47,29 @@ pub fn Trial.fitted_to(self, plan: Plan) -> Trial {
     }
   }
 
+  claim if result.pull is some(pull) { pull.span == pull.span.within(plan.hours) }
+  claim if result.crowds is some(crowds) { crowds.span == crowds.span.within(plan.hours) }
+
   // The harm: a plan passes a test that has shrunk to nothing.
   claim if takes_time(self) { takes_time(result) }
 
   var fitted = Trial {}
   if @pull is some(pull)
       and plan.guards.any(it => it.id == pull.guard_id and it.loop_id is not none) {
-    fitted.pull = Pull { ..pull, span: pull.span.within(plan.hours) }
+    fitted.pull = left_of(pull.span, plan.hours).map(span => Pull { ..pull, span })
   }
 
-  fitted.crowds = @crowds.map(crowds => Crowds { ..crowds, span: crowds.span.within(plan.hours) })
+  if @crowds is some(crowds) {
+    fitted.crowds = left_of(crowds.span, plan.hours).map(span => Crowds { ..crowds, span })
+  }
+
   fitted
+}
+
+// A span that was empty already is kept, since its slider may be in the middle of a drag.
+fn left_of(span: Span, hours: Span) -> Span? {
+  inside = span.within(hours)
+  if span.start < span.end and inside.start == inside.end { none } else { inside }
 }
 
 pub fn Trial.summary(self, plan: Plan) -> Text {

@@ -90,3 +90,15 @@ test "a pull that the hours no longer reach ends, so the next guard is really pu
   expect tab.texts(css(".trial-notice span")) == ["Testing: Bo away 10:10–11:00"]
   expect figures(tab)[0] == "6 min"
 }
+
+test "crowds that the hours no longer reach end for good" {
+  tab = open_with(small_plan())
+  tab.type("Time of day", "690")
+  tab.type("Delay on each walk", "4")
+  tab.click("Beach")
+  expect tab.is_visible("End test")
+  for closing in ["11:00", "12:00"] {
+    tab.type("Closes", closing)
+    expect not tab.is_visible("End test")
+  }
+}
