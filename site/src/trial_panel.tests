@@ -102,3 +102,13 @@ test "crowds that the hours no longer reach end for good" {
     expect not tab.is_visible("End test")
   }
 }
+
+// Theo, in the sample, has the id that Ann has in the small plan.
+test "undoing the opening of a plan doesn't pass the pull to a stranger" {
+  tab = open_with(small_plan())
+  tab.click("Plans")
+  tab.click("Open the sample")
+  tab.type("Pull a guard away", "Theo")
+  tab.click("Undo")
+  expect tab.texts(css(".trial-notice span")).is_empty()
+}
