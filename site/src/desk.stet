@@ -11,17 +11,15 @@ import ./trial { Crowds, Pull, Trial }
 
 pub var history = undo.History<Plan>.new()
 
-// An Undo after another tab's change would wipe that out.
-live saved = storage.slot(
-  "plan",
-  sample_plan(),
-  from_text: read_kept_plan,
-  on.outside_change: @history.clear(),
-)
+live saved =
+  storage.slot("plan", sample_plan(), from_text: read_kept_plan, on.outside_change: catch_up())
 
 live shelved = storage.slot("earlier plans", Shelf {})
 
 var wanted_trial = Trial {}
+
+// Ids are reused, and other plans have the same ones, so a pull goes by its guard's name too.
+var pulled_name: Text? = none
 
 pub live plan = @saved.value
 pub live is_unreadable = @saved.is_unreadable
@@ -40,6 +38,7 @@ pub fn change(make_change: fn(edit Plan)) {
   make_change(edit next)
   if next == @plan { return }
   @history.record(@plan)
+  @pulled_name = name_of_pulled(next)  // The change may be a renaming.
   save(next)
 }
 
@@ -52,11 +51,26 @@ pub fn replace_plan(next: Plan) {
 }
 
 fn save(next: Plan) {
-  // What has dropped out of the test mustn't come back with a later edit.
-  fitted = @wanted_trial.fitted_to(next)
-  if fitted.pull is none { @wanted_trial.pull = none }
-  if fitted.crowds is none { @wanted_trial.crowds = none }
+  trim_trial(next)
   @saved.set(next)
+}
+
+// Another tab has changed the plan, and an Undo here would wipe that out.
+fn catch_up() {
+  @history.clear()
+  trim_trial(@plan)
+}
+
+// What has dropped out of the test mustn't come back with a later edit.
+fn trim_trial(next: Plan) {
+  fitted = @wanted_trial.fitted_to(next)
+  if fitted.pull is none or name_of_pulled(next) != @pulled_name { @wanted_trial.pull = none }
+  if fitted.crowds is none { @wanted_trial.crowds = none }
+}
+
+fn name_of_pulled(roster: Plan) -> Text? {
+  id = try @wanted_trial.pull?.guard_id
+  roster.guards.first_where(it => it.id == id)?.name
 }
 
 pub fn step_back() {
@@ -69,7 +83,10 @@ pub fn step_forward() {
   if @history.redo(edit next) { save(next) }
 }
 
-pub fn set_pull(take pull: Pull?) { @wanted_trial.pull = pull }
+pub fn set_pull(take pull: Pull?) {
+  @wanted_trial.pull = pull
+  @pulled_name = name_of_pulled(@plan)
+}
 
 pub fn set_crowds(take crowds: Crowds?) { @wanted_trial.crowds = crowds }
 
