@@ -10,6 +10,25 @@ Chromium.
     stet prove          # proves the claims
     stet release        # writes the site to site/dist
 
+## Questions for the owner
+
+The brief doesn't settle these, and each could hide a risk. Decide them before the cards are used.
+
+1. **Should there be a limit on the time between breaks?** Only a break that happens can be too
+   short. In a loop of ten towers and eleven guards, one works five hours with no rest, and "Nothing
+   goes wrong all day". A guard who's back from a pull can also be sent out after a minute,
+   unreported.
+2. **Is a rookie alone if any of their water has no experienced eyes on it?** Now one shared stretch
+   is company enough. In the sample at 10:50, only Noor watches Surf Break, and that isn't reported.
+3. **Should an unqualified guard count as watching, and as company for a rookie?** Now they do. From
+   11:10 only Dev watches River Mouth. His turn is reported, but the water counts as watched.
+4. **Should an untimed walk be a finding?** Now it's taken as five minutes, and only Loops says so.
+   Close Cove, and the cards say "walk 5 min to Jetty" though nobody has timed that.
+5. **Should unwatched water be printed, or stop the printing?** Now it's on no card. With Cove
+   closed, Surf Break is unwatched all day, and only the screen says so.
+6. **May cover go straight to an empty chair, or come from another loop?** Now it ripples round the
+   chair's own loop, however many guards are resting in the others.
+
 ## Using it
 
 It opens on a sample beach that has two flaws to mend.
@@ -22,7 +41,17 @@ It opens on a sample beach that has two flaws to mend.
 - **Cards** has a rotation card for each guard, to print. They show the plan, and never a test.
 
 The plan is kept in the browser, and every edit can be undone until the page is reloaded or another
-tab changes the plan. **Plans** saves it to a file, opens one, or starts an empty beach.
+tab changes the plan. **Plans** saves it to a file, opens one, or starts an empty beach. It also
+brings back any of the last ten plans that were replaced, even after a reload.
+
+- A qualification is entered as it's typed, though it takes the capitals that the plan already uses.
+  A suggestion is taken only by picking it.
+- A file is refused if it lacks a part of a plan, or has a field that the page doesn't know.
+- A pull ends when its guard leaves the loops, or gets another name by an Undo, a Redo or another
+  tab. A pull or the crowds end when the hours no longer reach them.
+- Only a file is a safe copy. A browser that's killed can lose the last minute of edits. If the kept
+  plan can't be read, the page says so and shows the sample. The next edit moves the old text to the
+  browser's key `plan.unread`, which the page can't open.
 
 ## How a day is worked out
 
@@ -63,6 +92,7 @@ the plan share an id.
 | So a finding covers each minute in which no guard is in a chair that sees a stretch, since walking and resting never count. One also covers each minute that a guard sits in any tower without all that it needs, or sits past the limit. | `findings` |
 | The figures for water and rookies are the minutes on the clock that their findings cover, and the other three are the numbers of findings. | `findings` |
 | Each guard in a loop has a card, with all of their turns and rests in order, at the right times and towers. Each of their findings is a warning on the stop where it begins (†). | `cards` |
+| A pull or the crowds are cut to the beach's hours, which changes no shift or delay within them, and never shrinks a test to no minutes. | `trial` |
 | A plan that's read from a file or from the browser has no two things with one id, and nor has it after a stretch, tower, guard or loop is added. | `plan_file`, `edits` |
 
 The proofs stop at these values, and say nothing of what's drawn from them. They're about calls that
@@ -77,9 +107,11 @@ return, so it's only tested that working out a day never panics.
 - That removing and moving things keeps ids distinct, and that a plan mentions nothing that it
   hasn't got.
 - A lap's length, and the longest turn, shortest break and lost rest in the totals.
-- Editing, undo, saving and files, and all that's drawn, including which day each view is given.
-  Page tests compare the figures, list, lanes, picture, totals and cards with answers that were
-  worked out by hand. Printing is tested as far as the print styles, and not on paper.
+- That what's typed is what goes into the plan, and that a pull stays with the guard who was chosen.
+- That a sound file is opened and a damaged one refused, and that a replaced plan can be had back.
+- Editing, undo and saving, and all that's drawn, including which day each view is given. Page tests
+  compare the figures, list, lanes, picture, totals and cards with answers that were worked out by
+  hand. Printing is tested as far as the print styles, and not on paper.
 
 The proved rules of movement are also compared with a separate model of chairs and queues, for one
 loop and for three at once.
@@ -88,9 +120,9 @@ loop and for three at once.
 
 It's in site/src. The rules have no vars or views: `plan` and `trial` are the input, `relief` and
 `dispatch` make a `day`, and `shifts`, `water`, `limits`, `findings` and `cards` read it. `desk` and
-`playback` hold the state, `chart` and `scene` lay out the drawings, and `app` puts the views
-together. `call_out` and site/src/proofs are only for the prover, and proofs/found keeps its longer
-searches.
+`playback` hold the state, `plan_file` and `shelf` read and keep plans, `chart` and `scene` lay out
+the drawings, and `app` puts the views together. `call_out` and site/src/proofs are only for the
+prover, and proofs/found keeps its longer searches.
 
 It uses Stet's look, data tables, sortable lists, tabs, dialogs, toasts, tooltips, shortcuts,
 MultiSelect, range slider, file button, icons and undo. These parts were left:
