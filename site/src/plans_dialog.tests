@@ -41,6 +41,16 @@ test "a file with a misspelled field isn't opened without it" {
   expect figures(tab)[1] == "4" and tab.has_text(css("dialog .alert"), "isn't a plan")
 }
 
+test "a file with Imani's First aid in other capitals still has only Dev unqualified" {
+  var beach = sample_plan()
+  beach.guards[5].qualifications[0] = each("first aid", " FIRST AID ")
+  tab = open_with(small_plan())
+  open_text(tab, json.encode(beach))
+  expect figures(tab)[1] == "4"
+  expect tab.texts(css(".findings .flaw-unqualified .what"))
+    == List.filled(4, "Dev reaches Inlet without Rescue board")
+}
+
 test "a look at the sample doesn't cost the plan, even after a reload" {
   tab = open_with(small_plan())
   tab.click("Plans")
