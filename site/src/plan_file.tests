@@ -1,9 +1,12 @@
+import random
+import unicode
 import ./cards { cards_of }
 import ./day { Day }
 import ./edits
 import ./findings { findings_of }
 import ./helpers { random_plan, small_plan }
 import ./sample { sample_plan }
+import ./shelf { Shelf }
 
 test "a damaged plan is refused" {
   text = json.encode(small_plan())
@@ -51,6 +54,39 @@ test "a file is refused if any part of the plan is missing" {
     expect read_plan(tree.json()) is none
     _ = tree.put(member.name, part)
     expect read_plan(tree.json()) == sample_plan()
+  }
+}
+
+// The same qualifications as a hand might write them, with some repeats and blanks at the end.
+fn carelessly(names: [Text], seed: u32, owner: Id) -> List<Text> {
+  var rng = random.stream(seed, owner)
+  extras = (names + [""]).filter(_ => rng.chance(0.2))
+  (names + extras).map(name => {
+    spellings = [name, unicode.lower(name), unicode.upper(name)]
+    spaces = ["", " ", "\t", "\u{a0}"]
+    "{spaces[rng.below(4)]}{spellings[rng.below(3)]}{spaces[rng.below(4)]}"
+  })
+}
+
+fn flaws_of(plan: Plan) -> List<Text> {
+  findings_of(Day(plan)).map(it => unicode.lower("{it.span.label()} {it.text}"))
+}
+
+test "however a plan comes in, its qualifications' capitals and outer spaces don't matter" (
+  seed: u32,
+) {
+  tidy = json.decode<Plan>(json.encode(random_plan(seed)).replace("Skill 1", "Équipe"))
+  var beach = copy tidy
+  for edit tower in beach.towers { tower.needs = carelessly(tower.needs, seed, tower.id) }
+  for edit guard in beach.guards {
+    guard.qualifications = carelessly(guard.qualifications, seed, guard.id)
+  }
+
+  text = json.encode(beach)
+  for opened in [read_plan(text), read_kept_plan(text), Shelf { texts: [text] }.plans().first()] {
+    plan = opened else panic("the plan was refused")
+    expect flaws_of(plan) == flaws_of(tidy)
+    expect unicode.lower(json.encode(plan)) == unicode.lower(json.encode(tidy))
   }
 }
 
