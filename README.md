@@ -46,6 +46,8 @@ brings back any of the last ten plans that were replaced, even after a reload.
 
 - A qualification is entered as it's typed, though it takes the capitals that the plan already uses.
   A suggestion is taken only by picking it.
+- A qualification's capitals and outer spaces don't matter in a file or a kept plan either. It takes
+  the capitals of its first mention, towers before guards, and repeats and blanks are dropped.
 - A file is refused if it lacks a part of a plan, or has a field that the page doesn't know.
 - A pull ends when its guard leaves the loops, or gets another name by an Undo, a Redo or another
   tab. A pull or the crowds end when the hours no longer reach them.

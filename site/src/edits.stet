@@ -141,9 +141,20 @@ pub fn spelled_as_in(known: [Text], typed: Str) -> Text {
 // Sets what a guard holds or a tower needs.
 pub fn set_qualifications(edit plan: Plan, id: Id, typed: [Text]) {
   replace_qualifications(edit plan, id, [])
-  known = qualifications_in(plan)
-  spelled = typed.map(name => spelled_as_in(known, name))
-  replace_qualifications(edit plan, id, distinct(spelled.filter(name => name != "")))
+  replace_qualifications(edit plan, id, as_entered(qualifications_in(plan), typed))
+}
+
+// Leaves each qualification as if it had been typed. Its first mention decides its capitals.
+pub fn respell_qualifications(edit plan: Plan) {
+  known = qualifications_in(plan).map(name => Text(unicode.trim(name)))
+  for edit tower in plan.towers { tower.needs = as_entered(known, tower.needs) }
+  for edit guard in plan.guards {
+    guard.qualifications = as_entered(known, guard.qualifications)
+  }
+}
+
+fn as_entered(known: [Text], typed: [Text]) -> List<Text> {
+  distinct(typed.map(name => spelled_as_in(known, name)).filter(name => name != ""))
 }
 
 fn replace_qualifications(edit plan: Plan, id: Id, names: [Text]) {

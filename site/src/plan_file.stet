@@ -1,6 +1,6 @@
 // Reads a plan that was saved, in the browser or in a file. Someone may have edited it by hand.
 import json
-import ./edits { ids_in }
+import ./edits { ids_in, respell_qualifications }
 import ./plan { Id, Plan, Site }
 
 // A plan has a default for each of these, but a file without one is something else, or is damaged.
@@ -15,15 +15,20 @@ pub fn read_plan(text: Str) -> Plan? {
   file = json.parse(text) catch _ { return none }
   if not parts.all(name => file.at(name).has_value()) { return none }
   opened = json.decode_strict<Plan>(text) catch _ { return none }
-  if is_coherent(opened) { opened } else { none }
+  admitted(opened)
 }
 
 // Reads what's kept in the browser. That skips unknown names, so that it survives a rollback.
 pub fn read_kept_plan(text: Str) -> Plan? {
   claim if result is some(opened) { opened.has_distinct_ids() }
 
-  saved = try json.try_decode<Plan>(text)
-  if is_coherent(saved) { saved } else { none }
+  admitted(try json.try_decode<Plan>(text))
+}
+
+// Holds a plan from outside to what the page's own edits keep true.
+fn admitted(take plan: Plan) -> Plan? {
+  respell_qualifications(edit plan)
+  if is_coherent(plan) { plan } else { none }
 }
 
 // No two things share an id, and everything that's mentioned exists.
