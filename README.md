@@ -1,33 +1,14 @@
 # Lifeguard Tower Rotation
 
 A beach roster that follows guards as they relieve one another from tower to tower, and shows
-unwatched water, overlong turns, short breaks, rookies left alone and missing qualifications. It's a
-web page with no server, written in Stet, whose pages are experimental. It has only been tried in
-Chromium.
+unwatched water, overlong turns, short breaks, work with no break, rookies left alone and missing
+qualifications. It's a web page with no server, written in Stet, whose pages are experimental. It
+has only been tried in Chromium.
 
     stet run --watch    # serves it, with Node 22.15 or later
     stet test           # runs the tests, some of them in Chromium
     stet prove          # proves the claims
     stet release        # writes the site to site/dist
-
-## Questions for the owner
-
-The brief doesn't settle these, and each could hide a risk. Decide them before the cards are used.
-
-1. **Should there be a limit on the time between breaks?** Only a break that happens can be too
-   short. In a loop of ten towers and eleven guards, one works five hours with no rest, and "Nothing
-   goes wrong all day". A guard who's back from a pull can also be sent out after a minute,
-   unreported.
-2. **Is a rookie alone if any of their water has no experienced eyes on it?** Now one shared stretch
-   is company enough. In the sample at 10:50, only Noor watches Surf Break, and that isn't reported.
-3. **Should an unqualified guard count as watching, and as company for a rookie?** Now they do. From
-   11:10 only Dev watches River Mouth. His turn is reported, but the water counts as watched.
-4. **Should an untimed walk be a finding?** Now it's taken as five minutes, and only Loops says so.
-   Close Cove, and the cards say "walk 5 min to Jetty" though nobody has timed that.
-5. **Should unwatched water be printed, or stop the printing?** Now it's on no card. With Cove
-   closed, Surf Break is unwatched all day, and only the screen says so.
-6. **May cover go straight to an empty chair, or come from another loop?** Now it ripples round the
-   chair's own loop, however many guards are resting in the others.
 
 ## Using it
 
@@ -38,7 +19,8 @@ It opens on a sample beach that has two flaws to mend.
 - **Loops** is where you drag towers and guards into order, and enter walking times.
 - **Guards** has the rookies and the qualifications, and **Beach** has the hours, the limits, the
   stretches of water and what each tower sees and needs.
-- **Cards** has a rotation card for each guard, to print. They show the plan, and never a test.
+- **Cards** has a rotation card for each guard, to print. If the plan leaves any water unwatched, a
+  card that lists it comes first. They show the plan, and never a test, and nothing stops printing.
 
 The plan is kept in the browser, and every edit can be undone until the page is reloaded or another
 tab changes the plan. **Plans** saves it to a file, opens one, or starts an empty beach. It also
@@ -48,7 +30,8 @@ brings back any of the last ten plans that were replaced, even after a reload.
   A suggestion is taken only by picking it.
 - A qualification's capitals and outer spaces don't matter in a file or a kept plan either. It takes
   the capitals of its first mention, towers before guards, and repeats and blanks are dropped.
-- A file is refused if it lacks a part of a plan, or has a field that the page doesn't know.
+- A file is refused if it lacks a part of a plan, or has a field that the page doesn't know. Only
+  "Longest without a break" may be missing, as it is from older plans, and is then 180 minutes.
 - A pull ends when its guard leaves the loops, or gets another name by an Undo, a Redo or another
   tab. A pull or the crowds end when the hours no longer reach them.
 - Only a file is a safe copy. A browser that's killed can lose the last minute of edits. If the kept
@@ -57,7 +40,8 @@ brings back any of the last ten plans that were replaced, even after a reload.
 
 ## How a day is worked out
 
-The brief leaves these open, so they're this page's choices.
+The brief leaves these open. The owner has settled those on cover, untimed walks, company,
+unqualified guards and work with no break, and the others are this page's choices.
 
 - **Shifts.** Every guard in a loop works the beach's opening hours. Time pulled away isn't part of
   the shift. There are no staggered shifts, and all the loops share one station.
@@ -68,12 +52,26 @@ The brief leaves these open, so they're this page's choices.
   is due, it goes a minute after someone is. Crowds slow the walks that begin in their hours.
 - **Pulls.** A pulled guard goes at once, without a relief, and comes back to the station. If that
   empties a chair that no relief is heading toward, the station sends one as soon as it can.
+- **Cover** goes round the chair's own loop. It never skips to the empty chair, or comes from another
+  loop.
 - **Walks** take as long in either direction, and five minutes until they're timed. Two guards who
   reach a chair together take it a minute apart.
+- **An untimed walk** is no finding. The day names each that someone starts in the day shown, once
+  for both directions, and doesn't then say that nothing goes wrong. A card gives it as "walk about
+  5 min to Jetty (not timed)".
 - **A rookie is alone** in a chair unless an experienced guard is watching some of the same water.
-- **An unqualified guard** is reported at each such turn, but still counts as watching.
+  One shared stretch is company.
+- **An unqualified guard** is reported at each such turn, but still counts as watching, and as
+  company for a rookie.
 - **A break** is a rest between two walks. Waiting after opening or a pull, or until closing or a
   pull, isn't held to the shortest break.
+- **A proper rest** is any unbroken rest that's at least as long as the shortest break, even a wait
+  after opening or a pull. Time pulled away isn't rest.
+- **A spell of work** runs from a guard's first minute of watching or walking since opening or a
+  proper rest, to the end of their last before the next proper rest or closing. Shorter rests and
+  pulls inside it count toward its length.
+- **No break** is found once for each spell of work that's longer than "Longest without a break".
+  The card warns of it on the turn that opens the spell, or on the rest before the walk that does.
 
 ## What's proved
 
