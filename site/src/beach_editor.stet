@@ -61,6 +61,14 @@ view Settings() {
         on.enter={desk.change(it => it.shortest_break = value)}
       />
     </label>
+    <label class="limit">
+      "Longest without a break"
+      <MinutesField
+        aria-label="Longest without a break"
+        minutes={desk.plan.longest_without_break}
+        on.enter={desk.change(it => it.longest_without_break = value)}
+      />
+    </label>
   </section>
 }
 

@@ -38,6 +38,15 @@ test "the limits, and what a tower needs, are held against every turn" {
   expect figures(tab) == ["None", "4", "None", "2", "2"]
 }
 
+test "the longest time without a break is kept, and a time that makes no sense changes nothing" {
+  tab = open_with(small_plan())
+  tab.click("Beach")
+  for typed in ["95", "0", "1441", "soon"] { enter(tab, "Longest without a break", typed) }
+  tab.reload()
+  tab.click("Beach")
+  expect tab.value("Longest without a break") == "95"
+}
+
 test "shorter hours take the clock and the test along" {
   tab = open_with(small_plan())
   tab.type("Time of day", "650")

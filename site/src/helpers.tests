@@ -1,4 +1,5 @@
 // Small beaches for the tests of the rules.
+import json
 import random
 import ./clock { Span }
 import ./plan { Guard, Loop, Plan, Site, Stretch, TimedWalk, Tower }
@@ -47,6 +48,13 @@ pub fn strict_plan() -> Plan {
   var beach = Plan { ..small_plan(), longest_turn: 31, shortest_break: 21 }
   beach.towers[1].needs = ["Radio"]
   beach
+}
+
+// The plan's text as it was saved before there was a limit on the time without a break.
+pub fn older_text(plan: Plan) -> Text {
+  var tree = json.parse(json.encode(plan)).tree()
+  _ = tree.remove("longest_without_break") else panic("every plan has the limit")
+  tree.json()
 }
 
 pub fn pulling(guard_id: Int, start: Int, end: Int) -> Trial {

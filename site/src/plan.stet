@@ -46,6 +46,7 @@ pub data Plan {
   hours: Hours = Span { start: 10 * 60, end: 18 * 60 },
   longest_turn: Minutes = 40,
   shortest_break: Minutes = 10,
+  longest_without_break: Minutes = 180,
   stretches: List<Stretch> = [],
   towers: List<Tower> = [],
   guards: List<Guard> = [],

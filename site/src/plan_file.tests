@@ -46,12 +46,13 @@ test "a file reads back however it's laid out, and is refused if any name in it 
   expect read_plan("{text[..end]}x{text[end..]}") is none
 }
 
-test "a file is refused if any part of the plan is missing" {
+test "a file is refused if any part of the plan is missing, but for the one that older files lack" {
   text = json.encode(sample_plan())
   var tree = json.parse(text).tree()
   for member in json.parse(text).root().entries() {
     part = tree.remove(member.name) else panic("the part was just listed")
-    expect read_plan(tree.json()) is none
+    is_optional = member.name == "longest_without_break"
+    expect read_plan(tree.json()) == if is_optional { some(sample_plan()) } else { none }
     _ = tree.put(member.name, part)
     expect read_plan(tree.json()) == sample_plan()
   }

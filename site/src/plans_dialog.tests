@@ -1,6 +1,7 @@
 import test_tabs { BrowserTab, css, open_blank_tab, open_tab, role }
-import ./helpers { small_plan, strict_plan }
+import ./helpers { older_text, small_plan, strict_plan }
 import ./pages { enter, figures, lane, open_with }
+import ./shelf { Shelf }
 
 with test_tabs
 
@@ -128,6 +129,27 @@ test "a plan that a later version kept in the browser is still read" {
   tab.store(:local, "plan", json.encode(small_plan()).replace(`"id":32`, `"id":32,"phone":"555"`))
   tab.visit("/")
   expect tab.texts(css("h1")) == ["Small Beach"]
+}
+
+test "an older file, kept plan or replaced plan opens with 180 minutes without a break" {
+  set_time_limit(120s)
+  text = older_text(small_plan())
+  way = each("file", "kept", "replaced")
+  tab = open_blank_tab()
+  if way == "kept" { tab.store(:local, "plan", text) }
+  if way == "replaced" {
+    tab.store(:local, "earlier plans", json.encode(Shelf { texts: [text] }))
+  }
+
+  tab.visit("/")
+  if way == "file" { open_text(tab, text) }
+  if way == "replaced" {
+    tab.click("Plans")
+    tab.click("Bring back Small Beach")
+  }
+
+  tab.click("Beach")
+  expect tab.texts(css("h1")) == ["Small Beach"] and tab.value("Longest without a break") == "180"
 }
 
 test "two tabs keep each other's changes, and neither can undo the other's" {

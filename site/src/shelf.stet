@@ -15,9 +15,9 @@ pub fn Shelf.add(edit self, plan: Plan) {
   // These two can be had at any time, so they don't push out anyone's work.
   if plan == sample_plan() or plan == blank_plan() { return }
 
-  text = json.encode(plan)
-  @texts.retain(other => other != text)
-  @texts.insert(0, text)
+  // An older version may have written the same plan as another text.
+  @texts.retain(text => read_kept_plan(text) != plan)
+  @texts.insert(0, json.encode(plan))
   @texts.truncate(shelf_size)
 }
 

@@ -1,3 +1,5 @@
+import ./helpers { older_text }
+
 fn draft(number: Int) -> Plan { Plan { name: "Draft {number}" } }
 
 test "the shelf has the last ten plans, once each, and never the sample or an empty beach" {
@@ -11,4 +13,10 @@ test "the shelf has the last ten plans, once each, and never the sample or an em
 
 test "a plan that can't be read doesn't hide the others" {
   expect Shelf { texts: ["damaged", json.encode(draft(1))] }.plans() == [draft(1)]
+}
+
+test "a plan that an older version shelved is still there once, when it's replaced again" {
+  var shelf = Shelf { texts: [older_text(draft(2)), older_text(draft(1))] }
+  shelf.add(draft(1))
+  expect shelf.plans() == [draft(1), draft(2)]
 }
