@@ -15,6 +15,7 @@
 .flaw-alone { --flaw: light-dark(#6d35c9, #bb9bff); }
 .flaw-overlong { --flaw: light-dark(#b04a00, #ffa45c); }
 .flaw-short_break { --flaw: light-dark(#7a6200, #e3cb5a); }
+.flaw-no_break { --flaw: light-dark(#2342c4, #93a8ff); }
 
 html, body { background: var(--sand); }
 

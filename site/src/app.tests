@@ -8,7 +8,7 @@ with test_tabs
 test "the page opens on a sample beach with two flaws" {
   tab = open_tab("/")
   expect tab.texts(css("h1")) == ["Sandpiper Beach"]
-  expect figures(tab) == ["None", "4", "1 h 48 min", "None", "None"]
+  expect figures(tab) == ["None", "4", "1 h 48 min", "None", "None", "None"]
 }
 
 test "the keys undo, redo, play and ask for help" {

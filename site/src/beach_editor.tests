@@ -1,6 +1,6 @@
-import test_tabs { css }
+import test_tabs { css, open_tab }
 import ./helpers { small_plan }
-import ./pages { enter, figures, open_with }
+import ./pages { enter, figures, listed, open_with }
 
 with test_tabs
 
@@ -35,7 +35,45 @@ test "the limits, and what a tower needs, are held against every turn" {
   enter(tab, "Longest turn in the chair", "31")
   enter(tab, "Shortest break", "21")
   enter(tab, "Needed at Far", "Radio")
-  expect figures(tab) == ["None", "4", "None", "2", "2"]
+  expect figures(tab) == ["None", "4", "None", "2", "2", "None"]
+}
+
+test "a spell of work that's just at the limit is allowed, and each that's over it is listed" {
+  set_time_limit(120s)
+  tab = open_tab("/")
+  tab.click("Beach")
+  enter(tab, "Longest without a break", "109")
+  expect figures(tab)[5] == "None"
+  enter(tab, "Longest without a break", "108")
+  expect figures(tab)[5] == "13"
+
+  tab.click("The day")
+  spells = listed(tab, "no_break")
+  expect ["Dev", "Imani", "Luca", "Wren"].sum(name => spells.count(it => it.contains(name))) == 13
+  expect spells.filter(it => it.contains("Dev")) == [
+    "10:00–11:49 Dev goes 1 h 49 min without a proper break",
+    "12:00–13:49 Dev goes 1 h 49 min without a proper break",
+    "14:00–15:49 Dev goes 1 h 49 min without a proper break",
+    "16:00–17:49 Dev goes 1 h 49 min without a proper break",
+  ]
+}
+
+test "a break that's too short doesn't end a spell of work" {
+  set_time_limit(120s)
+  tab = open_tab("/")
+  tab.click("Beach")
+  enter(tab, "Shortest break", "11")
+  expect figures(tab)[4..] == ["None", "None"]
+  enter(tab, "Shortest break", "12")
+  expect figures(tab)[4..] == ["14", "4"]
+
+  tab.click("The day")
+  expect listed(tab, "no_break") == [
+    "10:00–17:49 Dev goes 7 h 49 min without a proper break",
+    "10:00–18:00 Imani goes 8 h without a proper break",
+    "10:00–18:00 Luca goes 8 h without a proper break",
+    "10:30–18:00 Wren goes 7 h 30 min without a proper break",
+  ]
 }
 
 test "the longest time without a break is kept, and a time that makes no sense changes nothing" {

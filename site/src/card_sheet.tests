@@ -1,6 +1,8 @@
 import test_tabs { BrowserTab, css, open_tab }
 import ./helpers { small_plan, strict_plan }
-import ./pages { open_with }
+import ./pages { figures, listed, open_with }
+import ./plan { Plan }
+import ./sample { sample_plan }
 
 with test_tabs
 
@@ -41,6 +43,40 @@ test "a stop shows all of its warnings" {
     "Short break",
     "Not qualified for this tower",
   ]
+}
+
+test "a spell with no break is on the turn that opens it, or on the rest before its walk" {
+  tab = open_with(Plan { ..sample_plan(), shortest_break: 12 })
+  tab.click("Cards")
+  first_stop = "li:first-child :is(.when, b, strong)"
+  expect card(tab, "Dev", first_stop) == ["10:00–10:32", "Plaza", "No break 10:00–17:49"]
+  expect card(tab, "Wren", first_stop) == ["10:00–10:30", "Rest", "No break 10:30–18:00"]
+  expect tab.texts(css(".rotation-card strong")).count(it => it.contains("No break")) == 4
+}
+
+test "a pull can leave guards with no break, and the cards stay as they were" {
+  set_time_limit(120s)
+  tab = open_tab("/")
+  tab.click("Cards")
+  planned = tab.texts(css(".rotation-card"))
+  tab.click("The day")
+  tab.type("Time of day", "720")
+  tab.type("Pull a guard away", "Kai")
+  (until, spells) = each<(Str, List<Text>)>(
+    ("780", ["10:30–14:47 Kai goes 4 h 17 min without a proper break"]),
+    (
+      "1080",
+      [
+        "11:00–18:00 Marisol goes 7 h without a proper break",
+        "11:30–18:00 Theo goes 6 h 30 min without a proper break",
+        "12:00–18:00 Noor goes 6 h without a proper break",
+      ],
+    ),
+  )
+  tab.type("Away until", until)
+  expect listed(tab, "no_break") == spells and figures(tab)[5] == "{spells.size}"
+  tab.click("Cards")
+  expect tab.texts(css(".rotation-card")) == planned
 }
 
 test "Print cards puts only the cards on paper" {

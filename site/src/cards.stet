@@ -11,15 +11,22 @@ pub data Stop { span: Span, place: Text, is_rest: Bool, ending: Text, warnings: 
 
 pub data Card { guard: Guard, loop_name: Text, stops: List<Stop> }
 
+// A finding belongs on the stop where it begins. A spell of work may begin with a walk, which is no
+// stop, and then it belongs on the rest before.
+spec fn belongs_on(stop: Stop, finding: Finding) -> Bool {
+  stop.span.start <= finding.span.start < stop.span.end
+    or (finding.flaw == :no_break and stop.is_rest and finding.span.start == stop.span.end)
+}
+
 // The stop is a whole turn or rest of the guard's, and warns of just those of their findings that
-// begin in it.
+// belong on it.
 spec fn is_true_stop(day: Day, guard: Int, found: [Finding], stop: Stop) -> Bool {
   opaque
 
   require 0 <= guard < day.plan.guards.size
 
   own = found.filter(it => it.subject == day.plan.guards[guard].id)
-  stop.warnings == own.filter(it => stop.span.has(it.span.start)).map(warning) and any post: Post {
+  stop.warnings == own.filter(it => belongs_on(stop, it)).map(warning) and any post: Post {
     is_stint(day, guard, Stint { span: stop.span, value: post }) and names_post(day, stop, post)
   }
 }
@@ -116,12 +123,18 @@ fn stops_of(day: Day, guard: Int, found: [Finding]) -> List<Stop> {
       else => continue
     }
 
+    is_rest = stint.value is :resting(_)
+    warned = own.filter(finding => {
+      stint.span.has(finding.span.start)
+        or (is_rest and finding.flaw == :no_break and finding.span.start == stint.span.end)
+    })
+
     stops.push(Stop {
       span: stint.span,
       place,
-      is_rest: stint.value is :resting(_),
+      is_rest,
       ending: ending(day, guard, stint.span.end),
-      warnings: own.filter(finding => stint.span.has(finding.span.start)).map(warning),
+      warnings: warned.map(warning),
     })
   }
 
@@ -149,6 +162,7 @@ fn warning(finding: Finding) -> Text {
     :unqualified => "Not qualified for this tower"
     :overlong => "Overlong turn"
     :short_break => "Short break"
+    :no_break => "No break {finding.span.label()}"
     :unwatched => finding.text
   }
 }

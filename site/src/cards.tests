@@ -65,5 +65,12 @@ test "the cards tell each guard's day as it's played, with all of their findings
       == model(day, card.guard.id - 40)
 
     expect card.stops.sum(it => it.warnings.size) == found.count(it => it.subject == card.guard.id)
+
+    // The last stop to begin by the time that a spell does is its turn, or the rest before its
+    // walk.
+    for spell in found.filter(it => it.subject == card.guard.id and it.flaw == :no_break) {
+      stop = card.stops.last_where(it => it.span.start <= spell.span.start) else panic("no stop")
+      expect stop.warnings.has("No break {spell.span.label()}")
+    }
   }
 }

@@ -1,8 +1,8 @@
 // Everything that's wrong with a day, in words.
 import ./clock { Span, length_label, minutes_in_a_day }
 import ./day { Day }
-import ./limits { lacks, is_overlong_turn, is_short_break, is_unqualified_turn }
-import ./limits { overlong_turns, short_breaks, unqualified_turns }
+import ./limits { lacks, is_overlong_spell, is_overlong_turn, is_short_break, is_unqualified_turn }
+import ./limits { overlong_spells, overlong_turns, short_breaks, unqualified_turns }
 import ./plan { Id, Stretch, Tower, ids_differ }
 import ./runs { span_around }
 import ./water { is_lone_spell, is_unwatched_spell, is_watched, times_alone, unwatched }
@@ -15,6 +15,7 @@ pub table Flaw | heading: Str {
   alone        | "Rookie alone"
   overlong     | "Overlong turns"
   short_break  | "Short breaks"
+  no_break     | "No break"
 }
 
 // `subject` is the stretch that's unwatched, or else the guard.
@@ -40,6 +41,7 @@ spec fn is_guard_flaw(day: Day, guard: Int, flaw: Flaw, span: Span) -> Bool {
     :alone => is_lone_spell(day, guard, span)
     :overlong => is_overlong_turn(day, guard, span)
     :short_break => is_short_break(day, guard, span)
+    :no_break => is_overlong_spell(day, guard, span)
   }
 }
 
@@ -194,6 +196,7 @@ fn spans_of(day: Day, guard: Int, flaw: Flaw) -> List<Span> {
     :alone => times_alone(day, guard)
     :overlong => overlong_turns(day, guard).map(turn => turn.span)
     :short_break => short_breaks(day, guard)
+    :no_break => overlong_spells(day, guard)
   }
 }
 
@@ -209,6 +212,7 @@ fn wording(day: Day, guard: Int, flaw: Flaw, span: Span) -> Text {
     :alone => "is alone at {chair(day, guard, span.start).name} for {length}"
     :overlong => "sits at {chair(day, guard, span.start).name} for {length}"
     :short_break => "gets a break of only {length}"
+    :no_break => "goes {length} without a proper break"
   }
 }
 
@@ -221,7 +225,7 @@ fn chair(day: Day, guard: Int, minute: Int) -> read Tower {
 // The figure that sums up a flaw. Water and rookies are counted in minutes on the clock, so two
 // stretches that are unwatched together count once.
 pub fn score(found: [Finding], flaw: Flaw) -> Int {
-  claim if flaw is :unqualified | :overlong | :short_break {
+  claim if flaw is :unqualified | :overlong | :short_break | :no_break {
     result == found.count(it => it.flaw == flaw)
   }
 

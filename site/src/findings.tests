@@ -1,5 +1,5 @@
 import ./helpers { pulling, random_plan, random_trial, small_plan }
-import ./plan { Guard, Plan }
+import ./plan { Guard, Loop, Plan }
 import ./post { Post }
 
 fn lines(day: Day) -> List<Text> { findings_of(day).map(it => "{it.span.label()} {it.text}") }
@@ -28,7 +28,7 @@ test "stretches that are unwatched together count once" {
   beach.towers[0].sees = [11]
   found = findings_of(Day(beach, pulling(32, 610, 680)))
   expect found.count(finding => finding.flaw == :unwatched) == 2
-  expect Flaw.all.map(flaw => score(found, flaw)) == [6, 0, 0, 2, 1]
+  expect Flaw.all.map(flaw => score(found, flaw)) == [6, 0, 0, 2, 1, 0]
 }
 
 fn lines_about(beach: Plan, subject: Id) -> List<Text> {
@@ -57,6 +57,19 @@ test "each of a guard's overlong turns and short breaks is listed" {
 
   expect lines_about(Plan { ..beach, shortest_break: 21 }, 32)
     == ["10:40–11:00 Bo gets a break of only 20 min", "12:10–12:30 Bo gets a break of only 20 min"]
+}
+
+// The last guard waits until 10:30, and then moves on a tower every 56 minutes until closing.
+test "ten towers and eleven guards leave people over five hours without a break" {
+  beach = Plan {
+    name: "Long Beach",
+    longest_turn: 90,
+    loops: [Loop { id: 1, name: "Loop" }],
+    towers: List.filled_by(10, at => Tower { id: 20 + at, name: "T{at}", loop_id: 1 }),
+    guards: List.filled_by(11, at => Guard { id: 40 + at, name: "G{at}", loop_id: 1 }),
+  }
+
+  expect lines_about(beach, 50) == ["10:30–18:00 G10 goes 7 h 30 min without a proper break"]
 }
 
 // The model reads the frames a minute at a time, and shares no code with the findings.
@@ -143,7 +156,31 @@ fn model_of_guard(day: Day, at: Int, guard: Guard) -> List<(Flaw, Span, Text)> {
     }
   }
 
+  for span in model_of_work(day, at) {
+    length = span.end - span.start
+    if length > plan.longest_without_break {
+      found.push((:no_break, span, "goes {length_label(length)} without a proper break"))
+    }
+  }
+
   found
+}
+
+// The proper rests cut the day into pieces, and each is trimmed to the work that's in it.
+fn model_of_work(day: Day, at: Int) -> List<Span> {
+  hours = day.plan.hours
+  rests = spells(day, posts => posts[at] is :resting(_))
+  proper = rests.filter(rest => rest.end - rest.start >= day.plan.shortest_break)
+  cuts = [hours.start] + proper.map(rest => rest.start) + [hours.end]
+  work = spells(day, posts => posts[at] is :watching(_) | :walking(_))
+  var pieces = List<Span>()
+  for piece in 1..cuts.size {
+    inside = work.filter(span => cuts[piece - 1] <= span.start < cuts[piece])
+    first = inside.first() else continue
+    pieces.push(Span { start: first.start, end: inside[inside.size - 1].end })
+  }
+
+  pieces
 }
 
 fn in_order(found: [Finding]) -> List<Finding> {
@@ -166,7 +203,7 @@ test "the findings and the figures agree with a plain model" (seed: u32) {
 
 test "the random beaches have several findings of each kind for one guard" {
   days = List.filled_by(20, seed => Day(random_plan(u32(seed)), random_trial(u32(seed))))
-  flaw = each(Flaw.unqualified, :alone, :overlong, :short_break)
+  flaw = each(Flaw.unqualified, :alone, :overlong, :short_break, :no_break)
   expect days.map(findings_of).count(found => {
     found.any(one => found.count(it => it.flaw == flaw and it.subject == one.subject) > 1)
   }) >= 3

@@ -129,6 +129,7 @@ pub fn random_plan(seed: u32) -> Plan {
     }
   }
 
+  beach.longest_without_break = 10 + rng.below(50)
   beach
 }
 

@@ -4,6 +4,7 @@ import ./day { Day }
 import ./plan { Guard, Id, Tower }
 import ./runs { is_run }
 import ./shifts { Stint, breaks, is_break, is_stint, posts_of, stints }
+import ./work { is_work_spell, work_spells }
 
 // The span is the whole of one turn in the tower's chair.
 pub spec fn is_turn(day: Day, guard: Int, tower: Id, span: Span) -> Bool {
@@ -76,6 +77,20 @@ pub fn short_breaks(day: Day, guard: Int) -> List<Span> {
   claim result.all_distinct(span => span)
 
   breaks(day, guard).filter(span => span.minutes() < day.plan.shortest_break)
+}
+
+pub spec fn is_overlong_spell(day: Day, guard: Int, span: Span) -> Bool {
+  require 0 <= guard < day.plan.guards.size
+
+  is_work_spell(day, guard, span) and span.end - span.start > day.plan.longest_without_break
+}
+
+pub fn overlong_spells(day: Day, guard: Int) -> List<Span> {
+  require 0 <= guard < day.plan.guards.size
+  claim every span: Span { result.has(span) == is_overlong_spell(day, guard, span) }
+  claim result.all_distinct(span => span)
+
+  work_spells(day, guard).filter(span => span.minutes() > day.plan.longest_without_break)
 }
 
 pub fn lacks(guard: Guard, tower: Tower) -> List<Text> {

@@ -10,8 +10,15 @@ pub fn open_with(plan: Plan) -> BrowserTab {
   tab
 }
 
-// Unwatched water, unqualified turns, rookie alone, overlong turns and short breaks.
+// Unwatched water, unqualified turns, rookie alone, overlong turns, short breaks and no break.
 pub fn figures(tab: BrowserTab) -> List<Text> { tab.texts(css(".scores dd b")) }
+
+// The times and the words of each finding of one kind.
+pub fn listed(tab: BrowserTab, flaw: Str) -> List<Text> {
+  words = tab.texts(css(".findings .flaw-{flaw} .what"))
+  times = tab.texts(css(".findings .flaw-{flaw} small"))
+  List.filled_by(words.size, at => "{times[at]} {words[at]}")
+}
 
 // The words on a lane's blocks, from left to right.
 pub fn lane(tab: BrowserTab, name: Str) -> Text {

@@ -1,4 +1,4 @@
-.scores { display: grid; grid-template-columns: repeat(5, minmax(0, 1fr)); gap: 0.6rem; margin: 0; }
+.scores { display: grid; grid-template-columns: repeat(6, minmax(0, 1fr)); gap: 0.6rem; margin: 0; }
 .scores > div {
   padding: 0.5rem 0.8rem;
   border: 1px solid color-mix(in srgb, var(--flaw) 45%, var(--card));

@@ -37,5 +37,6 @@ pub view FlawIcon(flaw: Flaw) {
     :alone => <Icon name={icons.user_round}/>
     :overlong => <Icon name={icons.hourglass}/>
     :short_break => <Icon name={icons.coffee}/>
+    :no_break => <Icon name={icons.battery_low}/>
   }
 }

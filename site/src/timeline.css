@@ -42,7 +42,7 @@
   translate: -50%;
 }
 
-.lane { position: relative; height: 1.75rem; }
+.lane { position: relative; height: 2rem; }
 .lane-name {
   position: sticky;
   left: 0;
@@ -54,14 +54,14 @@
   display: flex;
   gap: 0.3rem;
   align-items: center;
-  padding: 0 0.4rem 5px 0;
+  padding: 0 0.4rem 9px 0;
   font-size: 0.85rem;
 }
 .lane-name span { overflow: hidden; text-overflow: ellipsis; white-space: nowrap; }
 
 .block {
   position: absolute;
-  inset-block: 0 6px;
+  inset-block: 0 10px;
   display: grid;
   place-items: center start;
   overflow: hidden;
@@ -74,16 +74,19 @@
 @container (width < 14px) { .block span { display: none; } }
 @container (width < 28px) { .block:not(.resting) span { display: none; } }
 
-.mark { position: absolute; bottom: 2px; min-width: 4px; height: 4px; background: var(--flaw); }
+.mark { position: absolute; bottom: 6px; min-width: 4px; height: 4px; background: var(--flaw); }
+
+/* A spell of work has other flaws inside it, so it runs below their marks. */
+.mark.flaw-no_break { bottom: 2px; height: 3px; }
 .mark.flaw-alone {
   height: auto;
-  inset-block: 0 6px;
+  inset-block: 0 10px;
   border-top: 3px solid var(--flaw);
   background: color-mix(in srgb, var(--flaw) 25%, transparent);
 }
 .mark.flaw-unqualified {
   height: auto;
-  inset-block: 0 6px;
+  inset-block: 0 10px;
   border: 3px solid var(--flaw);
   background: none;
 }
@@ -120,4 +123,4 @@
 .legend i { width: 0.9rem; height: 0.7rem; border-radius: 2px; }
 .legend .mark { position: static; }
 .legend .mark:is(.flaw-alone, .flaw-unqualified) { height: 0.7rem; }
-.legend .mark:is(.flaw-overlong, .flaw-short_break) { height: 4px; }
+.legend .mark:is(.flaw-overlong, .flaw-short_break, .flaw-no_break) { height: 4px; }

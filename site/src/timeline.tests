@@ -60,3 +60,15 @@ test "a flaw is marked over its own minutes, and the playhead stands at the cloc
   expect extents(tab, ".lanes", ".lane .mark") == [(58.0, 75.0), (33.0, 50.0)]
   expect extents(tab, ".lanes", ".playhead") == [(25.0, 25.0)]
 }
+
+test "a spell with no break is marked over its minutes, clear of the marks inside it" {
+  var beach = small_plan()
+  (beach.shortest_break, beach.longest_turn, beach.longest_without_break) = (21, 34, 69)
+  tab = open_with(beach)
+  expect extents(tab, ".lanes", ".lane .flaw-no_break")
+    == [(0.0, 100.0), (0.0, 100.0), (25.0, 83.0)]
+  spell = tab.bounding_box(css("[aria-label='Lane of Bo'] .flaw-no_break"))
+  others = tab.bounding_boxes(css("[aria-label='Lane of Bo'] .mark:not(.flaw-no_break)"))
+  expect others.size == 2 and not others.any(other => other.overlaps(spell))
+  expect tab.texts(css(".legend li:has(.flaw-no_break)")) == ["No break"]
+}
