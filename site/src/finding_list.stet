@@ -1,16 +1,23 @@
 // What's wrong with the day. Each entry takes the clock to its moment.
 import icons { Icon }
 import ./desk
+import ./plan { untimed_walk }
 import ./playback
 import ./scores { FlawIcon }
+import ./walks { Leg, untimed_walks }
 
 pub view FindingList() {
+  live guessed = untimed_walks(desk.played)
+
   <section class="panel" aria-label="Findings">
     <h2>"Findings " <span class="badge">"{desk.found.size}"</span></h2>
+    if not @guessed.is_empty() { <UntimedWalks legs={@guessed}/> }
     if desk.found.is_empty() and desk.plan.stretches.is_empty() {
       <p class="hint">
         "There's no water to watch yet. Add stretches and towers under Beach, and then the crew under Guards."
       </p>
+    } else if desk.found.is_empty() and not @guessed.is_empty() {
+      <p class="hint">"There are no findings, but that rests on a guess."</p>
     } else if desk.found.is_empty() {
       <p class="all-clear"><Icon name={icons.circle_check}/>"Nothing goes wrong all day."</p>
     } else {
@@ -27,6 +34,19 @@ pub view FindingList() {
       </ol>
     }
   </section>
+}
+
+view UntimedWalks(legs: [Leg]) {
+  <div class="alert warning untimed">
+    <p>"Not timed under Loops, so taken as {untimed_walk} min:"</p>
+    <ul>
+      for at, leg in legs key at {
+        <li>
+          "The walk between {desk.plan.site_name(leg.from)} and {desk.plan.site_name(leg.to)}"
+        </li>
+      }
+    </ul>
+  </div>
 }
 
 fn show_moment(minute: Int) {

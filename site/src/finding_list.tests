@@ -1,6 +1,7 @@
-import test_tabs { css, open_tab }
+import test_tabs { BrowserTab, css, open_tab }
 import ./helpers { small_plan, strict_plan }
-import ./pages { open_with }
+import ./pages { enter, figures, open_with }
+import ./plan { Plan }
 
 with test_tabs
 
@@ -32,4 +33,46 @@ test "every finding is in the list" {
 
 test "a sound plan is said to be" {
   expect open_with(small_plan()).is_visible("Nothing goes wrong all day.")
+}
+
+fn untimed(tab: BrowserTab) -> List<Text> { tab.texts(css(".untimed li")) }
+
+test "closing a tower makes a walk that nobody has timed, which is named above the findings" {
+  set_time_limit(120s)
+  tab = open_tab("/")
+  expect tab.count(css(".untimed")) == 0
+  tab.click("Beach")
+  tab.type("Loop of Cove", "Closed")
+  tab.click("The day")
+  expect untimed(tab) == ["The walk between Dune and Jetty"]
+  expect tab.bounding_box(css(".untimed")).y < tab.bounding_box(css(".findings")).y
+}
+
+test "an untimed walk is no finding, but the day isn't called sound until it's timed" {
+  set_time_limit(120s)
+  tab = open_tab("/")
+  tab.click("Guards")
+  for name in ["Noor", "Theo"] { tab.click("{name} is a rookie") }
+  enter(tab, "Qualifications of Dev", "Rescue board")
+  tab.click("The day")
+  expect tab.is_visible("Nothing goes wrong all day.")
+
+  for typed in ["", "5"] {
+    tab.click("Loops")
+    enter(tab, "Walk from Jetty to Station", typed)
+    tab.click("The day")
+    expect figures(tab) == List.filled(6, "None")
+    expect untimed(tab) == if typed == "" { ["The walk between Jetty and Station"] } else { [] }
+    expect tab.is_visible("Nothing goes wrong all day.") == (typed == "5")
+  }
+}
+
+// No relief is due before closing, so only the cover for Bo walks anywhere.
+test "the untimed walks are those of the day that's shown" {
+  var beach = Plan { ..small_plan(), walks: [] }
+  beach.loops[0].interval = 120
+  tab = open_with(beach)
+  expect untimed(tab).is_empty()
+  tab.type("Pull a guard away", "Bo")
+  expect untimed(tab) == ["The walk between Station and Near", "The walk between Near and Far"]
 }

@@ -113,6 +113,10 @@ test "a beach is built from nothing" {
   }
 
   tab.click("The day")
+  expect tab.texts(css(".untimed li")) == ["The walk between Station and Tower 1"]
+  tab.click("Loops")
+  enter(tab, "Walk from Station to Tower 1", "5")
+  tab.click("The day")
   expect tab.is_visible("Nothing goes wrong all day.")
   expect lane(tab, "Guard 1").starts_with("Tower 1 20 Tower 1")
 }
