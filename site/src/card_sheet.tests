@@ -1,6 +1,6 @@
 import test_tabs { BrowserTab, css, open_tab }
 import ./helpers { small_plan, strict_plan }
-import ./pages { figures, listed, open_with }
+import ./pages { enter, figures, listed, open_with }
 import ./plan { Plan }
 import ./sample { sample_plan }
 
@@ -77,6 +77,21 @@ test "a pull can leave guards with no break, and the cards stay as they were" {
   expect listed(tab, "no_break") == spells and figures(tab)[5] == "{spells.size}"
   tab.click("Cards")
   expect tab.texts(css(".rotation-card")) == planned
+}
+
+test "a guessed walk is given as one, and a walk that's timed at five minutes isn't" {
+  set_time_limit(120s)
+  tab = open_tab("/")
+  tab.click("Loops")
+  enter(tab, "Walk from Jetty to Station", "5")
+  enter(tab, "Walk from Station to Plaza", "")
+  tab.click("Beach")
+  tab.type("Loop of Cove", "Closed")
+  tab.click("Cards")
+  expect card(tab, "Noor", ".ending")[0]
+    == "Wait for Marisol, walk about 5 min to Jetty (not timed)"
+  expect card(tab, "Wren", ".ending")[0] == "Then walk about 5 min to Plaza (not timed)"
+  expect card(tab, "Theo", ".ending")[0] == "Wait for Noor, walk 5 min to Station"
 }
 
 test "Print cards puts only the cards on paper" {

@@ -144,7 +144,9 @@ fn stops_of(day: Day, guard: Int, found: [Finding]) -> List<Stop> {
 fn ending(day: Day, guard: Int, minute: Int) -> Text {
   if minute == day.plan.hours.end { return "Until closing" }
   :walking(walk) = day.posts_at(minute)[guard] else return "Called away"
-  onward = "{walk.arrives - minute} min to {day.plan.site_name(walk.to)}"
+  timed = "{walk.arrives - minute} min to {day.plan.site_name(walk.to)}"
+  is_guess = day.plan.timed_walk(walk.from, walk.to) is none
+  onward = if is_guess { "about {timed} (not timed)" } else { timed }
   match walk.from {
     :station => "Then walk {onward}"
     :tower(tower) => "Wait for {sitter(day, tower, minute)}, walk {onward}"

@@ -1,3 +1,4 @@
+import random
 import ./clock { time_label }
 import ./findings { findings_of }
 import ./helpers { random_plan, small_plan }
@@ -38,7 +39,12 @@ fn model(day: Day, guard: Int) -> List<Text> {
 
 fn leaving(plan: Plan, posts: [Post], guard: Int, was: Post) -> Text {
   :walking(walk) = posts[guard] else panic("only a walk ends a stop")
-  onward = "walk {plan.walk_minutes(walk.from, walk.to)} min to {name_of(plan, walk.to)}"
+  ends = [walk.from, walk.to]
+  onward = match plan.walks.first_where(it => ends.has(it.from) and ends.has(it.to)) {
+    some(timed) => "walk {timed.minutes} min to {name_of(plan, walk.to)}"
+    none => "walk about 5 min to {name_of(plan, walk.to)} (not timed)"
+  }
+
   relief = posts.find(was)
   if was is :watching(_) and relief is some(at) {
     "Wait for Guard {at}, {onward}"
@@ -53,7 +59,9 @@ fn name_of(plan: Plan, site: Site) -> Text {
 }
 
 test "the cards tell each guard's day as it's played, with all of their findings" (seed: u32) {
-  day = Day(random_plan(seed))
+  var beach = random_plan(seed), rng = random.stream(seed, 2)
+  beach.walks.retain(_ => rng.chance(0.7))
+  day = Day(beach)
   found = findings_of(day)
   deck = cards_of(day, found)
   expect deck.map(card => card.guard)

@@ -65,6 +65,10 @@ test "an untimed walk is no finding, but the day isn't called sound until it's t
     expect untimed(tab) == if typed == "" { ["The walk between Jetty and Station"] } else { [] }
     expect tab.is_visible("Nothing goes wrong all day.") == (typed == "5")
   }
+
+  tab.click("Cards")
+  expect tab.texts(css("[aria-label='Card of Marisol'] .ending"))[0]
+    == "Wait for Theo, walk 5 min to Station"
 }
 
 // No relief is due before closing, so only the cover for Bo walks anywhere.
