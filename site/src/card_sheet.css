@@ -40,6 +40,8 @@ li {
 .is-rest { background: light-dark(#e9f5e4, #22382a); }
 .when { font-variant-numeric: tabular-nums; white-space: nowrap; }
 strong { grid-column: 2 / -1; color: light-dark(#b3180f, #ff9d96); }
+.water-card h2 { color: light-dark(#b3180f, #ff9d96); }
+.water-card b { grid-column: 2 / -1; }
 footer { margin-top: 0.6em; font-size: 0.92em; font-weight: 600; }
 
 @media print {

@@ -1,10 +1,11 @@
 // The rotation cards, as they're printed. They show the plan, and never a test of it.
 import icons { Icon }
-import ./cards { Card, cards_of }
+import ./cards { Card, Gap, cards_of, gaps_of }
 import ./desk
 
 pub view CardSheet() {
   live deck = cards_of(desk.planned, desk.found_in_plan)
+  live gaps = gaps_of(desk.planned, desk.found_in_plan)
 
   <div class="sheet">
     if @deck.is_empty() {
@@ -18,9 +19,26 @@ pub view CardSheet() {
       <p class="alert screen-only">"The cards show the plan itself, without your test."</p>
     }
     <div class="deck">
+      if not @gaps.is_empty() { <WaterCard gaps={@gaps}/> }
       for card in @deck key card.guard.id { <CardView card={card}/> }
     </div>
   </div>
+}
+
+view WaterCard(gaps: [Gap]) {
+  <article class="rotation-card water-card" aria-label="Unwatched water">
+    <header>
+      <Icon name={icons.eye_off}/>
+      <h2>"Unwatched water"</h2>
+      <p>"{desk.plan.name} · {desk.plan.hours.label()}"</p>
+    </header>
+    <ol>
+      for at, gap in gaps key at {
+        <li><span class="when">{gap.span.label()}</span><b>{gap.stretch}</b></li>
+      }
+    </ol>
+    <footer>"No guard in a chair can see this water at these times."</footer>
+  </article>
 }
 
 view CardView(card: Card) {

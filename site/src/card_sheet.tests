@@ -102,3 +102,38 @@ test "Print cards puts only the cards on paper" {
   expect tab.is_visible("Marisol")
   expect not tab.is_visible("Unwatched water") and not tab.is_visible("Loops")
 }
+
+test "unwatched water has the first card, on screen and on paper" {
+  set_time_limit(120s)
+  tab = open_tab("/")
+  tab.click("Cards")
+  expect tab.count(css(".water-card")) == 0
+  tab.click("Beach")
+  tab.type("Loop of Cove", "Closed")
+  tab.click("Print cards")
+  for is_printing in [false, true] {
+    tab.set_printing(is_printing)
+    expect tab.texts(css(".rotation-card h2"))[..2] == ["Unwatched water", "Noor"]
+    expect tab.bounding_boxes(css(".rotation-card")).size == 9
+    expect tab.texts(css(".water-card :is(p, .when, b)"))
+      == ["Sandpiper Beach · 10:00–18:00", "10:00–18:00", "Surf Break"]
+  }
+}
+
+test "the card of unwatched water has every spell, even when no guard has a card" {
+  tab = open_with(Plan { ..small_plan(), guards: [] })
+  tab.click("Cards")
+  expect tab.texts(css(".water-card b")) == ["Left", "Middle", "Right"]
+  expect tab.texts(css(".water-card .when")) == List.filled(3, "10:00–12:00")
+}
+
+test "water that only a test leaves unwatched is on no card" {
+  var beach = small_plan()
+  is_left_watched = each(true, false)
+  if not is_left_watched { beach.towers[0].sees = [12] }
+  tab = open_with(beach)
+  tab.type("Pull a guard away", "Ann")
+  expect listed(tab, "unwatched").any(it => it.contains("Right"))
+  tab.click("Cards")
+  expect tab.texts(css(".water-card b")) == if is_left_watched { [] } else { ["Left"] }
+}

@@ -1,4 +1,4 @@
-// What goes on a guard's rotation card.
+// What goes on each guard's rotation card, and on the card of unwatched water.
 import ./clock { Span }
 import ./day { Day }
 import ./findings { Finding, lists_the_flaws, starts_at_a_stop }
@@ -196,4 +196,21 @@ pub proof fn cards_warn_of_everything(day: Day, found: [Finding], card: Card, fi
         .has(finding)
     }
   }
+}
+
+// A line of the card of unwatched water.
+pub data Gap { stretch: Text, span: Span }
+
+pub fn gaps_of(day: Day, found: [Finding]) -> List<Gap> {
+  spec spells = found.filter(it => it.flaw == :unwatched)
+  claim result.size == spells.size and every at, gap in result {
+    gap.span == spells[at].span
+      and any it in day.plan.stretches { it.id == spells[at].subject and it.name == gap.stretch }
+  }
+
+  found.filter(finding => finding.flaw == :unwatched).map(finding => {
+    stretch = day.plan.stretches.first_where(it => it.id == finding.subject)
+      else panic("the stretch isn't in the plan")
+    Gap { stretch: stretch.name, span: finding.span }
+  })
 }
