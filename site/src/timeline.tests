@@ -1,4 +1,4 @@
-import test_tabs { css }
+import test_tabs { css, open_tab }
 import ./helpers { small_plan, two_loops }
 import ./pages { extents, lane, open_with }
 
@@ -71,4 +71,11 @@ test "a spell with no break is marked over its minutes, clear of the marks insid
   others = tab.bounding_boxes(css("[aria-label='Lane of Bo'] .mark:not(.flaw-no_break)"))
   expect others.size == 2 and not others.any(other => other.overlaps(spell))
   expect tab.texts(css(".legend li:has(.flaw-no_break)")) == ["No break"]
+}
+
+test "the time marker doesn't hide the hour beside it" {
+  tab = open_tab("/")
+  tab.resize(1400, 900)
+  expect not tab.bounding_box(css(".playhead span", text: "10:43"))
+    .overlaps(tab.bounding_box(css(".axis span", text: "11:00")))
 }
