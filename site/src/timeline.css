@@ -22,12 +22,13 @@
   text-transform: uppercase;
 }
 
-.axis { position: relative; height: 0.9rem; color: var(--muted-foreground); font-size: 0.75rem; }
+/* The hours have the top half of the axis, and the playhead's time has the rest. */
+.axis { position: relative; height: 2.3rem; color: var(--muted-foreground); font-size: 0.75rem; }
 .axis span { position: absolute; translate: -50%; }
 
 .playhead {
   position: absolute;
-  inset-block: 0;
+  inset-block: 1.15rem 0;
   z-index: 2;
   border-left: 2px solid var(--foreground);
   pointer-events: none;

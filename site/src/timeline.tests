@@ -73,18 +73,11 @@ test "a spell with no break is marked over its minutes, clear of the marks insid
   expect tab.texts(css(".legend li:has(.flaw-no_break)")) == ["No break"]
 }
 
-test "the time marker doesn't hide the hour beside it" {
-  tab = open_tab("/")
-  tab.resize(1400, 900)
-  expect not tab.bounding_box(css(".playhead span", text: "10:43"))
-    .overlaps(tab.bounding_box(css(".axis span", text: "11:00")))
-}
-
 test "at any time and width, no part of the time marker is over an hour or under a name" {
   set_time_limit(120s)
   tab = open_tab("/")
   tab.resize(each(360, 1400), 900)
-  for minute in [600, 607, 650, 659, 660, 668, 1079] {
+  for minute in [600, 607, 643, 659, 660, 668, 1079] {
     tab.type("Time of day", "{minute}")
     labels = tab.bounding_boxes(css(".axis span, .lanes h3, .lane-name"))
     for part in tab.bounding_boxes(css(".playhead, .playhead span")) {
