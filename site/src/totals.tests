@@ -1,4 +1,4 @@
-import test_tabs { BrowserTab, css }
+import test_tabs { BrowserTab, css, open_tab }
 import ./clock { Span }
 import ./helpers { small_plan }
 import ./pages { open_with }
@@ -35,4 +35,11 @@ test "the worst turn and the worst break are shown, and aren't marked if they're
   tab.type("Crowded until", "650")
   expect row_of(tab, 2).ends_with("| 43 min | 8 min | 12 min")
   expect tab.texts(css(".totals tbody tr:nth-of-type(2) span.danger")) == ["12 min"]
+}
+
+test "no heading is cut off during a test" {
+  tab = open_tab("/")
+  tab.resize(1400, 900)
+  tab.type("Pull a guard away", "Kai")
+  expect not tab.overflows_horizontally(css(".totals th *"))
 }
