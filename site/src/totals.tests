@@ -37,9 +37,12 @@ test "the worst turn and the worst break are shown, and aren't marked if they're
   expect tab.texts(css(".totals tbody tr:nth-of-type(2) span.danger")) == ["12 min"]
 }
 
-test "no heading is cut off during a test" {
+test "no heading or figure is cut off in any window, with a test or without" {
+  set_time_limit(120s)
   tab = open_tab("/")
-  tab.resize(1400, 900)
-  tab.type("Pull a guard away", "Kai")
-  expect not tab.overflows_horizontally(css(".totals th *"))
+  tab.type("Pull a guard away", each("Kai", "Nobody"))
+  for width in [1920, 1400, 1280, 1100, 1024, 800] {
+    tab.resize(width, 900)
+    expect not tab.overflows_horizontally(css(".totals :is(th *, td, td *)"))
+  }
 }
