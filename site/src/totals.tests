@@ -37,7 +37,7 @@ test "the worst turn and the worst break are shown, and aren't marked if they're
   expect tab.texts(css(".totals tbody tr:nth-of-type(2) span.danger")) == ["12 min"]
 }
 
-test "no heading or figure is cut off in any window, with a test or without" {
+test "every heading and figure fits its column in any window, with a test or without" {
   set_time_limit(120s)
   tab = open_tab("/")
   tab.type("Pull a guard away", each("Kai", "Nobody"))
