@@ -43,7 +43,7 @@
   translate: -50%;
 }
 
-.lane { position: relative; height: 2rem; }
+.lane { position: relative; height: 1.75rem; }
 .lane-name {
   position: sticky;
   left: 0;
@@ -55,14 +55,14 @@
   display: flex;
   gap: 0.3rem;
   align-items: center;
-  padding: 0 0.4rem 9px 0;
+  padding: 0 0.4rem 5px 0;
   font-size: 0.85rem;
 }
 .lane-name span { overflow: hidden; text-overflow: ellipsis; white-space: nowrap; }
 
 .block {
   position: absolute;
-  inset-block: 0 10px;
+  inset-block: 0 6px;
   display: grid;
   place-items: center start;
   overflow: hidden;
@@ -75,19 +75,19 @@
 @container (width < 14px) { .block span { display: none; } }
 @container (width < 28px) { .block:not(.resting) span { display: none; } }
 
-.mark { position: absolute; bottom: 6px; min-width: 4px; height: 4px; background: var(--flaw); }
+.mark { position: absolute; bottom: 2px; min-width: 4px; height: 4px; background: var(--flaw); }
 
-/* A spell of work has other flaws inside it, so it runs below their marks. */
-.mark.flaw-no_break { bottom: 2px; height: 3px; }
+/* A spell of work has other flaws inside it, so it runs just above their marks. */
+.mark.flaw-no_break { bottom: 6px; z-index: 1; }
 .mark.flaw-alone {
   height: auto;
-  inset-block: 0 10px;
+  inset-block: 0 6px;
   border-top: 3px solid var(--flaw);
   background: color-mix(in srgb, var(--flaw) 25%, transparent);
 }
 .mark.flaw-unqualified {
   height: auto;
-  inset-block: 0 10px;
+  inset-block: 0 6px;
   border: 3px solid var(--flaw);
   background: none;
 }
