@@ -40,6 +40,19 @@ test "every screen fits a phone" {
   }
 }
 
+// With Kai away until closing, a rookie is alone for hours and minutes, which makes a long figure.
+test "the six figures fit their tiles, on a phone and in a wide window" {
+  set_time_limit(120s)
+  tab = open_tab("/")
+  tab.type("Pull a guard away", "Kai")
+  tab.type("Away until", "1080")
+  for width in [320, 360, 390, 640, 840, 1400] {
+    tab.resize(width, 740)
+    expect tab.bounding_boxes(css(".scores > div")).size == 6
+    expect not tab.overflows_horizontally(css("html, .scores, .scores :is(div, dt, dd)"))
+  }
+}
+
 test "random use of any screen never breaks the page" {
   set_time_limit(120s)
   tab = open_with(small_plan())

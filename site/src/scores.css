@@ -1,4 +1,10 @@
-.scores { display: grid; grid-template-columns: repeat(6, minmax(0, 1fr)); gap: 0.6rem; margin: 0; }
+/* The first and third figures are lengths of time, which need more room than a count. */
+.scores {
+  display: grid;
+  grid-template-columns: repeat(2, minmax(0, 4fr) minmax(0, 3fr)) repeat(2, minmax(0, 3fr));
+  gap: 0.6rem;
+  margin: 0;
+}
 .scores > div {
   padding: 0.5rem 0.8rem;
   border: 1px solid color-mix(in srgb, var(--flaw) 45%, var(--card));
@@ -48,4 +54,8 @@ dd b { font-weight: 700; line-height: 1.3; }
   dd { justify-content: center; font-size: 0.75rem; }
   dd b { white-space: nowrap; }
   .untested { display: none; }
+}
+
+@media (width < 34rem) {
+  .scores { grid-template-columns: repeat(3, minmax(0, 1fr)); }
 }
