@@ -52,7 +52,7 @@ pub view TotalsTable() {
     data_table.column("resting", "Resting"),
     data_table.column("shift", "Shift"),
     data_table.column("longest_turn", "Longest turn"),
-    data_table.column("shortest_break", "Shortest break"),
+    data_table.column("shortest_break", "Shortest break", width: 136),
     data_table.column("rest_lost", "Rest lost", hidden: desk.trouble.is_calm()),
   ]
   live rows = totals_of(desk.played, desk.planned)
