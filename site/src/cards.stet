@@ -5,6 +5,7 @@ import ./findings { Finding, lists_the_flaws, starts_at_a_stop }
 import ./plan { Guard, Id }
 import ./post { Post }
 import ./shifts { Stint, is_stint, stints }
+import ./walks { is_untimed }
 
 // A turn in a chair or a rest, with how it ends.
 pub data Stop { span: Span, place: Text, is_rest: Bool, ending: Text, warnings: List<Text> }
@@ -31,6 +32,19 @@ spec fn is_true_stop(day: Day, guard: Int, found: [Finding], stop: Stop) -> Bool
   }
 }
 
+// The harm: a guess passes for a walk that was timed. `text` ends the stop before this minute.
+spec fn owns_up(day: Day, guard: Int, minute: Int, text: Str) -> Bool {
+  opaque
+
+  require 0 <= guard < day.plan.guards.size
+
+  if day.frames.get(minute - day.plan.hours.start) is some(posts)
+      and posts[guard] is :walking(walk)
+      and is_untimed(day.plan, walk.from, walk.to) {
+    text.ends_with(" (not timed)")
+  }
+}
+
 spec fn names_post(day: Day, stop: Stop, post: Post) -> Bool {
   match post {
     :watching(id) => not stop.is_rest
@@ -47,6 +61,7 @@ spec fn are_stops_of(day: Day, guard: Int, found: [Finding], stops: [Stop]) -> B
   require 0 <= guard < day.plan.guards.size
 
   (every stop in stops { is_true_stop(day, guard, found, stop) })
+    and (every stop in stops { owns_up(day, guard, stop.span.end, stop.ending) })
     and (every i in 1..stops.size { stops[i - 1].span.end <= stops[i].span.start })
     and every at, posts in day.frames {
       if posts[guard] is :watching(_) | :resting(_) {
@@ -108,6 +123,7 @@ fn stops_of(day: Day, guard: Int, found: [Finding]) -> List<Stop> {
   var stops = List<Stop>()
   for at, stint in all {
     invariant every stop in stops { is_true_stop(day, guard, found, stop) }
+    invariant every stop in stops { owns_up(day, guard, stop.span.end, stop.ending) }
     invariant every i in 1..stops.size { stops[i - 1].span.end <= stops[i].span.start }
     invariant if stops.last() is some(last) { at > 0 and last.span.end <= all[at - 1].span.end }
     invariant every done in all[..at] {
@@ -142,6 +158,9 @@ fn stops_of(day: Day, guard: Int, found: [Finding]) -> List<Stop> {
 }
 
 fn ending(day: Day, guard: Int, minute: Int) -> Text {
+  require 0 <= guard < day.plan.guards.size and day.plan.hours.start < minute <= day.plan.hours.end
+  claim owns_up(day, guard, minute, result)
+
   if minute == day.plan.hours.end { return "Until closing" }
   :walking(walk) = day.posts_at(minute)[guard] else return "Called away"
   timed = "{walk.arrives - minute} min to {day.plan.site_name(walk.to)}"
@@ -175,25 +194,39 @@ pub proof fn cards_warn_of_everything(day: Day, found: [Finding], card: Card, fi
     and lists_the_flaws(day, found)
     and is_true_card(day, found, card)
   require found.has(finding) and finding.subject == card.guard.id
-  claim any stop in card.stops {
-    stop.span.has(finding.span.start) and not stop.warnings.is_empty()
-  }
+  claim any stop in card.stops { belongs_on(stop, finding) and not stop.warnings.is_empty() }
 
   prove every at, guard in day.plan.guards {
     if guard == card.guard and are_stops_of(day, at, found, card.stops) {
-      any stop in card.stops {
-        stop.span.has(finding.span.start) and not stop.warnings.is_empty()
-      }
+      any stop in card.stops { belongs_on(stop, finding) and not stop.warnings.is_empty() }
     }
   } by {
-    starts_at_a_stop(day, found, finding, at)
+    has_its_stop(day, found, card.stops, finding, at)
     prove every stop in card.stops {
-      if stop.span.has(finding.span.start) { not stop.warnings.is_empty() }
+      if belongs_on(stop, finding) { not stop.warnings.is_empty() }
     } by {
       prove found
         .filter(it => it.subject == guard.id)
-        .filter(it => stop.span.has(it.span.start))
+        .filter(it => belongs_on(stop, it))
         .has(finding)
+    }
+  }
+}
+
+proof fn has_its_stop(day: Day, found: [Finding], stops: [Stop], finding: Finding, guard: Int) {
+  require day.plan.has_distinct_ids() and lists_the_flaws(day, found) and found.has(finding)
+  require 0 <= guard < day.plan.guards.size and day.plan.guards[guard].id == finding.subject
+  require are_stops_of(day, guard, found, stops)
+  claim any stop in stops { belongs_on(stop, finding) }
+
+  starts_at_a_stop(day, found, finding, guard)
+  spec at = finding.span.start - day.plan.hours.start
+  if day.frames[at][guard] is not :watching(_) | :resting(_) {
+    prove any stop in stops { stop.span.has(day.plan.hours.start + (at - 1)) }
+    prove every stop in stops {
+      if stop.span.has(day.plan.hours.start + (at - 1)) { belongs_on(stop, finding) }
+    } by {
+      prove is_true_stop(day, guard, found, stop)
     }
   }
 }

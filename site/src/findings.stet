@@ -6,6 +6,7 @@ import ./limits { overlong_spells, overlong_turns, short_breaks, unqualified_tur
 import ./plan { Id, Stretch, Tower, ids_differ }
 import ./runs { span_around }
 import ./water { is_lone_spell, is_unwatched_spell, is_watched, times_alone, unwatched }
+import ./work { has_proper_rest, is_working, spell_around }
 
 part proofs/findings
 
@@ -147,6 +148,23 @@ pub proof fn overtime_is_listed(day: Day, found: [Finding], guard: Int, tower: I
 
   spec turn = span_around(day.frames.map(posts => posts[guard]), day.plan.hours.start, at)
   prove is_flaw(day, :overlong, day.plan.guards[guard].id, turn)
+}
+
+// Nor does any work that goes on past the limit with no proper rest. One finding covers all of it.
+pub proof fn long_work_is_listed(day: Day, found: [Finding], guard: Int, first: Int, last: Int) {
+  require lists_the_flaws(day, found) and 0 <= guard < day.plan.guards.size
+  require is_working(day, guard, first) and is_working(day, guard, last)
+  require last - first >= day.plan.longest_without_break
+  require not has_proper_rest(day, guard, first, last)
+  claim any it in found {
+    it.flaw == :no_break
+      and it.subject == day.plan.guards[guard].id
+      and it.span.start <= day.plan.hours.start + first
+      and day.plan.hours.start + last < it.span.end
+  }
+
+  spec spell = spell_around(day, guard, first)
+  prove is_flaw(day, :no_break, day.plan.guards[guard].id, spell)
 }
 
 fn stretch_findings(day: Day, stretch: Stretch) -> List<Finding> {

@@ -1,6 +1,7 @@
 // The walks of a day whose times are only guessed.
 import ./day { Day }
 import ./plan { Plan, Site }
+import ./post { Post }
 
 // A walk, in either direction.
 pub data Leg { from: Site, to: Site }
@@ -14,6 +15,26 @@ pub spec fn is_untimed(plan: Plan, a: Site, b: Site) -> Bool {
   every it in plan.walks { (it.from, it.to) != (a, b) and (it.from, it.to) != (b, a) }
 }
 
+spec fn is_walked(leg: Leg, posts: [Post]) -> Bool {
+  any post in posts {
+    post is :walking(walk) and is_between(leg, walk.from, walk.to)
+  }
+}
+
+spec fn has_walks_of(legs: [Leg], posts: [Post]) -> Bool {
+  every post in posts {
+    if post is :walking(walk) {
+      any leg in legs { is_between(leg, walk.from, walk.to) }
+    }
+  }
+}
+
+spec fn has_each_once(legs: [Leg]) -> Bool {
+  every j, leg in legs {
+    every i in 0..j { not is_between(legs[i], leg.from, leg.to) }
+  }
+}
+
 // Each untimed walk that someone starts, in the order that they're first taken.
 pub fn untimed_walks(day: Day) -> List<Leg> {
   claim every posts in day.frames {
@@ -25,20 +46,29 @@ pub fn untimed_walks(day: Day) -> List<Leg> {
   }
 
   claim every leg in result {
-    is_untimed(day.plan, leg.from, leg.to) and any posts in day.frames {
-      any post in posts {
-        post is :walking(walk) and is_between(leg, walk.from, walk.to)
-      }
-    }
+    is_untimed(day.plan, leg.from, leg.to) and any posts in day.frames { is_walked(leg, posts) }
   }
 
-  claim every j, leg in result {
-    every i in 0..j { not is_between(result[i], leg.from, leg.to) }
-  }
+  claim has_each_once(result)
 
   var taken = List<Leg>()
-  for posts in day.frames {
-    for post in posts {
+  for at, posts in day.frames {
+    invariant every done in day.frames[..at] { has_walks_of(taken, done) }
+    invariant every leg in taken {
+      any frame in day.frames { is_walked(leg, frame) }
+    }
+
+    invariant has_each_once(taken)
+
+    for guard, post in posts {
+      invariant every done in day.frames[..at] { has_walks_of(taken, done) }
+      invariant has_walks_of(taken, posts[..guard])
+      invariant every leg in taken {
+        any frame in day.frames { is_walked(leg, frame) }
+      }
+
+      invariant has_each_once(taken)
+
       :walking(walk) = post else continue
       (out, back) = (Leg { from: walk.from, to: walk.to }, Leg { from: walk.to, to: walk.from })
       if not taken.has(out) and not taken.has(back) { taken.push(out) }

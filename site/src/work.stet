@@ -48,6 +48,11 @@ pub fn work_spells(day: Day, guard: Int) -> List<Span> {
   require 0 <= guard < day.plan.guards.size
   claim every span: Span { result.has(span) == is_work_spell(day, guard, span) }
   claim result.all_distinct(span => span)
+  claim every at in 0..day.frames.size {
+    if is_working(day, guard, at) {
+      any span in result { span.has(day.plan.hours.start + at) }
+    }
+  }
 
   var spells = List<Span>(), resting_for = 0, is_rested = true
   for at, posts in day.frames {

@@ -38,3 +38,14 @@ proof fn spells_are_all_found(day: Day, guard: Int, spells: [Span], span: Span) 
   require has_spells_until(day, guard, spells, day.frames.size)
   claim spells.has(span) == is_work_spell(day, guard, span)
 }
+
+// The spell that has this minute of work. There always is one.
+pub spec fn spell_around(day: Day, guard: Int, at: Int) -> Span {
+  opaque
+
+  require 0 <= guard < day.plan.guards.size and is_working(day, guard, at)
+  claim is_work_spell(day, guard, result) and result.has(day.plan.hours.start + at)
+
+  work_spells(day, guard).first_where(span => span.has(day.plan.hours.start + at))
+    else day.plan.hours
+}
