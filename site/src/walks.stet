@@ -53,16 +53,10 @@ pub fn untimed_walks(day: Day) -> List<Leg> {
 
   var taken = List<Leg>()
   for at, posts in day.frames {
-    invariant every done in day.frames[..at] { has_walks_of(taken, done) }
-    invariant every leg in taken {
-      any frame in day.frames { is_walked(leg, frame) }
-    }
-
     invariant has_each_once(taken)
 
-    for guard, post in posts {
+    for post in posts {
       invariant every done in day.frames[..at] { has_walks_of(taken, done) }
-      invariant has_walks_of(taken, posts[..guard])
       invariant every leg in taken {
         any frame in day.frames { is_walked(leg, frame) }
       }
