@@ -137,7 +137,7 @@ test "a plan that a later version kept in the browser is still read" {
 
 test "an older file, kept plan or replaced plan opens with 180 minutes without a break" {
   set_time_limit(120s)
-  text = older_text(small_plan())
+  text = older_text(Plan { ..sample_plan(), name: "Old Beach" })
   way = each("file", "kept", "replaced")
   tab = open_blank_tab()
   if way == "kept" { tab.store(:local, "plan", text) }
@@ -149,11 +149,12 @@ test "an older file, kept plan or replaced plan opens with 180 minutes without a
   if way == "file" { open_text(tab, text) }
   if way == "replaced" {
     tab.click("Plans")
-    tab.click("Bring back Small Beach")
+    tab.click("Bring back Old Beach")
   }
 
   tab.click("Beach")
-  expect tab.texts(css("h1")) == ["Small Beach"] and tab.value("Longest without a break") == "180"
+  expect tab.texts(css("h1")) == ["Old Beach"] and tab.value("Longest without a break") == "180"
+  expect figures(tab) == ["None", "4", "1 h 48 min", "None", "None", "None"]
 }
 
 test "two tabs keep each other's changes, and neither can undo the other's" {
