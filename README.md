@@ -88,10 +88,14 @@ the plan share an id.
 | A guard who isn't pulled leaves a chair exactly in the minute that another, who has walked there, takes it. No two share a chair. | `relief`, `day` |
 | So, with nobody pulled, a chair that's taken at opening is never empty, however slow the walks are. That's every chair of a loop that has a guard for each (†). | `day` |
 | Every minute of a shift is exactly one of watching, walking or resting, and the three totals add up to the shift. | `trial`, `day`, `shifts` |
-| The findings have every unwatched spell, unqualified turn, spell alone, overlong turn and short break, each with its stretch or guard and its exact times, and nothing else. They're in order of time. None is there twice (†). | `water`, `shifts`, `limits`, `findings` |
+| The findings have every unwatched spell, unqualified turn, spell alone, overlong turn, short break and spell of work over the limit, each with its stretch or guard and its exact times, and nothing else. They're in order of time. None is there twice (†). | `water`, `shifts`, `work`, `limits`, `findings` |
 | So a finding covers each minute in which no guard is in a chair that sees a stretch, since walking and resting never count. One also covers each minute that a guard sits in any tower without all that it needs, or sits past the limit. | `findings` |
-| The figures for water and rookies are the minutes on the clock that their findings cover, and the other three are the numbers of findings. | `findings` |
-| Each guard in a loop has a card, with all of their turns and rests in order, at the right times and towers. Each of their findings is a warning on the stop where it begins (†). | `cards` |
+| If a guard's work goes on for longer than the limit with no proper rest in it, one finding covers all of that work. | `work`, `findings` |
+| The untimed walks of a day are just those that someone starts and nobody has timed, once each. | `walks` |
+| The figures for water and rookies are the minutes on the clock that their findings cover, and the other four are the numbers of findings. | `findings` |
+| Each guard in a loop has a card, with all of their turns and rests in order, at the right times and towers. Each of their findings is a warning on the stop where it begins, or for a spell of work that a walk opens, on the rest before (†). | `cards` |
+| A stop that's followed by an untimed walk ends with "(not timed)". | `cards` |
+| The lines of the card of unwatched water are the unwatched findings, in their order, each with its stretch's name and its times. | `cards` |
 | A pull or the crowds are cut to the beach's hours, which changes no shift or delay within them, and never shrinks a test to no minutes. | `trial` |
 | A plan that's read from a file or from the browser has no two things with one id, and nor has it after a stretch, tower, guard or loop is added. | `plan_file`, `edits` |
 
@@ -101,14 +105,17 @@ return, so it's only tested that working out a day never panics.
 ## What's only tested
 
 - The wording of the findings and of the cards, which includes the missing qualifications, whom to
-  wait for and where to walk next. Random beaches are compared with plain models of both, and the
-  warnings' words with worked examples.
-- The order of the cards, and that no guard has two.
+  wait for, where to walk next and for how long, and that a timed walk isn't called a guess. Random
+  beaches are compared with plain models of both, and the warnings' words with worked examples.
+- The order of the cards, that no guard has two, and that the card of unwatched water is printed.
+- That an untimed walk keeps the day from being called sound.
 - That removing and moving things keeps ids distinct, and that a plan mentions nothing that it
   hasn't got.
 - A lap's length, and the longest turn, shortest break and lost rest in the totals.
 - That what's typed is what goes into the plan, and that a pull stays with the guard who was chosen.
 - That a sound file is opened and a damaged one refused, and that a replaced plan can be had back.
+- That older plans open, and that a qualification's capitals and outer spaces don't matter. The
+  proofs compare qualifications letter for letter, once they've been typed or read.
 - Editing, undo and saving, and all that's drawn, including which day each view is given. Page tests
   compare the figures, list, lanes, picture, totals and cards with answers that were worked out by
   hand. Printing is tested as far as the print styles, and not on paper.
@@ -119,10 +126,10 @@ loop and for three at once.
 ## The code
 
 It's in site/src. The rules have no vars or views: `plan` and `trial` are the input, `relief` and
-`dispatch` make a `day`, and `shifts`, `water`, `limits`, `findings` and `cards` read it. `desk` and
-`playback` hold the state, `plan_file` and `shelf` read and keep plans, `chart` and `scene` lay out
-the drawings, and `app` puts the views together. `call_out` and site/src/proofs are only for the
-prover, and proofs/found keeps its longer searches.
+`dispatch` make a `day`, and `shifts`, `work`, `walks`, `water`, `limits`, `findings` and `cards`
+read it. `desk` and `playback` hold the state, `plan_file` and `shelf` read and keep plans, `chart`
+and `scene` lay out the drawings, and `app` puts the views together. `call_out` and site/src/proofs
+are only for the prover, and proofs/found keeps its longer searches.
 
 It uses Stet's look, data tables, sortable lists, tabs, dialogs, toasts, tooltips, shortcuts,
 MultiSelect, range slider, file button, icons and undo. These parts were left:
