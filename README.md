@@ -31,27 +31,45 @@ brings back any of the last ten plans that were replaced, even after a reload.
 - A qualification's capitals and outer spaces don't matter in a file or a kept plan either. It takes
   the capitals of its first mention, towers before guards, and repeats and blanks are dropped.
 - A file is refused if it lacks a part of a plan, or has a field that the page doesn't know. Only
-  "Longest without a break" may be missing, as it is from older plans, and is then 180 minutes.
-- A pull ends when its guard leaves the loops, or gets another name by an Undo, a Redo or another
-  tab. A pull or the crowds end when the hours no longer reach them.
+  what older plans lack may be missing. "Longest without a break" is then 180 minutes, Handover is
+  20, and a guard works from Opening to Closing.
+- A guard's picked end must come after their picked start, in a file too.
+- A pull ends when its guard is off today, or gets another name by an Undo, a Redo or another tab.
+  A pull or the crowds end when the beach's hours no longer reach them.
 - Only a file is a safe copy. A browser that's killed can lose the last minute of edits. If the kept
   plan can't be read, the page says so and shows the sample. The next edit moves the old text to the
   browser's key `plan.unread`, which the page can't open.
 
 ## How a day is worked out
 
-The brief leaves these open. The owner has settled those on cover, untimed walks, company,
-unqualified guards and work with no break, and the others are this page's choices.
+The brief leaves these open. The owner has settled those on hours, handovers, going home, cover,
+untimed walks, company, unqualified guards and work with no break, and the others are this page's
+choices.
 
-- **Shifts.** Every guard in a loop works the beach's opening hours. Time pulled away isn't part of
-  the shift. There are no staggered shifts, and all the loops share one station.
-- **Reliefs.** A loop's guards open its towers in order, and any others start at the station. At
-  each of the loop's intervals, the longest-rested guard walks to the first tower, whose guard then
-  walks to the second, and so on. The last walks back to rest.
+- **Hours.** A guard starts at Opening or a picked time, and ends at Closing or a picked time. For
+  the day these are cut to the beach's hours, and what was entered stays. A guard who's left with no
+  minutes is off today, like one in no loop.
+- **A shift** is the guard's hours and any time held over, less any time pulled away.
+- **Arriving.** The guards whose hours begin at opening open their loop's towers in order. The others
+  come to the station at their start, and can be sent out a minute later. All loops share one station.
+- **Reliefs.** At each of the loop's intervals, the longest-rested guard walks to the first tower,
+  whose guard then walks to the second, and so on. The last walks back to rest.
+- **Due off.** A guard whose end is before closing is due off from Handover minutes before it. But
+  nobody is due off if a chair in their loop was empty the minute before.
+- **Handing over.** The station doesn't send out a guard who's due off. From that very minute their
+  chair calls for cover as an empty one does, and they watch until they're relieved, however late.
+  Relieved while due off, they walk straight to the station, and that round of reliefs stops.
+- **Going home.** A guard who's at the station goes home at their end, and isn't sent out in that
+  minute. Anyone else goes home on reaching it, with no minute of rest.
+- **Held over** is found once for a guard who works past their end, from that end until they go home,
+  are pulled, or the beach closes. Every other check applies to those minutes too. The card warns of
+  it on the last stop.
 - **Delays.** Reliefs stay on the clock, so a slow lap shortens a break. If nobody is back when one
   is due, it goes a minute after someone is. Crowds slow the walks that begin in their hours.
 - **Pulls.** A pulled guard goes at once, without a relief, and comes back to the station. If that
-  empties a chair that no relief is heading toward, the station sends one as soon as it can.
+  empties a chair that no relief is heading toward, the station sends one as soon as it can. A pull
+  takes only minutes when the guard would be there, and if it ends at or after their end, they don't
+  come back.
 - **Cover** goes round the chair's own loop. It never skips to the empty chair, or comes from another
   loop.
 - **Walks** take as long in either direction, and five minutes until they're timed. Two guards who
@@ -63,15 +81,22 @@ unqualified guards and work with no break, and the others are this page's choice
   One shared stretch is company.
 - **An unqualified guard** is reported at each such turn, but still counts as watching, and as
   company for a rookie.
-- **A break** is a rest between two walks. Waiting after opening or a pull, or until closing or a
-  pull, isn't held to the shortest break.
+- **A break** is a rest between two walks. Waiting after a start or a pull, or until going home,
+  closing or a pull, isn't held to the shortest break.
 - **A proper rest** is any unbroken rest that's at least as long as the shortest break, even a wait
-  after opening or a pull. Time pulled away isn't rest.
-- **A spell of work** runs from a guard's first minute of watching or walking since opening or a
-  proper rest, to the end of their last before the next proper rest or closing. Shorter rests and
-  pulls inside it count toward its length.
+  after a start or a pull. Time pulled away isn't rest.
+- **A spell of work** runs from a guard's first minute of watching or walking since their start or a
+  proper rest, to the end of their last before the next proper rest, going home or closing. Shorter
+  rests and pulls inside it count toward its length.
 - **No break** is found once for each spell of work that's longer than "Longest without a break".
   The card warns of it on the turn that opens the spell, or on the rest before the walk that does.
+
+These must always hold:
+
+- No end of a shift ever empties a chair.
+- Nobody works before their start or after going home, and every minute that they work past their
+  end is reported.
+- Where everyone works from opening to closing, Handover makes no difference to how anyone moves.
 
 ## What's proved
 
