@@ -69,6 +69,14 @@ view Settings() {
         on.enter={desk.change(it => it.longest_without_break = value)}
       />
     </label>
+    <label class="limit">
+      "Handover"
+      <MinutesField
+        aria-label="Handover"
+        minutes={desk.plan.handover}
+        on.enter={desk.change(it => it.handover = value)}
+      />
+    </label>
   </section>
 }
 

@@ -85,6 +85,16 @@ test "the longest time without a break is kept, and a time that makes no sense c
   expect tab.value("Longest without a break") == "95"
 }
 
+test "the handover is 20 minutes at first, and is entered and kept as the limits are" {
+  tab = open_with(small_plan())
+  tab.click("Beach")
+  expect tab.value("Handover") == "20"
+  for typed in ["35", "0", "1441", "soon"] { enter(tab, "Handover", typed) }
+  tab.reload()
+  tab.click("Beach")
+  expect tab.value("Handover") == "35"
+}
+
 test "shorter hours take the clock and the test along" {
   tab = open_with(small_plan())
   tab.type("Time of day", "650")

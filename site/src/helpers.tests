@@ -50,9 +50,18 @@ pub fn strict_plan() -> Plan {
   beach
 }
 
+// The plan's text as it was saved before guards had hours of their own.
+pub fn text_before_shifts(plan: Plan) -> Text {
+  text = json.encode(plan).replace(`,"hours":{"start":null,"end":null}`, "")
+  if text.contains("null") { panic("a guard's hours are still there") }
+  var tree = json.parse(text).tree()
+  _ = tree.remove("handover") else panic("every plan has a handover")
+  tree.json()
+}
+
 // The plan's text as it was saved before there was a limit on the time without a break.
 pub fn older_text(plan: Plan) -> Text {
-  var tree = json.parse(json.encode(plan)).tree()
+  var tree = json.parse(text_before_shifts(plan)).tree()
   _ = tree.remove("longest_without_break") else panic("every plan has the limit")
   tree.json()
 }

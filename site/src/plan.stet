@@ -12,6 +12,10 @@ pub type Id = Int
 pub type Hours = Span where 0 <= it.start < it.end <= minutes_in_a_day
 pub type Minutes = Int where 1 <= it <= minutes_in_a_day, "Enter from 1 to 1440 minutes."
 
+// A guard's hours as they were entered. With no time picked, they follow the beach's.
+pub data OwnHours { start: Int? = none, end: Int? = none }
+  where 0 <= (start else 0) < (end else minutes_in_a_day) <= minutes_in_a_day
+
 // A part of the water. They're listed in their order along the shore.
 pub data Stretch { key id: Id, name: Text }
 
@@ -29,6 +33,7 @@ pub data Guard {
   is_rookie: Bool = false,
   qualifications: List<Text> = [],
   loop_id: Id? = none,
+  hours: OwnHours = OwnHours {},
 }
 
 // A relief sets off from the station every `interval`, and goes round the loop's towers in the
@@ -47,6 +52,7 @@ pub data Plan {
   longest_turn: Minutes = 40,
   shortest_break: Minutes = 10,
   longest_without_break: Minutes = 180,
+  handover: Minutes = 20,
   stretches: List<Stretch> = [],
   towers: List<Tower> = [],
   guards: List<Guard> = [],
@@ -55,6 +61,7 @@ pub data Plan {
 }
 
 pub Plan is Json
+pub OwnHours is Json { writes_null = true }
 pub Guard is fields.Fields
 pub Tower is fields.Fields
 
@@ -84,6 +91,20 @@ pub fn Plan.towers_in(self, loop_id: Id?) -> List<Tower> {
 
 pub fn Plan.guards_in(self, loop_id: Id?) -> List<Guard> {
   @guards.filter(guard => guard.loop_id == loop_id)
+}
+
+// The guard's hours, cut to the beach's. There may be no minutes left.
+pub fn Plan.hours_of(self, guard: Guard) -> Span {
+  claim @hours.start <= result.start <= result.end <= @hours.end
+  claim every minute in @hours.start..@hours.end {
+    (result.start <= minute < result.end)
+      == ((if guard.hours.start is some(start) { minute >= start })
+        and if guard.hours.end is some(end) { minute < end })
+  }
+
+  Span { start: guard.hours.start else @hours.start, end: guard.hours.end else @hours.end }.within(
+    @hours
+  )
 }
 
 pub fn Plan.site_name(self, site: Site) -> Text {

@@ -20,3 +20,15 @@ test "a lap adds up every walk, including the one back" {
   expect plan.lap_minutes(2) == 2 + 4 + 4 + 9
   expect Plan { ..plan, towers: [] }.lap_minutes(1) == 0
 }
+
+test "a guard's hours follow the beach's, and are cut to them" {
+  (hours, label) = each(
+    (OwnHours {}, "10:00–18:00"),
+    (OwnHours { start: 660 }, "11:00–18:00"),
+    (OwnHours { start: 420, end: 810 }, "10:00–13:30"),
+    (OwnHours { start: 780, end: 1260 }, "13:00–18:00"),
+    (OwnHours { end: 540 }, "10:00–10:00"),
+    (OwnHours { start: 1140 }, "18:00–18:00"),
+  )
+  expect sample_plan().hours_of(Guard { id: 1, name: "Ann", hours }).label() == label
+}

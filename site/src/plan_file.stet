@@ -4,7 +4,7 @@ import ./edits { ids_in, respell_qualifications }
 import ./plan { Id, Plan, Site }
 
 // A plan has a default for each of these, but a file without one is something else, or is damaged.
-// `longest_without_break` isn't among them, since older files don't have it.
+// `longest_without_break` and `handover` aren't among them, since older files don't have them.
 const parts: List<Text> = [
   "hours", "longest_turn", "shortest_break", "stretches", "towers", "guards", "loops", "walks",
 ]

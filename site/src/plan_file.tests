@@ -46,16 +46,34 @@ test "a file reads back however it's laid out, and is refused if any name in it 
   expect read_plan("{text[..end]}x{text[end..]}") is none
 }
 
-test "a file is refused if any part of the plan is missing, but for the one that older files lack" {
+test "a file is refused if any part of the plan is missing, but for those that older files lack" {
   text = json.encode(sample_plan())
   var tree = json.parse(text).tree()
   for member in json.parse(text).root().entries() {
     part = tree.remove(member.name) else panic("the part was just listed")
-    is_optional = member.name == "longest_without_break"
+    is_optional = member.name is "longest_without_break" | "handover"
     expect read_plan(tree.json()) == if is_optional { some(sample_plan()) } else { none }
     _ = tree.put(member.name, part)
     expect read_plan(tree.json()) == sample_plan()
   }
+}
+
+test "a guard's picked times must be on the clock, with the end after the start" {
+  (hours, is_sound) = each(
+    (`{"start":809,"end":810}`, true),
+    (`{"start":0,"end":1440}`, true),
+    (`{"start":1439,"end":null}`, true),
+    (`{"start":null,"end":1}`, true),
+    (`{"start":810,"end":810}`, false),
+    (`{"start":811,"end":810}`, false),
+    (`{"start":-1,"end":null}`, false),
+    (`{"start":1440,"end":null}`, false),
+    (`{"start":null,"end":0}`, false),
+    (`{"start":null,"end":1441}`, false),
+  )
+  text = json.encode(small_plan()).replace(`{"start":null,"end":null}`, hours)
+  expect (read_plan(text) is not none) == is_sound
+  expect (read_kept_plan(text) is not none) == is_sound
 }
 
 // The same qualifications as a hand might write them, with some repeats and blanks at the end.

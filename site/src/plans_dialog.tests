@@ -1,5 +1,5 @@
 import test_tabs { BrowserTab, css, open_blank_tab, open_tab, role }
-import ./helpers { older_text, small_plan, strict_plan }
+import ./helpers { older_text, small_plan, strict_plan, text_before_shifts }
 import ./pages { enter, figures, lane, open_with }
 import ./shelf { Shelf }
 
@@ -135,9 +135,10 @@ test "a plan that a later version kept in the browser is still read" {
   expect tab.texts(css("h1")) == ["Small Beach"]
 }
 
-test "an older file, kept plan or replaced plan opens with 180 minutes without a break" {
+test "an older file, kept plan or replaced plan opens with the first values of what it lacks" {
   set_time_limit(120s)
-  text = older_text(Plan { ..sample_plan(), name: "Old Beach" })
+  beach = Plan { ..sample_plan(), name: "Old Beach" }
+  text = each(older_text(beach), text_before_shifts(beach))
   way = each("file", "kept", "replaced")
   tab = open_blank_tab()
   if way == "kept" { tab.store(:local, "plan", text) }
@@ -154,6 +155,7 @@ test "an older file, kept plan or replaced plan opens with 180 minutes without a
 
   tab.click("Beach")
   expect tab.texts(css("h1")) == ["Old Beach"] and tab.value("Longest without a break") == "180"
+  expect tab.value("Handover") == "20"
   expect figures(tab) == ["None", "4", "1 h 48 min", "None", "None", "None"]
 }
 
