@@ -1,5 +1,6 @@
 // The rule for leaving the station, stated from the frames alone. `dispatch` is proved to follow
 // it.
+import ./duty { is_rostered }
 import ./plan { Id, Loop, Plan }
 import ./post { Post }
 import ./relief { leaves_station }
@@ -55,7 +56,7 @@ pub spec fn is_next_out(plan: Plan, trial: Trial, posts: [Post], minute: Int, at
   require posts.size == plan.guards.size and 0 <= at < posts.size
 
   posts[at] is :resting(_)
-    and trial.is_on_shift(plan.guards[at], minute)
+    and is_rostered(plan, trial, plan.guards[at], minute)
     and (any tower in plan.towers { tower.loop_id == plan.guards[at].loop_id })
     and every other in 0..posts.size { not is_ahead(plan, trial, posts, minute, other, at) }
 }
@@ -73,14 +74,14 @@ spec fn is_ahead(
 
   (:resting(since), :resting(others)) = (posts[one], posts[other]) else return false
   plan.guards[one].loop_id == plan.guards[other].loop_id
-    and trial.is_on_shift(plan.guards[one], minute)
+    and is_rostered(plan, trial, plan.guards[one], minute)
     and (since < others or (since == others and one < other))
 }
 
 // If any of a loop's guards is resting, one of them is next.
 pub proof fn someone_is_next(plan: Plan, trial: Trial, posts: [Post], minute: Int, spare: Int) {
   require 0 <= spare < posts.size == plan.guards.size
-  require posts[spare] is :resting(_) and trial.is_on_shift(plan.guards[spare], minute)
+  require posts[spare] is :resting(_) and is_rostered(plan, trial, plan.guards[spare], minute)
   require any tower in plan.towers { tower.loop_id == plan.guards[spare].loop_id }
   claim any at, guard in plan.guards {
     guard.loop_id == plan.guards[spare].loop_id and is_next_out(plan, trial, posts, minute, at)

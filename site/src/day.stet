@@ -5,7 +5,8 @@ import ./plan { Id, Loop, Plan }
 import ./post { Post }
 import ./relief { fills_shifts, is_on_foot, is_prompt, keeps_to_loops, next_posts, opening_posts }
 import ./relief {
-  leaves_station, opens_in_order, shares_no_chair, staffed_chairs_open, waits_for_relief,
+  leaves_station, opens_in_order, shares_no_chair, staffed_chairs_open, starts_shifts,
+  waits_for_relief,
 }
 import ./trial { Trial }
 
@@ -18,17 +19,18 @@ pub type Day {
   claim @frames.size == @plan.hours.end - @plan.hours.start
   claim keeps_the_rules(@plan, @trial, @frames)
   claim keeps_the_clock(@plan, @trial, @frames)
+  claim starts_shifts(@plan, @trial, @frames[0])
   claim every post in @frames[0] { post is not :walking(_) }
   claim if @plan.has_distinct_ids() { opens_in_order(@plan, @frames[0]) }
 
 spec fn keeps_the_rules(plan: Plan, trial: Trial, frames: [List<Post>]) -> Bool {
   frames.size <= plan.hours.end - plan.hours.start and every at, posts in frames {
     minute = plan.hours.start + at
-    fills_shifts(plan, trial, minute, posts)
-      and shares_no_chair(posts)
+    shares_no_chair(posts)
       and keeps_to_loops(plan, posts)
       and if at > 0 {
-        waits_for_relief(frames[at - 1], posts, minute)
+        fills_shifts(plan, trial, frames[at - 1], posts, minute)
+          and waits_for_relief(frames[at - 1], posts, minute)
           and is_prompt(frames[at - 1], posts, minute)
           and every i, was in frames[at - 1] { is_on_foot(plan, trial, minute, was, posts[i]) }
       }

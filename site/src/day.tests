@@ -1,6 +1,6 @@
 import ./helpers { crowded, pulling, small_plan, two_loops }
 import ./clock { Span }
-import ./plan { Guard, Loop, Site, TimedWalk, Tower }
+import ./plan { Guard, Loop, OwnHours, Site, TimedWalk, Tower }
 
 fn word_for(plan: Plan, post: Post) -> Text {
   match post {
@@ -73,6 +73,40 @@ test "an empty chair is covered by its own loop, whatever another is doing" {
   expect moves(day, 4) == "600 rest, 631 walk, 636 Point"
   expect moves(Day(two_loops(), pulling(34, 610, 720)), 2).starts_with("600 rest, 630 walk")
   expect moves(Day(two_loops(), pulling(32, 610, 720)), 4).starts_with("600 rest, 645 walk")
+}
+
+test "a late guard opens no tower, and comes to the station as after a pull" {
+  var beach = small_plan()
+  beach.guards[0].hours = OwnHours { start: 615 }
+  day = Day(beach)
+  expect moves(day, 0).starts_with("600 off, 615 rest, 630 walk, 632 Near")
+  expect moves(day, 1).starts_with("600 Near") and moves(day, 2).starts_with("600 Far")
+}
+
+test "a guard who's left with no minutes takes no chair, and never comes" {
+  var beach = small_plan()
+  beach.guards[0].hours = each(OwnHours { end: 600 }, OwnHours { start: 720 })
+  expect [0, 1, 2].map(guard => moves(Day(beach), guard)) == ["600 off", "600 Near", "600 Far"]
+}
+
+test "a guard at the station goes home at their end, even as an empty chair calls" {
+  var beach = small_plan()
+  beach.guards[2].hours = OwnHours { end: 611 }
+  expect moves(Day(beach, pulling(32, 610, 720)), 2) == "600 rest, 611 off"
+}
+
+test "a guard in a chair stays past their end, and goes home on reaching the station" {
+  var beach = small_plan()
+  beach.guards[1].hours = OwnHours { end: 615 }
+  beach.guards[2].hours = OwnHours { start: 629 }
+  expect moves(Day(beach), 1) == "600 Far, 635 walk, 640 off"
+}
+
+test "a guard comes back from a pull only before their end" {
+  var beach = small_plan()
+  beach.guards[1].hours = OwnHours { end: 660 }
+  expect moves(Day(beach, pulling(32, 610, 659)), 1) == "600 Far, 610 off, 659 rest, 660 off"
+  expect moves(Day(beach, pulling(32, 610, each(660, 661))), 1) == "600 Far, 610 off"
 }
 
 type Few = Int where 0 <= it <= 4

@@ -1,5 +1,6 @@
 // When the station sends a resting guard out to begin a round of reliefs, and whom it sends.
 import ./call_out { has_gap, is_next_out, last_relief, tick_after }
+import ./duty { is_rostered }
 import ./plan { Id, Loop, Plan }
 import ./post { Post }
 import ./trial { Trial }
@@ -126,7 +127,7 @@ fn longest_rested(plan: Plan, trial: Trial, loop_id: Id, posts: [Post], minute: 
   for at, guard in plan.guards {
     invariant every i in 0..at {
       if plan.guards[i].loop_id == loop_id
-          and trial.is_on_shift(plan.guards[i], minute)
+          and is_rostered(plan, trial, plan.guards[i], minute)
           and posts[i] is :resting(since) {
         rested.has((since, i))
       }
@@ -135,11 +136,11 @@ fn longest_rested(plan: Plan, trial: Trial, loop_id: Id, posts: [Post], minute: 
     invariant every (since, i) in rested {
       0 <= i < at
         and plan.guards[i].loop_id == loop_id
-        and trial.is_on_shift(plan.guards[i], minute)
+        and is_rostered(plan, trial, plan.guards[i], minute)
         and posts[i] == :resting(since)
     }
 
-    if guard.loop_id != loop_id or not trial.is_on_shift(guard, minute) { continue }
+    if guard.loop_id != loop_id or not is_rostered(plan, trial, guard, minute) { continue }
     if posts[at] is :resting(since) { rested.push((since, at)) }
   }
 

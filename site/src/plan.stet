@@ -107,6 +107,14 @@ pub fn Plan.hours_of(self, guard: Guard) -> Span {
   )
 }
 
+// A guard who's in no loop, or is left with no minutes, is off today.
+pub fn Plan.works_today(self, guard: Guard) -> Bool {
+  guard.loop_id is not none and @hours_of(guard).minutes() > 0
+}
+
+// Whether the guard's hours begin at opening.
+pub fn Plan.is_opener(self, guard: Guard) -> Bool { @hours_of(guard).has(@hours.start) }
+
 pub fn Plan.site_name(self, site: Site) -> Text {
   :tower(id) = site else return "Station"
   (@towers.first_where(tower => tower.id == id) else panic("the tower isn't in the plan")).name

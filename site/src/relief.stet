@@ -1,5 +1,6 @@
 // How the crew moves from one minute to the next. A list of posts has one for each of the plan's
 // guards, in the same order.
+import ./duty { is_on_shift, is_rostered }
 import ./plan { Guard, Plan, Id, Site, Tower, ids_differ }
 import ./post { Post, Walk }
 import ./trial { Trial }
@@ -14,10 +15,23 @@ pub spec fn shares_no_chair(posts: [Post]) -> Bool {
   }
 }
 
-// The guards with a post are exactly those on shift.
-pub spec fn fills_shifts(plan: Plan, trial: Trial, minute: Int, posts: [Post]) -> Bool {
+// At opening, the guards with a post are exactly those who are rostered.
+pub spec fn starts_shifts(plan: Plan, trial: Trial, posts: [Post]) -> Bool {
   posts.size == plan.guards.size and every i, post in posts {
-    (post != :off_shift) == trial.is_on_shift(plan.guards[i], minute)
+    (post != :off_shift) == is_rostered(plan, trial, plan.guards[i], plan.hours.start)
+  }
+}
+
+// After that, they're exactly those on shift.
+pub spec fn fills_shifts(
+  plan: Plan,
+  trial: Trial,
+  before: [Post],
+  after: [Post],
+  minute: Int,
+) -> Bool {
+  before.size == after.size == plan.guards.size and every i, post in after {
+    (post != :off_shift) == is_on_shift(plan, trial, plan.guards[i], before[i], minute)
   }
 }
 
@@ -63,7 +77,8 @@ pub spec fn keeps_to_loops(plan: Plan, posts: [Post]) -> Bool {
 }
 
 // Nobody gets to a chair or a break but by finishing a walk there, unless their shift is just
-// resuming. Every walk starts from where the guard was, and is as long as the plan says.
+// starting or resuming. Every walk starts from where the guard was, and is as long as the plan
+// says.
 pub spec fn is_on_foot(plan: Plan, trial: Trial, minute: Int, was: Post, now: Post) -> Bool {
   now == was or match now {
     :watching(tower) => ends_walk(was, :tower(tower), minute)
@@ -83,12 +98,20 @@ pub spec fn leaves_station(was: Post, now: Post) -> Bool {
   was is :resting(_) and now is :walking(_)
 }
 
-// A loop's nth guard opens its nth tower, and the rest begin at the station.
+// How many of the plan's first `count` guards are in the loop, with hours that begin at opening.
+pub spec fn openers(plan: Plan, loop_id: Id?, count: Int) -> Int {
+  require 0 <= count <= plan.guards.size
+
+  plan.guards[..count].count(guard => guard.loop_id == loop_id and plan.is_opener(guard))
+}
+
+// A loop's nth opener takes its nth tower, and the rest begin at the station.
 spec fn opening_post(plan: Plan, at: Int) -> Post {
   require 0 <= at < plan.guards.size
 
+  if not plan.is_opener(plan.guards[at]) { return :off_shift }
   loop_id = plan.guards[at].loop_id
-  ahead = plan.guards[..at].count(guard => guard.loop_id == loop_id)
+  ahead = openers(plan, loop_id, at)
   towers = plan.towers.filter(tower => tower.loop_id == loop_id)
   if ahead < towers.size { :watching(towers[ahead].id) } else { :resting(plan.hours.start) }
 }
@@ -99,16 +122,16 @@ pub spec fn opens_in_order(plan: Plan, posts: [Post]) -> Bool {
 }
 
 pub fn opening_posts(plan: Plan, trial: Trial) -> List<Post> {
-  claim shares_no_chair(result) and fills_shifts(plan, trial, plan.hours.start, result)
+  claim shares_no_chair(result) and starts_shifts(plan, trial, result)
   claim every post in result { post is not :walking(_) }
   claim keeps_to_loops(plan, result)
   claim if plan.has_distinct_ids() { opens_in_order(plan, result) }
 
   var posts = List<Post>()
   for at, guard in plan.guards {
-    invariant posts.size == at
-      and shares_no_chair(posts)
-      and every post in posts { post is :watching(_) | :resting(_) }
+    invariant posts.size == at and shares_no_chair(posts) and every i, post in posts {
+      post is not :walking(_) and (post != :off_shift) == plan.is_opener(plan.guards[i])
+    }
 
     invariant every i, post in posts {
       if post is :watching(id) {
@@ -117,6 +140,11 @@ pub fn opening_posts(plan: Plan, trial: Trial) -> List<Post> {
     }
 
     invariant if plan.has_distinct_ids() { has_opened(plan, posts) }
+
+    if not plan.is_opener(guard) {
+      posts.push(:off_shift)
+      continue
+    }
 
     free: read Tower? = plan.towers.first_where(tower => {
       tower.loop_id == guard.loop_id and not posts.has(:watching(tower.id))
@@ -128,7 +156,11 @@ pub fn opening_posts(plan: Plan, trial: Trial) -> List<Post> {
 
   // A guard who's pulled at opening leaves their own chair empty, and nobody else moves up.
   List.filled_by(posts.size, i => {
-    if trial.is_on_shift(plan.guards[i], plan.hours.start) { posts[i] } else { Post.off_shift }
+    if is_rostered(plan, trial, plan.guards[i], plan.hours.start) {
+      posts[i]
+    } else {
+      Post.off_shift
+    }
   })
 }
 
@@ -141,18 +173,18 @@ pub fn next_posts(
   sent: [Int],
 ) -> List<Post> {
   proved require before.size == plan.guards.size and shares_no_chair(before)
-  claim shares_no_chair(result) and fills_shifts(plan, trial, minute, result)
+  claim shares_no_chair(result) and fills_shifts(plan, trial, before, result, minute)
   claim waits_for_relief(before, result, minute) and is_prompt(before, result, minute)
   claim if keeps_to_loops(plan, before) { keeps_to_loops(plan, result) }
   claim every i, was in before { is_on_foot(plan, trial, minute, was, result[i]) }
   claim every i, was in before {
     leaves_station(was, result[i])
-      == (sent.has(i) and was is :resting(_) and trial.is_on_shift(plan.guards[i], minute))
+      == (sent.has(i) and was is :resting(_) and is_rostered(plan, trial, plan.guards[i], minute))
   }
 
   List.filled_by(before.size, i => {
     guard = plan.guards[i]
-    if not trial.is_on_shift(guard, minute) { return Post.off_shift }
+    if not is_on_shift(plan, trial, guard, before[i], minute) { return Post.off_shift }
     match before[i] {
       :off_shift => :resting(minute)
       :resting(_) if sent.has(i) => set_off(plan, trial, guard, :station, minute)
@@ -171,7 +203,9 @@ pub fn next_posts(
 // Who takes this chair now. If two arrive together, the other waits at its foot for a minute.
 fn relief_at(plan: Plan, trial: Trial, posts: [Post], site: Site, minute: Int) -> Int? {
   for i, post in posts {
-    if post.has_reached(site, minute) and trial.is_on_shift(plan.guards[i], minute) { return i }
+    if post.has_reached(site, minute) and is_on_shift(plan, trial, plan.guards[i], post, minute) {
+      return i
+    }
   }
 
   none

@@ -1,6 +1,7 @@
 // One guard's day. A guard is known here by their position in the plan's list.
 import ./clock { Span }
 import ./day { Day }
+import ./duty { is_on_shift }
 import ./post { Post }
 import ./runs { Run, is_run, runs }
 
@@ -114,6 +115,8 @@ spec fn shift_minutes(day: Day, guard: Int, count: Int) -> Int {
   require 0 <= guard < day.plan.guards.size and 0 <= count <= day.frames.size
 
   if count == 0 { return 0 }
-  is_on_shift = day.trial.is_on_shift(day.plan.guards[guard], day.plan.hours.start + count - 1)
-  shift_minutes(day, guard, count - 1) + if is_on_shift { 1 } else { 0 }
+  was = if count > 1 { day.frames[count - 2][guard] } else { Post.off_shift }
+  minute = day.plan.hours.start + count - 1
+  is_on = is_on_shift(day.plan, day.trial, day.plan.guards[guard], was, minute)
+  shift_minutes(day, guard, count - 1) + if is_on { 1 } else { 0 }
 }

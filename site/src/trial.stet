@@ -12,16 +12,13 @@ pub data Trial { pull: Pull? = none, crowds: Crowds? = none }
 
 pub fn Trial.is_calm(self) -> Bool { @pull is none and @crowds is none }
 
-// A shift is the beach's opening hours, less any time pulled away. A guard in no loop has none.
-pub fn Trial.is_on_shift(self, guard: Guard, minute: Int) -> Bool {
-  claim result
-    == (guard.loop_id is not none and match @pull {
-      some(pull) => pull.guard_id != guard.id or minute < pull.span.start or minute >= pull.span.end
-      none => true
-    })
+pub fn Trial.pulls(self, guard: Guard, minute: Int) -> Bool {
+  claim result == match @pull {
+    some(pull) => pull.guard_id == guard.id and minute >= pull.span.start and minute < pull.span.end
+    none => false
+  }
 
-  is_pulled = @pull is some(pull) and pull.guard_id == guard.id and pull.span.has(minute)
-  guard.loop_id is not none and not is_pulled
+  @pull is some(pull) and pull.guard_id == guard.id and pull.span.has(minute)
 }
 
 pub fn Trial.delay_at(self, minute: Int) -> Int {
@@ -43,7 +40,7 @@ pub fn Trial.fitted_to(self, plan: Plan) -> Trial {
   // While the beach is open, the trouble is just what was asked for.
   claim every minute in plan.hours.start..plan.hours.end {
     result.delay_at(minute) == @delay_at(minute) and every guard in plan.guards {
-      result.is_on_shift(guard, minute) == @is_on_shift(guard, minute)
+      if plan.works_today(guard) { result.pulls(guard, minute) == @pulls(guard, minute) }
     }
   }
 
@@ -55,7 +52,7 @@ pub fn Trial.fitted_to(self, plan: Plan) -> Trial {
 
   var fitted = Trial {}
   if @pull is some(pull)
-      and plan.guards.any(it => it.id == pull.guard_id and it.loop_id is not none) {
+      and plan.guards.any(it => it.id == pull.guard_id and plan.works_today(it)) {
     fitted.pull = left_of(pull.span, plan.hours).map(span => Pull { ..pull, span })
   }
 
