@@ -1,6 +1,6 @@
 // The rule for leaving the station, stated from the frames alone. `dispatch` is proved to follow
 // it.
-import ./duty { is_rostered }
+import ./duty { can_be_sent, is_due_off }
 import ./plan { Id, Loop, Plan }
 import ./post { Post }
 import ./relief { leaves_station }
@@ -16,7 +16,7 @@ pub spec fn is_called_out(plan: Plan, trial: Trial, frames: [List<Post>], at: In
     and any rota in plan.loops {
       rota.id == plan.guards[at].loop_id
         and (frames.size >= tick_after(rota, last_relief(plan, rota.id, frames))
-          or has_gap(plan, rota.id, posts))
+          or has_gap(plan, rota.id, posts, plan.hours.start + frames.size))
     }
 }
 
@@ -40,10 +40,21 @@ spec fn sends_relief(plan: Plan, loop_id: Id, before: [Post], after: [Post]) -> 
 // in minutes since opening.
 pub spec fn tick_after(rota: Loop, last: Int) -> Int { (last / rota.interval + 1) * rota.interval }
 
-// One of the loop's chairs is empty, and nobody is walking to it or to one of the loop's before it.
-pub spec fn has_gap(plan: Plan, loop_id: Id, posts: [Post]) -> Bool {
+// The chair was empty a minute ago, or the guard who was in it is now due off.
+pub spec fn calls_for_cover(plan: Plan, tower: Id, posts: [Post], minute: Int) -> Bool {
+  require posts.size == plan.guards.size
+
+  every at, post in posts {
+    if post == :watching(tower) { is_due_off(plan, plan.guards[at], posts, minute) }
+  }
+}
+
+// One of the loop's chairs calls for cover, and nobody is walking to it or to one of the loop's before it.
+pub spec fn has_gap(plan: Plan, loop_id: Id, posts: [Post], minute: Int) -> Bool {
+  require posts.size == plan.guards.size
+
   any at, tower in plan.towers {
-    tower.loop_id == loop_id and not posts.has(:watching(tower.id)) and every earlier in 0..=at {
+    tower.loop_id == loop_id and calls_for_cover(plan, tower.id, posts, minute) and every earlier in 0..=at {
       plan.towers[earlier].loop_id != loop_id or every post in posts {
         not (post is :walking(walk) and walk.to == :tower(plan.towers[earlier].id))
       }
@@ -51,12 +62,12 @@ pub spec fn has_gap(plan: Plan, loop_id: Id, posts: [Post]) -> Bool {
   }
 }
 
-// The guard is resting, their loop has towers, and nobody is ahead of them in its queue.
+// The guard is resting and can be sent, their loop has towers, and nobody is ahead of them in its queue.
 pub spec fn is_next_out(plan: Plan, trial: Trial, posts: [Post], minute: Int, at: Int) -> Bool {
   require posts.size == plan.guards.size and 0 <= at < posts.size
 
   posts[at] is :resting(_)
-    and is_rostered(plan, trial, plan.guards[at], minute)
+    and can_be_sent(plan, trial, plan.guards[at], posts, minute)
     and (any tower in plan.towers { tower.loop_id == plan.guards[at].loop_id })
     and every other in 0..posts.size { not is_ahead(plan, trial, posts, minute, other, at) }
 }
@@ -74,14 +85,14 @@ spec fn is_ahead(
 
   (:resting(since), :resting(others)) = (posts[one], posts[other]) else return false
   plan.guards[one].loop_id == plan.guards[other].loop_id
-    and is_rostered(plan, trial, plan.guards[one], minute)
+    and can_be_sent(plan, trial, plan.guards[one], posts, minute)
     and (since < others or (since == others and one < other))
 }
 
-// If any of a loop's guards is resting, one of them is next.
+// If any of a loop's guards is resting and can be sent, one of them is next.
 pub proof fn someone_is_next(plan: Plan, trial: Trial, posts: [Post], minute: Int, spare: Int) {
   require 0 <= spare < posts.size == plan.guards.size
-  require posts[spare] is :resting(_) and is_rostered(plan, trial, plan.guards[spare], minute)
+  require posts[spare] is :resting(_) and can_be_sent(plan, trial, plan.guards[spare], posts, minute)
   require any tower in plan.towers { tower.loop_id == plan.guards[spare].loop_id }
   claim any at, guard in plan.guards {
     guard.loop_id == plan.guards[spare].loop_id and is_next_out(plan, trial, posts, minute, at)

@@ -1,12 +1,13 @@
 // A plan, played out minute by minute. All that the page shows is read from a Day.
 import ./call_out { is_called_out, last_relief, someone_is_next, tick_after }
 import ./dispatch { Dispatcher }
+import ./duty { is_due_off }
 import ./plan { Id, Loop, Plan }
 import ./post { Post }
 import ./relief { fills_shifts, is_on_foot, is_prompt, keeps_to_loops, next_posts, opening_posts }
 import ./relief {
-  leaves_station, opens_in_order, shares_no_chair, staffed_chairs_open, starts_shifts,
-  waits_for_relief,
+  heads_the_right_way, leaves_station, opens_in_order, shares_no_chair, staffed_chairs_open,
+  starts_shifts, waits_for_relief,
 }
 import ./trial { Trial }
 
@@ -31,6 +32,7 @@ spec fn keeps_the_rules(plan: Plan, trial: Trial, frames: [List<Post>]) -> Bool 
       and if at > 0 {
         fills_shifts(plan, trial, frames[at - 1], posts, minute)
           and waits_for_relief(frames[at - 1], posts, minute)
+          and heads_the_right_way(plan, frames[at - 1], posts, minute)
           and is_prompt(frames[at - 1], posts, minute)
           and every i, was in frames[at - 1] { is_on_foot(plan, trial, minute, was, posts[i]) }
       }
@@ -94,12 +96,18 @@ pub proof fn staffed_chairs_stay_taken(day: Day, tower: Int, at: Int) {
 }
 
 // The harm that the clock is there to prevent: that nobody is ever relieved. At each of a loop's
-// intervals, one of its guards sets off if any is at the station.
+// intervals, one of its guards sets off if any is at the station and isn't due off.
 pub proof fn reliefs_set_off(day: Day, rota: Loop, at: Int, spare: Int) {
   require day.plan.loops.has(rota) and any tower in day.plan.towers { tower.loop_id == rota.id }
   require 0 < at < day.frames.size and at % rota.interval == 0
   require 0 <= spare < day.plan.guards.size and day.plan.guards[spare].loop_id == rota.id
   require day.frames[at - 1][spare] is :resting(_) and day.frames[at][spare] != :off_shift
+  require not is_due_off(
+    day.plan,
+    day.plan.guards[spare],
+    day.frames[at - 1],
+    day.plan.hours.start + at,
+  )
   claim any i, guard in day.plan.guards {
     guard.loop_id == rota.id and leaves_station(day.frames[at - 1][i], day.frames[at][i])
   }

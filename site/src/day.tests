@@ -1,6 +1,7 @@
-import ./helpers { crowded, pulling, small_plan, two_loops }
+import random
+import ./helpers { crowded, pulling, random_plan, random_trial, small_plan, two_loops }
 import ./clock { Span }
-import ./plan { Guard, Loop, OwnHours, Site, TimedWalk, Tower }
+import ./plan { Guard, Loop, Minutes, OwnHours, Site, TimedWalk, Tower }
 
 fn word_for(plan: Plan, post: Post) -> Text {
   match post {
@@ -109,6 +110,30 @@ test "a guard comes back from a pull only before their end" {
   expect moves(Day(beach, pulling(32, 610, each(660, 661))), 1) == "600 Far, 610 off"
 }
 
+test "a chair calls for cover as its guard is due off, and the round stops there" {
+  var beach = small_plan()
+  beach.guards[0].hours = OwnHours { end: 630 }
+  day = Day(beach)
+  expect moves(day, 2) == "600 rest, 610 walk, 612 Near"
+  expect moves(day, 0) == "600 Near, 612 walk, 614 rest, 630 off"
+  expect moves(day, 1) == "600 Far"
+}
+
+test "the station keeps a guard who's due off, unless a chair is empty" {
+  var beach = small_plan()
+  beach.guards[2].hours = OwnHours { end: 650 }
+  expect moves(Day(beach), 2) == "600 rest, 650 off"
+  expect moves(Day(Plan { ..beach, handover: 19 }), 2).starts_with("600 rest, 630 walk")
+  expect moves(Day(beach, pulling(32, 640, 720)), 2) == "600 rest, 641 walk, 643 Near"
+}
+
+test "an empty chair in another loop keeps nobody on" {
+  var beach = two_loops()
+  beach.guards.truncate(3)
+  beach.guards[2].hours = OwnHours { end: 650 }
+  expect moves(Day(beach), 2) == "600 rest, 650 off"
+}
+
 type Few = Int where 0 <= it <= 4
 type Short = Int where 1 <= it <= 12
 type Offset = Int where 0 <= it <= 90
@@ -124,17 +149,24 @@ data Setup {
 }
 
 // The same loop told from the chairs' side, with queues and countdowns in place of posts. Each
-// minute gives a word for each guard: the number of their chair, "walk", "rest" or "off".
-fn model(setup: Setup, legs: [Int]) -> List<List<Text>> {
+// minute gives a word for each guard: the number of their chair, "walk", "rest" or "off". `shifts`
+// has each guard's hours, in minutes from opening.
+fn model(setup: Setup, legs: [Int], shifts: [Span], handover: Int) -> List<List<Text>> {
   (count, interval) = (setup.guards.0 + setup.guards.1, setup.interval.0 + setup.interval.1)
   (pulled, leaves, returns) = setup.pull
-  var chairs = List.filled_by(setup.towers, at => if at < count { some(at) } else { none })
-  var queue = List.filled_by(count, at => at).filter(at => at >= setup.towers)
+  early = List.filled_by(count, at => at).filter(at => shifts[at].start <= 0 < shifts[at].end)
+  var chairs =
+    List.filled_by(setup.towers, at => if at < early.size { some(early[at]) } else { none })
+  var queue = early.filter(guard => not chairs.has(guard))
   var walkers = List<(Int, Int, Int)>()  // Who, on which leg, and for how many more minutes.
   var is_due = false, minutes = List<List<Text>>()
   for minute in 0..120 {
     extra = if setup.crowds.1 <= minute < setup.crowds.2 { setup.crowds.0 } else { 0 }
-    gap = chairs.find(none)
+    due_off = List.filled_by(count, guard => {
+      shifts[guard].end < 120 and shifts[guard].end - handover <= minute and not chairs.has(none)
+    })
+
+    gap = chairs.find_where(sitter => due_off[sitter else return true])
     is_urgent = gap is some(empty) and not walkers.any(walker => walker.1 <= empty)
     if minute > 0 and minute % interval == 0 { is_due = true }
     if leaves <= minute < returns {
@@ -144,8 +176,9 @@ fn model(setup: Setup, legs: [Int]) -> List<List<Text>> {
     }
 
     var onward = List<(Int, Int, Int)>(), back = List<Int>(), changed = List<Int>()
-    if minute > 0 and setup.towers > 0 and (is_due or is_urgent) and not queue.is_empty() {
-      onward.push((queue.remove(0), 0, legs[0] + extra))
+    spare = queue.find_where(guard => minute < shifts[guard].end and not due_off[guard])
+    if minute > 0 and setup.towers > 0 and (is_due or is_urgent) and spare is some(place) {
+      onward.push((queue.remove(place), 0, legs[0] + extra))
       is_due = false
     }
 
@@ -155,14 +188,39 @@ fn model(setup: Setup, legs: [Int]) -> List<List<Text>> {
       } else if leg == setup.towers {
         back.push(guard)
       } else {
-        if chairs[leg] is some(sitter) { onward.push((sitter, leg + 1, legs[leg + 1] + extra)) }
+        if chairs[leg] is some(sitter) {
+          // Only the last tower and the first have their walks to the station timed.
+          home = if leg == setup.towers - 1 {
+            legs[leg + 1]
+          } else if leg == 0 {
+            legs[0]
+          } else {
+            5
+          }
+
+          (next, length) = if due_off[sitter] {
+            (Int(setup.towers), home)
+          } else {
+            (leg + 1, legs[leg + 1])
+          }
+
+          onward.push((sitter, next, length + extra))
+        }
+
         chairs[leg] = guard
         changed.push(leg)
       }
     }
 
-    if leaves < returns and minute == returns and pulled < count { back.push(pulled) }
+    for guard in 0..count {
+      is_away = guard == pulled and leaves <= minute < returns
+      is_back = guard == pulled and leaves < returns and minute == returns
+      start = shifts[guard].start
+      if (0 < start == minute and not is_away) or (is_back and start <= minute) { back.push(guard) }
+    }
+
     queue.append(back.sorted())
+    queue.retain(guard => minute < shifts[guard].end)
     walkers = onward
     minutes.push(List.filled_by(count, guard => {
       if chairs.find(guard) is some(chair) { return "{chair}" }
@@ -232,9 +290,11 @@ fn words_of(day: Day, loop_id: Id) -> List<List<Text>> {
   day.frames.map(posts => crew.map(at => word_for(day.plan, posts[at])))
 }
 
+const whole_days = [Span { start: 0, end: 120 }; 8]
+
 test "a day agrees with a plain model of chairs and queues" (setup: Setup) {
   day = Day(beach_of([setup]), trouble_of(setup, 0))
-  expect words_of(day, 0) == model(setup, legs_of(setup))
+  expect words_of(day, 0) == model(setup, legs_of(setup), whole_days, 0)
 }
 
 type OneOfThree = Int where 0 <= it <= 2
@@ -247,6 +307,44 @@ test "each of three loops does as the model would with no others" (
   for id, setup in setups {
     pull = if id == troubled { setup.pull } else { (0, 0, 0) }
     alone = Setup { ..setup, pull, crowds: setups[troubled].crowds }
-    expect words_of(day, id) == model(alone, legs_of(alone))
+    expect words_of(day, id) == model(alone, legs_of(alone), whole_days, 0)
   }
+}
+
+// Many begin before opening or end after closing, and a few miss the day.
+fn random_shifts(seed: u32, loop_id: Id) -> List<Span> {
+  var rng = random.stream(seed, loop_id)
+  List.filled_by(8, _ => {
+    start = if rng.chance(0.6) { -rng.below(5) } else { rng.below(125) }
+    Span { start, end: start + 1 + rng.below(140) }
+  })
+}
+
+test "three loops on staggered shifts each do as the model would" (
+  setups: [Setup; 3],
+  troubled: OneOfThree,
+  seed: u32,
+) {
+  var beach = Plan { ..beach_of(setups), handover: 1 + Int(seed) % 45 }
+  for edit guard in beach.guards {
+    own = random_shifts(seed, guard.loop_id else continue)[guard.id % 10]
+    guard.hours = OwnHours { start: 607 + own.start, end: 607 + own.end }
+  }
+
+  day = Day(beach, trouble_of(setups[troubled], troubled))
+  for id, setup in setups {
+    pull = if id == troubled { setup.pull } else { (0, 0, 0) }
+    alone = Setup { ..setup, pull, crowds: setups[troubled].crowds }
+    expect words_of(day, id)
+      == model(alone, legs_of(alone), random_shifts(seed, id), beach.handover)
+  }
+}
+
+test "where everyone's hours cover the day, no handover changes it" (seed: u32, handover: Minutes) {
+  var beach = Plan { ..random_plan(seed), handover }
+  for edit guard in beach.guards {
+    guard.hours = OwnHours { start: 607 - guard.id % 2, end: 727 + guard.id % 3 }
+  }
+
+  expect Day(beach, random_trial(seed)).frames == Day(random_plan(seed), random_trial(seed)).frames
 }

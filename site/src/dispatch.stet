@@ -1,6 +1,6 @@
 // When the station sends a resting guard out to begin a round of reliefs, and whom it sends.
-import ./call_out { has_gap, is_next_out, last_relief, tick_after }
-import ./duty { is_rostered }
+import ./call_out { calls_for_cover, has_gap, is_next_out, last_relief, tick_after }
+import ./duty { can_be_sent, is_due_off }
 import ./plan { Id, Loop, Plan }
 import ./post { Post }
 import ./trial { Trial }
@@ -38,7 +38,7 @@ pub fn Dispatcher.send(
     result.has(i)
       == (is_next_out(plan, trial, posts, minute, i) and any at, rota in plan.loops {
         rota.id == plan.guards[i].loop_id
-          and (minute >= (old @due)[at] or has_gap(plan, rota.id, posts))
+          and (minute >= (old @due)[at] or has_gap(plan, rota.id, posts, minute))
       })
   }
 
@@ -61,11 +61,11 @@ pub fn Dispatcher.send(
       sent.has(i)
         == (is_next_out(plan, trial, posts, minute, i) and any index in 0..at {
           plan.loops[index].id == plan.guards[i].loop_id
-            and (minute >= (old @due)[index] or has_gap(plan, plan.loops[index].id, posts))
+            and (minute >= (old @due)[index] or has_gap(plan, plan.loops[index].id, posts, minute))
         })
     }
 
-    if minute < @due[at] and not needs_cover(plan, rota.id, posts) { continue }
+    if minute < @due[at] and not needs_cover(plan, rota.id, posts, minute) { continue }
     sent.push(longest_rested(plan, trial, rota.id, posts, minute) else continue)
     @due[at] = next_due(plan, rota, minute)
   }
@@ -88,7 +88,7 @@ spec fn due_after(
     guard.loop_id == rota.id and is_next_out(plan, trial, posts, minute, i)
   }
 
-  if has_spare and (minute >= due or has_gap(plan, rota.id, posts)) {
+  if has_spare and (minute >= due or has_gap(plan, rota.id, posts, minute)) {
     plan.hours.start + tick_after(rota, minute - plan.hours.start)
   } else {
     due
@@ -101,14 +101,26 @@ fn next_due(plan: Plan, rota: Loop, minute: Int) -> Int {
   minute + rota.interval - (minute - plan.hours.start) % rota.interval
 }
 
-// Whether a chair is empty with no relief coming round to it. That doesn't wait for the clock.
-fn needs_cover(plan: Plan, loop_id: Id, posts: [Post]) -> Bool {
-  claim result == has_gap(plan, loop_id, posts)
+// Whether a chair is empty, or its guard is due off, with no relief coming round to it. That doesn't wait for the clock.
+fn needs_cover(plan: Plan, loop_id: Id, posts: [Post], minute: Int) -> Bool {
+  proved require posts.size == plan.guards.size
+  claim result == has_gap(plan, loop_id, posts, minute)
 
   for tower in plan.towers {
     if tower.loop_id != loop_id { continue }
     if posts.any(post => post is :walking(walk) and walk.to == :tower(tower.id)) { return false }
-    if not posts.has(:watching(tower.id)) { return true }
+    if not has_staying_guard(plan, tower.id, posts, minute) { return true }
+  }
+
+  false
+}
+
+fn has_staying_guard(plan: Plan, tower: Id, posts: [Post], minute: Int) -> Bool {
+  proved require posts.size == plan.guards.size
+  claim result != calls_for_cover(plan, tower, posts, minute)
+
+  for at, post in posts {
+    if post == :watching(tower) and not is_due_off(plan, plan.guards[at], posts, minute) { return true }
   }
 
   false
@@ -127,7 +139,7 @@ fn longest_rested(plan: Plan, trial: Trial, loop_id: Id, posts: [Post], minute: 
   for at, guard in plan.guards {
     invariant every i in 0..at {
       if plan.guards[i].loop_id == loop_id
-          and is_rostered(plan, trial, plan.guards[i], minute)
+          and can_be_sent(plan, trial, plan.guards[i], posts, minute)
           and posts[i] is :resting(since) {
         rested.has((since, i))
       }
@@ -136,11 +148,11 @@ fn longest_rested(plan: Plan, trial: Trial, loop_id: Id, posts: [Post], minute: 
     invariant every (since, i) in rested {
       0 <= i < at
         and plan.guards[i].loop_id == loop_id
-        and is_rostered(plan, trial, plan.guards[i], minute)
+        and can_be_sent(plan, trial, plan.guards[i], posts, minute)
         and posts[i] == :resting(since)
     }
 
-    if guard.loop_id != loop_id or not is_rostered(plan, trial, guard, minute) { continue }
+    if guard.loop_id != loop_id or not can_be_sent(plan, trial, guard, posts, minute) { continue }
     if posts[at] is :resting(since) { rested.push((since, at)) }
   }
 

@@ -1,5 +1,5 @@
-// When a guard is on shift.
-import ./plan { Guard, Plan }
+// When a guard is on shift, and when they're due off.
+import ./plan { Guard, Id, Plan }
 import ./post { Post }
 import ./trial { Trial }
 
@@ -23,4 +23,28 @@ pub fn is_on_shift(plan: Plan, trial: Trial, guard: Guard, was: Post, minute: In
 
   is_out = was is :watching(_) | :walking(_) and not was.has_reached(:station, minute)
   if is_out { not trial.pulls(guard, minute) } else { is_rostered(plan, trial, guard, minute) }
+}
+
+// `before` has the last minute's posts. Water comes first, so an empty chair keeps everyone on.
+pub fn is_due_off(plan: Plan, guard: Guard, before: [Post], minute: Int) -> Bool {
+  claim result
+    == (plan.hours_of(guard).end != plan.hours.end
+      and plan.hours_of(guard).end - minute <= plan.handover
+      and every tower in plan.towers {
+        if tower.loop_id == guard.loop_id { before.has(:watching(tower.id)) }
+      })
+
+  end = plan.hours_of(guard).end
+  end < plan.hours.end
+    and minute >= end - plan.handover
+    and not has_empty_chair(plan, guard.loop_id, before)
+}
+
+fn has_empty_chair(plan: Plan, loop_id: Id?, posts: [Post]) -> Bool {
+  plan.towers.any(tower => tower.loop_id == loop_id and not posts.has(:watching(tower.id)))
+}
+
+// Whether the station may send the guard out, if they're resting there.
+pub fn can_be_sent(plan: Plan, trial: Trial, guard: Guard, before: [Post], minute: Int) -> Bool {
+  is_rostered(plan, trial, guard, minute) and not is_due_off(plan, guard, before, minute)
 }

@@ -1,6 +1,6 @@
 // How the crew moves from one minute to the next. A list of posts has one for each of the plan's
 // guards, in the same order.
-import ./duty { is_on_shift, is_rostered }
+import ./duty { is_due_off, is_on_shift, is_rostered }
 import ./plan { Guard, Plan, Id, Site, Tower, ids_differ }
 import ./post { Post, Walk }
 import ./trial { Trial }
@@ -64,14 +64,24 @@ pub spec fn is_prompt(before: [Post], after: [Post], minute: Int) -> Bool {
   }
 }
 
-// Every guard sits only at their own loop's towers, and walks only to its next stop.
+// Every guard sits only at their own loop's towers, and walks only to its next stop or the station.
 pub spec fn keeps_to_loops(plan: Plan, posts: [Post]) -> Bool {
   posts.size == plan.guards.size and every i, post in posts {
     loop_id = plan.guards[i].loop_id
     match post {
       :watching(id) => any tower in plan.towers { tower.id == id and tower.loop_id == loop_id }
-      :walking(walk) => walk.to == plan.stop_after(loop_id, walk.from)
+      :walking(walk) => walk.to == :station or walk.to == plan.stop_after(loop_id, walk.from)
       else => true
+    }
+  }
+}
+
+// A guard who's relieved while due off walks to the station. Every other walk is to the next stop.
+pub spec fn heads_the_right_way(plan: Plan, before: [Post], after: [Post], minute: Int) -> Bool {
+  before.size == after.size == plan.guards.size and every i, guard in plan.guards {
+    if after[i] != before[i] and after[i] is :walking(walk) {
+      is_done = before[i] is :watching(_) and is_due_off(plan, guard, before, minute)
+      walk.to == if is_done { Site.station } else { plan.stop_after(guard.loop_id, walk.from) }
     }
   }
 }
@@ -176,6 +186,7 @@ pub fn next_posts(
   claim shares_no_chair(result) and fills_shifts(plan, trial, before, result, minute)
   claim waits_for_relief(before, result, minute) and is_prompt(before, result, minute)
   claim if keeps_to_loops(plan, before) { keeps_to_loops(plan, result) }
+  claim heads_the_right_way(plan, before, result, minute)
   claim every i, was in before { is_on_foot(plan, trial, minute, was, result[i]) }
   claim every i, was in before {
     leaves_station(was, result[i])
@@ -187,9 +198,13 @@ pub fn next_posts(
     if not is_on_shift(plan, trial, guard, before[i], minute) { return Post.off_shift }
     match before[i] {
       :off_shift => :resting(minute)
-      :resting(_) if sent.has(i) => set_off(plan, trial, guard, :station, minute)
-      :watching(tower) if relief_at(plan, trial, before, :tower(tower), minute) is not none =>
-        set_off(plan, trial, guard, :tower(tower), minute)
+      :resting(_) if sent.has(i) =>
+        set_off(plan, trial, :station, plan.stop_after(guard.loop_id, :station), minute)
+      :watching(tower) if relief_at(plan, trial, before, :tower(tower), minute) is not none => {
+        is_done = is_due_off(plan, guard, before, minute)
+        to = if is_done { Site.station } else { plan.stop_after(guard.loop_id, :tower(tower)) }
+        set_off(plan, trial, :tower(tower), to, minute)
+      }
       :walking(walk) if walk.arrives <= minute => match walk.to {
         :station => :resting(minute)
         :tower(tower) if relief_at(plan, trial, before, walk.to, minute) == i => :watching(tower)
@@ -211,8 +226,7 @@ fn relief_at(plan: Plan, trial: Trial, posts: [Post], site: Site, minute: Int) -
   none
 }
 
-fn set_off(plan: Plan, trial: Trial, guard: Guard, from: Site, minute: Int) -> Post {
-  to = plan.stop_after(guard.loop_id, from)
+fn set_off(plan: Plan, trial: Trial, from: Site, to: Site, minute: Int) -> Post {
   delay = trial.delay_at(minute)
   :walking(Walk { from, to, arrives: minute + plan.walk_minutes(from, to) + delay, delay })
 }
