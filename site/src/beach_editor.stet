@@ -2,9 +2,9 @@
 import extra/data_table
 import extra/sortable { Sortable }
 import ./beach_map { BeachMap }
-import ./clock { Span, minutes_in_a_day, time_label }
+import ./clock { Span, minutes_in_a_day }
 import ./controls {
-  AddButton, LoopField, MinutesField, NameField, QualificationsField, RemoveButton,
+  AddButton, LoopField, MinutesField, NameField, QualificationsField, RemoveButton, TimeOptions,
 }
 import ./desk
 import ./edits
@@ -85,11 +85,7 @@ view TimeField(label: Str, minute: Int, earliest: Int, latest: Int, on.pick: Int
   <label>
     {label}
     <select value={minute} on.change={on.pick(value)}>
-      for choice in earliest..=latest {
-        if choice % 15 == 0 or choice == minute {
-          <option value="{choice}">{time_label(choice)}</option>
-        }
-      }
+      <TimeOptions earliest={earliest} latest={latest} chosen={minute}/>
     </select>
   </label>
 }

@@ -2,6 +2,7 @@
 import icons { Icon }
 import text_search
 import widgets/combobox { MultiSelect, Option }
+import ./clock { time_label }
 import ./desk
 import ./edits
 import ./plan { Id, Minutes, Plan }
@@ -44,6 +45,22 @@ pub view MinutesField(minutes: Minutes, on.enter: Minutes, ...input) {
     <input inputmode="numeric" value={minutes} on.change={on.enter(value)} .../>
     "min"
   </span>
+}
+
+// A select's options: the quarter hours that are allowed, and the time that's chosen.
+pub view TimeOptions(earliest: Int, latest: Int, chosen: Int?) {
+  for choice in times_to_offer(earliest, latest, chosen) {
+    <option value="{choice}">{time_label(choice)}</option>
+  }
+}
+
+fn times_to_offer(earliest: Int, latest: Int, chosen: Int?) -> List<Int> {
+  var times = List<Int>()
+  for time in earliest..=latest {
+    if time % 15 == 0 or time == chosen { times.push(time) }
+  }
+
+  times
 }
 
 // `without` is what it's called to be in no loop.

@@ -1,6 +1,6 @@
 // Changes to a plan. Whatever is removed takes every mention of it along.
 import unicode
-import ./plan { Guard, Id, Loop, Minutes, Plan, Site, Stretch, TimedWalk, Tower }
+import ./plan { Guard, Id, Loop, Minutes, OwnHours, Plan, Site, Stretch, TimedWalk, Tower }
 
 pub fn ids_in(plan: Plan) -> List<Id> {
   plan.stretches.map(it => it.id)
@@ -126,6 +126,10 @@ pub fn toggle_sight(edit plan: Plan, tower_id: Id, stretch: Id) {
 
 pub fn set_rookie(edit plan: Plan, id: Id, is_rookie: Bool) {
   if edit plan.guards.first_where(it => it.id == id) is some(guard) { guard.is_rookie = is_rookie }
+}
+
+pub fn set_hours(edit plan: Plan, id: Id, hours: OwnHours) {
+  if edit plan.guards.first_where(it => it.id == id) is some(guard) { guard.hours = hours }
 }
 
 pub fn qualifications_in(plan: Plan) -> List<Text> {

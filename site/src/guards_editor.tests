@@ -1,6 +1,7 @@
 import test_tabs { css, open_tab }
 import ./helpers { small_plan }
 import ./pages { enter, figures, lane, open_with }
+import ./plan { OwnHours }
 
 with test_tabs
 
@@ -59,4 +60,46 @@ test "removing the pulled guard ends the test, and their successor isn't pulled"
   tab.click("Add a guard")
   tab.type("Loop of Guard 4", "Loop")
   expect not tab.is_visible("End test")
+}
+
+test "a guard's hours are picked, kept, and set to follow the beach again" {
+  set_time_limit(120s)
+  tab = open_with(small_plan())
+  unchanged = tab.stored(:local, "plan")
+  tab.click("Guards")
+  tab.type("Bo starts", "9:00")
+  tab.type("Bo ends", "11:15")
+  tab.reload()
+  tab.click("Guards")
+  expect ["Ann starts", "Ann ends", "Bo starts", "Bo ends"].map(field => tab.value(field))
+    == ["", "", "540", "675"]
+
+  tab.type("Bo starts", "Opening")
+  tab.type("Bo ends", "Closing")
+  expect tab.stored(:local, "plan") == unchanged
+  tab.click("Undo")
+  expect tab.value("Bo starts") == "" and tab.value("Bo ends") == "675"
+}
+
+test "a start is offered only before the end, and an end only after the start" {
+  var beach = small_plan()
+  beach.guards[0].hours = OwnHours { start: 615, end: 640 }
+  beach.guards[1].hours = OwnHours { end: 30 }
+  tab = open_with(beach)
+  tab.click("Guards")
+  expect tab.texts(css("[aria-label='Bo starts'] option")) == ["Opening", "0:00", "0:15"]
+  ends = tab.texts(css("[aria-label='Ann ends'] option"))
+  expect ends[..4] == ["Closing", "10:30", "10:40", "10:45"] and ends.last() == "24:00"
+  expect tab.value("Ann ends") == "640"
+}
+
+test "a guard's hours fit a phone" {
+  tab = open_with(small_plan())
+  tab.resize(each(320, 390), 740)
+  tab.click("Guards")
+  panel = tab.bounding_box(css(".editor-table"))
+  for field in ["Ann starts", "Ann ends"] {
+    box = tab.bounding_box(field)
+    expect box.width > 100.0 and panel.x < box.x and box.x + box.width < panel.x + panel.width
+  }
 }

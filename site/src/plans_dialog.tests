@@ -156,6 +156,8 @@ test "an older file, kept plan or replaced plan opens with the first values of w
   tab.click("Beach")
   expect tab.texts(css("h1")) == ["Old Beach"] and tab.value("Longest without a break") == "180"
   expect tab.value("Handover") == "20"
+  tab.click("Guards")
+  expect tab.value("Kai starts") == "" and tab.value("Kai ends") == ""
   expect figures(tab) == ["None", "4", "1 h 48 min", "None", "None", "None"]
 }
 
