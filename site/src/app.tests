@@ -8,7 +8,7 @@ with test_tabs
 test "the page opens on a sample beach with two flaws" {
   tab = open_tab("/")
   expect tab.texts(css("h1")) == ["Sandpiper Beach"]
-  expect figures(tab) == ["None", "4", "1 h 48 min", "None", "None", "None"]
+  expect figures(tab) == ["None", "4", "1 h 48 min", "None", "None", "None", "None"]
 }
 
 test "the keys undo, redo, play and ask for help" {
@@ -41,14 +41,14 @@ test "every screen fits a phone" {
 }
 
 // With Kai away until closing, a rookie is alone for hours and minutes, which makes a long figure.
-test "the six figures fit their tiles, on a phone and in a wide window" {
+test "the seven figures fit their tiles, on a phone and in a wide window" {
   set_time_limit(120s)
   tab = open_tab("/")
   tab.type("Pull a guard away", "Kai")
   tab.type("Away until", "1080")
-  for width in [320, 360, 390, 640, 840, 1400] {
+  for width in [320, 360, 390, 550, 640, 840, 1024, 1400] {
     tab.resize(width, 740)
-    expect tab.bounding_boxes(css(".scores > div")).size == 6
+    expect tab.bounding_boxes(css(".scores > div")).size == 7
     expect not tab.overflows_horizontally(css("html, .scores, .scores :is(div, dt, dd)"))
   }
 }

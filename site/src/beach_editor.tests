@@ -35,7 +35,7 @@ test "the limits, and what a tower needs, are held against every turn" {
   enter(tab, "Longest turn in the chair", "31")
   enter(tab, "Shortest break", "21")
   enter(tab, "Needed at Far", "Radio")
-  expect figures(tab) == ["None", "4", "None", "2", "2", "None"]
+  expect figures(tab) == ["None", "4", "None", "2", "2", "None", "None"]
 }
 
 test "a spell of work that's just at the limit is allowed, and each that's over it is listed" {
@@ -63,9 +63,9 @@ test "a break that's too short doesn't end a spell of work" {
   tab = open_tab("/")
   tab.click("Beach")
   enter(tab, "Shortest break", "11")
-  expect figures(tab)[4..] == ["None", "None"]
+  expect figures(tab)[4..] == ["None", "None", "None"]
   enter(tab, "Shortest break", "12")
-  expect figures(tab)[4..] == ["14", "4"]
+  expect figures(tab)[4..] == ["14", "4", "None"]
 
   tab.click("The day")
   expect listed(tab, "no_break") == [

@@ -49,20 +49,24 @@ pub spec fn calls_for_cover(plan: Plan, tower: Id, posts: [Post], minute: Int) -
   }
 }
 
-// One of the loop's chairs calls for cover, and nobody is walking to it or to one of the loop's before it.
+// One of the loop's chairs calls for cover, and nobody is walking to it or to one of the loop's
+// before it.
 pub spec fn has_gap(plan: Plan, loop_id: Id, posts: [Post], minute: Int) -> Bool {
   require posts.size == plan.guards.size
 
   any at, tower in plan.towers {
-    tower.loop_id == loop_id and calls_for_cover(plan, tower.id, posts, minute) and every earlier in 0..=at {
-      plan.towers[earlier].loop_id != loop_id or every post in posts {
-        not (post is :walking(walk) and walk.to == :tower(plan.towers[earlier].id))
+    tower.loop_id == loop_id
+      and calls_for_cover(plan, tower.id, posts, minute)
+      and every earlier in 0..=at {
+        plan.towers[earlier].loop_id != loop_id or every post in posts {
+          not (post is :walking(walk) and walk.to == :tower(plan.towers[earlier].id))
+        }
       }
-    }
   }
 }
 
-// The guard is resting and can be sent, their loop has towers, and nobody is ahead of them in its queue.
+// The guard is resting and can be sent, their loop has towers, and nobody is ahead of them in its
+// queue.
 pub spec fn is_next_out(plan: Plan, trial: Trial, posts: [Post], minute: Int, at: Int) -> Bool {
   require posts.size == plan.guards.size and 0 <= at < posts.size
 
@@ -92,7 +96,8 @@ spec fn is_ahead(
 // If any of a loop's guards is resting and can be sent, one of them is next.
 pub proof fn someone_is_next(plan: Plan, trial: Trial, posts: [Post], minute: Int, spare: Int) {
   require 0 <= spare < posts.size == plan.guards.size
-  require posts[spare] is :resting(_) and can_be_sent(plan, trial, plan.guards[spare], posts, minute)
+  require posts[spare] is :resting(_)
+    and can_be_sent(plan, trial, plan.guards[spare], posts, minute)
   require any tower in plan.towers { tower.loop_id == plan.guards[spare].loop_id }
   claim any at, guard in plan.guards {
     guard.loop_id == plan.guards[spare].loop_id and is_next_out(plan, trial, posts, minute, at)

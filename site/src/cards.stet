@@ -12,9 +12,22 @@ pub data Stop { span: Span, place: Text, is_rest: Bool, ending: Text, warnings: 
 
 pub data Card { guard: Guard, loop_name: Text, stops: List<Stop> }
 
+spec fn has_no_stop_from(day: Day, guard: Int, minute: Int) -> Bool {
+  opaque
+
+  require 0 <= guard < day.plan.guards.size
+
+  every at, posts in day.frames {
+    if day.plan.hours.start + at >= minute { posts[guard] is :walking(_) | :off_shift }
+  }
+}
+
 // A finding belongs on the stop where it begins. A spell of work may begin with a walk, which is no
-// stop, and then it belongs on the rest before.
-spec fn belongs_on(stop: Stop, finding: Finding) -> Bool {
+// stop, and then it belongs on the rest before. Being held over belongs on the last stop.
+spec fn belongs_on(day: Day, guard: Int, stop: Stop, finding: Finding) -> Bool {
+  require 0 <= guard < day.plan.guards.size
+
+  if finding.flaw == :held_over { return has_no_stop_from(day, guard, stop.span.end) }
   stop.span.start <= finding.span.start < stop.span.end
     or (finding.flaw == :no_break and stop.is_rest and finding.span.start == stop.span.end)
 }
@@ -27,9 +40,10 @@ spec fn is_true_stop(day: Day, guard: Int, found: [Finding], stop: Stop) -> Bool
   require 0 <= guard < day.plan.guards.size
 
   own = found.filter(it => it.subject == day.plan.guards[guard].id)
-  stop.warnings == own.filter(it => belongs_on(stop, it)).map(warning) and any post: Post {
-    is_stint(day, guard, Stint { span: stop.span, value: post }) and names_post(day, stop, post)
-  }
+  stop.warnings == own.filter(it => belongs_on(day, guard, stop, it)).map(warning)
+    and any post: Post {
+      is_stint(day, guard, Stint { span: stop.span, value: post }) and names_post(day, stop, post)
+    }
 }
 
 // The harm: a guess passes for a walk that was timed. `text` ends the stop before this minute.
@@ -140,7 +154,9 @@ fn stops_of(day: Day, guard: Int, found: [Finding]) -> List<Stop> {
     }
 
     is_rest = stint.value is :resting(_)
+    is_last = not stops_again(day, guard, stint.span.end)
     warned = own.filter(finding => {
+      if finding.flaw == :held_over { return is_last }
       stint.span.has(finding.span.start)
         or (is_rest and finding.flaw == :no_break and finding.span.start == stint.span.end)
     })
@@ -155,6 +171,15 @@ fn stops_of(day: Day, guard: Int, found: [Finding]) -> List<Stop> {
   }
 
   stops
+}
+
+fn stops_again(day: Day, guard: Int, minute: Int) -> Bool {
+  require 0 <= guard < day.plan.guards.size and day.plan.hours.start < minute <= day.plan.hours.end
+  claim result != has_no_stop_from(day, guard, minute)
+
+  day.frames[minute - day.plan.hours.start..].any(
+    posts => posts[guard] is :watching(_) | :resting(_)
+  )
 }
 
 fn ending(day: Day, guard: Int, minute: Int) -> Text {
@@ -184,6 +209,7 @@ fn warning(finding: Finding) -> Text {
     :overlong => "Overlong turn"
     :short_break => "Short break"
     :no_break => "No break {finding.span.label()}"
+    :held_over => "Held over {finding.span.label()}"
     :unwatched => finding.text
   }
 }
@@ -194,20 +220,26 @@ pub proof fn cards_warn_of_everything(day: Day, found: [Finding], card: Card, fi
     and lists_the_flaws(day, found)
     and is_true_card(day, found, card)
   require found.has(finding) and finding.subject == card.guard.id
-  claim any stop in card.stops { belongs_on(stop, finding) and not stop.warnings.is_empty() }
+  claim any at, guard in day.plan.guards {
+    guard == card.guard and any stop in card.stops {
+      belongs_on(day, at, stop, finding) and not stop.warnings.is_empty()
+    }
+  }
 
   prove every at, guard in day.plan.guards {
     if guard == card.guard and are_stops_of(day, at, found, card.stops) {
-      any stop in card.stops { belongs_on(stop, finding) and not stop.warnings.is_empty() }
+      any stop in card.stops {
+        belongs_on(day, at, stop, finding) and not stop.warnings.is_empty()
+      }
     }
   } by {
     has_its_stop(day, found, card.stops, finding, at)
     prove every stop in card.stops {
-      if belongs_on(stop, finding) { not stop.warnings.is_empty() }
+      if belongs_on(day, at, stop, finding) { not stop.warnings.is_empty() }
     } by {
       prove found
         .filter(it => it.subject == guard.id)
-        .filter(it => belongs_on(stop, it))
+        .filter(it => belongs_on(day, at, stop, it))
         .has(finding)
     }
   }
@@ -217,14 +249,14 @@ proof fn has_its_stop(day: Day, found: [Finding], stops: [Stop], finding: Findin
   require day.plan.has_distinct_ids() and lists_the_flaws(day, found) and found.has(finding)
   require 0 <= guard < day.plan.guards.size and day.plan.guards[guard].id == finding.subject
   require are_stops_of(day, guard, found, stops)
-  claim any stop in stops { belongs_on(stop, finding) }
+  claim any stop in stops { belongs_on(day, guard, stop, finding) }
 
   starts_at_a_stop(day, found, finding, guard)
   spec at = finding.span.start - day.plan.hours.start
   if day.frames[at][guard] is not :watching(_) | :resting(_) {
     prove any stop in stops { stop.span.has(day.plan.hours.start + (at - 1)) }
     prove every stop in stops {
-      if stop.span.has(day.plan.hours.start + (at - 1)) { belongs_on(stop, finding) }
+      if stop.span.has(day.plan.hours.start + (at - 1)) { belongs_on(day, guard, stop, finding) }
     } by {
       prove is_true_stop(day, guard, found, stop)
     }

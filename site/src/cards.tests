@@ -2,7 +2,7 @@ import random
 import ./clock { time_label }
 import ./findings { findings_of }
 import ./helpers { random_plan, small_plan }
-import ./plan { Plan, Site }
+import ./plan { OwnHours, Plan, Site }
 
 test "a stop has a warning for each thing that's wrong with it" {
   var beach = Plan { ..small_plan(), longest_turn: 30, shortest_break: 21 }
@@ -16,6 +16,17 @@ test "a stop has a warning for each thing that's wrong with it" {
     "Short break",
     "Not qualified for this tower, Alone 11:32–12:00",
   ]
+}
+
+// Far is empty when Cy relieves Ann, so she goes on to it, though her end has passed.
+test "being held over is on the last stop, and not on the one where it begins" {
+  var beach = Plan { ..small_plan(), longest_turn: 120 }
+  beach.guards[0].hours = OwnHours { end: 615 }
+  beach.guards[1].loop_id = none
+  beach.guards[2].hours = OwnHours { start: 630 }
+  day = Day(beach)
+  expect cards_of(day, findings_of(day))[0].stops.map(it => "{it.place}: {it.warnings.join(", ")}")
+    == ["Near: ", "Far: Held over 10:15–12:00"]
 }
 
 // The guard's stops, read from the frames a minute at a time.

@@ -101,7 +101,8 @@ fn next_due(plan: Plan, rota: Loop, minute: Int) -> Int {
   minute + rota.interval - (minute - plan.hours.start) % rota.interval
 }
 
-// Whether a chair is empty, or its guard is due off, with no relief coming round to it. That doesn't wait for the clock.
+// Whether a chair is empty, or its guard is due off, with no relief coming round to it. That
+// doesn't wait for the clock.
 fn needs_cover(plan: Plan, loop_id: Id, posts: [Post], minute: Int) -> Bool {
   proved require posts.size == plan.guards.size
   claim result == has_gap(plan, loop_id, posts, minute)
@@ -120,7 +121,9 @@ fn has_staying_guard(plan: Plan, tower: Id, posts: [Post], minute: Int) -> Bool 
   claim result != calls_for_cover(plan, tower, posts, minute)
 
   for at, post in posts {
-    if post == :watching(tower) and not is_due_off(plan, plan.guards[at], posts, minute) { return true }
+    if post == :watching(tower) and not is_due_off(plan, plan.guards[at], posts, minute) {
+      return true
+    }
   }
 
   false

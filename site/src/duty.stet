@@ -7,7 +7,9 @@ import ./trial { Trial }
 pub fn is_rostered(plan: Plan, trial: Trial, guard: Guard, minute: Int) -> Bool {
   spec own = plan.hours_of(guard)
   claim result
-    == (guard.loop_id is not none and own.start <= minute < own.end and not trial.pulls(guard, minute))
+    == (guard.loop_id is not none
+      and own.start <= minute < own.end
+      and not trial.pulls(guard, minute))
 
   guard.loop_id is not none and plan.hours_of(guard).has(minute) and not trial.pulls(guard, minute)
 }

@@ -2,6 +2,7 @@
 import ./clock { Span, length_label, minutes_in_a_day }
 import ./day { Day }
 import ./limits { lacks, is_overlong_spell, is_overlong_turn, is_short_break, is_unqualified_turn }
+import ./limits { held_over, is_held_over }
 import ./limits { overlong_spells, overlong_turns, short_breaks, unqualified_turns }
 import ./plan { Id, Stretch, Tower, ids_differ }
 import ./runs { span_around }
@@ -17,6 +18,7 @@ pub table Flaw | heading: Str {
   overlong     | "Overlong turns"
   short_break  | "Short breaks"
   no_break     | "No break"
+  held_over    | "Held over"
 }
 
 // `subject` is the stretch that's unwatched, or else the guard.
@@ -43,6 +45,7 @@ spec fn is_guard_flaw(day: Day, guard: Int, flaw: Flaw, span: Span) -> Bool {
     :overlong => is_overlong_turn(day, guard, span)
     :short_break => is_short_break(day, guard, span)
     :no_break => is_overlong_spell(day, guard, span)
+    :held_over => is_held_over(day, guard, span)
   }
 }
 
@@ -215,6 +218,7 @@ fn spans_of(day: Day, guard: Int, flaw: Flaw) -> List<Span> {
     :overlong => overlong_turns(day, guard).map(turn => turn.span)
     :short_break => short_breaks(day, guard)
     :no_break => overlong_spells(day, guard)
+    :held_over => if held_over(day, guard) is some(span) { [span] } else { [] }
   }
 }
 
@@ -231,6 +235,7 @@ fn wording(day: Day, guard: Int, flaw: Flaw, span: Span) -> Text {
     :overlong => "sits at {chair(day, guard, span.start).name} for {length}"
     :short_break => "gets a break of only {length}"
     :no_break => "goes {length} without a proper break"
+    :held_over => "is held over for {length}"
   }
 }
 
@@ -243,7 +248,7 @@ fn chair(day: Day, guard: Int, minute: Int) -> read Tower {
 // The figure that sums up a flaw. Water and rookies are counted in minutes on the clock, so two
 // stretches that are unwatched together count once.
 pub fn score(found: [Finding], flaw: Flaw) -> Int {
-  claim if flaw is :unqualified | :overlong | :short_break | :no_break {
+  claim if flaw is :unqualified | :overlong | :short_break | :no_break | :held_over {
     result == found.count(it => it.flaw == flaw)
   }
 

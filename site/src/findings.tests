@@ -1,5 +1,5 @@
-import ./helpers { pulling, random_plan, random_trial, small_plan }
-import ./plan { Guard, Loop, Plan }
+import ./helpers { pulling, random_plan, random_trial, small_plan, staggered_plan }
+import ./plan { Guard, Loop, OwnHours, Plan }
 import ./post { Post }
 
 fn lines(day: Day) -> List<Text> { findings_of(day).map(it => "{it.span.label()} {it.text}") }
@@ -28,7 +28,7 @@ test "stretches that are unwatched together count once" {
   beach.towers[0].sees = [11]
   found = findings_of(Day(beach, pulling(32, 610, 680)))
   expect found.count(finding => finding.flaw == :unwatched) == 2
-  expect Flaw.all.map(flaw => score(found, flaw)) == [6, 0, 0, 2, 1, 0]
+  expect Flaw.all.map(flaw => score(found, flaw)) == [6, 0, 0, 2, 1, 0, 0]
 }
 
 fn lines_about(beach: Plan, subject: Id) -> List<Text> {
@@ -70,6 +70,17 @@ test "ten towers and eleven guards leave people over five hours without a break"
   }
 
   expect lines_about(beach, 50) == ["10:30–18:00 G10 goes 7 h 30 min without a proper break"]
+}
+
+// With nobody to spare, Ann is never relieved.
+test "a guard is held over until closing or a pull, and doesn't come back from that" {
+  var beach = Plan { ..small_plan(), longest_turn: 120 }
+  beach.guards.truncate(2)
+  beach.guards[0].hours = OwnHours { end: 660 }
+  expect lines(Day(beach)) == ["11:00–12:00 Ann is held over for 1 h"]
+  expect lines(Day(beach, pulling(31, 670, 675)))
+    == ["11:00–11:10 Ann is held over for 10 min", "11:10–12:00 Left is unwatched for 50 min"]
+  expect lines(Day(beach, pulling(31, 660, 675))) == ["11:00–12:00 Left is unwatched for 1 h"]
 }
 
 // The model reads the frames a minute at a time, and shares no code with the findings.
@@ -163,6 +174,13 @@ fn model_of_guard(day: Day, at: Int, guard: Guard) -> List<(Flaw, Span, Text)> {
     }
   }
 
+  end = guard.hours.end else plan.hours.end
+  if spells(day, posts => posts[at] is :watching(_) | :walking(_)).last() is some(last)
+      and last.end > end {
+    span = Span { start: end, end: last.end }
+    found.push((:held_over, span, "is held over for {length_label(last.end - end)}"))
+  }
+
   found
 }
 
@@ -188,7 +206,7 @@ fn in_order(found: [Finding]) -> List<Finding> {
 }
 
 test "the findings and the figures agree with a plain model" (seed: u32) {
-  day = Day(random_plan(seed), random_trial(seed))
+  day = Day(each(random_plan(seed), staggered_plan(seed)), random_trial(seed))
   (found, expected) = (findings_of(day), model(day))
   expect in_order(found) == in_order(expected)
   expect found.map(it => it.span.start) == expected.map(it => it.span.start).sorted()
@@ -207,4 +225,10 @@ test "the random beaches have several findings of each kind for one guard" {
   expect days.map(findings_of).count(found => {
     found.any(one => found.count(it => it.flaw == flaw and it.subject == one.subject) > 1)
   }) >= 3
+}
+
+test "the staggered beaches hold guards over, both until they go home and until closing" {
+  found = List.filled_by(20, seed => findings_of(Day(staggered_plan(u32(seed))))).flat_map(it => it)
+  until_closing = each(true, false)
+  expect found.count(it => it.flaw == :held_over and (it.span.end == 727) == until_closing) >= 3
 }

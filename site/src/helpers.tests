@@ -2,7 +2,7 @@
 import json
 import random
 import ./clock { Span }
-import ./plan { Guard, Loop, Plan, Site, Stretch, TimedWalk, Tower }
+import ./plan { Guard, Loop, OwnHours, Plan, Site, Stretch, TimedWalk, Tower }
 import ./trial { Crowds, Pull, Trial }
 
 // One loop, open from 10:00 to 12:00. The walks take 2, 3 and 5 minutes, so a break is 20.
@@ -139,6 +139,19 @@ pub fn random_plan(seed: u32) -> Plan {
   }
 
   beach.longest_without_break = 10 + rng.below(50)
+  beach
+}
+
+// Such a beach, on which some guards start late and some end early, and a few miss the day.
+pub fn staggered_plan(seed: u32) -> Plan {
+  var beach = random_plan(seed), rng = random.stream(seed, 3)
+  beach.handover = 1 + rng.below(30)
+  for edit guard in beach.guards {
+    start = if rng.chance(0.3) { some(600 + rng.below(135)) } else { none }
+    end = if rng.chance(0.5) { some((start else 600) + 1 + rng.below(135)) } else { none }
+    guard.hours = OwnHours { start, end }
+  }
+
   beach
 }
 

@@ -1,10 +1,10 @@
-// Holds each guard's day to the plan's limits, and to what its towers require.
+// Holds each guard's day to the plan's limits, to their own hours, and to what its towers require.
 import ./clock { Span }
 import ./day { Day }
 import ./plan { Guard, Id, Tower }
 import ./runs { is_run }
-import ./shifts { Stint, breaks, is_break, is_stint, posts_of, stints }
-import ./work { is_work_spell, work_spells }
+import ./shifts { Stint, breaks, is_break, is_stint, leaves_at, posts_of, stints }
+import ./work { is_work_spell, is_working, work_spells }
 
 // The span is the whole of one turn in the tower's chair.
 pub spec fn is_turn(day: Day, guard: Int, tower: Id, span: Span) -> Bool {
@@ -91,6 +91,24 @@ pub fn overlong_spells(day: Day, guard: Int) -> List<Span> {
   claim result.all_distinct(span => span)
 
   work_spells(day, guard).filter(span => span.minutes() > day.plan.longest_without_break)
+}
+
+// The span begins at the guard's end, and they work all through it and never after.
+pub spec fn is_held_over(day: Day, guard: Int, span: Span) -> Bool {
+  require 0 <= guard < day.plan.guards.size
+
+  (from, to) = (span.start - day.plan.hours.start, span.end - day.plan.hours.start)
+  span.start == day.plan.hours_of(day.plan.guards[guard]).end
+    and 0 <= from < to <= day.frames.size
+    and every at in from..day.frames.size { is_working(day, guard, at) == (at < to) }
+}
+
+pub fn held_over(day: Day, guard: Int) -> Span? {
+  require 0 <= guard < day.plan.guards.size
+  claim every span: Span { (result == span) == is_held_over(day, guard, span) }
+
+  (start, end) = (day.plan.hours_of(day.plan.guards[guard]).end, leaves_at(day, guard))
+  if start < end { Span { start, end } } else { none }
 }
 
 pub fn lacks(guard: Guard, tower: Tower) -> List<Text> {

@@ -27,7 +27,7 @@ test "the sample's flaws are mended by moving guards" {
     == ["starts at Dune", "starts at Cove", "starts at Jetty", "starts at Station"]
 
   // One rookie still reaches Cove three minutes before the other leaves Jetty, eight times a day.
-  expect figures(tab) == ["None", "4", "24 min", "None", "None", "None"]
+  expect figures(tab) == ["None", "4", "24 min", "None", "None", "None", "None"]
   tab.drag("Move Theo", "Move Wren")
   tab.drag("Move Wren", "Move Kai")
   expect figures(tab)[2] == "None"
@@ -35,7 +35,7 @@ test "the sample's flaws are mended by moving guards" {
   tab.drag("Move Dev", "Move Sam")
   tab.drag("Move Sam", "Move Imani")
   expect guards_of(tab, "in no loop") == ["Dev"]
-  expect figures(tab) == ["None", "None", "None", "None", "None", "None"]
+  expect figures(tab) == ["None", "None", "None", "None", "None", "None", "None"]
 }
 
 test "a longer walk comes out of the break, and Undo takes it back" {

@@ -10,7 +10,8 @@ pub fn open_with(plan: Plan) -> BrowserTab {
   tab
 }
 
-// Unwatched water, unqualified turns, rookie alone, overlong turns, short breaks and no break.
+// Unwatched water, unqualified turns, rookie alone, overlong turns, short breaks, no break and held
+// over.
 pub fn figures(tab: BrowserTab) -> List<Text> { tab.texts(css(".scores dd b")) }
 
 // The times and the words of each finding of one kind.

@@ -158,7 +158,7 @@ test "an older file, kept plan or replaced plan opens with the first values of w
   expect tab.value("Handover") == "20"
   tab.click("Guards")
   expect tab.value("Kai starts") == "" and tab.value("Kai ends") == ""
-  expect figures(tab) == ["None", "4", "1 h 48 min", "None", "None", "None"]
+  expect figures(tab) == ["None", "4", "1 h 48 min", "None", "None", "None", "None"]
 }
 
 test "two tabs keep each other's changes, and neither can undo the other's" {

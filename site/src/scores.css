@@ -1,7 +1,7 @@
 /* The first and third figures are lengths of time, which need more room than a count. */
 .scores {
   display: grid;
-  grid-template-columns: repeat(2, minmax(0, 4fr) minmax(0, 3fr)) repeat(2, minmax(0, 3fr));
+  grid-template-columns: repeat(2, minmax(0, 4fr) minmax(0, 3fr)) repeat(3, minmax(0, 3fr));
   gap: 0.6rem;
   margin: 0;
 }
@@ -41,9 +41,14 @@ dd b { font-weight: 700; line-height: 1.3; }
   }
 }
 
+@media (width < 64rem) {
+  .scores { gap: 0.25rem; }
+  .scores > div { padding-inline: 0.4rem; }
+  dt { gap: 0.25rem; font-size: 0.72rem; }
+}
+
 /* The tiles keep their size, so that nothing moves under a finger that's dragging a slider. */
 @media (width < 52rem) {
-  .scores { gap: 0.25rem; }
   .scores > div {
     display: grid;
     align-content: space-between;
@@ -57,5 +62,7 @@ dd b { font-weight: 700; line-height: 1.3; }
 }
 
 @media (width < 34rem) {
-  .scores { grid-template-columns: repeat(3, minmax(0, 1fr)); }
+  .scores { grid-template-columns: repeat(12, minmax(0, 1fr)); }
+  .scores > div { grid-column: span 3; }
+  .scores > :nth-child(-n + 3) { grid-column: span 4; }
 }

@@ -38,5 +38,6 @@ pub view FlawIcon(flaw: Flaw) {
     :overlong => <Icon name={icons.hourglass}/>
     :short_break => <Icon name={icons.coffee}/>
     :no_break => <Icon name={icons.battery_low}/>
+    :held_over => <Icon name={icons.clock_alert}/>
   }
 }

@@ -81,6 +81,24 @@ pub fn breaks(day: Day, guard: Int) -> List<Span> {
   found
 }
 
+// When the guard's day is over: the first minute from their end in which they're gone, or closing.
+pub fn leaves_at(day: Day, guard: Int) -> Int {
+  require 0 <= guard < day.plan.guards.size
+
+  spec opens = day.plan.hours.start
+  spec end = day.plan.hours_of(day.plan.guards[guard]).end
+  claim end <= result <= day.plan.hours.end
+  claim every at in end - opens..result - opens {
+    day.frames[at][guard] is :watching(_) | :walking(_)
+  }
+
+  claim every at in result - opens..day.frames.size { day.frames[at][guard] == :off_shift }
+
+  var minute = day.plan.hours_of(day.plan.guards[guard]).end
+  while minute < day.plan.hours.end and day.posts_at(minute)[guard] != :off_shift { minute += 1 }
+  minute
+}
+
 pub data Tally { watching: Int, walking: Int, resting: Int }
 
 pub fn tally(day: Day, guard: Int) -> Tally {

@@ -79,6 +79,9 @@
 
 /* A spell of work has other flaws inside it, so it runs just above their marks. */
 .mark.flaw-no_break { bottom: 6px; z-index: 1; }
+
+/* Time held over can have any other flaw, so it runs along the top. */
+.mark.flaw-held_over { top: 0; z-index: 1; }
 .mark.flaw-alone {
   height: auto;
   inset-block: 0 6px;
@@ -124,4 +127,4 @@
 .legend i { width: 0.9rem; height: 0.7rem; border-radius: 2px; }
 .legend .mark { position: static; }
 .legend .mark:is(.flaw-alone, .flaw-unqualified) { height: 0.7rem; }
-.legend .mark:is(.flaw-overlong, .flaw-short_break, .flaw-no_break) { height: 4px; }
+.legend .mark:is(.flaw-overlong, .flaw-short_break, .flaw-no_break, .flaw-held_over) { height: 4px; }

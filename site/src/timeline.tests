@@ -1,6 +1,7 @@
 import test_tabs { css, open_tab }
 import ./helpers { small_plan, two_loops }
-import ./pages { extents, lane, open_with }
+import ./pages { extents, lane, listed, open_with }
+import ./plan { OwnHours }
 
 with test_tabs
 
@@ -71,6 +72,20 @@ test "a spell with no break is marked over its minutes, clear of the marks insid
   others = tab.bounding_boxes(css("[aria-label='Lane of Bo'] .mark:not(.flaw-no_break)"))
   expect others.size == 2 and not others.any(other => other.overlaps(spell))
   expect tab.texts(css(".legend li:has(.flaw-no_break)")) == ["No break"]
+}
+
+test "time held over is listed, and marked over its minutes, clear of the other marks" {
+  var beach = small_plan()
+  beach.longest_without_break = 60
+  beach.guards.truncate(2)
+  beach.guards[0].hours = OwnHours { end: 690 }
+  tab = open_with(beach)
+  expect listed(tab, "held_over") == ["11:30–12:00 Ann is held over for 30 min"]
+  expect extents(tab, ".lanes", ".lane .flaw-held_over") == [(75.0, 100.0)]
+  held = tab.bounding_box(css("[aria-label='Lane of Ann'] .flaw-held_over"))
+  others = tab.bounding_boxes(css("[aria-label='Lane of Ann'] .mark:not(.flaw-held_over)"))
+  expect others.size == 2 and not others.any(other => other.overlaps(held))
+  expect tab.texts(css(".legend li:has(.flaw-held_over)")) == ["Held over"]
 }
 
 test "at any time and width, no part of the time marker is over an hour or under a name" {

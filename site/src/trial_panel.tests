@@ -10,14 +10,14 @@ test "pulling a guard exposes water, and ending the test brings the plan back" {
   tab.type("Pull a guard away", "Bo")
   tab.type("Away until", "680")
   expect tab.is_visible("Testing: Bo away 10:10–11:20")
-  expect figures(tab) == ["6 min", "None", "None", "2", "1", "None"]
+  expect figures(tab) == ["6 min", "None", "None", "2", "1", "None", "None"]
   expect tab.texts(css(".scores .untested")) == ["was none", "was none", "was none"]
   expect tab.texts(css(".stretch-cover")) == ["1 watching", "1 watching", "unwatched"]
   expect tab.texts(css(".vacancy")) == ["Empty"]
   expect lane(tab, "Bo").starts_with("Far Pulled")
 
   tab.click("End test")
-  expect figures(tab) == ["None", "None", "None", "None", "None", "None"]
+  expect figures(tab) == ["None", "None", "None", "None", "None", "None", "None"]
   expect tab.value("Pull a guard away") == ""
 }
 
@@ -62,7 +62,7 @@ test "a figure that a test changes says what it was in the plan" {
   tab.type("Time of day", "610")
   tab.type("Pull a guard away", "Bo")
   tab.type("Away until", "720")
-  expect figures(tab) == ["6 min", "2", "None", "2", "None", "None"]
+  expect figures(tab) == ["6 min", "2", "None", "2", "None", "None", "None"]
   expect tab.texts(css(".scores .untested")) == ["was none", "was 4", "was 2"]
 }
 
