@@ -38,6 +38,7 @@ li {
   border-top: 1px solid var(--border);
 }
 .is-rest { background: light-dark(#e9f5e4, #22382a); }
+.home { display: block; font-weight: 700; }
 .when { font-variant-numeric: tabular-nums; white-space: nowrap; }
 strong { grid-column: 2 / -1; color: light-dark(#b3180f, #ff9d96); }
 .water-card h2 { color: light-dark(#b3180f, #ff9d96); }

@@ -1,6 +1,7 @@
 // The rotation cards, as they're printed. They show the plan, and never a test of it.
 import icons { Icon }
 import ./cards { Card, Gap, cards_of, gaps_of }
+import ./clock { time_label }
 import ./desk
 
 pub view CardSheet() {
@@ -47,7 +48,7 @@ view CardView(card: Card) {
       <Icon name={icons.life_buoy}/>
       <h2>{card.guard.name}</h2>
       if card.guard.is_rookie { <span class="rookie-tag">"Rookie"</span> }
-      <p>"{desk.plan.name} · {card.loop_name} · {desk.plan.hours.label()}"</p>
+      <p>"{desk.plan.name} · {card.loop_name} · {desk.plan.hours_of(card.guard).label()}"</p>
     </header>
     <ol>
       for stop in card.stops key stop.span.start {
@@ -58,6 +59,7 @@ view CardView(card: Card) {
           if not stop.warnings.is_empty() { <strong>{stop.warnings.join(" · ")}</strong> }
         </li>
       }
+      if card.goes_home is some(minute) { <li class="home">"Go home at {time_label(minute)}"</li> }
     </ol>
     <footer>"Stay in the chair until your relief has arrived, whatever the time."</footer>
   </article>

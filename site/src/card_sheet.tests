@@ -1,14 +1,10 @@
-import test_tabs { BrowserTab, css, open_tab }
+import test_tabs { css, open_tab }
 import ./helpers { small_plan, strict_plan }
-import ./pages { enter, figures, listed, open_with }
-import ./plan { Plan }
+import ./pages { card, enter, figures, listed, open_with }
+import ./plan { OwnHours, Plan }
 import ./sample { sample_plan }
 
 with test_tabs
-
-fn card(tab: BrowserTab, name: Str, part: Str) -> List<Text> {
-  tab.texts(css("[aria-label='Card of {name}'] {part}"))
-}
 
 test "a card says where to be, whom to wait for and where to walk, whatever is being tested" {
   tab = open_with(small_plan())
@@ -33,6 +29,19 @@ test "a guard's own findings are on their card, and a guard who's off has none" 
   expect card(tab, "Theo", "li:nth-child(2) strong") == ["Alone 10:39–11:06"]
   expect card(tab, "Dev", "strong") == List.filled(4, "Not qualified for this tower")
   expect card(tab, "Kai", "strong").is_empty()
+}
+
+test "a card has the guard's hours as they're cut, and says when to go home" {
+  var beach = small_plan()
+  beach.guards[0].hours = OwnHours { start: 540, end: 630 }
+  beach.guards[1].hours = OwnHours { end: 780 }
+  tab = open_with(beach)
+  tab.click("Cards")
+  expect card(tab, "Ann", "header p") == ["Small Beach · Loop · 10:00–10:30"]
+  expect card(tab, "Ann", ":is(.ending, .home)")
+    == ["Wait for Cy, walk 2 min to Station", "Until your shift ends", "Go home at 10:30"]
+  expect card(tab, "Bo", "header p") == ["Small Beach · Loop · 10:00–12:00"]
+  expect card(tab, "Bo", ":is(.ending, .home)") == ["Until closing"]
 }
 
 test "a stop shows all of its warnings" {

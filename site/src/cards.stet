@@ -4,13 +4,14 @@ import ./day { Day }
 import ./findings { Finding, lists_the_flaws, starts_at_a_stop }
 import ./plan { Guard, Id }
 import ./post { Post }
-import ./shifts { Stint, is_stint, stints }
+import ./shifts { Stint, is_stint, leaves_at, stints }
 import ./walks { is_untimed }
 
 // A turn in a chair or a rest, with how it ends.
 pub data Stop { span: Span, place: Text, is_rest: Bool, ending: Text, warnings: List<Text> }
 
-pub data Card { guard: Guard, loop_name: Text, stops: List<Stop> }
+// `goes_home` is none for a guard who's there until closing.
+pub data Card { guard: Guard, loop_name: Text, stops: List<Stop>, goes_home: Int? }
 
 spec fn has_no_stop_from(day: Day, guard: Int, minute: Int) -> Bool {
   opaque
@@ -84,20 +85,36 @@ spec fn are_stops_of(day: Day, guard: Int, found: [Finding], stops: [Stop]) -> B
     }
 }
 
+// The guard is there from their end until just this time, which is before closing, or else until
+// closing.
+spec fn is_home_time(day: Day, guard: Int, time: Int?) -> Bool {
+  opaque
+
+  require 0 <= guard < day.plan.guards.size
+
+  (hours, end) = (day.plan.hours, day.plan.hours_of(day.plan.guards[guard]).end)
+  (if time is some(minute) { end <= minute < hours.end })
+    and every at in end - hours.start..day.frames.size {
+      (day.frames[at][guard] == :off_shift) == (hours.start + at >= (time else hours.end))
+    }
+}
+
 spec fn is_true_card(day: Day, found: [Finding], card: Card) -> Bool {
   (any rota in day.plan.loops {
     card.guard.loop_id == rota.id and card.loop_name == rota.name
   })
     and any at, guard in day.plan.guards {
-      guard == card.guard and are_stops_of(day, at, found, card.stops)
+      guard == card.guard
+        and are_stops_of(day, at, found, card.stops)
+        and is_home_time(day, at, card.goes_home)
     }
 }
 
-// There's a card for each guard who's in a loop, a loop at a time.
+// There's a card for each guard who works today, a loop at a time.
 pub fn cards_of(day: Day, found: [Finding]) -> List<Card> {
   claim every guard in day.plan.guards {
     (any card in result { card.guard == guard })
-      == any rota in day.plan.loops { guard.loop_id == rota.id }
+      == (day.plan.works_today(guard) and any rota in day.plan.loops { guard.loop_id == rota.id })
   }
 
   claim every card in result { is_true_card(day, found, card) }
@@ -106,7 +123,7 @@ pub fn cards_of(day: Day, found: [Finding]) -> List<Card> {
   for index, rota in day.plan.loops {
     invariant every guard in day.plan.guards {
       every done in day.plan.loops[..index] {
-        if guard.loop_id == done.id {
+        if guard.loop_id == done.id and day.plan.works_today(guard) {
           any card in cards { card.guard == guard }
         }
       }
@@ -115,17 +132,30 @@ pub fn cards_of(day: Day, found: [Finding]) -> List<Card> {
     for at, guard in day.plan.guards {
       invariant every card in cards { is_true_card(day, found, card) }
       invariant every done in day.plan.guards[..at] {
-        if done.loop_id == rota.id {
+        if done.loop_id == rota.id and day.plan.works_today(done) {
           any card in cards { card.guard == done }
         }
       }
 
-      if guard.loop_id != rota.id { continue }
-      cards.push(Card { guard, loop_name: rota.name, stops: stops_of(day, at, found) })
+      if guard.loop_id != rota.id or not day.plan.works_today(guard) { continue }
+      cards.push(Card {
+        guard,
+        loop_name: rota.name,
+        stops: stops_of(day, at, found),
+        goes_home: home_time(day, at),
+      })
     }
   }
 
   cards
+}
+
+fn home_time(day: Day, guard: Int) -> Int? {
+  require 0 <= guard < day.plan.guards.size
+  claim is_home_time(day, guard, result)
+
+  minute = leaves_at(day, guard)
+  if minute < day.plan.hours.end { minute } else { none }
 }
 
 fn stops_of(day: Day, guard: Int, found: [Finding]) -> List<Stop> {
@@ -187,7 +217,11 @@ fn ending(day: Day, guard: Int, minute: Int) -> Text {
   claim owns_up(day, guard, minute, result)
 
   if minute == day.plan.hours.end { return "Until closing" }
-  :walking(walk) = day.posts_at(minute)[guard] else return "Called away"
+  :walking(walk) = day.posts_at(minute)[guard] else {
+    is_over = minute == day.plan.hours_of(day.plan.guards[guard]).end
+    return if is_over { "Until your shift ends" } else { "Called away" }
+  }
+
   timed = "{walk.arrives - minute} min to {day.plan.site_name(walk.to)}"
   is_guess = day.plan.timed_walk(walk.from, walk.to) is none
   onward = if is_guess { "about {timed} (not timed)" } else { timed }

@@ -1,7 +1,7 @@
 import random
 import ./clock { time_label }
 import ./findings { findings_of }
-import ./helpers { random_plan, small_plan }
+import ./helpers { random_plan, small_plan, staggered_plan }
 import ./plan { OwnHours, Plan, Site }
 
 test "a stop has a warning for each thing that's wrong with it" {
@@ -36,7 +36,7 @@ fn model(day: Day, guard: Int) -> List<Text> {
   for at, posts in day.frames {
     (post, next, end) = (posts[guard], day.frames.get(at + 1), plan.hours.start + at + 1)
     if next is some(later) and later[guard] == post { continue }
-    if post is not :walking(_) {
+    if post is :watching(_) | :resting(_) {
       place = if post is :watching(id) { name_of(plan, :tower(id)) } else { "Rest" }
       then = if next is some(later) { leaving(plan, later, guard, post) } else { "Until closing" }
       lines.push("{time_label(since)}–{time_label(end)} {place}. {then}")
@@ -49,7 +49,8 @@ fn model(day: Day, guard: Int) -> List<Text> {
 }
 
 fn leaving(plan: Plan, posts: [Post], guard: Int, was: Post) -> Text {
-  :walking(walk) = posts[guard] else panic("only a walk ends a stop")
+  if was is :resting(_) and posts[guard] == :off_shift { return "Until your shift ends" }
+  :walking(walk) = posts[guard] else panic("only a walk ends a turn")
   ends = [walk.from, walk.to]
   onward = match plan.walks.first_where(it => ends.has(it.from) and ends.has(it.to)) {
     some(timed) => "walk {timed.minutes} min to {name_of(plan, walk.to)}"
@@ -70,13 +71,16 @@ fn name_of(plan: Plan, site: Site) -> Text {
 }
 
 test "the cards tell each guard's day as it's played, with all of their findings" (seed: u32) {
-  var beach = random_plan(seed), rng = random.stream(seed, 2)
+  var beach = each(random_plan(seed), staggered_plan(seed)), rng = random.stream(seed, 2)
   beach.walks.retain(_ => rng.chance(0.7))
   day = Day(beach)
   found = findings_of(day)
   deck = cards_of(day, found)
-  expect deck.map(card => card.guard)
-    == day.plan.guards.filter(it => it.loop_id is not none).sorted_by(it => it.loop_id else 0)
+  crew = beach.guards.filter(it => {
+    it.loop_id is not none and (it.hours.start else 0) < 727 and (it.hours.end else 727) > 607
+  })
+
+  expect deck.map(card => card.guard) == crew.sorted_by(it => it.loop_id else 0)
 
   for card in deck {
     expect card.loop_name == "Loop {card.guard.loop_id else -1}"
@@ -84,6 +88,13 @@ test "the cards tell each guard's day as it's played, with all of their findings
       == model(day, card.guard.id - 40)
 
     expect card.stops.sum(it => it.warnings.size) == found.count(it => it.subject == card.guard.id)
+
+    last = day.frames.find_last_where(posts => posts[card.guard.id - 40] != :off_shift)
+      else panic("the guard never came")
+    expect card.goes_home == if last < 119 { some(608 + last) } else { none }
+    for held in found.filter(it => it.subject == card.guard.id and it.flaw == :held_over) {
+      expect card.stops[card.stops.size - 1].warnings.has("Held over {held.span.label()}")
+    }
 
     // The last stop to begin by the time that a spell does is its turn, or the rest before its
     // walk.

@@ -26,6 +26,10 @@ pub fn lane(tab: BrowserTab, name: Str) -> Text {
   tab.texts(css("[aria-label='Lane of {name}'] .block")).filter(text => text != "").join(" ")
 }
 
+pub fn card(tab: BrowserTab, name: Str, part: Str) -> List<Text> {
+  tab.texts(css("[aria-label='Card of {name}'] {part}"))
+}
+
 pub fn enter(tab: BrowserTab, field: Str, text: Str) {
   tab.type(field, text)
   tab.press("enter")

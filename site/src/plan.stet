@@ -109,6 +109,8 @@ pub fn Plan.hours_of(self, guard: Guard) -> Span {
 
 // A guard who's in no loop, or is left with no minutes, is off today.
 pub fn Plan.works_today(self, guard: Guard) -> Bool {
+  claim result == (guard.loop_id != none and @hours_of(guard).start != @hours_of(guard).end)
+
   guard.loop_id is not none and @hours_of(guard).minutes() > 0
 }
 
