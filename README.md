@@ -70,6 +70,8 @@ choices.
   empties a chair that no relief is heading toward, the station sends one as soon as it can. A pull
   takes only minutes when the guard would be there, and if it ends at or after their end, they don't
   come back.
+- **A lane says "Pulled"** for the part of the pull that's within the guard's hours. For a pull that
+  begins while they're held over, it says so until the pull ends or they would have gone home.
 - **Cover** goes round the chair's own loop. It never skips to the empty chair, or comes from another
   loop.
 - **Walks** take as long in either direction, and five minutes until they're timed. Two guards who

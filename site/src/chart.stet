@@ -4,7 +4,7 @@ import ./day { Day }
 import ./findings { Finding }
 import ./plan { Id, Stretch, Tower }
 import ./runs { runs }
-import ./shifts { Stint, stints }
+import ./shifts { Stint, stints, time_pulled }
 import ./water { towers_over, watchers }
 
 pub type Paint = watching | walking | delayed | resting | pulled | gap | one_watcher | more_watchers
@@ -48,8 +48,9 @@ pub fn watchers_label(count: Int) -> Text {
 pub fn guard_lanes(day: Day, loop_id: Id, found: [Finding]) -> List<Lane> {
   var lanes = List<Lane>()
   for at, guard in day.plan.guards {
-    if guard.loop_id != loop_id { continue }
-    blocks = stints(day, at).flat_map(stint => stint_blocks(day, loop_id, stint))
+    if guard.loop_id != loop_id or not day.plan.works_today(guard) { continue }
+    pulled = time_pulled(day, at)
+    blocks = stints(day, at).flat_map(stint => stint_blocks(day, loop_id, stint, pulled))
     marks = found.filter(finding => finding.subject == guard.id)
     lanes.push(Lane { id: guard.id, label: guard.name, blocks, marks, is_rookie: guard.is_rookie })
   }
@@ -57,7 +58,7 @@ pub fn guard_lanes(day: Day, loop_id: Id, found: [Finding]) -> List<Lane> {
   lanes
 }
 
-fn stint_blocks(day: Day, loop_id: Id, stint: Stint) -> List<Block> {
+fn stint_blocks(day: Day, loop_id: Id, stint: Stint, pulled: Span?) -> List<Block> {
   span = stint.span
   match stint.value {
     :watching(tower) => {
@@ -87,7 +88,10 @@ fn stint_blocks(day: Day, loop_id: Id, stint: Stint) -> List<Block> {
     :resting(_) => [
       Block { span, paint: :resting, tip: tip(span, "Resting"), label: "{span.minutes()}" },
     ]
-    :off_shift => [Block { span, paint: :pulled, tip: tip(span, "Pulled away"), label: "Pulled" }]
+    :off_shift if pulled is some(away) and span.has(away.start) => [
+      Block { span: away, paint: :pulled, tip: tip(away, "Pulled away"), label: "Pulled" },
+    ]
+    :off_shift => []
   }
 }
 

@@ -4,6 +4,7 @@ import ./day { Day }
 import ./duty { is_on_shift }
 import ./post { Post }
 import ./runs { Run, is_run, runs }
+import ./trial { Trial }
 
 part proofs/shifts
 
@@ -97,6 +98,23 @@ pub fn leaves_at(day: Day, guard: Int) -> Int {
   var minute = day.plan.hours_of(day.plan.guards[guard]).end
   while minute < day.plan.hours.end and day.posts_at(minute)[guard] != :off_shift { minute += 1 }
   minute
+}
+
+// The minutes that a pull takes from the guard, which are those within their hours. If it finds
+// them held over, it takes what's left of that.
+pub fn time_pulled(day: Day, guard: Int) -> Span? {
+  require 0 <= guard < day.plan.guards.size
+
+  pull = try day.trial.pull
+  person = day.plan.guards[guard]
+  if pull.guard_id != person.id or not day.plan.works_today(person) { return none }
+  var there = day.plan.hours_of(person)
+  if pull.span.start >= there.end {
+    there.end = leaves_at(Day(day.plan, Trial { ..day.trial, pull: none }), guard)
+  }
+
+  span = pull.span.within(there)
+  if span.start < span.end { span } else { none }
 }
 
 pub data Tally { watching: Int, walking: Int, resting: Int }

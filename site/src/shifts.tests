@@ -1,4 +1,5 @@
-import ./helpers { crowded, pulling, small_plan }
+import ./helpers { crowded, pulling, random_trial, small_plan, staggered_plan }
+import ./plan { OwnHours }
 
 test "a shift is shared out among watching, walking and resting" {
   expect tally(Day(small_plan()), 0) == Tally { watching: 32 + 30 + 28, walking: 10, resting: 20 }
@@ -13,4 +14,37 @@ test "waiting for the first relief, or for closing time, isn't a break" {
   expect breaks(Day(small_plan()), 2).is_empty()
   expect breaks(Day(small_plan()), 1) == [Span { start: 640, end: 660 }]
   expect breaks(Day(small_plan(), crowded(630, 650, 4)), 1) == [Span { start: 652, end: 660 }]
+}
+
+// Bo is held over from 10:15 until 10:40, and Cy starts at 10:29.
+test "a pull takes only minutes when the guard would be there" {
+  var beach = small_plan()
+  beach.guards[1].hours = OwnHours { end: 615 }
+  beach.guards[2].hours = OwnHours { start: 629 }
+  (guard, from, to, taken) = each(
+    (2, 600, 629, "nothing"),
+    (2, 600, 640, "10:29–10:40"),
+    (1, 610, 700, "10:10–10:15"),
+    (1, 620, 630, "10:20–10:30"),
+    (1, 615, 700, "10:15–10:40"),
+    (1, 640, 700, "nothing"),
+  )
+  day = Day(beach, pulling(31 + guard, from, to))
+  expect (time_pulled(day, guard).map(span => span.label()) else "nothing") == taken
+  expect time_pulled(day, 0) is none
+}
+
+test "a pull changes the day exactly when it takes some minutes, and its guard is gone for those" (
+  seed: u32,
+) {
+  (beach, trial) = (staggered_plan(seed), random_trial(seed))
+  day = Day(beach, trial)
+  var takes_any = false
+  for guard in 0..beach.guards.size {
+    span = time_pulled(day, guard) else continue
+    takes_any = true
+    for minute in span.start..span.end { expect day.posts_at(minute)[guard] == :off_shift }
+  }
+
+  expect takes_any == (day.frames != Day(beach, Trial { ..trial, pull: none }).frames)
 }

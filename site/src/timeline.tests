@@ -13,6 +13,17 @@ test "each guard's lane has their towers and the lengths of their rests" {
   expect tab.texts(css(".axis span")) == ["10:00", "11:00", "12:00"]
 }
 
+test "a lane is blank before its guard starts and after they go home, even under a pull" {
+  var beach = small_plan()
+  beach.guards[2].hours = OwnHours { start: 630, end: 645 }
+  tab = open_with(beach)
+  expect lane(tab, "Cy") == "15"
+  tab.type("Time of day", "610")
+  tab.type("Pull a guard away", "Cy")
+  expect tab.attribute(css("[aria-label='Lane of Cy'] .block"), "data-tip")
+    == "10:30–10:45 Pulled away, 15 min"
+}
+
 test "a block is drawn at its time, and is as wide as it's long" {
   tab = open_with(small_plan())
   style = tab.attribute(css("[aria-label='11:00–11:02 Walking to Near, 2 min']"), "style") else ""

@@ -24,7 +24,7 @@ Totals is fields.Fields
 fn totals_of(day: Day, planned: Day) -> List<Totals> {
   var rows = List<Totals>()
   for at, guard in day.plan.guards {
-    if guard.loop_id is none { continue }
+    if not day.plan.works_today(guard) { continue }
     sum = tally(day, at)
     lost = tally(planned, at).resting - sum.resting
     turns = stints(day, at).filter(stint => stint.value is :watching(_))

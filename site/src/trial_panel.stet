@@ -28,7 +28,7 @@ view PullControls() {
     <select value={@pulled} on.change={choose(value)}>
       <option value="">"Nobody"</option>
       for guard in desk.plan.guards {
-        if guard.loop_id is not none { <option value="{guard.id}">{guard.name}</option> }
+        if desk.plan.works_today(guard) { <option value="{guard.id}">{guard.name}</option> }
       }
     </select>
   </label>

@@ -91,6 +91,19 @@ test "a pull that the hours no longer reach ends, so the next guard is really pu
   expect figures(tab)[0] == "6 min"
 }
 
+test "a guard who's left with no minutes has no lane or totals, and can't be pulled" {
+  tab = open_with(small_plan())
+  tab.type("Pull a guard away", "Ann")
+  tab.click("Guards")
+  expect tab.is_visible("End test")
+  tab.type("Ann starts", "12:00")
+  expect not tab.is_visible("End test")
+  tab.click("The day")
+  expect tab.texts(css("[aria-label='Test the plan'] option")) == ["Nobody", "Bo", "Cy"]
+  expect tab.texts(css(".crew-lanes .lane-name")) == ["Bo", "Cy"]
+  expect tab.texts(css(".totals tbody td:first-child")) == ["Bo", "Cy"]
+}
+
 test "crowds that the hours no longer reach end for good" {
   tab = open_with(small_plan())
   tab.type("Time of day", "690")
