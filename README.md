@@ -16,9 +16,11 @@ It opens on a sample beach that has two flaws to mend.
 
 - **The day** plays the reliefs on a picture of the beach and on a timeline, and lists what goes
   wrong. To test the plan, click a guard to pull them away, or let crowds slow the walks.
-- **Loops** is where you drag towers and guards into order, and enter walking times.
-- **Guards** has the rookies and the qualifications, and **Beach** has the hours, the limits, the
-  stretches of water and what each tower sees and needs.
+- **Loops** is where you drag towers and guards into order, and enter walking times, with each
+  tower's walk to the station. It says how long breaks are only where all of a loop's guards work
+  the whole day. One who's left with no minutes stays in the loop as "off today", and isn't counted.
+- **Guards** has the rookies, the qualifications and each guard's hours. **Beach** has its own hours,
+  the limits, the handover, the stretches of water and what each tower sees and needs.
 - **Cards** has a rotation card for each guard, to print. If the plan leaves any water unwatched, a
   card that lists it comes first. They show the plan, and never a test, and nothing stops printing.
 

@@ -33,6 +33,8 @@ h3 { margin: 0 0 0.4rem; color: var(--muted-foreground); font-size: 0.8rem; font
 .entry small { color: var(--muted-foreground); text-align: end; }
 .walk, .start { margin-inline-start: auto; }
 .way-back { padding: 0.7rem calc(0.75rem + 1px) 0 1rem; }
+.ways-back { display: grid; gap: 0.3rem; padding: 0.9rem calc(0.75rem + 1px) 0 0; }
+.ways-back h3 { margin: 0; }
 .flag { display: flex; color: var(--flaw); }
 
 @media (width < 30rem) {

@@ -1,6 +1,7 @@
 // Where towers and guards are put into loops, and the walks between towers are timed.
 import icons { Icon }
 import extra/sortable
+import ./clock { time_label }
 import ./controls { AddButton, MinutesField, NameField, RemoveButton }
 import ./desk
 import ./edits
@@ -110,6 +111,7 @@ view LoopPanel(
             <WalkField from={:tower(last.id)} to={:station}/>
           </div>
         }
+        <WaysBack towers={desk.plan.towers_in(rota.id)}/>
       </div>
       <div>
         <h3>"Guards, in their places at opening"</h3>
@@ -120,6 +122,18 @@ view LoopPanel(
     </div>
     <p class="hint outlook">{outlook(desk.plan, rota)}</p>
   </section>
+}
+
+// The last tower's walk to the station is part of the lap, so it has its field already.
+view WaysBack(towers: [Tower]) {
+  if towers.size > 1 {
+    <div class="ways-back">
+      <h3>"Straight to the station, for a guard who's due off"</h3>
+      for tower in towers[..towers.size - 1] {
+        <div class="entry"><WalkField from={:tower(tower.id)} to={:station}/></div>
+      }
+    </div>
+  }
 }
 
 view WalkField(from: Site, to: Site) {
@@ -152,8 +166,14 @@ view GuardRow(guard: Guard) {
       </span>
     }
     <small class="skills">{guard.qualifications.join(", ")}</small>
-    if guard.loop_id is not none { <small class="start">"starts at {first_site(guard)}"</small> }
+    if guard.loop_id is not none { <small class="start">{start_label(guard)}</small> }
   </div>
+}
+
+fn start_label(guard: Guard) -> Text {
+  if not desk.plan.works_today(guard) { return "off today" }
+  if desk.plan.is_opener(guard) { return "starts at {first_site(guard)}" }
+  "starts at Station, {time_label(desk.plan.hours_of(guard).start)}"
 }
 
 fn first_site(guard: Guard) -> Text {
@@ -170,13 +190,19 @@ fn stop_before(plan: Plan, tower: Tower) -> Site {
 // What the loop's numbers come to, on a day with no delays.
 fn outlook(plan: Plan, rota: Loop) -> Text {
   towers = plan.towers_in(rota.id).size
-  spare = plan.guards_in(rota.id).size - towers
   if towers == 0 { return "This loop has no towers yet." }
+
+  lap = plan.lap_minutes(rota.id)
+  crew = plan.guards_in(rota.id).filter(guard => plan.works_today(guard))
+  if crew.any(guard => plan.hours_of(guard) != plan.hours) {
+    return "A lap is {lap} min of walking."
+  }
+
+  spare = crew.size - towers
   if spare <= 0 {
     return "Nobody is ever relieved. This loop needs {(1 - spare).with_noun("more guard", "more guards")}."
   }
 
-  lap = plan.lap_minutes(rota.id)
   rest = spare * rota.interval - lap
   if rest < 1 {
     return "A lap is {lap} min of walking, which leaves no break, so reliefs run late."

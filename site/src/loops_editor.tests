@@ -1,6 +1,6 @@
 import test_tabs { BrowserTab, css, open_tab }
 import ./helpers { small_plan }
-import ./plan { Guard }
+import ./plan { Guard, OwnHours }
 import ./pages { enter, figures, lane, open_with }
 
 with test_tabs
@@ -95,4 +95,39 @@ test "a second spare guard adds a whole interval to each break" {
   tab = open_with(beach)
   tab.click("Loops")
   expect tab.is_visible("A lap is 10 min of walking, which leaves 50 min for each break.")
+}
+
+test "each tower's walk to the station can be timed, and the first's is the walk out too" {
+  set_time_limit(120s)
+  tab = open_tab("/")
+  tab.click("Loops")
+  expect ["Dune", "Cove", "Jetty"].map(name => tab.value("Walk from {name} to Station"))
+    == ["3", "", "8"]
+  enter(tab, "Walk from Cove to Station", "6")
+  enter(tab, "Walk from Dune to Station", "4")
+  tab.reload()
+  tab.click("Loops")
+  expect tab.value("Walk from Cove to Station") == "6"
+    and tab.value("Walk from Station to Dune") == "4"
+  expect tab.is_visible("A lap is 18 min of walking, which leaves 12 min for each break.")
+}
+
+test "a loop says when a late guard starts, and promises breaks only if its crew works all day" {
+  set_time_limit(120s)
+  (hours, start, promise) = each(
+    (OwnHours { start: 660 }, "starts at Station, 11:00", ""),
+    (OwnHours { end: 660 }, "starts at Station", ""),
+    (
+      OwnHours { start: 540, end: 720 },
+      "starts at Station",
+      ", which leaves 50 min for each break",
+    ),
+    (OwnHours { start: 720 }, "off today", ", which leaves 20 min for each break"),
+  )
+  var beach = small_plan()
+  beach.guards.push(Guard { id: 34, name: "Di", loop_id: 1, hours })
+  tab = open_with(beach)
+  tab.click("Loops")
+  expect tab.texts(css(".start"))[3] == start
+  expect tab.texts(css(".outlook")) == ["A lap is 10 min of walking{promise}."]
 }
