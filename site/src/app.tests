@@ -27,6 +27,7 @@ test "the keys undo, redo, play and ask for help" {
   tab.press("p")
   tab.press("?")
   expect tab.is_visible(role(:dialog, "How it works"))
+  expect tab.has_text(role(:dialog), "due off") and tab.has_text(role(:dialog), "Held over")
 }
 
 test "every screen fits a phone" {

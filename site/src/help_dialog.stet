@@ -28,8 +28,20 @@ pub view HelpDialog(on.close) {
         "A guard who's walking or resting watches nothing. A rookie is alone unless an experienced guard is watching some of the same water."
       </p>
       <p>
+        <b>"Each guard has their own hours. "</b>
+        "Those who start at opening open the towers, in order. The others come to the station at their start."
+      </p>
+      <p>
+        <b>"Chairs are handed over. "</b>
+        "A guard who ends before closing is due off from Handover minutes before their end, unless a chair in their loop is empty. The station doesn't send them out, and their chair calls for cover. Once relieved, they walk straight to the station."
+      </p>
+      <p>
+        <b>"Guards go home from the station. "</b>
+        "They go at their end, or as soon after it as they get there. Nobody leaves a chair unrelieved to go home, and work past their end is reported as Held over."
+      </p>
+      <p>
         <b>"A pulled guard just goes. "</b>
-        "If that empties a chair, the next relief sets off as soon as it can. The guard comes back to the station, and their time away isn't part of their shift."
+        "If that empties a chair, the next relief sets off as soon as it can. The guard comes back to the station unless their hours are over, and their time away isn't part of their shift."
       </p>
     </div>
     <shortcuts.Sheet commands={commands}/>
