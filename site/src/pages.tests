@@ -10,6 +10,12 @@ pub fn open_with(plan: Plan) -> BrowserTab {
   tab
 }
 
+pub fn open_text(tab: BrowserTab, text: Str) {
+  tab.click("Plans")
+  tab.add_file("chosen.json", "application/json", text.bytes)
+  tab.type(css("input[type=file]"), "chosen.json")
+}
+
 // Unwatched water, unqualified turns, rookie alone, overlong turns, short breaks, no break and held
 // over.
 pub fn figures(tab: BrowserTab) -> List<Text> { tab.texts(css(".scores dd b")) }

@@ -1,6 +1,6 @@
-import test_tabs { BrowserTab, css, open_blank_tab, open_tab, role }
+import test_tabs { css, open_blank_tab, open_tab, role }
 import ./helpers { older_text, small_plan, strict_plan, text_before_shifts }
-import ./pages { enter, figures, lane, open_with }
+import ./pages { enter, figures, lane, open_text, open_with }
 import ./shelf { Shelf }
 
 with test_tabs
@@ -21,12 +21,6 @@ test "a plan goes out in a file and comes back, and a wrong file changes nothing
   tab.add_file("plan.json", "application/json", saved.body)
   tab.type(css("input[type=file]"), "plan.json")
   expect tab.texts(css("h1")) == ["Small Beach"] and tab.count(role(:dialog)) == 0
-}
-
-fn open_text(tab: BrowserTab, text: Str) {
-  tab.click("Plans")
-  tab.add_file("chosen.json", "application/json", text.bytes)
-  tab.type(css("input[type=file]"), "chosen.json")
 }
 
 test "another program's file doesn't take the plan's place" {

@@ -1,0 +1,217 @@
+// Staggered shifts on the sample beach, as the owner worked them out.
+import json
+import test_tabs { BrowserTab, css, open_tab }
+import ./clock { Span }
+import ./pages { card, enter, figures, lane, listed, open_text, open_with }
+import ./plan { OwnHours, TimedWalk }
+import ./sample { sample_plan }
+
+with test_tabs
+
+const as_before: List<Text> = ["None", "4", "1 h 48 min", "None", "None", "None", "None"]
+
+// Kai ends at 13:30, and Sam joins his loop at 13:00.
+fn sam_for_kai() -> Plan {
+  var beach = sample_plan()
+  beach.guards[3].hours = OwnHours { end: 810 }
+  beach.guards[8].hours = OwnHours { start: 780 }
+  beach.guards[8].loop_id = 1
+  beach.walks.push(TimedWalk { from: :tower(21), to: :station, minutes: 6 })
+  beach
+}
+
+fn lines_of(tab: BrowserTab, name: Str) -> Text {
+  card(tab, name, ":is(li > *, .home)").join(" | ")
+}
+
+// Watching, walking, resting and the shift.
+fn totals_of(tab: BrowserTab, name: Str) -> List<Text> {
+  cells = tab.texts(css(".totals td"))
+  at = cells.find(name) else return []
+  cells[at + 1..at + 5]
+}
+
+test "the sample is as it was, whatever the handover" {
+  set_time_limit(120s)
+  tab = open_tab("/")
+  tab.click("Cards")
+  cards = tab.texts(css(".rotation-card"))
+  expect figures(tab) == as_before and not cards.any(it => it.contains("Go home"))
+  tab.click("Beach")
+  enter(tab, "Handover", "600")
+  tab.click("Cards")
+  expect figures(tab) == as_before and tab.texts(css(".rotation-card")) == cards
+}
+
+test "two late starts leave a tower empty at opening" {
+  set_time_limit(120s)
+  tab = open_tab("/")
+  tab.click("Guards")
+  for name in ["Noor", "Theo"] { tab.type("{name} starts", "11:00") }
+  tab.click("The day")
+  expect tab.texts(css(".vacancy")) == ["Empty"]
+  expect listed(tab, "unwatched") == ["10:00–11:10 Jetty Rip is unwatched for 1 h 10 min"]
+  expect listed(tab, "overlong") == [
+    "10:00–11:04 Marisol sits at Dune for 1 h 4 min",
+    "10:00–11:07 Kai sits at Cove for 1 h 7 min",
+  ]
+  expect figures(tab)[3..5] == ["2", "None"] and totals_of(tab, "Noor")[3] == "7 h"
+  tab.click("Cards")
+  expect card(tab, "Noor", "header p") == ["Sandpiper Beach · North loop · 11:00–18:00"]
+  expect lines_of(tab, "Noor").starts_with("11:00–11:01 | Rest | Then walk 3 min to Dune | 11:04–")
+}
+
+test "Sam takes over from Kai, who goes home on time" {
+  set_time_limit(120s)
+  tab = open_tab("/")
+  tab.click("Guards")
+  tab.type("Kai ends", "13:30")
+  tab.type("Loop of Sam", "North loop")
+  tab.type("Sam starts", "13:00")
+  tab.click("Cards")
+  expect lines_of(tab, "Marisol").contains("–13:00 | Rest | Then walk 3 min to Dune")
+  expect lines_of(tab, "Sam").starts_with("13:00–13:10 | Rest | Then walk 3 min to Dune | 13:13–")
+  expect lines_of(tab, "Kai").ends_with(
+    "13:06–13:16 | Cove | Wait for Marisol, walk about 5 min to Station (not timed) | "
+      + "13:21–13:30 | Rest | Until your shift ends | Go home at 13:30"
+  )
+  expect lines_of(tab, "Noor").contains("13:09–13:39 | Jetty") and figures(tab) == as_before
+
+  tab.click("The day")
+  expect tab.texts(css(".untimed li")) == ["The walk between Cove and Station"]
+  tab.click("Loops")
+  expect tab.is_visible("starts at Station, 13:00")
+  enter(tab, "Walk from Cove to Station", "6")
+  tab.click("The day")
+  expect tab.count(css(".untimed")) == 0
+  expect totals_of(tab, "Kai") == ["2 h 10 min", "29 min", "51 min", "3 h 30 min"]
+  expect tab.stored(:local, "plan") == json.encode(sam_for_kai())
+}
+
+test "Sam is in the picture from his start, and Kai until he goes home" {
+  tab = open_with(sam_for_kai())
+  for (minute, shown) in [(779, "Kai"), (780, "Kai Sam"), (809, "Kai Sam"), (810, "Sam")] {
+    tab.type("Time of day", "{minute}")
+    expect tab.texts(css(".map .guard-name")).filter(it => it is "Kai" | "Sam").join(" ") == shown
+  }
+}
+
+test "too short a handover holds Kai over" {
+  set_time_limit(120s)
+  tab = open_with(Plan { ..sam_for_kai(), handover: 10 })
+  expect figures(tab) == ["None", "4", "1 h 48 min", "None", "None", "None", "1"]
+  expect totals_of(tab, "Kai")[3] == "3 h 32 min"
+  tab.click("Cards")
+  expect card(tab, "Kai", "header p") == ["Sandpiper Beach · North loop · 10:00–13:30"]
+  expect lines_of(tab, "Kai").ends_with(
+    "13:06–13:26 | Cove | Wait for Marisol, walk 6 min to Station | Held over 13:30–13:32 | "
+      + "Go home at 13:32"
+  )
+}
+
+test "water comes first, so Kai walks on to the chair that Noor is pulled from" {
+  set_time_limit(120s)
+  tab = open_with(sam_for_kai())
+  tab.type("Time of day", "792")
+  tab.type("Pull a guard away", "Noor")
+  tab.type("Away until", "840")
+  for (name, tip) in [
+    ("Kai", "13:06–13:16 Watching at Cove, 10 min"),
+    ("Kai", "13:19–13:29 Watching at Jetty, 10 min"),
+    ("Theo", "13:20–13:23 Walking to Dune, 3 min"),
+  ] {
+    expect tab.count(css("[aria-label='Lane of {name}'] [data-tip='{tip}']")) == 1
+  }
+
+  expect figures(tab)[0] == "7 min" and figures(tab)[3..] == ["3", "1", "2", "1"]
+  expect listed(tab, "held_over") == ["13:30–13:37 Kai is held over for 7 min"]
+}
+
+test "Kai doesn't come back from a pull that outlasts his hours" {
+  set_time_limit(120s)
+  tab = open_with(sam_for_kai())
+  tab.type("Time of day", "780")
+  tab.type("Pull a guard away", "Kai")
+  expect tab.is_visible("Testing: Kai away 13:00–14:00") and lane(tab, "Kai").ends_with("Pulled")
+  expect tab.attribute(css(".lane .pulled"), "data-tip") == "13:00–13:30 Pulled away, 30 min"
+  expect totals_of(tab, "Kai")[3] == "3 h" and figures(tab)[6] == "None"
+}
+
+test "pulling Sam before he starts changes nobody's day" {
+  set_time_limit(120s)
+  tab = open_with(sam_for_kai())
+  planned = tab.texts(css(".lane"))
+  tab.type("Time of day", "660")
+  tab.type("Pull a guard away", "Sam")
+  expect tab.is_visible("Testing: Sam away 11:00–12:00")
+  expect tab.texts(css(".lane")) == planned and figures(tab) == as_before
+}
+
+test "with nobody to replace her, Imani is held over until closing" {
+  set_time_limit(120s)
+  var beach = sample_plan()
+  for at in [4, 5] { beach.guards[at].hours = OwnHours { end: 960 } }
+  tab = open_with(beach)
+  expect figures(tab) == ["None", "3", "1 h 48 min", "3", "None", "1", "1"]
+  expect listed(tab, "no_break") == ["14:30–18:00 Wren goes 3 h 30 min without a proper break"]
+  tab.click("Cards")
+  expect lines_of(tab, "Dev")
+    .ends_with("15:49–16:00 | Rest | Until your shift ends | Go home at 16:00")
+  expect lines_of(tab, "Imani")
+    .ends_with("15:32–18:00 | Plaza | Until closing | Overlong turn · Held over 16:00–18:00")
+}
+
+test "closing early cuts the guards' hours, and what was entered comes back" {
+  set_time_limit(120s)
+  tab = open_with(sam_for_kai())
+  tab.click("Cards")
+  cards = tab.texts(css(".rotation-card"))
+  tab.click("Beach")
+  tab.type("Closes", "13:30")
+  tab.click("Cards")
+  expect lines_of(tab, "Kai").ends_with("13:06–13:30 | Cove | Until closing")
+
+  tab.click("Beach")
+  tab.type("Closes", "13:00")
+  tab.click("The day")
+  expect tab.count(css("[aria-label='Lane of Sam']")) == 0 and totals_of(tab, "Sam").is_empty()
+  tab.click("Cards")
+  expect card(tab, "Sam", "h2").is_empty()
+  expect card(tab, "Kai", "header p") == ["Sandpiper Beach · North loop · 10:00–13:00"]
+
+  tab.click("Beach")
+  tab.type("Closes", "18:00")
+  tab.reload()
+  tab.click("Cards")
+  expect tab.texts(css(".rotation-card")) == cards and figures(tab) == as_before
+}
+
+test "shifts go out in a file and come back, unless one ends as it starts" {
+  set_time_limit(120s)
+  tab = open_with(sam_for_kai())
+  tab.click("Plans")
+  tab.click("Save to a file")
+  text = tab.downloads()[0].body.utf8_lossy()
+  tab.click("Start an empty beach")
+  open_text(tab, text)
+  expect tab.stored(:local, "plan") == json.encode(sam_for_kai())
+  open_text(tab, text.replace(`"start":null,"end":810`, `"start":810,"end":810`))
+  expect tab.has_text(css("dialog .alert"), "isn't a plan")
+}
+
+test "a late crew takes over from an early one, and a longer handover holds nobody over" {
+  set_time_limit(120s)
+  var beach = Plan { ..sample_plan(), hours: Span { start: 420, end: 1260 } }
+  for at, guard in sample_plan().guards[..8] {
+    beach.guards[at].hours = OwnHours { end: 840 }
+    beach.guards.push(Guard { ..guard, id: 50 + at, hours: OwnHours { start: 795 } })
+  }
+
+  tab = open_with(beach)
+  expect figures(tab) == ["None", "7", "3 h 9 min", "None", "None", "None", "2"]
+  expect listed(tab, "held_over")
+    == ["14:00–14:04 Theo is held over for 4 min", "14:00–14:06 Imani is held over for 6 min"]
+  tab.click("Beach")
+  enter(tab, "Handover", "40")
+  expect figures(tab) == ["None", "7", "3 h 9 min", "None", "None", "None", "None"]
+}
