@@ -16,7 +16,7 @@
 .flaw-overlong { --flaw: light-dark(#b04a00, #ffa45c); }
 .flaw-short_break { --flaw: light-dark(#7a6200, #e3cb5a); }
 .flaw-no_break { --flaw: light-dark(#2342c4, #93a8ff); }
-.flaw-held_over { --flaw: light-dark(#00696b, #4fd8d4); }
+.flaw-held_over { --flaw: light-dark(#6e2a22, #e6b8a8); }
 
 html, body { background: var(--sand); }
 
