@@ -1,7 +1,7 @@
 // What goes on each guard's rotation card, and on the card of unwatched water.
 import ./clock { Span }
 import ./day { Day }
-import ./findings { Finding, lists_the_flaws, starts_at_a_stop }
+import ./findings { Finding, lists_the_flaws, starts_at_a_stop, starts_on_shift }
 import ./plan { Guard, Id }
 import ./post { Post }
 import ./shifts { Stint, is_stint, leaves_at, stints }
@@ -267,7 +267,14 @@ pub proof fn cards_warn_of_everything(day: Day, found: [Finding], card: Card, fi
       }
     }
   } by {
-    has_its_stop(day, found, card.stops, finding, at)
+    if finding.flaw == :held_over {
+      starts_on_shift(day, found, finding, at)
+      has_stopped(day, at, finding.span.start - day.plan.hours.start)
+      has_last_stop(day, found, card.stops, at)
+    } else {
+      has_its_stop(day, found, card.stops, finding, at)
+    }
+
     prove every stop in card.stops {
       if belongs_on(day, at, stop, finding) { not stop.warnings.is_empty() }
     } by {
@@ -282,7 +289,7 @@ pub proof fn cards_warn_of_everything(day: Day, found: [Finding], card: Card, fi
 proof fn has_its_stop(day: Day, found: [Finding], stops: [Stop], finding: Finding, guard: Int) {
   require day.plan.has_distinct_ids() and lists_the_flaws(day, found) and found.has(finding)
   require 0 <= guard < day.plan.guards.size and day.plan.guards[guard].id == finding.subject
-  require are_stops_of(day, guard, found, stops)
+  require are_stops_of(day, guard, found, stops) and finding.flaw != :held_over
   claim any stop in stops { belongs_on(day, guard, stop, finding) }
 
   starts_at_a_stop(day, found, finding, guard)
@@ -295,6 +302,27 @@ proof fn has_its_stop(day: Day, found: [Finding], stops: [Stop], finding: Findin
       prove is_true_stop(day, guard, found, stop)
     }
   }
+}
+
+// Nobody begins on a walk, so whoever is there has had a stop.
+proof fn has_stopped(day: Day, guard: Int, at: Int) {
+  require 0 <= guard < day.plan.guards.size and 0 <= at < day.frames.size
+  require day.frames[at][guard] != :off_shift
+  claim any posts in day.frames { posts[guard] is :watching(_) | :resting(_) }
+
+  if day.frames[at][guard] is :walking(_) { has_stopped(day, guard, at - 1) }
+}
+
+proof fn has_last_stop(day: Day, found: [Finding], stops: [Stop], guard: Int) {
+  require 0 <= guard < day.plan.guards.size and are_stops_of(day, guard, found, stops)
+  require any posts in day.frames { posts[guard] is :watching(_) | :resting(_) }
+  claim stops.size > 0 and has_no_stop_from(day, guard, stops[stops.size - 1].span.end)
+
+  prove every stop in stops { stop.span.start < stop.span.end } by {
+    prove is_true_stop(day, guard, found, stop)
+  }
+
+  prove every stop in stops { stop.span.end <= stops[stops.size - 1].span.end }
 }
 
 // A line of the card of unwatched water.

@@ -6,8 +6,8 @@ import ./plan { Id, Loop, Plan }
 import ./post { Post }
 import ./relief { fills_shifts, is_on_foot, is_prompt, keeps_to_loops, next_posts, opening_posts }
 import ./relief {
-  heads_the_right_way, leaves_station, opens_in_order, shares_no_chair, staffed_chairs_open,
-  starts_shifts, waits_for_relief,
+  heads_the_right_way, leaves_station, openers, opens_in_order, shares_no_chair,
+  staffed_chairs_open, starts_shifts, waits_for_relief,
 }
 import ./trial { Trial }
 
@@ -78,7 +78,7 @@ pub proof fn chairs_stay_taken(day: Day, tower: Id, at: Int) {
   if at > 0 { chairs_stay_taken(day, tower, at - 1) }
 }
 
-// With a guard for each of a loop's towers and nobody pulled, none of its chairs is ever empty.
+// With an opener for each of a loop's towers and nobody pulled, none of its chairs is ever empty.
 pub proof fn staffed_chairs_stay_taken(day: Day, tower: Int, at: Int) {
   require day.plan.has_distinct_ids() and day.trial.pull is none
   require 0 <= tower < day.plan.towers.size and 0 <= at < day.frames.size
@@ -86,7 +86,7 @@ pub proof fn staffed_chairs_stay_taken(day: Day, tower: Int, at: Int) {
   spec loop_id = day.plan.towers[tower].loop_id
 
   require loop_id is not none
-  require day.plan.guards.count(it => it.loop_id == loop_id)
+  require openers(day.plan, loop_id, day.plan.guards.size)
     >= day.plan.towers.count(it => it.loop_id == loop_id)
 
   claim day.frames[at].has(:watching(day.plan.towers[tower].id))

@@ -1,4 +1,4 @@
-// Why taking the first free tower gives a loop's nth guard its nth tower.
+// Why taking the first free tower gives a loop's nth opener its nth tower.
 part of relief
 
 // How many of the loop's towers are among the plan's first `count`.
@@ -13,7 +13,7 @@ spec fn has_opened(plan: Plan, posts: [Post]) -> Bool {
   posts.size <= plan.guards.size
     and (every at, post in posts { post == opening_post(plan, at) })
     and every at, tower in plan.towers {
-      placed = plan.guards[..posts.size].count(guard => guard.loop_id == tower.loop_id)
+      placed = openers(plan, tower.loop_id, posts.size)
       posts.has(:watching(tower.id)) == (rank(plan, tower.loop_id, at) < placed)
     }
 }
@@ -50,6 +50,7 @@ proof fn rank_is_position(plan: Plan, loop_id: Id?, at: Int) {
 
 proof fn next_guard_opens(plan: Plan, posts: [Post]) {
   require plan.has_distinct_ids() and has_opened(plan, posts) and posts.size < plan.guards.size
+  require plan.is_opener(plan.guards[posts.size])
 
   spec loop_id = plan.guards[posts.size].loop_id
   spec free =
@@ -60,7 +61,7 @@ proof fn next_guard_opens(plan: Plan, posts: [Post]) {
   }
 
   ids_differ(plan)
-  spec placed = plan.guards[..posts.size].count(guard => guard.loop_id == loop_id)
+  spec placed = openers(plan, loop_id, posts.size)
   ranks_skip_nothing(plan, loop_id, placed, free else plan.towers.size)
   if free is some(at) { rank_is_position(plan, loop_id, at) }
 }
@@ -70,9 +71,11 @@ pub proof fn staffed_chairs_open(plan: Plan, posts: [Post], tower: Int) {
 
   spec loop_id = plan.towers[tower].loop_id
 
-  require every at, guard in plan.guards { guard.loop_id != loop_id or posts[at] != :off_shift }
-  require plan.guards.count(it => it.loop_id == loop_id)
-    >= plan.towers.count(it => it.loop_id == loop_id)
+  require every at, guard in plan.guards {
+    if guard.loop_id == loop_id and plan.is_opener(guard) { posts[at] != :off_shift }
+  }
+
+  require openers(plan, loop_id, plan.guards.size) >= plan.towers.count(it => it.loop_id == loop_id)
 
   claim posts.has(:watching(plan.towers[tower].id))
 
@@ -81,14 +84,12 @@ pub proof fn staffed_chairs_open(plan: Plan, posts: [Post], tower: Int) {
 }
 
 proof fn has_nth_guard(plan: Plan, loop_id: Id?, nth: Int, count: Int) {
-  require 0 <= count <= plan.guards.size
-    and 0 <= nth < plan.guards[..count].count(it => it.loop_id == loop_id)
+  require 0 <= count <= plan.guards.size and 0 <= nth < openers(plan, loop_id, count)
   claim any at in 0..count {
     plan.guards[at].loop_id == loop_id
-      and plan.guards[..at].count(it => it.loop_id == loop_id) == nth
+      and plan.is_opener(plan.guards[at])
+      and openers(plan, loop_id, at) == nth
   }
 
-  if nth < plan.guards[..count - 1].count(it => it.loop_id == loop_id) {
-    has_nth_guard(plan, loop_id, nth, count - 1)
-  }
+  if nth < openers(plan, loop_id, count - 1) { has_nth_guard(plan, loop_id, nth, count - 1) }
 }
