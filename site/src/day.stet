@@ -1,7 +1,7 @@
 // A plan, played out minute by minute. All that the page shows is read from a Day.
 import ./call_out { is_called_out, last_relief, someone_is_next, tick_after }
 import ./dispatch { Dispatcher }
-import ./duty { is_due_off }
+import ./duty { is_due_off, is_rostered }
 import ./plan { Id, Loop, Plan }
 import ./post { Post }
 import ./relief { fills_shifts, is_on_foot, is_prompt, keeps_to_loops, next_posts, opening_posts }
@@ -78,6 +78,13 @@ pub proof fn chairs_stay_taken(day: Day, tower: Id, at: Int) {
   if at > 0 { chairs_stay_taken(day, tower, at - 1) }
 }
 
+// No end of a shift empties a chair, even during a test. Only a pull of the guard in it can.
+pub proof fn only_a_pull_empties_a_chair(day: Day, guard: Int, tower: Id, at: Int) {
+  require 0 <= guard < day.plan.guards.size and 0 < at < day.frames.size
+  require day.frames[at - 1][guard] == :watching(tower) and not day.frames[at].has(:watching(tower))
+  claim day.trial.pulls(day.plan.guards[guard], day.plan.hours.start + at)
+}
+
 // With an opener for each of a loop's towers and nobody pulled, none of its chairs is ever empty.
 pub proof fn staffed_chairs_stay_taken(day: Day, tower: Int, at: Int) {
   require day.plan.has_distinct_ids() and day.trial.pull is none
@@ -115,4 +122,45 @@ pub proof fn reliefs_set_off(day: Day, rota: Loop, at: Int, spare: Int) {
   prove at >= tick_after(rota, last_relief(day.plan, rota.id, day.frames[..at]))
 
   someone_is_next(day.plan, day.trial, day.frames[at - 1], day.plan.hours.start + at, spare)
+}
+
+// Nobody is there before their start, or on a day that they're off.
+pub proof fn nobody_comes_early(day: Day, guard: Int, at: Int) {
+  require 0 <= guard < day.plan.guards.size and 0 <= at < day.frames.size
+  require day.frames[at][guard] != :off_shift
+  claim day.plan.works_today(day.plan.guards[guard])
+  claim if day.plan.guards[guard].hours.start is some(start) { day.plan.hours.start + at >= start }
+
+  if at > 0 and day.frames[at - 1][guard] != :off_shift { nobody_comes_early(day, guard, at - 1) }
+}
+
+// Nobody is missing during their hours, unless they're pulled.
+pub proof fn nobody_leaves_early(day: Day, guard: Int, at: Int) {
+  require 0 <= guard < day.plan.guards.size and 0 <= at < day.frames.size
+  require is_rostered(day.plan, day.trial, day.plan.guards[guard], day.plan.hours.start + at)
+  claim day.frames[at][guard] != :off_shift
+}
+
+// Whoever is gone in their hours' last minute or later, at home or pulled, never comes back.
+pub proof fn nobody_comes_back(day: Day, guard: Int, gone: Int, at: Int) {
+  require 0 <= guard < day.plan.guards.size and 0 <= gone <= at < day.frames.size
+  require day.plan.hours.start + gone + 1 >= day.plan.hours_of(day.plan.guards[guard]).end
+  require day.frames[gone][guard] == :off_shift
+  claim day.frames[at][guard] == :off_shift
+
+  if at > gone { nobody_comes_back(day, guard, gone, at - 1) }
+}
+
+// A guard who works from opening to closing is never due off, whatever the handover, and is there
+// unless they're pulled.
+pub proof fn whole_days_have_no_handover(day: Day, guard: Int, at: Int, before: [Post]) {
+  require 0 <= guard < day.plan.guards.size and 0 <= at < day.frames.size
+
+  spec person = day.plan.guards[guard]
+  spec minute = day.plan.hours.start + at
+
+  require person.loop_id is not none and day.plan.hours_of(person) == day.plan.hours
+
+  claim not is_due_off(day.plan, person, before, minute)
+  claim (day.frames[at][guard] == :off_shift) == day.trial.pulls(person, minute)
 }

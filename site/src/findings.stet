@@ -170,6 +170,19 @@ pub proof fn long_work_is_listed(day: Day, found: [Finding], guard: Int, first: 
   prove is_flaw(day, :no_break, day.plan.guards[guard].id, spell)
 }
 
+// Nor does a minute that a guard is still there, past the end that was entered for them.
+pub proof fn late_minutes_are_listed(day: Day, found: [Finding], guard: Int, at: Int) {
+  require lists_the_flaws(day, found)
+  require 0 <= guard < day.plan.guards.size and 0 <= at < day.frames.size
+  require day.plan.guards[guard].hours.end is some(end) and day.plan.hours.start + at >= end
+  require day.frames[at][guard] != :off_shift
+  claim is_covered(found, :held_over, day.plan.guards[guard].id, day.plan.hours.start + at)
+
+  if held_over(day, guard) is some(span) {
+    prove is_flaw(day, :held_over, day.plan.guards[guard].id, span)
+  }
+}
+
 fn stretch_findings(day: Day, stretch: Stretch) -> List<Finding> {
   claim every it in result {
     it.flaw == :unwatched

@@ -106,6 +106,12 @@ pub spec fn is_held_over(day: Day, guard: Int, span: Span) -> Bool {
 pub fn held_over(day: Day, guard: Int) -> Span? {
   require 0 <= guard < day.plan.guards.size
   claim every span: Span { (result == span) == is_held_over(day, guard, span) }
+  claim every at, posts in day.frames {
+    minute = day.plan.hours.start + at
+    if minute >= day.plan.hours_of(day.plan.guards[guard]).end and posts[guard] != :off_shift {
+      result is some(span) and span.start <= minute < span.end
+    }
+  }
 
   (start, end) = (day.plan.hours_of(day.plan.guards[guard]).end, leaves_at(day, guard))
   if start < end { Span { start, end } } else { none }
