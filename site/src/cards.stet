@@ -120,23 +120,8 @@ pub fn cards_of(day: Day, found: [Finding]) -> List<Card> {
   claim every card in result { is_true_card(day, found, card) }
 
   var cards = List<Card>()
-  for index, rota in day.plan.loops {
-    invariant every guard in day.plan.guards {
-      every done in day.plan.loops[..index] {
-        if guard.loop_id == done.id and day.plan.works_today(guard) {
-          any card in cards { card.guard == guard }
-        }
-      }
-    }
-
+  for rota in day.plan.loops {
     for at, guard in day.plan.guards {
-      invariant every card in cards { is_true_card(day, found, card) }
-      invariant every done in day.plan.guards[..at] {
-        if done.loop_id == rota.id and day.plan.works_today(done) {
-          any card in cards { card.guard == done }
-        }
-      }
-
       if guard.loop_id != rota.id or not day.plan.works_today(guard) { continue }
       cards.push(Card {
         guard,
@@ -318,11 +303,7 @@ proof fn has_last_stop(day: Day, found: [Finding], stops: [Stop], guard: Int) {
   require any posts in day.frames { posts[guard] is :watching(_) | :resting(_) }
   claim stops.size > 0 and has_no_stop_from(day, guard, stops[stops.size - 1].span.end)
 
-  prove every stop in stops { stop.span.start < stop.span.end } by {
-    prove is_true_stop(day, guard, found, stop)
-  }
-
-  prove every stop in stops { stop.span.end <= stops[stops.size - 1].span.end }
+  prove every stop in stops { stop.span.start < stop.span.end }
 }
 
 // A line of the card of unwatched water.

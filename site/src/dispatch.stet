@@ -57,6 +57,7 @@ pub fn Dispatcher.send(
         }
     }
 
+    // Each loop so far has sent its next guard, if a relief is due or a chair calls for cover.
     invariant every i in 0..posts.size {
       sent.has(i)
         == (is_next_out(plan, trial, posts, minute, i) and any index in 0..at {

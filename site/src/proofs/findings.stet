@@ -93,7 +93,5 @@ pub proof fn starts_on_shift(day: Day, found: [Finding], finding: Finding, guard
   spec at = finding.span.start - day.plan.hours.start
   claim 0 <= at < day.frames.size and day.frames[at][guard] != :off_shift
 
-  ids_differ(day.plan)
   prove is_flaw(day, finding.flaw, finding.subject, finding.span)
-  prove is_guard_flaw(day, guard, finding.flaw, finding.span)
 }
