@@ -9,7 +9,9 @@ pub view CardSheet() {
   live gaps = gaps_of(desk.planned, desk.found_in_plan)
 
   <div class="sheet">
-    if @deck.is_empty() {
+    if @deck.is_empty() and desk.plan.has_guards_in_loops() {
+      <p class="empty">"No guard in a loop works while the beach is open."</p>
+    } else if @deck.is_empty() {
       <p class="empty">"Put a guard in a loop, and their card will be here."</p>
     } else if not desk.found_in_plan.is_empty() {
       <p class="alert warning screen-only">

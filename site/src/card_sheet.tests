@@ -44,6 +44,16 @@ test "a card has the guard's hours as they're cut, and says when to go home" {
   expect card(tab, "Bo", ":is(.ending, .home)") == ["Until closing"]
 }
 
+test "if everyone's hours miss the day, the totals and the cards say why they're empty" {
+  var beach = small_plan()
+  for edit guard in beach.guards { guard.hours = OwnHours { end: 600 } }
+  tab = open_with(beach)
+  for screen in ["The day", "Cards"] {
+    tab.click(screen)
+    expect tab.is_visible("No guard in a loop works while the beach is open.")
+  }
+}
+
 test "a stop shows all of its warnings" {
   tab = open_with(strict_plan())
   tab.click("Cards")

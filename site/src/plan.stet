@@ -114,6 +114,8 @@ pub fn Plan.works_today(self, guard: Guard) -> Bool {
   guard.loop_id is not none and @hours_of(guard).minutes() > 0
 }
 
+pub fn Plan.has_guards_in_loops(self) -> Bool { @guards.any(guard => guard.loop_id is not none) }
+
 // Whether the guard's hours begin at opening.
 pub fn Plan.is_opener(self, guard: Guard) -> Bool { @hours_of(guard).has(@hours.start) }
 
