@@ -1,9 +1,9 @@
 # Lifeguard Tower Rotation
 
 A beach roster that follows guards as they relieve one another from tower to tower, and shows
-unwatched water, overlong turns, short breaks, work with no break, rookies left alone and missing
-qualifications. It's a web page with no server, written in Stet, whose pages are experimental. It
-has only been tried in Chromium.
+unwatched water, overlong turns, short breaks, work with no break, guards held over, rookies left
+alone and missing qualifications. It's a web page with no server, written in Stet, whose pages are
+experimental. It has only been tried in Chromium.
 
     stet run --watch    # serves it, with Node 22.15 or later
     stet test           # runs the tests, some of them in Chromium
@@ -19,8 +19,8 @@ It opens on a sample beach that has two flaws to mend.
 - **Loops** is where you drag towers and guards into order, and enter walking times, with each
   tower's walk to the station. It says how long breaks are only where all of a loop's guards work
   the whole day. One who's left with no minutes stays in the loop as "off today", and isn't counted.
-- **Guards** has the rookies, the qualifications and each guard's hours. **Beach** has its own hours,
-  the limits, the handover, the stretches of water and what each tower sees and needs.
+- **Guards** has the rookies, the qualifications and each guard's hours. **Beach** has its own
+  hours, the limits, the handover, the stretches of water and what each tower sees and needs.
 - **Cards** has a rotation card for each guard, to print. If the plan leaves any water unwatched, a
   card that lists it comes first. They show the plan, and never a test, and nothing stops printing.
 
@@ -52,8 +52,9 @@ choices.
   the day these are cut to the beach's hours, and what was entered stays. A guard who's left with no
   minutes is off today, like one in no loop.
 - **A shift** is the guard's hours and any time held over, less any time pulled away.
-- **Arriving.** The guards whose hours begin at opening open their loop's towers in order. The others
-  come to the station at their start, and can be sent out a minute later. All loops share one station.
+- **Arriving.** The guards whose hours begin at opening open their loop's towers in order. The
+  others come to the station at their start, and can be sent out a minute later. All loops share one
+  station.
 - **Reliefs.** At each of the loop's intervals, the longest-rested guard walks to the first tower,
   whose guard then walks to the second, and so on. The last walks back to rest.
 - **Due off.** A guard whose end is before closing is due off from Handover minutes before it. But
@@ -63,9 +64,9 @@ choices.
   Relieved while due off, they walk straight to the station, and that round of reliefs stops.
 - **Going home.** A guard who's at the station goes home at their end, and isn't sent out in that
   minute. Anyone else goes home on reaching it, with no minute of rest.
-- **Held over** is found once for a guard who works past their end, from that end until they go home,
-  are pulled, or the beach closes. Every other check applies to those minutes too. The card warns of
-  it on the last stop.
+- **Held over** is found once for a guard who works past their end, from that end until they go
+  home, are pulled, or the beach closes. Every other check applies to those minutes too. The card
+  warns of it on the last stop.
 - **Delays.** Reliefs stay on the clock, so a slow lap shortens a break. If nobody is back when one
   is due, it goes a minute after someone is. Crowds slow the walks that begin in their hours.
 - **Pulls.** A pulled guard goes at once, without a relief, and comes back to the station. If that
@@ -74,8 +75,8 @@ choices.
   come back.
 - **A lane says "Pulled"** for the part of the pull that's within the guard's hours. For a pull that
   begins while they're held over, it says so until the pull ends or they would have gone home.
-- **Cover** goes round the chair's own loop. It never skips to the empty chair, or comes from another
-  loop.
+- **Cover** goes round the chair's own loop. It never skips to the empty chair, or comes from
+  another loop.
 - **Walks** take as long in either direction, and five minutes until they're timed. Two guards who
   reach a chair together take it a minute apart.
 - **An untimed walk** is no finding. The day names each that someone starts in the day shown, once
@@ -109,20 +110,25 @@ the plan share an id.
 
 | Rule | Where |
 |-|-|
-| A loop's guards open its towers in order, and any others start at the station (†). | `relief`, `day` |
-| A guard sits only at their own loop's towers, and every walk leads to that loop's next stop. | `plan`, `relief`, `day` |
-| A guard leaves the station exactly when they're the longest rested of their loop, and it either has a relief due by its own interval or has an empty chair with no relief heading toward it. A loop with no towers sends nobody. | `call_out`, `dispatch`, `day` |
-| So at each of a loop's intervals someone does set off, if it has towers and a guard at the station. | `day` |
+| A guard's hours for the day are just the minutes of what was entered that the beach is open for. | `plan` |
+| A guard in a loop is there all through their hours unless they're pulled, and nobody is there before their start. Past their end, they stay just until they reach the station or are pulled, with no minute of rest, and never come back. | `duty`, `relief`, `day`, `shifts` |
+| The guards whose hours begin at opening open their loop's towers in order (†). Everyone else starts at the station. | `relief`, `day` |
+| A guard is due off exactly from Handover minutes before an end that's before closing, if all of their loop's chairs were taken the minute before. | `duty` |
+| A guard sits only at their own loop's towers. One who's relieved while due off walks to the station, and every other walk leads to the loop's next stop. | `plan`, `relief`, `day` |
+| A guard leaves the station exactly when they're the longest rested of those in their loop who are within their hours and not due off, and it either has a relief due by its own interval or has a chair that calls for cover with no relief heading toward it. A chair calls if it's empty or its guard is due off. A loop with no towers sends nobody. | `call_out`, `dispatch`, `day` |
+| So at each of a loop's intervals someone does set off, if it has towers and a guard at the station who can be sent. | `day` |
 | After opening, a guard gets to a chair only by a walk to it. A walk takes just its time and its delay, unless it ends at a chair that another guard takes in that minute, or the walker is pulled. | `plan`, `trial`, `relief`, `day` |
 | A guard who isn't pulled leaves a chair exactly in the minute that another, who has walked there, takes it. No two share a chair. | `relief`, `day` |
-| So, with nobody pulled, a chair that's taken at opening is never empty, however slow the walks are. That's every chair of a loop that has a guard for each (†). | `day` |
+| So no end of a shift ever empties a chair, and only a pull of the guard in it can. With nobody pulled, a chair that's taken at opening is never empty, however slow the walks are. That's every chair of a loop that has a guard for each at opening (†). | `day` |
+| A guard who works from opening to closing is never due off, whatever Handover is, and is there whenever they aren't pulled. | `day` |
 | Every minute of a shift is exactly one of watching, walking or resting, and the three totals add up to the shift. | `trial`, `day`, `shifts` |
-| The findings have every unwatched spell, unqualified turn, spell alone, overlong turn, short break and spell of work over the limit, each with its stretch or guard and its exact times, and nothing else. They're in order of time. None is there twice (†). | `water`, `shifts`, `work`, `limits`, `findings` |
-| So a finding covers each minute in which no guard is in a chair that sees a stretch, since walking and resting never count. One also covers each minute that a guard sits in any tower without all that it needs, or sits past the limit. | `findings` |
+| The findings have every unwatched spell, unqualified turn, spell alone, overlong turn, short break, spell of work over the limit and time held over, each with its stretch or guard and its exact times, and nothing else. They're in order of time. None is there twice (†). | `water`, `shifts`, `work`, `limits`, `findings` |
+| So a finding covers each minute in which no guard is in a chair that sees a stretch, since walking and resting never count. One also covers each minute that a guard sits in any tower without all that it needs, sits past the limit, or works past their end. | `findings` |
 | If a guard's work goes on for longer than the limit with no proper rest in it, one finding covers all of that work. | `work`, `findings` |
 | The untimed walks of a day are just those that someone starts and nobody has timed, once each. | `walks` |
-| The figures for water and rookies are the minutes on the clock that their findings cover, and the other four are the numbers of findings. | `findings` |
-| Each guard in a loop has a card, with all of their turns and rests in order, at the right times and towers. Each of their findings is a warning on the stop where it begins, or for a spell of work that a walk opens, on the rest before (†). | `cards` |
+| The figures for water and rookies are the minutes on the clock that their findings cover, and the other five are the numbers of findings. | `findings` |
+| Just the guards who work today have a card, with all of their turns and rests in order, at the right times and towers. Each of their findings is a warning on the stop where it begins, or for a spell of work that a walk opens, on the rest before. Held over is on the last stop (†). | `cards` |
+| A card has a time to go home exactly when its guard leaves before closing, and it's the first minute from their end in which they're gone. | `shifts`, `cards` |
 | A stop that's followed by an untimed walk ends with "(not timed)". | `cards` |
 | The lines of the card of unwatched water are the unwatched findings, in their order, each with its stretch's name and its times. | `cards` |
 | A pull or the crowds are cut to the beach's hours, which changes no shift or delay within them, and never shrinks a test to no minutes. | `trial` |
@@ -136,6 +142,9 @@ return, so it's only tested that working out a day never panics.
 - The wording of the findings and of the cards, which includes the missing qualifications, whom to
   wait for, where to walk next and for how long, and that a timed walk isn't called a guess. Random
   beaches are compared with plain models of both, and the warnings' words with worked examples.
+- A card's heading, and which minutes of a lane say "Pulled".
+- That a crew who all work the whole day moves just as it did before there were shifts. It's
+  compared with worked examples and the model, and with itself under any Handover.
 - The order of the cards, that no guard has two, and that the card of unwatched water is printed.
 - That an untimed walk keeps the day from being called sound.
 - That removing and moving things keeps ids distinct, and that a plan mentions nothing that it
@@ -150,7 +159,7 @@ return, so it's only tested that working out a day never panics.
   hand. Printing is tested as far as the print styles, and not on paper.
 
 The proved rules of movement are also compared with a separate model of chairs and queues, for one
-loop and for three at once.
+loop and for three at once, on whole days and on staggered shifts.
 
 ## The code
 
@@ -165,5 +174,5 @@ MultiSelect, range slider, file button, icons and undo. These parts were left:
 
 - extra/zoomable, since the picture only needs to scroll sideways, and clicks on it pull guards.
 - extra/panes, since nothing needs resizing.
-- extra/data_table, for the timeline, which is a drawing, and for the cards, which are short lists of
-  steps that have to print whole.
+- extra/data_table, for the timeline, which is a drawing, and for the cards, which are short lists
+  of steps that have to print whole.
