@@ -63,7 +63,13 @@ pub view TotalsTable() {
     <data_table.Table
       table={@table}
       label="Minutes of each guard"
-      empty={if desk.plan.has_guards_in_loops() { "No guard in a loop works while the beach is open." } else { "No guard is in a loop yet." }}
+      empty={
+        if desk.plan.has_guards_in_loops() {
+          "No guard in a loop works while the beach is open."
+        } else {
+          "No guard is in a loop yet."
+        }
+      }
     >
       view cell(row, field) { <Cell row={row} field={field}/> }
     </data_table.Table>
