@@ -48,5 +48,12 @@ fn has_empty_chair(plan: Plan, loop_id: Id?, posts: [Post]) -> Bool {
 
 // Whether the station may send the guard out, if they're resting there.
 pub fn can_be_sent(plan: Plan, trial: Trial, guard: Guard, before: [Post], minute: Int) -> Bool {
+  claim result
+    == if is_due_off(plan, guard, before, minute) {
+      false
+    } else {
+      is_on_shift(plan, trial, guard, :resting(minute), minute)
+    }
+
   is_rostered(plan, trial, guard, minute) and not is_due_off(plan, guard, before, minute)
 }

@@ -117,7 +117,11 @@ pub fn Plan.works_today(self, guard: Guard) -> Bool {
 pub fn Plan.has_guards_in_loops(self) -> Bool { @guards.any(guard => guard.loop_id is not none) }
 
 // Whether the guard's hours begin at opening.
-pub fn Plan.is_opener(self, guard: Guard) -> Bool { @hours_of(guard).has(@hours.start) }
+pub fn Plan.is_opener(self, guard: Guard) -> Bool {
+  claim result == (@hours_of(guard).start == @hours.start and @hours_of(guard).end > @hours.start)
+
+  @hours_of(guard).has(@hours.start)
+}
 
 pub fn Plan.site_name(self, site: Site) -> Text {
   :tower(id) = site else return "Station"
