@@ -99,8 +99,16 @@ html, body { background: var(--sand); }
 
 @media (width < 40rem) {
   .app { padding-inline: 0.6rem; }
-  .editor-table td.wrap { flex-basis: 100%; grid-column: 1 / -1; }
-  .editor-table select { min-width: 9rem; }
+  .editor-table td.wrap {
+    display: grid;
+    flex-basis: 100%;
+    grid-column: 1 / -1;
+    grid-template-columns: minmax(0, 1fr);
+    gap: 0;
+    padding-inline: 0;
+  }
+  .editor-table td.wrap::before { margin-inline: 0; }
+  .editor-table select { min-width: 8rem; }
 }
 
 @media print {

@@ -93,12 +93,14 @@ test "a start is offered only before the end, and an end only after the start" {
   expect tab.value("Ann ends") == "640"
 }
 
-test "a guard's hours fit a phone" {
-  tab = open_with(small_plan())
-  tab.resize(each(320, 390), 740)
+test "a guard's fields fit a phone" {
+  set_time_limit(120s)
+  tab = open_tab("/")
+  tab.resize(each(320, 360, 390), 740)
   tab.click("Guards")
+  expect not tab.overflows_horizontally(css(".editor-table td:has(input, select)"))
   panel = tab.bounding_box(css(".editor-table"))
-  for field in ["Ann starts", "Ann ends"] {
+  for field in ["Noor starts", "Noor ends"] {
     box = tab.bounding_box(field)
     expect box.width > 100.0 and panel.x < box.x and box.x + box.width < panel.x + panel.width
   }
