@@ -10,17 +10,26 @@ experimental. It has only been tried in Chromium.
     stet prove          # proves the claims
     stet release        # writes the site to site/dist
 
+## Open question
+
+**May a guard who leaves on time ever leave a chair empty?** The owner asked that they go home at
+their end, but no end of a shift may empty a chair. So one who's still in a chair stays until
+they're relieved, and is reported as Held over. A tick alone doesn't keep a minor within capped
+hours: Held over has to be None too.
+
 ## Using it
 
 It opens on a sample beach that has two flaws to mend.
 
 - **The day** plays the reliefs on a picture of the beach and on a timeline, and lists what goes
-  wrong. To test the plan, click a guard to pull them away, or let crowds slow the walks.
+  wrong. To test the plan, click a guard to pull them away, or let crowds slow the walks. Whenever
+  the time of day moves, the timeline scrolls sideways to keep its marker in view.
 - **Loops** is where you drag towers and guards into order, and enter walking times, with each
   tower's walk to the station. It says how long breaks are only where all of a loop's guards work
   the whole day. One who's left with no minutes stays in the loop as "off today", and isn't counted.
-- **Guards** has the rookies, the qualifications and each guard's hours. **Beach** has its own
-  hours, the limits, the handover, the stretches of water and what each tower sees and needs.
+- **Guards** has the rookies, the qualifications, each guard's hours and who leaves on time.
+  **Beach** has its own hours, the limits, the handover, the stretches of water and what each tower
+  sees and needs.
 - **Cards** has a rotation card for each guard, to print. If the plan leaves any water unwatched, a
   card that lists it comes first. They show the plan, and never a test, and nothing stops printing.
 
@@ -34,7 +43,7 @@ brings back any of the last ten plans that were replaced, even after a reload.
   the capitals of its first mention, towers before guards, and repeats and blanks are dropped.
 - A file is refused if it lacks a part of a plan, or has a field that the page doesn't know. Only
   what older plans lack may be missing. "Longest without a break" is then 180 minutes, Handover is
-  20, and a guard works from Opening to Closing.
+  20, a guard works from Opening to Closing, and "Leaves on time" is unticked.
 - A guard's picked end must come after their picked start, in a file too.
 - A pull ends when its guard is off today, or gets another name by an Undo, a Redo or another tab.
   A pull or the crowds end when the beach's hours no longer reach them.
@@ -63,7 +72,14 @@ choices.
   chair calls for cover as an empty one does, and they watch until they're relieved, however late.
   Relieved while due off, they walk straight to the station, and that round of reliefs stops.
 - **Going home.** A guard who's at the station goes home at their end, and isn't sent out in that
-  minute. Anyone else goes home on reaching it, with no minute of rest.
+  minute. Anyone else goes home on reaching it, with no minute of rest, unless they leave on time.
+- **Leaves on time.** A guard with this tick goes home at their end, without having to reach the
+  station. Until then, the tick changes nothing. A walk that it cuts short counts up to their end,
+  and their card gives the whole walk's minutes. If it led to a tower, that round of reliefs stops,
+  even if they'd have arrived in that very minute.
+- **A ticked guard in a chair** at their end stays until they're relieved, and is held over for that
+  long. They then go home from the chair, with no walk, and that round stops. Their card says "Wait
+  for Kai, then go home".
 - **Held over** is found once for a guard who works past their end, from that end until they go
   home, are pulled, or the beach closes. Every other check applies to those minutes too. The card
   warns of it on the last stop.
@@ -102,6 +118,8 @@ These must always hold:
 - Nobody works before their start or after going home, and every minute that they work past their
   end is reported.
 - Where everyone works from opening to closing, Handover makes no difference to how anyone moves.
+- With nobody ticked, every day and every card is as it was before there was "Leaves on time".
+- A card's "Go home" line gives the minute that its guard really goes.
 
 ## What's proved
 
