@@ -69,6 +69,7 @@ html, body { background: var(--sand); }
 .panel tr { --row-background: var(--card); }
 .panel thead th { background: var(--card); }
 .editor-table :is(.name-field, select) { width: 100%; }
+.guards-table th, .guards-table th * { white-space: normal; }
 .hint { color: var(--muted-foreground); font-size: 0.82rem; }
 
 .day {

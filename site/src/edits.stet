@@ -132,6 +132,12 @@ pub fn set_hours(edit plan: Plan, id: Id, hours: OwnHours) {
   if edit plan.guards.first_where(it => it.id == id) is some(guard) { guard.hours = hours }
 }
 
+pub fn set_leaves_on_time(edit plan: Plan, id: Id, leaves_on_time: Bool) {
+  if edit plan.guards.first_where(it => it.id == id) is some(guard) {
+    guard.leaves_on_time = leaves_on_time
+  }
+}
+
 pub fn qualifications_in(plan: Plan) -> List<Text> {
   named = plan.towers.flat_map(it => it.needs) + plan.guards.flat_map(it => it.qualifications)
   distinct(named).sorted()

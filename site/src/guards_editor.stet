@@ -16,11 +16,12 @@ pub view GuardsEditor() {
     data_table.column("loop", "Loop", width: 160, has_data: false),
     data_table.column("starts", "Starts", width: 130, has_data: false),
     data_table.column("ends", "Ends", width: 130, has_data: false),
+    data_table.column("leaves_on_time", "Leaves on time", sortable: false, width: 76),
     data_table.actions_column("Remove"),
   ]
   live table = data_table.table(desk.plan.guards, guard => "{guard.id}", @columns, is_paged: false)
 
-  <section class="panel editor-table">
+  <section class="panel editor-table guards-table">
     <header class="row">
       <h2>"Guards"</h2>
       <span class="end"><AddButton label="Add a guard" add={edits.add_guard}/></span>
@@ -56,6 +57,12 @@ view Cell(guard: Guard, field: Str) {
     />
     "starts" => <StartField guard={guard}/>
     "ends" => <EndField guard={guard}/>
+    "leaves_on_time" => <input
+      type="checkbox"
+      aria-label="{guard.name} leaves on time"
+      checked={guard.leaves_on_time}
+      on.change={desk.change(it => edits.set_leaves_on_time(edit it, guard.id, checked))}
+    />
     else => <RemoveButton id={guard.id} name={guard.name}/>
   }
 }

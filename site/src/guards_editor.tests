@@ -81,6 +81,23 @@ test "a guard's hours are picked, kept, and set to follow the beach again" {
   expect tab.value("Bo starts") == "" and tab.value("Bo ends") == "675"
 }
 
+test "one guard is ticked to leave on time, and that's kept until it's unticked" {
+  set_time_limit(120s)
+  tab = open_with(small_plan())
+  unchanged = tab.stored(:local, "plan")
+  tab.click("Guards")
+  tab.click("Bo leaves on time")
+  tab.reload()
+  tab.click("Guards")
+  expect ["Ann leaves on time", "Bo leaves on time", "Bo is a rookie"].map(it => tab.is_checked(it))
+    == [false, true, false]
+
+  tab.click("Bo leaves on time")
+  expect tab.stored(:local, "plan") == unchanged
+  tab.click("Undo")
+  expect tab.is_checked("Bo leaves on time")
+}
+
 test "a start is offered only before the end, and an end only after the start" {
   var beach = small_plan()
   beach.guards[0].hours = OwnHours { start: 615, end: 640 }
@@ -104,4 +121,14 @@ test "a guard's fields fit a phone" {
     box = tab.bounding_box(field)
     expect box.width > 100.0 and panel.x < box.x and box.x + box.width < panel.x + panel.width
   }
+
+  tick = tab.bounding_box("Noor leaves on time")
+  expect panel.x < tick.x and tick.x + tick.width < panel.x + panel.width
+}
+
+test "the guards' columns and their headings fit a small laptop" {
+  tab = open_tab("/")
+  tab.resize(1024, 740)
+  tab.click("Guards")
+  expect not tab.overflows_horizontally(css(".editor-table :is(.data-table, th:nth-last-child(2))"))
 }

@@ -50,9 +50,16 @@ pub fn strict_plan() -> Plan {
   beach
 }
 
+// The plan's text as it was saved before guards could leave on time.
+pub fn text_before_ticks(plan: Plan) -> Text {
+  text = json.encode(plan).replace(`,"leaves_on_time":false`, "")
+  if text.contains("leaves_on_time") { panic("a guard's tick is still there") }
+  text
+}
+
 // The plan's text as it was saved before guards had hours of their own.
 pub fn text_before_shifts(plan: Plan) -> Text {
-  text = json.encode(plan).replace(`,"hours":{"start":null,"end":null}`, "")
+  text = text_before_ticks(plan).replace(`,"hours":{"start":null,"end":null}`, "")
   if text.contains("null") { panic("a guard's hours are still there") }
   var tree = json.parse(text).tree()
   _ = tree.remove("handover") else panic("every plan has a handover")

@@ -34,6 +34,7 @@ pub data Guard {
   qualifications: List<Text> = [],
   loop_id: Id? = none,
   hours: OwnHours = OwnHours {},
+  leaves_on_time: Bool = false,
 }
 
 // A relief sets off from the station every `interval`, and goes round the loop's towers in the

@@ -1,5 +1,5 @@
 import test_tabs { css, open_blank_tab, open_tab, role }
-import ./helpers { older_text, small_plan, strict_plan, text_before_shifts }
+import ./helpers { older_text, small_plan, strict_plan, text_before_shifts, text_before_ticks }
 import ./pages { enter, figures, lane, open_text, open_with }
 import ./shelf { Shelf }
 
@@ -132,7 +132,7 @@ test "a plan that a later version kept in the browser is still read" {
 test "an older file, kept plan or replaced plan opens with the first values of what it lacks" {
   set_time_limit(120s)
   beach = Plan { ..sample_plan(), name: "Old Beach" }
-  text = each(older_text(beach), text_before_shifts(beach))
+  text = each(older_text(beach), text_before_shifts(beach), text_before_ticks(beach))
   way = each("file", "kept", "replaced")
   tab = open_blank_tab()
   if way == "kept" { tab.store(:local, "plan", text) }
@@ -152,6 +152,7 @@ test "an older file, kept plan or replaced plan opens with the first values of w
   expect tab.value("Handover") == "20"
   tab.click("Guards")
   expect tab.value("Kai starts") == "" and tab.value("Kai ends") == ""
+  expect not beach.guards.any(guard => tab.is_checked("{guard.name} leaves on time"))
   expect figures(tab) == ["None", "4", "1 h 48 min", "None", "None", "None", "None"]
 }
 
