@@ -1,5 +1,7 @@
 import random
-import ./helpers { crowded, pulling, random_plan, random_trial, small_plan, two_loops }
+import ./helpers {
+  crowded, pulling, punctual_plan, random_plan, random_trial, small_plan, staggered_plan, two_loops,
+}
 import ./clock { Span }
 import ./plan { Guard, Loop, Minutes, OwnHours, Site, TimedWalk, Tower }
 
@@ -134,6 +136,53 @@ test "an empty chair in another loop keeps nobody on" {
   expect moves(Day(beach), 2) == "600 rest, 650 off"
 }
 
+// The small plan, where this guard leaves on time and is due off for only a minute.
+fn leaving(guard: Int, end: Int) -> Plan {
+  var beach = Plan { ..small_plan(), handover: 1 }
+  beach.guards[guard].hours = OwnHours { end }
+  beach.guards[guard].leaves_on_time = true
+  beach
+}
+
+test "a guard who leaves on time goes home in the middle of a walk to the station" {
+  expect moves(Day(leaving(1, 638)), 1) == "600 Far, 635 walk, 638 off"
+}
+
+test "a round stops when its walker leaves on time, even in the minute that they'd arrive" {
+  end = each(634, 635)
+  day = Day(leaving(0, end))
+  expect moves(day, 0) == "600 Near, 632 walk, {end} off" and moves(day, 1) == "600 Far"
+}
+
+// Bo is due off from 10:14, and the cover takes five minutes to come round to him.
+test "a guard who leaves on time waits to be relieved, and goes home from the chair" {
+  day = Day(leaving(1, 615))
+  expect moves(day, 1) == "600 Far, 619 off"
+  expect moves(day, 0).starts_with("600 Near, 616 walk, 619 Far")
+  expect moves(Day(Plan { ..leaving(1, 615), handover: 5 }), 1) == "600 Far, 615 off"
+}
+
+test "a guard who leaves on time keeps their chair until closing if nobody comes" {
+  var beach = leaving(1, 615)
+  beach.guards.truncate(2)
+  expect moves(Day(beach), 1) == "600 Far"
+}
+
+test "a guard who leaves on time isn't relieved by one who goes home on the way" {
+  var beach = leaving(1, 615)
+  beach.guards[0].hours = OwnHours { end: 619 }
+  beach.guards[0].leaves_on_time = true
+  day = Day(beach)
+  expect moves(day, 0) == "600 Near, 616 walk, 619 off" and moves(day, 1) == "600 Far"
+}
+
+test "a guard who leaves on time doesn't go on to an empty chair after their end" {
+  var beach = leaving(0, 615)
+  beach.guards[1].loop_id = none
+  beach.guards[2].hours = OwnHours { start: 630 }
+  expect moves(Day(beach), 0) == "600 Near, 633 off"
+}
+
 type Few = Int where 0 <= it <= 4
 type Short = Int where 1 <= it <= 12
 type Offset = Int where 0 <= it <= 90
@@ -150,8 +199,14 @@ data Setup {
 
 // The same loop told from the chairs' side, with queues and countdowns in place of posts. Each
 // minute gives a word for each guard: the number of their chair, "walk", "rest" or "off". `shifts`
-// has each guard's hours, in minutes from opening.
-fn model(setup: Setup, legs: [Int], shifts: [Span], handover: Int) -> List<List<Text>> {
+// has each guard's hours, in minutes from opening, and `ticked` the guards who leave on time.
+fn model(
+  setup: Setup,
+  legs: [Int],
+  shifts: [Span],
+  handover: Int,
+  ticked: List<Int> = [],
+) -> List<List<Text>> {
   (count, interval) = (setup.guards.0 + setup.guards.1, setup.interval.0 + setup.interval.1)
   (pulled, leaves, returns) = setup.pull
   early = List.filled_by(count, at => at).filter(at => shifts[at].start <= 0 < shifts[at].end)
@@ -175,6 +230,9 @@ fn model(setup: Setup, legs: [Int], shifts: [Span], handover: Int) -> List<List<
       walkers.retain(walker => walker.0 != pulled)
     }
 
+    leaving_now = ticked.filter(guard => minute >= shifts[guard].end)
+    walkers.retain(walker => not leaving_now.has(walker.0))
+
     var onward = List<(Int, Int, Int)>(), back = List<Int>(), changed = List<Int>()
     spare = queue.find_where(guard => minute < shifts[guard].end and not due_off[guard])
     if minute > 0 and setup.towers > 0 and (is_due or is_urgent) and spare is some(place) {
@@ -188,7 +246,7 @@ fn model(setup: Setup, legs: [Int], shifts: [Span], handover: Int) -> List<List<
       } else if leg == setup.towers {
         back.push(guard)
       } else {
-        if chairs[leg] is some(sitter) {
+        if chairs[leg] is some(sitter) and not leaving_now.has(sitter) {
           // Only the last tower and the first have their walks to the station timed.
           home = if leg == setup.towers - 1 {
             legs[leg + 1]
@@ -326,9 +384,11 @@ test "three loops on staggered shifts each do as the model would" (
   seed: u32,
 ) {
   var beach = Plan { ..beach_of(setups), handover: 1 + Int(seed) % 45 }
+  ticked = random.stream(seed, 3).sample([0, 1, 2, 3, 4, 5, 6, 7], each(0, 5))
   for edit guard in beach.guards {
     own = random_shifts(seed, guard.loop_id else continue)[guard.id % 10]
     guard.hours = OwnHours { start: 607 + own.start, end: 607 + own.end }
+    guard.leaves_on_time = ticked.has(guard.id % 10)
   }
 
   day = Day(beach, trouble_of(setups[troubled], troubled))
@@ -336,7 +396,7 @@ test "three loops on staggered shifts each do as the model would" (
     pull = if id == troubled { setup.pull } else { (0, 0, 0) }
     alone = Setup { ..setup, pull, crowds: setups[troubled].crowds }
     expect words_of(day, id)
-      == model(alone, legs_of(alone), random_shifts(seed, id), beach.handover)
+      == model(alone, legs_of(alone), random_shifts(seed, id), beach.handover, ticked: ticked)
   }
 }
 
@@ -347,4 +407,21 @@ test "where everyone's hours cover the day, no handover changes it" (seed: u32, 
   }
 
   expect Day(beach, random_trial(seed)).frames == Day(random_plan(seed), random_trial(seed)).frames
+}
+
+test "the ticks change nothing until the first ticked guard's end" (seed: u32) {
+  beach = punctual_plan(seed)
+  ends = beach.guards
+    .filter(it => it.leaves_on_time and beach.works_today(it))
+    .map(it => beach.hours_of(it).end)
+  count = (ends.min() else 727) - 607
+  expect Day(beach, random_trial(seed)).frames[..count]
+    == Day(staggered_plan(seed), random_trial(seed)).frames[..count]
+}
+
+test "a tick makes no difference to a guard who ends at closing" (seed: u32) {
+  var beach = staggered_plan(seed)
+  for edit guard in beach.guards { guard.leaves_on_time = (guard.hours.end else 727) >= 727 }
+  expect Day(beach, random_trial(seed)).frames
+    == Day(staggered_plan(seed), random_trial(seed)).frames
 }

@@ -14,14 +14,22 @@ pub fn is_rostered(plan: Plan, trial: Trial, guard: Guard, minute: Int) -> Bool 
   guard.loop_id is not none and plan.hours_of(guard).has(minute) and not trial.pulls(guard, minute)
 }
 
-// Past their end, a guard stays on until they reach the station. `was` is their last minute's post.
-pub fn is_on_shift(plan: Plan, trial: Trial, guard: Guard, was: Post, minute: Int) -> Bool {
+// Past their end, a guard stays on until they reach the station. One who leaves on time goes from
+// wherever they are, but no end of a shift may empty a chair, so there they wait to be relieved.
+// `was` is their last minute's post, and `is_relieved` says that someone takes their chair now.
+pub fn is_on_shift(plan: Plan, trial: Trial, guard: Guard, was: Post, minute: Int, is_relieved: Bool = false) -> Bool {
+  spec wants_to_go = guard.leaves_on_time and plan.hours_of(guard).end <= minute
   claim result == match was {
     :off_shift | :resting(_) => is_rostered(plan, trial, guard, minute)
+    :walking(_) if wants_to_go => false
+    :watching(_) if wants_to_go and is_relieved => false
     :walking(walk) if walk.to == :station and minute >= walk.arrives =>
       is_rostered(plan, trial, guard, minute)
     else => not trial.pulls(guard, minute)
   }
+
+  is_free = is_relieved or was is not :watching(_)
+  if guard.leaves_on_time and is_free and minute >= plan.hours_of(guard).end { return false }
 
   is_out = was is :watching(_) | :walking(_) and not was.has_reached(:station, minute)
   if is_out { not trial.pulls(guard, minute) } else { is_rostered(plan, trial, guard, minute) }

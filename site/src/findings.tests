@@ -1,4 +1,4 @@
-import ./helpers { pulling, random_plan, random_trial, small_plan, staggered_plan }
+import ./helpers { pulling, punctual_plan, random_plan, random_trial, small_plan, staggered_plan }
 import ./plan { Guard, Loop, OwnHours, Plan }
 import ./post { Post }
 
@@ -206,7 +206,7 @@ fn in_order(found: [Finding]) -> List<Finding> {
 }
 
 test "the findings and the figures agree with a plain model" (seed: u32) {
-  day = Day(each(random_plan(seed), staggered_plan(seed)), random_trial(seed))
+  day = Day(each(random_plan(seed), staggered_plan(seed), punctual_plan(seed)), random_trial(seed))
   (found, expected) = (findings_of(day), model(day))
   expect in_order(found) == in_order(expected)
   expect found.map(it => it.span.start) == expected.map(it => it.span.start).sorted()

@@ -162,6 +162,13 @@ pub fn staggered_plan(seed: u32) -> Plan {
   beach
 }
 
+// A staggered beach on which most guards leave on time.
+pub fn punctual_plan(seed: u32) -> Plan {
+  var beach = staggered_plan(seed), rng = random.stream(seed, 4)
+  for edit guard in beach.guards { guard.leaves_on_time = rng.chance(0.7) }
+  beach
+}
+
 // A pull and some crowds for such a beach. Either may come to nothing.
 pub fn random_trial(seed: u32) -> Trial {
   var rng = random.stream(seed, 1)

@@ -31,8 +31,15 @@ pub spec fn fills_shifts(
   minute: Int,
 ) -> Bool {
   before.size == after.size == plan.guards.size and every i, post in after {
-    (post != :off_shift) == is_on_shift(plan, trial, plan.guards[i], before[i], minute)
+    is_relieved = is_taken_over(before[i], after, i)
+    (post != :off_shift)
+      == is_on_shift(plan, trial, plan.guards[i], before[i], minute, is_relieved: is_relieved)
   }
+}
+
+// The guard was in a chair, and another guard has it now.
+pub spec fn is_taken_over(was: Post, after: [Post], guard: Int) -> Bool {
+  was is :watching(_) and any other, post in after { other != guard and post == was }
 }
 
 // This is kept apart from `Post.has_reached`, so that a slip there can't also change the claims.
@@ -195,12 +202,17 @@ pub fn next_posts(
 
   List.filled_by(before.size, i => {
     guard = plan.guards[i]
-    if not is_on_shift(plan, trial, guard, before[i], minute) { return Post.off_shift }
+    is_relieved = before[i] is :watching(chair)
+      and relief_at(plan, trial, before, :tower(chair), minute) is not none
+    if not is_on_shift(plan, trial, guard, before[i], minute, is_relieved: is_relieved) {
+      return Post.off_shift
+    }
+
     match before[i] {
       :off_shift => :resting(minute)
       :resting(_) if sent.has(i) =>
         set_off(plan, trial, :station, plan.stop_after(guard.loop_id, :station), minute)
-      :watching(tower) if relief_at(plan, trial, before, :tower(tower), minute) is not none => {
+      :watching(tower) if is_relieved => {
         is_done = is_due_off(plan, guard, before, minute)
         to = if is_done { Site.station } else { plan.stop_after(guard.loop_id, :tower(tower)) }
         set_off(plan, trial, :tower(tower), to, minute)

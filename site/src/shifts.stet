@@ -3,6 +3,7 @@ import ./clock { Span }
 import ./day { Day }
 import ./duty { is_on_shift }
 import ./post { Post }
+import ./relief { is_taken_over }
 import ./runs { Run, is_run, runs }
 import ./trial { Trial }
 
@@ -153,6 +154,8 @@ spec fn shift_minutes(day: Day, guard: Int, count: Int) -> Int {
   if count == 0 { return 0 }
   was = if count > 1 { day.frames[count - 2][guard] } else { Post.off_shift }
   minute = day.plan.hours.start + count - 1
-  is_on = is_on_shift(day.plan, day.trial, day.plan.guards[guard], was, minute)
+  is_relieved = is_taken_over(was, day.frames[count - 1], guard)
+  is_on =
+    is_on_shift(day.plan, day.trial, day.plan.guards[guard], was, minute, is_relieved: is_relieved)
   shift_minutes(day, guard, count - 1) + if is_on { 1 } else { 0 }
 }

@@ -1,4 +1,4 @@
-import ./helpers { crowded, pulling, random_trial, small_plan, staggered_plan }
+import ./helpers { crowded, pulling, punctual_plan, random_trial, small_plan, staggered_plan }
 import ./plan { OwnHours }
 
 test "a shift is shared out among watching, walking and resting" {
@@ -37,7 +37,7 @@ test "a pull takes only minutes when the guard would be there" {
 test "a pull changes the day exactly when it takes some minutes, and its guard is gone for those" (
   seed: u32,
 ) {
-  (beach, trial) = (staggered_plan(seed), random_trial(seed))
+  (beach, trial) = (each(staggered_plan(seed), punctual_plan(seed)), random_trial(seed))
   day = Day(beach, trial)
   var takes_any = false
   for guard in 0..beach.guards.size {
