@@ -87,7 +87,7 @@ html, body { background: var(--sand); }
   .day .findings { max-height: 18rem; }
 }
 
-.rookie-tag {
+.rookie-tag, .on-time-tag {
   flex: none;
   padding: 0 0.3em;
   border-radius: 4px;
@@ -97,6 +97,7 @@ html, body { background: var(--sand); }
   font-weight: 700;
   text-decoration: none;
 }
+.on-time-tag { background: #bfe2f7; color: #0a3c55; }
 
 @media (width < 40rem) {
   .app { padding-inline: 0.6rem; }

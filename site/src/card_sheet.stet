@@ -50,6 +50,7 @@ view CardView(card: Card) {
       <Icon name={icons.life_buoy}/>
       <h2>{card.guard.name}</h2>
       if card.guard.is_rookie { <span class="rookie-tag">"Rookie"</span> }
+      if card.guard.leaves_on_time { <span class="on-time-tag">"Leaves on time"</span> }
       <p>"{desk.plan.name} · {card.loop_name} · {desk.plan.hours_of(card.guard).label()}"</p>
     </header>
     <ol>

@@ -1,7 +1,7 @@
 import test_tabs { css, open_tab }
 import ./helpers { small_plan, strict_plan }
 import ./pages { card, enter, figures, listed, open_with }
-import ./plan { OwnHours, Plan }
+import ./plan { Minutes, OwnHours, Plan }
 import ./sample { sample_plan }
 
 with test_tabs
@@ -42,6 +42,32 @@ test "a card has the guard's hours as they're cut, and says when to go home" {
     == ["Wait for Cy, walk 2 min to Station", "Until your shift ends", "Go home at 10:30"]
   expect card(tab, "Bo", "header p") == ["Small Beach · Loop · 10:00–12:00"]
   expect card(tab, "Bo", ":is(.ending, .home)") == ["Until closing"]
+}
+
+// Ann reaches Far at 10:19, or at 10:15 with the longer handover.
+test "a guard who leaves on time is told to wait in the chair, and when they really go" {
+  (handover, last_lines) = each<(Minutes, List<Text>)>(
+    (1, ["Wait for Ann, then go home", "Held over 10:15–10:19", "Go home at 10:19"]),
+    (5, ["Wait for Ann, then go home", "Go home at 10:15"]),
+  )
+  var beach = Plan { ..small_plan(), handover }
+  beach.guards[1].hours = OwnHours { end: 615 }
+  beach.guards[1].leaves_on_time = true
+  tab = open_with(beach)
+  tab.click("Cards")
+  expect card(tab, "Bo", ":is(.ending, strong, .home)") == last_lines
+  expect figures(tab)[0] == "None"
+}
+
+test "a card has its guard's tags by their name, on screen and on paper" {
+  var beach = small_plan()
+  for at in [0, 1] { beach.guards[at].leaves_on_time = true }
+  beach.guards[0].is_rookie = true
+  tab = open_with(beach)
+  tab.click("Cards")
+  tab.set_printing(each(false, true))
+  expect ["Ann", "Bo", "Cy"].map(name => card(tab, name, "header :is(h2, span)").join(" | "))
+    == ["Ann | Rookie | Leaves on time", "Bo | Leaves on time", "Cy"]
 }
 
 test "if everyone's hours miss the day, the totals and the cards say why they're empty" {

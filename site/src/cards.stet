@@ -203,6 +203,11 @@ fn ending(day: Day, guard: Int, minute: Int) -> Text {
 
   if minute == day.plan.hours.end { return "Until closing" }
   :walking(walk) = day.posts_at(minute)[guard] else {
+    is_pulled = day.trial.pulls(day.plan.guards[guard], minute)
+    if not is_pulled and day.posts_at(minute - 1)[guard] is :watching(tower) {
+      return "Wait for {sitter(day, tower, minute)}, then go home"
+    }
+
     is_over = minute == day.plan.hours_of(day.plan.guards[guard]).end
     return if is_over { "Until your shift ends" } else { "Called away" }
   }

@@ -1,7 +1,7 @@
 import random
 import ./clock { time_label }
 import ./findings { findings_of }
-import ./helpers { random_plan, small_plan, staggered_plan }
+import ./helpers { punctual_plan, random_plan, small_plan, staggered_plan }
 import ./plan { OwnHours, Plan, Site }
 
 test "a stop has a warning for each thing that's wrong with it" {
@@ -50,6 +50,10 @@ fn model(day: Day, guard: Int) -> List<Text> {
 
 fn leaving(plan: Plan, posts: [Post], guard: Int, was: Post) -> Text {
   if was is :resting(_) and posts[guard] == :off_shift { return "Until your shift ends" }
+  if plan.guards[guard].leaves_on_time and posts[guard] == :off_shift {
+    return "Wait for Guard {posts.find(was) else panic("the chair was left empty")}, then go home"
+  }
+
   :walking(walk) = posts[guard] else panic("only a walk ends a turn")
   ends = [walk.from, walk.to]
   onward = match plan.walks.first_where(it => ends.has(it.from) and ends.has(it.to)) {
@@ -71,7 +75,8 @@ fn name_of(plan: Plan, site: Site) -> Text {
 }
 
 test "the cards tell each guard's day as it's played, with all of their findings" (seed: u32) {
-  var beach = each(random_plan(seed), staggered_plan(seed)), rng = random.stream(seed, 2)
+  var beach = each(random_plan(seed), staggered_plan(seed), punctual_plan(seed))
+  var rng = random.stream(seed, 2)
   beach.walks.retain(_ => rng.chance(0.7))
   day = Day(beach)
   found = findings_of(day)
@@ -103,4 +108,13 @@ test "the cards tell each guard's day as it's played, with all of their findings
       expect stop.warnings.has("No break {spell.span.label()}")
     }
   }
+}
+
+test "the punctual beaches cut walks short, and send guards home from a chair" {
+  days = List.filled_by(100, seed => Day(punctual_plan(u32(seed))))
+  early = days
+    .flat_map(day => cards_of(day, []))
+    .filter(it => it.guard.leaves_on_time and it.goes_home is not none)
+  words = each("min to Station", "min to Tower", "then go home")
+  expect early.count(card => card.stops[card.stops.size - 1].ending.contains(words)) >= 10
 }

@@ -411,12 +411,13 @@ test "where everyone's hours cover the day, no handover changes it" (seed: u32, 
 
 test "the ticks change nothing until the first ticked guard's end" (seed: u32) {
   beach = punctual_plan(seed)
+  unticked = Plan { ..beach, guards: beach.guards.map(it => Guard { ..it, leaves_on_time: false }) }
   ends = beach.guards
     .filter(it => it.leaves_on_time and beach.works_today(it))
     .map(it => beach.hours_of(it).end)
   count = (ends.min() else 727) - 607
   expect Day(beach, random_trial(seed)).frames[..count]
-    == Day(staggered_plan(seed), random_trial(seed)).frames[..count]
+    == Day(unticked, random_trial(seed)).frames[..count]
 }
 
 test "a tick makes no difference to a guard who ends at closing" (seed: u32) {

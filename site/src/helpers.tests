@@ -2,6 +2,7 @@
 import json
 import random
 import ./clock { Span }
+import ./day { Day }
 import ./plan { Guard, Loop, OwnHours, Plan, Site, Stretch, TimedWalk, Tower }
 import ./trial { Crowds, Pull, Trial }
 
@@ -162,10 +163,20 @@ pub fn staggered_plan(seed: u32) -> Plan {
   beach
 }
 
-// A staggered beach on which most guards leave on time.
+// A staggered beach on which most guards leave on time. Few ends fall on a walk by chance, so some
+// are moved to a minute when their guard was walking, and the handover is short.
 pub fn punctual_plan(seed: u32) -> Plan {
   var beach = staggered_plan(seed), rng = random.stream(seed, 4)
-  for edit guard in beach.guards { guard.leaves_on_time = rng.chance(0.7) }
+  beach.handover = 1 + rng.below(8)
+  day = Day(beach)
+  for at in 0..beach.guards.size {
+    beach.guards[at].leaves_on_time = rng.chance(0.7)
+    walking = List.filled_by(120, it => 607 + it).filter(it => day.posts_at(it)[at] is :walking(_))
+    if not walking.is_empty() and rng.chance(0.4) {
+      beach.guards[at].hours = OwnHours { ..beach.guards[at].hours, end: walking[rng.below(walking.size)] + 1 }
+    }
+  }
+
   beach
 }
 
