@@ -17,7 +17,14 @@ pub fn is_rostered(plan: Plan, trial: Trial, guard: Guard, minute: Int) -> Bool 
 // Past their end, a guard stays on until they reach the station. One who leaves on time goes from
 // wherever they are, but no end of a shift may empty a chair, so there they wait to be relieved.
 // `was` is their last minute's post, and `is_relieved` says that someone takes their chair now.
-pub fn is_on_shift(plan: Plan, trial: Trial, guard: Guard, was: Post, minute: Int, is_relieved: Bool = false) -> Bool {
+pub fn is_on_shift(
+  plan: Plan,
+  trial: Trial,
+  guard: Guard,
+  was: Post,
+  minute: Int,
+  is_relieved: Bool = false,
+) -> Bool {
   spec wants_to_go = guard.leaves_on_time and plan.hours_of(guard).end <= minute
   claim result == match was {
     :off_shift | :resting(_) => is_rostered(plan, trial, guard, minute)

@@ -1,7 +1,7 @@
-// Staggered shifts on the sample beach, as the owner worked them out.
+// Staggered shifts and leaving on time on the sample beach, as the owner worked them out.
 import json
 import test_tabs { BrowserTab, css, open_tab }
-import ./clock { Span }
+import ./helpers { text_before_ticks, two_crews }
 import ./pages { card, enter, figures, lane, listed, open_text, open_with }
 import ./plan { OwnHours, TimedWalk }
 import ./sample { sample_plan }
@@ -201,17 +201,147 @@ test "shifts go out in a file and come back, unless one ends as it starts" {
 
 test "a late crew takes over from an early one, and a longer handover holds nobody over" {
   set_time_limit(120s)
-  var beach = Plan { ..sample_plan(), hours: Span { start: 420, end: 1260 } }
-  for at, guard in sample_plan().guards[..8] {
-    beach.guards[at].hours = OwnHours { end: 840 }
-    beach.guards.push(Guard { ..guard, id: 50 + at, hours: OwnHours { start: 795 } })
-  }
-
-  tab = open_with(beach)
+  tab = open_with(two_crews())
   expect figures(tab) == ["None", "7", "3 h 9 min", "None", "None", "None", "2"]
   expect listed(tab, "held_over")
     == ["14:00–14:04 Theo is held over for 4 min", "14:00–14:06 Imani is held over for 6 min"]
   tab.click("Beach")
   enter(tab, "Handover", "40")
   expect figures(tab) == ["None", "7", "3 h 9 min", "None", "None", "None", "None"]
+}
+
+// Ticks or unticks the guard, and goes on to a screen.
+fn tick(tab: BrowserTab, name: Str, screen: Str) {
+  tab.click("Guards")
+  tab.click("{name} leaves on time")
+  tab.click(screen)
+}
+
+fn has_block(tab: BrowserTab, name: Str, tip: Str) -> Bool {
+  tab.count(css("[aria-label='Lane of {name}'] [data-tip='{tip}']")) == 1
+}
+
+test "nobody is ticked at first, and ticking everyone only tags the sample's cards" {
+  set_time_limit(120s)
+  tab = open_tab("/")
+  if each(false, true) {
+    open_text(tab, text_before_ticks(Plan { ..sample_plan(), name: "Old" }))
+  }
+
+  tab.click("Cards")
+  untagged = css(".rotation-card :is(h2, .rookie-tag, p, li, footer)")
+  cards = tab.texts(untagged)
+  expect tab.count(css(".on-time-tag")) == 0
+  tab.click("Guards")
+  for guard in sample_plan().guards {
+    expect not tab.is_checked("{guard.name} leaves on time")
+    tab.click("{guard.name} leaves on time")
+  }
+
+  tab.click("Cards")
+  expect figures(tab) == as_before and tab.texts(untagged) == cards
+  expect tab.texts(css(".rotation-card .on-time-tag")) == List.filled(8, "Leaves on time")
+}
+
+test "Kai leaves on time, in the middle of his walk to the station" {
+  set_time_limit(120s)
+  tab = open_with(Plan { ..sam_for_kai(), handover: 10 })
+  tab.click("Cards")
+  others = css(".rotation-card:not([aria-label='Card of Kai'])")
+  cards = tab.texts(others)
+  expect figures(tab)[6] == "1"
+  tick(tab, "Kai", "Cards")
+  expect figures(tab) == as_before and tab.texts(others) == cards
+  expect lines_of(tab, "Kai")
+    .ends_with("13:06–13:26 | Cove | Wait for Marisol, walk 6 min to Station | Go home at 13:30")
+
+  tab.click("The day")
+  expect totals_of(tab, "Kai") == ["2 h 20 min", "27 min", "43 min", "3 h 30 min"]
+  expect has_block(tab, "Kai", "13:26–13:30 Walking to Station, 4 min")
+  for (minute, is_there) in [(809, true), (810, false)] {
+    tab.type("Time of day", "{minute}")
+    expect tab.texts(css(".map .guard-name")).has("Kai") == is_there
+  }
+}
+
+test "Kai's tick is undone, redone, kept and saved" {
+  set_time_limit(120s)
+  tab = open_with(Plan { ..sam_for_kai(), handover: 10 })
+  tick(tab, "Kai", "Cards")
+  tab.click("Undo")
+  expect card(tab, "Kai", "strong") == ["Held over 13:30–13:32"]
+  tab.click("Redo")
+  expect card(tab, "Kai", "strong").is_empty()
+  tab.reload()
+  tab.click("Guards")
+  expect tab.is_checked("Kai leaves on time")
+
+  tab.click("Plans")
+  tab.click("Save to a file")
+  text = tab.downloads()[0].body.utf8_lossy()
+  tab.click("Start an empty beach")
+  open_text(tab, text)
+  expect tab.is_checked("Kai leaves on time") and figures(tab) == as_before
+}
+
+test "the tick changes nothing for Kai until crowds make him late" {
+  set_time_limit(120s)
+  tab = open_with(sam_for_kai())
+  tick(tab, "Kai", "Cards")
+  expect lines_of(tab, "Kai")
+    .ends_with("13:22–13:30 | Rest | Until your shift ends | Go home at 13:30")
+
+  tab.click("The day")
+  tab.type("Time of day", "780")
+  tab.type("Delay on each walk", "3")
+  tab.type("Crowded until", "840")
+  expect tab.is_visible("Testing: walks +3 min 13:00–14:00")
+  expect has_block(tab, "Kai", "13:25–13:30 Walking to Station, 5 min")
+    and figures(tab)[6] == "None"
+  expect tab.count(css("[aria-label='Lane of Kai'] .delayed[data-tip*='Station']")) == 0
+  tick(tab, "Kai", "The day")
+  expect listed(tab, "held_over") == ["13:30–13:34 Kai is held over for 4 min"]
+}
+
+test "Noor leaves on time on her way to Jetty, so Theo keeps it" {
+  set_time_limit(120s)
+  var beach = Plan { ..sample_plan(), handover: 5 }
+  beach.walks[2].minutes = 12
+  beach.guards[0].hours = OwnHours { end: 795 }
+  beach.guards[8].hours = OwnHours { start: 780 }
+  beach.guards[8].loop_id = 1
+  tab = open_with(beach)
+  expect listed(tab, "held_over") == ["13:15–13:45 Noor is held over for 30 min"]
+  tick(tab, "Noor", "Cards")
+  expect lines_of(tab, "Noor")
+    .ends_with("12:36–13:06 | Cove | Wait for Kai, walk 12 min to Jetty | Go home at 13:15")
+
+  tab.click("The day")
+  expect totals_of(tab, "Noor")[3] == "3 h 15 min"
+  expect listed(tab, "overlong").has("12:48–13:48 Theo sits at Jetty for 1 h")
+  expect [0, 3, 6].map(at => figures(tab)[at]) == ["None", "2", "None"]
+}
+
+test "the early crew's Theo and Imani leave on time" {
+  set_time_limit(120s)
+  tab = open_with(two_crews())
+  tab.click("Guards")
+  for (name, row, held_over) in [("Theo", 2, "1"), ("Imani", 6, "None")] {
+    tab.click(css("tbody tr:nth-of-type({row}) [aria-label='{name} leaves on time']"))
+    expect figures(tab) == ["None", "7", "3 h 9 min", "None", "None", "None", held_over]
+  }
+
+  tab.click("The day")
+  expect totals_of(tab, "Theo")[3] == "7 h" and totals_of(tab, "Imani")[3] == "7 h"
+}
+
+test "ticked or not, Imani doesn't leave her chair when nobody can replace her" {
+  set_time_limit(120s)
+  var beach = sample_plan()
+  for at in [4, 5] { beach.guards[at].hours = OwnHours { end: 960 } }
+  tab = open_with(beach)
+  tick(tab, "Imani", "Cards")
+  expect figures(tab) == ["None", "3", "1 h 48 min", "3", "None", "1", "1"]
+  expect lines_of(tab, "Imani")
+    .ends_with("15:32–18:00 | Plaza | Until closing | Overlong turn · Held over 16:00–18:00")
 }

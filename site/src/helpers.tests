@@ -4,6 +4,7 @@ import random
 import ./clock { Span }
 import ./day { Day }
 import ./plan { Guard, Loop, OwnHours, Plan, Site, Stretch, TimedWalk, Tower }
+import ./sample { sample_plan }
 import ./trial { Crowds, Pull, Trial }
 
 // One loop, open from 10:00 to 12:00. The walks take 2, 3 and 5 minutes, so a break is 20.
@@ -80,6 +81,17 @@ pub fn pulling(guard_id: Int, start: Int, end: Int) -> Trial {
 
 pub fn crowded(start: Int, end: Int, delay: Int) -> Trial {
   Trial { crowds: Crowds { span: Span { start, end }, delay } }
+}
+
+// The sample from 7:00 to 21:00. Its crew ends at 14:00, and a copy of it starts at 13:15.
+pub fn two_crews() -> Plan {
+  var beach = Plan { ..sample_plan(), hours: Span { start: 420, end: 1260 } }
+  for at, guard in sample_plan().guards[..8] {
+    beach.guards[at].hours = OwnHours { end: 840 }
+    beach.guards.push(Guard { ..guard, id: 50 + at, hours: OwnHours { start: 795 } })
+  }
+
+  beach
 }
 
 // A city's worth: 8 loops, 24 towers and 40 guards, from 7:00 to 21:00. Each loop has one rookie.
