@@ -3,7 +3,7 @@
 /* The names hang in the margin, so that the box of the lanes is exactly the day. */
 .lanes {
   position: relative;
-  margin: 0 1.25rem 0 6.5rem;
+  margin: 0 1.5rem 0 6.5rem;
   cursor: col-resize;
   user-select: none;
 }

@@ -1,9 +1,13 @@
 // The whole day at a glance, with a lane for each stretch and for each guard or tower.
+import page
 import ./chart { Lane, guard_lanes, hour_marks, tower_lanes, water_lanes }
 import ./clock { Span, time_label }
 import ./desk
 import ./findings { Flaw }
 import ./playback
+
+// The pixels that are kept in view on each side of the playhead, for its time and what comes next.
+const playhead_room = 60.0
 
 pub view Timeline() {
   var by_tower = false
@@ -15,6 +19,15 @@ pub view Timeline() {
     playback.go_to(@hours.start + offset.to_int_clamped(0, @hours.minutes() - 1))
   }
 
+  task follow_playhead {
+    restart on playback.minute, @is_scrubbing
+
+    await next_draw()
+
+    // Making room would slide the lanes under a pointer that's held still, and so move the clock.
+    show_playhead(if @is_scrubbing { 0.0 } else { playhead_room })
+  }
+
   <section class="panel" aria-label="Timeline">
     <header class="row">
       <h2>"Timeline"</h2>
@@ -23,18 +36,18 @@ pub view Timeline() {
         <button aria-pressed={@by_tower} on.click={@by_tower = true}>"By tower"</button>
       </div>
     </header>
-    <div class="scroller">
+    <div id="timeline-scroller" class="scroller">
       <div
         class="lanes"
         style.min-width="{@hours.minutes() * 3 / 2}px"
         on.pointerdown={
           // A finger may be scrolling, so it only moves the clock by a tap.
-          @is_scrubbing = event.button == 0 and not event.touch and event.x >= 0.0
+          @is_scrubbing = event.button == 0 and not event.touch and is_past_names(event)
           if @is_scrubbing { scrub(event) }
         }
         on.pointermove={if @is_scrubbing { scrub(event) }}
         on.pointerup={
-          if event.touch and event.x >= 0.0 { scrub(event) }
+          if event.touch and is_past_names(event) { scrub(event) }
           @is_scrubbing = false
         }
         on.pointercancel={@is_scrubbing = false}
@@ -64,6 +77,27 @@ pub view Timeline() {
     </div>
     <Legend/>
   </section>
+}
+
+// The part of the lanes that shows beside their names, in pixels from opening.
+fn part_in_view() -> (F64, F64)? {
+  (scroller, lanes) = (try page.rect("#timeline-scroller"), try page.rect(".lanes"))
+  names = try page.rect(".water-lanes h3")
+  (names.x + names.width - lanes.x, scroller.x + scroller.width - lanes.x)
+}
+
+fn is_past_names(pointer: PointerEvent) -> Bool {
+  part_in_view() is some((left, _)) and pointer.x >= left
+}
+
+// This scrolls only sideways, so that the page stays on whatever is being watched.
+fn show_playhead(room: F64) {
+  (left, right) = part_in_view() else return
+  (some(lanes), some(playhead)) = (page.rect(".lanes"), page.rect(".playhead")) else return
+  (at, margin) = (playhead.x - lanes.x, min(room, (right - left) / 2.0))
+  shift = min(at - margin - left, max(at + playhead.width + margin - right, 0.0))
+  if shift == 0.0 { return }
+  Window.scroll("timeline-scroller", (left + shift).round().to_int() else return, 0)
 }
 
 view Playhead(hours: Span) {

@@ -1,5 +1,5 @@
-import test_tabs { css, open_tab }
-import ./helpers { small_plan, two_loops }
+import test_tabs { BrowserTab, css, open_tab, wait }
+import ./helpers { small_plan, two_crews, two_loops }
 import ./pages { extents, lane, listed, open_with }
 import ./plan { OwnHours }
 
@@ -110,4 +110,81 @@ test "at any time and width, no part of the time marker is over an hour or under
       expect not labels.any(label => label.overlaps(part))
     }
   }
+}
+
+// The marker and its time are inside the timeline's box, and the marker is clear of the names.
+fn shows_marker(tab: BrowserTab) -> Bool {
+  (box, names) = (tab.bounding_box(css(".scroller")), tab.bounding_boxes(css(".lane-name"))[0])
+  (marker, time) = (tab.bounding_box(css(".playhead")), tab.bounding_box(css(".playhead span")))
+  names.x + names.width <= marker.x and time.x + time.width <= box.x + box.width
+}
+
+fn lanes_left(tab: BrowserTab) -> F64 { tab.bounding_box(css(".lanes")).x }
+
+test "on a long day, the marker stays in view after a finding, the slider and another screen" {
+  set_time_limit(120s)
+  tab = open_with(two_crews())
+  tab.resize(each(1400, 360), 900)
+  tab.click(css(".findings small", text: "19:39–20:06"))
+  expect tab.texts(css(".now")) == ["19:39"] and shows_marker(tab)
+  for minute in [420, 1259, 600, 1100] {
+    tab.type("Time of day", "{minute}")
+    expect shows_marker(tab)
+  }
+
+  tab.click("Cards")
+  tab.click("The day")
+  expect shows_marker(tab)
+}
+
+test "the marker stays in view as the day plays, and the page doesn't scroll down to it" {
+  set_time_limit(120s)
+  tab = open_with(two_crews())
+  tab.resize(1400, 600)
+  tab.set_frame_rate(4)
+  tab.type("Time of day", "960")
+  tab.click("Play")
+  (top, left) = (tab.bounding_box(css("#player")).y, lanes_left(tab))
+  for _ in 0..20 {
+    wait(1s)
+    expect shows_marker(tab)
+  }
+
+  expect tab.texts(css(".now"))[0] > "17:30" and lanes_left(tab) < left - 50.0
+  expect tab.bounding_box(css("#player")).y == top
+}
+
+test "the timeline scrolls freely while the time stands still" {
+  set_time_limit(120s)
+  tab = open_with(two_crews())
+  tab.resize(1400, 900)
+  tab.type("Time of day", "430")
+  tab.scroll_by(css(".scroller"), 300.0, 0.0)
+  left = lanes_left(tab)
+  wait(2s)
+  tab.click("By tower")
+  tab.type("Pull a guard away", "Nobody")
+  tab.click(css(".water-lanes .lane-name", text: "Sandbar"))
+  expect lanes_left(tab) == left and not shows_marker(tab) and tab.texts(css(".now")) == ["7:10"]
+  tab.type("Time of day", "431")
+  expect shows_marker(tab)
+}
+
+// A minute is a pixel and a half, and the lanes show up to about 16:50.
+test "a press near the timeline's edge picks that minute, and a drag past it takes the lanes along" {
+  set_time_limit(120s)
+  tab = open_with(two_crews())
+  tab.resize(1400, 1400)
+  tab.point_at(css(".lanes"), 870.5, 5.0)
+  tab.pointer_down()
+  wait(1s)
+  tab.pointer_up()
+  expect tab.texts(css(".now")) == ["16:40"] and shows_marker(tab)
+  tab.pointer_down()
+  tab.point_at(css(".lanes"), 1080.5, 5.0)
+  expect tab.texts(css(".now"))[0] >= "19:00"
+  box = tab.bounding_box(css(".scroller"))
+  expect tab.bounding_box(css(".playhead")).x < box.x + box.width
+  tab.pointer_up()
+  expect shows_marker(tab)
 }
