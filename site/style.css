@@ -74,12 +74,12 @@ html, body { background: var(--sand); }
 
 .day {
   display: grid;
-  grid-template: auto 1fr / minmax(0, 1fr) 20rem;
+  grid-template: auto 1fr auto / minmax(0, 1fr) 20rem;
   gap: 0.9rem;
   align-items: start;
 }
-.day > aside { grid-row: span 2; }
-.day > aside, .day-details { display: grid; grid-template-columns: minmax(0, 1fr); gap: 0.9rem; }
+.day > aside { display: grid; grid-row: span 2; grid-template-columns: minmax(0, 1fr); gap: 0.9rem; }
+.day > .totals { grid-column: 1 / -1; }
 
 @media (width < 68rem) {
   .day { grid-template: none / minmax(0, 1fr); }

@@ -141,6 +141,7 @@ view DayView() {
   <div class="day">
     <Player/>
     <aside><TrialPanel/><FindingList/></aside>
-    <div class="day-details"><Timeline/><TotalsTable/></div>
+    <Timeline/>
+    <TotalsTable/>
   </div>
 }

@@ -1,6 +1,6 @@
 import test_tabs { BrowserTab, css, open_tab }
 import ./clock { Span }
-import ./helpers { small_plan }
+import ./helpers { small_plan, two_crews }
 import ./pages { open_with }
 import ./plan { Plan }
 
@@ -44,5 +44,18 @@ test "every heading and figure fits its column in any window, with a test or wit
   for width in [1920, 1400, 1280, 1100, 1024, 800] {
     tab.resize(width, 900)
     expect not tab.overflows_horizontally(css(".totals :is(th *, td, td *)"))
+  }
+}
+
+test "at 1100 pixels and wider, all of the columns show with no scrolling, even in a test" {
+  set_time_limit(120s)
+  tab = open_with(two_crews())
+  tab.type("Pull a guard away", each("33", "Nobody"))
+  for width in [1100, 1280, 1400] {
+    tab.resize(width, 900)
+    expect not tab.overflows_horizontally(css("html, .totals .data-table"))
+    (panel, last) =
+      (tab.bounding_box(css(".totals")), tab.bounding_box(css(".totals th:last-child")))
+    expect last.x + last.width <= panel.x + panel.width
   }
 }
