@@ -1,5 +1,5 @@
 import test_tabs { css, open_tab, role }
-import ./helpers { large_plan, small_plan }
+import ./helpers { large_plan, small_plan, two_crews }
 import ./pages { figures, open_with }
 
 with test_tabs
@@ -51,6 +51,17 @@ test "the seven figures fit their tiles, on a phone and in a wide window" {
     tab.resize(width, 740)
     expect tab.bounding_boxes(css(".scores > div")).size == 7
     expect not tab.overflows_horizontally(css("html, .scores, .scores :is(div, dt, dd)"))
+  }
+}
+
+test "the seven values are level, with a test or without" {
+  set_time_limit(120s)
+  tab = open_with(two_crews())
+  tab.type("Pull a guard away", each("33", "Nobody"))
+  for width in [640, 840, 1024, 1100, 1400] {
+    tab.resize(width, 740)
+    tops = tab.bounding_boxes(css(".scores dd b")).map(box => box.y)
+    expect tops == List.filled(7, tops[0])
   }
 }
 

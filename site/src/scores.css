@@ -5,7 +5,14 @@
   gap: 0.6rem;
   margin: 0;
 }
+
+/* The tiles share their rows, so the values stay level when only some headings wrap. */
 .scores > div {
+  display: grid;
+  grid-row: span 2;
+  grid-template: subgrid / minmax(0, 1fr);
+  gap: 0;
+  align-items: start;
   padding: 0.5rem 0.8rem;
   border: 1px solid color-mix(in srgb, var(--flaw) 45%, var(--card));
   border-radius: var(--radius);
@@ -49,12 +56,7 @@ dd b { font-weight: 700; line-height: 1.3; }
 
 /* The tiles keep their size, so that nothing moves under a finger that's dragging a slider. */
 @media (width < 52rem) {
-  .scores > div {
-    display: grid;
-    align-content: space-between;
-    padding: 0.3rem;
-    text-align: center;
-  }
+  .scores > div { padding: 0.3rem; text-align: center; }
   dt { flex-direction: column; gap: 0.1rem; font-size: 0.65rem; line-height: 1.15; }
   dd { justify-content: center; font-size: 0.75rem; }
   dd b { white-space: nowrap; }
