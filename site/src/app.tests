@@ -28,6 +28,7 @@ test "the keys undo, redo, play and ask for help" {
   tab.press("?")
   expect tab.is_visible(role(:dialog, "How it works"))
   expect tab.has_text(role(:dialog), "due off") and tab.has_text(role(:dialog), "Held over")
+  expect tab.has_text(role(:dialog), "Leaves on time")
 }
 
 test "every screen fits a phone" {

@@ -36,8 +36,12 @@ pub view HelpDialog(on.close) {
         "A guard who ends before closing is due off from Handover minutes before their end, unless a chair in their loop is empty. The station doesn't send them out, and their chair calls for cover. Once relieved, they walk straight to the station."
       </p>
       <p>
-        <b>"Guards go home from the station. "</b>
+        <b>"Most guards go home from the station. "</b>
         "They go at their end, or as soon after it as they get there. Nobody leaves a chair unrelieved to go home, and work past their end is reported as Held over."
+      </p>
+      <p>
+        <b>"Some guards leave on time. "</b>
+        "With “Leaves on time” ticked, a guard goes home at their end without reaching the station, even in the middle of a walk. If it led to a tower, that round of reliefs stops. One who's still in a chair is held over until they're relieved, and goes home from there. Until their end, the tick changes nothing."
       </p>
       <p>
         <b>"A pulled guard just goes. "</b>
