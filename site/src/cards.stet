@@ -276,6 +276,17 @@ pub proof fn cards_warn_of_everything(day: Day, found: [Finding], card: Card, fi
   }
 }
 
+// The harm: a card sends its guard home at the wrong time. With nobody pulled, they're there in the
+// minute before it says, and never after.
+pub proof fn guards_go_when_cards_say(day: Day, guard: Int, minute: Int) {
+  require 0 <= guard < day.plan.guards.size and day.plan.works_today(day.plan.guards[guard])
+  require day.trial.pull is none and is_home_time(day, guard, minute)
+
+  spec gone = minute - day.plan.hours.start
+  claim 0 < gone < day.frames.size and day.frames[gone - 1][guard] != :off_shift
+  claim every at in gone..day.frames.size { day.frames[at][guard] == :off_shift }
+}
+
 proof fn has_its_stop(day: Day, found: [Finding], stops: [Stop], finding: Finding, guard: Int) {
   require day.plan.has_distinct_ids() and lists_the_flaws(day, found) and found.has(finding)
   require 0 <= guard < day.plan.guards.size and day.plan.guards[guard].id == finding.subject

@@ -151,6 +151,25 @@ pub proof fn nobody_comes_back(day: Day, guard: Int, gone: Int, at: Int) {
   if at > gone { nobody_comes_back(day, guard, gone, at - 1) }
 }
 
+// The harm that the tick is there to prevent. From their end on, a guard who leaves on time is
+// there only if they're still in the same chair, and nobody who's on shift has walked to it.
+pub proof fn only_a_chair_holds_a_ticked_guard(day: Day, guard: Int, at: Int) {
+  require 0 <= guard < day.plan.guards.size and 0 <= at < day.frames.size
+
+  spec person = day.plan.guards[guard]
+  spec minute = day.plan.hours.start + at
+
+  require person.leaves_on_time and person.hours.end is some(end) and minute >= end
+  require day.frames[at][guard] != :off_shift
+
+  claim at > 0 and day.frames[at][guard] == day.frames[at - 1][guard]
+  claim day.frames[at][guard] is :watching(tower) and every other, was in day.frames[at - 1] {
+    if was is :walking(walk) and walk.to == :tower(tower) and walk.arrives <= minute {
+      day.frames[at][other] == :off_shift
+    }
+  }
+}
+
 // A guard who works from opening to closing is never due off, whatever the handover, and is there
 // unless they're pulled.
 pub proof fn whole_days_have_no_handover(day: Day, guard: Int, at: Int, before: [Post]) {

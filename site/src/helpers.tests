@@ -185,7 +185,10 @@ pub fn punctual_plan(seed: u32) -> Plan {
     beach.guards[at].leaves_on_time = rng.chance(0.7)
     walking = List.filled_by(120, it => 607 + it).filter(it => day.posts_at(it)[at] is :walking(_))
     if not walking.is_empty() and rng.chance(0.4) {
-      beach.guards[at].hours = OwnHours { ..beach.guards[at].hours, end: walking[rng.below(walking.size)] + 1 }
+      beach.guards[at].hours = OwnHours {
+        ..beach.guards[at].hours,
+        end: walking[rng.below(walking.size)] + 1,
+      }
     }
   }
 
