@@ -129,15 +129,16 @@ the plan share an id.
 | Rule | Where |
 |-|-|
 | A guard's hours for the day are just the minutes of what was entered that the beach is open for. | `plan` |
-| A guard in a loop is there all through their hours unless they're pulled, and nobody is there before their start. Past their end, they stay just until they reach the station or are pulled, with no minute of rest, and never come back. | `duty`, `relief`, `day`, `shifts` |
+| A guard in a loop is there all through their hours unless they're pulled, and nobody is there before their start. Past their end, an unticked guard stays just until they reach the station or are pulled. Nobody rests past their end, or comes back. | `duty`, `relief`, `day`, `shifts` |
+| From their end on, a guard who leaves on time never walks, rests or takes a chair. They're there only while they keep the chair that they were in, until they're relieved or pulled. | `duty`, `relief`, `day` |
 | The guards whose hours begin at opening open their loop's towers in order (†). Everyone else starts at the station. | `relief`, `day` |
 | A guard is due off exactly from Handover minutes before an end that's before closing, if all of their loop's chairs were taken the minute before. | `duty` |
-| A guard sits only at their own loop's towers. One who's relieved while due off walks to the station, and every other walk leads to the loop's next stop. | `plan`, `relief`, `day` |
+| A guard sits only at their own loop's towers. One who's relieved while due off, and doesn't go home from the chair, walks to the station, and every other walk leads to the loop's next stop. | `plan`, `relief`, `day` |
 | A guard leaves the station exactly when they're the longest rested of those in their loop who are within their hours and not due off, and it either has a relief due by its own interval or has a chair that calls for cover with no relief heading toward it. A chair calls if it's empty or its guard is due off. A loop with no towers sends nobody. | `call_out`, `dispatch`, `day` |
 | So at each of a loop's intervals someone does set off, if it has towers and a guard at the station who can be sent. | `day` |
-| After opening, a guard gets to a chair only by a walk to it. A walk takes just its time and its delay, unless it ends at a chair that another guard takes in that minute, or the walker is pulled. | `plan`, `trial`, `relief`, `day` |
+| After opening, a guard gets to a chair only by a walk to it. A walk takes just its time and its delay, unless it ends at a chair that another guard takes in that minute, or the walker is pulled or leaves on time. | `plan`, `trial`, `relief`, `day` |
 | A guard who isn't pulled leaves a chair exactly in the minute that another, who has walked there, takes it. No two share a chair. | `relief`, `day` |
-| So no end of a shift ever empties a chair, and only a pull of the guard in it can. With nobody pulled, a chair that's taken at opening is never empty, however slow the walks are. That's every chair of a loop that has a guard for each at opening (†). | `day` |
+| So no end of a shift ever empties a chair, ticked or not, and only a pull of the guard in it can. With nobody pulled, a chair that's taken at opening is never empty, however slow the walks are. That's every chair of a loop that has a guard for each at opening (†). | `day` |
 | A guard who works from opening to closing is never due off, whatever Handover is, and is there whenever they aren't pulled. | `day` |
 | Every minute of a shift is exactly one of watching, walking or resting, and the three totals add up to the shift. | `trial`, `day`, `shifts` |
 | The findings have every unwatched spell, unqualified turn, spell alone, overlong turn, short break, spell of work over the limit and time held over, each with its stretch or guard and its exact times, and nothing else. They're in order of time. None is there twice (†). | `water`, `shifts`, `work`, `limits`, `findings` |
@@ -146,7 +147,7 @@ the plan share an id.
 | The untimed walks of a day are just those that someone starts and nobody has timed, once each. | `walks` |
 | The figures for water and rookies are the minutes on the clock that their findings cover, and the other five are the numbers of findings. | `findings` |
 | Just the guards who work today have a card, with all of their turns and rests in order, at the right times and towers. Each of their findings is a warning on the stop where it begins, or for a spell of work that a walk opens, on the rest before. Held over is on the last stop (†). | `cards` |
-| A card has a time to go home exactly when its guard leaves before closing, and it's the first minute from their end in which they're gone. | `shifts`, `cards` |
+| A card has a time to go home exactly when its guard leaves before closing, and it's the first minute from their end in which they're gone. With nobody pulled, they're there in the minute before it, and never after. | `shifts`, `cards` |
 | A stop that's followed by an untimed walk ends with "(not timed)". | `cards` |
 | The lines of the card of unwatched water are the unwatched findings, in their order, each with its stretch's name and its times. | `cards` |
 | A pull or the crowds are cut to the beach's hours, which changes no shift or delay within them, and never shrinks a test to no minutes. | `trial` |
@@ -160,7 +161,9 @@ return, so it's only tested that working out a day never panics.
 - The wording of the findings and of the cards, which includes the missing qualifications, whom to
   wait for, where to walk next and for how long, and that a timed walk isn't called a guess. Random
   beaches are compared with plain models of both, and the warnings' words with worked examples.
-- A card's heading, and which minutes of a lane say "Pulled".
+- A card's heading and tags, and which minutes of a lane say "Pulled".
+- That a day is the same with and without ticks until a ticked guard's end, and that days and cards
+  with nobody ticked are as they were. The latter rests on the worked examples and the models.
 - That a crew who all work the whole day moves just as it did before there were shifts. It's
   compared with worked examples and the model, and with itself under any Handover.
 - The order of the cards, that no guard has two, and that the card of unwatched water is printed.
@@ -174,10 +177,11 @@ return, so it's only tested that working out a day never panics.
   proofs compare qualifications letter for letter, once they've been typed or read.
 - Editing, undo and saving, and all that's drawn, including which day each view is given. Page tests
   compare the figures, list, lanes, picture, totals and cards with answers that were worked out by
-  hand. Printing is tested as far as the print styles, and not on paper.
+  hand, and measure that the marker stays in view and the totals and figures fit. Printing is tested
+  as far as the print styles, and not on paper.
 
 The proved rules of movement are also compared with a separate model of chairs and queues, for one
-loop and for three at once, on whole days and on staggered shifts.
+loop and for three at once, on whole days and on staggered shifts, with and without ticks.
 
 ## The code
 
