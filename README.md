@@ -123,21 +123,25 @@ These must always hold:
 
 ## What's proved
 
-These hold for every plan and every test of one. A sentence marked † supposes that no two things in
-the plan share an id.
+These hold for every plan, with or without a pull or crowds. The proofs cover what's worked out from
+a plan. It's only tested that the plan is what you typed or opened, that the screen and the paper
+show the answers rightly, and that working out a day never crashes.
+
+Each stretch, tower, guard and loop has a hidden number, its id. A sentence marked † supposes that
+no two share one. The last row says how much of that is proved.
 
 | Rule | Where |
 |-|-|
-| A guard's hours for the day are just the minutes of what was entered that the beach is open for. | `plan` |
+| A guard's hours for the day are the hours that were entered, cut to the beach's. | `plan` |
 | A guard in a loop is there all through their hours unless they're pulled, and nobody is there before their start. Past their end, an unticked guard stays just until they reach the station or are pulled. Nobody rests past their end, or comes back. | `duty`, `relief`, `day`, `shifts` |
-| From their end on, a guard who leaves on time never walks, rests or takes a chair. They're there only while they keep the chair that they were in, until they're relieved or pulled. | `duty`, `relief`, `day` |
+| From their end on, a guard who leaves on time never walks, rests or takes a chair. One who's still in a chair stays until they're relieved or pulled, which may mean until closing. | `duty`, `relief`, `day` |
 | The guards whose hours begin at opening open their loop's towers in order (†). Everyone else starts at the station. | `relief`, `day` |
 | A guard is due off exactly from Handover minutes before an end that's before closing, if all of their loop's chairs were taken the minute before. | `duty` |
 | A guard sits only at their own loop's towers. One who's relieved while due off, and doesn't go home from the chair, walks to the station, and every other walk leads to the loop's next stop. | `plan`, `relief`, `day` |
-| A guard leaves the station exactly when they're the longest rested of those in their loop who are within their hours and not due off, and it either has a relief due by its own interval or has a chair that calls for cover with no relief heading toward it. A chair calls if it's empty or its guard is due off. A loop with no towers sends nobody. | `call_out`, `dispatch`, `day` |
+| A loop sends a guard out for just two reasons: a relief is due by its interval, or a chair needs cover and nobody is walking to it or to a tower before it. A chair needs cover if it's empty or its guard is due off. The loop sends its longest-rested guard who's within their hours and not due off, as soon as it has one. A loop with no towers sends nobody. | `call_out`, `dispatch`, `day` |
 | So at each of a loop's intervals someone does set off, if it has towers and a guard at the station who can be sent. | `day` |
 | After opening, a guard gets to a chair only by a walk to it. A walk takes just its time and its delay, unless it ends at a chair that another guard takes in that minute, or the walker is pulled or leaves on time. | `plan`, `trial`, `relief`, `day` |
-| A guard who isn't pulled leaves a chair exactly in the minute that another, who has walked there, takes it. No two share a chair. | `relief`, `day` |
+| Unless they're pulled, a guard leaves a chair only in the minute that their relief arrives and takes it. No two share a chair. | `relief`, `day` |
 | So no end of a shift ever empties a chair, ticked or not, and only a pull of the guard in it can. With nobody pulled, a chair that's taken at opening is never empty, however slow the walks are. That's every chair of a loop that has a guard for each at opening (†). | `day` |
 | A guard who works from opening to closing is never due off, whatever Handover is, and is there whenever they aren't pulled. | `day` |
 | Every minute of a shift is exactly one of watching, walking or resting, and the three totals add up to the shift. | `trial`, `day`, `shifts` |
@@ -146,15 +150,12 @@ the plan share an id.
 | If a guard's work goes on for longer than the limit with no proper rest in it, one finding covers all of that work. | `work`, `findings` |
 | The untimed walks of a day are just those that someone starts and nobody has timed, once each. | `walks` |
 | The figures for water and rookies are the minutes on the clock that their findings cover, and the other five are the numbers of findings. | `findings` |
-| Just the guards who work today have a card, with all of their turns and rests in order, at the right times and towers. Each of their findings is a warning on the stop where it begins, or for a spell of work that a walk opens, on the rest before. Held over is on the last stop (†). | `cards` |
-| A card has a time to go home exactly when its guard leaves before closing, and it's the first minute from their end in which they're gone. With nobody pulled, they're there in the minute before it, and never after. | `shifts`, `cards` |
+| Just the guards who work today have a card, with all of their turns and rests in order, at the right times and towers. Each of their findings puts a warning on the stop where it begins (†). Held over goes on the last stop, and No break that begins with a walk goes on the rest before. What a warning says, with its times, is only tested. | `cards` |
+| A card has a time to go home just when its guard leaves before closing. With nobody pulled, as on every printed card, it's the minute that they really go. | `shifts`, `cards` |
 | A stop that's followed by an untimed walk ends with "(not timed)". | `cards` |
 | The lines of the card of unwatched water are the unwatched findings, in their order, each with its stretch's name and its times. | `cards` |
-| A pull or the crowds are cut to the beach's hours, which changes no shift or delay within them, and never shrinks a test to no minutes. | `trial` |
-| A plan that's read from a file or from the browser has no two things with one id, and nor has it after a stretch, tower, guard or loop is added. | `plan_file`, `edits` |
-
-The proofs stop at these values, and say nothing of what's drawn from them. They're about calls that
-return, so it's only tested that working out a day never panics.
+| Cutting a pull or the crowds to the beach's hours changes nothing while the beach is open. If that would leave no minutes, the pull or the crowds end. A pull can still miss its guard's own hours, and so test nothing. | `trial` |
+| Ids are checked each time a plan is read from a file or the browser, and it's refused if two things share one. Adding a stretch, tower, guard or loop never repeats an id. | `plan_file`, `edits` |
 
 ## What's only tested
 
@@ -173,6 +174,8 @@ return, so it's only tested that working out a day never panics.
 - A lap's length, and the longest turn, shortest break and lost rest in the totals.
 - That what's typed is what goes into the plan, and that a pull stays with the guard who was chosen.
 - That a sound file is opened and a damaged one refused, and that a replaced plan can be had back.
+  No test tries a file in which a tower, guard or loop lacks a field that it must have. Today such a
+  file can open with no warning, and hide findings (see REVIEWS.md).
 - That older plans open, and that a qualification's capitals and outer spaces don't matter. The
   proofs compare qualifications letter for letter, once they've been typed or read.
 - Editing, undo and saving, and all that's drawn, including which day each view is given. Page tests
