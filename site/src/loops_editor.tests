@@ -1,7 +1,8 @@
 import test_tabs { BrowserTab, css, open_tab }
 import ./helpers { small_plan }
 import ./plan { Guard, OwnHours }
-import ./pages { enter, figures, lane, open_with }
+import ./pages { card, drag_by_finger, enter, figures, lane, open_on_touch_screen, open_with }
+import ./sample { sample_plan }
 
 with test_tabs
 
@@ -130,4 +131,28 @@ test "a loop says when a late guard starts, and promises breaks only if its crew
   tab.click("Loops")
   expect tab.texts(css(".start"))[3] == start
   expect tab.texts(css(".outlook")) == ["A lap is 10 min of walking{promise}."]
+}
+
+test "a time that's typed just before a finger drags a tower goes to the walk that it was typed for" {
+  set_time_limit(120s)
+  (walk, typed, times, leaving_cove) = each(
+    ("Dune to Cove", "9", ["9", "3", "8", ""], "walk about 5 min to Station (not timed)"),
+    ("Jetty to Station", "14", ["3", "3", "14", ""], "walk about 5 min to Station (not timed)"),
+    ("Cove to Station", "6", ["3", "3", "8", "6"], "walk 6 min to Station"),
+  )
+  tab = open_on_touch_screen(sample_plan(), each(390, 820))
+  tab.tap("Loops")
+  tab.type("Walk from {walk}", typed)
+  drag_by_finger(tab, "Jetty", "Cove")
+  tab.tap("Cards")
+  stops = card(tab, "Noor", "li")
+  expect stops.any(it => it.starts_with("10:38–11:08 Jetty Wait for Kai, walk 3 min to Cove"))
+  expect stops.any(it => it.starts_with("11:11–11:41 Cove Wait for Kai, {leaving_cove}"))
+  expect figures(tab) == ["None", "4", "1 h 48 min", "1", "None", "None", "None"]
+
+  tab.reload()
+  tab.tap("Loops")
+  drag_by_finger(tab, "Cove", "Jetty")
+  walks = ["Dune to Cove", "Cove to Jetty", "Jetty to Station", "Cove to Station"]
+  for at, shown in walks { expect tab.value("Walk from {shown}") == times[at] }
 }

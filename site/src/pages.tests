@@ -10,6 +10,25 @@ pub fn open_with(plan: Plan) -> BrowserTab {
   tab
 }
 
+pub fn open_on_touch_screen(plan: Plan, width: Int) -> BrowserTab {
+  tab = open_blank_tab()
+  tab.add_touch_screen()
+  tab.resize(width, 1400)
+  tab.store(:local, "plan", json.encode(plan))
+  tab.visit("/")
+  tab
+}
+
+// Drags a row by its handle to another's place. Unlike a mouse, this leaves the focus where it is.
+pub fn drag_by_finger(tab: BrowserTab, name: Str, onto: Str) {
+  tab.finger_down("Move {name}", 8.0, 8.0)
+  (from, to) = (tab.bounding_box("Move {name}"), tab.bounding_box("Move {onto}"))
+  frame = tab.bounding_box(css("main"))
+  past = if (to.y, to.x) < (from.y, from.x) { 0.0 } else { 16.0 }
+  tab.finger_move(css("main"), to.x + past - frame.x, to.y + past - frame.y)
+  tab.finger_up()
+}
+
 pub fn open_text(tab: BrowserTab, text: Str) {
   tab.click("Plans")
   tab.add_file("chosen.json", "application/json", text.bytes)
