@@ -1,6 +1,8 @@
+import json
 import test_tabs { css, open_tab, role }
-import ./helpers { large_plan, small_plan, two_crews }
-import ./pages { figures, open_with }
+import ./helpers { large_plan, small_plan, two_crews, two_loops }
+import ./pages { drag_by_finger, figures, open_on_touch_screen, open_with, saved_plan }
+import ./plan { Plan }
 
 with test_tabs
 
@@ -63,6 +65,40 @@ test "the seven values are level, with a test or without" {
     tab.resize(width, 740)
     tops = tab.bounding_boxes(css(".scores dd b")).map(box => box.y)
     expect tops == List.filled(7, tops[0])
+  }
+}
+
+// Each kind of field that shares a screen with rows that can be dragged.
+table fields_on(shown: Screen) -> List<Text> {
+  :loops => [
+    "Name of Loop", "Minutes between reliefs in Loop", "Walk from Station to Near",
+    "Walk from Near to Far", "Walk from Far to Station", "Walk from Near to Station",
+    "Walk from Point to Station",
+  ]
+  else   => ["Beach name", "Handover", "Name of Middle", "Name of Right", "Name of Near"]
+}
+
+test "whatever field is being typed in, a finger's drag gives the plan that it would after Enter" {
+  set_time_limit(120s)
+  (shown, row, onto) = each(
+    (Screen.loops, "Far", "Near"),
+    (Screen.loops, "Near", "Point"),
+    (Screen.loops, "Cy", "Ann"),
+    (Screen.beach, "Left", "Middle"),
+  )
+  tab = open_on_touch_screen(two_loops(), 820)
+  tab.tap(shown.label)
+  for field in fields_on(shown) {
+    var plans = List<Plan>()
+    for presses_enter in [true, false] {
+      tab.store(:local, "plan", json.encode(two_loops()))
+      tab.type(field, "17")
+      if presses_enter { tab.press("enter") }
+      drag_by_finger(tab, row, onto)
+      plans.push(saved_plan(tab))
+    }
+
+    expect plans[0] == plans[1] and json.encode(plans[0]).contains("17")
   }
 }
 

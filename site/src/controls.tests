@@ -1,14 +1,11 @@
-import json
 import test_tabs { BrowserTab, css }
 import ./helpers { small_plan }
-import ./pages { open_with }
+import ./pages { open_with, saved_plan }
 
 with test_tabs
 
 // Some of these are part of others.
 const names: List<Text> = ["Advanced first aid", "First aid", "Aid", "Jet ski", "Jet ski pilot"]
-
-fn saved_plan(tab: BrowserTab) -> Plan { json.decode<Plan>(tab.stored(:local, "plan") else "") }
 
 // What Ann holds and what Near needs, of which a test fills in one.
 fn entered(tab: BrowserTab) -> List<Text> {

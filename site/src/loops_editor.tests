@@ -1,7 +1,9 @@
 import test_tabs { BrowserTab, css, open_tab }
 import ./helpers { small_plan }
 import ./plan { Guard, OwnHours }
-import ./pages { card, drag_by_finger, enter, figures, lane, open_on_touch_screen, open_with }
+import ./pages {
+  card, drag_by_finger, enter, figures, lane, open_on_touch_screen, open_with, saved_plan,
+}
 import ./sample { sample_plan }
 
 with test_tabs
@@ -155,4 +157,14 @@ test "a time that's typed just before a finger drags a tower goes to the walk th
   drag_by_finger(tab, "Cove", "Jetty")
   walks = ["Dune to Cove", "Cove to Jetty", "Jetty to Station", "Cove to Station"]
   for at, shown in walks { expect tab.value("Walk from {shown}") == times[at] }
+}
+
+test "a time that's being typed goes to no other walk when another tab reorders the towers" {
+  (tab, other) = (open_with(small_plan()), open_tab("/"))
+  tab.click("Loops")
+  other.click("Loops")
+  tab.type(each("Walk from Station to Near", "Walk from Far to Station"), "17")
+  move_row(other, "Far", ["up"])
+  tab.press("enter")
+  expect saved_plan(tab).walks == small_plan().walks
 }

@@ -29,6 +29,8 @@ pub fn drag_by_finger(tab: BrowserTab, name: Str, onto: Str) {
   tab.finger_up()
 }
 
+pub fn saved_plan(tab: BrowserTab) -> Plan { json.decode<Plan>(tab.stored(:local, "plan") else "") }
+
 pub fn open_text(tab: BrowserTab, text: Str) {
   tab.click("Plans")
   tab.add_file("chosen.json", "application/json", text.bytes)
