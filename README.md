@@ -37,6 +37,9 @@ The plan is kept in the browser, and every edit can be undone until the page is 
 tab changes the plan. **Plans** saves it to a file, opens one, or starts an empty beach. It also
 brings back any of the last ten plans that were replaced, even after a reload.
 
+- What's typed in a field is entered by Enter, by leaving the field, or by starting a drag, and only
+  changes the thing that it was typed for. A walking time that isn't yet entered is dropped if
+  another tab gives its field to another walk.
 - A qualification is entered as it's typed, though it takes the capitals that the plan already uses.
   A suggestion is taken only by picking it.
 - A qualification's capitals and outer spaces don't matter in a file or a kept plan either. It takes
@@ -173,6 +176,7 @@ no two share one. The last row says how much of that is proved.
   hasn't got.
 - A lap's length, and the longest turn, shortest break and lost rest in the totals.
 - That what's typed is what goes into the plan, and that a pull stays with the guard who was chosen.
+  Typing just before a finger's drag is tried on Chromium's emulated touch screen, and not a real one.
 - That a sound file is opened and a damaged one refused, and that a replaced plan can be had back.
   No test tries a file in which a tower, guard or loop lacks a field that it must have. Today such a
   file can open with no warning, and hide findings (see REVIEWS.md).

@@ -1,5 +1,6 @@
 import json
 import test_tabs { css, open_tab, role }
+import ./edits { ids_in }
 import ./helpers { large_plan, small_plan, two_crews, two_loops }
 import ./pages { drag_by_finger, figures, open_on_touch_screen, open_with, saved_plan }
 import ./plan { Plan }
@@ -75,16 +76,19 @@ table fields_on(shown: Screen) -> List<Text> {
     "Walk from Near to Far", "Walk from Far to Station", "Walk from Near to Station",
     "Walk from Point to Station",
   ]
-  else   => ["Beach name", "Handover", "Name of Middle", "Name of Right", "Name of Near"]
+  else   => ["Beach name", "Handover", "Name of Left", "Name of Middle", "Name of Near"]
 }
+
+// A handle's label would change with the name that's typed.
+fn handle_of_stretch(id: Int) -> Text { css("li:has(#name-{id}) [aria-label^='Move']") }
 
 test "whatever field is being typed in, a finger's drag gives the plan that it would after Enter" {
   set_time_limit(120s)
   (shown, row, onto) = each(
-    (Screen.loops, "Far", "Near"),
-    (Screen.loops, "Near", "Point"),
-    (Screen.loops, "Cy", "Ann"),
-    (Screen.beach, "Left", "Middle"),
+    (Screen.loops, "Move Far", "Move Near"),
+    (Screen.loops, "Move Near", "Move Point"),
+    (Screen.loops, "Move Cy", "Move Ann"),
+    (Screen.beach, handle_of_stretch(11), handle_of_stretch(12)),
   )
   tab = open_on_touch_screen(two_loops(), 820)
   tab.tap(shown.label)
@@ -99,6 +103,7 @@ test "whatever field is being typed in, a finger's drag gives the plan that it w
     }
 
     expect plans[0] == plans[1] and json.encode(plans[0]).contains("17")
+    expect ids_in(plans[0]) != ids_in(two_loops())
   }
 }
 

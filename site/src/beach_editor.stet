@@ -1,10 +1,11 @@
 // The beach itself: its hours and limits, its stretches of water, and what each tower sees.
 import extra/data_table
-import extra/sortable { Sortable }
+import extra/sortable
 import ./beach_map { BeachMap }
 import ./clock { Span, minutes_in_a_day }
 import ./controls {
   AddButton, LoopField, MinutesField, NameField, QualificationsField, RemoveButton, TimeOptions,
+  finish_typing,
 }
 import ./desk
 import ./edits
@@ -91,6 +92,20 @@ view TimeField(label: Str, minute: Int, earliest: Int, latest: Int, on.pick: Int
 }
 
 view Stretches() {
+  live stretches = sortable.board(
+    [desk.plan.stretches],
+    it => it.id,
+    it => it.name,
+    flow: :across,
+    on.move: desk.change(it => value.apply(edit it.stretches, stretch => stretch.id)),
+  )
+
+  task finish_typing_before_drag {
+    run while @stretches.is_pressed
+
+    finish_typing()
+  }
+
   <section class="panel whole">
     <header class="row">
       <h2>"Stretches of water"</h2>
@@ -98,15 +113,12 @@ view Stretches() {
       <span class="end"><AddButton label="Add a stretch" add={edits.add_stretch}/></span>
     </header>
     if desk.plan.stretches.is_empty() { <p>"There are no stretches yet."</p> }
-    <Sortable
-      items={desk.plan.stretches}
-      id={it => it.id}
-      name={it => it.name}
+    <sortable.Column
+      board={@stretches}
+      index={0}
       label="Stretches"
-      flow={:across}
-      by_handle_only
       class="stretches"
-      on.move={desk.change(it => value.apply(edit it.stretches, stretch => stretch.id))}
+      by_handle_only
     >
       view row(stretch) {
         <div class="stretch-entry">
@@ -114,7 +126,7 @@ view Stretches() {
           <RemoveButton id={stretch.id} name={stretch.name}/>
         </div>
       }
-    </Sortable>
+    </sortable.Column>
   </section>
 }
 

@@ -1,4 +1,5 @@
 // The fields and buttons that the editing screens share.
+import browser
 import icons { Icon }
 import text_search
 import widgets/combobox { MultiSelect, Option }
@@ -6,6 +7,12 @@ import ./clock { time_label }
 import ./desk
 import ./edits
 import ./plan { Id, Minutes, Plan }
+
+// A drag can move or remove the field that's being typed in. A mouse takes the focus from that
+// field as it's pressed, and so enters its value first. For a finger, this has to.
+pub fn finish_typing() {
+  if document.active_element?.as<HTMLInputElement>() is some(field) { field.blur() }
+}
 
 pub view NameField(id: Id, name: Str) {
   <input

@@ -2,7 +2,7 @@
 import icons { Icon }
 import extra/sortable
 import ./clock { time_label }
-import ./controls { AddButton, MinutesField, NameField, RemoveButton }
+import ./controls { AddButton, MinutesField, NameField, RemoveButton, finish_typing }
 import ./desk
 import ./edits
 import ./plan { Guard, Id, Loop, Plan, Site, Tower }
@@ -33,6 +33,12 @@ fn move_guard(move: sortable.Move<Id>) {
 pub view LoopsEditor() {
   live towers = sortable.board(@tower_lists, it => it.id, it => it.name, on.move: move_tower(value))
   live guards = sortable.board(@guard_lists, it => it.id, it => it.name, on.move: move_guard(value))
+
+  task finish_typing_before_drag {
+    run while @towers.is_pressed or @guards.is_pressed
+
+    finish_typing()
+  }
 
   <div class="loops">
     <div class="stack">
@@ -144,7 +150,9 @@ view WalkField(from: Site, to: Site) {
       if @timed is none { <span class="warning">"not timed, "</span> }
       "walk from {desk.plan.site_name(from)}"
     </small>
+    // A new order of towers can give this view another walk, which mustn't get what was typed.
     <input
+      key={(from, to)}
       inputmode="numeric"
       aria-label="Walk from {desk.plan.site_name(from)} to {desk.plan.site_name(to)}"
       placeholder="{plan.untimed_walk}"

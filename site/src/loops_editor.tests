@@ -145,7 +145,7 @@ test "a time that's typed just before a finger drags a tower goes to the walk th
   tab = open_on_touch_screen(sample_plan(), each(390, 820))
   tab.tap("Loops")
   tab.type("Walk from {walk}", typed)
-  drag_by_finger(tab, "Jetty", "Cove")
+  drag_by_finger(tab, "Move Jetty", "Move Cove")
   tab.tap("Cards")
   stops = card(tab, "Noor", "li")
   expect stops.any(it => it.starts_with("10:38–11:08 Jetty Wait for Kai, walk 3 min to Cove"))
@@ -154,7 +154,7 @@ test "a time that's typed just before a finger drags a tower goes to the walk th
 
   tab.reload()
   tab.tap("Loops")
-  drag_by_finger(tab, "Cove", "Jetty")
+  drag_by_finger(tab, "Move Cove", "Move Jetty")
   walks = ["Dune to Cove", "Cove to Jetty", "Jetty to Station", "Cove to Station"]
   for at, shown in walks { expect tab.value("Walk from {shown}") == times[at] }
 }

@@ -19,10 +19,10 @@ pub fn open_on_touch_screen(plan: Plan, width: Int) -> BrowserTab {
   tab
 }
 
-// Drags a row by its handle to another's place. Unlike a mouse, this leaves the focus where it is.
-pub fn drag_by_finger(tab: BrowserTab, name: Str, onto: Str) {
-  tab.finger_down("Move {name}", 8.0, 8.0)
-  (from, to) = (tab.bounding_box("Move {name}"), tab.bounding_box("Move {onto}"))
+// Drags a row's handle to another's place. Unlike a mouse, this leaves the focus where it is.
+pub fn drag_by_finger(tab: BrowserTab, handle: Str, onto: Str) {
+  tab.finger_down(handle, 8.0, 8.0)
+  (from, to) = (tab.bounding_box(handle), tab.bounding_box(onto))
   frame = tab.bounding_box(css("main"))
   past = if (to.y, to.x) < (from.y, from.x) { 0.0 } else { 16.0 }
   tab.finger_move(css("main"), to.x + past - frame.x, to.y + past - frame.y)
