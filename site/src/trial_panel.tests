@@ -1,6 +1,9 @@
-import test_tabs { css }
+import test_tabs { BrowserTab, css }
+import ./edits
 import ./helpers { small_plan, strict_plan }
-import ./pages { figures, lane, open_with }
+import ./pages { figures, lane, listed, open_with }
+import ./plan { OwnHours, Plan }
+import ./sample { sample_plan }
 
 with test_tabs
 
@@ -124,4 +127,61 @@ test "undoing the opening of a plan doesn't pass the pull to a stranger" {
   tab.type("Pull a guard away", "Theo")
   tab.click("Undo")
   expect tab.texts(css(".trial-notice span")).is_empty()
+}
+
+// The sample with its flaws mended, in which Sam comes at 13:00 to take over from Kai at 13:30.
+fn sound_swap() -> Plan {
+  var beach = sample_plan()
+  for edit guard in beach.guards { guard.is_rookie = false }
+  beach.guards[4].qualifications.push("Rescue board")
+  beach.guards[3].hours = OwnHours { end: 810 }
+  beach.guards[8].hours = OwnHours { start: 780 }
+  edits.assign_last(edit beach, 38, 1)
+  edits.time_walk(edit beach, :tower(21), :station, 6)
+  beach
+}
+
+// Neither end of the slider can pass the other, so the start is got out of the way first.
+fn move_pull(tab: BrowserTab, start: Int, end: Int) {
+  tab.type("Away from", "600")
+  tab.type("Away until", "{end}")
+  tab.type("Away from", "{start}")
+}
+
+fn notice(tab: BrowserTab) -> Text { tab.texts(css(".trial-notice [role='status']")).join("") }
+
+const all_clear = "Nothing goes wrong all day."
+
+test "a pull before its guard's start says that it tests nothing, until it's moved" {
+  set_time_limit(120s)
+  idle = "This pull tests nothing: Sam isn't on shift then"
+  tab = open_with(sound_swap())
+  expect tab.is_visible(all_clear)
+  tab.type("Pull a guard away", "Sam")
+  expect notice(tab) == "Testing: Sam away 10:43–11:43 {idle}" and not tab.is_visible(all_clear)
+  move_pull(tab, 720, 780)
+  expect notice(tab) == "Testing: Sam away 12:00–13:00 {idle}" and not tab.is_visible(all_clear)
+  move_pull(tab, 721, 781)
+  expect notice(tab) == "Testing: Sam away 12:01–13:01" and tab.is_visible(all_clear)
+  move_pull(tab, 840, 900)
+  expect notice(tab) == "Testing: Sam away 14:00–15:00"
+  expect figures(tab) == ["6 min", "None", "None", "3", "None", "1", "None"]
+}
+
+test "a pull tests something for as long as its guard is held over, as crowds may keep them" {
+  set_time_limit(120s)
+  tab = open_with(Plan { ..sound_swap(), handover: 10 })
+  expect listed(tab, "held_over") == ["13:30–13:32 Kai is held over for 2 min"]
+  tab.type("Pull a guard away", "Kai")
+  move_pull(tab, 811, 871)
+  expect listed(tab, "held_over") == ["13:30–13:31 Kai is held over for 1 min"]
+  expect notice(tab) == "Testing: Kai away 13:31–14:31"
+  move_pull(tab, 812, 872)
+  expect listed(tab, "held_over") == ["13:30–13:32 Kai is held over for 2 min"]
+  expect notice(tab)
+    == "Testing: Kai away 13:32–14:32 This pull tests nothing: Kai isn't on shift then"
+
+  tab.type("Time of day", "780")
+  tab.type("Delay on each walk", "3")
+  expect notice(tab) == "Testing: Kai away 13:32–14:32, walks +3 min 13:00–15:00"
 }
