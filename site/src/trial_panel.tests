@@ -1,9 +1,12 @@
 import test_tabs { BrowserTab, css }
+import ./day { Day }
 import ./edits
-import ./helpers { small_plan, strict_plan }
+import ./findings { findings_of }
+import ./helpers { crowded, pulling, small_plan, strict_plan }
 import ./pages { figures, lane, listed, open_with }
-import ./plan { OwnHours, Plan }
+import ./plan { Guard, OwnHours, Plan }
 import ./sample { sample_plan }
+import ./trial { Trial }
 
 with test_tabs
 
@@ -184,4 +187,40 @@ test "a pull tests something for as long as its guard is held over, as crowds ma
   tab.type("Time of day", "780")
   tab.type("Delay on each walk", "3")
   expect notice(tab) == "Testing: Kai away 13:32–14:32, walks +3 min 13:00–15:00"
+}
+
+// Di starts late and ends early. The pulls begin and end on each side of the minutes when she
+// comes, ends and really goes, and some are empty.
+test "the page says that a pull tests nothing just when it changes nothing, and never passes it" {
+  set_time_limit(120s)
+  var beach = Plan { ..small_plan(), longest_turn: 120, shortest_break: 1, handover: each(1, 20) }
+  hours = OwnHours { start: 620, end: 690 }
+  beach.guards.push(Guard {
+    id: 34,
+    name: "Di",
+    loop_id: 1,
+    hours,
+    leaves_on_time: each(false, true),
+  })
+
+  edits.time_walk(edit beach, :tower(21), :station, 2)
+  delay = each(0, 4)
+  crowds = if delay > 0 { crowded(600, 720, delay).crowds } else { none }
+  unpulled = Day(beach, Trial { crowds })
+  goes =
+    601 + (unpulled.frames.find_last_where(posts => posts[3] != :off_shift) else panic("she works"))
+
+  tab = open_with(beach)
+  tab.type("Time of day", "600")
+  tab.type("Delay on each walk", "{delay}")
+  tab.type("Pull a guard away", "Di")
+  for edge in [620, 690, goes] {
+    for (from, to) in [(-9, 0), (-9, 1), (-1, 9), (0, 9), (0, 0)] {
+      move_pull(tab, edge + from, edge + to)
+      pulled = Day(beach, Trial { ..pulling(34, edge + from, edge + to), crowds })
+      is_idle = pulled.frames == unpulled.frames
+      expect notice(tab).ends_with("This pull tests nothing: Di isn't on shift then") == is_idle
+      expect tab.is_visible(all_clear) == (not is_idle and findings_of(pulled).is_empty())
+    }
+  }
 }
