@@ -50,6 +50,9 @@ brings back any of the last ten plans that were replaced, even after a reload.
 - A guard's picked end must come after their picked start, in a file too.
 - A pull ends when its guard is off today, or gets another name by an Undo, a Redo or another tab.
   A pull or the crowds end when the beach's hours no longer reach them.
+- While a pull takes no minute from its guard, the test's notice adds "This pull tests nothing: Sam
+  isn't on shift then", and The day doesn't say that nothing goes wrong. Time held over, with any
+  crowds, counts as on shift. The pull stays, so that it can be moved.
 - Only a file is a safe copy. A browser that's killed can lose the last minute of edits. If the kept
   plan can't be read, the page says so and shows the sample. The next edit moves the old text to the
   browser's key `plan.unread`, which the page can't open.
@@ -157,7 +160,8 @@ no two share one. The last row says how much of that is proved.
 | A card has a time to go home just when its guard leaves before closing. With nobody pulled, as on every printed card, it's the minute that they really go. | `shifts`, `cards` |
 | A stop that's followed by an untimed walk ends with "(not timed)". | `cards` |
 | The lines of the card of unwatched water are the unwatched findings, in their order, each with its stretch's name and its times. | `cards` |
-| Cutting a pull or the crowds to the beach's hours changes nothing while the beach is open. If that would leave no minutes, the pull or the crowds end. A pull can still miss its guard's own hours, and so test nothing. | `trial` |
+| Cutting a pull or the crowds to the beach's hours changes nothing while the beach is open. If that would leave no minutes, the pull or the crowds end. | `trial` |
+| A pull is found to test nothing just when it covers no minute in which its guard would have been there, with the same crowds (†). | `shifts` |
 | Ids are checked each time a plan is read from a file or the browser, and it's refused if two things share one. Adding a stretch, tower, guard or loop never repeats an id. | `plan_file`, `edits` |
 
 ## What's only tested
@@ -171,7 +175,8 @@ no two share one. The last row says how much of that is proved.
 - That a crew who all work the whole day moves just as it did before there were shifts. It's
   compared with worked examples and the model, and with itself under any Handover.
 - The order of the cards, that no guard has two, and that the card of unwatched water is printed.
-- That an untimed walk keeps the day from being called sound.
+- That an untimed walk, or a pull that tests nothing, keeps the day from being called sound, and
+  that the notice tells of such a pull.
 - That removing and moving things keeps ids distinct, and that a plan mentions nothing that it
   hasn't got.
 - A lap's length, and the longest turn, shortest break and lost rest in the totals.

@@ -7,6 +7,7 @@ import ./plan as plans { Plan }
 import ./plan_file { read_kept_plan }
 import ./sample { sample_plan }
 import ./shelf { Shelf }
+import ./shifts
 import ./trial { Crowds, Pull, Trial }
 
 pub var history = undo.History<Plan>.new()
@@ -31,6 +32,7 @@ pub live planned = Day(@plan)
 pub live played = Day(@plan, @trouble)
 pub live found_in_plan = findings_of(@planned)
 pub live found = findings_of(@played)
+pub live pulled_in_vain = shifts.pulled_in_vain(@played)
 
 // Makes a change as one step of the history, and saves it.
 pub fn change(make_change: fn(edit Plan)) {

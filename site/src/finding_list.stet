@@ -18,6 +18,8 @@ pub view FindingList() {
       </p>
     } else if desk.found.is_empty() and not @guessed.is_empty() {
       <p class="hint">"There are no findings, but that rests on a guess."</p>
+    } else if desk.found.is_empty() and desk.pulled_in_vain is some(guard) {
+      <p class="hint">"There are no findings, but the pull misses {guard.name}'s shift."</p>
     } else if desk.found.is_empty() {
       <p class="all-clear"><Icon name={icons.circle_check}/>"Nothing goes wrong all day."</p>
     } else {

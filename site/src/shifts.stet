@@ -1,7 +1,8 @@
 // One guard's day. A guard is known here by their position in the plan's list.
 import ./clock { Span }
-import ./day { Day }
+import ./day { Day, nobody_comes_early }
 import ./duty { is_on_shift }
+import ./plan { Guard }
 import ./post { Post }
 import ./relief { is_taken_over }
 import ./runs { Run, is_run, runs }
@@ -105,6 +106,10 @@ pub fn leaves_at(day: Day, guard: Int) -> Int {
 // them held over, it takes what's left of that.
 pub fn time_pulled(day: Day, guard: Int) -> Span? {
   require 0 <= guard < day.plan.guards.size
+  claim (result is not none) == loses_a_minute(day, guard)
+
+  spec unpulled = Day(day.plan, Trial { ..day.trial, pull: none })
+  proof shift_is_unbroken(unpulled, guard)
 
   pull = try day.trial.pull
   person = day.plan.guards[guard]
@@ -115,7 +120,37 @@ pub fn time_pulled(day: Day, guard: Int) -> Span? {
   }
 
   span = pull.span.within(there)
+  prove if span.start < span.end {
+    unpulled.frames[span.start - day.plan.hours.start][guard] != :off_shift
+      and day.trial.pulls(person, span.start)
+  }
+
   if span.start < span.end { span } else { none }
+}
+
+// The guard is pulled in some minute when they'd have been there, with the same crowds.
+spec fn loses_a_minute(day: Day, guard: Int) -> Bool {
+  require 0 <= guard < day.plan.guards.size
+
+  any at, posts in Day(day.plan, Trial { ..day.trial, pull: none }).frames {
+    posts[guard] != :off_shift
+      and day.trial.pulls(day.plan.guards[guard], day.plan.hours.start + at)
+  }
+}
+
+// The guard who's pulled, if that takes no minute from them and so tests nothing.
+pub fn pulled_in_vain(day: Day) -> Guard? {
+  claim if day.plan.has_distinct_ids() {
+    every at, guard in day.plan.guards {
+      (result == guard) == (day.trial.pull?.guard_id == guard.id and not loses_a_minute(day, at))
+    }
+  }
+
+  claim if result is some(guard) { day.plan.guards.has(guard) }
+
+  pull = try day.trial.pull
+  guard = try day.plan.guards.find_where(it => it.id == pull.guard_id)
+  if time_pulled(day, guard) is none { day.plan.guards[guard] } else { none }
 }
 
 pub data Tally { watching: Int, walking: Int, resting: Int }

@@ -12,6 +12,7 @@ hr { width: 100%; margin: 0; }
   font-size: 0.85rem;
   font-weight: 600;
 }
+.trial-notice p { margin: 0; }
 .trial-notice button { flex: none; }
 
 @media screen and (width < 52rem) {

@@ -103,7 +103,12 @@ view SpanSlider(label: Str, span: Span, on.move: Span) {
 pub view TrialNotice() {
   if not desk.trouble.is_calm() {
     <div class="trial-notice">
-      <span role="status">"Testing: {desk.trouble.summary(desk.plan)}"</span>
+      <div role="status">
+        <span>"Testing: {desk.trouble.summary(desk.plan)}"</span>
+        if desk.pulled_in_vain is some(guard) {
+          <p>"This pull tests nothing: {guard.name} isn't on shift then"</p>
+        }
+      </div>
       <button class="small" on.click={desk.end_trial()}>"End test"</button>
     </div>
   }

@@ -1,4 +1,4 @@
-// Why looking at three stints in a row finds exactly the breaks.
+// Why looking at three stints in a row finds exactly the breaks, and what a pull can take.
 part of shifts
 
 spec fn is_between_walks(all: [Stint], at: Int) -> Bool {
@@ -44,5 +44,26 @@ proof fn breaks_are_stints(day: Day, guard: Int, all: [Stint], span: Span) {
     if all.find(rest) is some(at) {
       prove is_stint(day, guard, all[at - 1]) and is_stint(day, guard, all[at + 1])
     }
+  }
+}
+
+// With nobody pulled, a guard who works today is there from their start until they leave.
+proof fn shift_is_unbroken(day: Day, guard: Int) {
+  require 0 <= guard < day.plan.guards.size and day.trial.pull is none
+
+  spec person = day.plan.guards[guard]
+
+  claim every at, posts in day.frames {
+    (posts[guard] != :off_shift)
+      == (day.plan.works_today(person)
+        and day.plan.hours_of(person).start <= day.plan.hours.start + at < leaves_at(day, guard))
+  }
+
+  prove every at, posts in day.frames {
+    (posts[guard] != :off_shift)
+      == (day.plan.works_today(person)
+        and day.plan.hours_of(person).start <= day.plan.hours.start + at < leaves_at(day, guard))
+  } by {
+    if posts[guard] != :off_shift { nobody_comes_early(day, guard, at) }
   }
 }
