@@ -1,6 +1,6 @@
 import test_tabs { css, open_blank_tab, open_tab, role }
 import ./helpers { older_text, small_plan, strict_plan, text_before_shifts, text_before_ticks }
-import ./pages { enter, figures, lane, open_text, open_with }
+import ./pages { enter, figures, lane, open_text, open_with, saved_plan }
 import ./shelf { Shelf }
 
 with test_tabs
@@ -34,6 +34,33 @@ test "a file with a misspelled field isn't opened without it" {
   tab = open_with(strict_plan())
   open_text(tab, json.encode(strict_plan()).replace(`"needs":["Radio"]`, `"need":["Radio"]`))
   expect figures(tab)[1] == "4" and tab.has_text(css("dialog .alert"), "isn't a plan")
+}
+
+test "a file or a kept plan in which a tower, guard or loop lacks a field isn't opened without it" {
+  set_time_limit(120s)
+  (sound, damaged) = each(
+    (`"needs":["Rescue board"],`, ""),
+    (`"sees":[18,19],`, ""),
+    (`"Theo","is_rookie":true,`, `"Theo",`),
+    (`"qualifications":["Surf rescue","First aid","Rescue board"],`, ""),
+    (`"North loop","interval":30`, `"North loop"`),
+  )
+  text = json.encode(sample_plan()).replace(sound, damaged)
+  tab = open_with(small_plan())
+  open_text(tab, text)
+  expect tab.has_text(css("dialog .alert"), "isn't a plan") and saved_plan(tab) == small_plan()
+
+  tab.store(:local, "plan", text)
+  tab.reload()
+  expect tab.is_visible("The plan that was saved here can't be read, so this is the sample.")
+}
+
+test "a file opens with a guard and a tower that name no loop" {
+  var beach = sample_plan()
+  beach.towers[5].loop_id = none
+  tab = open_with(small_plan())
+  open_text(tab, each(json.encode(beach), text_before_shifts(beach)))
+  expect saved_plan(tab) == beach
 }
 
 test "a file with Imani's First aid in other capitals still has only Dev unqualified" {
