@@ -58,6 +58,54 @@ test "a file is refused if any part of the plan is missing, but for those that o
   }
 }
 
+// A copy of a plan's tree, in which the member at `path` is gone or null.
+data Damage { path: Text, tree: json.Tree }
+
+// Every such copy, for the members at any depth.
+fn damages(tree: json.Tree, path: Str, is_nulled: Bool) -> List<Damage> {
+  var found = List<Damage>()
+  if tree is :list(items) {
+    for at, item in items {
+      for inner in damages(item, path, is_nulled) {
+        var changed = copy items
+        changed[at] = inner.tree
+        found.push(Damage { path: inner.path, tree: :list(changed) })
+      }
+    }
+  }
+
+  for member in tree.root().as_object() else return found {
+    var changed = copy tree
+    value = changed.remove(member.name) else panic("the member was just listed")
+    if is_nulled { _ = changed.put(member.name, :null) }
+    found.push(Damage { path: "{path}/{member.name}", tree: changed })
+    for inner in damages(value, "{path}/{member.name}", is_nulled) {
+      _ = changed.put(member.name, inner.tree)
+      found.push(Damage { path: inner.path, tree: changed })
+    }
+  }
+
+  found
+}
+
+// What older plans lack, and what names no loop or no time by being left out.
+const may_be_missing: List<Text> = [
+  "/longest_without_break", "/handover", "/guards/hours", "/guards/leaves_on_time",
+  "/towers/loop_id", "/guards/loop_id", "/guards/hours/start", "/guards/hours/end",
+]
+
+test "however a plan comes in, it's refused for any field that it lacks, but for those that may be missing" {
+  is_nulled = each(false, true)
+  for damage in damages(json.parse(json.encode(sample_plan())).tree(), "", is_nulled) {
+    is_allowed = may_be_missing.has(damage.path)
+    if is_nulled and is_allowed { continue }
+    text = damage.tree.json()
+    for opened in [read_plan(text), read_kept_plan(text), Shelf { texts: [text] }.plans().first()] {
+      expect (damage.path, opened is not none) == (damage.path, is_allowed)
+    }
+  }
+}
+
 test "a guard's picked times must be on the clock, with the end after the start" {
   (hours, is_sound) = each(
     (`{"start":809,"end":810}`, true),
