@@ -44,9 +44,12 @@ brings back any of the last ten plans that were replaced, even after a reload.
   A suggestion is taken only by picking it.
 - A qualification's capitals and outer spaces don't matter in a file or a kept plan either. It takes
   the capitals of its first mention, towers before guards, and repeats and blanks are dropped.
-- A file is refused if it lacks a part of a plan, or has a field that the page doesn't know. Only
-  what older plans lack may be missing. "Longest without a break" is then 180 minutes, Handover is
-  20, a guard works from Opening to Closing, and "Leaves on time" is unticked.
+- A file is refused if it has a field that the page doesn't know, or lacks a part of a plan, such as
+  what a tower sees or needs, a guard's rookie mark or qualifications, or a loop's interval. A kept
+  or earlier plan that lacks a part can't be read, and such an earlier plan isn't listed.
+- What older plans lack may be missing. "Longest without a break" is then 180 minutes, Handover is
+  20, a guard starts at Opening or ends at Closing, and "Leaves on time" is unticked. A guard or a
+  tower that names no loop is in no loop.
 - A guard's picked end must come after their picked start, in a file too.
 - A pull ends when its guard is off today, or gets another name by an Undo, a Redo or another tab.
   A pull or the crowds end when the beach's hours no longer reach them.
@@ -183,8 +186,7 @@ no two share one. The last row says how much of that is proved.
 - That what's typed is what goes into the plan, and that a pull stays with the guard who was chosen.
   Typing just before a finger's drag is tried on Chromium's emulated touch screen, and not a real one.
 - That a sound file is opened and a damaged one refused, and that a replaced plan can be had back.
-  No test tries a file in which a tower, guard or loop lacks a field that it must have. Today such a
-  file can open with no warning, and hide findings (see REVIEWS.md).
+  Each field of the sample is left out in turn, from a file, the kept plan and an earlier plan.
 - That older plans open, and that a qualification's capitals and outer spaces don't matter. The
   proofs compare qualifications letter for letter, once they've been typed or read.
 - Editing, undo and saving, and all that's drawn, including which day each view is given. Page tests

@@ -3,18 +3,11 @@ import json
 import ./edits { ids_in, respell_qualifications }
 import ./plan { Id, Plan, Site }
 
-// A plan has a default for each of these, but a file without one is something else, or is damaged.
-// `longest_without_break` and `handover` aren't among them, since older files don't have them.
-const parts: List<Text> = [
-  "hours", "longest_turn", "shortest_break", "stretches", "towers", "guards", "loops", "walks",
-]
-
 // Reads a file, and refuses it if that would mean skipping a name or making up a part.
 pub fn read_plan(text: Str) -> Plan? {
   claim if result is some(opened) { opened.has_distinct_ids() }
 
-  file = json.parse(text) catch _ { return none }
-  if not parts.all(name => file.at(name).has_value()) { return none }
+  if not is_whole(text) { return none }
   opened = json.decode_strict<Plan>(text) catch _ { return none }
   admitted(opened)
 }
@@ -23,7 +16,30 @@ pub fn read_plan(text: Str) -> Plan? {
 pub fn read_kept_plan(text: Str) -> Plan? {
   claim if result is some(opened) { opened.has_distinct_ids() }
 
+  if not is_whole(text) { return none }
   admitted(try json.try_decode<Plan>(text))
+}
+
+// These fields have defaults, but the page has always saved them, so a plan without one is damaged.
+// Those that were added later aren't among them, and nor is `loop_id`, which is left out for none.
+fn is_whole(text: Str) -> Bool {
+  saved = json.parse(text) catch _ { return false }
+  has_fields(saved.root(), ["hours", "longest_turn", "shortest_break", "stretches", "walks"])
+    and all_have_fields(saved.at("towers"), ["sees", "needs"])
+    and all_have_fields(saved.at("guards"), ["is_rookie", "qualifications"])
+    and all_have_fields(saved.at("loops"), ["interval"])
+}
+
+fn has_fields(record: json.Node, names: [Str]) -> Bool {
+  names.all(name => record.at(name).has_value())
+}
+
+fn all_have_fields(list: json.Node, names: [Str]) -> Bool {
+  for record in list.as_list() else return false {
+    if not has_fields(record, names) { return false }
+  }
+
+  true
 }
 
 // Holds a plan from outside to what the page's own edits keep true.
