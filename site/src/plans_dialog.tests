@@ -1,4 +1,4 @@
-import test_tabs { css, open_blank_tab, open_tab, role }
+import test_tabs { BrowserTab, css, open_blank_tab, open_tab, role }
 import ./helpers { older_text, small_plan, strict_plan, text_before_shifts, text_before_ticks }
 import ./pages { enter, figures, lane, open_text, open_with, saved_plan }
 import ./shelf { Shelf }
@@ -109,6 +109,42 @@ test "whatever takes a plan's place, in either tab, that plan can be brought bac
     tabs[0].click("Bring back Draft {at}")
     expect tabs[0].stored(:local, "plan") == draft
   }
+}
+
+// Chromium keeps 5 MiB of letters for a site, keys included. This leaves room for so many more.
+fn fill_store(tab: BrowserTab, room: Int) {
+  tab.store(:local, "filler", "")
+  used = tab.stored_keys(:local).sum(key => key.size + (tab.stored(:local, key) else "").size)
+  tab.store(:local, "filler", "x".repeat(5 * 1024 * 1024 - used - room))
+}
+
+fn today() -> Plan { Plan { ..sample_plan(), name: "Today" } }
+
+fn start_empty(tab: BrowserTab) {
+  tab.click("Plans")
+  tab.click("Start an empty beach")
+}
+
+const question = "Today can't be kept"
+
+test "a plan that there's no room to keep is replaced only once that's been asked for" {
+  set_time_limit(120s)
+  tab = open_with(today())
+  fill_store(tab, 500)
+  start_empty(tab)
+  expect tab.is_visible(question) and saved_plan(tab) == today()
+  tab.click("Cancel")
+  expect not tab.is_visible(question) and tab.texts(css("h1")) == ["Today"]
+  tab.reload()
+  expect tab.texts(css("h1")) == ["Today"]
+
+  start_empty(tab)
+  tab.click("Save it to a file")
+  expect json.decode<Plan>(tab.downloads()[0].body) == today() and saved_plan(tab) == today()
+  tab.click("Replace it anyway")
+  expect tab.texts(css("h1")) == ["New beach"] and tab.count(css("dialog")) == 0
+  tab.click("Undo")
+  expect tab.texts(css("h1")) == ["Today"] and saved_plan(tab) == today()
 }
 
 test "a beach is built from nothing" {
