@@ -83,7 +83,6 @@ test "a look at the sample doesn't cost the plan, even after a reload" {
   expect tab.texts(css("h1")) == ["Small Beach"] and lane(tab, "Bo") == "Far 20 Near Far"
 }
 
-// Each way is a button in the dialog, but for "file".
 test "whatever takes a plan's place, in either tab, that plan can be brought back whole" {
   set_time_limit(120s)
   tabs = [open_with(small_plan()), open_tab("/")]
@@ -94,13 +93,7 @@ test "whatever takes a plan's place, in either tab, that plan can be brought bac
     tab.click("Beach")
     enter(tab, "Beach name", "Draft {at}")
     drafts.push(tab.stored(:local, "plan"))
-    if way == "file" {
-      open_text(tab, json.encode(strict_plan()))
-    } else {
-      tab.click("Plans")
-      tab.click(way)
-    }
-
+    replace_by(tab, way)
     tab.reload()
   }
 
@@ -145,6 +138,83 @@ test "a plan that there's no room to keep is replaced only once that's been aske
   expect tab.texts(css("h1")) == ["New beach"] and tab.count(css("dialog")) == 0
   tab.click("Undo")
   expect tab.texts(css("h1")) == ["Today"] and saved_plan(tab) == today()
+}
+
+// Each way is a button in the dialog, but for "file".
+fn replace_by(tab: BrowserTab, way: Str) {
+  if way == "file" { return open_text(tab, json.encode(strict_plan())) }
+  tab.click("Plans")
+  tab.click(way)
+}
+
+fn shelved(tab: BrowserTab) -> List<Plan> {
+  json.decode<Shelf>(tab.stored(:local, "earlier plans") else "").plans()
+}
+
+// The rooms fall on each side of what another copy of the plan takes, with its quotes escaped.
+test "whatever takes a plan's place, it's really kept or else nothing changes until an answer" {
+  set_time_limit(120s)
+  (way, next) = each(
+    ("Start an empty beach", blank_plan()),
+    ("Open the sample", sample_plan()),
+    ("file", strict_plan()),
+    ("Bring back Small Beach", small_plan()),
+  )
+  needed = json.quote(json.encode(today())).size + ",".size
+  tab = open_blank_tab()
+  for room in [0, needed - 1, needed, 2 * needed] {
+    tab.store(:local, "filler", none)
+    tab.store(:local, "plan", json.encode(today()))
+    tab.store(:local, "earlier plans", json.encode(Shelf { texts: [json.encode(small_plan())] }))
+    tab.visit("/")
+    fill_store(tab, room)
+    replace_by(tab, way)
+    expect tab.is_visible(question) == (room < needed)
+    if room < needed {
+      expect saved_plan(tab) == today() and shelved(tab) == [small_plan()]
+      tab.click("Replace it anyway")
+    }
+
+    expect tab.texts(css("h1")) == [next.name]
+    expect shelved(tab).has(today()) == (room >= needed)
+  }
+}
+
+test "nothing is asked of a full store if the plan can be had again anyway, or is staying" {
+  set_time_limit(120s)
+  (beach, way, name) = each(
+    (sample_plan(), "Start an empty beach", "New beach"),
+    (blank_plan(), "Open the sample", "Sandpiper Beach"),
+    (today(), "Start an empty beach", "New beach"),
+    (strict_plan(), "file", "Small Beach"),
+  )
+  tab = open_with(beach)
+  texts = [json.encode(small_plan()), older_text(today())]
+  tab.store(:local, "earlier plans", json.encode(Shelf { texts }))
+  fill_store(tab, 0)
+  replace_by(tab, way)
+  expect tab.count(css("dialog")) == 0 and tab.texts(css("h1")) == [name]
+}
+
+test "a replacement that's canceled leaves the test and the earlier plans, and can be tried again" {
+  set_time_limit(120s)
+  (tab, other) = (open_with(today()), open_tab("/"))
+  tab.type("Pull a guard away", "Kai")
+  fill_store(tab, 0)
+  replace_by(tab, "file")
+  tab.press("escape")
+  expect tab.is_disabled("Undo") and tab.count(css(".trial-notice")) == 1
+
+  // Room is made, and the other tab sets a plan aside meanwhile.
+  tab.store(:local, "filler", none)
+  other.click("Beach")
+  enter(other, "Beach name", "Tomorrow")
+  start_empty(other)
+  other.click("Undo")
+  other.click("Undo")
+  tab.type(css("input[type=file]"), "chosen.json")
+  expect saved_plan(tab) == strict_plan()
+    and shelved(tab).map(it => it.name) == ["Today", "Tomorrow"]
 }
 
 test "a beach is built from nothing" {
