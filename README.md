@@ -56,6 +56,10 @@ brings back any of the last ten plans that were replaced, even after a reload.
 - While a pull takes no minute from its guard, the test's notice adds "This pull tests nothing: Sam
   isn't on shift then", and The day doesn't say that nothing goes wrong. Time held over, with any
   crowds, counts as on shift. The pull stays, so that it can be moved.
+- If a plan that would go under "Earlier plans" can't be kept there, because the browser's store is
+  full or blocked, the page says so before replacing it. It can then be saved to a file, which leaves
+  the question open, or replaced anyway, or left as it is. Nothing is asked about the untouched
+  sample or empty beach, a plan that's under "Earlier plans" already, or one that replaces itself.
 - Only a file is a safe copy. A browser that's killed can lose the last minute of edits. If the kept
   plan can't be read, the page says so and shows the sample. The next edit moves the old text to the
   browser's key `plan.unread`, which the page can't open.
@@ -123,6 +127,9 @@ choices.
 
 These must always hold:
 
+- What's typed changes only the thing that it was typed for.
+- Every plan that the page has ever saved still opens, with the same day and the same cards.
+- No plan is replaced and lost without your being asked first.
 - No end of a shift ever empties a chair.
 - Nobody works before their start or after going home, and every minute that they work past their
   end is reported.
@@ -187,6 +194,7 @@ no two share one. The last row says how much of that is proved.
   Typing just before a finger's drag is tried on Chromium's emulated touch screen, and not a real one.
 - That a sound file is opened and a damaged one refused, and that a replaced plan can be had back.
   Each field of the sample is left out in turn, from a file, the kept plan and an earlier plan.
+- That a plan that can't be kept is asked about first. Tests fill Chromium's own store.
 - That older plans open, and that a qualification's capitals and outer spaces don't matter. The
   proofs compare qualifications letter for letter, once they've been typed or read.
 - Editing, undo and saving, and all that's drawn, including which day each view is given. Page tests

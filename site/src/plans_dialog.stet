@@ -11,11 +11,22 @@ import ./plan_file { read_plan }
 import ./sample { blank_plan, sample_plan }
 import ./shelf { shelf_size }
 
+fn save_to_file() {
+  Files.download(File([json.encode(desk.plan)], "{desk.plan.name}.json"))
+}
+
 pub view PlansDialog(on.close) {
   var problem = ""
 
-  fn take_up(next: Plan) {
-    desk.replace_plan(next)
+  // The plan that's to be opened, while the person is asked about losing the one that's there.
+  var waiting: Plan? = none
+
+  fn take_up(next: Plan, may_lose_plan: Bool = false) {
+    if not desk.replace_plan(next, may_lose_plan) {
+      @waiting = next
+      return
+    }
+
     toasts.show("Opened {next.name}. Undo brings back the plan before it.")
     on.close()
   }
@@ -37,7 +48,7 @@ pub view PlansDialog(on.close) {
       "Your plan is kept in this browser as you work. To keep several, or to hand one over, use a file."
     </p>
     <div class="choices">
-      <button on.click={Files.download(File([json.encode(desk.plan)], "{desk.plan.name}.json"))}>
+      <button on.click={save_to_file()}>
         <Icon name={icons.download}/>"Save to a file"
       </button>
       <uploads.FileButton
@@ -58,6 +69,28 @@ pub view PlansDialog(on.close) {
     if not desk.earlier_plans.is_empty() { <EarlierPlans on.pick={take_up(value)}/> }
     <footer><button on.click={on.close()}>"Close"</button></footer>
   </dialog.Dialog>
+  if @waiting is some(next) {
+    <LossWarning
+      next_name={next.name}
+      on.replace={take_up(next, may_lose_plan: true)}
+      on.cancel={@waiting = none}
+    />
+  }
+}
+
+// Saving leaves the question open, since the page can't tell whether a download was kept.
+view LossWarning(next_name: Str, on.replace, on.cancel) {
+  <dialog.AlertDialog aria-labelledby="loss" aria-describedby="loss-reason" on.close={on.cancel()}>
+    <h2 id="loss">"{desk.plan.name} can't be kept"</h2>
+    <p id="loss-reason">
+      "This browser's store is full or blocked, so this plan can't go under Earlier plans. If {next_name} replaces it, it's gone after a reload, unless you have it in a file."
+    </p>
+    <footer>
+      <button autofocus on.click={on.cancel()}>"Cancel"</button>
+      <button class="danger" on.click={on.replace()}>"Replace it anyway"</button>
+      <button class="primary" on.click={save_to_file()}>"Save it to a file"</button>
+    </footer>
+  </dialog.AlertDialog>
 }
 
 view EarlierPlans(on.pick: Plan) {

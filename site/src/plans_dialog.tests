@@ -105,6 +105,7 @@ test "whatever takes a plan's place, in either tab, that plan can be brought bac
 }
 
 // Chromium keeps 5 MiB of letters for a site, keys included. This leaves room for so many more.
+// It has to come before the page's first save, which takes some room that a test can't see.
 fn fill_store(tab: BrowserTab, room: Int) {
   tab.store(:local, "filler", "")
   used = tab.stored_keys(:local).sum(key => key.size + (tab.stored(:local, key) else "").size)
@@ -161,23 +162,19 @@ test "whatever takes a plan's place, it's really kept or else nothing changes un
     ("Bring back Small Beach", small_plan()),
   )
   needed = json.quote(json.encode(today())).size + ",".size
-  tab = open_blank_tab()
-  for room in [0, needed - 1, needed, 2 * needed] {
-    tab.store(:local, "filler", none)
-    tab.store(:local, "plan", json.encode(today()))
-    tab.store(:local, "earlier plans", json.encode(Shelf { texts: [json.encode(small_plan())] }))
-    tab.visit("/")
-    fill_store(tab, room)
-    replace_by(tab, way)
-    expect tab.is_visible(question) == (room < needed)
-    if room < needed {
-      expect saved_plan(tab) == today() and shelved(tab) == [small_plan()]
-      tab.click("Replace it anyway")
-    }
-
-    expect tab.texts(css("h1")) == [next.name]
-    expect shelved(tab).has(today()) == (room >= needed)
+  room = each(0, needed - 1, needed, 2 * needed)
+  tab = open_with(today())
+  tab.store(:local, "earlier plans", json.encode(Shelf { texts: [json.encode(small_plan())] }))
+  fill_store(tab, room)
+  replace_by(tab, way)
+  expect tab.is_visible(question) == (room < needed)
+  if room < needed {
+    expect saved_plan(tab) == today() and shelved(tab) == [small_plan()]
+    tab.click("Replace it anyway")
   }
+
+  expect tab.texts(css("h1")) == [next.name]
+  expect shelved(tab).has(today()) == (room >= needed)
 }
 
 test "nothing is asked of a full store if the plan can be had again anyway, or is staying" {
@@ -215,6 +212,19 @@ test "a replacement that's canceled leaves the test and the earlier plans, and c
   tab.type(css("input[type=file]"), "chosen.json")
   expect saved_plan(tab) == strict_plan()
     and shelved(tab).map(it => it.name) == ["Today", "Tomorrow"]
+}
+
+test "earlier plans that can't be read are moved aside, and not written over" {
+  tab = open_with(today())
+  damaged = "damaged".repeat(1000)
+  tab.store(:local, "earlier plans", damaged)
+  fill_store(tab, 500)
+  start_empty(tab)
+  expect tab.is_visible(question) and tab.stored(:local, "earlier plans") == damaged
+
+  tab.store(:local, "filler", none)
+  tab.click("Replace it anyway")
+  expect tab.stored(:local, "earlier plans.unread") == damaged and shelved(tab) == [today()]
 }
 
 test "a beach is built from nothing" {

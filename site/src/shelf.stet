@@ -11,9 +11,11 @@ pub const shelf_size = 10
 pub data Shelf { texts: List<Text> = [] }
 pub Shelf is Json
 
+// These two can be had at any time, so they don't push out anyone's work.
+pub fn is_built_in(plan: Plan) -> Bool { plan == sample_plan() or plan == blank_plan() }
+
 pub fn Shelf.add(edit self, plan: Plan) {
-  // These two can be had at any time, so they don't push out anyone's work.
-  if plan == sample_plan() or plan == blank_plan() { return }
+  if is_built_in(plan) { return }
 
   // An older version may have written the same plan as another text.
   @texts.retain(text => read_kept_plan(text) != plan)
