@@ -2,6 +2,7 @@ import test_tabs { BrowserTab, css, open_tab, wait }
 import ./helpers { small_plan, two_crews, two_loops }
 import ./pages { extents, lane, listed, open_with }
 import ./plan { OwnHours }
+import ./sample { sample_plan }
 
 with test_tabs
 
@@ -62,6 +63,23 @@ test "the water's lanes count the guards who see each stretch" {
   expect tab.attribute(css(".lane .one_watcher"), "data-tip") == "10:00–12:00 Left: 1 watching"
   expect tab.attribute(css(".lane .more_watchers"), "data-tip") == "10:00–12:00 Middle: 2 watching"
   expect tab.attribute(css(".lane .gap"), "data-tip") == "10:00–12:00 Right: unwatched"
+}
+
+test "a turn that's too short for its tower's name keeps the whole of its number" {
+  set_time_limit(120s)
+  var beach = sample_plan()
+  for (at, number) in [(0, 1), (1, 11), (3, 10), (4, 12)] {
+    beach.towers[at].name = "Tower {number}"
+  }
+
+  for edit rota in beach.loops { rota.interval = 28 }
+  tab = open_with(beach)
+  tab.resize(1100, 900)
+  for (guard, number) in [("Noor", "11"), ("Dev", "12")] {
+    turn = "[aria-label='Lane of {guard}'] [aria-label^='10:34–11:02 Watching at Tower {number}']"
+    expect not tab.overflows_horizontally(css("{turn}, {turn} .number"))
+    expect tab.texts(css("{turn} .number")) == [number]
+  }
 }
 
 test "a flaw is marked over its own minutes, and the playhead stands at the clock's time" {
