@@ -1,7 +1,9 @@
-import test_tabs { BrowserTab, css, open_tab, wait }
+import test_tabs { BoundingBox, BrowserTab, css, open_tab, wait }
+import ./clock { Span }
+import ./edits
 import ./helpers { small_plan, two_crews, two_loops }
 import ./pages { extents, lane, listed, open_with }
-import ./plan { OwnHours }
+import ./plan { Guard, Loop, Minutes, OwnHours, Plan, Tower }
 import ./sample { sample_plan }
 
 with test_tabs
@@ -79,6 +81,55 @@ test "a turn that's too short for its tower's name keeps the whole of its number
     turn = "[aria-label='Lane of {guard}'] [aria-label^='10:34–11:02 Watching at Tower {number}']"
     expect not tab.overflows_horizontally(css("{turn}, {turn} .number"))
     expect tab.texts(css("{turn} .number")) == [number]
+  }
+}
+
+// Each loop has one chair, and a longer interval than the last. All towers and guards share a name.
+fn turns_of_all_lengths(name: Str) -> Plan {
+  intervals = [3, 5, 6, 8, 9, 11, 14, 17, 19, 23, 28, 40, 70, 140]
+  var beach = Plan { name: "Ladder", hours: Span { start: 600, end: 780 } }
+  for id, interval in intervals {
+    beach.loops.push(Loop { id, name: "Loop", interval: Minutes(interval) })
+    beach.towers.push(Tower { id: 100 + id, name, loop_id: id })
+    for first in [200, 300] {
+      beach.guards.push(Guard { id: first + id, name, loop_id: id })
+    }
+
+    edits.time_walk(edit beach, :station, :tower(100 + id), 1)
+  }
+
+  beach
+}
+
+fn holds(outer: BoundingBox, inner: BoundingBox) -> Bool {
+  outer.x - 0.1 <= inner.x
+    and inner.x + inner.width <= outer.x + outer.width + 0.1
+    and outer.y <= inner.y
+    and inner.y + inner.height <= outer.y + outer.height
+}
+
+// No digit is wider than 8 pixels at this size, so such a block has room for the number.
+test "in both views, no label runs past its block, and a number that has room is there whole" {
+  set_time_limit(120s)
+  (name, number) = each(
+    ("Tower 7", "7"),
+    ("Tower 11", "11"),
+    ("Lifeguard Tower 108", "108"),
+    ("T12", "12"),
+    ("Post 2 West", ""),
+  )
+  tab = open_with(turns_of_all_lengths(name))
+  tab.resize(390, 900)
+  for lanes in ["By guard", "By tower"] {
+    tab.click(lanes)
+    expect not tab.overflows_horizontally(css(".block, .lane-name"))
+    if number == "" { continue }
+
+    shown = tab.bounding_boxes(css(".number", text: number))
+    for box in tab.bounding_boxes(css(".block.watching, .lane-name")) {
+      if box.width < F64(8 * number.size) { continue }
+      expect shown.any(digits => holds(box, digits) and digits.width > F64(5 * number.size))
+    }
   }
 }
 
