@@ -60,6 +60,9 @@ brings back any of the last ten plans that were replaced, even after a reload.
   full or blocked, the page says so before replacing it. It can then be saved to a file, which leaves
   the question open, or replaced anyway, or left as it is. Nothing is asked about the untouched
   sample or empty beach, a plan that's under "Earlier plans" already, or one that replaces itself.
+- In both of the timeline's views, a label that doesn't fit its block is cut with "…", or left out.
+  A number that ends a name is kept wherever it has room, as in "To… 11", and so it is in a lane's
+  name. In the narrowest blocks the cut part goes above the number.
 - Only a file is a safe copy. A browser that's killed can lose the last minute of edits. If the kept
   plan can't be read, the page says so and shows the sample. The next edit moves the old text to the
   browser's key `plan.unread`, which the page can't open.
@@ -199,8 +202,9 @@ no two share one. The last row says how much of that is proved.
   proofs compare qualifications letter for letter, once they've been typed or read.
 - Editing, undo and saving, and all that's drawn, including which day each view is given. Page tests
   compare the figures, list, lanes, picture, totals and cards with answers that were worked out by
-  hand, and measure that the marker stays in view and the totals and figures fit. Printing is tested
-  as far as the print styles, and not on paper.
+  hand, and measure that the marker stays in view and the totals, figures and timeline's labels fit.
+  No test can see a label's "…", which was checked in pictures. Printing is tested as far as the
+  print styles, and not on paper.
 
 The proved rules of movement are also compared with a separate model of chairs and queues, for one
 loop and for three at once, on whole days and on staggered shifts, with and without ticks.

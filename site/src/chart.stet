@@ -1,4 +1,5 @@
 // The lanes of the timeline, ready to draw.
+import unicode
 import ./clock { Span, length_label }
 import ./day { Day }
 import ./findings { Finding }
@@ -112,6 +113,23 @@ fn chair_blocks(day: Day, tower: Tower) -> List<Block> {
 }
 
 fn tip(span: Span, what: Str) -> Text { "{span.label()} {what}, {length_label(span.minutes())}" }
+
+// What comes before the number that a label ends in, and that number, which may be "".
+pub fn split_at_number(label: Str) -> (Text, Text) {
+  var stem = "", number = ""
+  for letter in label.chars {
+    number.push_char(letter)
+    if not unicode.is_digit(letter) {
+      stem.add(number)
+      number.clear()
+    }
+  }
+
+  (stem, number)
+}
+
+expect split_at_number("Pier 3, tower 11") == ("Pier 3, tower ", "11")
+expect split_at_number("Post 2 West") == ("Post 2 West", "") and split_at_number("20") == ("", "20")
 
 // The whole hours to mark along the top.
 pub fn hour_marks(hours: Span) -> List<Int> {

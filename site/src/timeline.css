@@ -58,22 +58,31 @@
   padding: 0 0.4rem 5px 0;
   font-size: 0.85rem;
 }
-.lane-name span { overflow: hidden; text-overflow: ellipsis; white-space: nowrap; }
+
+/* A stem that has no room for an ellipsis beside the number goes above it. */
+.label { display: flex; flex-wrap: wrap; justify-content: center; min-width: 0; line-height: 0.8; }
+.label span { min-width: 0; overflow-x: clip; text-overflow: ellipsis; white-space: pre; }
+.stem { flex: 1 1 1em; max-width: max-content; }
+.number { font-variant-numeric: tabular-nums; }
+
+/* A browser never gives up the first thing on a line for an ellipsis, so that's not a letter. */
+.label span::before { content: ""; display: inline-block; }
 
 .block {
   position: absolute;
   inset-block: 0 6px;
-  display: grid;
-  place-items: center start;
+  display: flex;
+  align-items: center;
+  justify-content: center;
   overflow: hidden;
   container-type: inline-size;
   font-size: 0.7rem;
   font-weight: 600;
-  white-space: nowrap;
 }
-.block span { margin-inline: auto; }
-@container (width < 14px) { .block span { display: none; } }
-@container (width < 28px) { .block:not(.resting) span { display: none; } }
+@container (width < 1ch) { .label { display: none; } }
+@container (width < 2ch) { .label:not(.one-digit) { display: none; } }
+@container (width < 14px) { .resting .label { display: none; } }
+@container (width < 28px) { .label:not(:has(.number)) { display: none; } }
 
 .mark { position: absolute; bottom: 2px; min-width: 4px; height: 4px; background: var(--flaw); }
 

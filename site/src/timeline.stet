@@ -1,6 +1,6 @@
 // The whole day at a glance, with a lane for each stretch and for each guard or tower.
 import page
-import ./chart { Lane, guard_lanes, hour_marks, tower_lanes, water_lanes }
+import ./chart { Lane, guard_lanes, hour_marks, split_at_number, tower_lanes, water_lanes }
 import ./clock { Span, time_label }
 import ./desk
 import ./findings { Flaw }
@@ -109,7 +109,7 @@ view Playhead(hours: Span) {
 view LaneView(lane: Lane, hours: Span) {
   <div class="lane" role="group" aria-label="Lane of {lane.label}">
     <div class="lane-name">
-      <span>{lane.label}</span>
+      <Label text={lane.label}/>
       if lane.is_rookie { <abbr class="rookie-tag" title="Rookie">"R"</abbr> }
     </div>
     for block in lane.blocks key block.span.start {
@@ -121,7 +121,7 @@ view LaneView(lane: Lane, hours: Span) {
         style.left="{share(hours, block.span.start - hours.start)}%"
         style.width="{share(hours, block.span.minutes())}%"
       >
-        <span>{block.label}</span>
+        if block.label != "" { <Label text={block.label}/> }
       </div>
     }
     for at, mark in lane.marks key at {
@@ -133,6 +133,16 @@ view LaneView(lane: Lane, hours: Span) {
       ></div>
     }
   </div>
+}
+
+// A number is what tells such names as Tower 1 and Tower 11 apart, so the rest is cut first.
+view Label(text: Str) {
+  (stem, number) = split_at_number(text)
+
+  <span class="label" class.one-digit={number.char_count() == 1} dir="auto">
+    if stem != "" { <span class="stem">{stem}</span> }
+    if number != "" { <span class="number">{number}</span> }
+  </span>
 }
 
 view Legend() {
