@@ -10,13 +10,6 @@ experimental. It has only been tried in Chromium.
     stet prove          # proves the claims
     stet release        # writes the site to site/dist
 
-## Open question
-
-**May a guard who leaves on time ever leave a chair empty?** The owner asked that they go home at
-their end, but no end of a shift may empty a chair. So one who's still in a chair stays until
-they're relieved, and is reported as Held over. A tick alone doesn't keep a minor within capped
-hours: Held over has to be None too.
-
 ## Using it
 
 It opens on a sample beach that has two flaws to mend.
@@ -41,7 +34,8 @@ brings back any of the last ten plans that were replaced, even after a reload.
   changes the thing that it was typed for. A walking time that isn't yet entered is dropped if
   another tab gives its field to another walk.
 - A qualification is entered as it's typed, though it takes the capitals that the plan already uses.
-  A suggestion is taken only by picking it.
+  A comma separates qualifications as they're typed, so "CPR, level 2" is two of them. A suggestion
+  is taken only by picking it.
 - A qualification's capitals and outer spaces don't matter in a file or a kept plan either. It takes
   the capitals of its first mention, towers before guards, and repeats and blanks are dropped.
 - A file is refused if it has a field that the page doesn't know, or lacks a part of a plan, such as
@@ -67,11 +61,17 @@ brings back any of the last ten plans that were replaced, even after a reload.
   plan can't be read, the page says so and shows the sample. The next edit moves the old text to the
   browser's key `plan.unread`, which the page can't open.
 
+The owner has accepted these limits:
+
+- The oldest of ten earlier plans drops out when another is set aside, even if you then Undo.
+- A file that times a walk twice gives the first time.
+- A card that's longer than a sheet runs on to the next without its name.
+
 ## How a day is worked out
 
-The brief leaves these open. The owner has settled those on hours, handovers, going home, cover,
-untimed walks, company, unqualified guards and work with no break, and the others are this page's
-choices.
+The brief leaves these open. The owner has settled those on hours, handovers, going home, leaving on
+time, cover, untimed walks, company, unqualified guards and work with no break, and the others are
+this page's choices.
 
 - **Hours.** A guard starts at Opening or a picked time, and ends at Closing or a picked time. For
   the day these are cut to the beach's hours, and what was entered stays. A guard who's left with no
@@ -90,12 +90,13 @@ choices.
 - **Going home.** A guard who's at the station goes home at their end, and isn't sent out in that
   minute. Anyone else goes home on reaching it, with no minute of rest, unless they leave on time.
 - **Leaves on time.** A guard with this tick goes home at their end, without having to reach the
-  station. Until then, the tick changes nothing. A walk that it cuts short counts up to their end,
-  and their card gives the whole walk's minutes. If it led to a tower, that round of reliefs stops,
-  even if they'd have arrived in that very minute.
+  station. Until then, the tick changes nothing, even a minute before. A walk that it cuts short
+  counts up to their end, and their card gives the whole walk's minutes. If it led to a tower, that
+  round of reliefs stops, even if they'd have arrived in that very minute.
 - **A ticked guard in a chair** at their end stays until they're relieved, and is held over for that
   long. They then go home from the chair, with no walk, and that round stops. Their card says "Wait
-  for Kai, then go home".
+  for Kai, then go home". So a tick alone doesn't keep a minor within capped hours: Held over has to
+  be None too.
 - **Held over** is found once for a guard who works past their end, from that end until they go
   home, are pulled, or the beach closes. Every other check applies to those minutes too. The card
   warns of it on the last stop.

@@ -32,6 +32,7 @@ test "the keys undo, redo, play and ask for help" {
   expect tab.is_visible(role(:dialog, "How it works"))
   expect tab.has_text(role(:dialog), "due off") and tab.has_text(role(:dialog), "Held over")
   expect tab.has_text(role(:dialog), "Leaves on time")
+  expect tab.has_text(role(:dialog), "A comma separates qualifications")
 }
 
 test "every screen fits a phone" {

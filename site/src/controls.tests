@@ -29,6 +29,14 @@ test "a qualification is entered as it's typed, whatever others the plan has" {
   }
 }
 
+test "a comma separates qualifications as they're typed" {
+  tab = open_with(small_plan())
+  tab.click("Guards")
+  tab.type("Qualifications of Ann", "CPR, level 2")
+  tab.press("enter")
+  expect entered(tab) == ["CPR", "level 2"]
+}
+
 test "Enter adds nothing that wasn't typed" {
   set_time_limit(120s)
   var beach = small_plan()

@@ -28,6 +28,10 @@ pub view HelpDialog(on.close) {
         "A guard who's walking or resting watches nothing. A rookie is alone unless an experienced guard is watching some of the same water."
       </p>
       <p>
+        <b>"A comma separates qualifications. "</b>
+        "Typing “CPR, level 2” enters two of them, “CPR” and “level 2”. Leave the comma out to keep it as one."
+      </p>
+      <p>
         <b>"Each guard has their own hours. "</b>
         "Those who start at opening open the towers, in order. The others come to the station at their start."
       </p>
