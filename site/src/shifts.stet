@@ -1,6 +1,6 @@
 // One guard's day. A guard is known here by their position in the plan's list.
 import ./clock { Span }
-import ./day { Day, nobody_comes_early }
+import ./day { Day }
 import ./duty { is_on_shift }
 import ./plan { Guard }
 import ./post { Post }

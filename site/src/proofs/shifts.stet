@@ -58,12 +58,4 @@ proof fn shift_is_unbroken(day: Day, guard: Int) {
       == (day.plan.works_today(person)
         and day.plan.hours_of(person).start <= day.plan.hours.start + at < leaves_at(day, guard))
   }
-
-  prove every at, posts in day.frames {
-    (posts[guard] != :off_shift)
-      == (day.plan.works_today(person)
-        and day.plan.hours_of(person).start <= day.plan.hours.start + at < leaves_at(day, guard))
-  } by {
-    if posts[guard] != :off_shift { nobody_comes_early(day, guard, at) }
-  }
 }
