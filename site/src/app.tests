@@ -2,7 +2,9 @@ import json
 import test_tabs { css, open_tab, role }
 import ./edits { ids_in }
 import ./helpers { large_plan, small_plan, two_crews, two_loops }
-import ./pages { drag_by_finger, figures, open_on_touch_screen, open_with, saved_plan }
+import ./pages {
+  drag_by_finger, figures, open_on_touch_screen, open_with, sample_figures, saved_plan,
+}
 import ./plan { Plan }
 
 with test_tabs
@@ -11,7 +13,7 @@ with test_tabs
 test "the page opens on a sample beach with two flaws" {
   tab = open_tab("/")
   expect tab.texts(css("h1")) == ["Sandpiper Beach"]
-  expect figures(tab) == ["None", "4", "1 h 48 min", "None", "None", "None", "None"]
+  expect figures(tab) == sample_figures
 }
 
 test "the keys undo, redo, play and ask for help" {
@@ -19,9 +21,9 @@ test "the keys undo, redo, play and ask for help" {
   tab.click("Guards")
   tab.click("Remove Dev")
   tab.press("control+z")
-  expect figures(tab)[1] == "4"
+  expect figures(tab).unqualified == "4"
   tab.press("control+shift+z")
-  expect figures(tab)[1] == "None"
+  expect figures(tab).unqualified == "None"
 
   tab.press_in("Name of Kai", "p")
   expect not tab.is_visible("Pause")
@@ -123,5 +125,5 @@ test "a large beach can be tested" {
   tab.type("Time of day", "430")
   tab.type("Pull a guard away", "Guard 1")
   for until in [500, 510, 520] { tab.type("Away until", "{until}") }
-  expect figures(tab)[0] == "6 min"
+  expect figures(tab).unwatched == "6 min"
 }

@@ -1,6 +1,6 @@
 import test_tabs { css, open_tab }
 import ./helpers { small_plan }
-import ./pages { enter, figures, listed, open_with }
+import ./pages { Figures, enter, figures, listed, open_with, sample_figures }
 
 with test_tabs
 
@@ -11,13 +11,13 @@ test "a new stretch is unwatched until a staffed tower sees it" {
   enter(tab, "Name of Stretch 4", "Reef")
   tab.click("Add a tower")
   tab.click("Tower 3 sees Reef")
-  expect figures(tab)[0] == "2 h" and tab.texts(css(".vacancy")) == ["Closed"]
+  expect figures(tab).unwatched == "2 h" and tab.texts(css(".vacancy")) == ["Closed"]
   tab.click("Far sees Reef")
-  expect figures(tab)[0] == "None"
+  expect figures(tab).unwatched == "None"
   tab.click("Far sees Reef")
-  expect figures(tab)[0] == "2 h"
+  expect figures(tab).unwatched == "2 h"
   tab.click("Remove Reef")
-  expect figures(tab)[0] == "None"
+  expect figures(tab).unwatched == "None"
 }
 
 test "stretches are drawn in the order that they're put in" {
@@ -35,7 +35,7 @@ test "the limits, and what a tower needs, are held against every turn" {
   enter(tab, "Longest turn in the chair", "31")
   enter(tab, "Shortest break", "21")
   enter(tab, "Needed at Far", "Radio")
-  expect figures(tab) == ["None", "4", "None", "2", "2", "None", "None"]
+  expect figures(tab) == Figures { unqualified: "4", overlong: "2", short_breaks: "2" }
 }
 
 test "a spell of work that's just at the limit is allowed, and each that's over it is listed" {
@@ -43,9 +43,9 @@ test "a spell of work that's just at the limit is allowed, and each that's over 
   tab = open_tab("/")
   tab.click("Beach")
   enter(tab, "Longest without a break", "109")
-  expect figures(tab)[5] == "None"
+  expect figures(tab).no_break == "None"
   enter(tab, "Longest without a break", "108")
-  expect figures(tab)[5] == "13"
+  expect figures(tab).no_break == "13"
 
   tab.click("The day")
   spells = listed(tab, "no_break")
@@ -63,9 +63,9 @@ test "a break that's too short doesn't end a spell of work" {
   tab = open_tab("/")
   tab.click("Beach")
   enter(tab, "Shortest break", "11")
-  expect figures(tab)[4..] == ["None", "None", "None"]
+  expect figures(tab) == sample_figures
   enter(tab, "Shortest break", "12")
-  expect figures(tab)[4..] == ["14", "4", "None"]
+  expect figures(tab) == Figures { ..sample_figures, short_breaks: "14", no_break: "4" }
 
   tab.click("The day")
   expect listed(tab, "no_break") == [

@@ -56,7 +56,7 @@ test "a guard who leaves on time is told to wait in the chair, and when they rea
   tab = open_with(beach)
   tab.click("Cards")
   expect card(tab, "Bo", ":is(.ending, strong, .home)") == last_lines
-  expect figures(tab)[0] == "None"
+  expect figures(tab).unwatched == "None"
 }
 
 test "a card has its guard's tags by their name, on screen and on paper" {
@@ -119,7 +119,7 @@ test "a pull can leave guards with no break, and the cards stay as they were" {
     ),
   )
   tab.type("Away until", until)
-  expect listed(tab, "no_break") == spells and figures(tab)[5] == "{spells.size}"
+  expect listed(tab, "no_break") == spells and figures(tab).no_break == "{spells.size}"
   tab.click("Cards")
   expect tab.texts(css(".rotation-card")) == planned
 }

@@ -2,13 +2,11 @@
 import json
 import test_tabs { BrowserTab, css, open_tab }
 import ./helpers { text_before_ticks, two_crews }
-import ./pages { card, enter, figures, lane, listed, open_text, open_with }
+import ./pages { Figures, card, enter, figures, lane, listed, open_text, open_with, sample_figures }
 import ./plan { OwnHours, TimedWalk }
 import ./sample { sample_plan }
 
 with test_tabs
-
-const as_before: List<Text> = ["None", "4", "1 h 48 min", "None", "None", "None", "None"]
 
 // Kai ends at 13:30, and Sam joins his loop at 13:00.
 fn sam_for_kai() -> Plan {
@@ -36,11 +34,11 @@ test "the sample is as it was, whatever the handover" {
   tab = open_tab("/")
   tab.click("Cards")
   cards = tab.texts(css(".rotation-card"))
-  expect figures(tab) == as_before and not cards.any(it => it.contains("Go home"))
+  expect figures(tab) == sample_figures and not cards.any(it => it.contains("Go home"))
   tab.click("Beach")
   enter(tab, "Handover", "600")
   tab.click("Cards")
-  expect figures(tab) == as_before and tab.texts(css(".rotation-card")) == cards
+  expect figures(tab) == sample_figures and tab.texts(css(".rotation-card")) == cards
 }
 
 test "two late starts leave a tower empty at opening" {
@@ -55,7 +53,8 @@ test "two late starts leave a tower empty at opening" {
     "10:00–11:04 Marisol sits at Dune for 1 h 4 min",
     "10:00–11:07 Kai sits at Cove for 1 h 7 min",
   ]
-  expect figures(tab)[3..5] == ["2", "None"] and totals_of(tab, "Noor")[3] == "7 h"
+  expect figures(tab).overlong == "2" and figures(tab).short_breaks == "None"
+  expect totals_of(tab, "Noor")[3] == "7 h"
   tab.click("Cards")
   expect card(tab, "Noor", "header p") == ["Sandpiper Beach · North loop · 11:00–18:00"]
   expect lines_of(tab, "Noor").starts_with("11:00–11:01 | Rest | Then walk 3 min to Dune | 11:04–")
@@ -75,7 +74,7 @@ test "Sam takes over from Kai, who goes home on time" {
     "13:06–13:16 | Cove | Wait for Marisol, walk about 5 min to Station (not timed) | "
       + "13:21–13:30 | Rest | Until your shift ends | Go home at 13:30"
   )
-  expect lines_of(tab, "Noor").contains("13:09–13:39 | Jetty") and figures(tab) == as_before
+  expect lines_of(tab, "Noor").contains("13:09–13:39 | Jetty") and figures(tab) == sample_figures
 
   tab.click("The day")
   expect tab.texts(css(".untimed li")) == ["The walk between Cove and Station"]
@@ -99,7 +98,7 @@ test "Sam is in the picture from his start, and Kai until he goes home" {
 test "too short a handover holds Kai over" {
   set_time_limit(120s)
   tab = open_with(Plan { ..sam_for_kai(), handover: 10 })
-  expect figures(tab) == ["None", "4", "1 h 48 min", "None", "None", "None", "1"]
+  expect figures(tab) == Figures { ..sample_figures, held_over: "1" }
   expect totals_of(tab, "Kai")[3] == "3 h 32 min"
   tab.click("Cards")
   expect card(tab, "Kai", "header p") == ["Sandpiper Beach · North loop · 10:00–13:30"]
@@ -123,7 +122,15 @@ test "water comes first, so Kai walks on to the chair that Noor is pulled from" 
     expect tab.count(css("[aria-label='Lane of {name}'] [data-tip='{tip}']")) == 1
   }
 
-  expect figures(tab)[0] == "7 min" and figures(tab)[3..] == ["3", "1", "2", "1"]
+  expect figures(tab) is Figures {
+    unwatched: "7 min",
+    overlong: "3",
+    short_breaks: "1",
+    no_break: "2",
+    held_over: "1",
+    ..,
+  }
+
   expect listed(tab, "held_over") == ["13:30–13:37 Kai is held over for 7 min"]
 }
 
@@ -134,7 +141,7 @@ test "Kai doesn't come back from a pull that outlasts his hours" {
   tab.type("Pull a guard away", "Kai")
   expect tab.is_visible("Testing: Kai away 13:00–14:00") and lane(tab, "Kai").ends_with("Pulled")
   expect tab.attribute(css(".lane .pulled"), "data-tip") == "13:00–13:30 Pulled away, 30 min"
-  expect totals_of(tab, "Kai")[3] == "3 h" and figures(tab)[6] == "None"
+  expect totals_of(tab, "Kai")[3] == "3 h" and figures(tab).held_over == "None"
 }
 
 test "pulling Sam before he starts changes nobody's day" {
@@ -144,7 +151,7 @@ test "pulling Sam before he starts changes nobody's day" {
   tab.type("Time of day", "660")
   tab.type("Pull a guard away", "Sam")
   expect tab.is_visible("Testing: Sam away 11:00–12:00")
-  expect tab.texts(css(".lane")) == planned and figures(tab) == as_before
+  expect tab.texts(css(".lane")) == planned and figures(tab) == sample_figures
 }
 
 test "with nobody to replace her, Imani is held over until closing" {
@@ -152,7 +159,14 @@ test "with nobody to replace her, Imani is held over until closing" {
   var beach = sample_plan()
   for at in [4, 5] { beach.guards[at].hours = OwnHours { end: 960 } }
   tab = open_with(beach)
-  expect figures(tab) == ["None", "3", "1 h 48 min", "3", "None", "1", "1"]
+  expect figures(tab) == Figures {
+    unqualified: "3",
+    alone: "1 h 48 min",
+    overlong: "3",
+    no_break: "1",
+    held_over: "1",
+  }
+
   expect listed(tab, "no_break") == ["14:30–18:00 Wren goes 3 h 30 min without a proper break"]
   tab.click("Cards")
   expect lines_of(tab, "Dev")
@@ -183,7 +197,7 @@ test "closing early cuts the guards' hours, and what was entered comes back" {
   tab.type("Closes", "18:00")
   tab.reload()
   tab.click("Cards")
-  expect tab.texts(css(".rotation-card")) == cards and figures(tab) == as_before
+  expect tab.texts(css(".rotation-card")) == cards and figures(tab) == sample_figures
 }
 
 test "shifts go out in a file and come back, unless one ends as it starts" {
@@ -202,12 +216,12 @@ test "shifts go out in a file and come back, unless one ends as it starts" {
 test "a late crew takes over from an early one, and a longer handover holds nobody over" {
   set_time_limit(120s)
   tab = open_with(two_crews())
-  expect figures(tab) == ["None", "7", "3 h 9 min", "None", "None", "None", "2"]
+  expect figures(tab) == Figures { unqualified: "7", alone: "3 h 9 min", held_over: "2" }
   expect listed(tab, "held_over")
     == ["14:00–14:04 Theo is held over for 4 min", "14:00–14:06 Imani is held over for 6 min"]
   tab.click("Beach")
   enter(tab, "Handover", "40")
-  expect figures(tab) == ["None", "7", "3 h 9 min", "None", "None", "None", "None"]
+  expect figures(tab) == Figures { unqualified: "7", alone: "3 h 9 min" }
 }
 
 // Ticks or unticks the guard, and goes on to a screen.
@@ -239,7 +253,7 @@ test "nobody is ticked at first, and ticking everyone only tags the sample's car
   }
 
   tab.click("Cards")
-  expect figures(tab) == as_before and tab.texts(untagged) == cards
+  expect figures(tab) == sample_figures and tab.texts(untagged) == cards
   expect tab.texts(css(".rotation-card .on-time-tag")) == List.filled(8, "Leaves on time")
 }
 
@@ -249,9 +263,9 @@ test "Kai leaves on time, in the middle of his walk to the station" {
   tab.click("Cards")
   others = css(".rotation-card:not([aria-label='Card of Kai'])")
   cards = tab.texts(others)
-  expect figures(tab)[6] == "1"
+  expect figures(tab).held_over == "1"
   tick(tab, "Kai", "Cards")
-  expect figures(tab) == as_before and tab.texts(others) == cards
+  expect figures(tab) == sample_figures and tab.texts(others) == cards
   expect lines_of(tab, "Kai")
     .ends_with("13:06–13:26 | Cove | Wait for Marisol, walk 6 min to Station | Go home at 13:30")
 
@@ -281,7 +295,7 @@ test "Kai's tick is undone, redone, kept and saved" {
   text = tab.downloads()[0].body.utf8_lossy()
   tab.click("Start an empty beach")
   open_text(tab, text)
-  expect tab.is_checked("Kai leaves on time") and figures(tab) == as_before
+  expect tab.is_checked("Kai leaves on time") and figures(tab) == sample_figures
 }
 
 test "the tick changes nothing for Kai until crowds make him late" {
@@ -297,7 +311,7 @@ test "the tick changes nothing for Kai until crowds make him late" {
   tab.type("Crowded until", "840")
   expect tab.is_visible("Testing: walks +3 min 13:00–14:00")
   expect has_block(tab, "Kai", "13:25–13:30 Walking to Station, 5 min")
-    and figures(tab)[6] == "None"
+    and figures(tab).held_over == "None"
   expect tab.count(css("[aria-label='Lane of Kai'] .delayed[data-tip*='Station']")) == 0
   tick(tab, "Kai", "The day")
   expect listed(tab, "held_over") == ["13:30–13:34 Kai is held over for 4 min"]
@@ -319,7 +333,7 @@ test "Noor leaves on time on her way to Jetty, so Theo keeps it" {
   tab.click("The day")
   expect totals_of(tab, "Noor")[3] == "3 h 15 min"
   expect listed(tab, "overlong").has("12:48–13:48 Theo sits at Jetty for 1 h")
-  expect [0, 3, 6].map(at => figures(tab)[at]) == ["None", "2", "None"]
+  expect figures(tab) is Figures { unwatched: "None", overlong: "2", held_over: "None", .. }
 }
 
 test "the early crew's Theo and Imani leave on time" {
@@ -328,7 +342,7 @@ test "the early crew's Theo and Imani leave on time" {
   tab.click("Guards")
   for (name, row, held_over) in [("Theo", 2, "1"), ("Imani", 6, "None")] {
     tab.click(css("tbody tr:nth-of-type({row}) [aria-label='{name} leaves on time']"))
-    expect figures(tab) == ["None", "7", "3 h 9 min", "None", "None", "None", held_over]
+    expect figures(tab) == Figures { unqualified: "7", alone: "3 h 9 min", held_over }
   }
 
   tab.click("The day")
@@ -341,7 +355,14 @@ test "ticked or not, Imani doesn't leave her chair when nobody can replace her" 
   for at in [4, 5] { beach.guards[at].hours = OwnHours { end: 960 } }
   tab = open_with(beach)
   tick(tab, "Imani", "Cards")
-  expect figures(tab) == ["None", "3", "1 h 48 min", "3", "None", "1", "1"]
+  expect figures(tab) == Figures {
+    unqualified: "3",
+    alone: "1 h 48 min",
+    overlong: "3",
+    no_break: "1",
+    held_over: "1",
+  }
+
   expect lines_of(tab, "Imani")
     .ends_with("15:32–18:00 | Plaza | Until closing | Overlong turn · Held over 16:00–18:00")
 }

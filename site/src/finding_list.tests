@@ -1,6 +1,6 @@
 import test_tabs { BrowserTab, css, open_tab }
 import ./helpers { small_plan, strict_plan }
-import ./pages { enter, figures, open_with }
+import ./pages { all_none, enter, figures, open_with }
 import ./plan { Plan }
 
 with test_tabs
@@ -61,7 +61,7 @@ test "an untimed walk is no finding, but the day isn't called sound until it's t
     tab.click("Loops")
     enter(tab, "Walk from Jetty to Station", typed)
     tab.click("The day")
-    expect figures(tab) == List.filled(7, "None")
+    expect figures(tab) == all_none
     expect untimed(tab) == if typed == "" { ["The walk between Jetty and Station"] } else { [] }
     expect tab.is_visible("Nothing goes wrong all day.") == (typed == "5")
   }

@@ -9,9 +9,9 @@ test "a qualification counts however it's capitalized, until it's taken away" {
   tab = open_tab("/")
   tab.click("Guards")
   enter(tab, "Qualifications of Dev", "rescue BOARD")
-  expect figures(tab)[1] == "None"
+  expect figures(tab).unqualified == "None"
   tab.click(css("tr:has([aria-label='Name of Dev']) .chip-remove[aria-label*='Rescue board']"))
-  expect figures(tab)[1] == "4"
+  expect figures(tab).unqualified == "4"
 }
 
 test "a guard gets the qualification that's typed, and not a higher one with that in its name" {
@@ -30,7 +30,7 @@ test "a rookie who has gained experience is company for the other" {
   tab = open_tab("/")
   tab.click("Guards")
   tab.click("Noor is a rookie")
-  expect figures(tab)[2] == "None"
+  expect figures(tab).alone == "None"
 }
 
 test "a new guard is named and put in a loop, which lengthens its breaks" {

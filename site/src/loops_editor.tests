@@ -2,7 +2,8 @@ import test_tabs { BrowserTab, css, open_tab }
 import ./helpers { small_plan }
 import ./plan { Guard, OwnHours }
 import ./pages {
-  card, drag_by_finger, enter, figures, lane, open_on_touch_screen, open_with, saved_plan,
+  Figures, all_none, card, drag_by_finger, enter, figures, lane, open_on_touch_screen, open_with,
+  sample_figures, saved_plan,
 }
 import ./sample { sample_plan }
 
@@ -30,15 +31,15 @@ test "the sample's flaws are mended by moving guards" {
     == ["starts at Dune", "starts at Cove", "starts at Jetty", "starts at Station"]
 
   // One rookie still reaches Cove three minutes before the other leaves Jetty, eight times a day.
-  expect figures(tab) == ["None", "4", "24 min", "None", "None", "None", "None"]
+  expect figures(tab) == Figures { unqualified: "4", alone: "24 min" }
   tab.drag("Move Theo", "Move Wren")
   tab.drag("Move Wren", "Move Kai")
-  expect figures(tab)[2] == "None"
+  expect figures(tab).alone == "None"
 
   tab.drag("Move Dev", "Move Sam")
   tab.drag("Move Sam", "Move Imani")
   expect guards_of(tab, "in no loop") == ["Dev"]
-  expect figures(tab) == ["None", "None", "None", "None", "None", "None", "None"]
+  expect figures(tab) == all_none
 }
 
 test "a longer walk comes out of the break, and Undo takes it back" {
@@ -89,7 +90,7 @@ test "a loop says what it lacks, and removing it leaves the water unwatched" {
   expect tab.texts(css(".outlook"))
     == ["Nobody is ever relieved. This loop needs 1 more guard.", "This loop has no towers yet."]
   tab.click("Remove Loop")
-  expect guards_of(tab, "in no loop") == ["Ann", "Bo", "Cy"] and figures(tab)[0] == "2 h"
+  expect guards_of(tab, "in no loop") == ["Ann", "Bo", "Cy"] and figures(tab).unwatched == "2 h"
 }
 
 test "a second spare guard adds a whole interval to each break" {
@@ -150,7 +151,7 @@ test "a time that's typed just before a finger drags a tower goes to the walk th
   stops = card(tab, "Noor", "li")
   expect stops.any(it => it.starts_with("10:38–11:08 Jetty Wait for Kai, walk 3 min to Cove"))
   expect stops.any(it => it.starts_with("11:11–11:41 Cove Wait for Kai, {leaving_cove}"))
-  expect figures(tab) == ["None", "4", "1 h 48 min", "1", "None", "None", "None"]
+  expect figures(tab) == Figures { ..sample_figures, overlong: "1" }
 
   tab.reload()
   tab.tap("Loops")

@@ -37,9 +37,28 @@ pub fn open_text(tab: BrowserTab, text: Str) {
   tab.type(css("input[type=file]"), "chosen.json")
 }
 
-// Unwatched water, unqualified turns, rookie alone, overlong turns, short breaks, no break and held
-// over.
-pub fn figures(tab: BrowserTab) -> List<Text> { tab.texts(css(".scores dd b")) }
+// The figures at the top of the page, in its order.
+pub data Figures {
+  unwatched: Text = "None",
+  unqualified: Text = "None",
+  alone: Text = "None",
+  overlong: Text = "None",
+  short_breaks: Text = "None",
+  no_break: Text = "None",
+  held_over: Text = "None",
+}
+
+pub const all_none = Figures {}
+
+// The sample's two flaws.
+pub const sample_figures = Figures { unqualified: "4", alone: "1 h 48 min" }
+
+pub fn figures(tab: BrowserTab) -> Figures {
+  shown = tab.texts(css(".scores dd b"))
+  [unwatched, unqualified, alone, overlong, short_breaks, no_break, held_over] =
+    shown else panic("there aren't seven figures")
+  Figures { unwatched, unqualified, alone, overlong, short_breaks, no_break, held_over }
+}
 
 // The times and the words of each finding of one kind.
 pub fn listed(tab: BrowserTab, flaw: Str) -> List<Text> {

@@ -1,6 +1,6 @@
 import test_tabs { BrowserTab, css, open_blank_tab, open_tab, role }
 import ./helpers { older_text, small_plan, strict_plan, text_before_shifts, text_before_ticks }
-import ./pages { enter, figures, lane, open_text, open_with, saved_plan }
+import ./pages { enter, figures, lane, open_text, open_with, sample_figures, saved_plan }
 import ./shelf { Shelf }
 
 with test_tabs
@@ -33,7 +33,7 @@ test "another program's file doesn't take the plan's place" {
 test "a file with a misspelled field isn't opened without it" {
   tab = open_with(strict_plan())
   open_text(tab, json.encode(strict_plan()).replace(`"needs":["Radio"]`, `"need":["Radio"]`))
-  expect figures(tab)[1] == "4" and tab.has_text(css("dialog .alert"), "isn't a plan")
+  expect figures(tab).unqualified == "4" and tab.has_text(css("dialog .alert"), "isn't a plan")
 }
 
 test "a file or a kept plan in which a tower, guard or loop lacks a field isn't opened without it" {
@@ -68,7 +68,7 @@ test "a file with Imani's First aid in other capitals still has only Dev unquali
   beach.guards[5].qualifications[0] = each("first aid", " FIRST AID ")
   tab = open_with(small_plan())
   open_text(tab, json.encode(beach))
-  expect figures(tab)[1] == "4"
+  expect figures(tab).unqualified == "4"
   expect tab.texts(css(".findings .flaw-unqualified .what"))
     == List.filled(4, "Dev reaches Inlet without Rescue board")
 }
@@ -242,7 +242,7 @@ test "a beach is built from nothing" {
   tab.click("Add a tower")
   tab.click("Tower 1 sees Stretch 1")
   tab.type("Loop of Tower 1", "Loop 1")
-  expect figures(tab)[0] == "8 h"
+  expect figures(tab).unwatched == "8 h"
   tab.click("Guards")
   for name in ["Guard 1", "Guard 2"] {
     tab.click("Add a guard")
@@ -296,7 +296,7 @@ test "an older file, kept plan or replaced plan opens with the first values of w
   tab.click("Guards")
   expect tab.value("Kai starts") == "" and tab.value("Kai ends") == ""
   expect not beach.guards.any(guard => tab.is_checked("{guard.name} leaves on time"))
-  expect figures(tab) == ["None", "4", "1 h 48 min", "None", "None", "None", "None"]
+  expect figures(tab) == sample_figures
 }
 
 test "two tabs keep each other's changes, and neither can undo the other's" {

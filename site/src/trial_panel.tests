@@ -3,7 +3,7 @@ import ./day { Day }
 import ./edits
 import ./findings { findings_of }
 import ./helpers { crowded, pulling, small_plan, strict_plan }
-import ./pages { figures, lane, listed, open_with }
+import ./pages { Figures, all_none, figures, lane, listed, open_with }
 import ./plan { Guard, OwnHours, Plan }
 import ./sample { sample_plan }
 import ./trial { Trial }
@@ -16,14 +16,14 @@ test "pulling a guard exposes water, and ending the test brings the plan back" {
   tab.type("Pull a guard away", "Bo")
   tab.type("Away until", "680")
   expect tab.is_visible("Testing: Bo away 10:10–11:20")
-  expect figures(tab) == ["6 min", "None", "None", "2", "1", "None", "None"]
+  expect figures(tab) == Figures { unwatched: "6 min", overlong: "2", short_breaks: "1" }
   expect tab.texts(css(".scores .untested")) == ["was none", "was none", "was none"]
   expect tab.texts(css(".stretch-cover")) == ["1 watching", "1 watching", "unwatched"]
   expect tab.texts(css(".vacancy")) == ["Empty"]
   expect lane(tab, "Bo").starts_with("Far Pulled")
 
   tab.click("End test")
-  expect figures(tab) == ["None", "None", "None", "None", "None", "None", "None"]
+  expect figures(tab) == all_none
   expect tab.value("Pull a guard away") == ""
 }
 
@@ -68,7 +68,7 @@ test "a figure that a test changes says what it was in the plan" {
   tab.type("Time of day", "610")
   tab.type("Pull a guard away", "Bo")
   tab.type("Away until", "720")
-  expect figures(tab) == ["6 min", "2", "None", "2", "None", "None", "None"]
+  expect figures(tab) == Figures { unwatched: "6 min", unqualified: "2", overlong: "2" }
   expect tab.texts(css(".scores .untested")) == ["was none", "was 4", "was 2"]
 }
 
@@ -94,7 +94,7 @@ test "a pull that the hours no longer reach ends, so the next guard is really pu
   tab.type("Time of day", "610")
   tab.type("Pull a guard away", "Bo")
   expect tab.texts(css(".trial-notice span")) == ["Testing: Bo away 10:10–11:00"]
-  expect figures(tab)[0] == "6 min"
+  expect figures(tab).unwatched == "6 min"
 }
 
 test "a guard who's left with no minutes has no lane or totals, and can't be pulled" {
@@ -168,7 +168,7 @@ test "a pull before its guard's start says that it tests nothing, until it's mov
   expect notice(tab) == "Testing: Sam away 12:01–13:01" and tab.is_visible(all_clear)
   move_pull(tab, 840, 900)
   expect notice(tab) == "Testing: Sam away 14:00–15:00"
-  expect figures(tab) == ["6 min", "None", "None", "3", "None", "1", "None"]
+  expect figures(tab) == Figures { unwatched: "6 min", overlong: "3", no_break: "1" }
 }
 
 test "a pull tests something for as long as its guard is held over, as crowds may keep them" {
