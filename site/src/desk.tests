@@ -1,6 +1,6 @@
 import test_tabs { BrowserTab, css, open_tab }
 import ./helpers { small_plan }
-import ./pages { enter, open_with }
+import ./pages { enter, notice, open_with, replace_by }
 import ./plan { Guard }
 
 with test_tabs
@@ -8,13 +8,6 @@ with test_tabs
 fn pull(tab: BrowserTab, name: Str) {
   tab.click("The day")
   tab.type("Pull a guard away", name)
-}
-
-fn testing(tab: BrowserTab) -> List<Text> { tab.texts(css(".trial-notice span")) }
-
-fn open_sample(tab: BrowserTab) {
-  tab.click("Plans")
-  tab.click("Open the sample")
 }
 
 test "however its guard leaves the plan, a pull ends, and passes to nobody who gets their id" {
@@ -28,15 +21,15 @@ test "however its guard leaves the plan, a pull ends, and passes to nobody who g
   match each("open", "undo", "redo", "remove") {
     "open" => {
       pull(tab, "Ann")
-      open_sample(editor)
+      replace_by(editor, :sample)
     }
     "undo" => {
-      open_sample(editor)
+      replace_by(editor, :sample)
       pull(tab, "Theo")
       editor.click("Undo")
     }
     "redo" => {
-      open_sample(editor)
+      replace_by(editor, :sample)
       editor.click("Undo")
       pull(tab, "Ann")
       editor.click("Redo")
@@ -50,7 +43,7 @@ test "however its guard leaves the plan, a pull ends, and passes to nobody who g
     }
   }
 
-  expect testing(tab).is_empty()
+  expect notice(tab) == ""
 }
 
 test "a pull stays through other edits, in either tab, and through its guard's renaming" {
@@ -62,5 +55,5 @@ test "a pull stays through other edits, in either tab, and through its guard's r
   enter(tab, "Name of Ann", "Anna")
   tab.click("Remove Cy")
   tab.click("Undo")
-  expect testing(tab) == ["Testing: Anna away 10:43–11:43"]
+  expect notice(tab) == "Testing: Anna away 10:43–11:43"
 }

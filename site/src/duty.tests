@@ -1,33 +1,15 @@
 // Staggered shifts and leaving on time on the sample beach, as the owner worked them out.
 import json
 import test_tabs { BrowserTab, css, open_tab }
-import ./helpers { text_before_ticks, two_crews }
-import ./pages { Figures, card, enter, figures, lane, listed, open_text, open_with, sample_figures }
+import ./helpers { sam_for_kai, text_without_ticks, two_crews }
+import ./pages {
+  Figures, TotalsRow, card, card_lines, enter, figures, has_block, lane, listed, open_with,
+  replace_by, sample_figures, totals_row, untimed,
+}
 import ./plan { OwnHours, TimedWalk }
 import ./sample { sample_plan }
 
 with test_tabs
-
-// Kai ends at 13:30, and Sam joins his loop at 13:00.
-fn sam_for_kai() -> Plan {
-  var beach = sample_plan()
-  beach.guards[3].hours = OwnHours { end: 810 }
-  beach.guards[8].hours = OwnHours { start: 780 }
-  beach.guards[8].loop_id = 1
-  beach.walks.push(TimedWalk { from: :tower(21), to: :station, minutes: 6 })
-  beach
-}
-
-fn lines_of(tab: BrowserTab, name: Str) -> Text {
-  card(tab, name, ":is(li > *, .home)").join(" | ")
-}
-
-// Watching, walking, resting and the shift.
-fn totals_of(tab: BrowserTab, name: Str) -> List<Text> {
-  cells = tab.texts(css(".totals td"))
-  at = cells.find(name) else return []
-  cells[at + 1..at + 5]
-}
 
 test "the sample is as it was, whatever the handover" {
   set_time_limit(120s)
@@ -54,10 +36,11 @@ test "two late starts leave a tower empty at opening" {
     "10:00–11:07 Kai sits at Cove for 1 h 7 min",
   ]
   expect figures(tab).overlong == "2" and figures(tab).short_breaks == "None"
-  expect totals_of(tab, "Noor")[3] == "7 h"
+  expect totals_row(tab, "Noor")?.shift == "7 h"
   tab.click("Cards")
   expect card(tab, "Noor", "header p") == ["Sandpiper Beach · North loop · 11:00–18:00"]
-  expect lines_of(tab, "Noor").starts_with("11:00–11:01 | Rest | Then walk 3 min to Dune | 11:04–")
+  expect card_lines(tab, "Noor")
+    .starts_with("11:00–11:01 | Rest | Then walk 3 min to Dune | 11:04–")
 }
 
 test "Sam takes over from Kai, who goes home on time" {
@@ -68,22 +51,29 @@ test "Sam takes over from Kai, who goes home on time" {
   tab.type("Loop of Sam", "North loop")
   tab.type("Sam starts", "13:00")
   tab.click("Cards")
-  expect lines_of(tab, "Marisol").contains("–13:00 | Rest | Then walk 3 min to Dune")
-  expect lines_of(tab, "Sam").starts_with("13:00–13:10 | Rest | Then walk 3 min to Dune | 13:13–")
-  expect lines_of(tab, "Kai").ends_with(
+  expect card_lines(tab, "Marisol").contains("–13:00 | Rest | Then walk 3 min to Dune")
+  expect card_lines(tab, "Sam").starts_with("13:00–13:10 | Rest | Then walk 3 min to Dune | 13:13–")
+  expect card_lines(tab, "Kai").ends_with(
     "13:06–13:16 | Cove | Wait for Marisol, walk about 5 min to Station (not timed) | "
       + "13:21–13:30 | Rest | Until your shift ends | Go home at 13:30"
   )
-  expect lines_of(tab, "Noor").contains("13:09–13:39 | Jetty") and figures(tab) == sample_figures
+  expect card_lines(tab, "Noor").contains("13:09–13:39 | Jetty") and figures(tab) == sample_figures
 
   tab.click("The day")
-  expect tab.texts(css(".untimed li")) == ["The walk between Cove and Station"]
+  expect untimed(tab) == ["The walk between Cove and Station"]
   tab.click("Loops")
   expect tab.is_visible("starts at Station, 13:00")
   enter(tab, "Walk from Cove to Station", "6")
   tab.click("The day")
   expect tab.count(css(".untimed")) == 0
-  expect totals_of(tab, "Kai") == ["2 h 10 min", "29 min", "51 min", "3 h 30 min"]
+  expect totals_row(tab, "Kai") is some(TotalsRow {
+    watching: "2 h 10 min",
+    walking: "29 min",
+    resting: "51 min",
+    shift: "3 h 30 min",
+    ..,
+  })
+
   expect tab.stored(:local, "plan") == json.encode(sam_for_kai())
 }
 
@@ -99,10 +89,10 @@ test "too short a handover holds Kai over" {
   set_time_limit(120s)
   tab = open_with(Plan { ..sam_for_kai(), handover: 10 })
   expect figures(tab) == Figures { ..sample_figures, held_over: "1" }
-  expect totals_of(tab, "Kai")[3] == "3 h 32 min"
+  expect totals_row(tab, "Kai")?.shift == "3 h 32 min"
   tab.click("Cards")
   expect card(tab, "Kai", "header p") == ["Sandpiper Beach · North loop · 10:00–13:30"]
-  expect lines_of(tab, "Kai").ends_with(
+  expect card_lines(tab, "Kai").ends_with(
     "13:06–13:26 | Cove | Wait for Marisol, walk 6 min to Station | Held over 13:30–13:32 | "
       + "Go home at 13:32"
   )
@@ -119,7 +109,7 @@ test "water comes first, so Kai walks on to the chair that Noor is pulled from" 
     ("Kai", "13:19–13:29 Watching at Jetty, 10 min"),
     ("Theo", "13:20–13:23 Walking to Dune, 3 min"),
   ] {
-    expect tab.count(css("[aria-label='Lane of {name}'] [data-tip='{tip}']")) == 1
+    expect has_block(tab, name, tip)
   }
 
   expect figures(tab) is Figures {
@@ -141,7 +131,7 @@ test "Kai doesn't come back from a pull that outlasts his hours" {
   tab.type("Pull a guard away", "Kai")
   expect tab.is_visible("Testing: Kai away 13:00–14:00") and lane(tab, "Kai").ends_with("Pulled")
   expect tab.attribute(css(".lane .pulled"), "data-tip") == "13:00–13:30 Pulled away, 30 min"
-  expect totals_of(tab, "Kai")[3] == "3 h" and figures(tab).held_over == "None"
+  expect totals_row(tab, "Kai")?.shift == "3 h" and figures(tab).held_over == "None"
 }
 
 test "pulling Sam before he starts changes nobody's day" {
@@ -169,9 +159,9 @@ test "with nobody to replace her, Imani is held over until closing" {
 
   expect listed(tab, "no_break") == ["14:30–18:00 Wren goes 3 h 30 min without a proper break"]
   tab.click("Cards")
-  expect lines_of(tab, "Dev")
+  expect card_lines(tab, "Dev")
     .ends_with("15:49–16:00 | Rest | Until your shift ends | Go home at 16:00")
-  expect lines_of(tab, "Imani")
+  expect card_lines(tab, "Imani")
     .ends_with("15:32–18:00 | Plaza | Until closing | Overlong turn · Held over 16:00–18:00")
 }
 
@@ -183,12 +173,12 @@ test "closing early cuts the guards' hours, and what was entered comes back" {
   tab.click("Beach")
   tab.type("Closes", "13:30")
   tab.click("Cards")
-  expect lines_of(tab, "Kai").ends_with("13:06–13:30 | Cove | Until closing")
+  expect card_lines(tab, "Kai").ends_with("13:06–13:30 | Cove | Until closing")
 
   tab.click("Beach")
   tab.type("Closes", "13:00")
   tab.click("The day")
-  expect tab.count(css("[aria-label='Lane of Sam']")) == 0 and totals_of(tab, "Sam").is_empty()
+  expect tab.count(css("[aria-label='Lane of Sam']")) == 0 and totals_row(tab, "Sam") is none
   tab.click("Cards")
   expect card(tab, "Sam", "h2").is_empty()
   expect card(tab, "Kai", "header p") == ["Sandpiper Beach · North loop · 10:00–13:00"]
@@ -207,9 +197,9 @@ test "shifts go out in a file and come back, unless one ends as it starts" {
   tab.click("Save to a file")
   text = tab.downloads()[0].body.utf8_lossy()
   tab.click("Start an empty beach")
-  open_text(tab, text)
+  replace_by(tab, :file(text))
   expect tab.stored(:local, "plan") == json.encode(sam_for_kai())
-  open_text(tab, text.replace(`"start":null,"end":810`, `"start":810,"end":810`))
+  replace_by(tab, :file(text.replace(`"start":null,"end":810`, `"start":810,"end":810`)))
   expect tab.has_text(css("dialog .alert"), "isn't a plan")
 }
 
@@ -231,15 +221,11 @@ fn tick(tab: BrowserTab, name: Str, screen: Str) {
   tab.click(screen)
 }
 
-fn has_block(tab: BrowserTab, name: Str, tip: Str) -> Bool {
-  tab.count(css("[aria-label='Lane of {name}'] [data-tip='{tip}']")) == 1
-}
-
 test "nobody is ticked at first, and ticking everyone only tags the sample's cards" {
   set_time_limit(120s)
   tab = open_tab("/")
   if each(false, true) {
-    open_text(tab, text_before_ticks(Plan { ..sample_plan(), name: "Old" }))
+    replace_by(tab, :file(text_without_ticks(Plan { ..sample_plan(), name: "Old" })))
   }
 
   tab.click("Cards")
@@ -266,11 +252,18 @@ test "Kai leaves on time, in the middle of his walk to the station" {
   expect figures(tab).held_over == "1"
   tick(tab, "Kai", "Cards")
   expect figures(tab) == sample_figures and tab.texts(others) == cards
-  expect lines_of(tab, "Kai")
+  expect card_lines(tab, "Kai")
     .ends_with("13:06–13:26 | Cove | Wait for Marisol, walk 6 min to Station | Go home at 13:30")
 
   tab.click("The day")
-  expect totals_of(tab, "Kai") == ["2 h 20 min", "27 min", "43 min", "3 h 30 min"]
+  expect totals_row(tab, "Kai") is some(TotalsRow {
+    watching: "2 h 20 min",
+    walking: "27 min",
+    resting: "43 min",
+    shift: "3 h 30 min",
+    ..,
+  })
+
   expect has_block(tab, "Kai", "13:26–13:30 Walking to Station, 4 min")
   for (minute, is_there) in [(809, true), (810, false)] {
     tab.type("Time of day", "{minute}")
@@ -294,7 +287,7 @@ test "Kai's tick is undone, redone, kept and saved" {
   tab.click("Save to a file")
   text = tab.downloads()[0].body.utf8_lossy()
   tab.click("Start an empty beach")
-  open_text(tab, text)
+  replace_by(tab, :file(text))
   expect tab.is_checked("Kai leaves on time") and figures(tab) == sample_figures
 }
 
@@ -302,7 +295,7 @@ test "the tick changes nothing for Kai until crowds make him late" {
   set_time_limit(120s)
   tab = open_with(sam_for_kai())
   tick(tab, "Kai", "Cards")
-  expect lines_of(tab, "Kai")
+  expect card_lines(tab, "Kai")
     .ends_with("13:22–13:30 | Rest | Until your shift ends | Go home at 13:30")
 
   tab.click("The day")
@@ -327,11 +320,11 @@ test "Noor leaves on time on her way to Jetty, so Theo keeps it" {
   tab = open_with(beach)
   expect listed(tab, "held_over") == ["13:15–13:45 Noor is held over for 30 min"]
   tick(tab, "Noor", "Cards")
-  expect lines_of(tab, "Noor")
+  expect card_lines(tab, "Noor")
     .ends_with("12:36–13:06 | Cove | Wait for Kai, walk 12 min to Jetty | Go home at 13:15")
 
   tab.click("The day")
-  expect totals_of(tab, "Noor")[3] == "3 h 15 min"
+  expect totals_row(tab, "Noor")?.shift == "3 h 15 min"
   expect listed(tab, "overlong").has("12:48–13:48 Theo sits at Jetty for 1 h")
   expect figures(tab) is Figures { unwatched: "None", overlong: "2", held_over: "None", .. }
 }
@@ -346,7 +339,7 @@ test "the early crew's Theo and Imani leave on time" {
   }
 
   tab.click("The day")
-  expect totals_of(tab, "Theo")[3] == "7 h" and totals_of(tab, "Imani")[3] == "7 h"
+  expect totals_row(tab, "Theo")?.shift == "7 h" and totals_row(tab, "Imani")?.shift == "7 h"
 }
 
 test "ticked or not, Imani doesn't leave her chair when nobody can replace her" {
@@ -363,6 +356,6 @@ test "ticked or not, Imani doesn't leave her chair when nobody can replace her" 
     held_over: "1",
   }
 
-  expect lines_of(tab, "Imani")
+  expect card_lines(tab, "Imani")
     .ends_with("15:32–18:00 | Plaza | Until closing | Overlong turn · Held over 16:00–18:00")
 }

@@ -1,6 +1,6 @@
 import test_tabs { BrowserTab, css, open_tab }
 import ./helpers { small_plan, strict_plan }
-import ./pages { all_none, enter, figures, open_with }
+import ./pages { all_clear, all_none, enter, figures, open_with, untimed }
 import ./plan { Plan }
 
 with test_tabs
@@ -10,7 +10,7 @@ test "findings are listed in order of time, and each leads to its moment" {
   expect tab.texts(css(".findings .what"))[..2]
     == ["Theo is alone at Jetty for 27 min", "Dev reaches Inlet without Rescue board"]
   expect tab.texts(css(".findings small"))[..3] == ["10:39–11:06", "11:10–11:40", "12:39–13:06"]
-  expect not tab.is_visible("Nothing goes wrong all day.")
+  expect not tab.is_visible(all_clear)
   tab.click(css(".findings li:nth-child(2) button"))
   expect tab.texts(css(".now")) == ["11:10"]
   expect tab.texts(css(".findings .is-now small")) == ["11:10–11:40"]
@@ -31,11 +31,7 @@ test "every finding is in the list" {
   ]
 }
 
-test "a sound plan is said to be" {
-  expect open_with(small_plan()).is_visible("Nothing goes wrong all day.")
-}
-
-fn untimed(tab: BrowserTab) -> List<Text> { tab.texts(css(".untimed li")) }
+test "a sound plan is said to be" { expect open_with(small_plan()).is_visible(all_clear) }
 
 test "closing a tower makes a walk that nobody has timed, which is named above the findings" {
   set_time_limit(120s)
@@ -55,7 +51,7 @@ test "an untimed walk is no finding, but the day isn't called sound until it's t
   for name in ["Noor", "Theo"] { tab.click("{name} is a rookie") }
   enter(tab, "Qualifications of Dev", "Rescue board")
   tab.click("The day")
-  expect tab.is_visible("Nothing goes wrong all day.")
+  expect tab.is_visible(all_clear)
 
   for typed in ["", "5"] {
     tab.click("Loops")
@@ -63,7 +59,7 @@ test "an untimed walk is no finding, but the day isn't called sound until it's t
     tab.click("The day")
     expect figures(tab) == all_none
     expect untimed(tab) == if typed == "" { ["The walk between Jetty and Station"] } else { [] }
-    expect tab.is_visible("Nothing goes wrong all day.") == (typed == "5")
+    expect tab.is_visible(all_clear) == (typed == "5")
   }
 
   tab.click("Cards")

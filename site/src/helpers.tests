@@ -1,4 +1,4 @@
-// Small beaches for the tests of the rules.
+// The beaches and trials that the tests share.
 import json
 import random
 import ./clock { Span }
@@ -52,25 +52,26 @@ pub fn strict_plan() -> Plan {
   beach
 }
 
-// The plan's text as it was saved before guards could leave on time.
-pub fn text_before_ticks(plan: Plan) -> Text {
+// Three older forms of a saved plan still open, and each lacks more than the last. In this one, no
+// guard can leave on time.
+pub fn text_without_ticks(plan: Plan) -> Text {
   text = json.encode(plan).replace(`,"leaves_on_time":false`, "")
   if text.contains("leaves_on_time") { panic("a guard's tick is still there") }
   text
 }
 
-// The plan's text as it was saved before guards had hours of their own.
-pub fn text_before_shifts(plan: Plan) -> Text {
-  text = text_before_ticks(plan).replace(`,"hours":{"start":null,"end":null}`, "")
+// This one also lacks the guards' hours and the handover.
+pub fn text_without_shifts(plan: Plan) -> Text {
+  text = text_without_ticks(plan).replace(`,"hours":{"start":null,"end":null}`, "")
   if text.contains("null") { panic("a guard's hours are still there") }
   var tree = json.parse(text).tree()
   _ = tree.remove("handover") else panic("every plan has a handover")
   tree.json()
 }
 
-// The plan's text as it was saved before there was a limit on the time without a break.
-pub fn older_text(plan: Plan) -> Text {
-  var tree = json.parse(text_before_shifts(plan)).tree()
+// This one also lacks the limit on the time without a break.
+pub fn text_without_break_limit(plan: Plan) -> Text {
+  var tree = json.parse(text_without_shifts(plan)).tree()
   _ = tree.remove("longest_without_break") else panic("every plan has the limit")
   tree.json()
 }
@@ -81,6 +82,23 @@ pub fn pulling(guard_id: Int, start: Int, end: Int) -> Trial {
 
 pub fn crowded(start: Int, end: Int, delay: Int) -> Trial {
   Trial { crowds: Crowds { span: Span { start, end }, delay } }
+}
+
+// The sample, in which Kai ends at 13:30 and Sam joins his loop at 13:00.
+pub fn sam_for_kai() -> Plan {
+  var beach = sample_plan()
+  beach.guards[3].hours = OwnHours { end: 810 }
+  beach.guards[8].hours = OwnHours { start: 780 }
+  beach.guards[8].loop_id = 1
+  beach.walks.push(TimedWalk { from: :tower(21), to: :station, minutes: 6 })
+  beach
+}
+
+// A plan that's made from the sample, without the sample's two flaws.
+pub fn mended(take beach: Plan) -> Plan {
+  for edit guard in beach.guards { guard.is_rookie = false }
+  beach.guards[4].qualifications.push("Rescue board")
+  beach
 }
 
 // The sample from 7:00 to 21:00. Its crew ends at 14:00, and a copy of it starts at 13:15.

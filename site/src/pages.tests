@@ -31,10 +31,20 @@ pub fn drag_by_finger(tab: BrowserTab, handle: Str, onto: Str) {
 
 pub fn saved_plan(tab: BrowserTab) -> Plan { json.decode<Plan>(tab.stored(:local, "plan") else "") }
 
-pub fn open_text(tab: BrowserTab, text: Str) {
+// The ways in which another plan can take the place of the one that's there.
+pub type Replacement = sample | empty_beach | file(text: Text) | earlier(name: Text)
+
+pub fn replace_by(tab: BrowserTab, replacement: Replacement) {
   tab.click("Plans")
-  tab.add_file("chosen.json", "application/json", text.bytes)
-  tab.type(css("input[type=file]"), "chosen.json")
+  match replacement {
+    :sample => tab.click("Open the sample")
+    :empty_beach => tab.click("Start an empty beach")
+    :earlier(name) => tab.click("Bring back {name}")
+    :file(text) => {
+      tab.add_file("chosen.json", "application/json", text.bytes)
+      tab.type(css("input[type=file]"), "chosen.json")
+    }
+  }
 }
 
 // The figures at the top of the page, in its order.
@@ -72,9 +82,61 @@ pub fn lane(tab: BrowserTab, name: Str) -> Text {
   tab.texts(css("[aria-label='Lane of {name}'] .block")).filter(text => text != "").join(" ")
 }
 
+pub fn has_block(tab: BrowserTab, name: Str, tip: Str) -> Bool {
+  tab.count(css("[aria-label='Lane of {name}'] [data-tip='{tip}']")) == 1
+}
+
 pub fn card(tab: BrowserTab, name: Str, part: Str) -> List<Text> {
   tab.texts(css("[aria-label='Card of {name}'] {part}"))
 }
+
+// All that a card says under its heading, in one line.
+pub fn card_lines(tab: BrowserTab, name: Str) -> Text {
+  card(tab, name, ":is(li > *, .home)").join(" | ")
+}
+
+// A guard's row of "Where the minutes go". Rest lost is a column only during a trial.
+pub data TotalsRow {
+  watching: Text,
+  walking: Text,
+  resting: Text,
+  shift: Text,
+  longest_turn: Text,
+  shortest_break: Text,
+  rest_lost: Text? = none,
+}
+
+pub fn totals_row(tab: BrowserTab, name: Str) -> TotalsRow? {
+  row = try tab.texts(css(".totals tbody td:first-child")).find(name)
+  cells = tab.texts(css(".totals tbody tr:nth-of-type({row + 1}) td"))
+  match cells {
+    [_, watching, walking, resting, shift, longest_turn, shortest_break] => TotalsRow {
+      watching,
+      walking,
+      resting,
+      shift,
+      longest_turn,
+      shortest_break,
+    }
+    [_, watching, walking, resting, shift, longest_turn, shortest_break, rest_lost] => TotalsRow {
+      watching,
+      walking,
+      resting,
+      shift,
+      longest_turn,
+      shortest_break,
+      rest_lost,
+    }
+    else => panic("these aren't the table's columns")
+  }
+}
+
+// What the notice of a trial says, which is "" if there's none.
+pub fn notice(tab: BrowserTab) -> Text { tab.texts(css(".trial-notice [role='status']")).join("") }
+
+pub fn untimed(tab: BrowserTab) -> List<Text> { tab.texts(css(".untimed li")) }
+
+pub const all_clear = "Nothing goes wrong all day."
 
 pub fn enter(tab: BrowserTab, field: Str, text: Str) {
   tab.type(field, text)

@@ -1,6 +1,11 @@
 import test_tabs { BrowserTab, css, open_blank_tab, open_tab, role }
-import ./helpers { older_text, small_plan, strict_plan, text_before_shifts, text_before_ticks }
-import ./pages { enter, figures, lane, open_text, open_with, sample_figures, saved_plan }
+import ./helpers {
+  text_without_break_limit, small_plan, strict_plan, text_without_shifts, text_without_ticks,
+}
+import ./pages {
+  Replacement, all_clear, enter, figures, lane, open_with, replace_by, sample_figures, saved_plan,
+  untimed,
+}
 import ./shelf { Shelf }
 
 with test_tabs
@@ -25,14 +30,17 @@ test "a plan goes out in a file and comes back, and a wrong file changes nothing
 
 test "another program's file doesn't take the plan's place" {
   tab = open_with(small_plan())
-  open_text(tab, `{"name": "tide-tables", "version": "1.0.0"}`)
+  replace_by(tab, :file(`{"name": "tide-tables", "version": "1.0.0"}`))
   expect tab.texts(css("h1")) == ["Small Beach"]
     and tab.has_text(css("dialog .alert"), "isn't a plan")
 }
 
 test "a file with a misspelled field isn't opened without it" {
   tab = open_with(strict_plan())
-  open_text(tab, json.encode(strict_plan()).replace(`"needs":["Radio"]`, `"need":["Radio"]`))
+  replace_by(
+    tab,
+    :file(json.encode(strict_plan()).replace(`"needs":["Radio"]`, `"need":["Radio"]`)),
+  )
   expect figures(tab).unqualified == "4" and tab.has_text(css("dialog .alert"), "isn't a plan")
 }
 
@@ -47,7 +55,7 @@ test "a file or a kept plan in which a tower, guard or loop lacks a field isn't 
   )
   text = json.encode(sample_plan()).replace(sound, damaged)
   tab = open_with(small_plan())
-  open_text(tab, text)
+  replace_by(tab, :file(text))
   expect tab.has_text(css("dialog .alert"), "isn't a plan") and saved_plan(tab) == small_plan()
 
   tab.store(:local, "plan", text)
@@ -59,7 +67,7 @@ test "a file opens with a guard and a tower that name no loop" {
   var beach = sample_plan()
   beach.towers[5].loop_id = none
   tab = open_with(small_plan())
-  open_text(tab, each(json.encode(beach), text_before_shifts(beach)))
+  replace_by(tab, :file(each(json.encode(beach), text_without_shifts(beach))))
   expect saved_plan(tab) == beach
 }
 
@@ -67,7 +75,7 @@ test "a file with Imani's First aid in other capitals still has only Dev unquali
   var beach = sample_plan()
   beach.guards[5].qualifications[0] = each("first aid", " FIRST AID ")
   tab = open_with(small_plan())
-  open_text(tab, json.encode(beach))
+  replace_by(tab, :file(json.encode(beach)))
   expect figures(tab).unqualified == "4"
   expect tab.texts(css(".findings .flaw-unqualified .what"))
     == List.filled(4, "Dev reaches Inlet without Rescue board")
@@ -75,18 +83,16 @@ test "a file with Imani's First aid in other capitals still has only Dev unquali
 
 test "a look at the sample doesn't cost the plan, even after a reload" {
   tab = open_with(small_plan())
-  tab.click("Plans")
-  tab.click("Open the sample")
+  replace_by(tab, :sample)
   tab.reload()
-  tab.click("Plans")
-  tab.click("Bring back Small Beach")
+  replace_by(tab, :earlier("Small Beach"))
   expect tab.texts(css("h1")) == ["Small Beach"] and lane(tab, "Bo") == "Far 20 Near Far"
 }
 
 test "whatever takes a plan's place, in either tab, that plan can be brought back whole" {
   set_time_limit(120s)
   tabs = [open_with(small_plan()), open_tab("/")]
-  ways = ["Open the sample", "Start an empty beach", "file", "Bring back Draft 0"]
+  ways: List<Replacement> = [:sample, :empty_beach, strict_file(), :earlier("Draft 0")]
   var drafts = List<Text?>()
   for at, way in ways {
     tab = tabs[at % 2]
@@ -98,8 +104,7 @@ test "whatever takes a plan's place, in either tab, that plan can be brought bac
   }
 
   for at, draft in reverse drafts {
-    tabs[0].click("Plans")
-    tabs[0].click("Bring back Draft {at}")
+    replace_by(tabs[0], :earlier("Draft {at}"))
     expect tabs[0].stored(:local, "plan") == draft
   }
 }
@@ -112,12 +117,9 @@ fn fill_store(tab: BrowserTab, room: Int) {
   tab.store(:local, "filler", "x".repeat(5 * 1024 * 1024 - used - room))
 }
 
-fn today() -> Plan { Plan { ..sample_plan(), name: "Today" } }
+fn strict_file() -> Replacement { :file(json.encode(strict_plan())) }
 
-fn start_empty(tab: BrowserTab) {
-  tab.click("Plans")
-  tab.click("Start an empty beach")
-}
+fn today() -> Plan { Plan { ..sample_plan(), name: "Today" } }
 
 const question = "Today can't be kept"
 
@@ -125,27 +127,20 @@ test "a plan that there's no room to keep is replaced only once that's been aske
   set_time_limit(120s)
   tab = open_with(today())
   fill_store(tab, 500)
-  start_empty(tab)
+  replace_by(tab, :empty_beach)
   expect tab.is_visible(question) and saved_plan(tab) == today()
   tab.click("Cancel")
   expect not tab.is_visible(question) and tab.texts(css("h1")) == ["Today"]
   tab.reload()
   expect tab.texts(css("h1")) == ["Today"]
 
-  start_empty(tab)
+  replace_by(tab, :empty_beach)
   tab.click("Save it to a file")
   expect json.decode<Plan>(tab.downloads()[0].body) == today() and saved_plan(tab) == today()
   tab.click("Replace it anyway")
   expect tab.texts(css("h1")) == ["New beach"] and tab.count(css("dialog")) == 0
   tab.click("Undo")
   expect tab.texts(css("h1")) == ["Today"] and saved_plan(tab) == today()
-}
-
-// Each way is a button in the dialog, but for "file".
-fn replace_by(tab: BrowserTab, way: Str) {
-  if way == "file" { return open_text(tab, json.encode(strict_plan())) }
-  tab.click("Plans")
-  tab.click(way)
 }
 
 fn shelved(tab: BrowserTab) -> List<Plan> {
@@ -155,11 +150,11 @@ fn shelved(tab: BrowserTab) -> List<Plan> {
 // The rooms fall on each side of what another copy of the plan takes, with its quotes escaped.
 test "whatever takes a plan's place, it's really kept or else nothing changes until an answer" {
   set_time_limit(120s)
-  (way, next) = each(
-    ("Start an empty beach", blank_plan()),
-    ("Open the sample", sample_plan()),
-    ("file", strict_plan()),
-    ("Bring back Small Beach", small_plan()),
+  (way, next) = each<(Replacement, Plan)>(
+    (:empty_beach, blank_plan()),
+    (:sample, sample_plan()),
+    (strict_file(), strict_plan()),
+    (:earlier("Small Beach"), small_plan()),
   )
   needed = json.quote(json.encode(today())).size + ",".size
   room = each(0, needed - 1, needed, 2 * needed)
@@ -179,14 +174,14 @@ test "whatever takes a plan's place, it's really kept or else nothing changes un
 
 test "nothing is asked of a full store if the plan can be had again anyway, or is staying" {
   set_time_limit(120s)
-  (beach, way, name) = each(
-    (sample_plan(), "Start an empty beach", "New beach"),
-    (blank_plan(), "Open the sample", "Sandpiper Beach"),
-    (today(), "Start an empty beach", "New beach"),
-    (strict_plan(), "file", "Small Beach"),
+  (beach, way, name) = each<(Plan, Replacement, Text)>(
+    (sample_plan(), :empty_beach, "New beach"),
+    (blank_plan(), :sample, "Sandpiper Beach"),
+    (today(), :empty_beach, "New beach"),
+    (strict_plan(), strict_file(), "Small Beach"),
   )
   tab = open_with(beach)
-  texts = [json.encode(small_plan()), older_text(today())]
+  texts = [json.encode(small_plan()), text_without_break_limit(today())]
   tab.store(:local, "earlier plans", json.encode(Shelf { texts }))
   fill_store(tab, 0)
   replace_by(tab, way)
@@ -198,7 +193,7 @@ test "a replacement that's canceled leaves the test and the earlier plans, and c
   (tab, other) = (open_with(today()), open_tab("/"))
   tab.type("Pull a guard away", "Kai")
   fill_store(tab, 0)
-  replace_by(tab, "file")
+  replace_by(tab, strict_file())
   tab.press("escape")
   expect tab.is_disabled("Undo") and tab.count(css(".trial-notice")) == 1
 
@@ -206,7 +201,7 @@ test "a replacement that's canceled leaves the test and the earlier plans, and c
   tab.store(:local, "filler", none)
   other.click("Beach")
   enter(other, "Beach name", "Tomorrow")
-  start_empty(other)
+  replace_by(other, :empty_beach)
   other.click("Undo")
   other.click("Undo")
   tab.type(css("input[type=file]"), "chosen.json")
@@ -219,7 +214,7 @@ test "earlier plans that can't be read are moved aside, and not written over" {
   damaged = "damaged".repeat(1000)
   tab.store(:local, "earlier plans", damaged)
   fill_store(tab, 500)
-  start_empty(tab)
+  replace_by(tab, :empty_beach)
   expect tab.is_visible(question) and tab.stored(:local, "earlier plans") == damaged
 
   tab.store(:local, "filler", none)
@@ -231,9 +226,8 @@ test "a beach is built from nothing" {
   set_time_limit(120s)
   tab = open_tab("/")
   tab.type("Pull a guard away", "Kai")
-  tab.click("Plans")
-  tab.click("Start an empty beach")
-  expect not tab.is_visible("End test") and not tab.is_visible("Nothing goes wrong all day.")
+  replace_by(tab, :empty_beach)
+  expect not tab.is_visible("End test") and not tab.is_visible(all_clear)
   tab.click("Cards")
   expect tab.is_visible("Put a guard in a loop, and their card will be here.")
 
@@ -250,11 +244,11 @@ test "a beach is built from nothing" {
   }
 
   tab.click("The day")
-  expect tab.texts(css(".untimed li")) == ["The walk between Station and Tower 1"]
+  expect untimed(tab) == ["The walk between Station and Tower 1"]
   tab.click("Loops")
   enter(tab, "Walk from Station to Tower 1", "5")
   tab.click("The day")
-  expect tab.is_visible("Nothing goes wrong all day.")
+  expect tab.is_visible(all_clear)
   expect lane(tab, "Guard 1").starts_with("Tower 1 20 Tower 1")
 }
 
@@ -275,7 +269,8 @@ test "a plan that a later version kept in the browser is still read" {
 test "an older file, kept plan or replaced plan opens with the first values of what it lacks" {
   set_time_limit(120s)
   beach = Plan { ..sample_plan(), name: "Old Beach" }
-  text = each(older_text(beach), text_before_shifts(beach), text_before_ticks(beach))
+  text =
+    each(text_without_break_limit(beach), text_without_shifts(beach), text_without_ticks(beach))
   way = each("file", "kept", "replaced")
   tab = open_blank_tab()
   if way == "kept" { tab.store(:local, "plan", text) }
@@ -284,11 +279,8 @@ test "an older file, kept plan or replaced plan opens with the first values of w
   }
 
   tab.visit("/")
-  if way == "file" { open_text(tab, text) }
-  if way == "replaced" {
-    tab.click("Plans")
-    tab.click("Bring back Old Beach")
-  }
+  if way == "file" { replace_by(tab, :file(text)) }
+  if way == "replaced" { replace_by(tab, :earlier("Old Beach")) }
 
   tab.click("Beach")
   expect tab.texts(css("h1")) == ["Old Beach"] and tab.value("Longest without a break") == "180"

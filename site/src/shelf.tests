@@ -1,4 +1,4 @@
-import ./helpers { older_text }
+import ./helpers { text_without_break_limit }
 
 fn draft(number: Int) -> Plan { Plan { name: "Draft {number}" } }
 
@@ -16,7 +16,10 @@ test "a plan that can't be read doesn't hide the others" {
 }
 
 test "a plan that an older version shelved is still there once, when it's replaced again" {
-  var shelf = Shelf { texts: [older_text(draft(2)), older_text(draft(1))] }
+  var shelf = Shelf {
+    texts: [text_without_break_limit(draft(2)), text_without_break_limit(draft(1))],
+  }
+
   shelf.add(draft(1))
   expect shelf.plans() == [draft(1), draft(2)]
 }

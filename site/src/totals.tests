@@ -1,19 +1,31 @@
 import test_tabs { BrowserTab, css, open_tab }
 import ./clock { Span }
 import ./helpers { small_plan, two_crews }
-import ./pages { open_with }
+import ./pages { TotalsRow, open_with, totals_row }
 import ./plan { Plan }
 
 with test_tabs
 
-fn row_of(tab: BrowserTab, position: Int) -> Text {
-  tab.texts(css(".totals tbody tr:nth-of-type({position}) td")).join(" | ")
-}
-
 test "each guard's minutes add up to their shift" {
   tab = open_with(small_plan())
-  expect row_of(tab, 1) == "Ann | 1 h 30 min | 10 min | 20 min | 2 h | 32 min | 20 min"
-  expect row_of(tab, 3) == "Cy | 1 h | 10 min | 50 min | 2 h | 30 min | –"
+  expect tab.texts(css(".totals tbody td:first-child")) == ["Ann", "Bo", "Cy"]
+  expect totals_row(tab, "Ann") == TotalsRow {
+    watching: "1 h 30 min",
+    walking: "10 min",
+    resting: "20 min",
+    shift: "2 h",
+    longest_turn: "32 min",
+    shortest_break: "20 min",
+  }
+
+  expect totals_row(tab, "Cy") == TotalsRow {
+    watching: "1 h",
+    walking: "10 min",
+    resting: "50 min",
+    shift: "2 h",
+    longest_turn: "30 min",
+    shortest_break: "–",
+  }
 }
 
 test "a test shows the rest that's lost, and shortens a pulled guard's shift" {
@@ -21,7 +33,16 @@ test "a test shows the rest that's lost, and shortens a pulled guard's shift" {
   tab.type("Time of day", "610")
   tab.type("Pull a guard away", "Bo")
   tab.type("Away until", "680")
-  expect row_of(tab, 2) == "Bo | 44 min | 5 min | 1 min | 50 min | 23 min | – | 19 min"
+  expect totals_row(tab, "Bo") == TotalsRow {
+    watching: "44 min",
+    walking: "5 min",
+    resting: "1 min",
+    shift: "50 min",
+    longest_turn: "23 min",
+    shortest_break: "–",
+    rest_lost: "19 min",
+  }
+
   expect tab.texts(css(".totals span.danger"))
     == ["1 h 10 min", "1 min", "19 min", "19 min", "1 h 10 min", "21 min"]
 }
@@ -33,7 +54,13 @@ test "the worst turn and the worst break are shown, and aren't marked if they're
   tab.type("Time of day", "630")
   tab.type("Delay on each walk", "4")
   tab.type("Crowded until", "650")
-  expect row_of(tab, 2).ends_with("| 43 min | 8 min | 12 min")
+  expect totals_row(tab, "Bo") is some(TotalsRow {
+    longest_turn: "43 min",
+    shortest_break: "8 min",
+    rest_lost: some("12 min"),
+    ..,
+  })
+
   expect tab.texts(css(".totals tbody tr:nth-of-type(2) span.danger")) == ["12 min"]
 }
 

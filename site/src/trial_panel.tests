@@ -2,10 +2,11 @@ import test_tabs { BrowserTab, css }
 import ./day { Day }
 import ./edits
 import ./findings { findings_of }
-import ./helpers { crowded, pulling, small_plan, strict_plan }
-import ./pages { Figures, all_none, figures, lane, listed, open_with }
+import ./helpers { crowded, mended, pulling, sam_for_kai, small_plan, strict_plan }
+import ./pages {
+  Figures, all_clear, all_none, figures, lane, listed, notice, open_with, replace_by,
+}
 import ./plan { Guard, OwnHours, Plan }
-import ./sample { sample_plan }
 import ./trial { Trial }
 
 with test_tabs
@@ -79,8 +80,7 @@ test "crowds are held within the hours, and end when another plan is opened" {
   tab.click("Beach")
   tab.type("Closes", "11:00")
   expect tab.is_visible("Testing: walks +4 min 10:30–11:00")
-  tab.click("Plans")
-  tab.click("Open the sample")
+  replace_by(tab, :sample)
   expect not tab.is_visible("End test")
 }
 
@@ -93,7 +93,7 @@ test "a pull that the hours no longer reach ends, so the next guard is really pu
   tab.click("The day")
   tab.type("Time of day", "610")
   tab.type("Pull a guard away", "Bo")
-  expect tab.texts(css(".trial-notice span")) == ["Testing: Bo away 10:10–11:00"]
+  expect notice(tab) == "Testing: Bo away 10:10–11:00"
   expect figures(tab).unwatched == "6 min"
 }
 
@@ -125,23 +125,10 @@ test "crowds that the hours no longer reach end for good" {
 // Theo, in the sample, has the id that Ann has in the small plan.
 test "undoing the opening of a plan doesn't pass the pull to a stranger" {
   tab = open_with(small_plan())
-  tab.click("Plans")
-  tab.click("Open the sample")
+  replace_by(tab, :sample)
   tab.type("Pull a guard away", "Theo")
   tab.click("Undo")
-  expect tab.texts(css(".trial-notice span")).is_empty()
-}
-
-// The sample with its flaws mended, in which Sam comes at 13:00 to take over from Kai at 13:30.
-fn sound_swap() -> Plan {
-  var beach = sample_plan()
-  for edit guard in beach.guards { guard.is_rookie = false }
-  beach.guards[4].qualifications.push("Rescue board")
-  beach.guards[3].hours = OwnHours { end: 810 }
-  beach.guards[8].hours = OwnHours { start: 780 }
-  edits.assign_last(edit beach, 38, 1)
-  edits.time_walk(edit beach, :tower(21), :station, 6)
-  beach
+  expect notice(tab) == ""
 }
 
 // Neither end of the slider can pass the other, so the start is got out of the way first.
@@ -151,14 +138,10 @@ fn move_pull(tab: BrowserTab, start: Int, end: Int) {
   tab.type("Away from", "{start}")
 }
 
-fn notice(tab: BrowserTab) -> Text { tab.texts(css(".trial-notice [role='status']")).join("") }
-
-const all_clear = "Nothing goes wrong all day."
-
 test "a pull before its guard's start says that it tests nothing, until it's moved" {
   set_time_limit(120s)
   idle = "This pull tests nothing: Sam isn't on shift then"
-  tab = open_with(sound_swap())
+  tab = open_with(mended(sam_for_kai()))
   expect tab.is_visible(all_clear)
   tab.type("Pull a guard away", "Sam")
   expect notice(tab) == "Testing: Sam away 10:43–11:43 {idle}" and not tab.is_visible(all_clear)
@@ -173,7 +156,7 @@ test "a pull before its guard's start says that it tests nothing, until it's mov
 
 test "a pull tests something for as long as its guard is held over, as crowds may keep them" {
   set_time_limit(120s)
-  tab = open_with(Plan { ..sound_swap(), handover: 10 })
+  tab = open_with(Plan { ..mended(sam_for_kai()), handover: 10 })
   expect listed(tab, "held_over") == ["13:30–13:32 Kai is held over for 2 min"]
   tab.type("Pull a guard away", "Kai")
   move_pull(tab, 811, 871)
