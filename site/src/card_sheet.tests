@@ -1,5 +1,5 @@
 import test_tabs { css, open_tab }
-import ./helpers { small_plan, strict_plan }
+import ./helpers { ann, bo, near, small_plan, strict_plan }
 import ./pages { card, enter, figures, listed, open_with }
 import ./plan { Minutes, OwnHours, Plan }
 import ./sample { sample_plan }
@@ -33,8 +33,8 @@ test "a guard's own findings are on their card, and a guard who's off has none" 
 
 test "a card has the guard's hours as they're cut, and says when to go home" {
   var beach = small_plan()
-  beach.guards[0].hours = OwnHours { start: 540, end: 630 }
-  beach.guards[1].hours = OwnHours { end: 780 }
+  beach.guards[ann].hours = OwnHours { start: 540, end: 630 }
+  beach.guards[bo].hours = OwnHours { end: 780 }
   tab = open_with(beach)
   tab.click("Cards")
   expect card(tab, "Ann", "header p") == ["Small Beach · Loop · 10:00–10:30"]
@@ -51,8 +51,8 @@ test "a guard who leaves on time is told to wait in the chair, and when they rea
     (5, ["Wait for Ann, then go home", "Go home at 10:15"]),
   )
   var beach = Plan { ..small_plan(), handover }
-  beach.guards[1].hours = OwnHours { end: 615 }
-  beach.guards[1].leaves_on_time = true
+  beach.guards[bo].hours = OwnHours { end: 615 }
+  beach.guards[bo].leaves_on_time = true
   tab = open_with(beach)
   tab.click("Cards")
   expect card(tab, "Bo", ":is(.ending, strong, .home)") == last_lines
@@ -61,8 +61,8 @@ test "a guard who leaves on time is told to wait in the chair, and when they rea
 
 test "a card has its guard's tags by their name, on screen and on paper" {
   var beach = small_plan()
-  for at in [0, 1] { beach.guards[at].leaves_on_time = true }
-  beach.guards[0].is_rookie = true
+  for at in [ann, bo] { beach.guards[at].leaves_on_time = true }
+  beach.guards[ann].is_rookie = true
   tab = open_with(beach)
   tab.click("Cards")
   tab.set_printing(each(false, true))
@@ -175,7 +175,7 @@ test "the card of unwatched water has every spell, even when no guard has a card
 test "water that only a test leaves unwatched is on no card" {
   var beach = small_plan()
   is_left_watched = each(true, false)
-  if not is_left_watched { beach.towers[0].sees = [12] }
+  if not is_left_watched { beach.towers[near].sees = [12] }
   tab = open_with(beach)
   tab.type("Pull a guard away", "Ann")
   expect listed(tab, "unwatched").any(it => it.contains("Right"))

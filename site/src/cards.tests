@@ -1,16 +1,16 @@
 import random
 import ./clock { time_label }
 import ./findings { findings_of }
-import ./helpers { punctual_plan, random_plan, small_plan, staggered_plan }
+import ./helpers { ann, bo, cy, far, near, punctual_plan, random_plan, small_plan, staggered_plan }
 import ./plan { OwnHours, Plan, Site }
 
 test "a stop has a warning for each thing that's wrong with it" {
   var beach = Plan { ..small_plan(), longest_turn: 30, shortest_break: 21 }
-  beach.guards[0].is_rookie = true
-  beach.towers[0].needs = ["Radio"]
-  beach.towers[1].sees = [13]
+  beach.guards[ann].is_rookie = true
+  beach.towers[near].needs = ["Radio"]
+  beach.towers[far].sees = [13]
   day = Day(beach)
-  expect cards_of(day, findings_of(day))[0].stops.map(stop => stop.warnings.join(", ")) == [
+  expect cards_of(day, findings_of(day))[ann].stops.map(stop => stop.warnings.join(", ")) == [
     "Not qualified for this tower, Alone 10:00–10:32, Overlong turn",
     "Alone 10:35–11:05",
     "Short break",
@@ -21,11 +21,12 @@ test "a stop has a warning for each thing that's wrong with it" {
 // Far is empty when Cy relieves Ann, so she goes on to it, though her end has passed.
 test "being held over is on the last stop, and not on the one where it begins" {
   var beach = Plan { ..small_plan(), longest_turn: 120 }
-  beach.guards[0].hours = OwnHours { end: 615 }
-  beach.guards[1].loop_id = none
-  beach.guards[2].hours = OwnHours { start: 630 }
+  beach.guards[ann].hours = OwnHours { end: 615 }
+  beach.guards[bo].loop_id = none
+  beach.guards[cy].hours = OwnHours { start: 630 }
   day = Day(beach)
-  expect cards_of(day, findings_of(day))[0].stops.map(it => "{it.place}: {it.warnings.join(", ")}")
+  expect cards_of(day, findings_of(day))[ann].stops
+      .map(it => "{it.place}: {it.warnings.join(", ")}")
     == ["Near: ", "Far: Held over 10:15–12:00"]
 }
 

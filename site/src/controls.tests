@@ -1,5 +1,5 @@
 import test_tabs { BrowserTab, css }
-import ./helpers { small_plan }
+import ./helpers { ann, far, near, small_plan }
 import ./pages { open_with, saved_plan }
 
 with test_tabs
@@ -10,7 +10,7 @@ const names: List<Text> = ["Advanced first aid", "First aid", "Aid", "Jet ski", 
 // What Ann holds and what Near needs, of which a test fills in one.
 fn entered(tab: BrowserTab) -> List<Text> {
   beach = saved_plan(tab)
-  beach.guards[0].qualifications + beach.towers[0].needs
+  beach.guards[ann].qualifications + beach.towers[near].needs
 }
 
 test "a qualification is entered as it's typed, whatever others the plan has" {
@@ -18,7 +18,7 @@ test "a qualification is entered as it's typed, whatever others the plan has" {
   (screen, field) = each(("Guards", "Qualifications of Ann"), ("Beach", "Needed at Near"))
   key = each("enter", "tab")
   var beach = small_plan()
-  beach.towers[1].needs = names
+  beach.towers[far].needs = names
   tab = open_with(beach)
   tab.click(screen)
   for typed in names + ["Advanced", "ski", "Radio"] {
@@ -40,8 +40,8 @@ test "a comma separates qualifications as they're typed" {
 test "Enter adds nothing that wasn't typed" {
   set_time_limit(120s)
   var beach = small_plan()
-  beach.towers[1].needs = names
-  beach.guards[0].qualifications = ["First aid"]
+  beach.towers[far].needs = names
+  beach.guards[ann].qualifications = ["First aid"]
   tab = open_with(beach)
   tab.click("Guards")
   for typed in ["First aid", "first AID ", "First aid,", "First aid, ", " "] {
@@ -62,7 +62,7 @@ test "Enter adds nothing that wasn't typed" {
 
 test "a suggested qualification can be picked, with the arrows or by a click" {
   var beach = small_plan()
-  beach.towers[1].needs = names
+  beach.towers[far].needs = names
   tab = open_with(beach)
   tab.click("Guards")
   tab.type("Qualifications of Ann", "adv")

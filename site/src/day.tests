@@ -1,6 +1,7 @@
 import random
 import ./helpers {
-  crowded, pulling, punctual_plan, random_plan, random_trial, small_plan, staggered_plan, two_loops,
+  ann, bo, crowded, cy, di, ed, pulling, punctual_plan, random_plan, random_trial, small_plan,
+  staggered_plan, two_loops,
 }
 import ./clock { Span }
 import ./plan { Guard, Loop, Minutes, OwnHours, Site, TimedWalk, Tower }
@@ -27,113 +28,113 @@ fn moves(day: Day, guard: Int) -> Text {
 
 test "a relief ripples round the loop, one walk after another" {
   day = Day(small_plan())
-  expect moves(day, 0) == "600 Near, 632 walk, 635 Far, 665 walk, 670 rest, 690 walk, 692 Near"
-  expect moves(day, 1) == "600 Far, 635 walk, 640 rest, 660 walk, 662 Near, 692 walk, 695 Far"
-  expect moves(day, 2) == "600 rest, 630 walk, 632 Near, 662 walk, 665 Far, 695 walk, 700 rest"
+  expect moves(day, ann) == "600 Near, 632 walk, 635 Far, 665 walk, 670 rest, 690 walk, 692 Near"
+  expect moves(day, bo) == "600 Far, 635 walk, 640 rest, 660 walk, 662 Near, 692 walk, 695 Far"
+  expect moves(day, cy) == "600 rest, 630 walk, 632 Near, 662 walk, 665 Far, 695 walk, 700 rest"
 }
 
 test "slow walks come out of the break, and the next relief leaves on time" {
   day = Day(small_plan(), crowded(630, 650, 4))
-  expect moves(day, 1) == "600 Far, 643 walk, 652 rest, 660 walk, 662 Near, 692 walk, 695 Far"
+  expect moves(day, bo) == "600 Far, 643 walk, 652 rest, 660 walk, 662 Near, 692 walk, 695 Far"
 }
 
 test "a relief waits for someone to come back, and later ones are on the clock again" {
   day = Day(small_plan(), crowded(630, 660, 8))
-  expect moves(day, 1) == "600 Far, 651 walk, 664 rest, 665 walk, 667 Near, 692 walk, 695 Far"
+  expect moves(day, bo) == "600 Far, 651 walk, 664 rest, 665 walk, 667 Near, 692 walk, 695 Far"
 }
 
 test "an empty chair is covered at once, and then nobody moves until the pulled guard is back" {
   day = Day(small_plan(), pulling(32, 610, 680))
-  expect moves(day, 2) == "600 rest, 611 walk, 613 Near, 683 walk, 686 Far, 697 walk, 702 rest"
-  expect moves(day, 1) == "600 Far, 610 off, 680 rest, 681 walk, 683 Near, 694 walk, 697 Far"
-  expect moves(day, 0) == "600 Near, 613 walk, 616 Far, 686 walk, 691 rest, 692 walk, 694 Near"
+  expect moves(day, cy) == "600 rest, 611 walk, 613 Near, 683 walk, 686 Far, 697 walk, 702 rest"
+  expect moves(day, bo) == "600 Far, 610 off, 680 rest, 681 walk, 683 Near, 694 walk, 697 Far"
+  expect moves(day, ann) == "600 Near, 613 walk, 616 Far, 686 walk, 691 rest, 692 walk, 694 Near"
 }
 
 test "with two spare guards, they set off in turn and one is enough for an empty chair" {
   var roomy = small_plan()
   roomy.guards.push(Guard { id: 34, name: "Di", loop_id: 1 })
-  expect moves(Day(roomy), 1) == "600 Far, 635 walk, 640 rest, 690 walk, 692 Near"
-  expect moves(Day(roomy, pulling(32, 610, 720)), 3).starts_with("600 rest, 630 walk")
+  expect moves(Day(roomy), bo) == "600 Far, 635 walk, 640 rest, 690 walk, 692 Near"
+  expect moves(Day(roomy, pulling(32, 610, 720)), di).starts_with("600 rest, 630 walk")
 }
 
 test "with no spare guard, or no towers, nobody moves" {
   var lean = small_plan()
-  lean.guards[2].loop_id = none
-  expect [0, 1, 2].map(guard => moves(Day(lean), guard)) == ["600 Near", "600 Far", "600 off"]
-  expect moves(Day(Plan { ..small_plan(), towers: [] }), 0) == "600 rest"
+  lean.guards[cy].loop_id = none
+  expect [ann, bo, cy].map(guard => moves(Day(lean), guard)) == ["600 Near", "600 Far", "600 off"]
+  expect moves(Day(Plan { ..small_plan(), towers: [] }), ann) == "600 rest"
 }
 
 test "each loop keeps to its own interval" {
   day = Day(two_loops())
-  expect moves(day, 2) == "600 rest, 630 walk, 632 Near, 662 walk, 665 Far, 695 walk, 700 rest"
-  expect moves(day, 3) == "600 Point, 650 walk, 655 rest, 690 walk, 695 Point"
-  expect moves(day, 4) == "600 rest, 645 walk, 650 Point, 695 walk, 700 rest"
+  expect moves(day, cy) == "600 rest, 630 walk, 632 Near, 662 walk, 665 Far, 695 walk, 700 rest"
+  expect moves(day, di) == "600 Point, 650 walk, 655 rest, 690 walk, 695 Point"
+  expect moves(day, ed) == "600 rest, 645 walk, 650 Point, 695 walk, 700 rest"
 }
 
 test "an empty chair is covered by its own loop, whatever another is doing" {
   // Cy is on the way to Near when Di is pulled, and that's no help to Point.
   day = Day(two_loops(), pulling(34, 630, 720))
-  expect moves(day, 4) == "600 rest, 631 walk, 636 Point"
-  expect moves(Day(two_loops(), pulling(34, 610, 720)), 2).starts_with("600 rest, 630 walk")
-  expect moves(Day(two_loops(), pulling(32, 610, 720)), 4).starts_with("600 rest, 645 walk")
+  expect moves(day, ed) == "600 rest, 631 walk, 636 Point"
+  expect moves(Day(two_loops(), pulling(34, 610, 720)), cy).starts_with("600 rest, 630 walk")
+  expect moves(Day(two_loops(), pulling(32, 610, 720)), ed).starts_with("600 rest, 645 walk")
 }
 
 test "a late guard opens no tower, and comes to the station as after a pull" {
   var beach = small_plan()
-  beach.guards[0].hours = OwnHours { start: 615 }
+  beach.guards[ann].hours = OwnHours { start: 615 }
   day = Day(beach)
-  expect moves(day, 0).starts_with("600 off, 615 rest, 630 walk, 632 Near")
-  expect moves(day, 1).starts_with("600 Near") and moves(day, 2).starts_with("600 Far")
+  expect moves(day, ann).starts_with("600 off, 615 rest, 630 walk, 632 Near")
+  expect moves(day, bo).starts_with("600 Near") and moves(day, cy).starts_with("600 Far")
 }
 
 test "a guard who's left with no minutes takes no chair, and never comes" {
   var beach = small_plan()
-  beach.guards[0].hours = each(OwnHours { end: 600 }, OwnHours { start: 720 })
-  expect [0, 1, 2].map(guard => moves(Day(beach), guard)) == ["600 off", "600 Near", "600 Far"]
+  beach.guards[ann].hours = each(OwnHours { end: 600 }, OwnHours { start: 720 })
+  expect [ann, bo, cy].map(guard => moves(Day(beach), guard)) == ["600 off", "600 Near", "600 Far"]
 }
 
 test "a guard at the station goes home at their end, even as an empty chair calls" {
   var beach = small_plan()
-  beach.guards[2].hours = OwnHours { end: 611 }
-  expect moves(Day(beach, pulling(32, 610, 720)), 2) == "600 rest, 611 off"
+  beach.guards[cy].hours = OwnHours { end: 611 }
+  expect moves(Day(beach, pulling(32, 610, 720)), cy) == "600 rest, 611 off"
 }
 
 test "a guard in a chair stays past their end, and goes home on reaching the station" {
   var beach = small_plan()
-  beach.guards[1].hours = OwnHours { end: 615 }
-  beach.guards[2].hours = OwnHours { start: 629 }
-  expect moves(Day(beach), 1) == "600 Far, 635 walk, 640 off"
+  beach.guards[bo].hours = OwnHours { end: 615 }
+  beach.guards[cy].hours = OwnHours { start: 629 }
+  expect moves(Day(beach), bo) == "600 Far, 635 walk, 640 off"
 }
 
 test "a guard comes back from a pull only before their end" {
   var beach = small_plan()
-  beach.guards[1].hours = OwnHours { end: 660 }
-  expect moves(Day(beach, pulling(32, 610, 659)), 1) == "600 Far, 610 off, 659 rest, 660 off"
-  expect moves(Day(beach, pulling(32, 610, each(660, 661))), 1) == "600 Far, 610 off"
+  beach.guards[bo].hours = OwnHours { end: 660 }
+  expect moves(Day(beach, pulling(32, 610, 659)), bo) == "600 Far, 610 off, 659 rest, 660 off"
+  expect moves(Day(beach, pulling(32, 610, each(660, 661))), bo) == "600 Far, 610 off"
 }
 
 test "a chair calls for cover as its guard is due off, and the round stops there" {
   var beach = small_plan()
-  beach.guards[0].hours = OwnHours { end: 630 }
+  beach.guards[ann].hours = OwnHours { end: 630 }
   day = Day(beach)
-  expect moves(day, 2) == "600 rest, 610 walk, 612 Near"
-  expect moves(day, 0) == "600 Near, 612 walk, 614 rest, 630 off"
-  expect moves(day, 1) == "600 Far"
+  expect moves(day, cy) == "600 rest, 610 walk, 612 Near"
+  expect moves(day, ann) == "600 Near, 612 walk, 614 rest, 630 off"
+  expect moves(day, bo) == "600 Far"
 }
 
 test "the station keeps a guard who's due off, unless a chair is empty" {
   var beach = small_plan()
-  beach.guards[2].hours = OwnHours { end: 650 }
-  expect moves(Day(beach), 2) == "600 rest, 650 off"
-  expect moves(Day(Plan { ..beach, handover: 19 }), 2).starts_with("600 rest, 630 walk")
-  expect moves(Day(beach, pulling(32, 640, 720)), 2) == "600 rest, 641 walk, 643 Near"
+  beach.guards[cy].hours = OwnHours { end: 650 }
+  expect moves(Day(beach), cy) == "600 rest, 650 off"
+  expect moves(Day(Plan { ..beach, handover: 19 }), cy).starts_with("600 rest, 630 walk")
+  expect moves(Day(beach, pulling(32, 640, 720)), cy) == "600 rest, 641 walk, 643 Near"
 }
 
 test "an empty chair in another loop keeps nobody on" {
   var beach = two_loops()
   beach.guards.truncate(3)
-  beach.guards[2].hours = OwnHours { end: 650 }
-  expect moves(Day(beach), 2) == "600 rest, 650 off"
+  beach.guards[cy].hours = OwnHours { end: 650 }
+  expect moves(Day(beach), cy) == "600 rest, 650 off"
 }
 
 // The small plan, where this guard leaves on time and is due off for only a minute.
@@ -145,42 +146,42 @@ fn leaving(guard: Int, end: Int) -> Plan {
 }
 
 test "a guard who leaves on time goes home in the middle of a walk to the station" {
-  expect moves(Day(leaving(1, 638)), 1) == "600 Far, 635 walk, 638 off"
+  expect moves(Day(leaving(bo, 638)), bo) == "600 Far, 635 walk, 638 off"
 }
 
 test "a round stops when its walker leaves on time, even in the minute that they'd arrive" {
   end = each(634, 635)
-  day = Day(leaving(0, end))
-  expect moves(day, 0) == "600 Near, 632 walk, {end} off" and moves(day, 1) == "600 Far"
+  day = Day(leaving(ann, end))
+  expect moves(day, ann) == "600 Near, 632 walk, {end} off" and moves(day, bo) == "600 Far"
 }
 
 // Bo is due off from 10:14, and the cover takes five minutes to come round to him.
 test "a guard who leaves on time waits to be relieved, and goes home from the chair" {
-  day = Day(leaving(1, 615))
-  expect moves(day, 1) == "600 Far, 619 off"
-  expect moves(day, 0).starts_with("600 Near, 616 walk, 619 Far")
-  expect moves(Day(Plan { ..leaving(1, 615), handover: 5 }), 1) == "600 Far, 615 off"
+  day = Day(leaving(bo, 615))
+  expect moves(day, bo) == "600 Far, 619 off"
+  expect moves(day, ann).starts_with("600 Near, 616 walk, 619 Far")
+  expect moves(Day(Plan { ..leaving(bo, 615), handover: 5 }), bo) == "600 Far, 615 off"
 }
 
 test "a guard who leaves on time keeps their chair until closing if nobody comes" {
-  var beach = leaving(1, 615)
+  var beach = leaving(bo, 615)
   beach.guards.truncate(2)
-  expect moves(Day(beach), 1) == "600 Far"
+  expect moves(Day(beach), bo) == "600 Far"
 }
 
 test "a guard who leaves on time isn't relieved by one who goes home on the way" {
-  var beach = leaving(1, 615)
-  beach.guards[0].hours = OwnHours { end: 619 }
-  beach.guards[0].leaves_on_time = true
+  var beach = leaving(bo, 615)
+  beach.guards[ann].hours = OwnHours { end: 619 }
+  beach.guards[ann].leaves_on_time = true
   day = Day(beach)
-  expect moves(day, 0) == "600 Near, 616 walk, 619 off" and moves(day, 1) == "600 Far"
+  expect moves(day, ann) == "600 Near, 616 walk, 619 off" and moves(day, bo) == "600 Far"
 }
 
 test "a guard who leaves on time doesn't go on to an empty chair after their end" {
-  var beach = leaving(0, 615)
-  beach.guards[1].loop_id = none
-  beach.guards[2].hours = OwnHours { start: 630 }
-  expect moves(Day(beach), 0) == "600 Near, 633 off"
+  var beach = leaving(ann, 615)
+  beach.guards[bo].loop_id = none
+  beach.guards[cy].hours = OwnHours { start: 630 }
+  expect moves(Day(beach), ann) == "600 Near, 633 off"
 }
 
 type Few = Int where 0 <= it <= 4

@@ -1,7 +1,10 @@
 // Staggered shifts and leaving on time on the sample beach, as the owner worked them out.
 import json
 import test_tabs { BrowserTab, css, open_tab }
-import ./helpers { sam_for_kai, text_without_ticks, two_crews }
+import ./edits
+import ./helpers {
+  cove, dev, imani, jetty, noor, sam, sam_for_kai, text_without_ticks, theo, two_crews,
+}
 import ./pages {
   Figures, TotalsRow, card, card_lines, enter, figures, has_block, lane, listed, open_with,
   replace_by, sample_figures, totals_row, untimed,
@@ -147,7 +150,7 @@ test "pulling Sam before he starts changes nobody's day" {
 test "with nobody to replace her, Imani is held over until closing" {
   set_time_limit(120s)
   var beach = sample_plan()
-  for at in [4, 5] { beach.guards[at].hours = OwnHours { end: 960 } }
+  for at in [dev, imani] { beach.guards[at].hours = OwnHours { end: 960 } }
   tab = open_with(beach)
   expect figures(tab) == Figures {
     unqualified: "3",
@@ -313,10 +316,10 @@ test "the tick changes nothing for Kai until crowds make him late" {
 test "Noor leaves on time on her way to Jetty, so Theo keeps it" {
   set_time_limit(120s)
   var beach = Plan { ..sample_plan(), handover: 5 }
-  beach.walks[2].minutes = 12
-  beach.guards[0].hours = OwnHours { end: 795 }
-  beach.guards[8].hours = OwnHours { start: 780 }
-  beach.guards[8].loop_id = 1
+  edits.time_walk(edit beach, :tower(beach.towers[cove].id), :tower(beach.towers[jetty].id), 12)
+  beach.guards[noor].hours = OwnHours { end: 795 }
+  beach.guards[sam].hours = OwnHours { start: 780 }
+  beach.guards[sam].loop_id = 1
   tab = open_with(beach)
   expect listed(tab, "held_over") == ["13:15–13:45 Noor is held over for 30 min"]
   tick(tab, "Noor", "Cards")
@@ -333,8 +336,8 @@ test "the early crew's Theo and Imani leave on time" {
   set_time_limit(120s)
   tab = open_with(two_crews())
   tab.click("Guards")
-  for (name, row, held_over) in [("Theo", 2, "1"), ("Imani", 6, "None")] {
-    tab.click(css("tbody tr:nth-of-type({row}) [aria-label='{name} leaves on time']"))
+  for (name, at, held_over) in [("Theo", theo, "1"), ("Imani", imani, "None")] {
+    tab.click(css("tbody tr:nth-of-type({at + 1}) [aria-label='{name} leaves on time']"))
     expect figures(tab) == Figures { unqualified: "7", alone: "3 h 9 min", held_over }
   }
 
@@ -345,7 +348,7 @@ test "the early crew's Theo and Imani leave on time" {
 test "ticked or not, Imani doesn't leave her chair when nobody can replace her" {
   set_time_limit(120s)
   var beach = sample_plan()
-  for at in [4, 5] { beach.guards[at].hours = OwnHours { end: 960 } }
+  for at in [dev, imani] { beach.guards[at].hours = OwnHours { end: 960 } }
   tab = open_with(beach)
   tick(tab, "Imani", "Cards")
   expect figures(tab) == Figures {

@@ -1,4 +1,4 @@
-import ./helpers { small_plan }
+import ./helpers { ann, small_plan }
 
 test "a new loop gets an id and a name that nothing has" {
   var beach = small_plan()
@@ -40,7 +40,7 @@ test "a qualification is kept once, and spelled as it is elsewhere in the plan" 
   var beach = small_plan()
   set_qualifications(edit beach, 21, ["First aid"])
   set_qualifications(edit beach, 31, ["FIRST AID ", "Radio", "radio", " "])
-  expect beach.guards[0].qualifications == ["First aid", "Radio"]
+  expect beach.guards[ann].qualifications == ["First aid", "Radio"]
 }
 
 test "setting one loop's interval leaves the others alone" {

@@ -1,4 +1,7 @@
-import ./helpers { pulling, punctual_plan, random_plan, random_trial, small_plan, staggered_plan }
+import ./helpers {
+  ann, bo, cy, far, near, pulling, punctual_plan, random_plan, random_trial, small_plan,
+  staggered_plan,
+}
 import ./plan { Guard, Loop, OwnHours, Plan }
 import ./post { Post }
 
@@ -8,10 +11,10 @@ test "a sound plan has no findings" { expect lines(Day(small_plan())).is_empty()
 
 test "a pull is followed through to all that it causes" {
   var beach = small_plan()
-  beach.guards[0].is_rookie = true
-  beach.towers[1].needs = ["Board", "Radio"]
-  beach.guards[1].qualifications = ["Board", "Radio"]
-  beach.guards[2].qualifications = ["Radio"]
+  beach.guards[ann].is_rookie = true
+  beach.towers[far].needs = ["Board", "Radio"]
+  beach.guards[bo].qualifications = ["Board", "Radio"]
+  beach.guards[cy].qualifications = ["Radio"]
   expect lines(Day(beach, pulling(32, 610, 680))) == [
     "10:10–10:16 Right is unwatched for 6 min",
     "10:10–10:13 Ann is alone at Near for 3 min",
@@ -25,7 +28,7 @@ test "a pull is followed through to all that it causes" {
 
 test "stretches that are unwatched together count once" {
   var beach = small_plan()
-  beach.towers[0].sees = [11]
+  beach.towers[near].sees = [11]
   found = findings_of(Day(beach, pulling(32, 610, 680)))
   expect found.count(finding => finding.flaw == :unwatched) == 2
   expect Flaw.all.map(flaw => score(found, flaw)) == [6, 0, 0, 2, 1, 0, 0]
@@ -38,8 +41,8 @@ fn lines_about(beach: Plan, subject: Id) -> List<Text> {
 
 test "a guard is reported at every tower that's beyond them, and at every turn there" {
   var beach = small_plan()
-  beach.towers[0].needs = ["Radio"]
-  beach.towers[1].needs = ["Board"]
+  beach.towers[near].needs = ["Radio"]
+  beach.towers[far].needs = ["Board"]
   expect lines_about(beach, 31) == [
     "10:00–10:32 Ann reaches Near without Radio",
     "10:35–11:05 Ann reaches Far without Board",
@@ -76,7 +79,7 @@ test "ten towers and eleven guards leave people over five hours without a break"
 test "a guard is held over until closing or a pull, and doesn't come back from that" {
   var beach = Plan { ..small_plan(), longest_turn: 120 }
   beach.guards.truncate(2)
-  beach.guards[0].hours = OwnHours { end: 660 }
+  beach.guards[ann].hours = OwnHours { end: 660 }
   expect lines(Day(beach)) == ["11:00–12:00 Ann is held over for 1 h"]
   expect lines(Day(beach, pulling(31, 670, 675)))
     == ["11:00–11:10 Ann is held over for 10 min", "11:10–12:00 Left is unwatched for 50 min"]

@@ -1,5 +1,5 @@
 import test_tabs { css, open_tab }
-import ./helpers { small_plan }
+import ./helpers { ann, bo, cy, far, small_plan }
 import ./pages { enter, figures, lane, open_with }
 import ./plan { OwnHours }
 
@@ -16,9 +16,9 @@ test "a qualification counts however it's capitalized, until it's taken away" {
 
 test "a guard gets the qualification that's typed, and not a higher one with that in its name" {
   var beach = small_plan()
-  beach.towers[1].needs = ["Advanced first aid"]
-  beach.guards[1].qualifications = ["Advanced first aid"]
-  beach.guards[2].qualifications = ["Advanced first aid"]
+  beach.towers[far].needs = ["Advanced first aid"]
+  beach.guards[bo].qualifications = ["Advanced first aid"]
+  beach.guards[cy].qualifications = ["Advanced first aid"]
   tab = open_with(beach)
   tab.click("Guards")
   enter(tab, "Qualifications of Ann", "First aid")
@@ -100,8 +100,8 @@ test "one guard is ticked to leave on time, and that's kept until it's unticked"
 
 test "a start is offered only before the end, and an end only after the start" {
   var beach = small_plan()
-  beach.guards[0].hours = OwnHours { start: 615, end: 640 }
-  beach.guards[1].hours = OwnHours { end: 30 }
+  beach.guards[ann].hours = OwnHours { start: 615, end: 640 }
+  beach.guards[bo].hours = OwnHours { end: 30 }
   tab = open_with(beach)
   tab.click("Guards")
   expect tab.texts(css("[aria-label='Bo starts'] option")) == ["Opening", "0:00", "0:15"]

@@ -7,6 +7,40 @@ import ./plan { Guard, Loop, OwnHours, Plan, Site, Stretch, TimedWalk, Tower }
 import ./sample { sample_plan }
 import ./trial { Crowds, Pull, Trial }
 
+// Where each guard and tower is in its list, as in `beach.guards[bo]`. These are the small plan's.
+pub const ann = 0
+pub const bo = 1
+pub const cy = 2
+pub const di = 3
+pub const ed = 4
+pub const near = 0
+pub const far = 1
+
+expect [ann, bo, cy, di, ed].map(at => two_loops().guards[at].name)
+  == ["Ann", "Bo", "Cy", "Di", "Ed"]
+
+expect [near, far].map(at => small_plan().towers[at].name) == ["Near", "Far"]
+
+// And these are the sample's.
+pub const noor = 0
+pub const theo = 1
+pub const kai = 3
+pub const dev = 4
+pub const imani = 5
+pub const sam = 8
+pub const dune = 0
+pub const cove = 1
+pub const jetty = 2
+pub const plaza = 3
+pub const pier = 4
+pub const inlet = 5
+
+expect [noor, theo, kai, dev, imani, sam].map(at => sample_plan().guards[at].name)
+  == ["Noor", "Theo", "Kai", "Dev", "Imani", "Sam"]
+
+expect [dune, cove, jetty, plaza, pier, inlet].map(at => sample_plan().towers[at].name)
+  == ["Dune", "Cove", "Jetty", "Plaza", "Pier", "Inlet"]
+
 // One loop, open from 10:00 to 12:00. The walks take 2, 3 and 5 minutes, so a break is 20.
 pub fn small_plan() -> Plan {
   Plan {
@@ -48,7 +82,7 @@ pub fn two_loops() -> Plan {
 // The small plan, under limits that it breaks. Nobody has the radio that Far needs.
 pub fn strict_plan() -> Plan {
   var beach = Plan { ..small_plan(), longest_turn: 31, shortest_break: 21 }
-  beach.towers[1].needs = ["Radio"]
+  beach.towers[far].needs = ["Radio"]
   beach
 }
 
@@ -87,9 +121,9 @@ pub fn crowded(start: Int, end: Int, delay: Int) -> Trial {
 // The sample, in which Kai ends at 13:30 and Sam joins his loop at 13:00.
 pub fn sam_for_kai() -> Plan {
   var beach = sample_plan()
-  beach.guards[3].hours = OwnHours { end: 810 }
-  beach.guards[8].hours = OwnHours { start: 780 }
-  beach.guards[8].loop_id = 1
+  beach.guards[kai].hours = OwnHours { end: 810 }
+  beach.guards[sam].hours = OwnHours { start: 780 }
+  beach.guards[sam].loop_id = 1
   beach.walks.push(TimedWalk { from: :tower(21), to: :station, minutes: 6 })
   beach
 }
@@ -97,7 +131,7 @@ pub fn sam_for_kai() -> Plan {
 // A plan that's made from the sample, without the sample's two flaws.
 pub fn mended(take beach: Plan) -> Plan {
   for edit guard in beach.guards { guard.is_rookie = false }
-  beach.guards[4].qualifications.push("Rescue board")
+  beach.guards[dev].qualifications.push("Rescue board")
   beach
 }
 

@@ -1,5 +1,5 @@
 import test_tabs { BrowserTab, css, open_tab }
-import ./helpers { small_plan }
+import ./helpers { cy, small_plan }
 import ./plan { Guard, OwnHours }
 import ./pages {
   Figures, all_none, card, drag_by_finger, enter, figures, lane, open_on_touch_screen, open_with,
@@ -82,7 +82,7 @@ test "walking times stay with their towers when the route is turned round" {
 
 test "a loop says what it lacks, and removing it leaves the water unwatched" {
   var beach = small_plan()
-  beach.guards[2].loop_id = none
+  beach.guards[cy].loop_id = none
   tab = open_with(beach)
   tab.click("Loops")
   tab.click("Add a loop")

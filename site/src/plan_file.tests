@@ -4,7 +4,7 @@ import ./cards { cards_of }
 import ./day { Day }
 import ./edits
 import ./findings { findings_of }
-import ./helpers { random_plan, small_plan }
+import ./helpers { cy, far, random_plan, small_plan }
 import ./sample { sample_plan }
 import ./shelf { Shelf }
 
@@ -25,8 +25,8 @@ test "a damaged plan is refused" {
 test "a plan is refused for any one thing that it mentions and hasn't got" {
   var beach = small_plan()
   match each(0..4) {
-    0 => beach.guards[2].loop_id = 9
-    1 => beach.towers[1].loop_id = 9
+    0 => beach.guards[cy].loop_id = 9
+    1 => beach.towers[far].loop_id = 9
     2 => beach.walks[2].from = :tower(29)
     else => beach.walks[2].to = :tower(29)
   }

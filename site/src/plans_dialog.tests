@@ -1,6 +1,7 @@
 import test_tabs { BrowserTab, css, open_blank_tab, open_tab, role }
 import ./helpers {
-  text_without_break_limit, small_plan, strict_plan, text_without_shifts, text_without_ticks,
+  imani, inlet, small_plan, strict_plan, text_without_break_limit, text_without_shifts,
+  text_without_ticks,
 }
 import ./pages {
   Replacement, all_clear, enter, figures, lane, open_with, replace_by, sample_figures, saved_plan,
@@ -65,7 +66,7 @@ test "a file or a kept plan in which a tower, guard or loop lacks a field isn't 
 
 test "a file opens with a guard and a tower that name no loop" {
   var beach = sample_plan()
-  beach.towers[5].loop_id = none
+  beach.towers[inlet].loop_id = none
   tab = open_with(small_plan())
   replace_by(tab, :file(each(json.encode(beach), text_without_shifts(beach))))
   expect saved_plan(tab) == beach
@@ -73,7 +74,7 @@ test "a file opens with a guard and a tower that name no loop" {
 
 test "a file with Imani's First aid in other capitals still has only Dev unqualified" {
   var beach = sample_plan()
-  beach.guards[5].qualifications[0] = each("first aid", " FIRST AID ")
+  beach.guards[imani].qualifications[0] = each("first aid", " FIRST AID ")
   tab = open_with(small_plan())
   replace_by(tab, :file(json.encode(beach)))
   expect figures(tab).unqualified == "4"

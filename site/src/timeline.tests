@@ -1,7 +1,7 @@
 import test_tabs { BoundingBox, BrowserTab, css, open_tab, wait }
 import ./clock { Span }
 import ./edits
-import ./helpers { small_plan, two_crews, two_loops }
+import ./helpers { ann, cove, cy, dune, far, pier, plaza, small_plan, two_crews, two_loops }
 import ./pages { extents, lane, listed, open_with }
 import ./plan { Guard, Loop, Minutes, OwnHours, Plan, Tower }
 import ./sample { sample_plan }
@@ -18,7 +18,7 @@ test "each guard's lane has their towers and the lengths of their rests" {
 
 test "a lane is blank before its guard starts and after they go home, even under a pull" {
   var beach = small_plan()
-  beach.guards[2].hours = OwnHours { start: 630, end: 645 }
+  beach.guards[cy].hours = OwnHours { start: 630, end: 645 }
   tab = open_with(beach)
   expect lane(tab, "Cy") == "15"
   tab.type("Time of day", "610")
@@ -60,7 +60,7 @@ test "the lanes of the towers and of the water follow a test" {
 
 test "the water's lanes count the guards who see each stretch" {
   var beach = small_plan()
-  beach.towers[1].sees = [12]
+  beach.towers[far].sees = [12]
   tab = open_with(beach)
   expect tab.attribute(css(".lane .one_watcher"), "data-tip") == "10:00–12:00 Left: 1 watching"
   expect tab.attribute(css(".lane .more_watchers"), "data-tip") == "10:00–12:00 Middle: 2 watching"
@@ -70,7 +70,7 @@ test "the water's lanes count the guards who see each stretch" {
 test "a turn that's too short for its tower's name keeps the whole of its number" {
   set_time_limit(120s)
   var beach = sample_plan()
-  for (at, number) in [(0, 1), (1, 11), (3, 10), (4, 12)] {
+  for (at, number) in [(dune, 1), (cove, 11), (plaza, 10), (pier, 12)] {
     beach.towers[at].name = "Tower {number}"
   }
 
@@ -158,7 +158,7 @@ test "time held over is listed, and marked over its minutes, clear of the other 
   var beach = small_plan()
   beach.longest_without_break = 60
   beach.guards.truncate(2)
-  beach.guards[0].hours = OwnHours { end: 690 }
+  beach.guards[ann].hours = OwnHours { end: 690 }
   tab = open_with(beach)
   expect listed(tab, "held_over") == ["11:30–12:00 Ann is held over for 30 min"]
   expect extents(tab, ".lanes", ".lane .flaw-held_over") == [(75.0, 100.0)]

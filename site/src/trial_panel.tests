@@ -2,7 +2,7 @@ import test_tabs { BrowserTab, css }
 import ./day { Day }
 import ./edits
 import ./findings { findings_of }
-import ./helpers { crowded, mended, pulling, sam_for_kai, small_plan, strict_plan }
+import ./helpers { crowded, di, mended, pulling, sam_for_kai, small_plan, strict_plan }
 import ./pages {
   Figures, all_clear, all_none, figures, lane, listed, notice, open_with, replace_by,
 }
@@ -190,8 +190,8 @@ test "the page says that a pull tests nothing just when it changes nothing, and 
   delay = each(0, 4)
   crowds = if delay > 0 { crowded(600, 720, delay).crowds } else { none }
   unpulled = Day(beach, Trial { crowds })
-  goes =
-    601 + (unpulled.frames.find_last_where(posts => posts[3] != :off_shift) else panic("she works"))
+  goes = 601
+    + (unpulled.frames.find_last_where(posts => posts[di] != :off_shift) else panic("she works"))
 
   tab = open_with(beach)
   tab.type("Time of day", "600")
