@@ -1,6 +1,8 @@
 import test_tabs { css, open_tab }
-import ./helpers { small_plan }
-import ./pages { Figures, enter, figures, listed, open_with, sample_figures }
+import ./helpers { sam_for_kai, small_plan, two_crews }
+import ./pages {
+  Figures, card, card_lines, enter, figures, listed, open_with, sample_figures, totals_row,
+}
 
 with test_tabs
 
@@ -107,4 +109,52 @@ test "shorter hours take the clock and the test along" {
   enter(tab, "Beach name", "Shell Bay")
   tab.click("The day")
   expect tab.texts(css(".now")) == ["10:59"] and tab.texts(css("h1")) == ["Shell Bay"]
+}
+
+test "where everyone works all day, the handover changes no figure and no card" {
+  set_time_limit(120s)
+  tab = open_tab("/")
+  tab.click("Cards")
+  cards = tab.texts(css(".rotation-card"))
+  expect figures(tab) == sample_figures and not cards.any(it => it.contains("Go home"))
+  tab.click("Beach")
+  enter(tab, "Handover", "600")
+  tab.click("Cards")
+  expect figures(tab) == sample_figures and tab.texts(css(".rotation-card")) == cards
+}
+
+test "closing early cuts the guards' hours, and what was entered comes back" {
+  set_time_limit(120s)
+  tab = open_with(sam_for_kai())
+  tab.click("Cards")
+  cards = tab.texts(css(".rotation-card"))
+  tab.click("Beach")
+  tab.type("Closes", "13:30")
+  tab.click("Cards")
+  expect card_lines(tab, "Kai").ends_with("13:06–13:30 | Cove | Until closing")
+
+  tab.click("Beach")
+  tab.type("Closes", "13:00")
+  tab.click("The day")
+  expect tab.count(css("[aria-label='Lane of Sam']")) == 0 and totals_row(tab, "Sam") is none
+  tab.click("Cards")
+  expect card(tab, "Sam", "h2").is_empty()
+  expect card(tab, "Kai", "header p") == ["Sandpiper Beach · North loop · 10:00–13:00"]
+
+  tab.click("Beach")
+  tab.type("Closes", "18:00")
+  tab.reload()
+  tab.click("Cards")
+  expect tab.texts(css(".rotation-card")) == cards and figures(tab) == sample_figures
+}
+
+test "a late crew takes over from an early one, and a longer handover holds nobody over" {
+  set_time_limit(120s)
+  tab = open_with(two_crews())
+  expect figures(tab) == Figures { unqualified: "7", alone: "3 h 9 min", held_over: "2" }
+  expect listed(tab, "held_over")
+    == ["14:00–14:04 Theo is held over for 4 min", "14:00–14:06 Imani is held over for 6 min"]
+  tab.click("Beach")
+  enter(tab, "Handover", "40")
+  expect figures(tab) == Figures { unqualified: "7", alone: "3 h 9 min" }
 }

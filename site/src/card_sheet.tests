@@ -1,6 +1,13 @@
 import test_tabs { css, open_tab }
-import ./helpers { ann, bo, near, small_plan, strict_plan }
-import ./pages { card, enter, figures, listed, open_with }
+import ./edits
+import ./helpers {
+  ann, bo, cove, dev, imani, jetty, near, noor, sam, sam_for_kai, small_plan, strict_plan,
+  text_without_ticks,
+}
+import ./pages {
+  Figures, TotalsRow, card, card_lines, enter, figures, has_block, listed, open_with, replace_by,
+  sample_figures, tick, totals_row,
+}
 import ./plan { Minutes, OwnHours, Plan }
 import ./sample { sample_plan }
 
@@ -44,6 +51,40 @@ test "a card has the guard's hours as they're cut, and says when to go home" {
   expect card(tab, "Bo", ":is(.ending, .home)") == ["Until closing"]
 }
 
+test "too short a handover holds Kai over" {
+  set_time_limit(120s)
+  tab = open_with(Plan { ..sam_for_kai(), handover: 10 })
+  expect figures(tab) == Figures { ..sample_figures, held_over: "1" }
+  expect totals_row(tab, "Kai")?.shift == "3 h 32 min"
+  tab.click("Cards")
+  expect card(tab, "Kai", "header p") == ["Sandpiper Beach · North loop · 10:00–13:30"]
+  expect card_lines(tab, "Kai").ends_with(
+    "13:06–13:26 | Cove | Wait for Marisol, walk 6 min to Station | Held over 13:30–13:32 | "
+      + "Go home at 13:32"
+  )
+}
+
+test "with nobody to replace her, Imani is held over until closing" {
+  set_time_limit(120s)
+  var beach = sample_plan()
+  for at in [dev, imani] { beach.guards[at].hours = OwnHours { end: 960 } }
+  tab = open_with(beach)
+  expect figures(tab) == Figures {
+    unqualified: "3",
+    alone: "1 h 48 min",
+    overlong: "3",
+    no_break: "1",
+    held_over: "1",
+  }
+
+  expect listed(tab, "no_break") == ["14:30–18:00 Wren goes 3 h 30 min without a proper break"]
+  tab.click("Cards")
+  expect card_lines(tab, "Dev")
+    .ends_with("15:49–16:00 | Rest | Until your shift ends | Go home at 16:00")
+  expect card_lines(tab, "Imani")
+    .ends_with("15:32–18:00 | Plaza | Until closing | Overlong turn · Held over 16:00–18:00")
+}
+
 // Ann reaches Far at 10:19, or at 10:15 with the longer handover.
 test "a guard who leaves on time is told to wait in the chair, and when they really go" {
   (handover, last_lines) = each<(Minutes, List<Text>)>(
@@ -57,6 +98,93 @@ test "a guard who leaves on time is told to wait in the chair, and when they rea
   tab.click("Cards")
   expect card(tab, "Bo", ":is(.ending, strong, .home)") == last_lines
   expect figures(tab).unwatched == "None"
+}
+
+test "nobody is ticked at first, and a tick only tags the card of a guard who works until closing" {
+  set_time_limit(120s)
+  tab = open_tab("/")
+  if each(false, true) {
+    replace_by(tab, :file(text_without_ticks(Plan { ..sample_plan(), name: "Old" })))
+  }
+
+  tab.click("Cards")
+  untagged = css(".rotation-card :is(h2, .rookie-tag, p, li, footer)")
+  cards = tab.texts(untagged)
+  expect tab.count(css(".on-time-tag")) == 0
+  tab.click("Guards")
+  for guard in sample_plan().guards {
+    expect not tab.is_checked("{guard.name} leaves on time")
+    tab.click("{guard.name} leaves on time")
+  }
+
+  tab.click("Cards")
+  expect figures(tab) == sample_figures and tab.texts(untagged) == cards
+  expect tab.texts(css(".rotation-card .on-time-tag")) == List.filled(8, "Leaves on time")
+}
+
+test "Kai leaves on time, in the middle of his walk to the station" {
+  set_time_limit(120s)
+  tab = open_with(Plan { ..sam_for_kai(), handover: 10 })
+  tab.click("Cards")
+  others = css(".rotation-card:not([aria-label='Card of Kai'])")
+  cards = tab.texts(others)
+  expect figures(tab).held_over == "1"
+  tick(tab, "Kai", "Cards")
+  expect figures(tab) == sample_figures and tab.texts(others) == cards
+  expect card_lines(tab, "Kai")
+    .ends_with("13:06–13:26 | Cove | Wait for Marisol, walk 6 min to Station | Go home at 13:30")
+
+  tab.click("The day")
+  expect totals_row(tab, "Kai") is some(TotalsRow {
+    watching: "2 h 20 min",
+    walking: "27 min",
+    resting: "43 min",
+    shift: "3 h 30 min",
+    ..,
+  })
+
+  expect has_block(tab, "Kai", "13:26–13:30 Walking to Station, 4 min")
+  for (minute, is_there) in [(809, true), (810, false)] {
+    tab.type("Time of day", "{minute}")
+    expect tab.texts(css(".map .guard-name")).has("Kai") == is_there
+  }
+}
+
+test "Noor leaves on time on her way to Jetty, so Theo keeps it" {
+  set_time_limit(120s)
+  var beach = Plan { ..sample_plan(), handover: 5 }
+  edits.time_walk(edit beach, :tower(beach.towers[cove].id), :tower(beach.towers[jetty].id), 12)
+  beach.guards[noor].hours = OwnHours { end: 795 }
+  beach.guards[sam].hours = OwnHours { start: 780 }
+  beach.guards[sam].loop_id = 1
+  tab = open_with(beach)
+  expect listed(tab, "held_over") == ["13:15–13:45 Noor is held over for 30 min"]
+  tick(tab, "Noor", "Cards")
+  expect card_lines(tab, "Noor")
+    .ends_with("12:36–13:06 | Cove | Wait for Kai, walk 12 min to Jetty | Go home at 13:15")
+
+  tab.click("The day")
+  expect totals_row(tab, "Noor")?.shift == "3 h 15 min"
+  expect listed(tab, "overlong").has("12:48–13:48 Theo sits at Jetty for 1 h")
+  expect figures(tab) is Figures { unwatched: "None", overlong: "2", held_over: "None", .. }
+}
+
+test "ticked or not, Imani doesn't leave her chair when nobody can replace her" {
+  set_time_limit(120s)
+  var beach = sample_plan()
+  for at in [dev, imani] { beach.guards[at].hours = OwnHours { end: 960 } }
+  tab = open_with(beach)
+  tick(tab, "Imani", "Cards")
+  expect figures(tab) == Figures {
+    unqualified: "3",
+    alone: "1 h 48 min",
+    overlong: "3",
+    no_break: "1",
+    held_over: "1",
+  }
+
+  expect card_lines(tab, "Imani")
+    .ends_with("15:32–18:00 | Plaza | Until closing | Overlong turn · Held over 16:00–18:00")
 }
 
 test "a card has its guard's tags by their name, on screen and on paper" {

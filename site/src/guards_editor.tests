@@ -1,7 +1,11 @@
+import json
 import test_tabs { css, open_tab }
-import ./helpers { ann, bo, cy, far, small_plan }
-import ./pages { enter, figures, lane, open_with }
-import ./plan { OwnHours }
+import ./helpers { ann, bo, cy, far, imani, sam_for_kai, small_plan, theo, two_crews }
+import ./pages {
+  Figures, TotalsRow, card, card_lines, enter, figures, lane, listed, open_with, replace_by,
+  sample_figures, tick, totals_row, untimed,
+}
+import ./plan { OwnHours, Plan }
 
 with test_tabs
 
@@ -81,6 +85,60 @@ test "a guard's hours are picked, kept, and set to follow the beach again" {
   expect tab.value("Bo starts") == "" and tab.value("Bo ends") == "675"
 }
 
+test "two late starts leave a tower empty at opening" {
+  set_time_limit(120s)
+  tab = open_tab("/")
+  tab.click("Guards")
+  for name in ["Noor", "Theo"] { tab.type("{name} starts", "11:00") }
+  tab.click("The day")
+  expect tab.texts(css(".vacancy")) == ["Empty"]
+  expect listed(tab, "unwatched") == ["10:00–11:10 Jetty Rip is unwatched for 1 h 10 min"]
+  expect listed(tab, "overlong") == [
+    "10:00–11:04 Marisol sits at Dune for 1 h 4 min",
+    "10:00–11:07 Kai sits at Cove for 1 h 7 min",
+  ]
+  expect figures(tab).overlong == "2" and figures(tab).short_breaks == "None"
+  expect totals_row(tab, "Noor")?.shift == "7 h"
+  tab.click("Cards")
+  expect card(tab, "Noor", "header p") == ["Sandpiper Beach · North loop · 11:00–18:00"]
+  expect card_lines(tab, "Noor")
+    .starts_with("11:00–11:01 | Rest | Then walk 3 min to Dune | 11:04–")
+}
+
+test "Sam takes over from Kai, who goes home on time" {
+  set_time_limit(120s)
+  tab = open_tab("/")
+  tab.click("Guards")
+  tab.type("Kai ends", "13:30")
+  tab.type("Loop of Sam", "North loop")
+  tab.type("Sam starts", "13:00")
+  tab.click("Cards")
+  expect card_lines(tab, "Marisol").contains("–13:00 | Rest | Then walk 3 min to Dune")
+  expect card_lines(tab, "Sam").starts_with("13:00–13:10 | Rest | Then walk 3 min to Dune | 13:13–")
+  expect card_lines(tab, "Kai").ends_with(
+    "13:06–13:16 | Cove | Wait for Marisol, walk about 5 min to Station (not timed) | "
+      + "13:21–13:30 | Rest | Until your shift ends | Go home at 13:30"
+  )
+  expect card_lines(tab, "Noor").contains("13:09–13:39 | Jetty") and figures(tab) == sample_figures
+
+  tab.click("The day")
+  expect untimed(tab) == ["The walk between Cove and Station"]
+  tab.click("Loops")
+  expect tab.is_visible("starts at Station, 13:00")
+  enter(tab, "Walk from Cove to Station", "6")
+  tab.click("The day")
+  expect tab.count(css(".untimed")) == 0
+  expect totals_row(tab, "Kai") is some(TotalsRow {
+    watching: "2 h 10 min",
+    walking: "29 min",
+    resting: "51 min",
+    shift: "3 h 30 min",
+    ..,
+  })
+
+  expect tab.stored(:local, "plan") == json.encode(sam_for_kai())
+}
+
 test "one guard is ticked to leave on time, and that's kept until it's unticked" {
   set_time_limit(120s)
   tab = open_with(small_plan())
@@ -96,6 +154,39 @@ test "one guard is ticked to leave on time, and that's kept until it's unticked"
   expect tab.stored(:local, "plan") == unchanged
   tab.click("Undo")
   expect tab.is_checked("Bo leaves on time")
+}
+
+test "Kai's tick is undone, redone, kept and saved" {
+  set_time_limit(120s)
+  tab = open_with(Plan { ..sam_for_kai(), handover: 10 })
+  tick(tab, "Kai", "Cards")
+  tab.click("Undo")
+  expect card(tab, "Kai", "strong") == ["Held over 13:30–13:32"]
+  tab.click("Redo")
+  expect card(tab, "Kai", "strong").is_empty()
+  tab.reload()
+  tab.click("Guards")
+  expect tab.is_checked("Kai leaves on time")
+
+  tab.click("Plans")
+  tab.click("Save to a file")
+  text = tab.downloads()[0].body.utf8_lossy()
+  tab.click("Start an empty beach")
+  replace_by(tab, :file(text))
+  expect tab.is_checked("Kai leaves on time") and figures(tab) == sample_figures
+}
+
+test "the early crew's Theo and Imani leave on time" {
+  set_time_limit(120s)
+  tab = open_with(two_crews())
+  tab.click("Guards")
+  for (name, at, held_over) in [("Theo", theo, "1"), ("Imani", imani, "None")] {
+    tab.click(css("tbody tr:nth-of-type({at + 1}) [aria-label='{name} leaves on time']"))
+    expect figures(tab) == Figures { unqualified: "7", alone: "3 h 9 min", held_over }
+  }
+
+  tab.click("The day")
+  expect totals_row(tab, "Theo")?.shift == "7 h" and totals_row(tab, "Imani")?.shift == "7 h"
 }
 
 test "a start is offered only before the end, and an end only after the start" {

@@ -143,6 +143,13 @@ pub fn enter(tab: BrowserTab, field: Str, text: Str) {
   tab.press("enter")
 }
 
+// Ticks or unticks "Leaves on time" for the guard, and goes on to a screen.
+pub fn tick(tab: BrowserTab, name: Str, screen: Str) {
+  tab.click("Guards")
+  tab.click("{name} leaves on time")
+  tab.click(screen)
+}
+
 // Where each match begins and ends across `frame`, in whole percents of its width.
 pub fn extents(tab: BrowserTab, frame: Str, selector: Str) -> List<(F64, F64)> {
   outer = tab.bounding_box(css(frame))

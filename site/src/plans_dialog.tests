@@ -1,6 +1,6 @@
 import test_tabs { BrowserTab, css, open_blank_tab, open_tab, role }
 import ./helpers {
-  imani, inlet, small_plan, strict_plan, text_without_break_limit, text_without_shifts,
+  imani, inlet, sam_for_kai, small_plan, strict_plan, text_without_break_limit, text_without_shifts,
   text_without_ticks,
 }
 import ./pages {
@@ -27,6 +27,19 @@ test "a plan goes out in a file and comes back, and a wrong file changes nothing
   tab.add_file("plan.json", "application/json", saved.body)
   tab.type(css("input[type=file]"), "plan.json")
   expect tab.texts(css("h1")) == ["Small Beach"] and tab.count(role(:dialog)) == 0
+}
+
+test "shifts go out in a file and come back, unless one ends as it starts" {
+  set_time_limit(120s)
+  tab = open_with(sam_for_kai())
+  tab.click("Plans")
+  tab.click("Save to a file")
+  text = tab.downloads()[0].body.utf8_lossy()
+  tab.click("Start an empty beach")
+  replace_by(tab, :file(text))
+  expect tab.stored(:local, "plan") == json.encode(sam_for_kai())
+  replace_by(tab, :file(text.replace(`"start":null,"end":810`, `"start":810,"end":810`)))
+  expect tab.has_text(css("dialog .alert"), "isn't a plan")
 }
 
 test "another program's file doesn't take the plan's place" {

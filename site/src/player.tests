@@ -1,5 +1,5 @@
 import test_tabs { BrowserTab, css, open_tab, wait }
-import ./helpers { small_plan }
+import ./helpers { sam_for_kai, small_plan }
 import ./pages { extents, open_with }
 
 with test_tabs
@@ -15,6 +15,14 @@ test "the picture follows a relief from one tower to the next" {
   expect tab.texts(css(".stretch-cover")) == ["1 watching", "2 watching", "1 watching"]
   tab.type("Time of day", "640")
   expect shows(tab, "Bo is resting")
+}
+
+test "Sam is in the picture from his start, and Kai until he goes home" {
+  tab = open_with(sam_for_kai())
+  for (minute, shown) in [(779, "Kai"), (780, "Kai Sam"), (809, "Kai Sam"), (810, "Sam")] {
+    tab.type("Time of day", "{minute}")
+    expect tab.texts(css(".map .guard-name")).filter(it => it is "Kai" | "Sam").join(" ") == shown
+  }
 }
 
 test "a rookie is marked just while they're alone" {

@@ -4,7 +4,8 @@ import ./edits
 import ./findings { findings_of }
 import ./helpers { crowded, di, mended, pulling, sam_for_kai, small_plan, strict_plan }
 import ./pages {
-  Figures, all_clear, all_none, figures, lane, listed, notice, open_with, replace_by,
+  Figures, all_clear, all_none, card_lines, figures, has_block, lane, listed, notice, open_with,
+  replace_by, sample_figures, tick, totals_row,
 }
 import ./plan { Guard, OwnHours, Plan }
 import ./trial { Trial }
@@ -49,6 +50,52 @@ test "choosing another guard keeps the times, and choosing nobody ends the test"
   expect not tab.is_visible("End test")
 }
 
+test "water comes first, so Kai walks on to the chair that Noor is pulled from" {
+  set_time_limit(120s)
+  tab = open_with(sam_for_kai())
+  tab.type("Time of day", "792")
+  tab.type("Pull a guard away", "Noor")
+  tab.type("Away until", "840")
+  for (name, tip) in [
+    ("Kai", "13:06–13:16 Watching at Cove, 10 min"),
+    ("Kai", "13:19–13:29 Watching at Jetty, 10 min"),
+    ("Theo", "13:20–13:23 Walking to Dune, 3 min"),
+  ] {
+    expect has_block(tab, name, tip)
+  }
+
+  expect figures(tab) is Figures {
+    unwatched: "7 min",
+    overlong: "3",
+    short_breaks: "1",
+    no_break: "2",
+    held_over: "1",
+    ..,
+  }
+
+  expect listed(tab, "held_over") == ["13:30–13:37 Kai is held over for 7 min"]
+}
+
+test "Kai doesn't come back from a pull that outlasts his hours" {
+  set_time_limit(120s)
+  tab = open_with(sam_for_kai())
+  tab.type("Time of day", "780")
+  tab.type("Pull a guard away", "Kai")
+  expect tab.is_visible("Testing: Kai away 13:00–14:00") and lane(tab, "Kai").ends_with("Pulled")
+  expect tab.attribute(css(".lane .pulled"), "data-tip") == "13:00–13:30 Pulled away, 30 min"
+  expect totals_row(tab, "Kai")?.shift == "3 h" and figures(tab).held_over == "None"
+}
+
+test "pulling Sam before he starts changes nobody's day" {
+  set_time_limit(120s)
+  tab = open_with(sam_for_kai())
+  planned = tab.texts(css(".lane"))
+  tab.type("Time of day", "660")
+  tab.type("Pull a guard away", "Sam")
+  expect tab.is_visible("Testing: Sam away 11:00–12:00")
+  expect tab.texts(css(".lane")) == planned and figures(tab) == sample_figures
+}
+
 test "crowds eat into a break" {
   tab = open_with(small_plan())
   tab.type("Time of day", "630")
@@ -61,6 +108,25 @@ test "crowds eat into a break" {
   expect tab.count(css("[aria-label='Lane of Bo'] .mark")) == 2
   tab.type("Delay on each walk", "0")
   expect not tab.is_visible("End test")
+}
+
+test "the tick changes nothing for Kai until crowds make him late" {
+  set_time_limit(120s)
+  tab = open_with(sam_for_kai())
+  tick(tab, "Kai", "Cards")
+  expect card_lines(tab, "Kai")
+    .ends_with("13:22–13:30 | Rest | Until your shift ends | Go home at 13:30")
+
+  tab.click("The day")
+  tab.type("Time of day", "780")
+  tab.type("Delay on each walk", "3")
+  tab.type("Crowded until", "840")
+  expect tab.is_visible("Testing: walks +3 min 13:00–14:00")
+  expect has_block(tab, "Kai", "13:25–13:30 Walking to Station, 5 min")
+    and figures(tab).held_over == "None"
+  expect tab.count(css("[aria-label='Lane of Kai'] .delayed[data-tip*='Station']")) == 0
+  tick(tab, "Kai", "The day")
+  expect listed(tab, "held_over") == ["13:30–13:34 Kai is held over for 4 min"]
 }
 
 // With Bo gone for good, Ann and Cy sit until closing and nobody has a break.
