@@ -1,7 +1,7 @@
 import test_tabs { css, open_tab }
 import ./edits
 import ./helpers {
-  ann, bo, cove, dev, imani, jetty, near, noor, sam, sam_for_kai, small_plan, strict_plan,
+  ann, bo, cove, dev, imani, jetty, mended, near, noor, sam, sam_for_kai, small_plan, strict_plan,
   text_without_ticks,
 }
 import ./pages {
@@ -36,6 +36,32 @@ test "a guard's own findings are on their card, and a guard who's off has none" 
   expect card(tab, "Theo", "li:nth-child(2) strong") == ["Alone 10:39–11:06"]
   expect card(tab, "Dev", "strong") == List.filled(4, "Not qualified for this tower")
   expect card(tab, "Kai", "strong").is_empty()
+}
+
+test "the cards are headed by how many findings the plan still has, if it has any" {
+  set_time_limit(120s)
+  advice = "Any that concern a guard are printed on their card."
+  (beach, warnings) = each<(Plan, List<Text>)>(
+    (sample_plan(), ["The plan still has 8 findings. {advice}"]),
+    (mended(sam_for_kai()), []),
+    (Plan { ..mended(sam_for_kai()), handover: 10 }, ["The plan still has 1 finding. {advice}"]),
+  )
+  tab = open_with(beach)
+  tab.click("Cards")
+  expect tab.texts(css(".sheet .alert")) == warnings
+}
+
+test "a beach can be open from midnight to midnight" {
+  set_time_limit(120s)
+  tab = open_tab("/")
+  tab.click("Beach")
+  tab.type("Opens", "0:00")
+  tab.type("Closes", "24:00")
+  expect figures(tab) == Figures { unqualified: "12", alone: "5 h 24 min" }
+  tab.click("Cards")
+  lines = card_lines(tab, "Noor")
+  expect lines.starts_with("0:00–0:33 | Dune | Wait for Kai, walk 3 min to Cove |")
+  expect lines.ends_with("| 23:47–24:00 | Rest | Until closing")
 }
 
 test "a card has the guard's hours as they're cut, and says when to go home" {

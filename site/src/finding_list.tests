@@ -1,9 +1,13 @@
 import test_tabs { BrowserTab, css, open_tab }
-import ./helpers { small_plan, strict_plan }
-import ./pages { all_clear, all_none, enter, figures, open_with, untimed }
+import ./edits
+import ./helpers { cove, mended, sam_for_kai, small_plan, strict_plan }
+import ./pages { all_clear, all_none, enter, figures, notice, open_with, replace_by, untimed }
 import ./plan { Plan }
 
 with test_tabs
+
+// What's said in place of a list of findings.
+fn verdict(tab: BrowserTab) -> List<Text> { tab.texts(css("[aria-label='Findings'] > p")) }
 
 test "findings are listed in order of time, and each leads to its moment" {
   tab = open_tab("/")
@@ -75,4 +79,36 @@ test "the untimed walks are those of the day that's shown" {
   expect untimed(tab).is_empty()
   tab.type("Pull a guard away", "Bo")
   expect untimed(tab) == ["The walk between Station and Near", "The walk between Near and Far"]
+}
+
+test "a day with no findings is called sound only with no guess and no pull that misses" {
+  set_time_limit(120s)
+  guess = "There are no findings, but that rests on a guess."
+  miss = "There are no findings, but the pull misses Sam's shift."
+  var beach = mended(sam_for_kai())
+  edits.time_walk(edit beach, :tower(beach.towers[cove].id), :station, none)
+  tab = open_with(beach)
+  expect untimed(tab) == ["The walk between Cove and Station"] and verdict(tab) == [guess]
+
+  tab.type("Pull a guard away", "Sam")
+  expect verdict(tab) == [guess]
+  expect notice(tab)
+    == "Testing: Sam away 10:43–11:43 This pull tests nothing: Sam isn't on shift then"
+
+  tab.click("Loops")
+  enter(tab, "Walk from Cove to Station", "6")
+  tab.click("The day")
+  expect verdict(tab) == [miss]
+  tab.click("End test")
+  expect verdict(tab) == [all_clear]
+}
+
+test "an empty beach has no findings, and says what to add" {
+  tab = open_tab("/")
+  replace_by(tab, :empty_beach)
+  expect figures(tab) == all_none
+  expect verdict(tab) == [
+    "There's no water to watch yet. Add stretches and towers under Beach, and then the crew under Guards.",
+  ]
+  expect tab.has_text(css(".totals"), "No guard is in a loop yet.")
 }

@@ -1,15 +1,18 @@
 import test_tabs { BrowserTab, css, open_blank_tab, open_tab, role }
 import ./helpers {
-  imani, inlet, sam_for_kai, small_plan, strict_plan, text_without_break_limit, text_without_shifts,
-  text_without_ticks,
+  imani, inlet, jetty, sam_for_kai, small_plan, strict_plan, text_without_break_limit,
+  text_without_shifts, text_without_ticks,
 }
 import ./pages {
-  Replacement, all_clear, enter, figures, lane, open_with, replace_by, sample_figures, saved_plan,
-  untimed,
+  Figures, Replacement, all_clear, enter, figures, lane, open_with, replace_by, sample_figures,
+  saved_plan, untimed,
 }
+import ./plan { TimedWalk }
 import ./shelf { Shelf }
 
 with test_tabs
+
+const unreadable = "The plan that was saved here can't be read, so this is the sample."
 
 test "a plan goes out in a file and comes back, and a wrong file changes nothing" {
   tab = open_with(small_plan())
@@ -74,7 +77,7 @@ test "a file or a kept plan in which a tower, guard or loop lacks a field isn't 
 
   tab.store(:local, "plan", text)
   tab.reload()
-  expect tab.is_visible("The plan that was saved here can't be read, so this is the sample.")
+  expect tab.is_visible(unreadable)
 }
 
 test "a file opens with a guard and a tower that name no loop" {
@@ -93,6 +96,28 @@ test "a file with Imani's First aid in other capitals still has only Dev unquali
   expect figures(tab).unqualified == "4"
   expect tab.texts(css(".findings .flaw-unqualified .what"))
     == List.filled(4, "Dev reaches Inlet without Rescue board")
+}
+
+test "a file that times a walk twice gives the first time, until another is entered" {
+  set_time_limit(120s)
+  var beach = sample_plan()
+  beach.walks.insert(0, TimedWalk {
+    from: :station,
+    to: :tower(beach.towers[jetty].id),
+    minutes: 20,
+  })
+
+  tab = open_tab("/")
+  replace_by(tab, :file(json.encode(beach)))
+  tab.click("Loops")
+  expect tab.value("Walk from Jetty to Station") == "20"
+  expect tab.texts(css("[aria-label='North loop'] .outlook"))
+    == ["A lap is 29 min of walking, which leaves 1 min for each break."]
+  expect figures(tab) == Figures { ..sample_figures, short_breaks: "14", no_break: "4" }
+
+  enter(tab, "Walk from Jetty to Station", "8")
+  tab.reload()
+  expect figures(tab) == sample_figures
 }
 
 test "a look at the sample doesn't cost the plan, even after a reload" {
@@ -121,6 +146,23 @@ test "whatever takes a plan's place, in either tab, that plan can be brought bac
     replace_by(tabs[0], :earlier("Draft {at}"))
     expect tabs[0].stored(:local, "plan") == draft
   }
+}
+
+test "the oldest of ten earlier plans drops out for another, even after an Undo" {
+  set_time_limit(120s)
+  tab = open_tab("/")
+  tab.click("Beach")
+  for number in 1..=11 {
+    enter(tab, "Beach name", "Draft {number}")
+    replace_by(tab, :sample)
+  }
+
+  tab.click("Undo")
+  tab.click("Plans")
+  expect tab.texts(css("h1")) == ["Draft 11"]
+  expect tab.texts(css(".earlier button"))
+    == [10, 9, 8, 7, 6, 5, 4, 3, 2].map(number => "Bring back Draft {number}")
+  expect tab.texts(css(".earlier small")) == List.filled(9, "6 towers, 9 guards")
 }
 
 // Chromium keeps 5 MiB of letters for a site, keys included. This leaves room for so many more.
@@ -270,7 +312,18 @@ test "a saved plan that can't be read is owned up to" {
   tab = open_blank_tab()
   tab.store(:local, "plan", json.encode(small_plan()).replace(`"id":32`, `"id":31`))
   tab.visit("/")
-  expect tab.is_visible("The plan that was saved here can't be read, so this is the sample.")
+  expect tab.is_visible(unreadable)
+}
+
+test "the first edit moves a kept plan that can't be read aside, and ends the warning" {
+  damaged = json.encode(sample_plan()).replace(`"needs":["Rescue board"],`, "")
+  tab = open_blank_tab()
+  tab.store(:local, "plan", damaged)
+  tab.visit("/")
+  expect tab.is_visible(unreadable) and tab.texts(css("h1")) == ["Sandpiper Beach"]
+  tab.click("Beach")
+  enter(tab, "Beach name", "Shell Bay")
+  expect not tab.is_visible(unreadable) and tab.stored(:local, "plan.unread") == damaged
 }
 
 test "a plan that a later version kept in the browser is still read" {

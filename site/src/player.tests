@@ -1,6 +1,6 @@
 import test_tabs { BrowserTab, css, open_tab, wait }
 import ./helpers { sam_for_kai, small_plan }
-import ./pages { extents, open_with }
+import ./pages { card, card_lines, enter, extents, open_with }
 
 with test_tabs
 
@@ -71,4 +71,25 @@ test "guards are drawn where they are, and only a taken chair casts its view ove
   tab.type("Pull a guard away", "Bo")
   expect extents(tab, ".sand", ".sight") == [(0.0, 67.0)]
   expect extents(tab, ".sand", ".stretch.gap rect") == [(67.0, 100.0)]
+}
+
+test "long names are cut in the picture, and are whole on the cards" {
+  set_time_limit(120s)
+  tab = open_tab("/")
+  tab.click("Guards")
+  enter(tab, "Name of Marisol", "Marisol Hernandez")
+  enter(tab, "Name of Noor", "Noor Malik")
+  tab.click("Beach")
+  enter(tab, "Name of Dune", "Lighthouse Point")
+  enter(tab, "Name of Sandbar", "Outer Sandbar Channel")
+  tab.click("The day")
+  drawn = tab.texts(css(".map text"))
+  for name in ["Marisol H…", "Noor Malik", "Lighthouse …", "Outer Sandbar…"] {
+    expect drawn.has(name)
+  }
+
+  tab.click("Cards")
+  expect card(tab, "Marisol Hernandez", "h2") == ["Marisol Hernandez"]
+  expect card_lines(tab, "Marisol Hernandez")
+    .contains("10:47–11:00 | Rest | Then walk 3 min to Lighthouse Point")
 }
