@@ -1,9 +1,10 @@
 // Everything that's wrong with a day, in words.
 import ./clock { Span, length_label, minutes_in_a_day }
 import ./day { Day }
-import ./limits { lacks, is_overlong_spell, is_overlong_turn, is_short_break, is_unqualified_turn }
-import ./limits { held_over, is_held_over }
-import ./limits { overlong_spells, overlong_turns, short_breaks, unqualified_turns }
+import ./limits {
+  held_over, is_held_over, is_overlong_turn, is_short_break, is_spell_without_break,
+  is_unqualified_turn, lacks, overlong_turns, short_breaks, spells_without_break, unqualified_turns,
+}
 import ./plan { Id, Stretch, Tower, ids_differ }
 import ./runs { span_around }
 import ./water { is_lone_spell, is_unwatched_spell, is_watched, times_alone, unwatched }
@@ -44,7 +45,7 @@ spec fn is_guard_flaw(day: Day, guard: Int, flaw: Flaw, span: Span) -> Bool {
     :alone => is_lone_spell(day, guard, span)
     :overlong => is_overlong_turn(day, guard, span)
     :short_break => is_short_break(day, guard, span)
-    :no_break => is_overlong_spell(day, guard, span)
+    :no_break => is_spell_without_break(day, guard, span)
     :held_over => is_held_over(day, guard, span)
   }
 }
@@ -140,7 +141,13 @@ pub proof fn unqualified_minutes_are_listed(
 }
 
 // Nor does a minute in the chair past the limit.
-pub proof fn overtime_is_listed(day: Day, found: [Finding], guard: Int, tower: Id, at: Int) {
+pub proof fn overlong_minutes_are_listed(
+  day: Day,
+  found: [Finding],
+  guard: Int,
+  tower: Id,
+  at: Int,
+) {
   require lists_the_flaws(day, found)
   require 0 <= guard < day.plan.guards.size and day.plan.longest_turn <= at < day.frames.size
   require every earlier in at - day.plan.longest_turn..=at {
@@ -226,11 +233,11 @@ fn spans_of(day: Day, guard: Int, flaw: Flaw) -> List<Span> {
 
   match flaw {
     :unwatched => []
-    :unqualified => unqualified_turns(day, guard).map(turn => turn.span)
+    :unqualified => unqualified_turns(day, guard)
     :alone => times_alone(day, guard)
-    :overlong => overlong_turns(day, guard).map(turn => turn.span)
+    :overlong => overlong_turns(day, guard)
     :short_break => short_breaks(day, guard)
-    :no_break => overlong_spells(day, guard)
+    :no_break => spells_without_break(day, guard)
     :held_over => if held_over(day, guard) is some(span) { [span] } else { [] }
   }
 }
@@ -271,7 +278,7 @@ pub fn score(found: [Finding], flaw: Flaw) -> Int {
   }
 
   spans = found.filter(finding => finding.flaw == flaw).map(finding => finding.span)
-  if flaw.is_timed() { minutes_in(spans) } else { spans.size }
+  if flaw.is_scored_in_minutes() { minutes_in(spans) } else { spans.size }
 }
 
 spec fn is_on_the_clock(span: Span) -> Bool { 0 <= span.start and span.end <= minutes_in_a_day }
@@ -310,4 +317,4 @@ fn minutes_in(spans: [Span]) -> Int {
   minutes.size
 }
 
-pub fn Flaw.is_timed(self) -> Bool { self is :unwatched | :alone }
+pub fn Flaw.is_scored_in_minutes(self) -> Bool { self is :unwatched | :alone }

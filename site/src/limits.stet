@@ -2,7 +2,6 @@
 import ./clock { Span }
 import ./day { Day }
 import ./plan { Guard, Id, Tower }
-import ./runs { is_run }
 import ./shifts { Stint, breaks, is_break, is_stint, leaves_at, posts_of, stints }
 import ./work { is_work_spell, is_working, work_spells }
 
@@ -20,49 +19,20 @@ pub spec fn is_overlong_turn(day: Day, guard: Int, span: Span) -> Bool {
     and any tower: Id { is_turn(day, guard, tower, span) }
 }
 
-pub fn overlong_turns(day: Day, guard: Int) -> List<Stint> {
+pub fn overlong_turns(day: Day, guard: Int) -> List<Span> {
   require 0 <= guard < day.plan.guards.size
-  claim every span: Span {
-    is_overlong_turn(day, guard, span) == any turn in result { turn.span == span }
-  }
+  claim every span: Span { result.has(span) == is_overlong_turn(day, guard, span) }
+  claim result.all_distinct(span => span)
 
-  claim result.all_distinct(turn => turn.span)
-
-  // Each is a whole turn in one chair, and is over the limit.
-  claim every turn in result {
-    turn.value is :watching(_)
-      and turn.span.end - turn.span.start > day.plan.longest_turn
-      and is_run(day.frames.map(posts => posts[guard]), day.plan.hours.start, turn)
-  }
-
-  // Nobody sits for a minute past the limit without its being reported.
-  claim every at in day.plan.longest_turn..day.frames.size {
-    post = day.frames[at][guard]
-    if post is :watching(_)
-        and every earlier in at - day.plan.longest_turn..at { day.frames[earlier][guard] == post } {
-      any turn in result { turn.span.has(day.plan.hours.start + at) }
-    }
-  }
-
-  all = stints(day, guard)
-  prove every stint in all { is_stint(day, guard, stint) }
-
-  // The stint that has such a minute must have begun at least the limit before it.
-  prove every stint in all {
-    every at in day.plan.longest_turn..day.frames.size {
-      if stint.span.has(day.plan.hours.start + at)
-          and every earlier in at - day.plan.longest_turn..at {
-            day.frames[earlier][guard] == day.frames[at][guard]
-          } {
-        stint.value == day.frames[at][guard]
-          and stint.span.end - stint.span.start > day.plan.longest_turn
-      }
-    }
-  }
-
-  all.filter(stint => {
+  turns = stints(day, guard).filter(stint => {
     stint.value is :watching(_) and stint.span.minutes() > day.plan.longest_turn
   })
+
+  prove every span: Span {
+    is_overlong_turn(day, guard, span) == any turn in turns { turn.span == span }
+  }
+
+  turns.map(turn => turn.span)
 }
 
 pub spec fn is_short_break(day: Day, guard: Int, span: Span) -> Bool {
@@ -79,15 +49,15 @@ pub fn short_breaks(day: Day, guard: Int) -> List<Span> {
   breaks(day, guard).filter(span => span.minutes() < day.plan.shortest_break)
 }
 
-pub spec fn is_overlong_spell(day: Day, guard: Int, span: Span) -> Bool {
+pub spec fn is_spell_without_break(day: Day, guard: Int, span: Span) -> Bool {
   require 0 <= guard < day.plan.guards.size
 
   is_work_spell(day, guard, span) and span.end - span.start > day.plan.longest_without_break
 }
 
-pub fn overlong_spells(day: Day, guard: Int) -> List<Span> {
+pub fn spells_without_break(day: Day, guard: Int) -> List<Span> {
   require 0 <= guard < day.plan.guards.size
-  claim every span: Span { result.has(span) == is_overlong_spell(day, guard, span) }
+  claim every span: Span { result.has(span) == is_spell_without_break(day, guard, span) }
   claim result.all_distinct(span => span)
 
   work_spells(day, guard).filter(span => span.minutes() > day.plan.longest_without_break)
@@ -150,33 +120,42 @@ pub spec fn is_unqualified_turn(day: Day, guard: Int, span: Span) -> Bool {
   }
 }
 
-pub fn unqualified_turns(day: Day, guard: Int) -> List<Stint> {
+pub fn unqualified_turns(day: Day, guard: Int) -> List<Span> {
   require 0 <= guard < day.plan.guards.size
-  claim every span: Span {
-    is_unqualified_turn(day, guard, span) == any turn in result { turn.span == span }
-  }
-
-  claim result.all_distinct(turn => turn.span)
+  claim every span: Span { result.has(span) == is_unqualified_turn(day, guard, span) }
+  claim result.all_distinct(span => span)
 
   turns_in(day, guard, towers_beyond(day, guard))
 }
 
-fn turns_in(day: Day, guard: Int, towers: [Tower]) -> List<Stint> {
+fn turns_in(day: Day, guard: Int, towers: [Tower]) -> List<Span> {
   require 0 <= guard < day.plan.guards.size
-  claim every turn in result {
-    any tower in towers { is_turn(day, guard, tower.id, turn.span) }
+  claim every span in result {
+    any tower in towers { is_turn(day, guard, tower.id, span) }
   }
 
   claim every tower in towers {
     every span: Span {
+      if is_turn(day, guard, tower.id, span) { result.has(span) }
+    }
+  }
+
+  claim result.all_distinct(span => span)
+
+  if towers.is_empty() { return [] }
+  turns =
+    stints(day, guard).filter(stint => towers.any(tower => stint.value == :watching(tower.id)))
+  prove every turn in turns {
+    any tower in towers { is_turn(day, guard, tower.id, turn.span) }
+  }
+
+  prove every tower in towers {
+    every span: Span {
       if is_turn(day, guard, tower.id, span) {
-        result.has(Stint { span, value: :watching(tower.id) })
+        turns.has(Stint { span, value: :watching(tower.id) })
       }
     }
   }
 
-  claim result.all_distinct(turn => turn.span)
-
-  if towers.is_empty() { return [] }
-  stints(day, guard).filter(stint => towers.any(tower => stint.value == :watching(tower.id)))
+  turns.map(turn => turn.span)
 }

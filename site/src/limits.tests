@@ -3,8 +3,8 @@ import ./plan { Plan }
 
 test "a turn that's exactly at the limit is allowed" {
   expect overlong_turns(Day(Plan { ..small_plan(), longest_turn: 35 }), bo).is_empty()
-  turns = overlong_turns(Day(Plan { ..small_plan(), longest_turn: 34 }), bo)
-  expect turns.map(turn => turn.span) == [Span { start: 600, end: 635 }]
+  expect overlong_turns(Day(Plan { ..small_plan(), longest_turn: 34 }), bo)
+    == [Span { start: 600, end: 635 }]
 }
 
 test "a break that's exactly the shortest is allowed" {

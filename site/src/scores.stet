@@ -27,7 +27,7 @@ pub view Scores() {
 }
 
 fn amount(flaw: Flaw, figure: Int) -> Text {
-  if flaw.is_timed() { length_label(figure) } else { "{figure}" }
+  if flaw.is_scored_in_minutes() { length_label(figure) } else { "{figure}" }
 }
 
 pub view FlawIcon(flaw: Flaw) {

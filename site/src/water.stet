@@ -34,13 +34,6 @@ pub fn unwatched(day: Day, stretch: Id) -> List<Span> {
       != any span in result { span.has(day.plan.hours.start + at) }
   }
 
-  // The harm: a minute in which everyone is walking or resting never passes as covered.
-  claim every at, posts in day.frames {
-    if not posts.any(post => post is :watching(_)) {
-      any span in result { span.has(day.plan.hours.start + at) }
-    }
-  }
-
   towers = towers_over(day.plan, stretch)
   flags = day.frames.map(posts => watchers(posts, towers) == 0)
   prove every at, posts in day.frames { flags[at] != is_watched(day.plan, posts, stretch) }
