@@ -1,11 +1,13 @@
 // What goes on each guard's rotation card, and on the card of unwatched water.
 import ./clock { Span }
 import ./day { Day }
-import ./findings { Finding, lists_the_flaws, starts_at_a_stop, starts_on_shift }
-import ./plan { Guard, Id }
+import ./findings { Finding, is_flaw, is_guard_flaw, lists_the_flaws }
+import ./plan { Guard, Id, ids_differ }
 import ./post { Post }
 import ./shifts { Stint, is_stint, leaves_at, stints }
 import ./walks { is_untimed }
+
+part proofs/cards
 
 // A turn in a chair or a rest, with how it ends.
 pub data Stop { span: Span, place: Text, is_rest: Bool, ending: Text, warnings: List<Text> }
@@ -238,6 +240,23 @@ fn warning(finding: Finding) -> Text {
   }
 }
 
+// A line of the card of unwatched water.
+pub data Gap { stretch: Text, span: Span }
+
+pub fn gaps_of(day: Day, found: [Finding]) -> List<Gap> {
+  spec spells = found.filter(it => it.flaw == :unwatched)
+  claim result.size == spells.size and every at, gap in result {
+    gap.span == spells[at].span
+      and any it in day.plan.stretches { it.id == spells[at].subject and it.name == gap.stretch }
+  }
+
+  found.filter(finding => finding.flaw == :unwatched).map(finding => {
+    stretch = day.plan.stretches.first_where(it => it.id == finding.subject)
+      else panic("the stretch isn't in the plan")
+    Gap { stretch: stretch.name, span: finding.span }
+  })
+}
+
 // The harm: a guard goes out unwarned. Each of their findings is on their card.
 pub proof fn cards_warn_of_everything(day: Day, found: [Finding], card: Card, finding: Finding) {
   require day.plan.has_distinct_ids()
@@ -285,56 +304,4 @@ pub proof fn guards_go_when_cards_say(day: Day, guard: Int, minute: Int) {
   spec gone = minute - day.plan.hours.start
   claim 0 < gone < day.frames.size and day.frames[gone - 1][guard] != :off_shift
   claim every at in gone..day.frames.size { day.frames[at][guard] == :off_shift }
-}
-
-proof fn has_its_stop(day: Day, found: [Finding], stops: [Stop], finding: Finding, guard: Int) {
-  require day.plan.has_distinct_ids() and lists_the_flaws(day, found) and found.has(finding)
-  require 0 <= guard < day.plan.guards.size and day.plan.guards[guard].id == finding.subject
-  require are_stops_of(day, guard, found, stops) and finding.flaw != :held_over
-  claim any stop in stops { belongs_on(day, guard, stop, finding) }
-
-  starts_at_a_stop(day, found, finding, guard)
-  spec at = finding.span.start - day.plan.hours.start
-  if day.frames[at][guard] is not :watching(_) | :resting(_) {
-    prove any stop in stops { stop.span.has(day.plan.hours.start + (at - 1)) }
-    prove every stop in stops {
-      if stop.span.has(day.plan.hours.start + (at - 1)) { belongs_on(day, guard, stop, finding) }
-    } by {
-      prove is_true_stop(day, guard, found, stop)
-    }
-  }
-}
-
-// Nobody begins on a walk, so whoever is there has had a stop.
-proof fn has_stopped(day: Day, guard: Int, at: Int) {
-  require 0 <= guard < day.plan.guards.size and 0 <= at < day.frames.size
-  require day.frames[at][guard] != :off_shift
-  claim any posts in day.frames { posts[guard] is :watching(_) | :resting(_) }
-
-  if day.frames[at][guard] is :walking(_) { has_stopped(day, guard, at - 1) }
-}
-
-proof fn has_last_stop(day: Day, found: [Finding], stops: [Stop], guard: Int) {
-  require 0 <= guard < day.plan.guards.size and are_stops_of(day, guard, found, stops)
-  require any posts in day.frames { posts[guard] is :watching(_) | :resting(_) }
-  claim stops.size > 0 and has_no_stop_from(day, guard, stops[stops.size - 1].span.end)
-
-  prove every stop in stops { stop.span.start < stop.span.end }
-}
-
-// A line of the card of unwatched water.
-pub data Gap { stretch: Text, span: Span }
-
-pub fn gaps_of(day: Day, found: [Finding]) -> List<Gap> {
-  spec spells = found.filter(it => it.flaw == :unwatched)
-  claim result.size == spells.size and every at, gap in result {
-    gap.span == spells[at].span
-      and any it in day.plan.stretches { it.id == spells[at].subject and it.name == gap.stretch }
-  }
-
-  found.filter(finding => finding.flaw == :unwatched).map(finding => {
-    stretch = day.plan.stretches.first_where(it => it.id == finding.subject)
-      else panic("the stretch isn't in the plan")
-    Gap { stretch: stretch.name, span: finding.span }
-  })
 }

@@ -5,7 +5,7 @@ import ./limits {
   held_over, is_held_over, is_overlong_turn, is_short_break, is_spell_without_break,
   is_unqualified_turn, lacks, overlong_turns, short_breaks, spells_without_break, unqualified_turns,
 }
-import ./plan { Id, Stretch, Tower, ids_differ }
+import ./plan { Id, Stretch, Tower }
 import ./runs { span_around }
 import ./water { is_lone_spell, is_unwatched_spell, is_watched, times_alone, unwatched }
 import ./work { has_proper_rest, is_working, spell_around }
@@ -34,7 +34,7 @@ pub spec fn is_flaw(day: Day, flaw: Flaw, subject: Id, span: Span) -> Bool {
   }
 }
 
-spec fn is_guard_flaw(day: Day, guard: Int, flaw: Flaw, span: Span) -> Bool {
+pub spec fn is_guard_flaw(day: Day, guard: Int, flaw: Flaw, span: Span) -> Bool {
   opaque
 
   require 0 <= guard < day.plan.guards.size

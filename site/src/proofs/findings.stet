@@ -66,32 +66,3 @@ spec fn lists_guard(day: Day, found: [Finding], guard: Int, count: Int) -> Bool 
     })
     and has_no_repeats(found)
 }
-
-// A guard's finding begins while they're in a chair or resting. Only a spell of work can begin on a
-// walk, and that's as they leave a rest. Being held over may begin anywhere.
-pub proof fn starts_at_a_stop(day: Day, found: [Finding], finding: Finding, guard: Int) {
-  require day.plan.has_distinct_ids() and lists_the_flaws(day, found) and found.has(finding)
-  require 0 <= guard < day.plan.guards.size and day.plan.guards[guard].id == finding.subject
-  require finding.flaw != :held_over
-
-  spec at = finding.span.start - day.plan.hours.start
-  claim 0 <= at < day.frames.size
-  claim day.frames[at][guard] is :watching(_) | :resting(_)
-    or (finding.flaw == :no_break and at > 0 and day.frames[at - 1][guard] is :resting(_))
-
-  ids_differ(day.plan)
-  prove is_flaw(day, finding.flaw, finding.subject, finding.span)
-  prove is_guard_flaw(day, guard, finding.flaw, finding.span)
-}
-
-// A guard who's held over is there when that begins.
-pub proof fn starts_on_shift(day: Day, found: [Finding], finding: Finding, guard: Int) {
-  require day.plan.has_distinct_ids() and lists_the_flaws(day, found) and found.has(finding)
-  require 0 <= guard < day.plan.guards.size and day.plan.guards[guard].id == finding.subject
-  require finding.flaw == :held_over
-
-  spec at = finding.span.start - day.plan.hours.start
-  claim 0 <= at < day.frames.size and day.frames[at][guard] != :off_shift
-
-  prove is_flaw(day, finding.flaw, finding.subject, finding.span)
-}
