@@ -2,8 +2,8 @@
 import ./clock { Span }
 import ./day { Day }
 import ./findings { Finding, is_flaw, is_guard_flaw, lists_the_flaws }
-import ./plan { Guard, Id, ids_differ }
-import ./post { Post }
+import ./plan { Guard, Id, Plan, ids_differ }
+import ./post { Post, Walk }
 import ./shifts { Stint, is_stint, leaves_at, stints }
 import ./walks { is_untimed }
 
@@ -101,6 +101,10 @@ spec fn is_home_time(day: Day, guard: Int, time: Int?) -> Bool {
     }
 }
 
+spec fn is_never_called_away(stops: [Stop]) -> Bool {
+  every stop in stops { stop.ending != "Called away" }
+}
+
 spec fn is_true_card(day: Day, found: [Finding], card: Card) -> Bool {
   (any rota in day.plan.loops {
     card.guard.loop_id == rota.id and card.loop_name == rota.name
@@ -120,6 +124,11 @@ pub fn cards_of(day: Day, found: [Finding]) -> List<Card> {
   }
 
   claim every card in result { is_true_card(day, found, card) }
+
+  // The harm: a printed card, which is of a day with no pull, leaves its guard guessing.
+  claim if day.trial.pull is none {
+    every card in result { is_never_called_away(card.stops) }
+  }
 
   var cards = List<Card>()
   for rota in day.plan.loops {
@@ -148,6 +157,7 @@ fn home_time(day: Day, guard: Int) -> Int? {
 fn stops_of(day: Day, guard: Int, found: [Finding]) -> List<Stop> {
   require 0 <= guard < day.plan.guards.size
   claim are_stops_of(day, guard, found, result)
+  claim if day.trial.pull is none { is_never_called_away(result) }
 
   own = found.filter(finding => finding.subject == day.plan.guards[guard].id)
   all = stints(day, guard)
@@ -155,6 +165,7 @@ fn stops_of(day: Day, guard: Int, found: [Finding]) -> List<Stop> {
   for at, stint in all {
     invariant every stop in stops { is_true_stop(day, guard, found, stop) }
     invariant every stop in stops { owns_up(day, guard, stop.span.end, stop.ending) }
+    invariant if day.trial.pull is none { is_never_called_away(stops) }
     invariant every i in 1..stops.size { stops[i - 1].span.end <= stops[i].span.start }
     invariant if stops.last() is some(last) { at > 0 and last.span.end <= all[at - 1].span.end }
     invariant every done in all[..at] {
@@ -199,28 +210,29 @@ fn stops_again(day: Day, guard: Int, minute: Int) -> Bool {
   )
 }
 
+// How the guard's turn or rest ends, if `minute` is the first one after it.
 fn ending(day: Day, guard: Int, minute: Int) -> Text {
   require 0 <= guard < day.plan.guards.size and day.plan.hours.start < minute <= day.plan.hours.end
   claim owns_up(day, guard, minute, result)
+  claim if day.trial.pull is none and ends_a_stop(day, guard, minute) { result != "Called away" }
 
   if minute == day.plan.hours.end { return "Until closing" }
-  :walking(walk) = day.posts_at(minute)[guard] else {
-    is_pulled = day.trial.pulls(day.plan.guards[guard], minute)
-    if not is_pulled and day.posts_at(minute - 1)[guard] is :watching(tower) {
-      return "Wait for {sitter(day, tower, minute)}, then go home"
-    }
-
-    is_over = minute == day.plan.hours_of(day.plan.guards[guard]).end
-    return if is_over { "Until your shift ends" } else { "Called away" }
+  person = day.plan.guards[guard]
+  match (day.posts_at(minute - 1)[guard], day.posts_at(minute)[guard]) {
+    (:watching(tower), :walking(walk)) =>
+      "Wait for {sitter(day, tower, minute)}, walk {onward(day.plan, walk, minute)}"
+    (_, :walking(walk)) => "Then walk {onward(day.plan, walk, minute)}"
+    (:watching(tower), _) if not day.trial.pulls(person, minute) =>
+      "Wait for {sitter(day, tower, minute)}, then go home"
+    _ if minute == day.plan.hours_of(person).end => "Until your shift ends"
+    else => "Called away"
   }
+}
 
-  timed = "{walk.arrives - minute} min to {day.plan.site_name(walk.to)}"
-  is_guess = day.plan.timed_walk(walk.from, walk.to) is none
-  onward = if is_guess { "about {timed} (not timed)" } else { timed }
-  match walk.from {
-    :station => "Then walk {onward}"
-    :tower(tower) => "Wait for {sitter(day, tower, minute)}, walk {onward}"
-  }
+// How long and where to, for a walk that begins in this minute.
+fn onward(plan: Plan, walk: Walk, minute: Int) -> Text {
+  timed = "{walk.arrives - minute} min to {plan.site_name(walk.to)}"
+  if plan.timed_walk(walk.from, walk.to) is none { "about {timed} (not timed)" } else { timed }
 }
 
 fn sitter(day: Day, tower: Id, minute: Int) -> Text {

@@ -1,4 +1,4 @@
-// Why each of a guard's findings has a stop on their card to go on.
+// Why each of a guard's findings has a stop on their card to go on, and where a stop ends.
 part of cards
 
 // A guard's finding begins while they're in a chair or resting. Only a spell of work can begin on a
@@ -65,4 +65,13 @@ proof fn has_last_stop(day: Day, found: [Finding], stops: [Stop], guard: Int) {
   claim stops.size > 0 and has_no_stop_from(day, guard, stops[stops.size - 1].span.end)
 
   prove every stop in stops { stop.span.start < stop.span.end }
+}
+
+// The guard had a turn or a rest until just before this minute.
+spec fn ends_a_stop(day: Day, guard: Int, minute: Int) -> Bool {
+  require 0 <= guard < day.plan.guards.size and day.plan.hours.start < minute <= day.plan.hours.end
+
+  at = minute - day.plan.hours.start
+  was = day.frames[at - 1][guard]
+  was is :watching(_) | :resting(_) and (at == day.frames.size or day.frames[at][guard] != was)
 }
