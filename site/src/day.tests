@@ -1,4 +1,5 @@
 import random
+import ./day_model { ModelGuard, ModelLoop, ModelTower, Period, model_day }
 import ./helpers {
   ann, bo, crowded, cy, di, ed, pulling, punctual_plan, random_plan, random_trial, small_plan,
   staggered_plan, two_loops,
@@ -188,108 +189,24 @@ type Few = Int where 0 <= it <= 4
 type Short = Int where 1 <= it <= 12
 type Offset = Int where 0 <= it <= 90
 
-// A loop of up to four towers and eight guards. `legs[0]` is the walk to the first tower.
+// These count minutes from opening. If `until` isn't after `from`, they come to nothing.
+data DrawnPull { guard: Few, from: Offset, until: Offset }
+data DrawnCrowds { delay: Short, from: Offset, until: Offset }
+
+// A loop of up to four towers and eight guards. `legs[0]` is the walk to the first tower. The crew
+// and the interval are sums of two draws, since one draw leans toward the ends of its range.
 data Setup {
   towers: Few,
-  guards: (Few, Few),
+  crew_draws: [Few; 2],
   legs: [Short; 5],
-  interval: (Short, Short),
-  pull: (Few, Offset, Offset),
-  crowds: (Short, Offset, Offset),
+  interval_draws: [Short; 2],
+  pull: DrawnPull,
+  crowds: DrawnCrowds,
 }
 
-// The same loop told from the chairs' side, with queues and countdowns in place of posts. Each
-// minute gives a word for each guard: the number of their chair, "walk", "rest" or "off". `shifts`
-// has each guard's hours, in minutes from opening, and `ticked` the guards who leave on time.
-fn model(
-  setup: Setup,
-  legs: [Int],
-  shifts: [Span],
-  handover: Int,
-  ticked: List<Int> = [],
-) -> List<List<Text>> {
-  (count, interval) = (setup.guards.0 + setup.guards.1, setup.interval.0 + setup.interval.1)
-  (pulled, leaves, returns) = setup.pull
-  early = List.filled_by(count, at => at).filter(at => shifts[at].start <= 0 < shifts[at].end)
-  var chairs =
-    List.filled_by(setup.towers, at => if at < early.size { some(early[at]) } else { none })
-  var queue = early.filter(guard => not chairs.has(guard))
-  var walkers = List<(Int, Int, Int)>()  // Who, on which leg, and for how many more minutes.
-  var is_due = false, minutes = List<List<Text>>()
-  for minute in 0..120 {
-    extra = if setup.crowds.1 <= minute < setup.crowds.2 { setup.crowds.0 } else { 0 }
-    due_off = List.filled_by(count, guard => {
-      shifts[guard].end < 120 and shifts[guard].end - handover <= minute and not chairs.has(none)
-    })
+fn Setup.crew_size(self) -> Int { @crew_draws.sum(it => Int(it)) }
 
-    gap = chairs.find_where(sitter => due_off[sitter else return true])
-    is_urgent = gap is some(empty) and not walkers.any(walker => walker.1 <= empty)
-    if minute > 0 and minute % interval == 0 { is_due = true }
-    if leaves <= minute < returns {
-      chairs = chairs.map(sitter => if sitter == pulled { none } else { sitter })
-      queue.retain(guard => guard != pulled)
-      walkers.retain(walker => walker.0 != pulled)
-    }
-
-    leaving_now = ticked.filter(guard => minute >= shifts[guard].end)
-    walkers.retain(walker => not leaving_now.has(walker.0))
-
-    var onward = List<(Int, Int, Int)>(), back = List<Int>(), changed = List<Int>()
-    spare = queue.find_where(guard => minute < shifts[guard].end and not due_off[guard])
-    if minute > 0 and setup.towers > 0 and (is_due or is_urgent) and spare is some(place) {
-      onward.push((queue.remove(place), 0, legs[0] + extra))
-      is_due = false
-    }
-
-    for (guard, leg, left) in walkers.sorted() {
-      if left > 1 or changed.has(leg) {
-        onward.push((guard, leg, left - 1))
-      } else if leg == setup.towers {
-        back.push(guard)
-      } else {
-        if chairs[leg] is some(sitter) and not leaving_now.has(sitter) {
-          // Only the last tower and the first have their walks to the station timed.
-          home = if leg == setup.towers - 1 {
-            legs[leg + 1]
-          } else if leg == 0 {
-            legs[0]
-          } else {
-            5
-          }
-
-          (next, length) = if due_off[sitter] {
-            (Int(setup.towers), home)
-          } else {
-            (leg + 1, legs[leg + 1])
-          }
-
-          onward.push((sitter, next, length + extra))
-        }
-
-        chairs[leg] = guard
-        changed.push(leg)
-      }
-    }
-
-    for guard in 0..count {
-      is_away = guard == pulled and leaves <= minute < returns
-      is_back = guard == pulled and leaves < returns and minute == returns
-      start = shifts[guard].start
-      if (0 < start == minute and not is_away) or (is_back and start <= minute) { back.push(guard) }
-    }
-
-    queue.append(back.sorted())
-    queue.retain(guard => minute < shifts[guard].end)
-    walkers = onward
-    minutes.push(List.filled_by(count, guard => {
-      if chairs.find(guard) is some(chair) { return "{chair}" }
-      if queue.has(guard) { return "rest" }
-      if walkers.any(walker => walker.0 == guard) { "walk" } else { "off" }
-    }))
-  }
-
-  minutes
-}
+fn Setup.interval(self) -> Int { @interval_draws.sum(it => Int(it)) }
 
 fn legs_of(setup: Setup) -> List<Int> {
   var legs = setup.legs.map(leg => Int(leg))
@@ -310,7 +227,7 @@ fn beach_of(setups: [Setup]) -> Plan {
   }
 
   for id, setup in setups {
-    beach.loops.push(Loop { id, name: "Loop", interval: setup.interval.0 + setup.interval.1 })
+    beach.loops.push(Loop { id, name: "Loop", interval: setup.interval() })
     var from = Site.station
     for at, minutes in legs_of(setup)[..setup.towers + 1] {
       to = if at < setup.towers { Site.tower(100 + 10 * id + at) } else { Site.station }
@@ -322,7 +239,7 @@ fn beach_of(setups: [Setup]) -> Plan {
       from = to
     }
 
-    for at in 0..setup.guards.0 + setup.guards.1 {
+    for at in 0..setup.crew_size() {
       beach.guards.push(Guard { id: 200 + 10 * id + at, name: "Guard", loop_id: id })
     }
   }
@@ -332,11 +249,48 @@ fn beach_of(setups: [Setup]) -> Plan {
   beach
 }
 
-// The setup's trouble, with its pull in the given loop.
-fn trouble_of(setup: Setup, loop_id: Id) -> Trial {
+// The setup's pull and crowds, with the pull in the given loop.
+fn trial_of(setup: Setup, loop_id: Id) -> Trial {
+  (pull, crowds) = (setup.pull, setup.crowds)
   Trial {
-    pull: pulling(200 + 10 * loop_id + setup.pull.0, 607 + setup.pull.1, 607 + setup.pull.2).pull,
-    crowds: crowded(607 + setup.crowds.1, 607 + setup.crowds.2, setup.crowds.0).crowds,
+    pull: pulling(200 + 10 * loop_id + pull.guard, 607 + pull.from, 607 + pull.until).pull,
+    crowds: crowded(607 + crowds.from, 607 + crowds.until, crowds.delay).crowds,
+  }
+}
+
+// Only the first tower and the last have their walks to the station timed.
+fn model_towers(setup: Setup) -> List<ModelTower> {
+  legs = legs_of(setup)
+  List.filled_by(setup.towers, at => ModelTower {
+    walk_there: legs[at],
+    walk_to_station: if at == 0 {
+      legs[0]
+    } else if at == setup.towers - 1 {
+      legs[at + 1]
+    } else {
+      5
+    },
+  })
+}
+
+// One of the loops as the model is given it, with everyone there all day. The pull and the crowds
+// are those of the loop that's `tried`. The crowds slow every loop.
+fn model_loop(setups: [Setup], loop_id: Id, tried: Id) -> ModelLoop {
+  (setup, pull, crowds) = (setups[loop_id], setups[tried].pull, setups[tried].crowds)
+  guards = List.filled_by(setup.crew_size(), at => {
+    is_pulled = loop_id == tried and at == pull.guard
+    pulled = if is_pulled { Period { from: pull.from, until: pull.until } } else { Period {} }
+    ModelGuard { shift: Period { from: 0, until: 120 }, pulled }
+  })
+
+  ModelLoop {
+    closing: 120,
+    interval: setup.interval(),
+    handover: 0,
+    towers: model_towers(setup),
+    guards,
+    crowded: Period { from: crowds.from, until: crowds.until },
+    crowd_delay: crowds.delay,
   }
 }
 
@@ -349,55 +303,54 @@ fn words_of(day: Day, loop_id: Id) -> List<List<Text>> {
   day.frames.map(posts => crew.map(at => word_for(day.plan, posts[at])))
 }
 
-const whole_days = [Span { start: 0, end: 120 }; 8]
-
 test "a day agrees with a plain model of chairs and queues" (setup: Setup) {
-  day = Day(beach_of([setup]), trouble_of(setup, 0))
-  expect words_of(day, 0) == model(setup, legs_of(setup), whole_days, 0)
+  day = Day(beach_of([setup]), trial_of(setup, 0))
+  expect words_of(day, 0) == model_day(model_loop([setup], 0, 0))
 }
 
 type OneOfThree = Int where 0 <= it <= 2
 
 test "each of three loops does as the model would with no others" (
   setups: [Setup; 3],
-  troubled: OneOfThree,
+  tried: OneOfThree,
 ) {
-  day = Day(beach_of(setups), trouble_of(setups[troubled], troubled))
-  for id, setup in setups {
-    pull = if id == troubled { setup.pull } else { (0, 0, 0) }
-    alone = Setup { ..setup, pull, crowds: setups[troubled].crowds }
-    expect words_of(day, id) == model(alone, legs_of(alone), whole_days, 0)
+  day = Day(beach_of(setups), trial_of(setups[tried], tried))
+  for id in 0..setups.size {
+    expect words_of(day, id) == model_day(model_loop(setups, id, tried))
   }
 }
 
 // Many begin before opening or end after closing, and a few miss the day.
-fn random_shifts(seed: u32, loop_id: Id) -> List<Span> {
+fn random_shifts(seed: u32, loop_id: Id) -> List<Period> {
   var rng = random.stream(seed, loop_id)
   List.filled_by(8, _ => {
-    start = if rng.chance(0.6) { -rng.below(5) } else { rng.below(125) }
-    Span { start, end: start + 1 + rng.below(140) }
+    from = if rng.chance(0.6) { -rng.below(5) } else { rng.below(125) }
+    Period { from, until: from + 1 + rng.below(140) }
   })
 }
 
 test "three loops on staggered shifts each do as the model would" (
   setups: [Setup; 3],
-  troubled: OneOfThree,
+  tried: OneOfThree,
   seed: u32,
 ) {
   var beach = Plan { ..beach_of(setups), handover: 1 + Int(seed) % 45 }
   ticked = random.stream(seed, 3).sample([0, 1, 2, 3, 4, 5, 6, 7], each(0, 5))
   for edit guard in beach.guards {
-    own = random_shifts(seed, guard.loop_id else continue)[guard.id % 10]
-    guard.hours = OwnHours { start: 607 + own.start, end: 607 + own.end }
+    shift = random_shifts(seed, guard.loop_id else continue)[guard.id % 10]
+    guard.hours = OwnHours { start: 607 + shift.from, end: 607 + shift.until }
     guard.leaves_on_time = ticked.has(guard.id % 10)
   }
 
-  day = Day(beach, trouble_of(setups[troubled], troubled))
-  for id, setup in setups {
-    pull = if id == troubled { setup.pull } else { (0, 0, 0) }
-    alone = Setup { ..setup, pull, crowds: setups[troubled].crowds }
-    expect words_of(day, id)
-      == model(alone, legs_of(alone), random_shifts(seed, id), beach.handover, ticked: ticked)
+  day = Day(beach, trial_of(setups[tried], tried))
+  for id in 0..setups.size {
+    var rota = ModelLoop { ..model_loop(setups, id, tried), handover: beach.handover }
+    for at, edit guard in rota.guards {
+      guard.shift = random_shifts(seed, id)[at]
+      guard.leaves_on_time = ticked.has(at)
+    }
+
+    expect words_of(day, id) == model_day(rota)
   }
 }
 
