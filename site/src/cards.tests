@@ -1,7 +1,10 @@
 import random
 import ./clock { time_label }
 import ./findings { findings_of }
-import ./helpers { ann, bo, cy, far, near, punctual_plan, random_plan, small_plan, staggered_plan }
+import ./helpers {
+  ann, bo, cy, far, near, punctual_plan, random_closing, random_opening, random_plan, small_plan,
+  staggered_plan,
+}
 import ./plan { OwnHours, Plan, Site }
 
 test "a stop has a warning for each thing that's wrong with it" {
@@ -83,7 +86,9 @@ test "the cards tell each guard's day as it's played, with all of their findings
   found = findings_of(day)
   deck = cards_of(day, found)
   crew = beach.guards.filter(it => {
-    it.loop_id is not none and (it.hours.start else 0) < 727 and (it.hours.end else 727) > 607
+    it.loop_id is not none
+      and (it.hours.start else 0) < random_closing
+      and (it.hours.end else random_closing) > random_opening
   })
 
   expect deck.map(card => card.guard) == crew.sorted_by(it => it.loop_id else 0)
@@ -97,7 +102,8 @@ test "the cards tell each guard's day as it's played, with all of their findings
 
     last = day.frames.find_last_where(posts => posts[card.guard.id - 40] != :off_shift)
       else panic("the guard never came")
-    expect card.goes_home == if last < 119 { some(608 + last) } else { none }
+    gone = random_opening + last + 1
+    expect card.goes_home == if gone < random_closing { some(gone) } else { none }
     for held in found.filter(it => it.subject == card.guard.id and it.flaw == :held_over) {
       expect card.stops[card.stops.size - 1].warnings.has("Held over {held.span.label()}")
     }

@@ -1,10 +1,9 @@
 import random
 import ./day_model { ModelGuard, ModelLoop, ModelTower, Period, model_day }
 import ./helpers {
-  ann, bo, crowded, cy, di, ed, pulling, punctual_plan, random_plan, random_trial, small_plan,
-  staggered_plan, two_loops,
+  ann, bo, crowded, cy, di, ed, pulling, punctual_plan, random_closing, random_hours,
+  random_minutes, random_opening, random_plan, random_trial, small_plan, staggered_plan, two_loops,
 }
-import ./clock { Span }
 import ./plan { Guard, Loop, Minutes, OwnHours, Site, TimedWalk, Tower }
 
 fn word_for(plan: Plan, post: Post) -> Text {
@@ -221,7 +220,7 @@ fn legs_of(setup: Setup) -> List<Int> {
 fn beach_of(setups: [Setup]) -> Plan {
   var beach = Plan {
     name: "Generated",
-    hours: Span { start: 607, end: 727 },
+    hours: random_hours,
     towers: [Tower { id: 190, name: "Closed" }],
     guards: [Guard { id: 290, name: "Off" }],
   }
@@ -251,10 +250,10 @@ fn beach_of(setups: [Setup]) -> Plan {
 
 // The setup's pull and crowds, with the pull in the given loop.
 fn trial_of(setup: Setup, loop_id: Id) -> Trial {
-  (pull, crowds) = (setup.pull, setup.crowds)
+  (pull, crowds, opens) = (setup.pull, setup.crowds, random_opening)
   Trial {
-    pull: pulling(200 + 10 * loop_id + pull.guard, 607 + pull.from, 607 + pull.until).pull,
-    crowds: crowded(607 + crowds.from, 607 + crowds.until, crowds.delay).crowds,
+    pull: pulling(200 + 10 * loop_id + pull.guard, opens + pull.from, opens + pull.until).pull,
+    crowds: crowded(opens + crowds.from, opens + crowds.until, crowds.delay).crowds,
   }
 }
 
@@ -280,11 +279,11 @@ fn model_loop(setups: [Setup], loop_id: Id, tried: Id) -> ModelLoop {
   guards = List.filled_by(setup.crew_size(), at => {
     is_pulled = loop_id == tried and at == pull.guard
     pulled = if is_pulled { Period { from: pull.from, until: pull.until } } else { Period {} }
-    ModelGuard { shift: Period { from: 0, until: 120 }, pulled }
+    ModelGuard { shift: Period { from: 0, until: random_minutes }, pulled }
   })
 
   ModelLoop {
-    closing: 120,
+    closing: random_minutes,
     interval: setup.interval(),
     handover: 0,
     towers: model_towers(setup),
@@ -324,8 +323,8 @@ test "each of three loops does as the model would with no others" (
 fn random_shifts(seed: u32, loop_id: Id) -> List<Period> {
   var rng = random.stream(seed, loop_id)
   List.filled_by(8, _ => {
-    from = if rng.chance(0.6) { -rng.below(5) } else { rng.below(125) }
-    Period { from, until: from + 1 + rng.below(140) }
+    from = if rng.chance(0.6) { -rng.below(5) } else { rng.below(random_minutes + 5) }
+    Period { from, until: from + 1 + rng.below(random_minutes + 20) }
   })
 }
 
@@ -338,7 +337,7 @@ test "three loops on staggered shifts each do as the model would" (
   ticked = random.stream(seed, 3).sample([0, 1, 2, 3, 4, 5, 6, 7], each(0, 5))
   for edit guard in beach.guards {
     shift = random_shifts(seed, guard.loop_id else continue)[guard.id % 10]
-    guard.hours = OwnHours { start: 607 + shift.from, end: 607 + shift.until }
+    guard.hours = OwnHours { start: random_opening + shift.from, end: random_opening + shift.until }
     guard.leaves_on_time = ticked.has(guard.id % 10)
   }
 
@@ -357,7 +356,10 @@ test "three loops on staggered shifts each do as the model would" (
 test "where everyone's hours cover the day, no handover changes it" (seed: u32, handover: Minutes) {
   var beach = Plan { ..random_plan(seed), handover }
   for edit guard in beach.guards {
-    guard.hours = OwnHours { start: 607 - guard.id % 2, end: 727 + guard.id % 3 }
+    guard.hours = OwnHours {
+      start: random_opening - guard.id % 2,
+      end: random_closing + guard.id % 3,
+    }
   }
 
   expect Day(beach, random_trial(seed)).frames == Day(random_plan(seed), random_trial(seed)).frames
@@ -369,14 +371,17 @@ test "the ticks change nothing until the first ticked guard's end" (seed: u32) {
   ends = beach.guards
     .filter(it => it.leaves_on_time and beach.works_today(it))
     .map(it => beach.hours_of(it).end)
-  count = (ends.min() else 727) - 607
+  count = (ends.min() else random_closing) - random_opening
   expect Day(beach, random_trial(seed)).frames[..count]
     == Day(unticked, random_trial(seed)).frames[..count]
 }
 
 test "a tick makes no difference to a guard who ends at closing" (seed: u32) {
   var beach = staggered_plan(seed)
-  for edit guard in beach.guards { guard.leaves_on_time = (guard.hours.end else 727) >= 727 }
+  for edit guard in beach.guards {
+    guard.leaves_on_time = (guard.hours.end else random_closing) >= random_closing
+  }
+
   expect Day(beach, random_trial(seed)).frames
     == Day(staggered_plan(seed), random_trial(seed)).frames
 }

@@ -1,6 +1,6 @@
 import ./helpers {
-  ann, bo, cy, far, near, pulling, punctual_plan, random_plan, random_trial, small_plan,
-  staggered_plan,
+  ann, bo, cy, far, near, pulling, punctual_plan, random_clock, random_closing, random_plan,
+  random_trial, small_plan, staggered_plan,
 }
 import ./plan { Guard, Loop, OwnHours, Plan }
 import ./post { Post }
@@ -216,8 +216,7 @@ test "the findings and the figures agree with a plain model" (seed: u32) {
 
   for flaw in Flaw.all {
     spans = expected.filter(it => it.flaw == flaw).map(it => it.span)
-    clock = List.filled_by(120, at => 607 + at)
-    minutes = clock.count(minute => spans.any(span => span.start <= minute < span.end))
+    minutes = random_clock().count(minute => spans.any(span => span.start <= minute < span.end))
     expect score(found, flaw) == if flaw is :unwatched | :alone { minutes } else { spans.size }
   }
 }
@@ -233,5 +232,7 @@ test "the random beaches have several findings of each kind for one guard" {
 test "the staggered beaches hold guards over, both until they go home and until closing" {
   found = List.filled_by(20, seed => findings_of(Day(staggered_plan(u32(seed))))).flat_map(it => it)
   until_closing = each(true, false)
-  expect found.count(it => it.flaw == :held_over and (it.span.end == 727) == until_closing) >= 3
+  expect found.count(
+    it => it.flaw == :held_over and (it.span.end == random_closing) == until_closing
+  ) >= 3
 }

@@ -169,6 +169,21 @@ pub fn large_plan() -> Plan {
   }
 }
 
+// Every generated beach opens at 10:07. No interval divides that, so reliefs that were counted from
+// midnight or from the hour would show. Two hours hold several laps, and are quick to play.
+pub const random_opening = 10 * 60 + 7
+pub const random_minutes = 2 * 60
+pub const random_closing = random_opening + random_minutes
+pub const random_hours = Span { start: random_opening, end: random_closing }
+
+// Each minute in which such a beach is open.
+pub fn random_clock() -> List<Int> { List.filled_by(random_minutes, at => random_opening + at) }
+
+// Shifts, pulls and crowds are drawn from a little before opening, and shifts up to a little after
+// closing, so that some have to be cut.
+const earliest_drawn = random_opening - 7
+const latest_drawn = random_closing + 8
+
 // Up to three loops over two hours, with tight limits, so that most days have several findings of
 // each kind. Some towers are closed, some guards are off, and some loops are short of guards.
 pub fn random_plan(seed: u32) -> Plan {
@@ -176,7 +191,7 @@ pub fn random_plan(seed: u32) -> Plan {
   (loops, skills) = (1 + rng.below(3), List.filled_by(3, at => "Skill {at}"))
   var beach = Plan {
     name: "Random Beach",
-    hours: Span { start: 607, end: 727 },
+    hours: random_hours,
     longest_turn: 8 + rng.below(20),
     shortest_break: 1 + rng.below(15),
     loops: List.filled_by(loops, id => Loop { id, name: "Loop {id}", interval: 8 + rng.below(20) }),
@@ -218,9 +233,15 @@ pub fn random_plan(seed: u32) -> Plan {
 pub fn staggered_plan(seed: u32) -> Plan {
   var beach = random_plan(seed), rng = random.stream(seed, 3)
   beach.handover = 1 + rng.below(30)
+  reach = latest_drawn - earliest_drawn
   for edit guard in beach.guards {
-    start = if rng.chance(0.3) { some(600 + rng.below(135)) } else { none }
-    end = if rng.chance(0.5) { some((start else 600) + 1 + rng.below(135)) } else { none }
+    start = if rng.chance(0.3) { some(earliest_drawn + rng.below(reach)) } else { none }
+    end = if rng.chance(0.5) {
+      some((start else earliest_drawn) + 1 + rng.below(reach))
+    } else {
+      none
+    }
+
     guard.hours = OwnHours { start, end }
   }
 
@@ -235,7 +256,7 @@ pub fn punctual_plan(seed: u32) -> Plan {
   day = Day(beach)
   for at in 0..beach.guards.size {
     beach.guards[at].leaves_on_time = rng.chance(0.7)
-    walking = List.filled_by(120, it => 607 + it).filter(it => day.posts_at(it)[at] is :walking(_))
+    walking = random_clock().filter(it => day.posts_at(it)[at] is :walking(_))
     if not walking.is_empty() and rng.chance(0.4) {
       beach.guards[at].hours = OwnHours {
         ..beach.guards[at].hours,
@@ -250,7 +271,8 @@ pub fn punctual_plan(seed: u32) -> Plan {
 // A pull and some crowds for such a beach. Either may come to nothing.
 pub fn random_trial(seed: u32) -> Trial {
   var rng = random.stream(seed, 1)
-  (leaves, gather) = (600 + rng.below(120), 600 + rng.below(120))
+  leaves = earliest_drawn + rng.below(random_minutes)
+  gather = earliest_drawn + rng.below(random_minutes)
   Trial {
     pull: pulling(40 + rng.below(6), leaves, leaves + rng.below(60)).pull,
     crowds: crowded(gather, gather + rng.below(60), 1 + rng.below(8)).crowds,
