@@ -1,5 +1,4 @@
 // The plan that's being worked on, and the day that follows from it.
-import json
 import storage
 import extra/undo
 import ./day { Day }
@@ -7,7 +6,6 @@ import ./findings { findings_of }
 import ./plan as plans { Plan }
 import ./plan_file { read_kept_plan }
 import ./sample { sample_plan }
-import ./shelf { Shelf, is_built_in }
 import ./shifts
 import ./trial { Crowds, Pull, Trial }
 
@@ -16,9 +14,6 @@ pub var history = undo.History<Plan>.new()
 live saved =
   storage.slot("plan", sample_plan(), from_text: read_kept_plan, on.outside_change: catch_up())
 
-const shelf_key = "earlier plans"
-live shelved = storage.slot(shelf_key, Shelf {})
-
 var wanted_trial = Trial {}
 
 // Ids are reused, and other plans have the same ones, so a pull goes by its guard's name too.
@@ -26,7 +21,6 @@ var pulled_name: Text? = none
 
 pub live plan = @saved.value
 pub live is_unreadable = @saved.is_unreadable
-pub live earlier_plans = @shelved.value.plans().filter(it => it != @plan)
 pub live trouble = @wanted_trial.fitted_to(@plan)
 
 // The day as it's planned, and as it goes under the trial.
@@ -46,29 +40,10 @@ pub fn change(make_change: fn(edit Plan)) {
   save(next)
 }
 
-// The history doesn't outlast the page, so the plan that's replaced is set aside too. If that would
-// lose it, nothing changes and this gives false, unless the person has agreed to that.
-pub fn replace_plan(next: Plan, may_lose_plan: Bool) -> Bool {
-  is_safe = set_aside(@plan) or next == @plan
-  if not is_safe and not may_lose_plan { return false }
+// The history doesn't outlast the page, so set the plan that's there aside on the shelf first.
+pub fn replace_plan(next: Plan) {
   end_trial()
   change(it => it = copy next)
-  true
-}
-
-// Gives whether the plan can be had again after a reload. This writes past the slot, which would go
-// on showing a change that it had failed to save, and stop following other tabs.
-fn set_aside(replaced: Plan) -> Bool {
-  if is_built_in(replaced) { return true }
-  @shelved.read_again()
-  if @shelved.is_unreadable {
-    is_moved = Storage.set(:local, "{shelf_key}.unread", Storage.get(:local, shelf_key))
-    if not is_moved { return false }
-  }
-
-  var shelf = copy @shelved.value
-  shelf.add(replaced)
-  Storage.set(:local, shelf_key, json.encode(shelf)) or @shelved.value.plans().has(replaced)
 }
 
 fn save(next: Plan) {

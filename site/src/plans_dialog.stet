@@ -21,12 +21,19 @@ pub view PlansDialog(on.close) {
   // The plan that's to be opened, while the person is asked about losing the one that's there.
   var waiting: Plan? = none
 
-  fn take_up(next: Plan, may_lose_plan: Bool = false) {
-    if not desk.replace_plan(next, may_lose_plan) {
-      @waiting = next
-      return
-    }
+  fn take_up(next: Plan) {
+    is_safe = shelf.set_aside(desk.plan) or next == desk.plan
+    if is_safe { open(next) } else { @waiting = next }
+  }
 
+  // The store may have found room while the person was being asked.
+  fn take_up_anyway(next: Plan) {
+    _ = shelf.set_aside(desk.plan)
+    open(next)
+  }
+
+  fn open(next: Plan) {
+    desk.replace_plan(next)
     toasts.show("Opened {next.name}. Undo brings back the plan before it.")
     on.close()
   }
@@ -66,13 +73,13 @@ pub view PlansDialog(on.close) {
       </button>
     </div>
     if @problem != "" { <p class="alert danger" role="alert">{@problem}</p> }
-    if not desk.earlier_plans.is_empty() { <EarlierPlans on.pick={take_up(value)}/> }
+    if not shelf.earlier_plans.is_empty() { <EarlierPlans on.pick={take_up(value)}/> }
     <footer><button on.click={on.close()}>"Close"</button></footer>
   </dialog.Dialog>
   if @waiting is some(next) {
     <LossWarning
       next_name={next.name}
-      on.replace={take_up(next, may_lose_plan: true)}
+      on.replace={take_up_anyway(next)}
       on.cancel={@waiting = none}
     />
   }
@@ -99,7 +106,7 @@ view EarlierPlans(on.pick: Plan) {
     "The last {shelf_size} that another plan replaced are kept here, latest first."
   </p>
   <ul class="earlier">
-    for at, earlier in desk.earlier_plans key at {
+    for at, earlier in shelf.earlier_plans key at {
       <li>
         <button on.click={on.pick(earlier)}>"Bring back {earlier.name}"</button>
         <small class="hint">

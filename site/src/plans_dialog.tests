@@ -165,6 +165,19 @@ test "the oldest of ten earlier plans drops out for another, even after an Undo"
   expect tab.texts(css(".earlier small")) == List.filled(9, "6 towers, 9 guards")
 }
 
+test "the sample and the empty beach are never set aside, so they push out no earlier plan" {
+  drafts = List.filled_by(10, number => Plan { name: "Draft {number}" })
+  tab = open_tab("/")
+  tab.store(:local, "earlier plans", json.encode(Shelf {
+    texts: drafts.map(it => json.encode(it)),
+  }))
+
+  replace_by(tab, :empty_beach)
+  expect tab.texts(css("h1")) == ["New beach"] and shelved(tab) == drafts
+  replace_by(tab, :sample)
+  expect tab.texts(css("h1")) == ["Sandpiper Beach"] and shelved(tab) == drafts
+}
+
 // Chromium keeps 5 MiB of letters for a site, keys included. This leaves room for so many more.
 // It has to come before the page's first save, which takes some room that a test can't see.
 fn fill_store(tab: BrowserTab, room: Int) {

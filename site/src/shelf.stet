@@ -1,5 +1,7 @@
-// The plans that others have replaced.
+// The plans that others have replaced, which are kept in the browser.
 import json { Json }
+import storage
+import ./desk
 import ./plan { Plan }
 import ./plan_file { read_kept_plan }
 import ./sample { blank_plan, sample_plan }
@@ -11,12 +13,7 @@ pub const shelf_size = 10
 pub data Shelf { texts: List<Text> = [] }
 pub Shelf is Json
 
-// These two can be had at any time, so they don't push out anyone's work.
-pub fn is_built_in(plan: Plan) -> Bool { plan == sample_plan() or plan == blank_plan() }
-
-pub fn Shelf.add(edit self, plan: Plan) {
-  if is_built_in(plan) { return }
-
+fn Shelf.add(edit self, plan: Plan) {
   // An older version may have written the same plan as another text.
   @texts.retain(text => read_kept_plan(text) != plan)
   @texts.insert(0, json.encode(plan))
@@ -25,3 +22,26 @@ pub fn Shelf.add(edit self, plan: Plan) {
 
 // The latest comes first.
 pub fn Shelf.plans(self) -> List<Plan> { @texts.filter_map(read_kept_plan) }
+
+const shelf_key = "earlier plans"
+live shelved = storage.slot(shelf_key, Shelf {})
+
+pub live earlier_plans = @shelved.value.plans().filter(it => it != desk.plan)
+
+// Gives whether the plan can be had again after a reload. This writes past the slot, which would go
+// on showing a change that it had failed to save, and stop following other tabs.
+pub fn set_aside(replaced: Plan) -> Bool {
+  if is_built_in(replaced) { return true }
+  @shelved.read_again()
+  if @shelved.is_unreadable {
+    is_moved = Storage.set(:local, "{shelf_key}.unread", Storage.get(:local, shelf_key))
+    if not is_moved { return false }
+  }
+
+  var shelf = copy @shelved.value
+  shelf.add(replaced)
+  Storage.set(:local, shelf_key, json.encode(shelf)) or @shelved.value.plans().has(replaced)
+}
+
+// These two can be had at any time, so they don't push out anyone's work.
+fn is_built_in(plan: Plan) -> Bool { plan == sample_plan() or plan == blank_plan() }
