@@ -7,13 +7,14 @@ import ./playback
 import ./post { Post }
 import ./scene { Point, Scene, height, tower_ground }
 import ./trial { Pull }
+import ./trial_state
 import ./water { is_alone, towers_over, watchers }
 
 const shoreline = 128.0
 
 pub view BeachMap() {
   live layout = Scene(desk.plan)
-  live posts = copy desk.played.posts_at(playback.minute)
+  live posts = copy trial_state.played.posts_at(playback.minute)
 
   <div class="map" tabindex="-1">
     <svg
@@ -153,7 +154,7 @@ view Figure(guard: Guard, post: Post, at: Point, is_alone: Bool) {
 }
 
 fn pull_now(guard: Guard) {
-  desk.set_pull(Pull { guard_id: guard.id, span: playback.next_minutes(60) })
+  trial_state.set_pull(Pull { guard_id: guard.id, span: playback.next_minutes(60) })
 }
 
 fn doing(guard: Guard, post: Post, is_alone: Bool) -> Text {

@@ -1,8 +1,9 @@
-// The rotation cards, as they're printed. They show the plan, and never a test of it.
+// The rotation cards, as they're printed. They show the plan, and never a trial of it.
 import icons { Icon }
 import ./cards { Card, Gap, cards_of, gaps_of }
 import ./clock { time_label }
 import ./desk
+import ./trial_state
 
 pub view CardSheet() {
   live deck = cards_of(desk.planned, desk.found_in_plan)
@@ -18,7 +19,7 @@ pub view CardSheet() {
         "The plan still has {desk.found_in_plan.size.with_noun("finding", "findings")}. Any that concern a guard are printed on their card."
       </p>
     }
-    if not desk.trouble.is_calm() {
+    if not trial_state.trial.is_calm() {
       <p class="alert screen-only">"The cards show the plan itself, without your test."</p>
     }
     <div class="deck">

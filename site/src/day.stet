@@ -78,7 +78,7 @@ pub proof fn chairs_stay_taken(day: Day, tower: Id, at: Int) {
   if at > 0 { chairs_stay_taken(day, tower, at - 1) }
 }
 
-// No end of a shift empties a chair, even during a test. Only a pull of the guard in it can.
+// No end of a shift empties a chair, even during a trial. Only a pull of the guard in it can.
 pub proof fn only_a_pull_empties_a_chair(day: Day, guard: Int, tower: Id, at: Int) {
   require 0 <= guard < day.plan.guards.size and 0 < at < day.frames.size
   require day.frames[at - 1][guard] == :watching(tower) and not day.frames[at].has(:watching(tower))

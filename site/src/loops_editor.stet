@@ -8,6 +8,7 @@ import ./edits
 import ./plan { Guard, Id, Loop, Plan, Site, Tower }
 import ./scores { FlawIcon }
 import ./findings { Flaw }
+import ./trial_state
 
 // Each board has a list for each loop, and then one for what's in no loop.
 live loop_ids: List<Id?> = desk.plan.loops.map(rota => some(rota.id)) + [none]
@@ -168,7 +169,9 @@ view GuardRow(guard: Guard) {
     <b class="guard-name">{guard.name}</b>
     if guard.is_rookie { <abbr class="rookie-tag" title="Rookie">"R"</abbr> }
     for flaw in Flaw.all {
-      first = desk.found.first_where(it => it.subject == guard.id and it.flaw == flaw) else continue
+      first = trial_state.found_in_trial.first_where(
+        it => it.subject == guard.id and it.flaw == flaw
+      ) else continue
       <span class="flag flaw-{flaw.name}" role="img" aria-label={first.text} data-tip={first.text}>
         <FlawIcon flaw={flaw}/>
       </span>

@@ -3,11 +3,12 @@ import icons { Icon }
 import ./clock { length_label }
 import ./desk
 import ./findings { Flaw, score }
+import ./trial_state
 
 pub view Scores() {
   <dl class="scores">
     for flaw in Flaw.all {
-      figure = score(desk.found, flaw)
+      figure = score(trial_state.found_in_trial, flaw)
       <div class="flaw-{flaw.name}" class.is-clear={figure == 0}>
         <dt><FlawIcon flaw={flaw}/>{flaw.heading}</dt>
         <dd>

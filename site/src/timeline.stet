@@ -5,6 +5,7 @@ import ./clock { Span, time_label }
 import ./desk
 import ./findings { Flaw }
 import ./playback
+import ./trial_state
 
 // The pixels that are kept in view on each side of the playhead, for its time and what comes next.
 const playhead_room = 60.0
@@ -62,16 +63,16 @@ pub view Timeline() {
           <div class="crew-lanes">
             <h3>{rota.name}</h3>
             lanes = if @by_tower {
-              tower_lanes(desk.played, rota.id)
+              tower_lanes(trial_state.played, rota.id)
             } else {
-              guard_lanes(desk.played, rota.id, desk.found)
+              guard_lanes(trial_state.played, rota.id, trial_state.found_in_trial)
             }
             for lane in lanes { <LaneView lane={lane} hours={@hours}/> }
           </div>
         }
         <div class="water-lanes">
           <h3>"Water"</h3>
-          for lane in water_lanes(desk.played) { <LaneView lane={lane} hours={@hours}/> }
+          for lane in water_lanes(trial_state.played) { <LaneView lane={lane} hours={@hours}/> }
         </div>
       </div>
     </div>

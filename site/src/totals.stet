@@ -5,6 +5,7 @@ import ./clock { length_label }
 import ./day { Day }
 import ./desk
 import ./shifts { breaks, stints, tally }
+import ./trial_state
 
 // `rest_lost` compares the day with the one that was planned.
 data Totals {
@@ -53,9 +54,9 @@ pub view TotalsTable() {
     data_table.column("shift", "Shift"),
     data_table.column("longest_turn", "Longest turn"),
     data_table.column("shortest_break", "Shortest break", width: 136),
-    data_table.column("rest_lost", "Rest lost", hidden: desk.trouble.is_calm()),
+    data_table.column("rest_lost", "Rest lost", hidden: trial_state.trial.is_calm()),
   ]
-  live rows = totals_of(desk.played, desk.planned)
+  live rows = totals_of(trial_state.played, desk.planned)
   live table = data_table.table(@rows, row => "{row.id}", @columns, is_paged: false)
 
   <section class="panel totals">

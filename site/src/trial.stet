@@ -1,4 +1,5 @@
-// The trouble that a plan is tested against. It's no part of the plan, and is never printed.
+// A trial is a pull and crowds to try a plan against. It's no part of the plan, and is never
+// printed. The page's own words call it a test, but in the code that word is kept for tests.
 import ./clock { Span }
 import ./plan { Guard, Id, Minutes, Plan }
 
@@ -37,7 +38,7 @@ spec fn takes_time(trial: Trial) -> Bool {
 
 // What's left of the trial in a plan that has since been edited.
 pub fn Trial.fitted_to(self, plan: Plan) -> Trial {
-  // While the beach is open, the trouble is just what was asked for.
+  // While the beach is open, the trial is just what was asked for.
   claim every minute in plan.hours.start..plan.hours.end {
     result.delay_at(minute) == @delay_at(minute) and every guard in plan.guards {
       if plan.works_today(guard) { result.pulls(guard, minute) == @pulls(guard, minute) }
@@ -47,7 +48,7 @@ pub fn Trial.fitted_to(self, plan: Plan) -> Trial {
   claim if result.pull is some(pull) { pull.span == pull.span.within(plan.hours) }
   claim if result.crowds is some(crowds) { crowds.span == crowds.span.within(plan.hours) }
 
-  // The harm: a plan passes a test that has shrunk to nothing.
+  // The harm: a plan passes a trial that has shrunk to nothing.
   claim if takes_time(self) { takes_time(result) }
 
   var fitted = Trial {}

@@ -1,10 +1,11 @@
-// The controls that test the plan, by pulling a guard away or by slowing the walks.
+// The controls of a trial, which tries the plan by pulling a guard away or by slowing the walks.
 import widgets/range_slider { Range }
 import ./clock { Span, length_label }
 import ./desk
 import ./plan { Id }
 import ./playback
 import ./trial { Crowds, Pull }
+import ./trial_state
 
 pub view TrialPanel() {
   <section class="panel" aria-label="Test the plan">
@@ -16,11 +17,11 @@ pub view TrialPanel() {
 }
 
 view PullControls() {
-  live pulled: Id? = desk.trouble.pull?.guard_id
+  live pulled: Id? = trial_state.trial.pull?.guard_id
 
   fn choose(guard_id: Id?) {
-    span = desk.trouble.pull?.span else playback.next_minutes(60)
-    desk.set_pull(guard_id.map(id => Pull { guard_id: id, span }))
+    span = trial_state.trial.pull?.span else playback.next_minutes(60)
+    trial_state.set_pull(guard_id.map(id => Pull { guard_id: id, span }))
   }
 
   <label>
@@ -32,11 +33,11 @@ view PullControls() {
       }
     </select>
   </label>
-  if desk.trouble.pull is some(pull) {
+  if trial_state.trial.pull is some(pull) {
     <SpanSlider
       label="Away"
       span={pull.span}
-      on.move={desk.set_pull(Pull { ..pull, span: value })}
+      on.move={trial_state.set_pull(Pull { ..pull, span: value })}
     />
   } else {
     <p class="hint">"Or click a guard on the beach, as if they'd been called to a rescue."</p>
@@ -44,11 +45,11 @@ view PullControls() {
 }
 
 view CrowdControls() {
-  live delay: Int = desk.trouble.crowds?.delay else 0
+  live delay: Int = trial_state.trial.crowds?.delay else 0
 
   fn set_delay(minutes: Int) {
-    span = desk.trouble.crowds?.span else playback.next_minutes(120)
-    desk.set_crowds(if minutes > 0 { some(Crowds { span, delay: minutes }) } else { none })
+    span = trial_state.trial.crowds?.span else playback.next_minutes(120)
+    trial_state.set_crowds(if minutes > 0 { some(Crowds { span, delay: minutes }) } else { none })
   }
 
   <label>
@@ -67,11 +68,11 @@ view CrowdControls() {
       on.input={set_delay(value)}
     />
   </label>
-  if desk.trouble.crowds is some(crowds) {
+  if trial_state.trial.crowds is some(crowds) {
     <SpanSlider
       label="Crowded"
       span={crowds.span}
-      on.move={desk.set_crowds(Crowds { ..crowds, span: value })}
+      on.move={trial_state.set_crowds(Crowds { ..crowds, span: value })}
     />
   }
 }
@@ -99,17 +100,17 @@ view SpanSlider(label: Str, span: Span, on.move: Span) {
   </div>
 }
 
-// Says that the figures are those of a test, on whichever screen they're seen.
+// Says that the figures are those of a trial, on whichever screen they're seen.
 pub view TrialNotice() {
-  if not desk.trouble.is_calm() {
+  if not trial_state.trial.is_calm() {
     <div class="trial-notice">
       <div role="status">
-        <span>"Testing: {desk.trouble.summary(desk.plan)}"</span>
-        if desk.pulled_in_vain is some(guard) {
+        <span>"Testing: {trial_state.trial.summary(desk.plan)}"</span>
+        if trial_state.pulled_in_vain is some(guard) {
           <p>"This pull tests nothing: {guard.name} isn't on shift then"</p>
         }
       </div>
-      <button class="small" on.click={desk.end_trial()}>"End test"</button>
+      <button class="small" on.click={trial_state.end()}>"End test"</button>
     </div>
   }
 }
