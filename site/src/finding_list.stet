@@ -5,38 +5,45 @@ import ./plan { untimed_walk }
 import ./playback
 import ./scores { FlawIcon }
 import ./trial_state
+import ./verdict { verdict_of }
 import ./walks { Leg, untimed_walks }
 
 pub view FindingList() {
   live guessed = untimed_walks(trial_state.played)
+  live verdict =
+    verdict_of(desk.plan, trial_state.found_in_trial, @guessed, trial_state.pulled_in_vain)
 
   <section class="panel" aria-label="Findings">
     <h2>"Findings " <span class="badge">"{trial_state.found_in_trial.size}"</span></h2>
     if not @guessed.is_empty() { <UntimedWalks legs={@guessed}/> }
-    if trial_state.found_in_trial.is_empty() and desk.plan.stretches.is_empty() {
-      <p class="hint">
+    match @verdict {
+      :flawed => <Entries/>
+      :no_water => <p class="hint">
         "There's no water to watch yet. Add stretches and towers under Beach, and then the crew under Guards."
       </p>
-    } else if trial_state.found_in_trial.is_empty() and not @guessed.is_empty() {
-      <p class="hint">"There are no findings, but that rests on a guess."</p>
-    } else if trial_state.found_in_trial.is_empty() and trial_state.pulled_in_vain is some(guard) {
-      <p class="hint">"There are no findings, but the pull misses {guard.name}'s shift."</p>
-    } else if trial_state.found_in_trial.is_empty() {
-      <p class="all-clear"><Icon name={icons.circle_check}/>"Nothing goes wrong all day."</p>
-    } else {
-      <ol class="findings">
-        for at, finding in trial_state.found_in_trial key at {
-          <li class="flaw-{finding.flaw.name}" class.is-now={finding.span.has(playback.minute)}>
-            <button class="plain" on.click={show_moment(finding.span.start)}>
-              <FlawIcon flaw={finding.flaw}/>
-              <span class="what">{finding.text}</span>
-              <small>{finding.span.label()}</small>
-            </button>
-          </li>
-        }
-      </ol>
+      :rests_on_a_guess => <p class="hint">"There are no findings, but that rests on a guess."</p>
+      :pull_misses(guard) => <p class="hint">
+        "There are no findings, but the pull misses {guard.name}'s shift."
+      </p>
+      :sound => <p class="all-clear">
+        <Icon name={icons.circle_check}/>"Nothing goes wrong all day."
+      </p>
     }
   </section>
+}
+
+view Entries() {
+  <ol class="findings">
+    for at, finding in trial_state.found_in_trial key at {
+      <li class="flaw-{finding.flaw.name}" class.is-now={finding.span.has(playback.minute)}>
+        <button class="plain" on.click={show_moment(finding.span.start)}>
+          <FlawIcon flaw={finding.flaw}/>
+          <span class="what">{finding.text}</span>
+          <small>{finding.span.label()}</small>
+        </button>
+      </li>
+    }
+  </ol>
 }
 
 view UntimedWalks(legs: [Leg]) {

@@ -7,7 +7,7 @@ import ./plan { Plan }
 with test_tabs
 
 // What's said in place of a list of findings.
-fn verdict(tab: BrowserTab) -> List<Text> { tab.texts(css("[aria-label='Findings'] > p")) }
+fn verdict_shown(tab: BrowserTab) -> List<Text> { tab.texts(css("[aria-label='Findings'] > p")) }
 
 test "findings are listed in order of time, and each leads to its moment" {
   tab = open_tab("/")
@@ -88,26 +88,26 @@ test "a day with no findings is called sound only with no guess and no pull that
   var beach = mended(sam_for_kai())
   edits.time_walk(edit beach, :tower(beach.towers[cove].id), :station, none)
   tab = open_with(beach)
-  expect untimed(tab) == ["The walk between Cove and Station"] and verdict(tab) == [guess]
+  expect untimed(tab) == ["The walk between Cove and Station"] and verdict_shown(tab) == [guess]
 
   tab.type("Pull a guard away", "Sam")
-  expect verdict(tab) == [guess]
+  expect verdict_shown(tab) == [guess]
   expect notice(tab)
     == "Testing: Sam away 10:43–11:43 This pull tests nothing: Sam isn't on shift then"
 
   tab.click("Loops")
   enter(tab, "Walk from Cove to Station", "6")
   tab.click("The day")
-  expect verdict(tab) == [miss]
+  expect verdict_shown(tab) == [miss]
   tab.click("End test")
-  expect verdict(tab) == [all_clear]
+  expect verdict_shown(tab) == [all_clear]
 }
 
 test "an empty beach has no findings, and says what to add" {
   tab = open_tab("/")
   replace_by(tab, :empty_beach)
   expect figures(tab) == all_none
-  expect verdict(tab) == [
+  expect verdict_shown(tab) == [
     "There's no water to watch yet. Add stretches and towers under Beach, and then the crew under Guards.",
   ]
   expect tab.has_text(css(".totals"), "No guard is in a loop yet.")
