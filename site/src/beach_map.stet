@@ -90,8 +90,7 @@ view Sight(tower: Tower, layout: Scene) {
 
 view Paths(layout: Scene) {
   for rota in desk.plan.loops {
-    stops = desk.plan.towers_in(rota.id).map(tower => Site.tower(tower.id))
-    for at, from in [Site.station] + stops key at {
+    for at, from in desk.plan.stops(rota.id) key at {
       <path class="trail" d={layout.path(from, desk.plan.stop_after(rota.id, from))}/>
     }
   }

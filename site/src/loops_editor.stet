@@ -5,6 +5,7 @@ import ./clock { time_label }
 import ./controls { AddButton, MinutesField, NameField, RemoveButton, finish_typing }
 import ./desk
 import ./edits
+import ./outlook { Outlook, outlook_of }
 import ./plan { Guard, Id, Loop, Plan, Site, Tower }
 import ./scores { FlawIcon }
 import ./findings { Flaw }
@@ -108,7 +109,7 @@ view LoopPanel(
               if not tower.needs.is_empty() {
                 <small class="skills">"needs {tower.needs.join(", ")}"</small>
               }
-              <WalkField from={stop_before(desk.plan, tower)} to={:tower(tower.id)}/>
+              <WalkField from={desk.plan.stop_before(tower)} to={:tower(tower.id)}/>
             </div>
           }
         </sortable.Column>
@@ -127,7 +128,7 @@ view LoopPanel(
         </sortable.Column>
       </div>
     </div>
-    <p class="hint outlook">{outlook(desk.plan, rota)}</p>
+    <p class="hint outlook">{in_words(outlook_of(desk.plan, rota))}</p>
   </section>
 }
 
@@ -193,31 +194,13 @@ fn first_site(guard: Guard) -> Text {
   desk.plan.site_name(:tower(tower))
 }
 
-fn stop_before(plan: Plan, tower: Tower) -> Site {
-  stops = plan.towers_in(tower.loop_id).map(it => Site.tower(it.id))
-  stops.first_where(stop => plan.stop_after(tower.loop_id, stop) == :tower(tower.id)) else :station
-}
-
-// What the loop's numbers come to, on a day with no delays.
-fn outlook(plan: Plan, rota: Loop) -> Text {
-  towers = plan.towers_in(rota.id).size
-  if towers == 0 { return "This loop has no towers yet." }
-
-  lap = plan.lap_minutes(rota.id)
-  crew = plan.guards_in(rota.id).filter(guard => plan.works_today(guard))
-  if crew.any(guard => plan.hours_of(guard) != plan.hours) {
-    return "A lap is {lap} min of walking."
+fn in_words(outlook: Outlook) -> Text {
+  match outlook {
+    :no_towers => "This loop has no towers yet."
+    :staggered(lap) => "A lap is {lap} min of walking."
+    :short_of(guards) =>
+      "Nobody is ever relieved. This loop needs {guards.with_noun("more guard", "more guards")}."
+    :no_break(lap) => "A lap is {lap} min of walking, which leaves no break, so reliefs run late."
+    :breaks(lap, rest) => "A lap is {lap} min of walking, which leaves {rest} min for each break."
   }
-
-  spare = crew.size - towers
-  if spare <= 0 {
-    return "Nobody is ever relieved. This loop needs {(1 - spare).with_noun("more guard", "more guards")}."
-  }
-
-  rest = spare * rota.interval - lap
-  if rest < 1 {
-    return "A lap is {lap} min of walking, which leaves no break, so reliefs run late."
-  }
-
-  "A lap is {lap} min of walking, which leaves {rest} min for each break."
 }

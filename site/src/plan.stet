@@ -134,6 +134,20 @@ pub spec fn Plan.route(self, loop_id: Id?) -> [Site] {
   [Site.station] + @towers.filter(it => it.loop_id == loop_id).map(it => Site.tower(it.id))
 }
 
+// The route, for code to use. The two are kept apart, so that a slip here can't change the claims.
+pub fn Plan.stops(self, loop_id: Id?) -> List<Site> {
+  claim result == @route(loop_id)
+
+  [Site.station] + @towers_in(loop_id).map(tower => Site.tower(tower.id))
+}
+
+// Where the tower's relief walks from.
+pub fn Plan.stop_before(self, tower: Tower) -> Site {
+  stops = @stops(tower.loop_id)
+  at = stops.find(:tower(tower.id)) else return :station
+  stops[at - 1]
+}
+
 // Where a guard of this loop walks to from `site`. The last tower leads back to the station.
 pub fn Plan.stop_after(self, loop_id: Id?, site: Site) -> Site {
   spec route = @route(loop_id)
@@ -179,8 +193,7 @@ pub fn Plan.walk_minutes(self, from: Site, to: Site) -> Minutes {
 
 // How long a relief spends walking, from the station round the loop and back.
 pub fn Plan.lap_minutes(self, loop_id: Id) -> Int {
-  stops = @towers_in(loop_id).map(tower => Site.tower(tower.id))
-  first = stops.first() else return 0
-  onward = stops.sum(stop => Int(@walk_minutes(stop, @stop_after(loop_id, stop))))
-  @walk_minutes(:station, first) + onward
+  stops = @stops(loop_id)
+  if stops == [Site.station] { return 0 }
+  stops.sum(stop => Int(@walk_minutes(stop, @stop_after(loop_id, stop))))
 }

@@ -7,6 +7,12 @@ test "a loop leads from the station through its own towers and back" {
   expect plan.stop_after(1, :tower(22)) == :station
 }
 
+test "a tower's relief comes from the one before it in its own loop, or from the station" {
+  plan = sample_plan()
+  expect plan.towers.map(tower => plan.site_name(plan.stop_before(tower)))
+    == ["Station", "Dune", "Cove", "Station", "Plaza", "Pier"]
+}
+
 test "a walk takes as long either way, and five minutes until it's timed" {
   plan = sample_plan()
   expect plan.walk_minutes(:station, :tower(22)) == 8
