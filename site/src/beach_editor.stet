@@ -4,12 +4,12 @@ import extra/sortable
 import ./beach_map { BeachMap }
 import ./clock { Span, minutes_in_a_day }
 import ./controls {
-  AddButton, LoopField, MinutesField, NameField, QualificationsField, RemoveButton, TimeOptions,
-  finish_typing,
+  AddButton, FinishTypingBeforeDrag, LoopField, MinutesField, NameField, QualificationsField,
+  RemoveButton, TimeOptions,
 }
 import ./desk
 import ./edits
-import ./plan { Tower }
+import ./plan { Minutes, Tower }
 
 pub view BeachEditor() {
   <div class="beach">
@@ -46,39 +46,34 @@ view Settings() {
       latest={minutes_in_a_day}
       on.pick={desk.change(it => it.hours = Span { ..it.hours, end: value })}
     />
-    <label class="limit">
-      "Longest turn in the chair"
-      <MinutesField
-        aria-label="Longest turn in the chair"
-        minutes={desk.plan.longest_turn}
-        on.enter={desk.change(it => it.longest_turn = value)}
-      />
-    </label>
-    <label class="limit">
-      "Shortest break"
-      <MinutesField
-        aria-label="Shortest break"
-        minutes={desk.plan.shortest_break}
-        on.enter={desk.change(it => it.shortest_break = value)}
-      />
-    </label>
-    <label class="limit">
-      "Longest without a break"
-      <MinutesField
-        aria-label="Longest without a break"
-        minutes={desk.plan.longest_without_break}
-        on.enter={desk.change(it => it.longest_without_break = value)}
-      />
-    </label>
-    <label class="limit">
-      "Handover"
-      <MinutesField
-        aria-label="Handover"
-        minutes={desk.plan.handover}
-        on.enter={desk.change(it => it.handover = value)}
-      />
-    </label>
+    <LimitField
+      label="Longest turn in the chair"
+      minutes={desk.plan.longest_turn}
+      on.enter={desk.change(it => it.longest_turn = value)}
+    />
+    <LimitField
+      label="Shortest break"
+      minutes={desk.plan.shortest_break}
+      on.enter={desk.change(it => it.shortest_break = value)}
+    />
+    <LimitField
+      label="Longest without a break"
+      minutes={desk.plan.longest_without_break}
+      on.enter={desk.change(it => it.longest_without_break = value)}
+    />
+    <LimitField
+      label="Handover"
+      minutes={desk.plan.handover}
+      on.enter={desk.change(it => it.handover = value)}
+    />
   </section>
+}
+
+view LimitField(label: Str, minutes: Minutes, on.enter: Minutes) {
+  <label class="limit">
+    {label}
+    <MinutesField aria-label={label} minutes={minutes} on.enter={on.enter(value)}/>
+  </label>
 }
 
 // Only the times that are allowed are offered, so the beach can't close before it opens.
@@ -100,12 +95,7 @@ view Stretches() {
     on.move: desk.change(it => value.apply(edit it.stretches, stretch => stretch.id)),
   )
 
-  task finish_typing_before_drag {
-    run while @stretches.is_pressed
-
-    finish_typing()
-  }
-
+  <FinishTypingBeforeDrag is_pressed={@stretches.is_pressed}/>
   <section class="panel whole">
     <header class="row">
       <h2>"Stretches of water"</h2>

@@ -6,7 +6,7 @@ import ./plan { Guard, Site, Stretch, Tower }
 import ./playback
 import ./post { Post }
 import ./scene { Point, Scene, height, tower_ground }
-import ./trial { Pull }
+import ./trial { Pull, new_pull_minutes }
 import ./trial_state
 import ./water { is_alone, towers_over, watchers }
 
@@ -153,7 +153,7 @@ view Figure(guard: Guard, post: Post, at: Point, is_alone: Bool) {
 }
 
 fn pull_now(guard: Guard) {
-  trial_state.set_pull(Pull { guard_id: guard.id, span: playback.next_minutes(60) })
+  trial_state.set_pull(Pull { guard_id: guard.id, span: playback.next_minutes(new_pull_minutes) })
 }
 
 fn doing(guard: Guard, post: Post, is_alone: Bool) -> Text {

@@ -9,9 +9,14 @@ import ./edits
 import ./plan { Id, Minutes, Plan }
 
 // A drag can move or remove the field that's being typed in. A mouse takes the focus from that
-// field as it's pressed, and so enters its value first. For a finger, this has to.
-pub fn finish_typing() {
-  if document.active_element?.as<HTMLInputElement>() is some(field) { field.blur() }
+// field as it's pressed, and so enters its value first. For a finger, this has to. It draws
+// nothing.
+pub view FinishTypingBeforeDrag(is_pressed: Bool) {
+  task finish_typing {
+    run while is_pressed
+
+    if document.active_element?.as<HTMLInputElement>() is some(field) { field.blur() }
+  }
 }
 
 pub view NameField(id: Id, name: Str) {

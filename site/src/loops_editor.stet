@@ -2,7 +2,7 @@
 import icons { Icon }
 import extra/sortable
 import ./clock { time_label }
-import ./controls { AddButton, MinutesField, NameField, RemoveButton, finish_typing }
+import ./controls { AddButton, FinishTypingBeforeDrag, MinutesField, NameField, RemoveButton }
 import ./desk
 import ./edits
 import ./outlook { Outlook, outlook_of }
@@ -36,12 +36,7 @@ pub view LoopsEditor() {
   live towers = sortable.board(@tower_lists, it => it.id, it => it.name, on.move: move_tower(value))
   live guards = sortable.board(@guard_lists, it => it.id, it => it.name, on.move: move_guard(value))
 
-  task finish_typing_before_drag {
-    run while @towers.is_pressed or @guards.is_pressed
-
-    finish_typing()
-  }
-
+  <FinishTypingBeforeDrag is_pressed={@towers.is_pressed or @guards.is_pressed}/>
   <div class="loops">
     <div class="stack">
       for at, rota in desk.plan.loops {

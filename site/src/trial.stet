@@ -3,6 +3,10 @@
 import ./clock { Span }
 import ./plan { Guard, Id, Minutes, Plan }
 
+// A pull and crowds last this long until their sliders are moved.
+pub const new_pull_minutes = 60
+pub const new_crowds_minutes = 120
+
 // The guard is gone from wherever they were, and reports to the station when the span ends.
 pub data Pull { guard_id: Id, span: Span }
 

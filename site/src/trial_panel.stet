@@ -4,7 +4,7 @@ import ./clock { Span, length_label }
 import ./desk
 import ./plan { Id }
 import ./playback
-import ./trial { Crowds, Pull }
+import ./trial { Crowds, Pull, new_crowds_minutes, new_pull_minutes }
 import ./trial_state
 
 pub view TrialPanel() {
@@ -20,7 +20,7 @@ view PullControls() {
   live pulled: Id? = trial_state.trial.pull?.guard_id
 
   fn choose(guard_id: Id?) {
-    span = trial_state.trial.pull?.span else playback.next_minutes(60)
+    span = trial_state.trial.pull?.span else playback.next_minutes(new_pull_minutes)
     trial_state.set_pull(guard_id.map(id => Pull { guard_id: id, span }))
   }
 
@@ -48,7 +48,7 @@ view CrowdControls() {
   live delay: Int = trial_state.trial.crowds?.delay else 0
 
   fn set_delay(minutes: Int) {
-    span = trial_state.trial.crowds?.span else playback.next_minutes(120)
+    span = trial_state.trial.crowds?.span else playback.next_minutes(new_crowds_minutes)
     trial_state.set_crowds(if minutes > 0 { some(Crowds { span, delay: minutes }) } else { none })
   }
 
