@@ -3,7 +3,8 @@ import test_tabs { css, open_tab, role }
 import ./edits { ids_in }
 import ./helpers { large_plan, small_plan, two_crews, two_loops }
 import ./pages {
-  drag_by_finger, figures, open_on_touch_screen, open_with, sample_figures, saved_plan,
+  Figures, all_clear, all_none, card_lines, drag_by_finger, figures, listed, notice,
+  open_on_touch_screen, open_with, sample_figures, saved_plan,
 }
 import ./plan { Plan }
 
@@ -14,6 +15,37 @@ test "the page opens on a sample beach with two flaws" {
   tab = open_tab("/")
   expect tab.texts(css("h1")) == ["Sandpiper Beach"]
   expect figures(tab) == sample_figures
+}
+
+// This is "Your first plan" in README.md, so change the two together.
+test "the sample is mended, tested by a pull and printed, as README.md shows" {
+  set_time_limit(120s)
+  tab = open_tab("/")
+  expect tab.is_visible("Dev reaches Inlet without Rescue board")
+  expect tab.is_visible("Theo is alone at Jetty for 27 min")
+
+  tab.click("Guards")
+  tab.type("Loop of Dev", "Off today")
+  tab.type("Loop of Sam", "South loop")
+  expect figures(tab) == Figures { ..sample_figures, unqualified: "None" }
+  tab.type("Loop of Theo", "South loop")
+  tab.type("Loop of Wren", "North loop")
+  tab.click("The day")
+  expect figures(tab) == all_none and tab.is_visible(all_clear)
+
+  tab.type("Pull a guard away", "Marisol")
+  expect notice(tab) == "Testing: Marisol away 10:43–11:43"
+  expect figures(tab)
+    == Figures { unwatched: "14 min", overlong: "3", short_breaks: "2", no_break: "2" }
+  expect listed(tab, "unwatched") == ["10:43–10:57 Jetty Rip is unwatched for 14 min"]
+  tab.click("End test")
+  expect figures(tab) == all_none
+
+  tab.click("Print cards")
+  names = tab.texts(css(".rotation-card h2"))
+  expect names.size == 8 and names.first() == "Noor"
+  expect card_lines(tab, "Noor")
+    .starts_with("10:00–10:33 | Dune | Wait for Wren, walk 3 min to Cove |")
 }
 
 test "the keys undo, redo, play and ask for help" {
