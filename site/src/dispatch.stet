@@ -48,6 +48,7 @@ pub fn Dispatcher.send(
 
   var sent = List<Int>()
   for at, rota in plan.loops {
+    // Only the loops so far have had their next relief moved on.
     invariant @due.size == plan.loops.size and every index, other in plan.loops {
       @due[index]
         == if index < at {

@@ -31,10 +31,6 @@ proof fn breaks_are_stints(day: Day, guard: Int, all: [Stint], span: Span) {
   prove every stint in all { is_stint(day, guard, stint) }
   prove every at in 1..all.size - 1 {
     if is_between_walks(all, at) and all[at].span == span { is_break(day, guard, span) }
-  } by {
-    prove is_stint(day, guard, all[at - 1])
-      and is_stint(day, guard, all[at])
-      and is_stint(day, guard, all[at + 1])
   }
 
   if is_break(day, guard, span) {
